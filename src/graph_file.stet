@@ -1,0 +1,124 @@
+// The graph's text format. Each line is blank or has one of these forms, in any order:
+//
+//     record NAME
+//     permanent NAME
+//     NAME owns|shares|protects|mentions NAME
+//
+// A word that starts with # begins a comment.
+import ./graph { Graph, Kind, Line, Link }
+import ./names { Id, Names }
+
+// A line can bring in two new names, so this keeps every id within 32 bits.
+const max_lines = (1 << 31) - 1
+
+pub type Problem =
+  | not_utf8
+  | too_many_lines
+  | malformed
+  | unknown_kind(Text)
+  | unprintable_name
+  | declared_twice(Text)
+  | undeclared(Text)
+
+pub data BadGraph { line_number: Int, problem: Problem }
+
+pub BadGraph is Shown {
+  fn text(self) -> Text {
+    explanation: Text = match @problem {
+      :not_utf8 => "it isn't UTF-8"
+      :too_many_lines => "a graph can have at most {max_lines.with_commas()} lines"
+      :malformed => "expected `record NAME`, `permanent NAME` or a link such as `NAME owns NAME`"
+      :unknown_kind(word) => "expected owns, shares, protects or mentions, but found {word}"
+      :unprintable_name => "a name can't contain control characters"
+      :declared_twice(name) => "{name} is already declared"
+      :undeclared(name) => "{name} is never declared as a record"
+    }
+
+    "line {@line_number}: {explanation}"
+  }
+}
+
+pub fn parse(contents: [u8]) -> Graph {
+  text = decode(contents)
+  var names = Names.new(), lines = List<Line>(), permanent = List<Id>()
+  for line in text.split('\n') {
+    line_number = lines.size + 1
+    if line_number > max_lines { fail BadGraph { line_number, problem: :too_many_lines } }
+    statement = parse_line(line) catch problem { fail BadGraph { line_number, problem } }
+    match statement {
+      :blank => lines.push(:blank)
+      :record(name, is_permanent) => {
+        id = names.add(name)
+        if is_permanent { permanent.push(id) }
+        lines.push(:record(id))
+      }
+      :link(source, kind, target) =>
+        lines.push(:link(Link { source: names.add(source), kind, target: names.add(target) }))
+    }
+  }
+
+  check_declarations(names, lines)
+  var is_permanent = List.filled(names.count(), false)
+  for id in permanent { is_permanent[id] = true }
+  Graph { names, is_permanent, lines }
+}
+
+// Returns the text, without the byte-order mark that some editors put first.
+fn decode(contents: [u8]) -> Str {
+  text = contents.utf8() else {
+    at = contents.find_invalid_utf8() else panic("bytes that aren't UTF-8 have an invalid one")
+    fail BadGraph { line_number: contents[..at].count(b => b == '\n') + 1, problem: :not_utf8 }
+  }
+
+  text.trim_prefix("\u{feff}")
+}
+
+// A line whose names haven't been looked up yet.
+type Statement = blank | record(name: Str, is_permanent: Bool) | link(Str, Kind, Str)
+
+// The number of words tells a declaration from a link, so no name is reserved.
+fn parse_line(line: Str) -> Statement {
+  var words: [Str; 3] = ["", "", ""]
+  var count = 0
+  for word in line.words() {
+    if word.starts_with("#") { break }
+    if count == words.size { fail Problem.malformed }
+    words[count] = word
+    count += 1
+  }
+
+  match count {
+    0 => :blank
+    2 if words[0] == "record" or words[0] == "permanent" => {
+      if words[1].chars.any(c => c.is_unsafe_to_print()) { fail Problem.unprintable_name }
+      :record(words[1], words[0] == "permanent")
+    }
+    3 => {
+      kind = Kind.from_name(words[1]) else fail Problem.unknown_kind(words[1])
+      :link(words[0], kind, words[2])
+    }
+    else => fail Problem.malformed
+  }
+}
+
+// Fails unless each name is declared exactly once.
+fn check_declarations(names: Names, lines: [Line]) {
+  var is_declared = List.filled(names.count(), false)
+  for index, line in lines {
+    :record(id) = line else continue
+    if is_declared[id] {
+      fail BadGraph { line_number: index + 1, problem: :declared_twice(names.name(id)) }
+    }
+
+    is_declared[id] = true
+  }
+
+  for index, line in lines {
+    :link(link) = line else continue
+    for id in [link.source, link.target] {
+      if not is_declared[id] {
+        fail BadGraph { line_number: index + 1, problem: :undeclared(names.name(id)) }
+      }
+    }
+  }
+}

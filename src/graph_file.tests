@@ -1,0 +1,51 @@
+fn complaint(contents: [u8]) -> Text {
+  _ = parse(contents) catch e { return "{e}" }
+  "accepted"
+}
+
+test "a link may come before its records, and comments count as blank" {
+  graph = parse("hall shares vase # since 1998\n\n# Ming\nrecord vase\npermanent hall")
+  expect graph.lines
+    == [:link(Link { source: 0, kind: :shares, target: 1 }), :blank, :blank, :record(1), :record(0)]
+  expect graph.is_permanent == [true, false]
+  expect graph.name(0) == "hall" and graph.names.find("vase") == 1
+  expect graph.names.find("Vase") is none
+}
+
+test "each kind of link is read" {
+  kind = each(Kind.all)
+  expect parse("record a\na {kind.name} a").lines[1] == :link(Link { source: 0, kind, target: 0 })
+}
+
+test "a byte-order mark, tabs and CR LF make no difference" {
+  expect parse("\u{feff}record a\r\n\ta\towns  a \r\n") == parse("record a\na owns a\n")
+}
+
+test "no name is reserved, and # only starts a comment at the start of a word" {
+  graph = parse("record record\nrecord owns\nrecord été#2\nrecord owns owns")
+  expect graph.record_count() == 3 and graph.name(2) == "été#2"
+  expect graph.lines[3] == :link(Link { source: 0, kind: :owns, target: 1 })
+}
+
+expect parse("").record_count() == 0
+
+test "a mistake is reported with its line" {
+  expect complaint("record a\npermanent a") == "line 2: a is already declared"
+  expect complaint("record a\n\na owns b") == "line 3: b is never declared as a record"
+  expect complaint("b mentions a\nrecord a") == "line 1: b is never declared as a record"
+  expect complaint("a likes b")
+    == "line 1: expected owns, shares, protects or mentions, but found likes"
+  expect complaint("record a\u{1b}b") == "line 1: a name can't contain control characters"
+  expect complaint(concat(["record a\n", [0xff]])) == "line 2: it isn't UTF-8"
+  expect parse(each("record", "record #a", "a owns", "a owns b c")) fails BadGraph {
+    line_number: 1,
+    problem: :malformed,
+  }
+}
+
+test "damaged input is read or rejected, and never panics" (position: u8, new_byte: u8?) {
+  var contents = copy "permanent a # é\nrecord b\n\na owns b\r\nb mentions a\n".bytes
+  at = Int(position) % contents.size
+  if new_byte is some(byte) { contents[at] = byte } else { contents.truncate(at) }
+  _ = complaint(contents)
+}
