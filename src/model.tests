@@ -1,0 +1,71 @@
+// A slow and obvious version of the rules, and random museums to try it on. It works on numbers
+// and lists of its own, and calls nothing of the program's.
+import random
+
+pub data Tie { source: Int, verb: Text, target: Int }
+
+// Record n is called rn, and is declared in that order, so that n is its id too.
+pub data Museum { is_permanent: List<Bool>, ties: List<Tie>, requested: List<Int> }
+
+// Sparse museums have long chains of losses, and dense ones have cycles and many sharers.
+pub fn Museum.random(seed: Int, max_records: Int) -> Museum {
+  var rng = random.new(seed)
+  size = 1 + rng.below(max_records)
+  verbs = ["owns", "owns", "shares", "shares", "shares", "shares", "mentions", "protects"]
+  verb_count = verbs.size - rng.below(2)
+  Museum {
+    is_permanent: List.filled_by(size, record => record == 0 or rng.below(12) == 0),
+    ties: List.filled_by(rng.below(4 * size), _ => {
+      Tie { source: rng.below(size), verb: verbs[rng.below(verb_count)], target: rng.below(size) }
+    }),
+    requested: List.filled_by(1 + rng.below(2), _ => rng.below(size)),
+  }
+}
+
+// The museum's graph file, without the given records or any link to or from them.
+pub fn Museum.file(self, without: Set<Int> = Set()) -> Text {
+  var text = ""
+  for record, is_permanent in @is_permanent {
+    if without.has(record) { continue }
+    text.add("{if is_permanent { "permanent" } else { "record" }} r{record}\n")
+  }
+
+  for tie in @ties {
+    if without.has(tie.source) or without.has(tie.target) { continue }
+    text.add("r{tie.source} {tie.verb} r{tie.target}\n")
+  }
+
+  text
+}
+
+pub fn Museum.reachable(self, gone: Set<Int>) -> Set<Int> {
+  var reached = Set<Int>()
+  for record, is_permanent in @is_permanent {
+    if is_permanent and not gone.has(record) { reached.add(record) }
+  }
+
+  loop {
+    size_before = reached.size
+    for tie in @ties {
+      if tie.verb != "owns" and tie.verb != "shares" { continue }
+      if reached.has(tie.source) and not gone.has(tie.target) { reached.add(tie.target) }
+    }
+
+    if reached.size == size_before { return reached }
+  }
+}
+
+pub fn Museum.losses(self) -> Set<Int> {
+  var gone = Set.of(@requested)
+  loop {
+    size_before = gone.size
+    reached = @reachable(gone)
+    for tie in @ties {
+      if not gone.has(tie.source) { continue }
+      if tie.verb == "owns" { gone.add(tie.target) }
+      if tie.verb == "shares" and not reached.has(tie.target) { gone.add(tie.target) }
+    }
+
+    if gone.size == size_before { return gone }
+  }
+}

@@ -1,0 +1,106 @@
+import ./graph_file
+import ./model { Museum, Tie }
+
+// Traces links such as "a owns b, b shares c", in which `root` is the one permanent record.
+fn losses_of(links: Str, requested: Str) -> Text {
+  var file = "permanent root\n", declared = Set.of(["root"])
+  for link in links.split(',') {
+    [source, _, target] = link.words().list() else panic("a link has three words")
+    for name in [source, target] {
+      if not declared.has(name) { file.add("record {name}\n") }
+      declared.add(name)
+    }
+
+    file.add("{link}\n")
+  }
+
+  graph = graph_file.parse(file)
+  ids = requested.words().map(name => graph.names.find(name) else panic("{name} is in a link"))
+  trace_losses(graph, ids).losses.map(loss => graph.name(loss.record)).join(" ")
+}
+
+test "an owner takes what it owns, whoever else owns or shares that" {
+  expect losses_of("root shares a, a owns b, b owns c", "a") == "a b c"
+  expect losses_of("root shares a, a owns b, root shares b", "a") == "a b"
+  expect losses_of("root shares a, a owns b, root owns b", "a") == "a b"
+  expect losses_of("root shares a, a owns b", "b") == "b"
+}
+
+test "a shared record stays while a reachable sharer remains" {
+  links = "root shares a, root shares b, a shares photo, b shares photo"
+  expect losses_of(links, "a") == "a"
+  expect losses_of(links, "a b") == "a b photo"
+  expect losses_of(links, "photo photo") == "photo"
+}
+
+test "records that only share each other go together" {
+  expect losses_of("root shares a, a shares b, b shares c, c shares b, c shares c", "a") == "a b c"
+}
+
+test "a mention or a protection neither keeps a record nor takes it" {
+  verb = each("mentions", "protects")
+  expect losses_of("root shares a, a shares b, root {verb} b, a {verb} c", "a") == "a b"
+}
+
+test "a record that falls out of reach takes what it owns, and so on" {
+  links = "root shares a, a shares b, b owns c, root shares c, c shares d, d owns e, root shares e"
+  expect losses_of(links, "a") == "a b c d e"
+}
+
+test "a record that was in reach at first goes when its last route does" {
+  links = "root shares a, a shares photo, a shares b, b owns c, root shares c, c shares d"
+  expect losses_of("{links}, d shares photo", "a") == "a b c d photo"
+}
+
+test "records that were already out of reach go only with a record that holds them" {
+  expect losses_of("root shares a, stray owns b, root shares b", "a") == "a"
+  expect losses_of("root shares a, a shares b, stray shares b", "a") == "a b"
+  expect losses_of("stray shares b, stray shares c, root shares c", "stray") == "stray b"
+}
+
+// Compares the losses with the model's, and checks that each reason was true when it was given.
+fn check_against_model(museum: Museum) {
+  traced = trace_losses(graph_file.parse(museum.file()), museum.requested.map(record => Id(record)))
+  var gone = Set<Int>()
+  for loss in traced.losses {
+    target = Int(loss.record)
+    expect not gone.has(target)
+    match loss.reason {
+      :requested => expect museum.requested.has(target)
+      :owned_by(source) =>
+        expect gone.has(source) and museum.ties.has(Tie { source, verb: "owns", target })
+      :shared_by(source) => {
+        expect gone.has(source) and museum.ties.has(Tie { source, verb: "shares", target })
+        expect not museum.reachable(gone).has(target)
+      }
+    }
+
+    gone.add(target)
+  }
+
+  expect gone == museum.losses()
+  expect traced.goes == List.filled_by(museum.is_permanent.size, record => gone.has(record))
+}
+
+test "random museums lose what the model says" {
+  set_time_limit(120s)
+  for seed in 0..3000 {
+    check_against_model(Museum.random(seed, if seed < 2500 { 10 } else { 80 }))
+  }
+}
+
+test "every way to own and share among three records and a permanent one matches the model" {
+  set_time_limit(120s)
+  pairs = [(0, 1), (0, 2), (0, 3), (1, 2), (1, 3), (2, 1), (2, 3), (3, 1), (3, 2)]
+  for choices in 0..3.pow(pairs.size) {
+    var ties = List<Tie>()
+    for at, (source, target) in pairs {
+      choice = choices / 3.pow(at) % 3
+      if choice > 0 {
+        ties.push(Tie { source, verb: ["owns", "shares"][choice - 1], target })
+      }
+    }
+
+    check_against_model(Museum { is_permanent: [true, false, false, false], ties, requested: [1] })
+  }
+}
