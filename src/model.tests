@@ -69,3 +69,9 @@ pub fn Museum.losses(self) -> Set<Int> {
     if gone.size == size_before { return gone }
   }
 }
+
+pub fn Museum.is_refused(self) -> Bool {
+  gone = @losses()
+  @ties.any(tie => tie.verb == "protects" and gone.has(tie.target) and not gone.has(tie.source))
+    or gone.any(record => @is_permanent[record] and not @requested.has(record))
+}

@@ -1,0 +1,83 @@
+// A deletion plan, and the rules that refuse one.
+import ./graph { Graph, Link }
+import ./names { Id }
+import ./tracing { Loss }
+
+// A reason to refuse a plan. It's either a survivor's protecting link, or a permanent record that
+// would go without having been requested.
+pub type Obstacle = protection(Link) | permanent(Id)
+
+pub type Plan {
+  pub readonly losses: List<Loss>,
+  pub readonly goes: List<Bool>,  // by id
+  pub readonly obstacles: List<Obstacle>,
+}
+
+pub fn Plan.is_refused(self) -> Bool { not @obstacles.is_empty() }
+
+pub fn Plan.new(graph: Graph, requested: [Id]) -> Plan {
+  claim result.is_refused()
+    == not (keeps_protected(graph, result.goes) and keeps_permanent(graph, requested, result.goes))
+
+  traced = tracing.trace_losses(graph, requested)
+  is_requested = flags_for(requested, graph.record_count())
+  obstacles = protections(graph, traced.goes) + permanent_losses(graph, is_requested, traced.goes)
+  Plan { losses: traced.losses, goes: traced.goes, obstacles }
+}
+
+pub spec fn is_set(flags: [Bool], id: Int) -> Bool { 0 <= id < flags.size and flags[id] }
+
+// Whatever a surviving record protects survives too.
+pub spec fn keeps_protected(graph: Graph, goes: [Bool]) -> Bool {
+  every line in graph.lines {
+    if line is :link(link) and link.kind is :protects and not is_set(goes, link.source) {
+      not is_set(goes, link.target)
+    }
+  }
+}
+
+// A permanent record only goes if it was requested.
+pub spec fn keeps_permanent(graph: Graph, requested: [Id], goes: [Bool]) -> Bool {
+  every id in 0..graph.is_permanent.size {
+    if graph.is_permanent[id] and is_set(goes, id) {
+      any named in requested { named == id }
+    }
+  }
+}
+
+fn protections(graph: Graph, goes: [Bool]) -> List<Obstacle> {
+  claim result.is_empty() == keeps_protected(graph, goes)
+
+  var found = List<Obstacle>()
+  for line in graph.lines {
+    if line is :link(link)
+        and link.kind is :protects
+        and goes[link.target]
+        and not goes[link.source] {
+      found.push(:protection(link))
+    }
+  }
+
+  found
+}
+
+fn permanent_losses(graph: Graph, is_requested: [Bool], goes: [Bool]) -> List<Obstacle> {
+  var found = List<Obstacle>()
+  for id, is_permanent in graph.is_permanent {
+    if is_permanent and goes[id] and not is_requested[id] { found.push(:permanent(Id(id))) }
+  }
+
+  found
+}
+
+// Returns a flag for each record, which is set for those in `ids`.
+pub fn flags_for(ids: [Id], record_count: Size) -> List<Bool> {
+  claim result.size == record_count
+  claim every id in 0..record_count {
+    result[id] == any named in ids { named == id }
+  }
+
+  var flags = List.filled(record_count, false)
+  for id in ids { flags[id] = true }
+  flags
+}

@@ -1,0 +1,36 @@
+import ./graph_file
+import ./model { Museum }
+
+// The records hall, show, label and loan have the ids 0 to 3.
+fn obstacles_to(requested: [Id], links: Str) -> List<Obstacle> {
+  records = "permanent hall\nrecord show\nrecord label\nrecord loan\nhall shares show\n"
+  Plan(graph_file.parse(records + links), requested).obstacles
+}
+
+const loan_protects_label = Obstacle.protection(Link { source: 3, kind: :protects, target: 2 })
+
+test "a survivor's protection refuses the plan, however the record would go" {
+  expect obstacles_to([2], "loan protects label") == [loan_protects_label]
+  expect obstacles_to([1], "show {each("owns", "shares")} label\nloan protects label")
+    == [loan_protects_label]
+}
+
+test "a protector that goes too doesn't refuse the plan" {
+  expect obstacles_to([1, 3], "show owns label\nloan protects label") == []
+  expect obstacles_to([1], "show owns label\nshow shares loan\nloan protects label") == []
+  expect obstacles_to([1], "show protects show") == []
+}
+
+test "a permanent record goes only if it's requested" {
+  expect obstacles_to([1], "show owns hall") == [:permanent(0)]
+  expect obstacles_to([1, 0], "show owns hall") == []
+  expect obstacles_to([1], "show shares hall") == []
+}
+
+test "random plans are refused when the model says" {
+  for seed in 0..2000 {
+    museum = Museum.random(seed, 12)
+    plan = Plan(graph_file.parse(museum.file()), museum.requested.map(record => Id(record)))
+    expect plan.is_refused() == museum.is_refused()
+  }
+}
