@@ -1,0 +1,58 @@
+// A plan's text format. It has the losses, then the links that survivors lose, and then a verdict:
+//
+//     remove show (requested)
+//     remove label (owned by show)
+//     remove photo (shared by show, and out of reach)
+//     unlink hall shares show
+//     total: remove 3 of 4 records, and cut 1 link from those that stay
+//
+// A refused plan ends with a `refused:` line for each obstacle, in place of the total.
+import ./graph { Graph }
+import ./plan { Plan }
+
+pub fn format(graph: Graph, plan: Plan) -> Text {
+  var text = ""
+  for loss in plan.losses {
+    name = graph.name(loss.record)
+    match loss.reason {
+      :requested => text.add("remove {name} (requested)\n")
+      :owned_by(owner) => text.add("remove {name} (owned by {graph.name(owner)})\n")
+      :shared_by(sharer) =>
+        text.add("remove {name} (shared by {graph.name(sharer)}, and out of reach)\n")
+    }
+  }
+
+  if plan.is_refused() {
+    add_obstacles(edit text, graph, plan)
+  } else {
+    add_ending(edit text, graph, plan)
+  }
+
+  text
+}
+
+fn add_obstacles(edit text: Text, graph: Graph, plan: Plan) {
+  for obstacle in plan.obstacles {
+    match obstacle {
+      :protection(link) => text.add(
+        "refused: {graph.name(link.source)} stays, and protects {graph.name(link.target)}\n"
+      )
+      :permanent(record) =>
+        text.add("refused: {graph.name(record)} is permanent, and wasn't requested\n")
+    }
+  }
+}
+
+fn add_ending(edit text: Text, graph: Graph, plan: Plan) {
+  var unlinked = 0
+  for line in graph.lines {
+    if line is :link(link) and plan.goes[link.target] and not plan.goes[link.source] {
+      text.add("unlink {graph.name(link.source)} {link.kind.name} {graph.name(link.target)}\n")
+      unlinked += 1
+    }
+  }
+
+  records = graph.record_count().with_noun("record", "records")
+  links = unlinked.with_noun("link", "links")
+  text.add("total: remove {plan.losses.size} of {records}, and cut {links} from those that stay\n")
+}
