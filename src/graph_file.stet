@@ -11,6 +11,9 @@ import ./names { Id, Names }
 // A line can bring in two new names, so this keeps every id within 32 bits.
 const max_lines = (1 << 31) - 1
 
+// Some editors put this at the start of a file. It isn't part of the first line.
+pub const byte_order_mark = "\u{feff}"
+
 pub type Problem =
   | not_utf8
   | too_many_lines
@@ -63,14 +66,31 @@ pub fn parse(contents: [u8]) -> Graph {
   Graph { names, is_permanent, lines }
 }
 
-// Returns the text, without the byte-order mark that some editors put first.
+// Returns the file with only the lines whose flags are set, each exactly as it was.
+pub fn keep_lines(contents: [u8], stays: [Bool]) -> List<u8> {
+  var kept = List<u8>(), start = 0
+  kept.reserve(contents.size)
+  if contents.starts_with(byte_order_mark) {
+    kept.extend(byte_order_mark)
+    start = byte_order_mark.size
+  }
+
+  for line_stays in stays {
+    end = if contents[start..].find('\n') is some(at) { start + at + 1 } else { contents.size }
+    if line_stays { kept.extend(contents[start..end]) }
+    start = end
+  }
+
+  kept
+}
+
 fn decode(contents: [u8]) -> Str {
   text = contents.utf8() else {
     at = contents.find_invalid_utf8() else panic("bytes that aren't UTF-8 have an invalid one")
     fail BadGraph { line_number: contents[..at].count(b => b == '\n') + 1, problem: :not_utf8 }
   }
 
-  text.trim_prefix("\u{feff}")
+  text.trim_prefix(byte_order_mark)
 }
 
 // A line whose names haven't been looked up yet.

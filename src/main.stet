@@ -4,7 +4,8 @@ import io
 import system
 import ./graph_file { BadGraph }
 import ./plan { Plan }
-import ./plan_file
+import ./plan_file { BadPlan }
+import ./removal { Stale }
 
 const exit_refused: u8 = 1
 const exit_trouble: u8 = 2
@@ -12,6 +13,7 @@ const exit_trouble: u8 = 2
 // Shows exactly what deleting a record would take with it.
 type Command =
   | plan(graph: cli.File, records: Records)  // print what would go with these records, and why
+  | apply(graph: cli.File, plan: cli.File)   // remove a saved plan's records from the graph file
 
 type Records = List<Text> where it.size > 0, "name at least one record"
 
@@ -29,6 +31,24 @@ fn print_plan(graph_path: cli.File, records: [Text]) -> u8 {
   if plan.is_refused() { report(exit_refused, "the plan is refused") } else { 0 }
 }
 
+fn apply_plan(graph_path: cli.File, plan_path: cli.File) -> u8 {
+  plan_text = io.read_text(plan_path.path())
+
+  // Runs on the same graph take turns here, and each replaces the whole file or none of it.
+  io.update(graph_path.path(), found => {
+    contents = found else fail io.error(graph_path.path(), :missing)
+    after_plan(contents, plan_text)
+  })
+
+  0
+}
+
+fn after_plan(contents: [u8], plan_text: Str) -> List<u8> {
+  graph = graph_file.parse(contents)
+  listing = plan_file.parse(plan_text, graph)
+  graph_file.keep_lines(contents, removal.lines_that_stay(graph, listing))
+}
+
 fn report(exit_code: u8, message: Str) -> u8 {
   io.report(exit_code, "goes-with: {system.unquoted_line(message)}")
 }
@@ -41,6 +61,17 @@ fn main() -> u8 {
         io.Error(error) => report(exit_trouble, error.unquoted())
         BadGraph(error) => report(exit_trouble, "{graph.text()}: {error}")
         UnknownRecord(error) => report(exit_trouble, "{graph.text()} has no record {error.name}")
+      }
+    }
+    :apply(graph, plan) => apply_plan(graph, plan) catch e {
+      match e {
+        io.Error(error) => report(exit_trouble, error.unquoted())
+        BadGraph(error) => report(exit_trouble, "{graph.text()}: {error}")
+        BadPlan(error) => report(
+          if error is :was_refused { exit_refused } else { exit_trouble },
+          "{plan.text()}: {error}",
+        )
+        Stale(error) => report(exit_refused, "{plan.text()} is out of date: {error}")
       }
     }
   }

@@ -1,5 +1,8 @@
 // These tests run the real main on a simulated machine.
-import server/scenarios { CommandResult, run_command, write_file }
+import server/scenarios {
+  CommandResult, check_all_or_nothing, check_concurrent, read_file, run_command, write_file,
+}
+import ./model { Museum }
 
 const museum: Str = embed "../examples/museum.txt"
 
@@ -15,7 +18,7 @@ const nile_plan = """
   """
 
 fn with_museum(scene: fn()) {
-  scenarios.run(main, autostart: false, files: [("museum", museum)], scene)
+  scenarios.run(main, autostart: false, files: [("museum", museum), ("nile", nile_plan)], scene)
 }
 
 fn complaint(exit_code: u8, message: Str) -> CommandResult {
@@ -57,5 +60,99 @@ test "a mistake in the command or the graph exits with 2" with scenarios {
     expect run_command("plan missing a") == complaint(2, "missing: no such file or folder")
     expect run_command("plan museum").exit_code == 2
     expect run_command("--help").stdout.contains("usage")
+  })
+}
+
+test "applying a plan leaves every other line exactly as it was" with scenarios {
+  with_museum(() => {
+    write_file(
+      "small",
+      "\u{feff}record a # goes\r\n# stays\r\n\r\nb mentions a\r\n\trecord b # too",
+    )
+    write_file("saved", run_command("plan small a").stdout.replace("\n", "\r\n"))
+    expect run_command("apply small saved") == CommandResult {}
+    expect read_file("small") == "\u{feff}# stays\r\n\r\n\trecord b # too"
+  })
+}
+
+test "planning and applying leaves the graph that the model says" {
+  for seed in 0..2000 {
+    sample = Museum.random(seed, 12)
+    graph = graph_file.parse(sample.file())
+    plan_text = plan_file.format(graph, Plan(graph, sample.requested.map(record => u32(record))))
+    if sample.is_refused() {
+      expect after_plan(sample.file(), plan_text) fails BadPlan.was_refused
+    } else {
+      expect after_plan(sample.file(), plan_text) == sample.file(without: sample.losses()).bytes
+    }
+  }
+}
+
+table Change    | lines: Str                       | complaint: Str {
+  new_label     | "record new\nnile-1998 owns new" | "it doesn't list new, which would go too"
+  new_sharer    | "gold-2026 shares barge-photo"   | "it lists barge-photo, which would stay"
+  new_protector | "gold-2026 protects nile-label"  | "it would now be refused"
+}
+
+test "a plan that the graph has outgrown changes nothing" with scenarios {
+  change = each(Change.all)
+  with_museum(() => {
+    write_file("museum", museum + change.lines)
+    expect run_command("apply museum nile")
+      == complaint(1, "nile is out of date: {change.complaint}")
+    expect read_file("museum") == museum + change.lines
+  })
+}
+
+test "a plan outlasts changes that don't alter its losses, but applies only once" with scenarios {
+  with_museum(() => {
+    write_file("museum", "record new\nnew mentions nile-label\n{museum}")
+    expect run_command("apply museum nile") == CommandResult {}
+    expect (try read_file("museum")).starts_with("record new\n# A small museum")
+    expect run_command("apply museum nile")
+      == complaint(1, "nile is out of date: it lists nile-1998, which isn't in the graph")
+  })
+}
+
+test "a refused, cut or edited plan changes nothing" with scenarios {
+  with_museum(() => {
+    refused = run_command("plan museum silk-road-2004").stdout
+    for (text, exit_code, message) in [
+      (refused, 1, "saved: this plan was refused"),
+      (refused.replace("refused:", "total:"), 1, "saved is out of date: it would now be refused"),
+      (
+        "remove gold-2026 (owned by nile-1998)\n" + nile_plan,
+        1,
+        "saved is out of date: it lists gold-2026, which would stay",
+      ),
+      (
+        "remove nile-label (requested)\n",
+        2,
+        "saved: this isn't a whole plan, since it doesn't end with a total",
+      ),
+      (nile_plan + nile_plan, 2, "saved: line 8: this isn't a line of a plan"),
+      (museum + "", 2, "saved: line 1: this isn't a line of a plan"),
+    ] {
+      write_file("saved", text)
+      expect run_command("apply museum saved") == complaint(u8(exit_code), message)
+      expect read_file("museum") == museum
+    }
+
+    expect run_command("apply missing nile") == complaint(2, "missing: no such file or folder")
+    expect read_file("missing") is none
+  })
+}
+
+test "whatever fails, the graph is the old one or the new one" with scenarios {
+  with_museum(() => check_all_or_nothing("apply museum nile", reads: ["plan museum collection"]))
+}
+
+test "two commands at once act as if one ran after the other" with scenarios {
+  other =
+    each("apply museum nile", "apply museum gold", "apply museum robe", "plan museum gold-2026")
+  with_museum(() => {
+    write_file("gold", run_command("plan museum gold-2026").stdout)
+    write_file("robe", run_command("plan museum robe-loan-note loan-register").stdout)
+    check_concurrent("apply museum nile", other)
   })
 }

@@ -8,7 +8,21 @@
 //
 // A refused plan ends with a `refused:` line for each obstacle, in place of the total.
 import ./graph { Graph }
+import ./graph_file { byte_order_mark }
 import ./plan { Plan }
+import ./removal { Listing, Stale }
+
+pub type BadPlan = was_refused | unfinished | malformed(line_number: Int)
+
+pub BadPlan is Shown {
+  fn text(self) -> Text {
+    match self {
+      :was_refused => "this plan was refused"
+      :unfinished => "this isn't a whole plan, since it doesn't end with a total"
+      :malformed(line_number) => "line {line_number}: this isn't a line of a plan"
+    }
+  }
+}
 
 pub fn format(graph: Graph, plan: Plan) -> Text {
   var text = ""
@@ -55,4 +69,29 @@ fn add_ending(edit text: Text, graph: Graph, plan: Plan) {
   records = graph.record_count().with_noun("record", "records")
   links = unlinked.with_noun("link", "links")
   text.add("total: remove {plan.losses.size} of {records}, and cut {links} from those that stay\n")
+}
+
+// Reads which records a plan removes. The rest of it is for people, and follows from the graph.
+pub fn parse(text: Str, graph: Graph) -> Listing {
+  var listing = Listing {}, has_total = false, line_number = 0
+  for line in text.trim_prefix(byte_order_mark).split('\n') {
+    line_number += 1
+    if line.is_blank() { continue }
+    if has_total { fail BadPlan.malformed(line_number) }
+    match line.trim().cut(' ') {
+      ("remove", some(rest)) => {
+        (name, some(reason)) = rest.cut(' ') else fail BadPlan.malformed(line_number)
+        record = graph.names.find(name) else fail Stale.missing(name)
+        listing.removed.push(record)
+        if reason == "(requested)" { listing.requested.push(record) }
+      }
+      ("unlink", _) => {}
+      ("total:", _) => has_total = true
+      ("refused:", _) => fail BadPlan.was_refused
+      else => fail BadPlan.malformed(line_number)
+    }
+  }
+
+  if not has_total { fail BadPlan.unfinished }
+  listing
 }
