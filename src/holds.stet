@@ -2,16 +2,23 @@
 import ./graph { Graph, Link }
 import ./names { Id }
 
-// Each record has two groups in `targets`, side by side: what it owns, and then what it shares.
-pub type Holds { targets: Groups }
+pub type Holds {
+  targets: Groups,  // two for each record, side by side: what it owns, and then what it shares
+  sources: Groups,  // one for each record: those that own or share it
+}
 
 pub fn Holds.of(graph: Graph) -> Holds {
   targets = Groups.of(graph, 2 * graph.record_count(), link => {
     (2 * Int(link.source) + Int(link.kind is :shares), link.target)
   })
 
-  Holds { targets }
+  sources = Groups.of(graph, graph.record_count(), link => (Int(link.target), link.source))
+  Holds { targets, sources }
 }
+
+pub fn Holds.link_count(self) -> Size { @targets.ids.size }
+
+pub fn Holds.holders_of(self, id: Id) -> [Id] { @sources.run(id, 1) }
 
 pub fn Holds.owned_by(self, id: Id) -> [Id] { @targets.run(2 * Int(id), 1) }
 

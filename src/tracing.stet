@@ -3,6 +3,13 @@
 // A record goes if it's requested, if an owner of it goes, or if a sharer of it goes and it's out
 // of reach. It's in reach if owning and sharing links lead to it from a permanent record, through
 // records that stay. Each loss can put more records out of reach, so the two steps alternate.
+//
+// A graph can need a round for every few records, and marking all of it each time would be
+// quadratic. So between markings, each record that loses a sharer is checked by a short search
+// backward through its holders. Short searches go before long ones, and once they've cost about as
+// much as a marking, a marking settles all that are left. So a round is only expensive if it has
+// many doubts or many losses, which makes the worst case about size × √size, and most graphs
+// linear.
 import ./graph { Graph }
 import ./holds { Holds }
 import ./names { Id }
@@ -17,15 +24,18 @@ pub data Trace {
   goes: List<Bool>,  // by id
 }
 
-pub fn trace_losses(graph: Graph, requested: [Id]) -> Trace {
+// `search_allowance` is how many steps of searching may come between markings. It changes the
+// speed, and perhaps the order and reasons of the losses, but never which records go.
+pub fn trace_losses(graph: Graph, requested: [Id], search_allowance: Size? = none) -> Trace {
   holds = Holds.of(graph)
-  var tracer = Tracer { goes: List.filled(graph.record_count(), false) }
+  allowance = search_allowance else (graph.record_count() + holds.link_count()) / 2
+  var tracer = Tracer.new(graph.record_count())
   for record in requested { tracer.lose(record, :requested) }
 
   loop {
-    tracer.cascade(holds)
-    in_reach = mark(graph, holds, tracer.goes)
-    tracer.sweep(in_reach)
+    tracer.cascade_and_search(graph, holds, allowance)
+    tracer.may_be_in_reach = mark(graph, holds, tracer.goes)
+    tracer.sweep()
     if tracer.is_settled() {
       return Trace { losses: take tracer.losses, goes: take tracer.goes }
     }
@@ -33,13 +43,34 @@ pub fn trace_losses(graph: Graph, requested: [Id]) -> Trace {
 }
 
 // A record that has lost this sharer, and goes too if it turns out to be out of reach.
+//
+// A doubt about a record that's in reach can be forgotten. If that changes, it's because a record
+// on its route goes, which starts a new chain of doubts that leads to it.
 data Doubt { record: Id, sharer: Id }
+
+// A doubt starts at level 0, and moves up each time that its search runs out of steps. No search
+// gives up at the last level, which allows more steps than a graph can have links.
+const level_count = 16
+
+fn step_limit(level: Int) -> Int { 4 << (2 * level) }
+
+type Verdict = in_reach | out_of_reach | undecided
 
 type Tracer {
   goes: List<Bool>,
+  may_be_in_reach: List<Bool>,  // false is certain, but true is only certain just after a marking
+  doubts: List<Deque<Doubt>>,   // by level
   losses: List<Loss> = [],
-  cascaded: Size = 0,  // how many of the losses have had their links followed
-  doubts: List<Doubt> = [],
+  cascaded: Size = 0,      // how many of the losses have had their links followed
+  visited: List<Id> = [],  // a search's queue, which is kept to save allocating it
+}
+
+fn Tracer.new(record_count: Size) -> Tracer {
+  Tracer {
+    goes: List.filled(record_count, false),
+    may_be_in_reach: List.filled(record_count, true),
+    doubts: List.filled_by(level_count, _ => Deque<Doubt>()),
+  }
 }
 
 fn Tracer.is_settled(self) -> Bool { @cascaded == @losses.size }
@@ -47,6 +78,7 @@ fn Tracer.is_settled(self) -> Bool { @cascaded == @losses.size }
 fn Tracer.lose(edit self, record: Id, reason: Reason) {
   if @goes[record] { return }
   @goes[record] = true
+  @may_be_in_reach[record] = false
   @losses.push(Loss { record, reason })
 }
 
@@ -56,15 +88,75 @@ fn Tracer.cascade(edit self, holds: Holds) {
     lost = @losses[@cascaded].record
     @cascaded += 1
     for record in holds.owned_by(lost) { @lose(record, :owned_by(lost)) }
-    for record in holds.shared_by(lost) { @doubts.push(Doubt { record, sharer: lost }) }
+    for record in holds.shared_by(lost) { @doubts[0].push_back(Doubt { record, sharer: lost }) }
   }
 }
 
-// Settles every doubt. One that's in reach can be forgotten: if that changes, it's because a record
-// on its route goes, which starts a new chain of doubts that leads to it.
-fn Tracer.sweep(edit self, in_reach: [Bool]) {
-  for doubt in @doubts.take() {
-    if not in_reach[doubt.record] { @lose(doubt.record, :shared_by(doubt.sharer)) }
+// Settles doubts one at a time, until there are none or the allowance is spent. Every loss has been
+// cascaded when it returns.
+fn Tracer.cascade_and_search(edit self, graph: Graph, holds: Holds, allowance: Int) {
+  var steps_left = allowance
+  loop {
+    @cascade(holds)
+    if steps_left <= 0 { return }
+    level = @doubts.find_where(waiting => not waiting.is_empty()) else return
+    doubt = @doubts[level].pop_front() else panic("this level has a doubt")
+    (verdict, steps) = @search(graph, holds, doubt.record, step_limit(level))
+    steps_left -= steps
+    match verdict {
+      :in_reach => {}
+      :out_of_reach => @lose(doubt.record, :shared_by(doubt.sharer))
+      :undecided => @doubts[level + 1].push_back(doubt)
+    }
+  }
+}
+
+// Looks for a permanent record among the holders of `start`, their holders and so on, and returns
+// the verdict and the number of links that it followed.
+fn Tracer.search(
+  edit self,
+  graph: Graph,
+  holds: Holds,
+  start: Id,
+  max_steps: Int,
+) -> (Verdict, Int) {
+  if not @may_be_in_reach[start] { return (:out_of_reach, 0) }
+
+  // Clearing a record's flag also shows that it's been visited. If the search runs out of holders,
+  // all that it visited are out of reach, and otherwise their flags are put back.
+  @visited.clear()
+  @visit(start)
+  var next = 0, steps = 0
+  while next < @visited.size {
+    record = @visited[next]
+    next += 1
+    if graph.is_permanent[record] { return (@abandon_search(:in_reach), steps) }
+    for holder in holds.holders_of(record) {
+      if steps == max_steps { return (@abandon_search(:undecided), steps) }
+      steps += 1
+      if @may_be_in_reach[holder] { @visit(holder) }
+    }
+  }
+
+  (:out_of_reach, steps)
+}
+
+fn Tracer.visit(edit self, record: Id) {
+  @may_be_in_reach[record] = false
+  @visited.push(record)
+}
+
+fn Tracer.abandon_search(edit self, verdict: Verdict) -> Verdict {
+  for record in @visited { @may_be_in_reach[record] = true }
+  verdict
+}
+
+// Settles every doubt, just after a marking.
+fn Tracer.sweep(edit self) {
+  for level in 0..level_count {
+    while @doubts[level].pop_front() is some(doubt) {
+      if not @may_be_in_reach[doubt.record] { @lose(doubt.record, :shared_by(doubt.sharer)) }
+    }
   }
 }
 

@@ -59,8 +59,12 @@ test "records that were already out of reach go only with a record that holds th
 }
 
 // Compares the losses with the model's, and checks that each reason was true when it was given.
-fn check_against_model(museum: Museum) {
-  traced = trace_losses(graph_file.parse(museum.file()), museum.requested.map(record => Id(record)))
+fn check_against_model(museum: Museum, search_allowance: Size?) {
+  traced = trace_losses(
+    graph_file.parse(museum.file()),
+    museum.requested.map(record => Id(record)),
+    search_allowance,
+  )
   var gone = Set<Int>()
   for loss in traced.losses {
     target = Int(loss.record)
@@ -82,15 +86,20 @@ fn check_against_model(museum: Museum) {
   expect traced.goes == List.filled_by(museum.is_permanent.size, record => gone.has(record))
 }
 
+// With these it only marks, mixes the two in different amounts, or only searches.
+const search_allowances: List<Size?> = [0, 3, none, 1_000_000]
+
 test "random museums lose what the model says" {
   set_time_limit(120s)
+  search_allowance = each(search_allowances)
   for seed in 0..3000 {
-    check_against_model(Museum.random(seed, if seed < 2500 { 10 } else { 80 }))
+    check_against_model(Museum.random(seed, if seed < 2500 { 10 } else { 80 }), search_allowance)
   }
 }
 
 test "every way to own and share among three records and a permanent one matches the model" {
   set_time_limit(120s)
+  search_allowance = each(search_allowances)
   pairs = [(0, 1), (0, 2), (0, 3), (1, 2), (1, 3), (2, 1), (2, 3), (3, 1), (3, 2)]
   for choices in 0..3.pow(pairs.size) {
     var ties = List<Tie>()
@@ -101,6 +110,9 @@ test "every way to own and share among three records and a permanent one matches
       }
     }
 
-    check_against_model(Museum { is_permanent: [true, false, false, false], ties, requested: [1] })
+    check_against_model(
+      Museum { is_permanent: [true, false, false, false], ties, requested: [1] },
+      search_allowance,
+    )
   }
 }

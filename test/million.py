@@ -1,0 +1,137 @@
+#!/usr/bin/env python3
+"""Plans and applies a deletion in graphs of a million records, with the built program, $PROGRAM.
+
+Each graph is made so that its losses are known, and is checked against those. To choose the graphs,
+name them as arguments. worst_case is slow, so it's left to slow/worst_case.sh.
+"""
+import os
+import random
+import subprocess
+import sys
+import time
+
+RECORDS = 1_000_000
+
+# This is loose enough for a slow, busy machine. Marking once for each round would take hours.
+TIME_LIMIT_SECONDS = 60
+
+
+def museum():
+    """Exhibitions own labels and share photographs, and a wing with half of them is deleted."""
+    rng = random.Random(1)
+    shows = RECORDS // 100
+    yield "root", "shares", "gone-start"
+    for show in range(shows):
+        if show % 2:
+            yield "gone-start", "owns", f"gone-show-{show}"
+        else:
+            yield "root", "shares", f"kept-show-{show}"
+
+    def show_name(show):
+        return f"{'gone' if show % 2 else 'kept'}-show-{show}"
+
+    for item in range((RECORDS - shows) // 3):
+        first, second, third = (rng.randrange(shows) for _ in range(3))
+        label = f"{'gone' if first % 2 else 'kept'}-label-{item}"
+        fate = "gone" if first % 2 and second % 2 else "kept"
+        photo, negative = f"{fate}-photo-{item}", f"{fate}-negative-{item}"
+        yield show_name(first), "owns", label
+        yield show_name(first), "shares", photo
+        yield show_name(second), "shares", photo
+        yield photo, "owns", negative
+        yield negative, "shares", photo
+        yield photo, "protects", negative
+        yield label, "mentions", photo
+        yield label, "mentions", show_name(third)
+        yield show_name(third), "mentions", negative
+
+
+def chain():
+    """Each record shares the next, so the losses are a million deep."""
+    yield "root", "shares", "gone-start"
+    yield "gone-start", "shares", "gone-0"
+    for link in range(RECORDS):
+        yield f"gone-{link}", "shares", f"gone-{link + 1}"
+
+
+def dominoes(count, ring_size, extra_links=lambda domino, number: []):
+    """Each domino is shared by the root, and goes when the ring that owns it falls out of reach."""
+    domino = "gone-start"
+    for number in range(count):
+        yield "root", "shares", domino
+        yield domino, "shares", f"gone-ring-{number}-0"
+        ring = [f"gone-ring-{number}-{at}" for at in range(ring_size)]
+        for at in range(ring_size):
+            yield ring[at - 1], "shares", ring[at]
+        yield from extra_links(domino, number)
+        domino = f"gone-domino-{number}"
+        yield f"gone-ring-{number}-0", "owns", domino
+
+
+def rounds():
+    """Cascading and marking have to alternate a third of a million times."""
+    return dominoes(RECORDS // 3, 2)
+
+
+def corridor(length):
+    """Records that share both their neighbors, and that the root only holds at the far end."""
+    yield "root", "shares", f"kept-{length}"
+    for at in range(length):
+        yield f"kept-{at}", "shares", f"kept-{at + 1}"
+        yield f"kept-{at + 1}", "shares", f"kept-{at}"
+
+
+def far_routes():
+    """Every round also casts doubt on records whose only lasting route is a very long one."""
+    count = RECORDS // 4
+    yield from corridor(count)
+    yield from dominoes(
+        count, 2, lambda domino, at: [(domino, "shares", f"kept-{end}") for end in (0, at)]
+    )
+
+
+def worst_case():
+    """Every round has about √size doubts with long routes, and a ring of about √size records."""
+    side = 700
+    yield from corridor(side * side)
+
+    def shared_row(domino, row):
+        return [(domino, "shares", f"kept-{row * side + at}") for at in range(side)]
+
+    yield from dominoes(side, side, shared_row)
+
+
+def check(shape):
+    links = list(shape())
+    names = dict.fromkeys(name for source, _, target in links for name in (source, target))
+    lines = [f"{'permanent' if name == 'root' else 'record'} {name}\n" for name in names]
+    lines += [f"{source} {kind} {target}\n" for source, kind, target in links]
+    random.Random(2).shuffle(lines)  # File order then gives the program no help.
+    with open("graph", "w") as graph:
+        graph.writelines(lines)
+
+    with open("plan", "w") as plan:
+        plan_seconds = run(["plan", "graph", "gone-start"], plan)
+    with open("plan") as plan:
+        removed = [line.split()[1] for line in plan if line.startswith("remove ")]
+    assert sorted(removed) == sorted(name for name in names if name.startswith("gone-"))
+
+    apply_seconds = run(["apply", "graph", "plan"], None)
+    with open("graph") as graph:
+        assert graph.read() == "".join(line for line in lines if "gone-" not in line)
+
+    print(
+        f"{shape.__name__}: {len(names):,} records, {len(links):,} links, {len(removed):,} removed,"
+        f" plan {plan_seconds:.2f} s, apply {apply_seconds:.2f} s"
+    )
+
+
+def run(arguments, output):
+    start = time.monotonic()
+    command = [os.environ["PROGRAM"], *arguments]
+    subprocess.run(command, stdout=output, check=True, timeout=TIME_LIMIT_SECONDS)
+    return time.monotonic() - start
+
+
+for name in sys.argv[1:] or ["museum", "chain", "rounds", "far_routes"]:
+    check(globals()[name])
