@@ -11,6 +11,9 @@ import ./names { Id, Names }
 // A line can bring in two new names, so this keeps every id within 32 bits.
 const max_lines = (1 << 31) - 1
 
+// The names of this many lines are looked up together.
+const batch_size = 128
+
 // Some editors put this at the start of a file. It isn't part of the first line.
 pub const byte_order_mark = "\u{feff}"
 
@@ -43,27 +46,55 @@ pub BadGraph is Shown {
 
 pub fn parse(contents: [u8]) -> Graph {
   text = decode(contents)
-  var names = Names.new(), lines = List<Line>(), permanent = List<Id>()
+  var builder = Builder { names: Names.new() }
+  var batch = List<Statement>(), batch_names = List<Str>(), line_number = 0
   for line in text.split('\n') {
-    line_number = lines.size + 1
+    line_number += 1
     if line_number > max_lines { fail BadGraph { line_number, problem: :too_many_lines } }
-    statement = parse_line(line) catch problem { fail BadGraph { line_number, problem } }
-    match statement {
-      :blank => lines.push(:blank)
-      :record(name, is_permanent) => {
-        id = names.add(name)
-        if is_permanent { permanent.push(id) }
-        lines.push(:record(id))
-      }
-      :link(source, kind, target) =>
-        lines.push(:link(Link { source: names.add(source), kind, target: names.add(target) }))
+    statement = parse_line(line, edit batch_names) catch problem {
+      fail BadGraph { line_number, problem }
+    }
+
+    batch.push(statement)
+    if batch.size == batch_size {
+      builder.add(batch, batch_names)
+      batch.clear()
+      batch_names.clear()
     }
   }
 
-  check_declarations(names, lines)
-  var is_permanent = List.filled(names.count(), false)
-  for id in permanent { is_permanent[id] = true }
-  Graph { names, is_permanent, lines }
+  builder.add(batch, batch_names)
+  builder.finish()
+}
+
+// A line whose names haven't been looked up yet. Each number is a position in its batch's names.
+type Statement =
+  | blank
+  | record(name: Size, is_permanent: Bool)
+  | link(source: Size, Kind, target: Size)
+
+type Builder { names: Names, lines: List<Line> = [], permanent: List<Id> = [] }
+
+fn Builder.add(edit self, batch: [Statement], batch_names: [Str]) {
+  ids = @names.add_all(batch_names)
+  for statement in batch {
+    match statement {
+      :blank => @lines.push(:blank)
+      :record(name, is_permanent) => {
+        if is_permanent { @permanent.push(ids[name]) }
+        @lines.push(:record(ids[name]))
+      }
+      :link(source, kind, target) =>
+        @lines.push(:link(Link { source: ids[source], kind, target: ids[target] }))
+    }
+  }
+}
+
+fn Builder.finish(take self) -> Graph {
+  check_declarations(@names, @lines)
+  var is_permanent = List.filled(@names.count(), false)
+  for id in @permanent { is_permanent[id] = true }
+  Graph { names: take @names, is_permanent, lines: take @lines }
 }
 
 // Returns the file with only the lines whose flags are set, each exactly as it was.
@@ -93,11 +124,10 @@ fn decode(contents: [u8]) -> Str {
   text.trim_prefix(byte_order_mark)
 }
 
-// A line whose names haven't been looked up yet.
-type Statement = blank | record(name: Str, is_permanent: Bool) | link(Str, Kind, Str)
-
 // The number of words tells a declaration from a link, so no name is reserved.
-fn parse_line(line: Str) -> Statement {
+fn parse_line(line: Str, edit names: List<Str>) -> Statement {
+  from line
+
   var words: [Str; 3] = ["", "", ""]
   var count = 0
   for word in line.words() {
@@ -111,11 +141,14 @@ fn parse_line(line: Str) -> Statement {
     0 => :blank
     2 if words[0] == "record" or words[0] == "permanent" => {
       if words[1].chars.any(c => c.is_unsafe_to_print()) { fail Problem.unprintable_name }
-      :record(words[1], words[0] == "permanent")
+      names.push(words[1])
+      :record(names.size - 1, words[0] == "permanent")
     }
     3 => {
       kind = Kind.from_name(words[1]) else fail Problem.unknown_kind(words[1])
-      :link(words[0], kind, words[2])
+      names.push(words[0])
+      names.push(words[2])
+      :link(names.size - 2, kind, names.size - 1)
     }
     else => fail Problem.malformed
   }
