@@ -1,4 +1,6 @@
 // A deletion plan, and the rules that refuse one.
+import ./audit
+import ./flags { flags_for, is_set }
 import ./graph { Graph, Link }
 import ./names { Id }
 import ./tracing { Loss }
@@ -18,14 +20,18 @@ pub fn Plan.is_refused(self) -> Bool { not @obstacles.is_empty() }
 pub fn Plan.new(graph: Graph, requested: [Id]) -> Plan {
   claim result.is_refused()
     == not (keeps_protected(graph, result.goes) and keeps_permanent(graph, requested, result.goes))
+  claim audit.cascades(graph, requested, result.goes)
+  claim audit.keeps_shared(graph, requested, result.goes)
 
   traced = tracing.trace_losses(graph, requested)
+  if not audit.passes(graph, requested, traced.goes, traced.in_reach) {
+    panic("the traced losses break the rules")
+  }
+
   is_requested = flags_for(requested, graph.record_count())
   obstacles = protections(graph, traced.goes) + permanent_losses(graph, is_requested, traced.goes)
   Plan { losses: traced.losses, goes: traced.goes, obstacles }
 }
-
-pub spec fn is_set(flags: [Bool], id: Int) -> Bool { 0 <= id < flags.size and flags[id] }
 
 // Whatever a surviving record protects survives too.
 pub spec fn keeps_protected(graph: Graph, goes: [Bool]) -> Bool {
@@ -68,16 +74,4 @@ fn permanent_losses(graph: Graph, is_requested: [Bool], goes: [Bool]) -> List<Ob
   }
 
   found
-}
-
-// Returns a flag for each record, which is set for those in `ids`.
-pub fn flags_for(ids: [Id], record_count: Size) -> List<Bool> {
-  claim result.size == record_count
-  claim every id in 0..record_count {
-    result[id] == any named in ids { named == id }
-  }
-
-  var flags = List.filled(record_count, false)
-  for id in ids { flags[id] = true }
-  flags
 }

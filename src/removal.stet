@@ -1,7 +1,9 @@
 // Decides whether a saved plan may be applied to a graph, and which of the graph's lines then stay.
+import ./audit
+import ./flags { flags_for, is_set }
 import ./graph { Graph, Line }
 import ./names { Id }
-import ./plan { Plan, flags_for, is_set, keeps_permanent, keeps_protected }
+import ./plan { Plan, keeps_permanent, keeps_protected }
 
 // The records that a saved plan removes, and those among them that were requested.
 pub data Listing { removed: List<Id> = [], requested: List<Id> = [] }
@@ -69,6 +71,10 @@ pub fn lines_that_stay(graph: Graph, listing: Listing) -> List<Bool> {
 fn check_up_to_date(graph: Graph, requested: [Id], is_listed: [Bool]) {
   claim if succeeds {
     keeps_protected(graph, is_listed) and keeps_permanent(graph, requested, is_listed)
+  }
+
+  claim if succeeds {
+    audit.cascades(graph, requested, is_listed) and audit.keeps_shared(graph, requested, is_listed)
   }
 
   today = Plan(graph, requested)

@@ -21,7 +21,8 @@ pub data Loss { record: Id, reason: Reason }
 
 pub data Trace {
   losses: List<Loss>,
-  goes: List<Bool>,  // by id
+  goes: List<Bool>,      // by id
+  in_reach: List<Bool>,  // by id, once all the losses have gone
 }
 
 // `search_allowance` is how many steps of searching may come between markings. It changes the
@@ -37,7 +38,11 @@ pub fn trace_losses(graph: Graph, requested: [Id], search_allowance: Size? = non
     tracer.may_be_in_reach = mark(graph, holds, tracer.goes)
     tracer.sweep()
     if tracer.is_settled() {
-      return Trace { losses: take tracer.losses, goes: take tracer.goes }
+      return Trace {
+        losses: take tracer.losses,
+        goes: take tracer.goes,
+        in_reach: take tracer.may_be_in_reach,
+      }
     }
   }
 }

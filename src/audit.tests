@@ -1,0 +1,30 @@
+import ./graph_file
+
+// Audits an answer to deleting `show`. Each letter stands for one record, in order: g if it goes,
+// r if it stays and is marked as in reach, and - if neither.
+fn accepts(answer: Str) -> Bool {
+  graph = graph_file.parse("""
+    permanent hall
+    record show
+    record label
+    record other-show
+    record photo
+    hall shares show
+    hall shares other-show
+    hall shares label
+    show owns label
+    show shares photo
+    other-show shares photo
+    """)
+  passes(graph, [1], answer.bytes.map(b => b == 'g'), answer.bytes.map(b => b == 'r'))
+}
+
+test "the audit accepts the right answer" { expect accepts("rggrr") }
+
+test "the audit rejects an answer that keeps a requested or owned record" {
+  expect not accepts(each("rrrrr", "rgrrr"))
+}
+
+test "the audit rejects the loss of a shared record, even if the marking hides its sharer" {
+  expect not accepts(each("rggrg", "rgg-g", "-gg-g"))
+}
