@@ -28,8 +28,7 @@ pub fn Plan.new(graph: Graph, requested: [Id]) -> Plan {
     panic("the traced losses break the rules")
   }
 
-  is_requested = flags_for(requested, graph.record_count())
-  obstacles = protections(graph, traced.goes) + permanent_losses(graph, is_requested, traced.goes)
+  obstacles = protections(graph, traced.goes) + permanent_losses(graph, requested, traced.goes)
   Plan { losses: traced.losses, goes: traced.goes, obstacles }
 }
 
@@ -67,7 +66,10 @@ fn protections(graph: Graph, goes: [Bool]) -> List<Obstacle> {
   found
 }
 
-fn permanent_losses(graph: Graph, is_requested: [Bool], goes: [Bool]) -> List<Obstacle> {
+fn permanent_losses(graph: Graph, requested: [Id], goes: [Bool]) -> List<Obstacle> {
+  claim result.is_empty() == keeps_permanent(graph, requested, goes)
+
+  is_requested = flags_for(requested, graph.record_count())
   var found = List<Obstacle>()
   for id, is_permanent in graph.is_permanent {
     if is_permanent and goes[id] and not is_requested[id] { found.push(:permanent(Id(id))) }
