@@ -140,7 +140,7 @@ fn parse_line(line: Str, edit names: List<Str>) -> Statement {
   match count {
     0 => :blank
     2 if words[0] == "record" or words[0] == "permanent" => {
-      if words[1].chars.any(c => c.is_unsafe_to_print()) { fail Problem.unprintable_name }
+      if not is_valid_name(words[1]) { fail Problem.unprintable_name }
       names.push(words[1])
       :record(names.size - 1, words[0] == "permanent")
     }
@@ -152,6 +152,11 @@ fn parse_line(line: Str, edit names: List<Str>) -> Statement {
     }
     else => fail Problem.malformed
   }
+}
+
+// A name that began with a byte-order mark would lose it, if a removal brought its line to the top.
+fn is_valid_name(name: Str) -> Bool {
+  not name.starts_with(byte_order_mark) and not name.chars.any(c => c.is_unsafe_to_print())
 }
 
 // Fails unless each name is declared exactly once.

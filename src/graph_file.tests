@@ -27,6 +27,13 @@ test "no name is reserved, and # only starts a comment at the start of a word" {
   expect graph.lines[3] == :link(Link { source: 0, kind: :owns, target: 1 })
 }
 
+test "a name can't begin with a byte-order mark" {
+  expect parse("record a\n\u{feff}b mentions c\nrecord \u{feff}b\nrecord c") fails BadGraph {
+    line_number: 3,
+    problem: :unprintable_name,
+  }
+}
+
 expect parse("").record_count() == 0
 
 test "a mistake is reported with its line" {
