@@ -20,3 +20,17 @@
 5. No permanent record goes unless I name it.
 6. Applying a plan removes exactly the listed records, and leaves no dangling links.
 7. If a plan can't be applied, or the run is cut short, my file isn't left half changed.
+
+## Other rules that a user would notice
+- A record that was already out of reach and stays still counts as a survivor, so its protections
+  hold. It doesn't keep what it owns or shares in reach.
+- Naming a record twice is the same as naming it once. A name that starts with `-` goes after `--`.
+- Names are compared byte for byte. One can't hold control characters or begin with a byte-order
+  mark. A graph has at most 2,147,483,647 lines, since ids have 32 bits.
+- A link may be repeated, or lead from a record to itself.
+- Each loss has one reason, even if several apply. It names a record that's higher up in the plan.
+- `apply` reads only which records a plan removes and which of those were requested, and needs the
+  total to be there, as its last line. So a plan outlasts any change to the graph that leaves its
+  losses the same, and a link to one of them that was added since is cut as well.
+- `apply` keeps the other lines byte for byte. A comment at the end of a removed line goes with it.
+- A plan can be applied only once, since its records are then missing.
