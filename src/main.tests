@@ -1,8 +1,11 @@
 // These tests run the real main on a simulated machine.
 import server/scenarios {
-  CommandResult, check_all_or_nothing, check_concurrent, read_file, run_command, write_file,
+  CommandResult, check_all_or_nothing, check_concurrent, read_file, read_file_bytes, run_command,
+  write_file,
 }
 import ./model { Museum }
+import ./plain
+import ./untidy { UntidyFile, damaged }
 
 const museum: Str = embed "../examples/museum.txt"
 
@@ -86,6 +89,56 @@ test "planning and applying leaves the graph that the model says" {
       expect after_plan(sample.file(), plan_text) == sample.file(without: sample.losses()).bytes
     }
   }
+}
+
+fn plain_complaint(error: plain.Complaint) -> CommandResult {
+  complaint(error.exit_code, "{system.unquoted_line(error.message)}")
+}
+
+// Returns the plan, after checking it against the plain version's.
+fn compare_plan(contents: [u8], records: [Text]) -> Text {
+  write_file("graph", contents)
+  found = run_command("plan graph {records.map(name => "'{name}'").join(" ")}")
+  stdout = plain.plan(contents, records) catch e {
+    expect found == plain_complaint(e)
+    return ""
+  }
+
+  expect found
+    == if stdout.contains("\nrefused: ") {
+      CommandResult { ..complaint(1, "the plan is refused"), stdout }
+    } else {
+      CommandResult { stdout }
+    }
+
+  stdout
+}
+
+fn compare_apply(contents: [u8], plan_text: Str) {
+  write_file("graph", contents)
+  write_file("saved", plan_text)
+  found = run_command("apply graph saved")
+  kept = plain.apply(contents, plan_text) catch e {
+    expect found == plain_complaint(e) and read_file_bytes("graph") == contents
+    return
+  }
+
+  expect found == CommandResult {} and read_file_bytes("graph") == kept
+}
+
+test "untidy and damaged files get the plain version's answers, byte for byte" with scenarios {
+  set_time_limit(120s)
+  first_seed = 100 * each(0..4)
+  scenarios.run(main, autostart: false, () => {
+    for seed in first_seed..first_seed + 100 {
+      sample = UntidyFile.random(seed, 24)
+      plan_text = compare_plan(sample.contents, sample.requested)
+      compare_apply(sample.contents, plan_text)
+      _ = compare_plan(damaged(sample.contents, seed), sample.requested)
+      compare_apply(damaged(sample.contents, seed), plan_text)
+      compare_apply(sample.contents, damaged(plan_text, seed).utf8_lossy())
+    }
+  })
 }
 
 table Change    | lines: Str                       | complaint: Str {

@@ -1,0 +1,290 @@
+// The whole program, written plainly. The real one has to print and save the same bytes, so this
+// has the same searches, which decide the order of the losses. It calls nothing of the program's.
+pub data Link { source: Int, verb: Text, target: Int }
+pub type Line = blank | record(Int) | link(Link)
+
+// The records are numbered in the order in which their names first appear.
+pub data Graph { ids: Map<Text, Int>, names: List<Text>, permanent: Set<Int>, lines: List<Line> }
+
+pub data Complaint { exit_code: u8, message: Text }
+
+const byte_order_mark = "\u{feff}"
+
+fn bad_line(index: Int, problem: Str) -> Complaint {
+  Complaint { exit_code: 2, message: "graph: line {index + 1}: {problem}" }
+}
+
+pub fn parse(contents: [u8]) -> Graph {
+  for index, line in contents.split('\n').list() {
+    if line.utf8() is none { fail bad_line(index, "it isn't UTF-8") }
+  }
+
+  var graph = Graph { ids: Map(), names: [], permanent: Set(), lines: [] }
+  for index, line in contents.utf8_lossy().trim_prefix(byte_order_mark).split('\n').list() {
+    graph.add_line(index, line)
+  }
+
+  var declared = Set<Int>()
+  for index, line in graph.lines {
+    :record(id) = line else continue
+    if declared.has(id) {
+      fail bad_line(index, "{graph.names[id]} is already declared")
+    }
+
+    declared.add(id)
+  }
+
+  for index, line in graph.lines {
+    :link(link) = line else continue
+    for id in [link.source, link.target] {
+      if declared.has(id) { continue }
+      fail bad_line(index, "{graph.names[id]} is never declared as a record")
+    }
+  }
+
+  graph
+}
+
+fn Graph.add_line(edit self, index: Int, line: Str) {
+  words = line.words().list()
+  parsed: Line = match words[..words.find_where(word => word.starts_with("#")) else words.size] {
+    [] => :blank
+    [keyword, name] if keyword == "record" or keyword == "permanent" => {
+      if name.starts_with(byte_order_mark) or name.chars.any(c => c.is_unsafe_to_print()) {
+        fail bad_line(index, "a name can't contain control characters")
+      }
+
+      id = @id_of(name)
+      if keyword == "permanent" { @permanent.add(id) }
+      :record(id)
+    }
+    [source, verb, target] => {
+      if verb is not "owns" | "shares" | "protects" | "mentions" {
+        fail bad_line(index, "expected owns, shares, protects or mentions, but found {verb}")
+      }
+
+      :link(Link { source: @id_of(source), verb, target: @id_of(target) })
+    }
+    else => fail bad_line(
+      index,
+      "expected `record NAME`, `permanent NAME` or a link such as `NAME owns NAME`",
+    )
+  }
+
+  @lines.push(parsed)
+}
+
+fn Graph.id_of(edit self, name: Str) -> Int {
+  if not @ids.has(name) {
+    @ids[name] = @names.size
+    @names.push(name)
+  }
+
+  @ids[name]
+}
+
+fn Graph.links(self) -> List<Link> {
+  @lines.filter_map(line => if line is :link(link) { link } else { none })
+}
+
+type Verdict = in_reach | out_of_reach | undecided
+
+type Tracer {
+  graph: read Graph,
+  holds: List<Link>,
+  may_be_in_reach: List<Bool>,
+  doubts: List<Deque<Link>>,  // by level
+  reasons: Map<Int, Text> = Map(),
+  cascaded: Int = 0,
+}
+
+// Returns the losses in order, each with its reason.
+pub fn trace(graph: Graph, requested: [Int], search_allowance: Size? = none) -> Map<Int, Text> {
+  var tracer = Tracer {
+    graph,
+    holds: graph.links().filter(link => link.verb is "owns" | "shares"),
+    may_be_in_reach: List.filled(graph.names.size, true),
+    doubts: List.filled_by(16, _ => Deque<Link>()),
+  }
+
+  for record in requested { tracer.lose(record, "requested") }
+  loop {
+    tracer.cascade_and_search(search_allowance else (graph.names.size + tracer.holds.size) / 2)
+    tracer.mark_and_sweep()
+    if tracer.cascaded == tracer.reasons.size { return tracer.reasons }
+  }
+}
+
+fn Tracer.lose(edit self, record: Int, reason: Str) {
+  if not @reasons.has(record) { @reasons[record] = reason }
+  @may_be_in_reach[record] = false
+}
+
+fn Tracer.lose_shared(edit self, doubt: Link) {
+  @lose(doubt.target, "shared by {@graph.names[doubt.source]}, and out of reach")
+}
+
+fn Tracer.cascade_and_search(edit self, allowance: Int) {
+  var steps_left = allowance
+  loop {
+    while @cascaded < @reasons.size {
+      lost = @reasons.keys()[@cascaded]
+      @cascaded += 1
+      for link in @holds.filter(hold => hold.source == lost) {
+        if link.verb == "owns" { @lose(link.target, "owned by {@graph.names[lost]}") }
+        if link.verb == "shares" { @doubts[0].push_back(link) }
+      }
+    }
+
+    if steps_left <= 0 { return }
+    level = @doubts.find_where(waiting => not waiting.is_empty()) else return
+    doubt = @doubts[level].pop_front() else panic("this level has a doubt")
+    (verdict, steps) = @search(doubt.target, 4 << (2 * level))
+    steps_left -= steps
+    if verdict is :out_of_reach { @lose_shared(doubt) }
+    if verdict is :undecided { @doubts[level + 1].push_back(doubt) }
+  }
+}
+
+fn Tracer.search(edit self, start: Int, max_steps: Int) -> (Verdict, Int) {
+  if not @may_be_in_reach[start] { return (:out_of_reach, 0) }
+  var visited: List<Int> = [start], next = 0, steps = 0
+  while next < visited.size {
+    record = visited[next]
+    next += 1
+    if @graph.permanent.has(record) { return (:in_reach, steps) }
+    for link in @holds {
+      if link.target != record { continue }
+      if steps == max_steps { return (:undecided, steps) }
+      steps += 1
+      if @may_be_in_reach[link.source] { visited.push_unique(link.source) }
+    }
+  }
+
+  for record in visited { @may_be_in_reach[record] = false }
+  (:out_of_reach, steps)
+}
+
+fn Tracer.mark_and_sweep(edit self) {
+  var reached = Set.of(@graph.permanent.keys().filter(record => not @reasons.has(record)))
+  loop {
+    size_before = reached.size
+    for link in @holds {
+      if reached.has(link.source) and not @reasons.has(link.target) { reached.add(link.target) }
+    }
+
+    if reached.size == size_before { break }
+  }
+
+  @may_be_in_reach = List.filled_by(@graph.names.size, record => reached.has(record))
+  for level in 0..@doubts.size {
+    while @doubts[level].pop_front() is some(doubt) {
+      if not reached.has(doubt.target) { @lose_shared(doubt) }
+    }
+  }
+}
+
+fn obstacles(graph: Graph, requested: [Int], goes: Map<Int, Text>) -> Text {
+  var text = ""
+  for link in graph.links() {
+    if link.verb == "protects" and goes.has(link.target) and not goes.has(link.source) {
+      text.add("refused: {graph.names[link.source]} stays, and protects ")
+      text.add("{graph.names[link.target]}\n")
+    }
+  }
+
+  for id, name in graph.names {
+    if graph.permanent.has(id) and goes.has(id) and not requested.has(id) {
+      text.add("refused: {name} is permanent, and wasn't requested\n")
+    }
+  }
+
+  text
+}
+
+// Returns what `plan` prints.
+pub fn plan(contents: [u8], records: [Text]) -> Text {
+  graph = parse(contents)
+  requested = records.map(name => {
+    graph.ids.get(name) else fail Complaint { exit_code: 2, message: "graph has no record {name}" }
+  })
+
+  goes = trace(graph, requested)
+  var text = goes.map((id, reason) => "remove {graph.names[id]} ({reason})\n").join("")
+  refusals = obstacles(graph, requested, goes)
+  if refusals != "" { return text + refusals }
+
+  cut = graph.links().filter(link => goes.has(link.target) and not goes.has(link.source))
+  for link in cut {
+    text.add("unlink {graph.names[link.source]} {link.verb} {graph.names[link.target]}\n")
+  }
+
+  text.add("total: remove {goes.size} of {graph.names.size.with_noun("record", "records")}, ")
+  text + "and cut {cut.size.with_noun("link", "links")} from those that stay\n"
+}
+
+fn out_of_date(why: Str) -> Complaint {
+  Complaint { exit_code: 1, message: "saved is out of date: {why}" }
+}
+
+// Returns the records that a saved plan removes, and those that were requested.
+fn listed_records(graph: Graph, plan_text: Str) -> (List<Int>, List<Int>) {
+  var removed = List<Int>(), requested = List<Int>(), has_total = false
+  for index, line in plan_text.trim_prefix(byte_order_mark).split('\n').list() {
+    if line.is_blank() { continue }
+    match line.trim().split_n(' ', 3) {
+      ["remove", name, reason] if not has_total => {
+        id = graph.ids.get(name) else fail out_of_date("it lists {name}, which isn't in the graph")
+        removed.push(id)
+        if reason == "(requested)" { requested.push(id) }
+      }
+      ["unlink", ..] if not has_total => {}
+      ["total:", ..] if not has_total => has_total = true
+      ["refused:", ..] if not has_total => fail Complaint {
+        exit_code: 1,
+        message: "saved: this plan was refused",
+      }
+      else => fail Complaint {
+        exit_code: 2,
+        message: "saved: line {index + 1}: this isn't a line of a plan",
+      }
+    }
+  }
+
+  if has_total { return (removed, requested) }
+  fail Complaint {
+    exit_code: 2,
+    message: "saved: this isn't a whole plan, since it doesn't end with a total",
+  }
+}
+
+// Returns what `apply` saves.
+pub fn apply(contents: [u8], plan_text: Str) -> List<u8> {
+  graph = parse(contents)
+  (removed, requested) = listed_records(graph, plan_text)
+  goes = trace(graph, requested)
+  for id, name in graph.names {
+    if goes.has(id) == removed.has(id) { continue }
+    if goes.has(id) {
+      fail out_of_date("it doesn't list {name}, which would go too")
+    }
+
+    fail out_of_date("it lists {name}, which would stay")
+  }
+
+  if obstacles(graph, requested, goes) != "" { fail out_of_date("it would now be refused") }
+
+  body = contents.strip_prefix(byte_order_mark) else contents
+  var kept = copy contents[..contents.size - body.size]
+  for index, text in body.split_inclusive('\n') {
+    stays = match graph.lines[index] {
+      :blank => true
+      :record(id) => not goes.has(id)
+      :link(link) => not goes.has(link.source) and not goes.has(link.target)
+    }
+
+    if stays { kept.extend(text) }
+  }
+
+  kept
+}
