@@ -7,14 +7,14 @@ fn accepts(answer: Str) -> Bool {
     permanent hall
     record show
     record label
-    record other-show
+    record other
     record photo
     hall shares show
-    hall shares other-show
+    hall shares other
     hall shares label
     show owns label
     show shares photo
-    other-show shares photo
+    other shares photo
     """)
   passes(graph, [1], answer.bytes.map(b => b == 'g'), answer.bytes.map(b => b == 'r'))
 }

@@ -1,21 +1,15 @@
-// The graph's text format. Each line is blank or has one of these forms, in any order:
-//
-//     record NAME
-//     permanent NAME
-//     NAME owns|shares|protects|mentions NAME
-//
-// A word that starts with # begins a comment.
-import ./graph { Graph, Kind, Line, Link }
-import ./names { Id, Names }
+// Reads a graph file, whose lines may come in any order. So it's read twice: once to collect the
+// names that it declares, and once to look up those in its links.
+import ./graph { Graph, Line, Link }
+import ./name_index { NameIndex, Word, no_id }
+import ./names { Id, Names, Shelves }
+import ./statements { BadLine, Statement, byte_order_mark, next_line, parse_line }
 
-// A line can bring in two new names, so this keeps every id within 32 bits.
+// This keeps every id within 31 bits.
 const max_lines = (1 << 31) - 1
 
 // The names of this many lines are looked up together.
 const batch_size = 128
-
-// Some editors put this at the start of a file. It isn't part of the first line.
-pub const byte_order_mark = "\u{feff}"
 
 pub type Problem =
   | not_utf8
@@ -45,56 +39,94 @@ pub BadGraph is Shown {
 }
 
 pub fn parse(contents: [u8]) -> Graph {
-  text = decode(contents)
-  var builder = Builder { names: Names.new() }
-  var batch = List<Statement>(), batch_names = List<Str>(), line_number = 0
-  for line in text.split('\n') {
+  if contents.find_invalid_utf8() is some(at) {
+    fail BadGraph { line_number: contents[..at].count(b => b == '\n') + 1, problem: :not_utf8 }
+  }
+
+  body = contents.strip_prefix(byte_order_mark) else contents
+  text = concat([body, "\n", [u8(0); names.max_short_size]])
+  var shelves = Shelves.new(), permanent = List<Word>(), at = 0, line_number = 0
+  while at <= body.size {
     line_number += 1
     if line_number > max_lines { fail BadGraph { line_number, problem: :too_many_lines } }
-    statement = parse_line(line, edit batch_names) catch problem {
-      fail BadGraph { line_number, problem }
+    statement = parse_line(text, at) catch e {
+      fail BadGraph { line_number, problem: problem_of(e) }
     }
 
-    batch.push(statement)
-    if batch.size == batch_size {
-      builder.add(batch, batch_names)
-      batch.clear()
-      batch_names.clear()
+    if statement is :record(name, is_permanent) {
+      shelves.add(name.in_text(text))
+      if is_permanent { permanent.push(name) }
     }
+
+    at = next_line(text, at)
   }
 
-  builder.add(batch, batch_names)
-  builder.finish()
+  declared = Names.of(shelves)
+  (index, _) = name_index.index_of(declared)
+  lines = read_lines(text, body.size, declared, index)
+  var is_permanent = List.filled(declared.count(), false)
+  for name in permanent {
+    is_permanent[index.find(declared, name.in_text(text)) else panic("it's declared")] = true
+  }
+
+  Graph { names: declared, index, is_permanent, lines }
 }
 
-// A line whose names haven't been looked up yet. Each number is a position in its batch's names.
-type Statement =
-  | blank
-  | record(name: Size, is_permanent: Bool)
-  | link(source: Size, Kind, target: Size)
+fn problem_of(bad_line: BadLine) -> Problem {
+  match bad_line {
+    :malformed => :malformed
+    :unknown_kind(word) => :unknown_kind(word)
+    :unprintable_name => :unprintable_name
+  }
+}
 
-type Builder { names: Names, lines: List<Line> = [], permanent: List<Id> = [] }
+// Fails unless each name is declared exactly once.
+fn read_lines(text: [u8], size: Size, declared: Names, index: NameIndex) -> List<Line> {
+  var lines = List<Line>(), is_declared = List.filled(declared.count(), false), at = 0
+  var batch = List<Statement>(), words = List<Word>(), undeclared: BadGraph? = none
+  while at <= size {
+    batch.clear()
+    words.clear()
+    while at <= size and batch.size < batch_size {
+      statement = parse_line(text, at) catch _ { panic("every line has been read once") }
+      if statement is :record(name, _) { words.push(name) }
+      if statement is :link(source, _, target) { words.extend([source, target]) }
+      batch.push(statement)
+      at = next_line(text, at)
+    }
 
-fn Builder.add(edit self, batch: [Statement], batch_names: [Str]) {
-  ids = @names.add_all(batch_names)
-  for statement in batch {
-    match statement {
-      :blank => @lines.push(:blank)
-      :record(name, is_permanent) => {
-        if is_permanent { @permanent.push(ids[name]) }
-        @lines.push(:record(ids[name]))
+    var ids = List.filled(words.size, no_id), next = 0
+    index.find_all(declared, text, words, edit ids)
+    for statement in batch {
+      line_number = lines.size + 1
+      match statement {
+        :blank => lines.push(:blank)
+        :record(..) => {
+          id = ids[next]
+          next += 1
+          if is_declared[id] {
+            fail BadGraph { line_number, problem: :declared_twice(declared.name(id)) }
+          }
+
+          is_declared[id] = true
+          lines.push(:record(id))
+        }
+        :link(_, kind, _) => {
+          for end in next..next + 2 {
+            if ids[end] != no_id or undeclared is not none { continue }
+            name = words[end].in_text(text).utf8_lossy()
+            undeclared = BadGraph { line_number, problem: :undeclared(name) }
+          }
+
+          lines.push(:link(Link { source: ids[next], kind, target: ids[next + 1] }))
+          next += 2
+        }
       }
-      :link(source, kind, target) =>
-        @lines.push(:link(Link { source: ids[source], kind, target: ids[target] }))
     }
   }
-}
 
-fn Builder.finish(take self) -> Graph {
-  check_declarations(@names, @lines)
-  var is_permanent = List.filled(@names.count(), false)
-  for id in @permanent { is_permanent[id] = true }
-  Graph { names: take @names, is_permanent, lines: take @lines }
+  if undeclared is some(error) { fail error }
+  lines
 }
 
 // Returns the file with only the lines whose flags are set, each exactly as it was.
@@ -113,70 +145,4 @@ pub fn keep_lines(contents: [u8], stays: [Bool]) -> List<u8> {
   }
 
   kept
-}
-
-fn decode(contents: [u8]) -> Str {
-  text = contents.utf8() else {
-    at = contents.find_invalid_utf8() else panic("bytes that aren't UTF-8 have an invalid one")
-    fail BadGraph { line_number: contents[..at].count(b => b == '\n') + 1, problem: :not_utf8 }
-  }
-
-  text.trim_prefix(byte_order_mark)
-}
-
-// The number of words tells a declaration from a link, so no name is reserved.
-fn parse_line(line: Str, edit names: List<Str>) -> Statement {
-  from line
-
-  var words: [Str; 3] = ["", "", ""]
-  var count = 0
-  for word in line.words() {
-    if word.starts_with("#") { break }
-    if count == words.size { fail Problem.malformed }
-    words[count] = word
-    count += 1
-  }
-
-  match count {
-    0 => :blank
-    2 if words[0] == "record" or words[0] == "permanent" => {
-      if not is_valid_name(words[1]) { fail Problem.unprintable_name }
-      names.push(words[1])
-      :record(names.size - 1, words[0] == "permanent")
-    }
-    3 => {
-      kind = Kind.from_name(words[1]) else fail Problem.unknown_kind(words[1])
-      names.push(words[0])
-      names.push(words[2])
-      :link(names.size - 2, kind, names.size - 1)
-    }
-    else => fail Problem.malformed
-  }
-}
-
-// A name that began with a byte-order mark would lose it, if a removal brought its line to the top.
-fn is_valid_name(name: Str) -> Bool {
-  not name.starts_with(byte_order_mark) and not name.chars.any(c => c.is_unsafe_to_print())
-}
-
-// Fails unless each name is declared exactly once.
-fn check_declarations(names: Names, lines: [Line]) {
-  var is_declared = List.filled(names.count(), false)
-  for index, line in lines {
-    :record(id) = line else continue
-    if is_declared[id] {
-      fail BadGraph { line_number: index + 1, problem: :declared_twice(names.name(id)) }
-    }
-
-    is_declared[id] = true
-  }
-
-  for index, line in lines {
-    :link(link) = line else continue
-    for id in [link.source, link.target] {
-      if not is_declared[id] {
-        fail BadGraph { line_number: index + 1, problem: :undeclared(names.name(id)) }
-      }
-    }
-  }
 }

@@ -1,3 +1,5 @@
+import ./graph { Kind }
+
 fn complaint(contents: [u8]) -> Text {
   _ = parse(contents) catch e { return "{e}" }
   "accepted"
@@ -6,10 +8,10 @@ fn complaint(contents: [u8]) -> Text {
 test "a link may come before its records, and comments count as blank" {
   graph = parse("hall shares vase # since 1998\n\n# Ming\nrecord vase\npermanent hall")
   expect graph.lines
-    == [:link(Link { source: 0, kind: :shares, target: 1 }), :blank, :blank, :record(1), :record(0)]
-  expect graph.is_permanent == [true, false]
-  expect graph.name(0) == "hall" and graph.names.find("vase") == 1
-  expect graph.names.find("Vase") is none
+    == [:link(Link { source: 1, kind: :shares, target: 0 }), :blank, :blank, :record(0), :record(1)]
+  expect graph.is_permanent == [false, true]
+  expect graph.name(1) == "hall" and graph.find("vase") == 0
+  expect graph.find("Vase") is none
 }
 
 test "each kind of link is read" {
@@ -24,7 +26,7 @@ test "a byte-order mark, tabs and CR LF make no difference" {
 test "no name is reserved, and # only starts a comment at the start of a word" {
   graph = parse("record record\nrecord owns\nrecord été#2\nrecord owns owns")
   expect graph.record_count() == 3 and graph.name(2) == "été#2"
-  expect graph.lines[3] == :link(Link { source: 0, kind: :owns, target: 1 })
+  expect graph.lines[3] == :link(Link { source: 1, kind: :owns, target: 0 })
 }
 
 test "a name can't begin with a byte-order mark" {

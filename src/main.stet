@@ -25,7 +25,7 @@ fn print_plan(graph_path: cli.File, records: [Text]) -> u8 {
   claim never uses files except [files.read]
 
   graph = graph_file.parse(io.read(graph_path.path()))
-  requested = records.map(name => graph.names.find(name) else fail UnknownRecord { name })
+  requested = records.map(name => graph.find(name) else fail UnknownRecord { name })
   plan = Plan(graph, requested)
   io.with_stdout(add => add(plan_file.format(graph, plan)))
   if plan.is_refused() { report(exit_refused, "the plan is refused") } else { 0 }

@@ -1,101 +1,77 @@
-// Numbers the records' names, so that the rest of the program can work on arrays.
+// The records' names, which are numbered so that the rest of the program can work on arrays.
 //
-// Looking names up is most of the work of reading a large graph, and nearly all of that is waiting
-// for memory. So this is a hash table of its own, which can fetch for many names at once.
-import xxh
+// Names of one size lie end to end on one shelf, so a name's place follows from its number, and
+// nothing else is stored for it.
 
-// A record's number. They count up from 0, in the order in which the names first appear.
+// A record's number. They count up from 0, shelf by shelf, in the order of the declarations.
 pub type Id = u32
 
-data Slot { hash: u32, id: Id }
+// A short name fits in a vector. Its shelf's number is its size, and all the others share shelf 0.
+pub const max_short_size = 32
+pub const shelf_count = max_short_size + 1
+pub const long_shelf = 0
 
-const no_id = Id.max_value()
-const empty_slot = Slot { hash: 0, id: no_id }
+pub type Shelf = Int where 0 <= it < shelf_count
+
+pub fn shelf_for(name_size: Size) -> Shelf {
+  if name_size <= max_short_size { name_size } else { long_shelf }
+}
+
+// Names that are still being collected.
+pub type Shelves {
+  bytes: List<List<u8>> = List.filled(shelf_count, List<u8>()),
+  long_starts: List<Size> = [0],  // long name n is between starts n and n + 1
+}
+
+pub fn Shelves.new() -> Shelves { Shelves {} }
+
+pub fn Shelves.add(edit self, name: [u8]) {
+  require name.size > 0
+
+  shelf = shelf_for(name.size)
+  @bytes[shelf].extend(name)
+  if shelf == long_shelf { @long_starts.push(@bytes[long_shelf].size) }
+}
+
+pub fn Shelves.count_on(self, shelf: Shelf) -> Size {
+  if shelf == long_shelf { @long_starts.size - 1 } else { @bytes[shelf].size / shelf }
+}
 
 pub type Names {
-  text: Text = "",                   // all the names, end to end
-  starts: List<Size> = [0],          // name n is `text[starts[n]..starts[n + 1]]`
-  slots: List<Slot> = [empty_slot],  // probed linearly. Its size is a power of two
+  bytes: List<List<u8>>,  // each shelf ends with padding, so that any name can be read as a vector
+  long_starts: List<Size>,
+  first_ids: [Id; shelf_count + 1],  // by shelf, and then the number of names
 }
 
-pub fn Names.new() -> Names { Names {} }
+pub fn Names.of(take shelves: Shelves) -> Names {
+  var first_ids = [Id(0); shelf_count + 1]
+  for shelf in 0..shelf_count {
+    first_ids[shelf + 1] = first_ids[shelf] + Id(shelves.count_on(shelf))
+  }
 
-pub fn Names.count(self) -> Size { @starts.size - 1 }
-
-pub fn Names.name(self, id: Id) -> Str { @text[@starts[id]..@starts[Int(id) + 1]] }
-
-pub fn Names.find(self, name: Str) -> Id? {
-  id = @slots[@position_of(name, hash_of(name))].id
-  if id == no_id { none } else { id }
+  var bytes = take shelves.bytes
+  for edit shelf in bytes { shelf.grow_by(max_short_size, 0) }
+  Names { bytes, long_starts: take shelves.long_starts, first_ids }
 }
 
-// Returns each name's id, which is the next free one if the name is new. It's quickest with a few
-// hundred names at a time, since what's fetched for them then stays in the cache.
-pub fn Names.add_all(edit self, names: [Str]) -> List<Id> {
-  while @slots.size < 2 * (@count() + names.size) { @grow() }
-  hashes = names.map(name => hash_of(name))
-  @prefetch(hashes)
-  List.filled_by(names.size, at => @add(names[at], hashes[at]))
-}
+pub fn Names.count(self) -> Size { @first_ids[shelf_count] }
 
-fn hash_of(name: Str) -> u32 { u32.wrap(xxh.xxh64(name)) }
+pub fn Names.first_id_on(self, shelf: Shelf) -> Id { @first_ids[shelf] }
 
-// Returns the position in the table at which the search for this hash begins.
-fn Names.home_of(self, hash: u32) -> Int { Int(hash) & (@slots.size - 1) }
+pub fn Names.count_on(self, shelf: Shelf) -> Size { @first_ids[shelf + 1] - @first_ids[shelf] }
 
-fn Names.position_after(self, position: Int) -> Int { (position + 1) & (@slots.size - 1) }
+// Returns the shelf's names end to end, and its padding.
+pub fn Names.on(self, shelf: Shelf) -> [u8] { @bytes[shelf] }
 
-// Returns the position of the name's slot, or else of the empty one where it belongs.
-fn Names.position_of(self, name: Str, hash: u32) -> Int {
-  var position = @home_of(hash)
-  loop {
-    slot = @slots[position]
-    if slot.id == no_id or (slot.hash == hash and @name(slot.id) == name) { return position }
-    position = @position_after(position)
+pub fn Names.bytes_of(self, id: Id) -> [u8] {
+  var shelf = 0
+  for later in 1..shelf_count { shelf += Int(@first_ids[later] <= id) }
+  position = Int(id - @first_ids[shelf])
+  if shelf == long_shelf {
+    @bytes[long_shelf][@long_starts[position]..@long_starts[position + 1]]
+  } else {
+    @bytes[shelf][position * shelf..][..shelf]
   }
 }
 
-fn Names.add(edit self, name: Str, hash: u32) -> Id {
-  require @count() < no_id
-
-  position = @position_of(name, hash)
-  if @slots[position].id == no_id {
-    @slots[position] = Slot { hash, id: Id(@count()) }
-    @text.add(name)
-    @starts.push(@text.size)
-  }
-
-  @slots[position].id
-}
-
-// A lookup reads a slot, then an offset and then a name. Each pass here fetches one of those.
-fn Names.prefetch(self, hashes: [u32]) {
-  for hash in hashes { @slots.prefetch(@home_of(hash)) }
-
-  var likely_ids = List<Id>()
-  for hash in hashes {
-    var position = @home_of(hash)
-    while @slots[position].id != no_id and @slots[position].hash != hash {
-      position = @position_after(position)
-    }
-
-    id = @slots[position].id
-    if id == no_id { continue }
-    @starts.prefetch(id)
-    likely_ids.push(id)
-  }
-
-  for id in likely_ids {
-    @text.bytes.prefetch(@starts[id])
-    @text.bytes.prefetch(@starts[Int(id) + 1] - 1)
-  }
-}
-
-fn Names.grow(edit self) {
-  for slot in replace(edit @slots, List.filled(2 * @slots.size, empty_slot)) {
-    if slot.id == no_id { continue }
-    var position = @home_of(slot.hash)
-    while @slots[position].id != no_id { position = @position_after(position) }
-    @slots[position] = slot
-  }
-}
+pub fn Names.name(self, id: Id) -> Str { @bytes_of(id).utf8() else panic("names are UTF-8") }

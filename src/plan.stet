@@ -18,10 +18,10 @@ pub type Plan {
 pub fn Plan.is_refused(self) -> Bool { not @obstacles.is_empty() }
 
 pub fn Plan.new(graph: Graph, requested: [Id]) -> Plan {
-  claim result.is_refused()
+  tested claim result.is_refused()
     == not (keeps_protected(graph, result.goes) and keeps_permanent(graph, requested, result.goes))
-  claim audit.cascades(graph, requested, result.goes)
-  claim audit.keeps_shared(graph, requested, result.goes)
+  tested claim audit.cascades(graph, requested, result.goes)
+  tested claim audit.keeps_shared(graph, requested, result.goes)
 
   traced = tracing.trace_losses(graph, requested)
   if not audit.passes(graph, requested, traced.goes, traced.in_reach) {
@@ -51,7 +51,7 @@ pub spec fn keeps_permanent(graph: Graph, requested: [Id], goes: [Bool]) -> Bool
 }
 
 fn protections(graph: Graph, goes: [Bool]) -> List<Obstacle> {
-  claim result.is_empty() == keeps_protected(graph, goes)
+  tested claim result.is_empty() == keeps_protected(graph, goes)
 
   var found = List<Obstacle>()
   for line in graph.lines {
@@ -67,13 +67,13 @@ fn protections(graph: Graph, goes: [Bool]) -> List<Obstacle> {
 }
 
 fn permanent_losses(graph: Graph, requested: [Id], goes: [Bool]) -> List<Obstacle> {
-  claim result.is_empty() == keeps_permanent(graph, requested, goes)
+  tested claim result.is_empty() == keeps_permanent(graph, requested, goes)
 
   is_requested = flags_for(requested, graph.record_count())
-  var found = List<Obstacle>()
+  var found = List<Id>()
   for id, is_permanent in graph.is_permanent {
-    if is_permanent and goes[id] and not is_requested[id] { found.push(:permanent(Id(id))) }
+    if is_permanent and goes[id] and not is_requested[id] { found.push(Id(id)) }
   }
 
-  found
+  graph.in_order_of_appearance(found).map(id => Obstacle.permanent(id))
 }

@@ -1,23 +1,23 @@
 import ./graph_file
 import ./model { Museum }
 
-// The records hall, show, label and loan have the ids 0 to 3.
+// The records hall, show, sign and loan have the ids 0 to 3.
 fn obstacles_to(requested: [Id], links: Str) -> List<Obstacle> {
-  records = "permanent hall\nrecord show\nrecord label\nrecord loan\nhall shares show\n"
+  records = "permanent hall\nrecord show\nrecord sign\nrecord loan\nhall shares show\n"
   Plan(graph_file.parse(records + links), requested).obstacles
 }
 
-const loan_protects_label = Obstacle.protection(Link { source: 3, kind: :protects, target: 2 })
+const loan_protects_sign = Obstacle.protection(Link { source: 3, kind: :protects, target: 2 })
 
 test "a survivor's protection refuses the plan, however the record would go" {
-  expect obstacles_to([2], "loan protects label") == [loan_protects_label]
-  expect obstacles_to([1], "show {each("owns", "shares")} label\nloan protects label")
-    == [loan_protects_label]
+  expect obstacles_to([2], "loan protects sign") == [loan_protects_sign]
+  expect obstacles_to([1], "show {each("owns", "shares")} sign\nloan protects sign")
+    == [loan_protects_sign]
 }
 
 test "a protector that goes too doesn't refuse the plan" {
-  expect obstacles_to([1, 3], "show owns label\nloan protects label") == []
-  expect obstacles_to([1], "show owns label\nshow shares loan\nloan protects label") == []
+  expect obstacles_to([1, 3], "show owns sign\nloan protects sign") == []
+  expect obstacles_to([1], "show owns sign\nshow shares loan\nloan protects sign") == []
   expect obstacles_to([1], "show protects show") == []
 }
 

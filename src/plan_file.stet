@@ -8,9 +8,9 @@
 //
 // A refused plan ends with a `refused:` line for each obstacle, in place of the total.
 import ./graph { Graph }
-import ./graph_file { byte_order_mark }
 import ./plan { Plan }
 import ./removal { Listing, Stale }
+import ./statements { byte_order_mark }
 
 pub type BadPlan = was_refused | unfinished | malformed(line_number: Int)
 
@@ -81,7 +81,7 @@ pub fn parse(text: Str, graph: Graph) -> Listing {
     match line.trim().cut(' ') {
       ("remove", some(rest)) => {
         (name, some(reason)) = rest.cut(' ') else fail BadPlan.malformed(line_number)
-        record = graph.names.find(name) else fail Stale.missing(name)
+        record = graph.find(name) else fail Stale.missing(name)
         listing.removed.push(record)
         if reason == "(requested)" { listing.requested.push(record) }
       }

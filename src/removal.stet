@@ -25,7 +25,7 @@ pub Stale is Shown {
 // Returns a flag for each of the graph's lines, which is set if the line stays.
 pub fn lines_that_stay(graph: Graph, listing: Listing) -> List<Bool> {
   // Exactly the listed records go, with the links to and from them, and every other line stays.
-  claim if succeeds {
+  tested claim if succeeds {
     result.size == graph.lines.size and every at, line in graph.lines {
       result[at] == match line {
         :blank => true
@@ -36,7 +36,7 @@ pub fn lines_that_stay(graph: Graph, listing: Listing) -> List<Bool> {
   }
 
   // No link that stays has lost the record at either end.
-  claim if succeeds {
+  tested claim if succeeds {
     every at, line in graph.lines {
       every declared_at, declaration in graph.lines {
         if result[at] and line is :link(link) and declaration is :record(id) {
@@ -47,7 +47,7 @@ pub fn lines_that_stay(graph: Graph, listing: Listing) -> List<Bool> {
   }
 
   // A protection is never cut, unless its protector is removed.
-  claim if succeeds {
+  tested claim if succeeds {
     every at, line in graph.lines {
       if line is :link(link) and link.kind is :protects {
         result[at] or listing.removed.has(link.source)
@@ -56,7 +56,7 @@ pub fn lines_that_stay(graph: Graph, listing: Listing) -> List<Bool> {
   }
 
   // No permanent record is removed unless it was requested.
-  claim if succeeds {
+  tested claim if succeeds {
     every id in listing.removed {
       if is_set(graph.is_permanent, id) { listing.requested.has(id) }
     }
@@ -69,11 +69,11 @@ pub fn lines_that_stay(graph: Graph, listing: Listing) -> List<Bool> {
 
 // The graph or the plan may have been edited since the plan was made, so this plans again.
 fn check_up_to_date(graph: Graph, requested: [Id], is_listed: [Bool]) {
-  claim if succeeds {
+  tested claim if succeeds {
     keeps_protected(graph, is_listed) and keeps_permanent(graph, requested, is_listed)
   }
 
-  claim if succeeds {
+  tested claim if succeeds {
     audit.cascades(graph, requested, is_listed) and audit.keeps_shared(graph, requested, is_listed)
   }
 
@@ -83,12 +83,9 @@ fn check_up_to_date(graph: Graph, requested: [Id], is_listed: [Bool]) {
 }
 
 fn first_difference(graph: Graph, goes: [Bool], is_listed: [Bool]) -> Stale {
-  for id in 0..graph.record_count() {
-    if goes[id] and not is_listed[id] { return :unlisted(graph.name(Id(id))) }
-    if is_listed[id] and not goes[id] { return :would_stay(graph.name(Id(id))) }
-  }
-
-  panic("the two lists differ")
+  differences = List.filled_by(goes.size, id => Id(id)).filter(id => goes[id] != is_listed[id])
+  id = graph.in_order_of_appearance(differences).first() else panic("the two lists differ")
+  if goes[id] { :unlisted(graph.name(id)) } else { :would_stay(graph.name(id)) }
 }
 
 fn stays(line: Line, goes: [Bool]) -> Bool {

@@ -15,7 +15,7 @@ fn losses_of(links: Str, requested: Str) -> Text {
   }
 
   graph = graph_file.parse(file)
-  ids = requested.words().map(name => graph.names.find(name) else panic("{name} is in a link"))
+  ids = requested.words().map(name => graph.find(name) else panic("{name} is in a link"))
   trace_losses(graph, ids).losses.map(loss => graph.name(loss.record)).join(" ")
 }
 

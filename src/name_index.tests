@@ -1,0 +1,74 @@
+import ./names { Shelves }
+
+fn names_of(texts: [Text]) -> Names {
+  var shelves = Shelves.new()
+  for text in texts { shelves.add(text) }
+  Names.of(shelves)
+}
+
+fn find_in_one_batch(index: NameIndex, names: Names, texts: [Text]) -> List<Id?> {
+  var text = List<u8>(), words = List<Word>()
+  for name in texts {
+    words.push(Word { start: text.size, size: name.size })
+    text.extend(name)
+  }
+
+  text.grow_by(max_short_size, 'x')
+  var ids = List.filled(words.size, Id(0))
+  index.find_all(names, text, words, edit ids)
+  ids.map(id => if id == no_id { none } else { id })
+}
+
+// Checks the index against a list, in which the names are numbered by shelf and then in order.
+fn check_against_list(declared: [Text], others: [Text]) {
+  model = declared.sorted_by(text => if text.size > 32 { 0 } else { text.size })
+  names = names_of(declared)
+  (index, repeats) = index_of(names)
+  expect List.filled_by(names.count(), id => copy names.name(Id(id))) == model
+
+  var first_ids = Map<Text, Id>(), later_ids = List<Id>()
+  for id, text in model {
+    if first_ids.get_or_insert(text, Id(id)) != id { later_ids.push(Id(id)) }
+  }
+
+  expect repeats.sorted() == later_ids
+  wanted = declared + others
+  expect wanted.map(text => index.find(names, text)) == wanted.map(text => first_ids.get(text))
+  expect find_in_one_batch(index, names, wanted) == wanted.map(text => first_ids.get(text))
+}
+
+fn name_from(number: u8) -> Text { "é{number % 4}".pad_end(number / 6, '.') }
+
+test "names are numbered as a plain list would number them" (declared: List<u8>, others: List<u8>) {
+  check_against_list(declared.map(name_from), others.map(name_from) + ["é", "é1\u{0}", ""])
+}
+
+test "many names are all found" {
+  set_time_limit(120s)
+  check_against_list(List.filled_by(30_000, n => "r{n % 29_000}"), List.filled_by(999, n => "s{n}"))
+}
+
+fn hash_of_text(name: Str) -> u32 {
+  hash_of(concat([name, [u8(0); max_short_size]]), Word { start: 0, size: name.size })
+}
+
+test "two names with the same hash are told apart" {
+  set_time_limit(120s)
+  var seen = Map<u32, Text>(), number = 100_000
+  while not seen.has(hash_of_text("r{number}")) {
+    seen[hash_of_text("r{number}")] = "r{number}"
+    number += 1
+  }
+
+  second = "r{number}"
+  first = seen[hash_of_text(second)]
+  check_against_list([first], [second])
+  check_against_list([first, second, second], [])
+}
+
+test "names that overflow a bucket, a region and the end of the table are found" {
+  region = each(0, region_count - 1)
+  crowd = List.filled_by(5000, n => "r{n}").filter(name => region_of(hash_of_text(name)) == region)
+  expect crowd.size > 3 * bucket_size
+  check_against_list(crowd[1..] + crowd[2..], [crowd[0]])
+}

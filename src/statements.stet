@@ -1,0 +1,59 @@
+// One line of a graph file. It's blank or has one of these forms:
+//
+//     record NAME
+//     permanent NAME
+//     NAME owns|shares|protects|mentions NAME
+//
+// A word that starts with # begins a comment.
+import ./graph { Kind }
+import ./name_index { Word }
+
+// Some editors put this at the start of a file. It isn't part of the first line.
+pub const byte_order_mark = "\u{feff}"
+
+const gaps = ascii_set(" \t\r\u{c}")
+const word_ends = ascii_set(" \t\r\u{c}\n")
+
+pub type Statement =
+  | blank
+  | record(name: Word, is_permanent: Bool)
+  | link(source: Word, Kind, target: Word)
+
+pub type BadLine = malformed | unknown_kind(Text) | unprintable_name
+
+// Reads the line that starts at `start`, which has to end with a newline. The number of words tells
+// a declaration from a link, so no name is reserved.
+pub fn parse_line(text: [u8], start: Size) -> Statement {
+  var words = [Word { start: 0, size: 0 }; 3], count = 0, at = text.skip(start, gaps)
+  while text[at] != '\n' and text[at] != '#' {
+    if count == words.size { fail BadLine.malformed }
+    words[count] = Word { start: at, size: text[at..].find_in_or_end(word_ends) }
+    at = text.skip(at + words[count].size, gaps)
+    count += 1
+  }
+
+  keyword = words[0].in_text(text)
+  match count {
+    0 => :blank
+    2 if keyword == "record" or keyword == "permanent" => {
+      if not is_valid_name(words[1].in_text(text)) { fail BadLine.unprintable_name }
+      :record(words[1], keyword == "permanent")
+    }
+    3 => {
+      verb = words[1].in_text(text)
+      kind = Kind.all.first_where(kind => verb == kind.name)
+        else fail BadLine.unknown_kind(verb.utf8_lossy())
+      :link(words[0], kind, words[2])
+    }
+    else => fail BadLine.malformed
+  }
+}
+
+// A name that began with a byte-order mark would lose it, if a removal brought its line to the top.
+fn is_valid_name(name: [u8]) -> Bool {
+  name.utf8() is some(text)
+    and not text.starts_with(byte_order_mark)
+    and not text.chars.any(c => c.is_unsafe_to_print())
+}
+
+pub fn next_line(text: [u8], start: Size) -> Size { start + text[start..].find_or_end('\n') + 1 }
