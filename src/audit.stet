@@ -1,15 +1,13 @@
 // Checks the tracer's answer against the rules, in two passes over the graph. The tracer is written
 // for speed and isn't proved, but this is, and no plan is made without it.
 import ./flags { flags_for, is_set }
-import ./graph { Graph, Line }
+import ./graph { Graph, Link }
 import ./names { Id }
 
 // What's requested goes, and so does all that's owned by a record that goes.
 pub spec fn cascades(graph: Graph, requested: [Id], goes: [Bool]) -> Bool {
-  (every id in requested { is_set(goes, id) }) and every line in graph.lines {
-    if line is :link(link) and link.kind is :owns and is_set(goes, link.source) {
-      is_set(goes, link.target)
-    }
+  (every id in requested { is_set(goes, id) }) and every link in graph.links() {
+    if link.kind is :owns and is_set(goes, link.source) { is_set(goes, link.target) }
   }
 }
 
@@ -17,11 +15,11 @@ pub spec fn cascades(graph: Graph, requested: [Id], goes: [Bool]) -> Bool {
 pub spec fn keeps_shared(graph: Graph, requested: [Id], goes: [Bool]) -> Bool {
   every route: List<Id> {
     if is_route(graph, goes, route) {
-      every line in graph.lines {
-        if line is :link(link) and link.kind is :shares and link.source == route[route.size - 1] {
+      every link in graph.links() {
+        if link.kind is :shares and link.source == route[route.size - 1] {
           not is_set(goes, link.target)
             or requested.has(link.target)
-            or loses_an_owner(graph.lines, goes, link.target)
+            or loses_an_owner(graph.links(), goes, link.target)
         }
       }
     }
@@ -37,27 +35,21 @@ spec fn is_route(graph: Graph, goes: [Bool], route: [Id]) -> Bool {
 }
 
 spec fn owns_or_shares(graph: Graph, source: Id, target: Id) -> Bool {
-  any line in graph.lines {
-    line is :link(link)
-      and link.kind is :owns | :shares
-      and link.source == source
-      and link.target == target
+  any link in graph.links() {
+    link.kind is :owns | :shares and link.source == source and link.target == target
   }
 }
 
-spec fn loses_an_owner(lines: [Line], goes: [Bool], record: Int) -> Bool {
-  any line in lines {
-    line is :link(link)
-      and link.kind is :owns
-      and link.target == record
-      and is_set(goes, link.source)
+spec fn loses_an_owner(links: [Link], goes: [Bool], record: Int) -> Bool {
+  any link in links {
+    link.kind is :owns and link.target == record and is_set(goes, link.source)
   }
 }
 
 // `in_reach` is the tracer's last marking. It isn't trusted, but it saves marking again.
 pub fn passes(graph: Graph, requested: [Id], goes: [Bool], in_reach: [Bool]) -> Bool {
-  claim if result { cascades(graph, requested, goes) }
-  claim if result { keeps_shared(graph, requested, goes) }
+  tested claim if result { cascades(graph, requested, goes) }
+  tested claim if result { keeps_shared(graph, requested, goes) }
 
   must_go = forced_losses(graph, requested, goes)
   for id, is_permanent in graph.is_permanent {
@@ -65,12 +57,13 @@ pub fn passes(graph: Graph, requested: [Id], goes: [Bool], in_reach: [Bool]) -> 
     if is_permanent and not goes[id] and not in_reach[id] { return false }
   }
 
-  for line in graph.lines {
-    if line is :link(link) and link.kind.holds and in_reach[link.source] {
-      is_explained = if goes[link.target] { must_go[link.target] } else { in_reach[link.target] }
-      if not is_explained { return false }
-    }
-  }
+  unexplained = graph.links_where(link => {
+    link.kind.holds
+      and in_reach[link.source]
+      and not if goes[link.target] { must_go[link.target] } else { in_reach[link.target] }
+  })
+
+  if not unexplained.is_empty() { return false }
 
   prove every route: List<Id> {
     if is_route(graph, goes, route) { is_set(in_reach, route[route.size - 1]) }
@@ -83,23 +76,19 @@ pub fn passes(graph: Graph, requested: [Id], goes: [Bool], in_reach: [Bool]) -> 
 
 // Returns which records were requested or lose an owner.
 fn forced_losses(graph: Graph, requested: [Id], goes: [Bool]) -> List<Bool> {
-  claim result.size == graph.record_count()
-  claim every id in requested { is_set(result, id) }
-  claim every line in graph.lines {
-    if line is :link(link) and link.kind is :owns and is_set(goes, link.source) {
-      is_set(result, link.target)
-    }
+  tested claim result.size == graph.record_count()
+  tested claim every id in requested { is_set(result, id) }
+  tested claim every link in graph.links() {
+    if link.kind is :owns and is_set(goes, link.source) { is_set(result, link.target) }
   }
 
-  claim every id: Id {
-    if is_set(result, id) { requested.has(id) or loses_an_owner(graph.lines, goes, id) }
+  tested claim every id: Id {
+    if is_set(result, id) { requested.has(id) or loses_an_owner(graph.links(), goes, id) }
   }
 
   var must_go = flags_for(requested, graph.record_count())
-  for line in graph.lines {
-    if line is :link(link) and link.kind is :owns and goes[link.source] {
-      must_go[link.target] = true
-    }
+  for link in graph.links_where(link => link.kind is :owns and goes[link.source]) {
+    must_go[link.target] = true
   }
 
   must_go
@@ -112,8 +101,8 @@ proof fn route_is_marked(graph: Graph, goes: [Bool], marked: [Bool], route: [Id]
     if graph.is_permanent[id] and not is_set(goes, id) { is_set(marked, id) }
   }
 
-  require every line in graph.lines {
-    if line is :link(link) and link.kind is :owns | :shares and is_set(marked, link.source) {
+  require every link in graph.links() {
+    if link.kind is :owns | :shares and is_set(marked, link.source) {
       is_set(goes, link.target) or is_set(marked, link.target)
     }
   }

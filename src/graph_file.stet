@@ -1,15 +1,17 @@
 // Reads a graph file, whose lines may come in any order. So it's read twice: once to collect the
-// names that it declares, and once to look up those in its links.
-import ./graph { Graph, Line, Link }
-import ./name_index { NameIndex, Word, no_id }
-import ./names { Id, Names, Shelves }
-import ./statements { BadLine, Statement, byte_order_mark, next_line, parse_line }
+// names that it declares, and once to look up those in its links. Each time, all the cores work on
+// a piece at a time, so the file is never in memory at once.
+import cores
+import ./graph { Graph, Part }
+import ./link_lines { Mistake }
+import ./name_index { NameIndex }
+import ./names { Id, Names, Shelves, shelf_count }
+import ./pieces { Piece, byte_order_mark, usual_piece_size }
+import ./record_lines { Survey }
+import ./statements { BadLine }
 
 // This keeps every id within 31 bits.
 const max_lines = (1 << 31) - 1
-
-// The names of this many lines are looked up together.
-const batch_size = 128
 
 pub type Problem =
   | not_utf8
@@ -38,38 +40,115 @@ pub BadGraph is Shown {
   }
 }
 
-pub fn parse(contents: [u8]) -> Graph {
-  if contents.find_invalid_utf8() is some(at) {
-    fail BadGraph { line_number: contents[..at].count(b => b == '\n') + 1, problem: :not_utf8 }
-  }
+pub fn parse(contents: [u8], piece_size: Size = usual_piece_size) -> Graph {
+  read(contents.size, piece_size, (at, size) => copy contents[at..at + size])
+}
 
-  body = contents.strip_prefix(byte_order_mark) else contents
-  text = concat([body, "\n", [u8(0); names.max_short_size]])
-  var shelves = Shelves.new(), permanent = List<Word>(), at = 0, line_number = 0
-  while at <= body.size {
-    line_number += 1
-    if line_number > max_lines { fail BadGraph { line_number, problem: :too_many_lines } }
-    statement = parse_line(text, at) catch e {
-      fail BadGraph { line_number, problem: problem_of(e) }
-    }
-
-    if statement is :record(name, is_permanent) {
-      shelves.add(name.in_text(text))
-      if is_permanent { permanent.push(name) }
-    }
-
-    at = next_line(text, at)
-  }
+// `read_at(offset, size)` returns exactly those bytes of the file.
+//
+// A file with several mistakes is blamed for the first that isn't UTF-8, or else the first that's
+// wrong by itself, the first repeated declaration, or the first name that has none.
+pub fn read<E: Copy>(
+  file_size: Size,
+  piece_size: Size,
+  read_at: concurrent fn(Size, Size) -> List<u8> fails E,
+) -> Graph fails E | BadGraph {
+  ranges = pieces.ranges(file_size, piece_size)
+  Census { shelves, counts, permanent, .. } = cores.fold(
+    ranges,
+    :in_order,
+    Census {},
+    range => record_lines.survey(pieces.read(range, read_at)),
+    (edit census, take survey) => census.add(survey),
+  )
 
   declared = Names.of(shelves)
-  (index, _) = name_index.index_of(declared)
-  lines = read_lines(text, body.size, declared, index)
-  var is_permanent = List.filled(declared.count(), false)
-  for name in permanent {
-    is_permanent[index.find(declared, name.in_text(text)) else panic("it's declared")] = true
+  (index, repeats) = name_index.index_of(declared)
+  found = cores.map(List.filled_by(ranges.size, number => number), number => {
+    read_part(pieces.read(ranges[number], read_at), counts[number], declared, index)
+  })
+
+  var parts = List<Part>(), first_undeclared: BadGraph? = none
+  for (part, undeclared) in take found {
+    parts.push(part)
+    first_undeclared = first_undeclared else undeclared
   }
 
-  Graph { names: declared, index, is_permanent, lines }
+  check_repeats(parts, declared, repeats)
+  if first_undeclared is some(error) { fail error }
+
+  var is_permanent = List.filled(declared.count(), false)
+  for (shelf, position) in permanent { is_permanent[declared.first_id_on(shelf) + position] = true }
+  Graph { names: declared, index, is_permanent, parts }
+}
+
+// What the first reading finds.
+type Census {
+  shelves: Shelves = Shelves.new(),
+  permanent: List<(names.Shelf, u32)> = [],  // each one's shelf, and its position there
+  counts: List<Counts> = [],                 // by piece
+  line_count: Size = 0,
+}
+
+data Counts {
+  lines_before: Size,
+  names_before: [u32; shelf_count],
+  lines: Size,
+  records: Size,
+  has_bad_line: Bool,
+}
+
+fn Census.add(edit self, survey: Survey) {
+  if survey.first_not_utf8 is some(line) {
+    fail BadGraph { line_number: @line_count + line + 1, problem: :not_utf8 }
+  }
+
+  var names_before = [u32(0); shelf_count], records = 0
+  for shelf in 0..shelf_count {
+    names_before[shelf] = u32(@shelves.count_on(shelf))
+    records += survey.shelves.count_on(shelf)
+  }
+
+  @counts.push(Counts {
+    lines_before: @line_count,
+    names_before,
+    lines: survey.line_count,
+    records,
+    has_bad_line: survey.has_bad_line,
+  })
+
+  // A file that's too long is refused by the second reading, unless that finds an earlier mistake.
+  @line_count += survey.line_count
+  if @line_count > max_lines { return }
+  @shelves.add_all(survey.shelves)
+  for (shelf, position) in survey.permanent {
+    @permanent.push((shelf, names_before[shelf] + position))
+  }
+}
+
+// Also returns the complaint about the first name in it that's never declared.
+fn read_part(piece: Piece, counts: Counts, declared: Names, index: NameIndex) -> (Part, BadGraph?) {
+  first_line = counts.lines_before + 1
+  too_long = BadGraph { line_number: max_lines + 1, problem: :too_many_lines }
+  if first_line > max_lines { fail too_long }
+
+  var part = Part { sources: [], targets: [], outline: [], first_ids: counts.names_before }
+  for shelf in 0..shelf_count { part.first_ids[shelf] += declared.first_id_on(shelf) }
+  part.sources.reserve_exact(counts.lines - counts.records)
+  part.targets.reserve_exact(counts.lines - counts.records)
+  part.outline.reserve_exact(counts.lines)
+  undeclared = link_lines.read(piece, declared, index, edit part) catch Mistake { line, why } {
+    if first_line + line > max_lines { fail too_long }
+    fail BadGraph { line_number: first_line + line, problem: problem_of(why) }
+  }
+
+  if counts.lines_before + counts.lines > max_lines { fail too_long }
+  (
+    part,
+    undeclared.map(first => {
+      BadGraph { line_number: first_line + first.line, problem: :undeclared(first.name) }
+    }),
+  )
 }
 
 fn problem_of(bad_line: BadLine) -> Problem {
@@ -80,53 +159,21 @@ fn problem_of(bad_line: BadLine) -> Problem {
   }
 }
 
-// Fails unless each name is declared exactly once.
-fn read_lines(text: [u8], size: Size, declared: Names, index: NameIndex) -> List<Line> {
-  var lines = List<Line>(), is_declared = List.filled(declared.count(), false), at = 0
-  var batch = List<Statement>(), words = List<Word>(), undeclared: BadGraph? = none
-  while at <= size {
-    batch.clear()
-    words.clear()
-    while at <= size and batch.size < batch_size {
-      statement = parse_line(text, at) catch _ { panic("every line has been read once") }
-      if statement is :record(name, _) { words.push(name) }
-      if statement is :link(source, _, target) { words.extend([source, target]) }
-      batch.push(statement)
-      at = next_line(text, at)
-    }
-
-    var ids = List.filled(words.size, no_id), next = 0
-    index.find_all(declared, text, words, edit ids)
-    for statement in batch {
-      line_number = lines.size + 1
-      match statement {
-        :blank => lines.push(:blank)
-        :record(..) => {
-          id = ids[next]
-          next += 1
-          if is_declared[id] {
-            fail BadGraph { line_number, problem: :declared_twice(declared.name(id)) }
-          }
-
-          is_declared[id] = true
-          lines.push(:record(id))
-        }
-        :link(_, kind, _) => {
-          for end in next..next + 2 {
-            if ids[end] != no_id or undeclared is not none { continue }
-            name = words[end].in_text(text).utf8_lossy()
-            undeclared = BadGraph { line_number, problem: :undeclared(name) }
-          }
-
-          lines.push(:link(Link { source: ids[next], kind, target: ids[next + 1] }))
-          next += 2
-        }
+// `repeats` are the ids that were given to a name's later declarations.
+fn check_repeats(parts: [Part], declared: Names, repeats: [Id]) {
+  if repeats.is_empty() { return }
+  repeated = Set.of(repeats)
+  var line_number = 0
+  for part in parts {
+    for line in part.lines() {
+      line_number += 1
+      if line is :record(id) and repeated.has(id) {
+        fail BadGraph { line_number, problem: :declared_twice(declared.name(id)) }
       }
     }
   }
 
-  if undeclared is some(error) { fail error }
-  lines
+  panic("each repeat has a line")
 }
 
 // Returns the file with only the lines whose flags are set, each exactly as it was.

@@ -1,4 +1,6 @@
-import ./graph { Kind }
+import ./graph { Kind, Line, Link }
+import ./plain
+import ./untidy { UntidyFile, damaged }
 
 fn complaint(contents: [u8]) -> Text {
   _ = parse(contents) catch e { return "{e}" }
@@ -7,7 +9,7 @@ fn complaint(contents: [u8]) -> Text {
 
 test "a link may come before its records, and comments count as blank" {
   graph = parse("hall shares vase # since 1998\n\n# Ming\nrecord vase\npermanent hall")
-  expect graph.lines
+  expect graph.lines()
     == [:link(Link { source: 1, kind: :shares, target: 0 }), :blank, :blank, :record(0), :record(1)]
   expect graph.is_permanent == [false, true]
   expect graph.name(1) == "hall" and graph.find("vase") == 0
@@ -16,7 +18,7 @@ test "a link may come before its records, and comments count as blank" {
 
 test "each kind of link is read" {
   kind = each(Kind.all)
-  expect parse("record a\na {kind.name} a").lines[1] == :link(Link { source: 0, kind, target: 0 })
+  expect parse("record a\na {kind.name} a").lines()[1] == :link(Link { source: 0, kind, target: 0 })
 }
 
 test "a byte-order mark, tabs and CR LF make no difference" {
@@ -26,7 +28,7 @@ test "a byte-order mark, tabs and CR LF make no difference" {
 test "no name is reserved, and # only starts a comment at the start of a word" {
   graph = parse("record record\nrecord owns\nrecord été#2\nrecord owns owns")
   expect graph.record_count() == 3 and graph.name(2) == "été#2"
-  expect graph.lines[3] == :link(Link { source: 1, kind: :owns, target: 0 })
+  expect graph.lines()[3] == :link(Link { source: 1, kind: :owns, target: 0 })
 }
 
 test "a name can't begin with a byte-order mark" {
@@ -57,4 +59,34 @@ test "damaged input is read or rejected, and never panics" (position: u8, new_by
   at = Int(position) % contents.size
   if new_byte is some(byte) { contents[at] = byte } else { contents.truncate(at) }
   _ = complaint(contents)
+}
+
+// Says what each line was read as, or what's wrong with the file.
+fn reading(contents: [u8], piece_size: Size) -> List<Text> {
+  graph = parse(contents, piece_size) catch e { return ["graph: {e}"] }
+  graph.lines().map(line => match line {
+    :blank => ""
+    :record(id) => "{graph.name(id)} {graph.is_permanent[id]}"
+    :link(link) => "{graph.name(link.source)} {link.kind.name} {graph.name(link.target)}"
+  })
+}
+
+fn plain_reading(contents: [u8]) -> List<Text> {
+  graph = plain.parse(contents) catch e { return [e.message] }
+  graph.lines.map(line => match line {
+    :blank => ""
+    :record(id) => "{graph.names[id]} {graph.permanent.has(id)}"
+    :link(link) => "{graph.names[link.source]} {link.verb} {graph.names[link.target]}"
+  })
+}
+
+test "a file is read as the plain version reads it, wherever its pieces are cut" {
+  set_time_limit(120s)
+  piece_size = each(7, 100, 1000, usual_piece_size)
+  for seed in 0..300 {
+    sample = UntidyFile.random(seed, if piece_size < 1000 { 10 } else { 150 }).contents
+    for contents in [sample, damaged(sample, seed)] {
+      expect reading(contents, piece_size) == plain_reading(contents)
+    }
+  }
 }

@@ -8,11 +8,12 @@ pub type Holds {
 }
 
 pub fn Holds.of(graph: Graph) -> Holds {
-  targets = Groups.of(graph, 2 * graph.record_count(), link => {
+  links = graph.links_where(link => link.kind.holds)
+  targets = Groups.of(links, 2 * graph.record_count(), link => {
     (2 * Int(link.source) + Int(link.kind is :shares), link.target)
   })
 
-  sources = Groups.of(graph, graph.record_count(), link => (Int(link.target), link.source))
+  sources = Groups.of(links, graph.record_count(), link => (Int(link.target), link.source))
   Holds { targets, sources }
 }
 
@@ -30,22 +31,18 @@ pub fn Holds.held_by(self, id: Id) -> [Id] { @targets.run(2 * Int(id), 2) }
 type Groups { starts: List<u32>, ids: List<Id> }
 
 // A counting sort of the links that hold. `place` gives a link's group and the id to store there.
-fn Groups.of(graph: Graph, group_count: Int, place: fn(Link) -> (Int, Id)) -> Groups {
+fn Groups.of(links: [Link], group_count: Int, place: fn(Link) -> (Int, Id)) -> Groups {
   var starts = List.filled(group_count + 1, u32(0))
-  for line in graph.lines {
-    if line is :link(link) and link.kind.holds { starts[place(link).0] += 1 }
-  }
+  for link in links { starts[place(link).0] += 1 }
 
   for group in 1..starts.size { starts[group] += starts[group - 1] }
 
   // Each entry is now its group's end, and moves to its start as the group fills from the back.
   var ids = List.filled(starts[group_count], Id(0))
-  for line in reverse graph.lines {
-    if line is :link(link) and link.kind.holds {
-      (group, id) = place(link)
-      starts[group] -= 1
-      ids[starts[group]] = id
-    }
+  for link in reverse links {
+    (group, id) = place(link)
+    starts[group] -= 1
+    ids[starts[group]] = id
   }
 
   Groups { starts, ids }

@@ -1,8 +1,11 @@
 // The goes-with command. This is the only module that reads, prints or saves.
 import cli
+import file_changes
 import io
 import system
+import ./graph { Graph }
 import ./graph_file { BadGraph }
+import ./pieces { usual_piece_size }
 import ./plan { Plan }
 import ./plan_file { BadPlan }
 import ./removal { Stale }
@@ -21,10 +24,30 @@ Command is cli.Cli
 
 data UnknownRecord { name: Text }
 
+// Reads the graph a piece at a time, unless it comes from a pipe or changes as it's read.
+fn read_graph(path: Path) -> Graph {
+  file = io.open(path)
+  stat = file.stat()
+  if stat.kind is not :file or stat.size == 0 { return graph_file.parse(file.read_all()) }
+  graph_file.read(
+    stat.size,
+    usual_piece_size,
+    (at, size) => read_unchanged(file, stat, at, size),
+  ) catch io.Error { reason: :changed, .. } {
+    graph_file.parse(io.read(path))
+  }
+}
+
+fn read_unchanged(file: io.File, stat: io.Stat, at: Size, size: Size) -> List<u8> {
+  bytes = file.read_exact(at, size) else fail file.error(:changed)
+  if file.stat() != stat { fail file.error(:changed) }
+  bytes
+}
+
 fn print_plan(graph_path: cli.File, records: [Text]) -> u8 {
   claim never uses files except [files.read]
 
-  graph = graph_file.parse(io.read(graph_path.path()))
+  graph = read_graph(graph_path.path())
   requested = records.map(name => graph.find(name) else fail UnknownRecord { name })
   plan = Plan(graph, requested)
   io.with_stdout(add => add(plan_file.format(graph, plan)))
@@ -34,13 +57,20 @@ fn print_plan(graph_path: cli.File, records: [Text]) -> u8 {
 fn apply_plan(graph_path: cli.File, plan_path: cli.File) -> u8 {
   plan_text = io.read_text(plan_path.path())
 
-  // Runs on the same graph take turns here, and each replaces the whole file or none of it.
-  io.update(graph_path.path(), found => {
-    contents = found else fail io.error(graph_path.path(), :missing)
-    after_plan(contents, plan_text)
-  })
+  // Each run replaces the whole file or none of it, and starts again if another got there first.
+  path = graph_path.path()
+  loop {
+    found = file_changes.snapshot(path)
+    contents = found.bytes else fail io.error(path, :missing)
+    kept = after_plan(contents, plan_text)
+    if kept.size == contents.size {
+      io.sync(path)
+      return 0
+    }
 
-  0
+    found.replace_if_unchanged(path, kept) catch io.Error { reason: :changed, .. } { continue }
+    return 0
+  }
 }
 
 fn after_plan(contents: [u8], plan_text: Str) -> List<u8> {

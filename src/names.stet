@@ -33,6 +33,11 @@ pub fn Shelves.add(edit self, name: [u8]) {
   if shelf == long_shelf { @long_starts.push(@bytes[long_shelf].size) }
 }
 
+pub fn Shelves.add_all(edit self, later: Shelves) {
+  for start in later.long_starts[1..] { @long_starts.push(@bytes[long_shelf].size + start) }
+  for shelf, bytes in later.bytes { @bytes[shelf].extend(bytes) }
+}
+
 pub fn Shelves.count_on(self, shelf: Shelf) -> Size {
   if shelf == long_shelf { @long_starts.size - 1 } else { @bytes[shelf].size / shelf }
 }

@@ -34,10 +34,8 @@ pub fn Plan.new(graph: Graph, requested: [Id]) -> Plan {
 
 // Whatever a surviving record protects survives too.
 pub spec fn keeps_protected(graph: Graph, goes: [Bool]) -> Bool {
-  every line in graph.lines {
-    if line is :link(link) and link.kind is :protects and not is_set(goes, link.source) {
-      not is_set(goes, link.target)
-    }
+  every link in graph.links() {
+    if link.kind is :protects and not is_set(goes, link.source) { not is_set(goes, link.target) }
   }
 }
 
@@ -53,17 +51,9 @@ pub spec fn keeps_permanent(graph: Graph, requested: [Id], goes: [Bool]) -> Bool
 fn protections(graph: Graph, goes: [Bool]) -> List<Obstacle> {
   tested claim result.is_empty() == keeps_protected(graph, goes)
 
-  var found = List<Obstacle>()
-  for line in graph.lines {
-    if line is :link(link)
-        and link.kind is :protects
-        and goes[link.target]
-        and not goes[link.source] {
-      found.push(:protection(link))
-    }
-  }
-
-  found
+  graph
+    .links_where(link => link.kind is :protects and goes[link.target] and not goes[link.source])
+    .map(link => Obstacle.protection(link))
 }
 
 fn permanent_losses(graph: Graph, requested: [Id], goes: [Bool]) -> List<Obstacle> {

@@ -8,9 +8,9 @@
 //
 // A refused plan ends with a `refused:` line for each obstacle, in place of the total.
 import ./graph { Graph }
+import ./pieces { byte_order_mark }
 import ./plan { Plan }
 import ./removal { Listing, Stale }
-import ./statements { byte_order_mark }
 
 pub type BadPlan = was_refused | unfinished | malformed(line_number: Int)
 
@@ -58,16 +58,13 @@ fn add_obstacles(edit text: Text, graph: Graph, plan: Plan) {
 }
 
 fn add_ending(edit text: Text, graph: Graph, plan: Plan) {
-  var unlinked = 0
-  for line in graph.lines {
-    if line is :link(link) and plan.goes[link.target] and not plan.goes[link.source] {
-      text.add("unlink {graph.name(link.source)} {link.kind.name} {graph.name(link.target)}\n")
-      unlinked += 1
-    }
+  cut = graph.links_where(link => plan.goes[link.target] and not plan.goes[link.source])
+  for link in cut {
+    text.add("unlink {graph.name(link.source)} {link.kind.name} {graph.name(link.target)}\n")
   }
 
   records = graph.record_count().with_noun("record", "records")
-  links = unlinked.with_noun("link", "links")
+  links = cut.size.with_noun("link", "links")
   text.add("total: remove {plan.losses.size} of {records}, and cut {links} from those that stay\n")
 }
 

@@ -26,7 +26,7 @@ pub Stale is Shown {
 pub fn lines_that_stay(graph: Graph, listing: Listing) -> List<Bool> {
   // Exactly the listed records go, with the links to and from them, and every other line stays.
   tested claim if succeeds {
-    result.size == graph.lines.size and every at, line in graph.lines {
+    result.size == graph.lines().size and every at, line in graph.lines() {
       result[at] == match line {
         :blank => true
         :record(id) => not listing.removed.has(id)
@@ -37,8 +37,8 @@ pub fn lines_that_stay(graph: Graph, listing: Listing) -> List<Bool> {
 
   // No link that stays has lost the record at either end.
   tested claim if succeeds {
-    every at, line in graph.lines {
-      every declared_at, declaration in graph.lines {
+    every at, line in graph.lines() {
+      every declared_at, declaration in graph.lines() {
         if result[at] and line is :link(link) and declaration is :record(id) {
           if id == link.source or id == link.target { result[declared_at] }
         }
@@ -48,7 +48,7 @@ pub fn lines_that_stay(graph: Graph, listing: Listing) -> List<Bool> {
 
   // A protection is never cut, unless its protector is removed.
   tested claim if succeeds {
-    every at, line in graph.lines {
+    every at, line in graph.lines() {
       if line is :link(link) and link.kind is :protects {
         result[at] or listing.removed.has(link.source)
       }
@@ -64,7 +64,7 @@ pub fn lines_that_stay(graph: Graph, listing: Listing) -> List<Bool> {
 
   is_listed = flags_for(listing.removed, graph.record_count())
   check_up_to_date(graph, listing.requested, is_listed)
-  graph.lines.map(line => stays(line, is_listed))
+  graph.parts.flat_map(part => part.lines().map(line => stays(line, is_listed)))
 }
 
 // The graph or the plan may have been edited since the plan was made, so this plans again.

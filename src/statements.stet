@@ -7,9 +7,7 @@
 // A word that starts with # begins a comment.
 import ./graph { Kind }
 import ./name_index { Word }
-
-// Some editors put this at the start of a file. It isn't part of the first line.
-pub const byte_order_mark = "\u{feff}"
+import ./pieces { byte_order_mark }
 
 const gaps = ascii_set(" \t\r\u{c}")
 const word_ends = ascii_set(" \t\r\u{c}\n")
