@@ -3,7 +3,7 @@
 // a piece at a time, so the file is never in memory at once.
 import cores
 import ./graph { Graph, Part }
-import ./link_lines { Mistake }
+import ./link_lines
 import ./name_index { NameIndex }
 import ./names { Id, Names, Shelves, shelf_count }
 import ./pieces { Piece, byte_order_mark, usual_piece_size }
@@ -54,25 +54,30 @@ pub fn read<E: Copy>(
   read_at: concurrent fn(Size, Size) -> List<u8> fails E,
 ) -> Graph fails E | BadGraph {
   ranges = pieces.ranges(file_size, piece_size)
-  Census { shelves, counts, permanent, .. } = cores.fold(
+  Census { shelves, drafts, permanent, .. } = cores.fold(
     ranges,
     :in_order,
     Census {},
-    range => record_lines.survey(pieces.read(range, read_at)),
-    (edit census, take survey) => census.add(survey),
+    range => (range, record_lines.survey(pieces.read(range, read_at))),
+    (edit census, take surveyed) => census.add(surveyed.0, take surveyed.1),
   )
 
   declared = Names.of(shelves)
   (index, repeats) = name_index.index_of(declared)
-  found = cores.map(List.filled_by(ranges.size, number => number), number => {
-    read_part(pieces.read(ranges[number], read_at), counts[number], declared, index)
-  })
-
-  var parts = List<Part>(), first_undeclared: BadGraph? = none
-  for (part, undeclared) in take found {
-    parts.push(part)
-    first_undeclared = first_undeclared else undeclared
-  }
+  (Finished { parts, first_undeclared }, _) = cores.fold_stream(
+    drafts,
+    (edit waiting) => waiting.pop_front(),
+    :in_order,
+    Finished {},
+    (take draft) => {
+      piece = pieces.read(draft.range, read_at)
+      finish(draft, piece, declared, index)
+    },
+    (edit finished, take next) => {
+      finished.first_undeclared = finished.first_undeclared else next.1
+      finished.parts.push(take next.0)
+    },
+  )
 
   check_repeats(parts, declared, repeats)
   if first_undeclared is some(error) { fail error }
@@ -86,69 +91,71 @@ pub fn read<E: Copy>(
 type Census {
   shelves: Shelves = Shelves.new(),
   permanent: List<(names.Shelf, u32)> = [],  // each one's shelf, and its position there
-  counts: List<Counts> = [],                 // by piece
+  drafts: Deque<Draft> = Deque(),
   line_count: Size = 0,
 }
 
-data Counts {
+// What's known of a piece between the readings.
+type Draft {
+  range: pieces.Range,
   lines_before: Size,
   names_before: [u32; shelf_count],
-  lines: Size,
-  records: Size,
-  has_bad_line: Bool,
+  outline: List<u8>,
+  link_starts: List<u32>,
 }
 
-fn Census.add(edit self, survey: Survey) {
+type Finished { parts: List<Part> = [], first_undeclared: BadGraph? = none }
+
+fn Census.add(edit self, range: pieces.Range, take survey: Survey) {
+  lines_before = @line_count
   if survey.first_not_utf8 is some(line) {
-    fail BadGraph { line_number: @line_count + line + 1, problem: :not_utf8 }
+    fail BadGraph { line_number: lines_before + line + 1, problem: :not_utf8 }
   }
 
-  var names_before = [u32(0); shelf_count], records = 0
-  for shelf in 0..shelf_count {
-    names_before[shelf] = u32(@shelves.count_on(shelf))
-    records += survey.shelves.count_on(shelf)
-  }
-
-  @counts.push(Counts {
-    lines_before: @line_count,
-    names_before,
-    lines: survey.line_count,
-    records,
-    has_bad_line: survey.has_bad_line,
-  })
+  var names_before = [u32(0); shelf_count]
+  for shelf in 0..shelf_count { names_before[shelf] = u32(@shelves.count_on(shelf)) }
 
   // A file that's too long is refused by the second reading, unless that finds an earlier mistake.
-  @line_count += survey.line_count
-  if @line_count > max_lines { return }
-  @shelves.add_all(survey.shelves)
+  @line_count += survey.outline.size
+  if lines_before > max_lines { return }
+  if @line_count <= max_lines { @shelves.add_all(survey.shelves, range.file_size / 16) }
   for (shelf, position) in survey.permanent {
     @permanent.push((shelf, names_before[shelf] + position))
   }
+
+  @drafts.push_back(Draft {
+    range,
+    lines_before,
+    names_before,
+    outline: take survey.outline,
+    link_starts: take survey.link_starts,
+  })
 }
 
-// Also returns the complaint about the first name in it that's never declared.
-fn read_part(piece: Piece, counts: Counts, declared: Names, index: NameIndex) -> (Part, BadGraph?) {
-  first_line = counts.lines_before + 1
+// Also returns the complaint about the piece's first name that's never declared.
+fn finish(take draft: Draft, piece: Piece, declared: Names, index: NameIndex) -> (Part, BadGraph?) {
+  first_line = draft.lines_before + 1
   too_long = BadGraph { line_number: max_lines + 1, problem: :too_many_lines }
-  if first_line > max_lines { fail too_long }
-
-  var part = Part { sources: [], targets: [], outline: [], first_ids: counts.names_before }
-  for shelf in 0..shelf_count { part.first_ids[shelf] += declared.first_id_on(shelf) }
-  part.sources.reserve_exact(counts.lines - counts.records)
-  part.targets.reserve_exact(counts.lines - counts.records)
-  part.outline.reserve_exact(counts.lines)
-  undeclared = link_lines.read(piece, declared, index, edit part) catch Mistake { line, why } {
-    if first_line + line > max_lines { fail too_long }
-    fail BadGraph { line_number: first_line + line, problem: problem_of(why) }
+  links = link_lines.read(piece, take draft.link_starts, declared, index) catch mistake {
+    if first_line + mistake.line > max_lines { fail too_long }
+    fail BadGraph { line_number: first_line + mistake.line, problem: problem_of(mistake.why) }
   }
 
-  if counts.lines_before + counts.lines > max_lines { fail too_long }
-  (
-    part,
-    undeclared.map(first => {
-      BadGraph { line_number: first_line + first.line, problem: :undeclared(first.name) }
-    }),
-  )
+  if draft.lines_before + draft.outline.size > max_lines { fail too_long }
+  var first_ids = draft.names_before
+  for shelf in 0..shelf_count { first_ids[shelf] += declared.first_id_on(shelf) }
+  undeclared = links.undeclared.map(first => {
+    BadGraph { line_number: first_line + first.line, problem: :undeclared(first.name) }
+  })
+
+  part = Part {
+    sources: take links.sources,
+    targets: take links.targets,
+    outline: take draft.outline,
+    first_ids,
+  }
+
+  (part, undeclared)
 }
 
 fn problem_of(bad_line: BadLine) -> Problem {

@@ -1,5 +1,6 @@
 // The goes-with command. This is the only module that reads, prints or saves.
 import cli
+import cores
 import file_changes
 import io
 import system
@@ -84,6 +85,7 @@ fn report(exit_code: u8, message: Str) -> u8 {
 }
 
 fn main() -> u8 {
+  cores.use_huge_pages()
   command = cli.read<Command>("goes-with") catch e { return cli.report(e) }
   match command {
     :plan(graph, records) => print_plan(graph, records) catch e {

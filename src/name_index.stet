@@ -8,44 +8,44 @@ import hint
 import masks
 import parallel
 import xxh
-import ./names { Id, Names, Shelf, long_shelf, max_short_size, shelf_count }
+import ./names { Id, Names, Shelf, long_shelf, max_short_size, shelf_count, shelf_for }
 
 const bucket_size = 16
-const names_per_bucket = 11
-const empty_slot = u32.max_value()
+const names_per_bucket = 10
+
+// A slot holds its id plus one, so that a new table is empty without being written.
+type Bucket = [u32; bucket_size]
 
 pub const no_id = Id.max_value()
 
-// Where a name is in a text. At least `max_short_size` bytes have to follow its start.
+// Where a name is in a text.
 pub data Word { start: Size, size: Size }
 
 pub fn Word.in_text(self, text: [u8]) -> [u8] { text[@start..][..@size] }
 
-pub type NameIndex { slots: List<u32>, layout: Layout }
+pub type NameIndex { buckets: List<Bucket>, layout: Layout }
 
-data Layout { bucket_count: u32, id_mask: u32 }
+data Layout { bucket_count: u32, id_mask: u32, tag_unit: u32 }
 
-inline fn Layout.home_of(self, hash: u32) -> Size {
-  Int((u64(hash) * u64(@bucket_count)) >> 32) * bucket_size
-}
+inline fn Layout.home_of(self, hash: u32) -> u32 { u32((u64(hash) * u64(@bucket_count)) >> 32) }
 
 // The hash's high bits choose the bucket, so it's the low ones that go above the id.
-inline fn Layout.tag_of(self, hash: u32) -> u32 { hash *% (@id_mask + 1) }
+inline fn Layout.tag_of(self, hash: u32) -> u32 { hash *% @tag_unit }
 
-// Returns a bit for each of a bucket's slots that could be for a name with this hash.
-inline fn Layout.matches(self, bucket: [u32], hash: u32) -> u64 {
-  require bucket.size == bucket_size
+// This is -1 for an empty slot.
+inline fn Layout.id_in(self, slot: u32) -> Int { Int(slot & @id_mask) - 1 }
 
-  tag = @tag_of(hash)
+// Returns a bit for each of a bucket's slots that has this tag. An empty slot has a tag of 0.
+inline fn Layout.matches(self, bucket: Bucket, tag: u32) -> u64 {
   masks.bitmask_x16(k => (bucket[k] & ~@id_mask) == tag)
 }
 
-// The bytes of a short name, by its size, as four 64-bit masks.
-const name_masks: [[u64; 4]; max_short_size + 1] = make_name_masks()
+// A short name's bytes, by its size, as masks for the four numbers that it's read as.
+const name_masks: [[u64; 4]; shelf_count] = make_name_masks()
 
-fn make_name_masks() -> [[u64; 4]; max_short_size + 1] {
-  var made = [[u64(0); 4]; max_short_size + 1]
-  for size in 0..=max_short_size {
+fn make_name_masks() -> [[u64; 4]; shelf_count] {
+  var made = [[u64(0); 4]; shelf_count]
+  for size in 0..shelf_count {
     for byte in 0..size { made[size][byte / 8] |= u64(0xff) << (8 * (byte % 8)) }
   }
 
@@ -59,91 +59,157 @@ const salts: [u64; 4] = [
 
 inline fn folded_product(a: u64, b: u64) -> u64 { a.mul_high(b) ^ (a *% b) }
 
-inline fn hash_of(text: [u8], word: Word) -> u32 {
-  if word.size > max_short_size { return hash_of_long(word.in_text(text)) }
-  window = text[word.start..][..max_short_size]
-  mask = name_masks[word.size]
+// The name is at the start of the window.
+inline fn hash_of_short(window: [u8], size: Shelf) -> u32 {
+  require window.size >= max_short_size
+
   front = folded_product(
-    (window.load_le64(0) & mask[0]) ^ salts[0],
-    (window.load_le64(8) & mask[1]) ^ salts[1],
+    (window.load_le64(0) & name_masks[size][0]) ^ salts[0],
+    (window.load_le64(8) & name_masks[size][1]) ^ salts[1],
   )
 
   back = folded_product(
-    (window.load_le64(16) & mask[2]) ^ salts[2],
-    (window.load_le64(24) & mask[3]) ^ salts[3],
+    (window.load_le64(16) & name_masks[size][2]) ^ salts[2],
+    (window.load_le64(24) & name_masks[size][3]) ^ salts[3],
   )
 
   u32(((front ^ back) *% salts[0]) >> 32)
 }
 
-fn hash_of_long(name: [u8]) -> u32 {
-  hint.no_inline()
-  u32.wrap(xxh.xxh64(name))
+fn hash_of(name: [u8]) -> u32 {
+  if name.size > max_short_size { return u32.wrap(xxh.xxh64(name)) }
+  var window = [u8(0); max_short_size]
+  window[..name.size].copy_from(name)
+  hash_of_short(window, name.size)
 }
 
 pub fn NameIndex.find(self, names: Names, name: [u8]) -> Id? {
-  hash = hash_of(concat([name, [u8(0); max_short_size]]), Word { start: 0, size: name.size })
-  id = @search(names, name, hash)
+  hash = hash_of(name)
+  id = @search(names, name, @layout.home_of(hash), @layout.tag_of(hash))
   if id == no_id { none } else { id }
 }
 
-simd fn NameIndex.search(self, names: Names, name: [u8], hash: u32) -> Id {
+simd fn NameIndex.search(self, names: Names, name: [u8], home: Size, tag: u32) -> Id {
   hint.no_inline()
-  var home = @layout.home_of(hash)
+  var at = home
   loop {
-    bucket = @slots[home..][..bucket_size]
-    var matches = @layout.matches(bucket, hash)
+    var matches = @layout.matches(@buckets[at], tag)
     while matches != 0 {
-      slot = bucket[masks.first_set_bit(matches)]
-      id = slot & @layout.id_mask
-      if slot != empty_slot and names.bytes_of(id) == name { return id }
+      id = @layout.id_in(@buckets[at][masks.first_set_bit(matches)])
+      if names.is_name_of(id, name) { return Id(id) }
       matches = masks.clear_first_set_bit(matches)
     }
 
-    if bucket[bucket_size - 1] == empty_slot { return no_id }
-    home = (home + bucket_size) % @slots.size
+    if @buckets[at][bucket_size - 1] == 0 { return no_id }
+    at = if at + 1 == @buckets.size { 0 } else { at + 1 }
   }
 }
 
-// Sets each word's id, or `no_id` if it isn't a name. It's quickest with a few hundred words at a
-// time, since what's fetched for them then stays in the cache.
-pub simd fn NameIndex.find_all(self, names: Names, text: [u8], words: [Word], edit ids: [Id]) {
-  require ids.size == words.size
+// What's fetched for this many names stays in the nearest cache until it's used.
+pub const batch_size = 256
 
-  slots = @slots[..]
-  layout = @layout
+// A name is compared this many names after it's fetched.
+const fetch_distance = 16
 
-  // Each id is first the word's hash, then a guess, and then the answer.
-  for at, word in words {
-    ids[at] = hash_of(text, word)
-    slots.prefetch(layout.home_of(ids[at]))
-  }
+pub type BatchPosition = Int where 0 <= it < batch_size
 
-  for at, word in words {
-    bucket = slots[layout.home_of(ids[at])..][..bucket_size]
-    likeliest = masks.first_set_bit(layout.matches(bucket, ids[at]) | 1 << (bucket_size - 1))
-    ids[at] = bucket[likeliest] & layout.id_mask
-    if word.size <= max_short_size {
-      start = (Int(ids[at]) - names.first_id_on(word.size)) * word.size
-      names.on(word.size).prefetch(start)
-      names.on(word.size).prefetch(start + max_short_size - 1)
-    }
-  }
-
-  for at, word in words {
-    if not is_short_name_of(names, ids[at], text, word) {
-      ids[at] = @search(names, word.in_text(text), hash_of(text, word))
-    }
-  }
+// Words of one text, which are looked up together. Fetching for each begins as it's put here.
+pub type Batch {
+  index: read NameIndex,
+  buckets: [Bucket],
+  layout: Layout,
+  text: [u8],  // at least `max_short_size` bytes follow the start of each word
+  starts: [Size; batch_size] = [0; batch_size],
+  shelves: [Shelf; batch_size] = [0; batch_size],
+  long_sizes: [Size; batch_size] = [0; batch_size],
+  homes: [u32; batch_size] = [0; batch_size],
+  tags: [u32; batch_size] = [0; batch_size],
+  offsets: [Int; batch_size] = [0; batch_size],  // on the shelf, of the name that's guessed
+  pub readonly ids: [Id; batch_size] = [0; batch_size],
 }
 
-inline fn is_short_name_of(names: Names, id: Id, text: [u8], word: Word) -> Bool {
-  if word.size > max_short_size { return false }
-  position = Int(id) - names.first_id_on(word.size)
-  if not (0 <= position < names.count_on(word.size)) { return false }
-  stored = names.on(word.size)[position * word.size..][..max_short_size]
-  wanted = text[word.start..][..max_short_size]
-  (~masks.bitmask_x32(k => stored[k] == wanted[k])).trailing_zeros() >= word.size
+pub fn Batch.new(index: NameIndex, text: [u8]) -> Batch {
+  Batch { index, buckets: index.buckets, layout: index.layout, text }
+}
+
+// `window` is the text from `start` on. The word isn't empty.
+pub inline fn Batch.put_short(
+  edit self,
+  at: BatchPosition,
+  start: Size,
+  window: [u8],
+  size: Shelf,
+) {
+  require window.size >= max_short_size
+
+  @put_hashed(at, start, size, hash_of_short(window, size))
+}
+
+pub fn Batch.put(edit self, at: BatchPosition, word: Word) {
+  @long_sizes[at] = word.size
+  @put_hashed(at, word.start, shelf_for(word.size), hash_of(word.in_text(@text)))
+}
+
+inline fn Batch.put_hashed(edit self, at: BatchPosition, start: Size, shelf: Shelf, hash: u32) {
+  home = @layout.home_of(hash)
+  @buckets.prefetch(home)
+  @starts[at] = start
+  @shelves[at] = shelf
+  @homes[at] = home
+  @tags[at] = @layout.tag_of(hash)
+}
+
+pub fn Batch.word(self, at: BatchPosition) -> Word {
+  size = if @shelves[at] == long_shelf { @long_sizes[at] } else { @shelves[at] }
+  Word { start: @starts[at], size }
+}
+
+// Sets the ids of the first `count` words, and returns whether all are names. The others get
+// `no_id`.
+pub simd fn Batch.find_all(edit self, names: Names, count: Size) -> Bool {
+  require count <= batch_size
+
+  hint.no_inline()
+  (buckets, layout, text) = (@buckets, @layout, @text)
+  var misses = [BatchPosition(0); batch_size], miss_count = 0
+  for step in 0..count + fetch_distance {
+    if step < count {
+      home = @homes[step]
+      likeliest = masks.first_set_bit(layout.matches(buckets[home], @tags[step])) % bucket_size
+      guess = layout.id_in(buckets[home][likeliest])
+      shelf = @shelves[step]
+      offset = (guess - names.first_id_on(shelf)) * shelf
+      names.on(shelf).prefetch(offset)
+      names.on(shelf).prefetch(offset + max_short_size - 1)
+      @ids[step] = Id.wrap(guess)  // -1 becomes no_id.
+      @offsets[step] = offset
+    }
+
+    at = step - fetch_distance
+    if at >= 0 and not is_on_shelf(names, @shelves[at], @offsets[at], text, @starts[at]) {
+      hint.cold_path()
+      buckets.prefetch(Int(@homes[at]) + 1)
+      misses[miss_count] = at
+      miss_count += 1
+    }
+  }
+
+  var has_all = true
+  for at in misses[..miss_count] {
+    @ids[at] = @index.search(names, @word(at).in_text(text), @homes[at], @tags[at])
+    if @ids[at] == no_id { has_all = false }
+  }
+
+  has_all
+}
+
+// Whether the short word at `start` is at this offset on its shelf, which is a multiple of its
+// size.
+inline fn is_on_shelf(names: Names, shelf: Shelf, offset: Int, text: [u8], start: Size) -> Bool {
+  stored = names.on(shelf)
+  if shelf == long_shelf or offset < 0 or offset >= stored.size - max_short_size { return false }
+  wanted = text[start..start + max_short_size]
+  (~masks.bitmask_x32(k => stored[offset + k] == wanted[k])).trailing_zeros() >= shelf
 }
 
 // The table is built in regions that each fit in a core's cache. Names are first sorted by region,
@@ -162,16 +228,14 @@ data Leftovers { repeats: List<Id> = [], spilled: List<Entry> = [] }
 
 // Also returns the ids of the names that repeat an earlier one, which are never found.
 pub fn index_of(names: Names) -> (NameIndex, List<Id>) {
-  region_size = (names.count() / (region_count * names_per_bucket) + 1) * bucket_size
-  layout = Layout {
-    bucket_count: u32(region_count * region_size / bucket_size),
-    id_mask: u32((1 << names.count().bit_width()) - 1),
-  }
+  region_size = names.count() / (region_count * names_per_bucket) + 1
+  tag_unit = u32(1 << names.count().bit_width())
+  layout = Layout { bucket_count: u32(region_count * region_size), id_mask: tag_unit - 1, tag_unit }
 
   blocks = parallel.map(blocks_of(names), block => sort_by_region(names, block))
-  var slots = List.filled(region_count * region_size, empty_slot)
+  var buckets = List.filled(layout.bucket_count, [u32(0); bucket_size])
   bounds = List.filled_by(region_count + 1, region => region * region_size)
-  by_region = parallel.map_parts(edit slots, bounds, (region, edit part) => {
+  by_region = parallel.map_parts(edit buckets, bounds, (region, edit part) => {
     var left = Leftovers {}
     for block in blocks {
       entries = block.entries[block.starts[region]..block.starts[region + 1]]
@@ -183,13 +247,13 @@ pub fn index_of(names: Names) -> (NameIndex, List<Id>) {
 
   var repeats = by_region.flat_map(left => left.repeats)
   for entry in by_region.flat_map(left => left.spilled) {
-    var home = layout.home_of(entry.hash)
-    while not insert(edit slots[home..][..bucket_size], layout, names, entry, edit repeats) {
-      home = (home + bucket_size) % slots.size
+    var at = Int(layout.home_of(entry.hash))
+    while not insert(edit buckets[at], layout, names, entry, edit repeats) {
+      at = (at + 1) % buckets.size
     }
   }
 
-  (NameIndex { slots, layout }, repeats)
+  (NameIndex { buckets, layout }, repeats)
 }
 
 fn blocks_of(names: Names) -> List<Block> {
@@ -209,10 +273,10 @@ simd fn sort_by_region(names: Names, block: Block) -> SortedBlock {
   first_id = names.first_id_on(block.shelf) + Id(block.first)
   text = names.on(block.shelf)
   hashes = if block.shelf == long_shelf {
-    List.filled_by(block.count, at => hash_of_long(names.bytes_of(first_id + Id(at))))
+    List.filled_by(block.count, at => hash_of(names.bytes_of(first_id + Id(at))))
   } else {
     List.filled_by(block.count, at => {
-      hash_of(text, Word { start: (block.first + at) * block.shelf, size: block.shelf })
+      hash_of_short(text[(block.first + at) * block.shelf..], block.shelf)
     })
   }
 
@@ -231,18 +295,19 @@ simd fn sort_by_region(names: Names, block: Block) -> SortedBlock {
 }
 
 simd fn insert_all(
-  edit region: [u32],
+  edit region: [Bucket],
   region_start: Size,
   layout: Layout,
   names: Names,
   entries: [Entry],
   edit left: Leftovers,
 ) {
+  for entry in entries { region.prefetch(layout.home_of(entry.hash) - region_start) }
   for entry in entries {
-    var home = layout.home_of(entry.hash) - region_start
-    while not insert(edit region[home..][..bucket_size], layout, names, entry, edit left.repeats) {
-      home += bucket_size
-      if home == region.size {
+    var at = layout.home_of(entry.hash) - region_start
+    while not insert(edit region[at], layout, names, entry, edit left.repeats) {
+      at += 1
+      if at == region.size {
         left.spilled.push(entry)
         break
       }
@@ -252,19 +317,18 @@ simd fn insert_all(
 
 // Returns false if the name has to go on to the next bucket.
 inline fn insert(
-  edit bucket: [u32],
+  edit bucket: Bucket,
   layout: Layout,
   names: Names,
   entry: Entry,
   edit repeats: List<Id>,
 ) -> Bool {
-  require bucket.size == bucket_size
-
-  vacancies = u64(masks.bitmask_x16(k => bucket[k] == empty_slot))
-  var rivals = layout.matches(bucket, entry.hash) & ~vacancies
+  tag = layout.tag_of(entry.hash)
+  vacancies = u64(masks.bitmask_x16(k => bucket[k] == 0))
+  var rivals = layout.matches(bucket, tag) & ~vacancies
   while rivals != 0 {
-    rival = bucket[masks.first_set_bit(rivals)] & layout.id_mask
-    if names.bytes_of(rival) == names.bytes_of(entry.id) {
+    rival = layout.id_in(bucket[masks.first_set_bit(rivals)])
+    if names.is_name_of(rival, names.bytes_of(entry.id)) {
       repeats.push(entry.id)
       return true
     }
@@ -273,6 +337,6 @@ inline fn insert(
   }
 
   if vacancies == 0 { return false }
-  bucket[masks.first_set_bit(vacancies)] = layout.tag_of(entry.hash) | entry.id
+  bucket[masks.first_set_bit(vacancies)] = tag | (entry.id + 1)
   true
 }

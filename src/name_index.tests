@@ -6,17 +6,29 @@ fn names_of(texts: [Text]) -> Names {
   Names.of(shelves)
 }
 
-fn find_in_one_batch(index: NameIndex, names: Names, texts: [Text]) -> List<Id?> {
-  var text = List<u8>(), words = List<Word>()
-  for name in texts {
-    words.push(Word { start: text.size, size: name.size })
-    text.extend(name)
+fn find_in_batches(index: NameIndex, names: Names, texts: [Text]) -> List<Id?> {
+  var found = List<Id?>()
+  for wanted in texts.chunks(batch_size) {
+    text = wanted.join("") + "x".repeat(max_short_size)
+    var batch = Batch(index, text), start = 0
+    for at, name in wanted {
+      if 0 < name.size <= max_short_size and at % 2 == 0 {
+        batch.put_short(at, start, text.bytes[start..], name.size)
+      } else {
+        batch.put(at, Word { start, size: name.size })
+      }
+
+      start += name.size
+    }
+
+    has_all = batch.find_all(names, wanted.size)
+    expect has_all == not batch.ids[..wanted.size].has(no_id)
+    for id in batch.ids[..wanted.size] {
+      found.push(if id == no_id { none } else { id })
+    }
   }
 
-  text.grow_by(max_short_size, 'x')
-  var ids = List.filled(words.size, Id(0))
-  index.find_all(names, text, words, edit ids)
-  ids.map(id => if id == no_id { none } else { id })
+  found
 }
 
 // Checks the index against a list, in which the names are numbered by shelf and then in order.
@@ -34,7 +46,7 @@ fn check_against_list(declared: [Text], others: [Text]) {
   expect repeats.sorted() == later_ids
   wanted = declared + others
   expect wanted.map(text => index.find(names, text)) == wanted.map(text => first_ids.get(text))
-  expect find_in_one_batch(index, names, wanted) == wanted.map(text => first_ids.get(text))
+  expect find_in_batches(index, names, wanted) == wanted.map(text => first_ids.get(text))
 }
 
 fn name_from(number: u8) -> Text { "é{number % 4}".pad_end(number / 6, '.') }
@@ -48,27 +60,23 @@ test "many names are all found" {
   check_against_list(List.filled_by(30_000, n => "r{n % 29_000}"), List.filled_by(999, n => "s{n}"))
 }
 
-fn hash_of_text(name: Str) -> u32 {
-  hash_of(concat([name, [u8(0); max_short_size]]), Word { start: 0, size: name.size })
-}
-
 test "two names with the same hash are told apart" {
   set_time_limit(120s)
   var seen = Map<u32, Text>(), number = 100_000
-  while not seen.has(hash_of_text("r{number}")) {
-    seen[hash_of_text("r{number}")] = "r{number}"
+  while not seen.has(hash_of("r{number}")) {
+    seen[hash_of("r{number}")] = "r{number}"
     number += 1
   }
 
   second = "r{number}"
-  first = seen[hash_of_text(second)]
+  first = seen[hash_of(second)]
   check_against_list([first], [second])
   check_against_list([first, second, second], [])
 }
 
 test "names that overflow a bucket, a region and the end of the table are found" {
   region = each(0, region_count - 1)
-  crowd = List.filled_by(5000, n => "r{n}").filter(name => region_of(hash_of_text(name)) == region)
+  crowd = List.filled_by(5000, n => "r{n}").filter(name => region_of(hash_of(name)) == region)
   expect crowd.size > 3 * bucket_size
   check_against_list(crowd[1..] + crowd[2..], [crowd[0]])
 }

@@ -17,9 +17,11 @@ pub fn shelf_for(name_size: Size) -> Shelf {
   if name_size <= max_short_size { name_size } else { long_shelf }
 }
 
+const small_size = 1 << 18
+
 // Names that are still being collected.
 pub type Shelves {
-  bytes: List<List<u8>> = List.filled(shelf_count, List<u8>()),
+  bytes: [List<u8>; shelf_count] = [List<u8>(); shelf_count],
   long_starts: List<Size> = [0],  // long name n is between starts n and n + 1
 }
 
@@ -33,9 +35,28 @@ pub fn Shelves.add(edit self, name: [u8]) {
   if shelf == long_shelf { @long_starts.push(@bytes[long_shelf].size) }
 }
 
-pub fn Shelves.add_all(edit self, later: Shelves) {
+// The name is at the start of the window. Copying all of that is quicker than copying just the
+// name.
+pub inline fn Shelves.add_short(edit self, window: [u8], size: Shelf) {
+  require window.size >= max_short_size, size > 0
+
+  edit shelf = @bytes[size]
+  end = shelf.size + size
+  shelf.extend(window[..max_short_size])
+  shelf.truncate(end)
+}
+
+// A shelf that grows large is given room for `large_size` bytes at once. That costs nothing until
+// it's used, and puts the shelf in huge pages, which are much quicker to read at random.
+pub fn Shelves.add_all(edit self, later: Shelves, large_size: Size) {
   for start in later.long_starts[1..] { @long_starts.push(@bytes[long_shelf].size + start) }
-  for shelf, bytes in later.bytes { @bytes[shelf].extend(bytes) }
+  for shelf, bytes in later.bytes {
+    if @bytes[shelf].size <= small_size < @bytes[shelf].size + bytes.size {
+      @bytes[shelf].reserve(large_size)
+    }
+
+    @bytes[shelf].extend(bytes)
+  }
 }
 
 pub fn Shelves.count_on(self, shelf: Shelf) -> Size {
@@ -43,7 +64,7 @@ pub fn Shelves.count_on(self, shelf: Shelf) -> Size {
 }
 
 pub type Names {
-  bytes: List<List<u8>>,  // each shelf ends with padding, so that any name can be read as a vector
+  bytes: [List<u8>; shelf_count],  // each is padded, so that any name can be read as a vector
   long_starts: List<Size>,
   first_ids: [Id; shelf_count + 1],  // by shelf, and then the number of names
 }
@@ -71,7 +92,17 @@ pub fn Names.on(self, shelf: Shelf) -> [u8] { @bytes[shelf] }
 pub fn Names.bytes_of(self, id: Id) -> [u8] {
   var shelf = 0
   for later in 1..shelf_count { shelf += Int(@first_ids[later] <= id) }
-  position = Int(id - @first_ids[shelf])
+  @bytes_at(shelf, id - @first_ids[shelf])
+}
+
+// `id` needn't be any name's.
+pub fn Names.is_name_of(self, id: Int, name: [u8]) -> Bool {
+  shelf = shelf_for(name.size)
+  position = id - @first_ids[shelf]
+  0 <= position < @count_on(shelf) and @bytes_at(shelf, position) == name
+}
+
+fn Names.bytes_at(self, shelf: Shelf, position: Size) -> [u8] {
   if shelf == long_shelf {
     @bytes[long_shelf][@long_starts[position]..@long_starts[position + 1]]
   } else {

@@ -1,39 +1,140 @@
-// The first reading of a piece of a graph file, which collects the names that it declares.
-import ./names { Shelf, Shelves, shelf_for }
+// The first reading of a piece of a graph file, which outlines its lines and collects the names
+// that it declares. Any line that's neither blank nor a declaration is taken for a link.
+import hint
+import masks
+import ./graph { blank_line, link_line }
+import ./names { Shelf, Shelves, max_short_size, shelf_for }
 import ./pieces { Piece }
-import ./statements { next_line, parse_line }
+import ./statements { is_tidy_ending, is_tidy_gap, parse_line }
 
 pub data Survey {
   shelves: Shelves = Shelves.new(),
   permanent: List<(Shelf, u32)> = [],  // each one's shelf, and its position there
-  line_count: Size = 0,
-  has_bad_line: Bool = false,
+  outline: List<u8> = [],
+  link_starts: List<u32> = [],   // in the piece's text
   first_not_utf8: Size? = none,  // a line, counting from 0
 }
 
 pub fn survey(piece: Piece) -> Survey {
-  if piece.lines().find_invalid_utf8() is some(at) {
+  (starts, is_ascii) = line_starts(piece)
+  if not is_ascii and piece.lines().find_invalid_utf8() is some(at) {
     return Survey { first_not_utf8: piece.lines()[..at].count(byte => byte == '\n') }
   }
 
-  var found = Survey {}, at = piece.start
-  while at < piece.end {
-    found.add_any_line(piece.text, at)
-    found.line_count += 1
-    at = next_line(piece.text, at)
-  }
-
+  var found = Survey { outline: List.filled(starts.size, link_line) }
+  found.add_lines(piece.text, starts, lines_to_look_at(piece.text, starts))
+  found.link_starts = link_starts(starts, found.outline)
   found
 }
 
-fn Survey.add_any_line(edit self, text: [u8], start: Size) {
-  statement = parse_line(text, start) catch _ {
-    @has_bad_line = true  // The second reading says what's wrong with it.
-    return
+const block_size = 64
+
+// Also returns true if it's sure that the piece is all ASCII.
+simd fn line_starts(piece: Piece) -> (List<Size>, Bool) {
+  if piece.start == piece.end { return ([], true) }
+  text = piece.text[..]
+  var starts: List<Size> = [piece.start], seen = [u8(0); 32]
+  var found = [Size(0); 1024 + block_size], count = 0, at = piece.start
+  while at < piece.end {
+    block = text[at..at + block_size]
+    for k in 0..32 { seen[k] |= block[k] | block[32 + k] }
+    var newlines = masks.bitmask_x64(k => block[k] == '\n')
+
+    // A block seldom has more than four, and storing that many each time saves a hard branch.
+    edit room = found[count..count + block_size]
+    total = newlines.count_ones()
+    for k in 0..4 {
+      room[k] = at + 1 + masks.first_set_bit(newlines)
+      newlines = masks.clear_first_set_bit(newlines)
+    }
+
+    for k in 4..total {
+      room[k] = at + 1 + masks.first_set_bit(newlines)
+      newlines = masks.clear_first_set_bit(newlines)
+    }
+
+    count += total
+    if count > 1024 {
+      starts.extend(found[..count])
+      count = 0
+    }
+
+    at += block_size
   }
 
-  :record(name, is_permanent) = statement else return
-  shelf = shelf_for(name.size)
-  if is_permanent { @permanent.push((shelf, u32(@shelves.count_on(shelf)))) }
-  @shelves.add(name.in_text(text))
+  // The piece's last newline, and any after it, start no line of its own.
+  starts.extend(found[..count])
+  starts.truncate(starts.size - text[piece.end - 1..at].count(byte => byte == '\n'))
+  (starts, seen.is_ascii())
+}
+
+const record_bytes: u64 = "record".bytes.load_le64_padded()
+const permanent_bytes: u64 = "permanen".bytes.load_le64(0)
+
+// Returns the numbers of the lines that don't begin as only a link can.
+fn lines_to_look_at(text: [u8], starts: [Size]) -> List<u32> {
+  var lines = List.filled(starts.size, u32(0)), count = 0
+  for line, start in starts {
+    front = text.load_le64(start)
+
+    // If the line starts with "record", this is the byte after that, and otherwise it's larger.
+    after_record = ((front ^ record_bytes) <<% 8).rotate_left(8)
+    lines[count] = u32(line)
+    count += Int((after_record <= 32) | (front == permanent_bytes) | (u8.wrap(front) <= '#'))
+  }
+
+  lines.truncate(count)
+  lines
+}
+
+const name_offset = "record ".size
+
+simd fn Survey.add_lines(edit self, text: [u8], starts: [Size], lines: [u32]) {
+  for line in lines {
+    start = starts[line]
+    window = text[start..start + block_size]
+    name = window[name_offset..]
+    size = masks.bitmask_x32(k => name[k] -% '!' > '~' - '!').trailing_zeros()
+    if window[0] == 'r'
+        and is_tidy_gap(window[name_offset - 1])
+        and size > 0
+        and name[0] != '#'
+        and is_tidy_ending(name, size) {
+      @shelves.add_short(name, size)
+      @outline[line] = u8(size)
+    } else {
+      @outline[line] = @add_any_line(text, start)
+    }
+  }
+}
+
+// Returns the line in outline.
+fn Survey.add_any_line(edit self, text: [u8], start: Size) -> u8 {
+  hint.no_inline()
+
+  // The second reading says what's wrong with a bad line.
+  match parse_line(text, start) catch _ { return link_line } {
+    :blank => blank_line
+    :link(..) => link_line
+    :record(name, is_permanent) => {
+      shelf = shelf_for(name.size)
+      if is_permanent { @permanent.push((shelf, u32(@shelves.count_on(shelf)))) }
+      @shelves.add(name.in_text(text))
+      u8(shelf)
+    }
+  }
+}
+
+simd fn link_starts(starts: [Size], outline: [u8]) -> List<u32> {
+  require starts.size == outline.size
+
+  link_count = outline.count(form => form == link_line)
+  var kept = List.filled(link_count + 1, u32(0)), count = 0
+  for line, start in starts {
+    kept[count] = u32(start)
+    count += Int(outline[line] == link_line)
+  }
+
+  kept.truncate(link_count)
+  kept
 }

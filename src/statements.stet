@@ -54,4 +54,10 @@ fn is_valid_name(name: [u8]) -> Bool {
     and not text.chars.any(c => c.is_unsafe_to_print())
 }
 
-pub fn next_line(text: [u8], start: Size) -> Size { start + text[start..].find_or_end('\n') + 1 }
+// Most lines are tidy: they have one space or tab between words, and nothing after the last. The
+// readers have quick ways for those, and leave the others to `parse_line`.
+pub inline fn is_tidy_gap(byte: u8) -> Bool { byte == ' ' or byte == '\t' }
+
+pub inline fn is_tidy_ending(text: [u8], at: Size) -> Bool {
+  text[at] == '\n' or (text[at] == '\r' and text[at + 1] == '\n')
+}
