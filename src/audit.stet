@@ -1,25 +1,26 @@
-// Checks the tracer's answer against the rules, in two passes over the graph. The tracer is written
+// Checks the tracer's answer against the rules, in two passes over the links. The tracer is written
 // for speed and isn't proved, but this is, and no plan is made without it.
-import ./flags { flags_for, is_set }
-import ./graph { Graph, Link }
+import bitset { BitSet }
+import ./flags { set_of }
+import ./graph { Graph }
 import ./names { Id }
 
 // What's requested goes, and so does all that's owned by a record that goes.
-pub spec fn cascades(graph: Graph, requested: [Id], goes: [Bool]) -> Bool {
-  (every id in requested { is_set(goes, id) }) and every link in graph.links() {
-    if link.kind is :owns and is_set(goes, link.source) { is_set(goes, link.target) }
+pub spec fn cascades(graph: Graph, requested: [Id], goes: BitSet) -> Bool {
+  (every id in requested { goes.has(id) }) and every link in graph.links() {
+    if link.kind() is :owns and goes.has(link.source()) { goes.has(link.target()) }
   }
 }
 
 // A shared record stays while any reachable sharer remains, unless it or its owner is deleted.
-pub spec fn keeps_shared(graph: Graph, requested: [Id], goes: [Bool]) -> Bool {
+pub spec fn keeps_shared(graph: Graph, requested: [Id], goes: BitSet) -> Bool {
   every route: List<Id> {
     if is_route(graph, goes, route) {
       every link in graph.links() {
-        if link.kind is :shares and link.source == route[route.size - 1] {
-          not is_set(goes, link.target)
-            or requested.has(link.target)
-            or loses_an_owner(graph.links(), goes, link.target)
+        if link.kind() is :shares and link.source() == route[route.size - 1] {
+          not goes.has(link.target())
+            or requested.has(link.target())
+            or loses_an_owner(graph, goes, link.target())
         }
       }
     }
@@ -27,87 +28,90 @@ pub spec fn keeps_shared(graph: Graph, requested: [Id], goes: [Bool]) -> Bool {
 }
 
 // The route starts at a permanent record, each record on it owns or shares the next, and all stay.
-spec fn is_route(graph: Graph, goes: [Bool], route: [Id]) -> Bool {
+spec fn is_route(graph: Graph, goes: BitSet, route: [Id]) -> Bool {
   route.size > 0
-    and is_set(graph.is_permanent, route[0])
-    and (every id in route { not is_set(goes, id) })
+    and graph.permanent.has(route[0])
+    and (every id in route { not goes.has(id) })
     and every step in 1..route.size { owns_or_shares(graph, route[step - 1], route[step]) }
 }
 
 spec fn owns_or_shares(graph: Graph, source: Id, target: Id) -> Bool {
   any link in graph.links() {
-    link.kind is :owns | :shares and link.source == source and link.target == target
+    link.kind() is :owns | :shares and link.source() == source and link.target() == target
   }
 }
 
-spec fn loses_an_owner(links: [Link], goes: [Bool], record: Int) -> Bool {
-  any link in links {
-    link.kind is :owns and link.target == record and is_set(goes, link.source)
+spec fn loses_an_owner(graph: Graph, goes: BitSet, record: Int) -> Bool {
+  any link in graph.links() {
+    link.kind() is :owns and link.target() == record and goes.has(link.source())
   }
 }
 
-// `in_reach` is the tracer's last marking. It isn't trusted, but it saves marking again.
-pub fn passes(graph: Graph, requested: [Id], goes: [Bool], in_reach: [Bool]) -> Bool {
+// `out_of_reach` has the records that the tracer found to be so, and all that go. It isn't trusted,
+// but it saves marking the whole graph.
+pub fn passes(graph: Graph, requested: [Id], goes: BitSet, out_of_reach: BitSet) -> Bool {
   tested claim if result { cascades(graph, requested, goes) }
   tested claim if result { keeps_shared(graph, requested, goes) }
 
   must_go = forced_losses(graph, requested, goes)
-  for id, is_permanent in graph.is_permanent {
-    if must_go[id] and not goes[id] { return false }
-    if is_permanent and not goes[id] and not in_reach[id] { return false }
-  }
+  if not goes.has_all(must_go) or not out_of_reach.has_all(goes) { return false }
 
-  unexplained = graph.links_where(link => {
-    link.kind.holds
-      and in_reach[link.source]
-      and not if goes[link.target] { must_go[link.target] } else { in_reach[link.target] }
-  })
+  var stranded = copy out_of_reach
+  stranded.remove_all(goes)
+  if stranded.has_any(graph.permanent) { return false }
+
+  var unforced = copy out_of_reach
+  unforced.remove_all(must_go)
+  unexplained = graph.links_where(
+    link => unforced.has(link.target()),
+    link => link.holds() & (not out_of_reach.has(link.source())),
+  )
 
   if not unexplained.is_empty() { return false }
 
   prove every route: List<Id> {
-    if is_route(graph, goes, route) { is_set(in_reach, route[route.size - 1]) }
+    if is_route(graph, goes, route) { not out_of_reach.has(route[route.size - 1]) }
   } by {
-    route_is_marked(graph, goes, in_reach, route, route.size - 1)
+    route_is_in_reach(graph, goes, out_of_reach, route, route.size - 1)
   }
 
   true
 }
 
-// Returns which records were requested or lose an owner.
-fn forced_losses(graph: Graph, requested: [Id], goes: [Bool]) -> List<Bool> {
-  tested claim result.size == graph.record_count()
-  tested claim every id in requested { is_set(result, id) }
+// Returns the records that were requested or lose an owner.
+fn forced_losses(graph: Graph, requested: [Id], goes: BitSet) -> BitSet {
+  tested claim every id in requested { result.has(id) }
   tested claim every link in graph.links() {
-    if link.kind is :owns and is_set(goes, link.source) { is_set(result, link.target) }
+    if link.kind() is :owns and goes.has(link.source()) { result.has(link.target()) }
   }
 
   tested claim every id: Id {
-    if is_set(result, id) { requested.has(id) or loses_an_owner(graph.links(), goes, id) }
+    if result.has(id) { requested.has(id) or loses_an_owner(graph, goes, id) }
   }
 
-  var must_go = flags_for(requested, graph.record_count())
-  for link in graph.links_where(link => link.kind is :owns and goes[link.source]) {
-    must_go[link.target] = true
+  var must_go = set_of(requested, graph.record_count())
+  for link in graph.links_where(link => goes.has(link.source()), link => link.owns()) {
+    must_go.add(link.target())
   }
 
   must_go
 }
 
-// A marking that has every surviving permanent record, and that no link leads out of, has them all.
-proof fn route_is_marked(graph: Graph, goes: [Bool], marked: [Bool], route: [Id], step: Int) {
+// If a set has no surviving permanent record, and no link leads to a survivor in it from outside,
+// then no route enters it.
+proof fn route_is_in_reach(graph: Graph, goes: BitSet, out: BitSet, route: [Id], step: Int) {
   require is_route(graph, goes, route), 0 <= step < route.size
-  require every id in 0..graph.is_permanent.size {
-    if graph.is_permanent[id] and not is_set(goes, id) { is_set(marked, id) }
+  require every id: Id {
+    if graph.permanent.has(id) and not goes.has(id) { not out.has(id) }
   }
 
   require every link in graph.links() {
-    if link.kind is :owns | :shares and is_set(marked, link.source) {
-      is_set(goes, link.target) or is_set(marked, link.target)
+    if link.kind() is :owns | :shares and not out.has(link.source()) {
+      goes.has(link.target()) or not out.has(link.target())
     }
   }
 
-  claim is_set(marked, route[step])
+  claim not out.has(route[step])
 
-  if step > 0 { route_is_marked(graph, goes, marked, route, step - 1) }
+  if step > 0 { route_is_in_reach(graph, goes, out, route, step - 1) }
 }

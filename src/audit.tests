@@ -16,7 +16,9 @@ fn accepts(answer: Str) -> Bool {
     show shares photo
     other shares photo
     """)
-  passes(graph, [1], answer.bytes.map(b => b == 'g'), answer.bytes.map(b => b == 'r'))
+  records = List.filled_by(answer.size, id => Id(id))
+  goes = set_of(records.filter(id => answer[id] == 'g'), records.size)
+  passes(graph, [1], goes, set_of(records.filter(id => answer[id] != 'r'), records.size))
 }
 
 test "the audit accepts the right answer" { expect accepts("rggrr") }

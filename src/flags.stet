@@ -1,16 +1,19 @@
-// Sets of records, as a flag for each id.
+// Sets of records, as a bit for each id.
+import bitset { BitSet }
 import ./names { Id }
 
-pub spec fn is_set(flags: [Bool], id: Int) -> Bool { 0 <= id < flags.size and flags[id] }
-
-// Returns a flag for each record, which is set for those in `ids`.
-pub fn flags_for(ids: [Id], record_count: Size) -> List<Bool> {
-  claim result.size == record_count
-  claim every id in 0..record_count {
-    result[id] == any named in ids { named == id }
+// The set has room for every record from the start, so testing it takes no hard branch.
+pub fn set_of(ids: [Id], record_count: Size) -> BitSet {
+  tested claim every id in ids { result.has(id) }
+  tested claim every id in 0..record_count {
+    if result.has(id) {
+      any named in ids { named == id }
+    }
   }
 
-  var flags = List.filled(record_count, false)
-  for id in ids { flags[id] = true }
-  flags
+  var set = BitSet.new()
+  set.add(record_count)
+  set.remove(record_count)
+  for id in ids { set.add(id) }
+  set
 }

@@ -2,6 +2,7 @@
 // names that it declares, and once to look up those in its links. Each time, all the cores work on
 // a piece at a time, so the file is never in memory at once.
 import cores
+import ./flags { set_of }
 import ./graph { Graph, Part }
 import ./link_lines
 import ./name_index { NameIndex }
@@ -82,9 +83,8 @@ pub fn read<E: Copy>(
   check_repeats(parts, declared, repeats)
   if first_undeclared is some(error) { fail error }
 
-  var is_permanent = List.filled(declared.count(), false)
-  for (shelf, position) in permanent { is_permanent[declared.first_id_on(shelf) + position] = true }
-  Graph { names: declared, index, is_permanent, parts }
+  permanent_ids = permanent.map(((shelf, position)) => declared.first_id_on(shelf) + position)
+  Graph { permanent: set_of(permanent_ids, declared.count()), names: declared, index, parts }
 }
 
 // What the first reading finds.

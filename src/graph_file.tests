@@ -9,16 +9,15 @@ fn complaint(contents: [u8]) -> Text {
 
 test "a link may come before its records, and comments count as blank" {
   graph = parse("hall shares vase # since 1998\n\n# Ming\nrecord vase\npermanent hall")
-  expect graph.lines()
-    == [:link(Link { source: 1, kind: :shares, target: 0 }), :blank, :blank, :record(0), :record(1)]
-  expect graph.is_permanent == [false, true]
+  expect graph.lines() == [:link(Link(1, :shares, 0)), :blank, :blank, :record(0), :record(1)]
+  expect graph.permanent.list() == [1]
   expect graph.name(1) == "hall" and graph.find("vase") == 0
   expect graph.find("Vase") is none
 }
 
 test "each kind of link is read" {
   kind = each(Kind.all)
-  expect parse("record a\na {kind.name} a").lines()[1] == :link(Link { source: 0, kind, target: 0 })
+  expect parse("record a\na {kind.name} a").lines()[1] == :link(Link(0, kind, 0))
 }
 
 test "a byte-order mark, tabs and CR LF make no difference" {
@@ -28,7 +27,7 @@ test "a byte-order mark, tabs and CR LF make no difference" {
 test "no name is reserved, and # only starts a comment at the start of a word" {
   graph = parse("record record\nrecord owns\nrecord été#2\nrecord owns owns")
   expect graph.record_count() == 3 and graph.name(2) == "été#2"
-  expect graph.lines()[3] == :link(Link { source: 1, kind: :owns, target: 0 })
+  expect graph.lines()[3] == :link(Link(1, :owns, 0))
 }
 
 test "a name can't begin with a byte-order mark" {
@@ -66,8 +65,8 @@ fn reading(contents: [u8], piece_size: Size) -> List<Text> {
   graph = parse(contents, piece_size) catch e { return ["graph: {e}"] }
   graph.lines().map(line => match line {
     :blank => ""
-    :record(id) => "{graph.name(id)} {graph.is_permanent[id]}"
-    :link(link) => "{graph.name(link.source)} {link.kind.name} {graph.name(link.target)}"
+    :record(id) => "{graph.name(id)} {graph.permanent.has(id)}"
+    :link(link) => "{graph.name(link.source())} {link.kind().name} {graph.name(link.target())}"
   })
 }
 

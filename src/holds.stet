@@ -8,12 +8,12 @@ pub type Holds {
 }
 
 pub fn Holds.of(graph: Graph) -> Holds {
-  links = graph.links_where(link => link.kind.holds)
+  links = graph.links_where(link => link.holds(), _ => true)
   targets = Groups.of(links, 2 * graph.record_count(), link => {
-    (2 * Int(link.source) + Int(link.kind is :shares), link.target)
+    (2 * Int(link.source()) + Int(not link.owns()), link.target())
   })
 
-  sources = Groups.of(links, graph.record_count(), link => (Int(link.target), link.source))
+  sources = Groups.of(links, graph.record_count(), link => (Int(link.target()), link.source()))
   Holds { targets, sources }
 }
 

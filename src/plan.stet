@@ -1,9 +1,9 @@
 // A deletion plan, and the rules that refuse one.
+import bitset { BitSet }
 import ./audit
-import ./flags { flags_for, is_set }
 import ./graph { Graph, Link }
 import ./names { Id }
-import ./tracing { Loss }
+import ./tracing { Loss, Trace }
 
 // A reason to refuse a plan. It's either a survivor's protecting link, or a permanent record that
 // would go without having been requested.
@@ -11,7 +11,8 @@ pub type Obstacle = protection(Link) | permanent(Id)
 
 pub type Plan {
   pub readonly losses: List<Loss>,
-  pub readonly goes: List<Bool>,  // by id
+  pub readonly goes: BitSet,
+  pub readonly cut: List<Link>,  // those from a record that stays to one that goes
   pub readonly obstacles: List<Obstacle>,
 }
 
@@ -23,47 +24,43 @@ pub fn Plan.new(graph: Graph, requested: [Id]) -> Plan {
   tested claim audit.cascades(graph, requested, result.goes)
   tested claim audit.keeps_shared(graph, requested, result.goes)
 
-  traced = tracing.trace_losses(graph, requested)
-  if not audit.passes(graph, requested, traced.goes, traced.in_reach) {
+  Trace { losses, goes, out_of_reach } = tracing.trace_losses(graph, requested)
+  if not audit.passes(graph, requested, goes, out_of_reach) {
     panic("the traced losses break the rules")
   }
 
-  obstacles = protections(graph, traced.goes) + permanent_losses(graph, requested, traced.goes)
-  Plan { losses: traced.losses, goes: traced.goes, obstacles }
+  cut = graph.links_where(link => goes.has(link.target()), link => not goes.has(link.source()))
+  obstacles = protections(cut) + permanent_losses(graph, requested, goes)
+  Plan { losses, goes, cut, obstacles }
 }
 
 // Whatever a surviving record protects survives too.
-pub spec fn keeps_protected(graph: Graph, goes: [Bool]) -> Bool {
+pub spec fn keeps_protected(graph: Graph, goes: BitSet) -> Bool {
   every link in graph.links() {
-    if link.kind is :protects and not is_set(goes, link.source) { not is_set(goes, link.target) }
+    if link.kind() is :protects and not goes.has(link.source()) { not goes.has(link.target()) }
   }
 }
 
 // A permanent record only goes if it was requested.
-pub spec fn keeps_permanent(graph: Graph, requested: [Id], goes: [Bool]) -> Bool {
-  every id in 0..graph.is_permanent.size {
-    if graph.is_permanent[id] and is_set(goes, id) {
+pub spec fn keeps_permanent(graph: Graph, requested: [Id], goes: BitSet) -> Bool {
+  every id in 0..graph.record_count() {
+    if graph.permanent.has(id) and goes.has(id) {
       any named in requested { named == id }
     }
   }
 }
 
-fn protections(graph: Graph, goes: [Bool]) -> List<Obstacle> {
-  tested claim result.is_empty() == keeps_protected(graph, goes)
+fn protections(cut: [Link]) -> List<Obstacle> {
+  tested claim result.is_empty() == every link in cut { link.kind() is not :protects }
 
-  graph
-    .links_where(link => link.kind is :protects and goes[link.target] and not goes[link.source])
-    .map(link => Obstacle.protection(link))
+  cut.filter(link => link.protects()).map(link => Obstacle.protection(link))
 }
 
-fn permanent_losses(graph: Graph, requested: [Id], goes: [Bool]) -> List<Obstacle> {
+fn permanent_losses(graph: Graph, requested: [Id], goes: BitSet) -> List<Obstacle> {
   tested claim result.is_empty() == keeps_permanent(graph, requested, goes)
 
-  is_requested = flags_for(requested, graph.record_count())
-  var found = List<Id>()
-  for id, is_permanent in graph.is_permanent {
-    if is_permanent and goes[id] and not is_requested[id] { found.push(Id(id)) }
-  }
-
-  graph.in_order_of_appearance(found).map(id => Obstacle.permanent(id))
+  var lost = copy graph.permanent
+  lost.retain_all(goes)
+  for id in requested { lost.remove(id) }
+  graph.in_order_of_appearance(lost).map(id => Obstacle.permanent(id))
 }

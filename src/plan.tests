@@ -7,7 +7,7 @@ fn obstacles_to(requested: [Id], links: Str) -> List<Obstacle> {
   Plan(graph_file.parse(records + links), requested).obstacles
 }
 
-const loan_protects_sign = Obstacle.protection(Link { source: 3, kind: :protects, target: 2 })
+const loan_protects_sign = Obstacle.protection(Link(3, :protects, 2))
 
 test "a survivor's protection refuses the plan, however the record would go" {
   expect obstacles_to([2], "loan protects sign") == [loan_protects_sign]

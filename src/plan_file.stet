@@ -49,7 +49,7 @@ fn add_obstacles(edit text: Text, graph: Graph, plan: Plan) {
   for obstacle in plan.obstacles {
     match obstacle {
       :protection(link) => text.add(
-        "refused: {graph.name(link.source)} stays, and protects {graph.name(link.target)}\n"
+        "refused: {graph.name(link.source())} stays, and protects {graph.name(link.target())}\n"
       )
       :permanent(record) =>
         text.add("refused: {graph.name(record)} is permanent, and wasn't requested\n")
@@ -58,13 +58,12 @@ fn add_obstacles(edit text: Text, graph: Graph, plan: Plan) {
 }
 
 fn add_ending(edit text: Text, graph: Graph, plan: Plan) {
-  cut = graph.links_where(link => plan.goes[link.target] and not plan.goes[link.source])
-  for link in cut {
-    text.add("unlink {graph.name(link.source)} {link.kind.name} {graph.name(link.target)}\n")
+  for link in plan.cut {
+    text.add("unlink {graph.name(link.source())} {link.kind().name} {graph.name(link.target())}\n")
   }
 
   records = graph.record_count().with_noun("record", "records")
-  links = cut.size.with_noun("link", "links")
+  links = plan.cut.size.with_noun("link", "links")
   text.add("total: remove {plan.losses.size} of {records}, and cut {links} from those that stay\n")
 }
 

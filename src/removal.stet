@@ -1,6 +1,7 @@
 // Decides whether a saved plan may be applied to a graph, and which of the graph's lines then stay.
+import bitset { BitSet }
 import ./audit
-import ./flags { flags_for, is_set }
+import ./flags { set_of }
 import ./graph { Graph, Line }
 import ./names { Id }
 import ./plan { Plan, keeps_permanent, keeps_protected }
@@ -30,7 +31,8 @@ pub fn lines_that_stay(graph: Graph, listing: Listing) -> List<Bool> {
       result[at] == match line {
         :blank => true
         :record(id) => not listing.removed.has(id)
-        :link(link) => not listing.removed.has(link.source) and not listing.removed.has(link.target)
+        :link(link) =>
+          not listing.removed.has(link.source()) and not listing.removed.has(link.target())
       }
     }
   }
@@ -40,7 +42,7 @@ pub fn lines_that_stay(graph: Graph, listing: Listing) -> List<Bool> {
     every at, line in graph.lines() {
       every declared_at, declaration in graph.lines() {
         if result[at] and line is :link(link) and declaration is :record(id) {
-          if id == link.source or id == link.target { result[declared_at] }
+          if id == link.source() or id == link.target() { result[declared_at] }
         }
       }
     }
@@ -49,8 +51,8 @@ pub fn lines_that_stay(graph: Graph, listing: Listing) -> List<Bool> {
   // A protection is never cut, unless its protector is removed.
   tested claim if succeeds {
     every at, line in graph.lines() {
-      if line is :link(link) and link.kind is :protects {
-        result[at] or listing.removed.has(link.source)
+      if line is :link(link) and link.kind() is :protects {
+        result[at] or listing.removed.has(link.source())
       }
     }
   }
@@ -58,17 +60,17 @@ pub fn lines_that_stay(graph: Graph, listing: Listing) -> List<Bool> {
   // No permanent record is removed unless it was requested.
   tested claim if succeeds {
     every id in listing.removed {
-      if is_set(graph.is_permanent, id) { listing.requested.has(id) }
+      if graph.permanent.has(id) { listing.requested.has(id) }
     }
   }
 
-  is_listed = flags_for(listing.removed, graph.record_count())
+  is_listed = set_of(listing.removed, graph.record_count())
   check_up_to_date(graph, listing.requested, is_listed)
   graph.parts.flat_map(part => part.lines().map(line => stays(line, is_listed)))
 }
 
 // The graph or the plan may have been edited since the plan was made, so this plans again.
-fn check_up_to_date(graph: Graph, requested: [Id], is_listed: [Bool]) {
+fn check_up_to_date(graph: Graph, requested: [Id], is_listed: BitSet) {
   tested claim if succeeds {
     keeps_protected(graph, is_listed) and keeps_permanent(graph, requested, is_listed)
   }
@@ -78,20 +80,25 @@ fn check_up_to_date(graph: Graph, requested: [Id], is_listed: [Bool]) {
   }
 
   today = Plan(graph, requested)
-  if today.goes != is_listed { fail first_difference(graph, today.goes, is_listed) }
+  if not (today.goes.has_all(is_listed) and is_listed.has_all(today.goes)) {
+    fail first_difference(graph, today.goes, is_listed)
+  }
+
   if today.is_refused() { fail Stale.refused }
 }
 
-fn first_difference(graph: Graph, goes: [Bool], is_listed: [Bool]) -> Stale {
-  differences = List.filled_by(goes.size, id => Id(id)).filter(id => goes[id] != is_listed[id])
-  id = graph.in_order_of_appearance(differences).first() else panic("the two lists differ")
-  if goes[id] { :unlisted(graph.name(id)) } else { :would_stay(graph.name(id)) }
+fn first_difference(graph: Graph, goes: BitSet, is_listed: BitSet) -> Stale {
+  var differences = copy goes
+  differences.toggle_all(is_listed)
+  id = graph.in_order_of_appearance(differences, enough: 1).first()
+    else panic("the two lists differ")
+  if goes.has(id) { :unlisted(graph.name(id)) } else { :would_stay(graph.name(id)) }
 }
 
-fn stays(line: Line, goes: [Bool]) -> Bool {
+fn stays(line: Line, goes: BitSet) -> Bool {
   match line {
     :blank => true
-    :record(id) => not goes[id]
-    :link(link) => not goes[link.source] and not goes[link.target]
+    :record(id) => not goes.has(id)
+    :link(link) => not goes.has(link.source()) and not goes.has(link.target())
   }
 }

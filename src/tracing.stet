@@ -10,6 +10,8 @@
 // much as a marking, a marking settles all that are left. So a round is only expensive if it has
 // many doubts or many losses, which makes the worst case about size × √size, and most graphs
 // linear.
+import bitset { BitSet }
+import ./flags { set_of }
 import ./graph { Graph }
 import ./holds { Holds }
 import ./names { Id }
@@ -21,8 +23,8 @@ pub data Loss { record: Id, reason: Reason }
 
 pub data Trace {
   losses: List<Loss>,
-  goes: List<Bool>,      // by id
-  in_reach: List<Bool>,  // by id, once all the losses have gone
+  goes: BitSet,
+  out_of_reach: BitSet,  // the losses, and the other records that were found to be
 }
 
 // `search_allowance` is how many steps of searching may come between markings. It changes the
@@ -35,15 +37,15 @@ pub fn trace_losses(graph: Graph, requested: [Id], search_allowance: Size? = non
 
   loop {
     tracer.cascade_and_search(graph, holds, allowance)
-    tracer.may_be_in_reach = mark(graph, holds, tracer.goes)
+    if tracer.doubts.all(waiting => waiting.is_empty()) { break }
+    tracer.out_of_reach = mark(graph, holds, tracer.goes).complement(graph.record_count())
     tracer.sweep()
-    if tracer.is_settled() {
-      return Trace {
-        losses: take tracer.losses,
-        goes: take tracer.goes,
-        in_reach: take tracer.may_be_in_reach,
-      }
-    }
+  }
+
+  Trace {
+    losses: take tracer.losses,
+    goes: take tracer.goes,
+    out_of_reach: take tracer.out_of_reach,
   }
 }
 
@@ -62,9 +64,9 @@ fn step_limit(level: Int) -> Int { 4 << (2 * level) }
 type Verdict = in_reach | out_of_reach | undecided
 
 type Tracer {
-  goes: List<Bool>,
-  may_be_in_reach: List<Bool>,  // false is certain, but true is only certain just after a marking
-  doubts: List<Deque<Doubt>>,   // by level
+  goes: BitSet,
+  out_of_reach: BitSet,  // what's in it is certain, but it's only complete just after a marking
+  doubts: List<Deque<Doubt>>,  // by level
   losses: List<Loss> = [],
   cascaded: Size = 0,      // how many of the losses have had their links followed
   visited: List<Id> = [],  // a search's queue, which is kept to save allocating it
@@ -72,8 +74,8 @@ type Tracer {
 
 fn Tracer.new(record_count: Size) -> Tracer {
   Tracer {
-    goes: List.filled(record_count, false),
-    may_be_in_reach: List.filled(record_count, true),
+    goes: set_of([], record_count),
+    out_of_reach: set_of([], record_count),
     doubts: List.filled_by(level_count, _ => Deque<Doubt>()),
   }
 }
@@ -81,9 +83,8 @@ fn Tracer.new(record_count: Size) -> Tracer {
 fn Tracer.is_settled(self) -> Bool { @cascaded == @losses.size }
 
 fn Tracer.lose(edit self, record: Id, reason: Reason) {
-  if @goes[record] { return }
-  @goes[record] = true
-  @may_be_in_reach[record] = false
+  if not @goes.add(record) { return }
+  @out_of_reach.add(record)
   @losses.push(Loss { record, reason })
 }
 
@@ -125,21 +126,21 @@ fn Tracer.search(
   start: Id,
   max_steps: Int,
 ) -> (Verdict, Int) {
-  if not @may_be_in_reach[start] { return (:out_of_reach, 0) }
+  if @out_of_reach.has(start) { return (:out_of_reach, 0) }
 
-  // Clearing a record's flag also shows that it's been visited. If the search runs out of holders,
-  // all that it visited are out of reach, and otherwise their flags are put back.
+  // Counting a record as out of reach also shows that it's been visited. If the search runs out of
+  // holders, all that it visited really are, and otherwise they're taken out again.
   @visited.clear()
   @visit(start)
   var next = 0, steps = 0
   while next < @visited.size {
     record = @visited[next]
     next += 1
-    if graph.is_permanent[record] { return (@abandon_search(:in_reach), steps) }
+    if graph.permanent.has(record) { return (@abandon_search(:in_reach), steps) }
     for holder in holds.holders_of(record) {
       if steps == max_steps { return (@abandon_search(:undecided), steps) }
       steps += 1
-      if @may_be_in_reach[holder] { @visit(holder) }
+      if not @out_of_reach.has(holder) { @visit(holder) }
     }
   }
 
@@ -147,12 +148,12 @@ fn Tracer.search(
 }
 
 fn Tracer.visit(edit self, record: Id) {
-  @may_be_in_reach[record] = false
+  @out_of_reach.add(record)
   @visited.push(record)
 }
 
 fn Tracer.abandon_search(edit self, verdict: Verdict) -> Verdict {
-  for record in @visited { @may_be_in_reach[record] = true }
+  for record in @visited { @out_of_reach.remove(record) }
   verdict
 }
 
@@ -160,24 +161,19 @@ fn Tracer.abandon_search(edit self, verdict: Verdict) -> Verdict {
 fn Tracer.sweep(edit self) {
   for level in 0..level_count {
     while @doubts[level].pop_front() is some(doubt) {
-      if not @may_be_in_reach[doubt.record] { @lose(doubt.record, :shared_by(doubt.sharer)) }
+      if @out_of_reach.has(doubt.record) { @lose(doubt.record, :shared_by(doubt.sharer)) }
     }
   }
 }
 
 // Returns which records are in reach of the permanent collection.
-fn mark(graph: Graph, holds: Holds, goes: [Bool]) -> List<Bool> {
-  var in_reach = List.filled_by(goes.size, id => graph.is_permanent[id] and not goes[id])
-  var queue = List<Id>(), next = 0
-  for id, is_root in in_reach {
-    if is_root { queue.push(Id(id)) }
-  }
-
+fn mark(graph: Graph, holds: Holds, goes: BitSet) -> BitSet {
+  var in_reach = copy graph.permanent
+  in_reach.remove_all(goes)
+  var queue = in_reach.list().map(id => Id(id)), next = 0
   while next < queue.size {
     for record in holds.held_by(queue[next]) {
-      if in_reach[record] or goes[record] { continue }
-      in_reach[record] = true
-      queue.push(record)
+      if not goes.has(record) and in_reach.add(record) { queue.push(record) }
     }
 
     next += 1

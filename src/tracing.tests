@@ -83,7 +83,7 @@ fn check_against_model(museum: Museum, search_allowance: Size?) {
   }
 
   expect gone == museum.losses()
-  expect traced.goes == List.filled_by(museum.is_permanent.size, record => gone.has(record))
+  expect traced.goes.list().map(id => Int(id)) == gone.keys().sorted()
 }
 
 // With these it only marks, mixes the two in different amounts, or only searches.
