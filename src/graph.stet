@@ -27,6 +27,11 @@ pub inline fn target_mark(kind: Kind) -> End {
   if kind.holds { 0 } else { kind_bit }
 }
 
+pub inline fn id_of(end: End) -> Id { end % kind_bit }
+
+// This is for the source of a link that holds, or an end that has been given its mark.
+pub inline fn is_share(end: End) -> Bool { end >= kind_bit }
+
 pub type Link { source_end: End, target_end: End }
 
 pub fn Link.new(source: Id, kind: Kind, target: Id) -> Link {
@@ -35,9 +40,11 @@ pub fn Link.new(source: Id, kind: Kind, target: Id) -> Link {
   Link { source_end: source + source_mark(kind), target_end: target + target_mark(kind) }
 }
 
-pub inline fn Link.source(self) -> Id { @source_end % kind_bit }
+pub inline fn Link.source(self) -> Id { id_of(@source_end) }
 
-pub inline fn Link.target(self) -> Id { @target_end % kind_bit }
+pub inline fn Link.target(self) -> Id { id_of(@target_end) }
+
+pub inline fn Link.share_mark(self) -> End { @source_end & kind_bit }
 
 pub inline fn Link.kind(self) -> Kind {
   if @holds() {
@@ -73,6 +80,8 @@ pub inline fn Part.link(self, at: Int) -> Link {
   Link { source_end: @sources[at], target_end: @targets[at] }
 }
 
+pub fn Part.hold_count(self) -> Size { @targets.count(end => end < kind_bit) }
+
 pub fn Part.lines(self) -> List<Line> {
   var lines = List<Line>(), next_ids = @first_ids, next_link = 0
   lines.reserve(@outline.size)
@@ -96,6 +105,7 @@ pub data Graph {
   index: NameIndex,
   permanent: BitSet,
   parts: List<Part>,  // in the file's order
+  hold_count: Size,   // of the links that own or share
 }
 
 pub fn Graph.record_count(self) -> Size { @names.count() }

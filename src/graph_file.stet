@@ -65,7 +65,7 @@ pub fn read<E: Copy>(
 
   declared = Names.of(shelves)
   (index, repeats) = name_index.index_of(declared)
-  (Finished { parts, first_undeclared }, _) = cores.fold_stream(
+  (Finished { parts, hold_count, first_undeclared }, _) = cores.fold_stream(
     drafts,
     (edit waiting) => waiting.pop_front(),
     :in_order,
@@ -76,6 +76,7 @@ pub fn read<E: Copy>(
     },
     (edit finished, take next) => {
       finished.first_undeclared = finished.first_undeclared else next.1
+      finished.hold_count += next.0.hold_count()
       finished.parts.push(take next.0)
     },
   )
@@ -84,7 +85,13 @@ pub fn read<E: Copy>(
   if first_undeclared is some(error) { fail error }
 
   permanent_ids = permanent.map(((shelf, position)) => declared.first_id_on(shelf) + position)
-  Graph { permanent: set_of(permanent_ids, declared.count()), names: declared, index, parts }
+  Graph {
+    permanent: set_of(permanent_ids, declared.count()),
+    names: declared,
+    index,
+    parts,
+    hold_count,
+  }
 }
 
 // What the first reading finds.
@@ -104,7 +111,7 @@ type Draft {
   link_starts: List<u32>,
 }
 
-type Finished { parts: List<Part> = [], first_undeclared: BadGraph? = none }
+type Finished { parts: List<Part> = [], hold_count: Size = 0, first_undeclared: BadGraph? = none }
 
 fn Census.add(edit self, range: pieces.Range, take survey: Survey) {
   lines_before = @line_count

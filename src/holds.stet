@@ -1,52 +1,73 @@
-// The owning and sharing links, in flat arrays that are indexed by record.
+// The owning and sharing links, by the record at each end.
+//
+// Most plans touch a tiny part of the graph, and a few scans of the links find that part in less
+// time and memory than it takes to group them all.
+import ./flags { set_of }
 import ./graph { Graph, Link }
+import ./groups { Direction, Groups }
 import ./names { Id }
 
 pub type Holds {
-  targets: Groups,  // two for each record, side by side: what it owns, and then what it shares
-  sources: Groups,  // one for each record: those that own or share it
+  pub readonly targets: Groups,  // what each record owns or shares
+  pub readonly sources: Groups,  // those that own or share it
+  pub readonly is_complete: Bool,
 }
 
-pub fn Holds.of(graph: Graph) -> Holds {
-  links = graph.links_where(link => link.holds(), _ => true)
-  targets = Groups.of(links, 2 * graph.record_count(), link => {
-    (2 * Int(link.source()) + Int(not link.owns()), link.target())
-  })
-
-  sources = Groups.of(links, graph.record_count(), link => (Int(link.target()), link.source()))
-  Holds { targets, sources }
+pub fn Holds.all(graph: Graph) -> Holds {
+  Holds {
+    targets: Groups.all(graph, :forward),
+    sources: Groups.all(graph, :backward),
+    is_complete: true,
+  }
 }
 
-pub fn Holds.link_count(self) -> Size { @targets.ids.size }
+// By this many scans, grouping all the links would have been as quick.
+const max_scans = 16
 
-pub fn Holds.holders_of(self, id: Id) -> [Id] { @sources.run(id, 1) }
+type Budget { scans: Int, links: Int }
 
-pub fn Holds.owned_by(self, id: Id) -> [Id] { @targets.run(2 * Int(id), 1) }
+// Returns the targets of every record that could go with those requested, and the sources of every
+// record that a search could visit, unless that's too many.
+pub fn Holds.near(graph: Graph, requested: [Id]) -> Holds? {
+  var budget = Budget { scans: max_scans, links: 1024 + graph.hold_count / 128 }
+  (targets, leaving) = try follow(graph, requested, :forward, edit budget)
+  doubted = leaving.filter(link => not link.owns()).map(link => link.target())
+  (sources, _) = try follow(graph, doubted, :backward, edit budget)
+  Holds { targets, sources, is_complete: false }
+}
 
-pub fn Holds.shared_by(self, id: Id) -> [Id] { @targets.run(2 * Int(id) + 1, 1) }
-
-pub fn Holds.held_by(self, id: Id) -> [Id] { @targets.run(2 * Int(id), 2) }
-
-// Group n is `ids[starts[n]..starts[n + 1]]`.
-type Groups { starts: List<u32>, ids: List<Id> }
-
-// A counting sort of the links that hold. `place` gives a link's group and the id to store there.
-fn Groups.of(links: [Link], group_count: Int, place: fn(Link) -> (Int, Id)) -> Groups {
-  var starts = List.filled(group_count + 1, u32(0))
-  for link in links { starts[place(link).0] += 1 }
-
-  for group in 1..starts.size { starts[group] += starts[group - 1] }
-
-  // Each entry is now its group's end, and moves to its start as the group fills from the back.
-  var ids = List.filled(starts[group_count], Id(0))
-  for link in reverse links {
-    (group, id) = place(link)
-    starts[group] -= 1
-    ids[starts[group]] = id
+// Follows holding links as far as they lead from these records, with a scan for each step. Going
+// backward, it stops at permanent records as a search does.
+fn follow(
+  graph: Graph,
+  first: [Id],
+  direction: Direction,
+  edit budget: Budget,
+) -> (Groups, List<Link>)? {
+  var seen = if direction is :forward {
+    set_of([], graph.record_count())
+  } else {
+    copy graph.permanent
   }
 
-  Groups { starts, ids }
-}
+  var groups = Groups.empty(), followed = List<Link>(), reached = copy first
+  loop {
+    reached.retain(id => seen.add(id))
+    if reached.is_empty() { return (groups, followed) }
+    if budget.scans == 0 { return none }
 
-// Returns the ids of `count` groups in a row.
-fn Groups.run(self, first: Int, count: Int) -> [Id] { @ids[@starts[first]..@starts[first + count]] }
+    edge = set_of(reached, graph.record_count())
+    links = match direction {
+      :forward => graph.links_where(link => edge.has(link.source()), link => link.holds())
+      :backward => graph.links_where(link => edge.has(link.target()), link => link.holds())
+    }
+
+    budget.scans -= 1
+    budget.links -= links.size
+    if budget.links < 0 { return none }
+
+    for link in links { groups.add(link, direction) }
+    reached = links.map(link => if direction is :forward { link.target() } else { link.source() })
+    followed.append(links)
+  }
+}

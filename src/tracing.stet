@@ -12,7 +12,7 @@
 // linear.
 import bitset { BitSet }
 import ./flags { set_of }
-import ./graph { Graph }
+import ./graph { Graph, id_of, is_share }
 import ./holds { Holds }
 import ./names { Id }
 
@@ -30,14 +30,15 @@ pub data Trace {
 // `search_allowance` is how many steps of searching may come between markings. It changes the
 // speed, and perhaps the order and reasons of the losses, but never which records go.
 pub fn trace_losses(graph: Graph, requested: [Id], search_allowance: Size? = none) -> Trace {
-  holds = Holds.of(graph)
-  allowance = search_allowance else (graph.record_count() + holds.link_count()) / 2
+  var holds = Holds.near(graph, requested) else Holds.all(graph)
+  allowance = search_allowance else (graph.record_count() + graph.hold_count) / 2
   var tracer = Tracer.new(graph.record_count())
   for record in requested { tracer.lose(record, :requested) }
 
   loop {
     tracer.cascade_and_search(graph, holds, allowance)
     if tracer.doubts.all(waiting => waiting.is_empty()) { break }
+    if not holds.is_complete { holds = Holds.all(graph) }
     tracer.out_of_reach = mark(graph, holds, tracer.goes).complement(graph.record_count())
     tracer.sweep()
   }
@@ -93,8 +94,13 @@ fn Tracer.cascade(edit self, holds: Holds) {
   while not @is_settled() {
     lost = @losses[@cascaded].record
     @cascaded += 1
-    for record in holds.owned_by(lost) { @lose(record, :owned_by(lost)) }
-    for record in holds.shared_by(lost) { @doubts[0].push_back(Doubt { record, sharer: lost }) }
+    for end in holds.targets.of(lost) {
+      if is_share(end) {
+        @doubts[0].push_back(Doubt { record: id_of(end), sharer: lost })
+      } else {
+        @lose(id_of(end), :owned_by(lost))
+      }
+    }
   }
 }
 
@@ -137,7 +143,8 @@ fn Tracer.search(
     record = @visited[next]
     next += 1
     if graph.permanent.has(record) { return (@abandon_search(:in_reach), steps) }
-    for holder in holds.holders_of(record) {
+    for end in holds.sources.of(record) {
+      holder = id_of(end)
       if steps == max_steps { return (@abandon_search(:undecided), steps) }
       steps += 1
       if not @out_of_reach.has(holder) { @visit(holder) }
@@ -172,7 +179,8 @@ fn mark(graph: Graph, holds: Holds, goes: BitSet) -> BitSet {
   in_reach.remove_all(goes)
   var queue = in_reach.list().map(id => Id(id)), next = 0
   while next < queue.size {
-    for record in holds.held_by(queue[next]) {
+    for end in holds.targets.of(queue[next]) {
+      record = id_of(end)
       if not goes.has(record) and in_reach.add(record) { queue.push(record) }
     }
 

@@ -1,5 +1,6 @@
 import ./graph_file
 import ./model { Museum, Tie }
+import ./plain
 
 // Traces links such as "a owns b, b shares c", in which `root` is the one permanent record.
 fn losses_of(links: Str, requested: Str) -> Text {
@@ -114,5 +115,29 @@ test "every way to own and share among three records and a permanent one matches
       Museum { is_permanent: [true, false, false, false], ties, requested: [1] },
       search_allowance,
     )
+  }
+}
+
+fn reason_text(graph: Graph, reason: Reason) -> Text {
+  match reason {
+    :requested => "requested"
+    :owned_by(owner) => "owned by {graph.name(owner)}"
+    :shared_by(sharer) => "shared by {graph.name(sharer)}, and out of reach"
+  }
+}
+
+fn check_against_plain(museum: Museum, search_allowance: Size?) {
+  graph = graph_file.parse(museum.file(), piece_size: 400)
+  traced = trace_losses(graph, museum.requested.map(record => Id(record)), search_allowance)
+  expect traced.losses.map(loss => (Int(loss.record), reason_text(graph, loss.reason)))
+    == plain.trace(plain.parse(museum.file()), museum.requested, search_allowance)
+      .map((record, reason) => (record, reason))
+}
+
+test "the losses come in the plain version's order, with its reasons" {
+  set_time_limit(120s)
+  search_allowance = each(search_allowances)
+  for seed in 0..300 {
+    check_against_plain(Museum.random(seed, if seed < 290 { 60 } else { 900 }), search_allowance)
   }
 }
