@@ -12,8 +12,11 @@
 // linear.
 import bitset { BitSet }
 import ./flags { set_of }
+import ./forecasts { Doubt, Forecasts, Scene, Verdict }
 import ./graph { Graph, id_of, is_share }
+import ./groups { Groups }
 import ./holds { Holds }
+import ./marking
 import ./names { Id }
 
 // The record in a reason is always an earlier loss.
@@ -28,18 +31,25 @@ pub data Trace {
 }
 
 // `search_allowance` is how many steps of searching may come between markings. It changes the
-// speed, and perhaps the order and reasons of the losses, but never which records go.
-pub fn trace_losses(graph: Graph, requested: [Id], search_allowance: Size? = none) -> Trace {
+// speed, and perhaps the order and reasons of the losses, but never which records go. A queue's
+// searches are forecast if it has at least `long_queue` doubts, which only changes the speed.
+pub fn trace_losses(
+  graph: Graph,
+  requested: [Id],
+  search_allowance: Size? = none,
+  long_queue: Size = 512,
+) -> Trace {
   var holds = Holds.near(graph, requested) else Holds.all(graph)
   allowance = search_allowance else (graph.record_count() + graph.hold_count) / 2
-  var tracer = Tracer.new(graph.record_count())
+  var tracer = Tracer.new(graph.record_count(), long_queue)
   for record in requested { tracer.lose(record, :requested) }
 
   loop {
-    tracer.cascade_and_search(graph, holds, allowance)
-    if tracer.doubts.all(waiting => waiting.is_empty()) { break }
+    tracer.cascade_and_search(graph.permanent, holds, allowance)
+    if tracer.lowest_level() is none { break }
     if not holds.is_complete { holds = Holds.all(graph) }
-    tracer.out_of_reach = mark(graph, holds, tracer.goes).complement(graph.record_count())
+    tracer.out_of_reach =
+      marking.out_of_reach(graph.record_count(), holds.targets, graph.permanent, tracer.goes)
     tracer.sweep()
   }
 
@@ -50,53 +60,69 @@ pub fn trace_losses(graph: Graph, requested: [Id], search_allowance: Size? = non
   }
 }
 
-// A record that has lost this sharer, and goes too if it turns out to be out of reach.
-//
-// A doubt about a record that's in reach can be forgotten. If that changes, it's because a record
-// on its route goes, which starts a new chain of doubts that leads to it.
-data Doubt { record: Id, sharer: Id }
-
 // A doubt starts at level 0, and moves up each time that its search runs out of steps. No search
 // gives up at the last level, which allows more steps than a graph can have links.
 const level_count = 16
 
-fn step_limit(level: Int) -> Int { 4 << (2 * level) }
+type Level = Int where 0 <= it < level_count
 
-type Verdict = in_reach | out_of_reach | undecided
+fn step_limit(level: Level) -> Int { 4 << (2 * level) }
+
+// Only searches up to this level are forecast, and only this many steps' worth at a time.
+const last_forecast_level = 2
+const steps_per_forecast = 1 << 17
+
+// A group is fetched in two steps, this many losses or doubts apart.
+const fetch_distance = 16
+
+// The doubts of one level.
+//
+// A doubt about a record that's in reach can be forgotten. If that changes, it's because a record
+// on its route goes, which starts a new chain of doubts that leads to it.
+type Queue {
+  doubts: List<Doubt> = [],
+  next: Size = 0,
+  forecasts: Forecasts = Forecasts.empty(),
+  first_forecast: Size = 0,  // the position of the doubt that they start with
+}
 
 type Tracer {
   goes: BitSet,
   out_of_reach: BitSet,  // what's in it is certain, but it's only complete just after a marking
-  doubts: List<Deque<Doubt>>,  // by level
+  long_queue: Size,
+  queues: [Queue; level_count] = [Queue {}; level_count],
   losses: List<Loss> = [],
   cascaded: Size = 0,      // how many of the losses have had their links followed
   visited: List<Id> = [],  // a search's queue, which is kept to save allocating it
 }
 
-fn Tracer.new(record_count: Size) -> Tracer {
-  Tracer {
-    goes: set_of([], record_count),
-    out_of_reach: set_of([], record_count),
-    doubts: List.filled_by(level_count, _ => Deque<Doubt>()),
-  }
+fn Tracer.new(record_count: Size, long_queue: Size) -> Tracer {
+  Tracer { goes: set_of([], record_count), out_of_reach: set_of([], record_count), long_queue }
 }
 
-fn Tracer.is_settled(self) -> Bool { @cascaded == @losses.size }
+inline fn Tracer.lowest_level(self) -> Level? {
+  @queues.find_where(queue => queue.next < queue.doubts.size)
+}
 
-fn Tracer.lose(edit self, record: Id, reason: Reason) {
+inline fn Tracer.lose(edit self, record: Id, reason: Reason) {
   if not @goes.add(record) { return }
   @out_of_reach.add(record)
   @losses.push(Loss { record, reason })
 }
 
 // Loses all that the new losses own, and doubts all that they share.
-fn Tracer.cascade(edit self, holds: Holds) {
-  while not @is_settled() {
+inline fn Tracer.cascade(edit self, targets: Groups) {
+  while @cascaded < @losses.size {
+    if @cascaded + 2 * fetch_distance < @losses.size {
+      targets.prefetch_start(@losses[@cascaded + 2 * fetch_distance].record)
+      targets.prefetch_ends(@losses[@cascaded + fetch_distance].record)
+    }
+
     lost = @losses[@cascaded].record
     @cascaded += 1
-    for end in holds.targets.of(lost) {
+    for end in targets.of(lost) {
       if is_share(end) {
-        @doubts[0].push_back(Doubt { record: id_of(end), sharer: lost })
+        @queues[0].doubts.push(Doubt { record: id_of(end), sharer: lost })
       } else {
         @lose(id_of(end), :owned_by(lost))
       }
@@ -106,34 +132,82 @@ fn Tracer.cascade(edit self, holds: Holds) {
 
 // Settles doubts one at a time, until there are none or the allowance is spent. Every loss has been
 // cascaded when it returns.
-fn Tracer.cascade_and_search(edit self, graph: Graph, holds: Holds, allowance: Int) {
+simd fn Tracer.cascade_and_search(edit self, permanent: BitSet, holds: Holds, allowance: Int) {
   var steps_left = allowance
   loop {
-    @cascade(holds)
+    @cascade(holds.targets)
     if steps_left <= 0 { return }
-    level = @doubts.find_where(waiting => not waiting.is_empty()) else return
-    doubt = @doubts[level].pop_front() else panic("this level has a doubt")
-    (verdict, steps) = @search(graph, holds, doubt.record, step_limit(level))
+    level = @lowest_level() else return
+    position = @queues[level].next
+    doubt = @queues[level].doubts[position]
+    (verdict, steps) = if @out_of_reach.has(doubt.record) {
+      (Verdict.out_of_reach, 0)
+    } else {
+      @forecast(permanent, holds, level)
+        else @search(permanent, holds.sources, doubt.record, step_limit(level))
+    }
+
+    @queues[level].advance()
     steps_left -= steps
     match verdict {
       :in_reach => {}
       :out_of_reach => @lose(doubt.record, :shared_by(doubt.sharer))
-      :undecided => @doubts[level + 1].push_back(doubt)
+      :undecided => @queues[level + 1].doubts.push(doubt)
     }
   }
+}
+
+inline fn Queue.advance(edit self) {
+  @next += 1
+  if @next == @doubts.size { @clear() }
+}
+
+fn Queue.clear(edit self) {
+  @doubts.clear()
+  (@next, @first_forecast) = (0, 0)
+  if @forecasts.count > 0 { @forecasts = Forecasts.empty() }
+}
+
+// Does as `search` would for the level's next doubt, if there's a forecast that still holds.
+inline fn Tracer.forecast(
+  edit self,
+  permanent: BitSet,
+  holds: Holds,
+  level: Level,
+) -> (Verdict, Int)? {
+  edit queue = @queues[level]
+  if queue.next >= queue.first_forecast + queue.forecasts.count {
+    if level > last_forecast_level or queue.doubts.size - queue.next < @long_queue { return none }
+    scene = Scene { sources: holds.sources, permanent, out_of_reach: @out_of_reach }
+    doubts = queue.doubts[queue.next..].first_items(steps_per_forecast / step_limit(level))
+    queue.forecasts = Forecasts.of(doubts, scene, u8(step_limit(level)))
+    queue.first_forecast = queue.next
+  }
+
+  at = queue.next - queue.first_forecast
+  if at + 2 * fetch_distance < queue.forecasts.count {
+    holds.targets.prefetch_start(queue.doubts[queue.next + 2 * fetch_distance].record)
+    holds.targets.prefetch_ends(queue.doubts[queue.next + fetch_distance].record)
+  }
+
+  if not queue.forecasts.holds_true(at, @out_of_reach) { return none }
+  outcome = queue.forecasts.outcome(at)
+  if outcome.verdict is :out_of_reach {
+    for record in queue.forecasts.visited(at) { @out_of_reach.add(record) }
+  }
+
+  (outcome.verdict, Int(outcome.steps))
 }
 
 // Looks for a permanent record among the holders of `start`, their holders and so on, and returns
 // the verdict and the number of links that it followed.
 fn Tracer.search(
   edit self,
-  graph: Graph,
-  holds: Holds,
+  permanent: BitSet,
+  sources: Groups,
   start: Id,
   max_steps: Int,
 ) -> (Verdict, Int) {
-  if @out_of_reach.has(start) { return (:out_of_reach, 0) }
-
   // Counting a record as out of reach also shows that it's been visited. If the search runs out of
   // holders, all that it visited really are, and otherwise they're taken out again.
   @visited.clear()
@@ -142,21 +216,18 @@ fn Tracer.search(
   while next < @visited.size {
     record = @visited[next]
     next += 1
-    if graph.permanent.has(record) { return (@abandon_search(:in_reach), steps) }
-    for end in holds.sources.of(record) {
-      holder = id_of(end)
-      if steps == max_steps { return (@abandon_search(:undecided), steps) }
-      steps += 1
-      if not @out_of_reach.has(holder) { @visit(holder) }
-    }
+    if permanent.has(record) { return (@abandon_search(:in_reach), steps) }
+    holders = sources.of(record)
+    steps += holders.size
+    if steps > max_steps { return (@abandon_search(:undecided), max_steps) }
+    for end in holders { @visit(id_of(end)) }
   }
 
   (:out_of_reach, steps)
 }
 
-fn Tracer.visit(edit self, record: Id) {
-  @out_of_reach.add(record)
-  @visited.push(record)
+inline fn Tracer.visit(edit self, record: Id) {
+  if @out_of_reach.add(record) { @visited.push(record) }
 }
 
 fn Tracer.abandon_search(edit self, verdict: Verdict) -> Verdict {
@@ -167,25 +238,9 @@ fn Tracer.abandon_search(edit self, verdict: Verdict) -> Verdict {
 // Settles every doubt, just after a marking.
 fn Tracer.sweep(edit self) {
   for level in 0..level_count {
-    while @doubts[level].pop_front() is some(doubt) {
+    queue = replace(edit @queues[level], Queue {})
+    for doubt in queue.doubts[queue.next..] {
       if @out_of_reach.has(doubt.record) { @lose(doubt.record, :shared_by(doubt.sharer)) }
     }
   }
-}
-
-// Returns which records are in reach of the permanent collection.
-fn mark(graph: Graph, holds: Holds, goes: BitSet) -> BitSet {
-  var in_reach = copy graph.permanent
-  in_reach.remove_all(goes)
-  var queue = in_reach.list().map(id => Id(id)), next = 0
-  while next < queue.size {
-    for end in holds.targets.of(queue[next]) {
-      record = id_of(end)
-      if not goes.has(record) and in_reach.add(record) { queue.push(record) }
-    }
-
-    next += 1
-  }
-
-  in_reach
 }

@@ -128,10 +128,15 @@ fn reason_text(graph: Graph, reason: Reason) -> Text {
 
 fn check_against_plain(museum: Museum, search_allowance: Size?) {
   graph = graph_file.parse(museum.file(), piece_size: 400)
-  traced = trace_losses(graph, museum.requested.map(record => Id(record)), search_allowance)
-  expect traced.losses.map(loss => (Int(loss.record), reason_text(graph, loss.reason)))
-    == plain.trace(plain.parse(museum.file()), museum.requested, search_allowance)
-      .map((record, reason) => (record, reason))
+  requested = museum.requested.map(record => Id(record))
+  expected = plain.trace(plain.parse(museum.file()), museum.requested, search_allowance)
+
+  // With these it forecasts every short search, some or none.
+  for long_queue in [1, 4, 1_000_000] {
+    traced = trace_losses(graph, requested, search_allowance, long_queue)
+    expect traced.losses.map(loss => (Int(loss.record), reason_text(graph, loss.reason)))
+      == expected.map((record, reason) => (record, reason))
+  }
 }
 
 test "the losses come in the plain version's order, with its reasons" {

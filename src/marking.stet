@@ -1,0 +1,70 @@
+// Finds all the records that are in reach of the permanent collection.
+import bitset { BitSet }
+import parallel
+import ./graph { id_of }
+import ./groups { Groups }
+import ./names { Id }
+
+// When many records are waiting, the cores share out a round of them, in chunks.
+const chunk_size = 1 << 10
+const max_round_size = 1 << 17
+
+// A group is fetched in two steps, this many records apart.
+const fetch_distance = 16
+
+pub fn out_of_reach(
+  record_count: Size,
+  targets: Groups,
+  permanent: BitSet,
+  goes: BitSet,
+) -> BitSet {
+  var unreached = goes.complement(record_count), waiting = List<Id>()
+  for id in permanent.iter() {
+    if unreached.remove(id) { waiting.push(Id(id)) }
+  }
+
+  while waiting.size > 0 {
+    if waiting.size < 2 * chunk_size {
+      record = waiting.pop() else panic("a record is waiting")
+      for end in targets.of(record) {
+        if unreached.remove(id_of(end)) { waiting.push(id_of(end)) }
+      }
+
+      continue
+    }
+
+    round = waiting.split_off(max(waiting.size - max_round_size, 0))
+    found = parallel.map(round.chunks(chunk_size).list(), records => {
+      held_among(unreached, records, targets)
+    })
+
+    for records in found {
+      for id in records {
+        if unreached.remove(id) { waiting.push(id) }
+      }
+    }
+  }
+
+  unreached.add_all(goes)
+  unreached
+}
+
+// Returns those of the candidates that the records hold, perhaps more than once.
+simd fn held_among(candidates: BitSet, records: [Id], targets: Groups) -> List<Id> {
+  var found = List<Id>()
+  for at, record in records {
+    if records.get(at + 2 * fetch_distance) is some(later) { targets.prefetch_start(later) }
+    if records.get(at + fetch_distance) is some(later) { targets.prefetch_ends(later) }
+    found.extend(targets.of(record))
+  }
+
+  var count = 0
+  for at in 0..found.size {
+    id = id_of(found[at])
+    found[count] = id
+    count += Int(candidates.has(id))
+  }
+
+  found.truncate(count)
+  found
+}

@@ -1,0 +1,21 @@
+import ./flags { set_of }
+import ./graph_file
+import ./model { Museum, Tie }
+
+test "a graph that's wide enough to share out is marked as the model says" {
+  set_time_limit(120s)
+  size = 12_000
+  ties = List.filled_by(size, at => {
+    source = if at < 3 * chunk_size { 0 } else { at * 7919 % size }
+    Tie { source, verb: ["owns", "shares", "shares", "mentions"][at % 4], target: at * 31 % 9001 }
+  })
+
+  museum = Museum { is_permanent: List.filled_by(size, id => id % 5000 == 0), ties, requested: [] }
+  gone = List.filled_by(size / 10, at => Id(10 * at + 10 - at / 600))
+  graph = graph_file.parse(museum.file())
+  found = out_of_reach(size, Groups.all(graph, :forward), graph.permanent, set_of(gone, size))
+  reached = museum.reachable(Set.of(gone.map(id => Int(id))))
+  expect reached.size > 2 * chunk_size
+  expect (List.filled_by(size, id => found.has(id)))
+    == List.filled_by(size, id => not reached.has(id))
+}
