@@ -51,7 +51,9 @@ fn print_plan(graph_path: cli.File, records: [Text]) -> u8 {
   graph = read_graph(graph_path.path())
   requested = records.map(name => graph.find(name) else fail UnknownRecord { name })
   plan = Plan(graph, requested)
-  io.with_stdout(add => add(plan_file.format(graph, plan)))
+
+  // Its own `add` can't be called while other cores work, but it still fails if output was lost.
+  io.with_stdout(_ => plan_file.write(graph, plan, bytes => Stdout.write(bytes)))
   if plan.is_refused() { report(exit_refused, "the plan is refused") } else { 0 }
 }
 

@@ -82,7 +82,9 @@ test "planning and applying leaves the graph that the model says" {
   for seed in 0..2000 {
     sample = Museum.random(seed, 12)
     graph = graph_file.parse(sample.file())
-    plan_text = plan_file.format(graph, Plan(graph, sample.requested.map(record => u32(record))))
+    plan = Plan(graph, sample.requested.map(record => u32(record)))
+    var plan_text = ""
+    plan_file.write(graph, plan, bytes => plan_text.add(bytes.utf8_lossy()))
     if sample.is_refused() {
       expect after_plan(sample.file(), plan_text) fails BadPlan.was_refused
     } else {

@@ -2,6 +2,7 @@
 //
 // Names of one size lie end to end on one shelf, so a name's place follows from its number, and
 // nothing else is stored for it.
+import masks
 
 // A record's number. They count up from 0, shelf by shelf, in the order of the declarations.
 pub type Id = u32
@@ -37,13 +38,16 @@ pub fn Shelves.add(edit self, name: [u8]) {
 
 // The name is at the start of the window. Copying all of that is quicker than copying just the
 // name.
-pub inline fn Shelves.add_short(edit self, window: [u8], size: Shelf) {
-  require window.size >= max_short_size, size > 0
+inline fn add_short(edit text: List<u8>, window: [u8], size: Size) {
+  end = text.size + size
+  text.extend(window[..max_short_size])
+  text.truncate(end)
+}
 
-  edit shelf = @bytes[size]
-  end = shelf.size + size
-  shelf.extend(window[..max_short_size])
-  shelf.truncate(end)
+pub inline fn Shelves.add_short(edit self, window: [u8], size: Shelf) {
+  require size > 0
+
+  add_short(edit @bytes[size], window, size)
 }
 
 // A shelf that grows large is given room for `large_size` bytes at once. That costs nothing until
@@ -89,10 +93,34 @@ pub fn Names.count_on(self, shelf: Shelf) -> Size { @first_ids[shelf + 1] - @fir
 // Returns the shelf's names end to end, and its padding.
 pub fn Names.on(self, shelf: Shelf) -> [u8] { @bytes[shelf] }
 
+inline fn Names.shelf_of(self, id: Id) -> Shelf {
+  masks.bitmask_x32(k => @first_ids[k + 1] <= id).count_ones()
+}
+
 pub fn Names.bytes_of(self, id: Id) -> [u8] {
-  var shelf = 0
-  for later in 1..shelf_count { shelf += Int(@first_ids[later] <= id) }
+  shelf = @shelf_of(id)
   @bytes_at(shelf, id - @first_ids[shelf])
+}
+
+// A name that's on its way to the cache. It's at the start of `window`.
+pub type Fetched { window: [u8], size: Size }
+
+pub inline fn Names.fetch(self, id: Id) -> Fetched {
+  shelf = @shelf_of(id)
+  if shelf == long_shelf {
+    name = @bytes_of(id)
+    name.prefetch(0)
+    return Fetched { window: name, size: name.size }
+  }
+
+  window = @bytes[shelf][Int(id - @first_ids[shelf]) * shelf..][..max_short_size]
+  window.prefetch(0)
+  window.prefetch(max_short_size - 1)
+  Fetched { window, size: shelf }
+}
+
+pub inline fn Fetched.add_to(self, edit text: List<u8>) {
+  if @size > max_short_size { text.extend(@window) } else { add_short(edit text, @window, @size) }
 }
 
 // `id` needn't be any name's.

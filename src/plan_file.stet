@@ -7,10 +7,13 @@
 //     total: remove 3 of 4 records, and cut 1 link from those that stay
 //
 // A refused plan ends with a `refused:` line for each obstacle, in place of the total.
-import ./graph { Graph }
+import parallel
+import ./graph { Graph, Link }
+import ./names { Names }
 import ./pieces { byte_order_mark }
-import ./plan { Plan }
+import ./plan { Obstacle, Plan }
 import ./removal { Listing, Stale }
+import ./tracing { Loss }
 
 pub type BadPlan = was_refused | unfinished | malformed(line_number: Int)
 
@@ -24,29 +27,97 @@ pub BadPlan is Shown {
   }
 }
 
-pub fn format(graph: Graph, plan: Plan) -> Text {
-  var text = ""
-  for loss in plan.losses {
-    name = graph.name(loss.record)
-    match loss.reason {
-      :requested => text.add("remove {name} (requested)\n")
-      :owned_by(owner) => text.add("remove {name} (owned by {graph.name(owner)})\n")
-      :shared_by(sharer) =>
-        text.add("remove {name} (shared by {graph.name(sharer)}, and out of reach)\n")
-    }
+// The cores format a round of chunks while the last round is being written.
+const lines_per_chunk = 1 << 10
+const lines_per_round = 1 << 15
+
+pub fn write(graph: Graph, plan: Plan, add: nonblocking fn([u8])) {
+  write_lines(plan.losses, add, losses => loss_lines(graph.names, losses))
+  if plan.is_refused() {
+    write_lines(plan.obstacles, add, obstacles => obstacle_lines(graph, obstacles))
+    return
   }
 
-  if plan.is_refused() {
-    add_obstacles(edit text, graph, plan)
-  } else {
-    add_ending(edit text, graph, plan)
+  write_lines(plan.cut, add, links => cut_lines(graph.names, links))
+  records = graph.record_count().with_noun("record", "records")
+  links = plan.cut.size.with_noun("link", "links")
+  add("total: remove {plan.losses.size} of {records}, and cut {links} from those that stay\n")
+}
+
+fn write_lines<T: Plain>(items: [T], add: nonblocking fn([u8]), format: pure fn([T]) -> List<u8>) {
+  var ready = List<List<u8>>()
+  for round in items.chunks(lines_per_round) {
+    chunks = round.chunks(lines_per_chunk).list()
+    if ready.is_empty() {
+      ready = parallel.map(chunks, chunk => format(chunk))
+      continue
+    }
+
+    (_, next) = parallel.both_complete(
+      () => for text in ready { add(text) },
+      () => parallel.map(chunks, chunk => format(chunk)),
+    )
+
+    ready = next
+  }
+
+  for text in ready { add(text) }
+}
+
+// This is room for a typical line.
+const line_room = 96
+
+simd fn loss_lines(names: Names, losses: [Loss]) -> List<u8> {
+  records = losses.map(loss => names.fetch(loss.record))
+  causes = losses.map(loss => match loss.reason {
+    :requested => names.fetch(loss.record)
+    :owned_by(cause) | :shared_by(cause) => names.fetch(cause)
+  })
+
+  var text = List<u8>()
+  text.reserve(losses.size * line_room)
+  for at, loss in losses {
+    text.extend("remove ")
+    records[at].add_to(edit text)
+    match loss.reason {
+      :requested => text.extend(" (requested)\n")
+      :owned_by(_) => {
+        text.extend(" (owned by ")
+        causes[at].add_to(edit text)
+        text.extend(")\n")
+      }
+      :shared_by(_) => {
+        text.extend(" (shared by ")
+        causes[at].add_to(edit text)
+        text.extend(", and out of reach)\n")
+      }
+    }
   }
 
   text
 }
 
-fn add_obstacles(edit text: Text, graph: Graph, plan: Plan) {
-  for obstacle in plan.obstacles {
+simd fn cut_lines(names: Names, links: [Link]) -> List<u8> {
+  sources = links.map(link => names.fetch(link.source()))
+  targets = links.map(link => names.fetch(link.target()))
+  var text = List<u8>()
+  text.reserve(links.size * line_room)
+  for at, link in links {
+    text.extend("unlink ")
+    sources[at].add_to(edit text)
+    text.push(' ')
+    text.extend(link.kind().name)
+    text.push(' ')
+    targets[at].add_to(edit text)
+    text.push('\n')
+  }
+
+  text
+}
+
+fn obstacle_lines(graph: Graph, obstacles: [Obstacle]) -> List<u8> {
+  var text = ""
+  for obstacle in obstacles {
     match obstacle {
       :protection(link) => text.add(
         "refused: {graph.name(link.source())} stays, and protects {graph.name(link.target())}\n"
@@ -55,16 +126,8 @@ fn add_obstacles(edit text: Text, graph: Graph, plan: Plan) {
         text.add("refused: {graph.name(record)} is permanent, and wasn't requested\n")
     }
   }
-}
 
-fn add_ending(edit text: Text, graph: Graph, plan: Plan) {
-  for link in plan.cut {
-    text.add("unlink {graph.name(link.source())} {link.kind().name} {graph.name(link.target())}\n")
-  }
-
-  records = graph.record_count().with_noun("record", "records")
-  links = plan.cut.size.with_noun("link", "links")
-  text.add("total: remove {plan.losses.size} of {records}, and cut {links} from those that stay\n")
+  text.into_bytes()
 }
 
 // Reads which records a plan removes. The rest of it is for people, and follows from the graph.
