@@ -2,8 +2,10 @@
 // names that it declares, and once to look up those in its links. Each time, all the cores work on
 // a piece at a time, so the file is never in memory at once.
 import cores
+import io
 import ./flags { set_of }
 import ./graph { Graph, Part }
+import ./input { Input }
 import ./link_lines
 import ./name_index { NameIndex }
 import ./names { Id, Names, Shelves, shelf_count }
@@ -42,24 +44,18 @@ pub BadGraph is Shown {
 }
 
 pub fn parse(contents: [u8], piece_size: Size = usual_piece_size) -> Graph {
-  read(contents.size, piece_size, (at, size) => copy contents[at..at + size])
+  read(:memory(copy contents), piece_size) catch io.Error(_) { panic("memory can be read") }
 }
 
-// `read_at(offset, size)` returns exactly those bytes of the file.
-//
 // A file with several mistakes is blamed for the first that isn't UTF-8, or else the first that's
 // wrong by itself, the first repeated declaration, or the first name that has none.
-pub fn read<E: Copy>(
-  file_size: Size,
-  piece_size: Size,
-  read_at: concurrent fn(Size, Size) -> List<u8> fails E,
-) -> Graph fails E | BadGraph {
-  ranges = pieces.ranges(file_size, piece_size)
+pub fn read(file: Input, piece_size: Size = usual_piece_size) -> Graph {
+  ranges = pieces.ranges(file.size(), piece_size)
   Census { shelves, drafts, permanent, .. } = cores.fold(
     ranges,
     :in_order,
-    Census {},
-    range => (range, record_lines.survey(pieces.read(range, read_at))),
+    Census { file_size: file.size() },
+    range => (range, record_lines.survey(pieces.read(range, file))),
     (edit census, take surveyed) => census.add(surveyed.0, take surveyed.1),
   )
 
@@ -71,7 +67,7 @@ pub fn read<E: Copy>(
     :in_order,
     Finished {},
     (take draft) => {
-      piece = pieces.read(draft.range, read_at)
+      piece = pieces.read(draft.range, file)
       finish(draft, piece, declared, index)
     },
     (edit finished, take next) => {
@@ -96,6 +92,7 @@ pub fn read<E: Copy>(
 
 // What the first reading finds.
 type Census {
+  file_size: Size,
   shelves: Shelves = Shelves.new(),
   permanent: List<(names.Shelf, u32)> = [],  // each one's shelf, and its position there
   drafts: Deque<Draft> = Deque(),
@@ -125,7 +122,7 @@ fn Census.add(edit self, range: pieces.Range, take survey: Survey) {
   // A file that's too long is refused by the second reading, unless that finds an earlier mistake.
   @line_count += survey.outline.size
   if lines_before > max_lines { return }
-  if @line_count <= max_lines { @shelves.add_all(survey.shelves, range.file_size / 16) }
+  if @line_count <= max_lines { @shelves.add_all(survey.shelves, @file_size / 16) }
   for (shelf, position) in survey.permanent {
     @permanent.push((shelf, names_before[shelf] + position))
   }

@@ -1,4 +1,4 @@
-// The goes-with command. This is the only module that reads, prints or saves.
+// The goes-with command. Only this module and input.stet read, print or save.
 import cli
 import cores
 import file_changes
@@ -6,10 +6,11 @@ import io
 import system
 import ./graph { Graph }
 import ./graph_file { BadGraph }
-import ./pieces { usual_piece_size }
+import ./input { Input }
 import ./plan { Plan }
-import ./plan_file { BadPlan }
+import ./plan_file
 import ./removal { Stale }
+import ./saved_plan { BadPlan }
 
 const exit_refused: u8 = 1
 const exit_trouble: u8 = 2
@@ -27,22 +28,9 @@ data UnknownRecord { name: Text }
 
 // Reads the graph a piece at a time, unless it comes from a pipe or changes as it's read.
 fn read_graph(path: Path) -> Graph {
-  file = io.open(path)
-  stat = file.stat()
-  if stat.kind is not :file or stat.size == 0 { return graph_file.parse(file.read_all()) }
-  graph_file.read(
-    stat.size,
-    usual_piece_size,
-    (at, size) => read_unchanged(file, stat, at, size),
-  ) catch io.Error { reason: :changed, .. } {
-    graph_file.parse(io.read(path))
+  graph_file.read(Input.open(path)) catch io.Error { reason: :changed, .. } {
+    graph_file.read(:memory(io.read(path)))
   }
-}
-
-fn read_unchanged(file: io.File, stat: io.Stat, at: Size, size: Size) -> List<u8> {
-  bytes = file.read_exact(at, size) else fail file.error(:changed)
-  if file.stat() != stat { fail file.error(:changed) }
-  bytes
 }
 
 fn print_plan(graph_path: cli.File, records: [Text]) -> u8 {
@@ -58,14 +46,15 @@ fn print_plan(graph_path: cli.File, records: [Text]) -> u8 {
 }
 
 fn apply_plan(graph_path: cli.File, plan_path: cli.File) -> u8 {
-  plan_text = io.read_text(plan_path.path())
+  plan = Input.open(plan_path.path())
+  if not saved_plan.is_utf8(plan) { fail io.error(plan_path.path(), :not_utf8) }
 
   // Each run replaces the whole file or none of it, and starts again if another got there first.
   path = graph_path.path()
   loop {
     found = file_changes.snapshot(path)
     contents = found.bytes else fail io.error(path, :missing)
-    kept = after_plan(contents, plan_text)
+    kept = after_plan(contents, plan)
     if kept.size == contents.size {
       io.sync(path)
       return 0
@@ -76,9 +65,9 @@ fn apply_plan(graph_path: cli.File, plan_path: cli.File) -> u8 {
   }
 }
 
-fn after_plan(contents: [u8], plan_text: Str) -> List<u8> {
+fn after_plan(contents: [u8], plan: Input) -> List<u8> {
   graph = graph_file.parse(contents)
-  listing = plan_file.parse(plan_text, graph)
+  listing = saved_plan.parse(plan, graph)
   graph_file.keep_lines(contents, removal.lines_that_stay(graph, listing))
 }
 

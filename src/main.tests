@@ -86,9 +86,10 @@ test "planning and applying leaves the graph that the model says" {
     var plan_text = ""
     plan_file.write(graph, plan, bytes => plan_text.add(bytes.utf8_lossy()))
     if sample.is_refused() {
-      expect after_plan(sample.file(), plan_text) fails BadPlan.was_refused
+      expect after_plan(sample.file(), :memory(copy plan_text.bytes)) fails BadPlan.was_refused
     } else {
-      expect after_plan(sample.file(), plan_text) == sample.file(without: sample.losses()).bytes
+      expect after_plan(sample.file(), :memory(copy plan_text.bytes))
+        == sample.file(without: sample.losses()).bytes
     }
   }
 }

@@ -1,4 +1,5 @@
 // Divides a text file into pieces of whole lines, which cores can read and work on separately.
+import ./input { Input }
 
 // Some editors put this at the start of a file. It isn't part of the first line.
 pub const byte_order_mark = "\u{feff}"
@@ -10,13 +11,13 @@ pub const padding = 128
 pub const usual_piece_size = 1 << 18
 
 // A piece has the lines that start from `from` up to `to`, which are offsets in the file.
-pub data Range { from: Size, to: Size, file_size: Size }
+pub data Range { from: Size, to: Size }
 
 // The file's last line is whatever follows its last newline, even if that's nothing.
 pub fn ranges(file_size: Size, piece_size: Size) -> List<Range> {
   List.filled_by(file_size / piece_size + 1, number => {
     from = number * piece_size
-    Range { from, to: min(from + piece_size, file_size + 1), file_size }
+    Range { from, to: min(from + piece_size, file_size + 1) }
   })
 }
 
@@ -27,15 +28,14 @@ pub data Piece { text: List<u8>, start: Size, end: Size, has_last_line: Bool }
 
 pub fn Piece.lines(self) -> [u8] { @text[@start..@end] }
 
-// `read_at(offset, size)` returns exactly those bytes of the file.
-pub fn read<E>(range: Range, read_at: fn(Size, Size) -> List<u8> fails E) -> Piece fails E {
+pub fn read(range: Range, file: Input) -> Piece {
   // A line starts at `from` only if the byte before it is a newline.
   offset = max(range.from - 1, 0)
   var overhang = 4 * padding
   loop {
-    size = min(range.to + overhang, range.file_size) - offset
-    var text = read_at(offset, size)
-    reaches_end = offset + size == range.file_size
+    size = min(range.to + overhang, file.size()) - offset
+    var text = file.read_at(offset, size)
+    reaches_end = offset + size == file.size()
     if reaches_end { text.grow_by(1 + padding, '\n') }
 
     last = range.to - 1 - offset

@@ -12,7 +12,7 @@ test "each line is in exactly one piece" (scraps: List<Scrap>, size: u8) {
 
   var joined = List<u8>(), last_lines = 0
   for range in ranges(contents.size, 1 + size % 64 + contents.size / 64) {
-    piece = read(range, (at, count) => copy contents.bytes[at..at + count])
+    piece = read(range, :memory(copy contents.bytes))
     if piece.lines().is_empty() { continue }
     expect piece.lines().ends_with("\n") and piece.end + padding <= piece.text.size
     expect last_lines == 0

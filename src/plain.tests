@@ -228,7 +228,7 @@ fn out_of_date(why: Str) -> Complaint {
 }
 
 // Returns the records that a saved plan removes, and those that were requested.
-fn listed_records(graph: Graph, plan_text: Str) -> (List<Int>, List<Int>) {
+pub fn listed_records(graph: Graph, plan_text: Str) -> (List<Int>, List<Int>) {
   var removed = List<Int>(), requested = List<Int>(), has_total = false
   for index, line in plan_text.trim_prefix(byte_order_mark).split('\n').list() {
     if line.is_blank() { continue }

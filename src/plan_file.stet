@@ -10,22 +10,8 @@
 import parallel
 import ./graph { Graph, Link }
 import ./names { Names }
-import ./pieces { byte_order_mark }
 import ./plan { Obstacle, Plan }
-import ./removal { Listing, Stale }
 import ./tracing { Loss }
-
-pub type BadPlan = was_refused | unfinished | malformed(line_number: Int)
-
-pub BadPlan is Shown {
-  fn text(self) -> Text {
-    match self {
-      :was_refused => "this plan was refused"
-      :unfinished => "this isn't a whole plan, since it doesn't end with a total"
-      :malformed(line_number) => "line {line_number}: this isn't a line of a plan"
-    }
-  }
-}
 
 // The cores format a round of chunks while the last round is being written.
 const lines_per_chunk = 1 << 10
@@ -128,29 +114,4 @@ fn obstacle_lines(graph: Graph, obstacles: [Obstacle]) -> List<u8> {
   }
 
   text.into_bytes()
-}
-
-// Reads which records a plan removes. The rest of it is for people, and follows from the graph.
-pub fn parse(text: Str, graph: Graph) -> Listing {
-  var listing = Listing {}, has_total = false, line_number = 0
-  for line in text.trim_prefix(byte_order_mark).split('\n') {
-    line_number += 1
-    if line.is_blank() { continue }
-    if has_total { fail BadPlan.malformed(line_number) }
-    match line.trim().cut(' ') {
-      ("remove", some(rest)) => {
-        (name, some(reason)) = rest.cut(' ') else fail BadPlan.malformed(line_number)
-        record = graph.find(name) else fail Stale.missing(name)
-        listing.removed.push(record)
-        if reason == "(requested)" { listing.requested.push(record) }
-      }
-      ("unlink", _) => {}
-      ("total:", _) => has_total = true
-      ("refused:", _) => fail BadPlan.was_refused
-      else => fail BadPlan.malformed(line_number)
-    }
-  }
-
-  if not has_total { fail BadPlan.unfinished }
-  listing
 }

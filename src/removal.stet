@@ -1,13 +1,12 @@
 // Decides whether a saved plan may be applied to a graph, and which of the graph's lines then stay.
 import bitset { BitSet }
 import ./audit
-import ./flags { set_of }
 import ./graph { Graph, Line }
 import ./names { Id }
 import ./plan { Plan, keeps_permanent, keeps_protected }
 
 // The records that a saved plan removes, and those among them that were requested.
-pub data Listing { removed: List<Id> = [], requested: List<Id> = [] }
+pub data Listing { removed: BitSet, requested: List<Id> = [] }
 
 // The ways in which a saved plan can differ from the one that its requests would get today.
 pub type Stale = missing(Text) | unlisted(Text) | would_stay(Text) | refused
@@ -59,14 +58,15 @@ pub fn lines_that_stay(graph: Graph, listing: Listing) -> List<Bool> {
 
   // No permanent record is removed unless it was requested.
   tested claim if succeeds {
-    every id in listing.removed {
-      if graph.permanent.has(id) { listing.requested.has(id) }
+    every id in 0..graph.record_count() {
+      if listing.removed.has(id) and graph.permanent.has(id) {
+        any named in listing.requested { named == id }
+      }
     }
   }
 
-  is_listed = set_of(listing.removed, graph.record_count())
-  check_up_to_date(graph, listing.requested, is_listed)
-  graph.parts.flat_map(part => part.lines().map(line => stays(line, is_listed)))
+  check_up_to_date(graph, listing.requested, listing.removed)
+  graph.parts.flat_map(part => part.lines().map(line => stays(line, listing.removed)))
 }
 
 // The graph or the plan may have been edited since the plan was made, so this plans again.

@@ -1,0 +1,114 @@
+// Reads which records a saved plan removes. The rest of it is for people, and follows from the
+// graph. plan_file.stet has the format.
+import cores
+import ./flags { set_of }
+import ./graph { Graph }
+import ./input { Input }
+import ./name_index { Batch, Word, batch_size, no_id }
+import ./names { Id }
+import ./pieces { Piece, usual_piece_size }
+import ./removal { Listing, Stale }
+
+pub type BadPlan = was_refused | unfinished | malformed(line_number: Int)
+
+pub BadPlan is Shown {
+  fn text(self) -> Text {
+    match self {
+      :was_refused => "this plan was refused"
+      :unfinished => "this isn't a whole plan, since it doesn't end with a total"
+      :malformed(line_number) => "line {line_number}: this isn't a line of a plan"
+    }
+  }
+}
+
+pub fn is_utf8(plan: Input) -> Bool {
+  cores
+    .map(pieces.ranges(plan.size(), usual_piece_size), range => {
+      pieces.read(range, plan).lines().utf8() is not none
+    })
+    .all(is_valid => is_valid)
+}
+
+// The plan has to be UTF-8.
+pub fn parse(plan: Input, graph: Graph, piece_size: Size = usual_piece_size) -> Listing {
+  var listing = Listing { removed: set_of([], graph.record_count()) }
+  var has_total = false, first_line = 1
+  ranges = pieces.ranges(plan.size(), piece_size)
+  for found in cores.map(ranges, range => read_piece(pieces.read(range, plan), graph)) {
+    if has_total and found.first_written is some(line) { fail BadPlan.malformed(first_line + line) }
+    if found.missing is some(name) { fail Stale.missing(name) }
+    match found.ending {
+      :open => {}
+      :total => has_total = true
+      :refusal => fail BadPlan.was_refused
+      :malformed(line) => fail BadPlan.malformed(first_line + line)
+    }
+
+    for id in found.removed { listing.removed.add(id) }
+    listing.requested.extend(found.requested)
+    first_line += found.line_count
+  }
+
+  if not has_total { fail BadPlan.unfinished }
+  listing
+}
+
+// What a piece of a plan says, as far as its first mistake. Its lines are counted from 0.
+type Findings {
+  removed: List<Id> = [],
+  requested: List<Id> = [],
+  missing: Text? = none,  // the first of its records that isn't in the graph
+  ending: Ending = :open,
+  first_written: Size? = none,  // the first line that isn't blank
+  line_count: Size = 0,
+}
+
+type Ending = open | total | refusal | malformed(Size)
+
+fn read_piece(piece: Piece, graph: Graph) -> Findings {
+  var found = Findings {}, listed = List<Word>(), requests = List<Size>(), next = piece.start
+  while next < piece.end and found.ending is :open | :total {
+    start = next
+    line = piece.text[start..][..piece.text[start..].find_or_end('\n')]
+    number = found.line_count
+    next += line.size + 1
+    found.line_count += 1
+    if is_blank(line) { continue }
+    found.first_written = found.first_written else number
+
+    (keyword, rest) = line.trim().cut(' ')
+    if found.ending is :total {
+      found.ending = :malformed(number)
+    } else if keyword == "remove" and rest?.cut(' ') is some((name, some(reason))) {
+      if reason == "(requested)" { requests.push(listed.size) }
+      indent = line.size - line.trim_start().size
+      listed.push(Word { start: start + indent + keyword.size + 1, size: name.size })
+    } else if keyword == "total:" {
+      found.ending = :total
+    } else if keyword == "refused:" {
+      found.ending = :refusal
+    } else if keyword != "unlink" {
+      found.ending = :malformed(number)
+    }
+  }
+
+  found.removed = look_up(listed, piece.text, graph)
+  found.requested = requests.map(at => found.removed[at])
+  found.missing = found.removed.find(no_id).map(at => listed[at].in_text(piece.text).utf8_lossy())
+  found
+}
+
+fn is_blank(line: [u8]) -> Bool {
+  not (line.first() is some(byte) and byte.is_letter()) and line.utf8_lossy().is_blank()
+}
+
+fn look_up(words: [Word], text: [u8], graph: Graph) -> List<Id> {
+  var batch = Batch(graph.index, text), ids = List<Id>()
+  for run in words.chunks(batch_size) {
+    for at, word in run { batch.put(at, word) }
+    _ = batch.find_all(graph.names, run.size)
+    ids.extend(batch.ids[..run.size])
+  }
+
+  ids
+}
