@@ -9,7 +9,7 @@ import ./input { Input }
 import ./link_lines
 import ./name_index { NameIndex }
 import ./names { Id, Names, Shelves, shelf_count }
-import ./pieces { Piece, byte_order_mark, usual_piece_size }
+import ./pieces { Piece, usual_piece_size }
 import ./record_lines { Survey }
 import ./statements { BadLine }
 
@@ -185,22 +185,4 @@ fn check_repeats(parts: [Part], declared: Names, repeats: [Id]) {
   }
 
   panic("each repeat has a line")
-}
-
-// Returns the file with only the lines whose flags are set, each exactly as it was.
-pub fn keep_lines(contents: [u8], stays: [Bool]) -> List<u8> {
-  var kept = List<u8>(), start = 0
-  kept.reserve(contents.size)
-  if contents.starts_with(byte_order_mark) {
-    kept.extend(byte_order_mark)
-    start = byte_order_mark.size
-  }
-
-  for line_stays in stays {
-    end = if contents[start..].find('\n') is some(at) { start + at + 1 } else { contents.size }
-    if line_stays { kept.extend(contents[start..end]) }
-    start = end
-  }
-
-  kept
 }

@@ -1,9 +1,9 @@
-// The goes-with command. Only this module and input.stet read, print or save.
+// The goes-with command.
 import cli
 import cores
-import file_changes
 import io
 import system
+import ./applying
 import ./graph { Graph }
 import ./graph_file { BadGraph }
 import ./input { Input }
@@ -48,27 +48,8 @@ fn print_plan(graph_path: cli.File, records: [Text]) -> u8 {
 fn apply_plan(graph_path: cli.File, plan_path: cli.File) -> u8 {
   plan = Input.open(plan_path.path())
   if not saved_plan.is_utf8(plan) { fail io.error(plan_path.path(), :not_utf8) }
-
-  // Each run replaces the whole file or none of it, and starts again if another got there first.
-  path = graph_path.path()
-  loop {
-    found = file_changes.snapshot(path)
-    contents = found.bytes else fail io.error(path, :missing)
-    kept = after_plan(contents, plan)
-    if kept.size == contents.size {
-      io.sync(path)
-      return 0
-    }
-
-    found.replace_if_unchanged(path, kept) catch io.Error { reason: :changed, .. } { continue }
-    return 0
-  }
-}
-
-fn after_plan(contents: [u8], plan: Input) -> List<u8> {
-  graph = graph_file.parse(contents)
-  listing = saved_plan.parse(plan, graph)
-  graph_file.keep_lines(contents, removal.lines_that_stay(graph, listing))
+  applying.apply(graph_path.path(), plan)
+  0
 }
 
 fn report(exit_code: u8, message: Str) -> u8 {

@@ -1,4 +1,5 @@
 // These tests run the real main on a simulated machine.
+import sim
 import server/scenarios {
   CommandResult, check_all_or_nothing, check_concurrent, read_file, read_file_bytes, run_command,
   write_file,
@@ -85,11 +86,11 @@ test "planning and applying leaves the graph that the model says" {
     plan = Plan(graph, sample.requested.map(record => u32(record)))
     var plan_text = ""
     plan_file.write(graph, plan, bytes => plan_text.add(bytes.utf8_lossy()))
+    (file, saved) = (Input.memory(copy sample.file().bytes), Input.memory(copy plan_text.bytes))
     if sample.is_refused() {
-      expect after_plan(sample.file(), :memory(copy plan_text.bytes)) fails BadPlan.was_refused
+      expect applying.after_plan(file, saved) fails BadPlan.was_refused
     } else {
-      expect after_plan(sample.file(), :memory(copy plan_text.bytes))
-        == sample.file(without: sample.losses()).bytes
+      expect applying.after_plan(file, saved) == sample.file(without: sample.losses()).bytes
     }
   }
 }
@@ -210,5 +211,51 @@ test "two commands at once act as if one ran after the other" with scenarios {
     write_file("gold", run_command("plan museum gold-2026").stdout)
     write_file("robe", run_command("plan museum robe-loan-note loan-register").stdout)
     check_concurrent("apply museum nile", other)
+  })
+}
+
+test "the same lines stay, wherever the file's pieces are cut" {
+  set_time_limit(120s)
+  piece_size = each(2, 50, 700)
+  for seed in 0..150 {
+    sample = UntidyFile.random(seed, if piece_size < 700 { 6 } else { 60 })
+    plan_text = plain.plan(sample.contents, sample.requested)
+    expected = plain.apply(sample.contents, plan_text) catch _ { continue }
+    expect applying.after_plan(:memory(sample.contents), :memory(copy plan_text.bytes), piece_size)
+      == expected
+  }
+}
+
+test "a plan that removes nothing, or isn't UTF-8, changes nothing" with scenarios {
+  with_museum(() => {
+    write_file("empty", "total: nothing")
+    write_file("garbled", concat([nile_plan, [0xff]]))
+    expect run_command("apply museum empty") == CommandResult {}
+    expect run_command("apply missing garbled") == complaint(2, "garbled: it isn't UTF-8 text")
+    expect read_file("museum") == museum
+  })
+}
+
+test "a graph that another program changes during a command isn't mixed with the old one"
+    with scenarios {
+  with_museum(() => {
+    edited = "record new\nnew mentions barge-photo\n{museum}"
+    (command, operation) = (each("plan museum nile-1998", "apply museum nile"), each(1..=40))
+    (result, rewrite) = sim.pause_at_file_operation(
+      operation,
+      1m,
+      () => run_command(command),
+      _ => write_file("museum", edited),
+    )
+
+    if operation == 40 { expect rewrite is none }  // So no operation was left out.
+    expect result.exit_code == 0
+    if command.starts_with("plan") {
+      expect [nile_plan, plain.plan(edited, ["nile-1998"])].has(result.stdout)
+    } else {
+      // The edit came before the apply, after it, or in the instant before its rename.
+      outcomes = [plain.apply(edited, nile_plan), copy edited.bytes, plain.apply(museum, nile_plan)]
+      expect outcomes.has(try read_file_bytes("museum"))
+    }
   })
 }

@@ -1,4 +1,5 @@
 // Divides a text file into pieces of whole lines, which cores can read and work on separately.
+import masks
 import ./input { Input }
 
 // Some editors put this at the start of a file. It isn't part of the first line.
@@ -15,16 +16,17 @@ pub data Range { from: Size, to: Size }
 
 // The file's last line is whatever follows its last newline, even if that's nothing.
 pub fn ranges(file_size: Size, piece_size: Size) -> List<Range> {
-  List.filled_by(file_size / piece_size + 1, number => {
-    from = number * piece_size
-    Range { from, to: min(from + piece_size, file_size + 1) }
-  })
+  List.filled_by(file_size / piece_size + 1, number => range_of(number, file_size, piece_size))
+}
+
+pub fn range_of(number: Size, file_size: Size, piece_size: Size) -> Range {
+  Range { from: number * piece_size, to: min((number + 1) * piece_size, file_size + 1) }
 }
 
 pub fn Range.is_first(self) -> Bool { @from == 0 }
 
 // The lines are `text[start..end]`. Each ends with a newline, which is added to the file's last.
-pub data Piece { text: List<u8>, start: Size, end: Size, has_last_line: Bool }
+pub data Piece { text: List<u8>, start: Size, end: Size, has_first_line: Bool, has_last_line: Bool }
 
 pub fn Piece.lines(self) -> [u8] { @text[@start..@end] }
 
@@ -48,14 +50,86 @@ pub fn read(range: Range, file: Input) -> Piece {
     }
 
     if start > last and not range.is_first() {
-      return Piece { text, start: 0, end: 0, has_last_line: false }
+      return Piece { text, start: 0, end: 0, has_first_line: false, has_last_line: false }
     }
 
     end = last + text[last..].find_or_end('\n') + 1
     if end + padding <= text.size {
-      return Piece { text, start, end, has_last_line: reaches_end and end > size }
+      return Piece {
+        text,
+        start,
+        end,
+        has_first_line: range.is_first(),
+        has_last_line: reaches_end and end > size,
+      }
     }
 
     overhang *= 4
   }
+}
+
+const block_size = 64
+
+// Also returns true if it's sure that the piece is all ASCII.
+pub simd fn Piece.line_starts(self) -> (List<Size>, Bool) {
+  if @start == @end { return ([], true) }
+  text = @text[..]
+  var starts: List<Size> = [@start], seen = [u8(0); 32]
+  var found = [Size(0); 1024 + block_size], count = 0, at = @start
+  while at < @end {
+    block = text[at..at + block_size]
+    for k in 0..32 { seen[k] |= block[k] | block[32 + k] }
+    var newlines = masks.bitmask_x64(k => block[k] == '\n')
+
+    // A block seldom has more than four, and storing that many each time saves a hard branch.
+    edit room = found[count..count + block_size]
+    total = newlines.count_ones()
+    for k in 0..4 {
+      room[k] = at + 1 + masks.first_set_bit(newlines)
+      newlines = masks.clear_first_set_bit(newlines)
+    }
+
+    for k in 4..total {
+      room[k] = at + 1 + masks.first_set_bit(newlines)
+      newlines = masks.clear_first_set_bit(newlines)
+    }
+
+    count += total
+    if count > 1024 {
+      starts.extend(found[..count])
+      count = 0
+    }
+
+    at += block_size
+  }
+
+  // The piece's last newline, and any after it, start no line of its own.
+  starts.extend(found[..count])
+  starts.truncate(starts.size - text[@end - 1..at].count(byte => byte == '\n'))
+  (starts, seen.is_ascii())
+}
+
+// Returns the lines whose flags are set, each exactly as it is in the file. A byte-order mark
+// stays.
+pub simd fn Piece.keep_lines(self, stays: [Bool]) -> List<u8> {
+  (starts, _) = @line_starts()
+  if starts.size != stays.size { panic("the file has the lines that it had") }
+
+  var kept = List<u8>()
+  kept.reserve(@text.size)
+  if @has_first_line { kept.extend(@text[..@start]) }
+  for line, start in starts {
+    size = (starts.get(line + 1) else @end) - start
+    if size > block_size {
+      if stays[line] { kept.extend(@text[start..start + size]) }
+    } else {
+      // Copying a whole block, wanted or not, saves two hard branches.
+      end = kept.size + size * Int(stays[line])
+      kept.extend(@text[start..start + block_size])
+      kept.truncate(end)
+    }
+  }
+
+  if @has_last_line and stays.last() == true { kept.pop() }
+  kept
 }

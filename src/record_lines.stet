@@ -4,7 +4,7 @@ import hint
 import masks
 import ./graph { blank_line, link_line }
 import ./names { Shelf, Shelves, max_short_size, shelf_for }
-import ./pieces { Piece }
+import ./pieces { Piece, padding }
 import ./statements { is_tidy_ending, is_tidy_gap, parse_line }
 
 pub data Survey {
@@ -16,7 +16,7 @@ pub data Survey {
 }
 
 pub fn survey(piece: Piece) -> Survey {
-  (starts, is_ascii) = line_starts(piece)
+  (starts, is_ascii) = piece.line_starts()
   if not is_ascii and piece.lines().find_invalid_utf8() is some(at) {
     return Survey { first_not_utf8: piece.lines()[..at].count(byte => byte == '\n') }
   }
@@ -25,47 +25,6 @@ pub fn survey(piece: Piece) -> Survey {
   found.add_lines(piece.text, starts, lines_to_look_at(piece.text, starts))
   found.link_starts = link_starts(starts, found.outline)
   found
-}
-
-const block_size = 64
-
-// Also returns true if it's sure that the piece is all ASCII.
-simd fn line_starts(piece: Piece) -> (List<Size>, Bool) {
-  if piece.start == piece.end { return ([], true) }
-  text = piece.text[..]
-  var starts: List<Size> = [piece.start], seen = [u8(0); 32]
-  var found = [Size(0); 1024 + block_size], count = 0, at = piece.start
-  while at < piece.end {
-    block = text[at..at + block_size]
-    for k in 0..32 { seen[k] |= block[k] | block[32 + k] }
-    var newlines = masks.bitmask_x64(k => block[k] == '\n')
-
-    // A block seldom has more than four, and storing that many each time saves a hard branch.
-    edit room = found[count..count + block_size]
-    total = newlines.count_ones()
-    for k in 0..4 {
-      room[k] = at + 1 + masks.first_set_bit(newlines)
-      newlines = masks.clear_first_set_bit(newlines)
-    }
-
-    for k in 4..total {
-      room[k] = at + 1 + masks.first_set_bit(newlines)
-      newlines = masks.clear_first_set_bit(newlines)
-    }
-
-    count += total
-    if count > 1024 {
-      starts.extend(found[..count])
-      count = 0
-    }
-
-    at += block_size
-  }
-
-  // The piece's last newline, and any after it, start no line of its own.
-  starts.extend(found[..count])
-  starts.truncate(starts.size - text[piece.end - 1..at].count(byte => byte == '\n'))
-  (starts, seen.is_ascii())
 }
 
 const record_bytes: u64 = "record".bytes.load_le64_padded()
@@ -92,7 +51,7 @@ const name_offset = "record ".size
 simd fn Survey.add_lines(edit self, text: [u8], starts: [Size], lines: [u32]) {
   for line in lines {
     start = starts[line]
-    window = text[start..start + block_size]
+    window = text[start..start + padding]
     name = window[name_offset..]
     size = masks.bitmask_x32(k => name[k] -% '!' > '~' - '!').trailing_zeros()
     if window[0] == 'r'

@@ -22,66 +22,51 @@ pub Stale is Shown {
   }
 }
 
-// Returns a flag for each of the graph's lines, which is set if the line stays.
-pub fn lines_that_stay(graph: Graph, listing: Listing) -> List<Bool> {
+// Returns a flag for each of these lines, which is set if the line stays.
+pub fn lines_that_stay(lines: [Line], removed: BitSet) -> List<Bool> {
   // Exactly the listed records go, with the links to and from them, and every other line stays.
-  tested claim if succeeds {
-    result.size == graph.lines().size and every at, line in graph.lines() {
-      result[at] == match line {
-        :blank => true
-        :record(id) => not listing.removed.has(id)
-        :link(link) =>
-          not listing.removed.has(link.source()) and not listing.removed.has(link.target())
-      }
+  tested claim result.size == lines.size and every at, line in lines {
+    result[at] == match line {
+      :blank => true
+      :record(id) => not removed.has(id)
+      :link(link) => not removed.has(link.source()) and not removed.has(link.target())
     }
   }
 
-  // No link that stays has lost the record at either end.
-  tested claim if succeeds {
-    every at, line in graph.lines() {
-      every declared_at, declaration in graph.lines() {
-        if result[at] and line is :link(link) and declaration is :record(id) {
-          if id == link.source() or id == link.target() { result[declared_at] }
+  lines.map(line => stays(line, removed))
+}
+
+// No link that stays has lost the record at either end, whichever parts the two lines are in.
+pub proof fn leaves_no_dangling_link(lines: [Line], others: [Line], removed: BitSet) {
+  tested claim every at, line in lines {
+    every declared_at, declaration in others {
+      if lines_that_stay(lines, removed)[at]
+          and line is :link(link)
+          and declaration is :record(id) {
+        if id == link.source() or id == link.target() {
+          lines_that_stay(others, removed)[declared_at]
         }
       }
     }
   }
-
-  // A protection is never cut, unless its protector is removed.
-  tested claim if succeeds {
-    every at, line in graph.lines() {
-      if line is :link(link) and link.kind() is :protects {
-        result[at] or listing.removed.has(link.source())
-      }
-    }
-  }
-
-  // No permanent record is removed unless it was requested.
-  tested claim if succeeds {
-    every id in 0..graph.record_count() {
-      if listing.removed.has(id) and graph.permanent.has(id) {
-        any named in listing.requested { named == id }
-      }
-    }
-  }
-
-  check_up_to_date(graph, listing.requested, listing.removed)
-  graph.parts.flat_map(part => part.lines().map(line => stays(line, listing.removed)))
 }
 
 // The graph or the plan may have been edited since the plan was made, so this plans again.
-fn check_up_to_date(graph: Graph, requested: [Id], is_listed: BitSet) {
-  tested claim if succeeds {
-    keeps_protected(graph, is_listed) and keeps_permanent(graph, requested, is_listed)
-  }
+pub fn check_up_to_date(graph: Graph, listing: Listing) {
+  // A protection is never cut, unless its protector is removed.
+  tested claim if succeeds { keeps_protected(graph, listing.removed) }
+
+  // No permanent record is removed unless it was requested.
+  tested claim if succeeds { keeps_permanent(graph, listing.requested, listing.removed) }
 
   tested claim if succeeds {
-    audit.cascades(graph, requested, is_listed) and audit.keeps_shared(graph, requested, is_listed)
+    audit.cascades(graph, listing.requested, listing.removed)
+      and audit.keeps_shared(graph, listing.requested, listing.removed)
   }
 
-  today = Plan(graph, requested)
-  if not (today.goes.has_all(is_listed) and is_listed.has_all(today.goes)) {
-    fail first_difference(graph, today.goes, is_listed)
+  today = Plan(graph, listing.requested)
+  if not (today.goes.has_all(listing.removed) and listing.removed.has_all(today.goes)) {
+    fail first_difference(graph, today.goes, listing.removed)
   }
 
   if today.is_refused() { fail Stale.refused }

@@ -1,0 +1,94 @@
+// Takes a saved plan's records out of the graph file. Runs on the same graph take turns, and each
+// replaces the whole file or none of it.
+import bitset { BitSet }
+import cores
+import file_changes
+import io
+import tasks
+import ./draft { Draft }
+import ./graph { Graph }
+import ./graph_file
+import ./input { Input }
+import ./pieces { usual_piece_size }
+import ./removal
+import ./saved_plan
+
+pub fn apply(path: Path, plan: Input, piece_size: Size = usual_piece_size) {
+  if Draft.begin(path) is some(draft) {
+    original = prepare(draft, path, plan, piece_size) catch e {
+      draft.discard()
+      if e is not io.Error(io.Error { reason: :changed, .. }) { fail e }
+      return apply_in_memory(path, plan)
+    }
+
+    if original is some(stat) and draft.publish_if_still(stat) { return }
+    draft.discard()
+  }
+
+  apply_in_memory(path, plan)
+}
+
+// This is the usual way, which never has much of the file in memory. It fills and syncs the draft,
+// and returns what the file was like, or none if it leaves the job to the other way.
+fn prepare(draft: Draft, path: Path, plan: Input, piece_size: Size) -> io.Stat? {
+  file = Input.open(path)
+  :file(_, original) = file else return none
+  graph = graph_file.read(file, piece_size)
+  listing = saved_plan.parse(plan, graph)
+  if listing.removed.is_empty() { return none }
+
+  // The draft is written first, so that it goes to the disk while the plan is checked. If both of
+  // those fail, it's the plan that gets the blame.
+  unwritten = failure_of(() => {
+    _ = cores.fold(
+      List.filled_by(graph.parts.size, number => number),
+      :in_order,
+      0,
+      number => kept_of(file, graph, listing.removed, number, piece_size),
+      (edit size, take kept) => {
+        draft.write_at(size, kept)
+        size += kept.size
+      },
+    )
+  })
+
+  (_, unsynced) =
+    tasks.all(() => removal.check_up_to_date(graph, listing), () => failure_of(() => draft.sync()))
+
+  if (unwritten else unsynced) is some(failure) { fail failure }
+  original
+}
+
+fn failure_of(step: fn() fails io.Error) -> io.Error? {
+  step() catch e { return e }
+  none
+}
+
+// This way follows a link, and starts again if the file is changed meanwhile.
+fn apply_in_memory(path: Path, plan: Input) {
+  loop {
+    found = file_changes.snapshot(path)
+    contents = found.bytes else fail io.error(path, :missing)
+    kept = after_plan(:memory(copy contents), plan)
+    if kept.size == contents.size { return io.sync(path) }
+    found.replace_if_unchanged(path, kept) catch io.Error { reason: :changed, .. } { continue }
+    return
+  }
+}
+
+pub fn after_plan(file: Input, plan: Input, piece_size: Size = usual_piece_size) -> List<u8> {
+  graph = graph_file.read(file, piece_size)
+  listing = saved_plan.parse(plan, graph)
+  removal.check_up_to_date(graph, listing)
+  cores
+    .map(List.filled_by(graph.parts.size, number => number), number => {
+      kept_of(file, graph, listing.removed, number, piece_size)
+    })
+    .flatten()
+}
+
+// Returns what stays of the piece of the file that became this part of the graph.
+fn kept_of(file: Input, graph: Graph, removed: BitSet, number: Size, piece_size: Size) -> List<u8> {
+  stays = removal.lines_that_stay(graph.parts[number].lines(), removed)
+  pieces.read(pieces.range_of(number, file.size(), piece_size), file).keep_lines(stays)
+}
