@@ -1,8 +1,8 @@
-// Checks the tracer's answer against the rules, in two passes over the links. The tracer is written
+// Checks the tracer's answer against the rules, in two scans of the links. The tracer is written
 // for speed and isn't proved, but this is, and no plan is made without it.
 import bitset { BitSet }
 import ./flags { set_of }
-import ./graph { Graph }
+import ./graph { Graph, Link }
 import ./names { Id }
 
 // What's requested goes, and so does all that's owned by a record that goes.
@@ -47,11 +47,33 @@ spec fn loses_an_owner(graph: Graph, goes: BitSet, record: Int) -> Bool {
   }
 }
 
+// The links that lead to a record in `out_of_reach`, from one that stays.
+pub fn entering(graph: Graph, goes: BitSet, out_of_reach: BitSet) -> List<Link> {
+  tested claim are_entering(result, graph, goes, out_of_reach)
+
+  graph.links_with(:target, out_of_reach, link => not goes.has(link.source()))
+}
+
+pub spec fn are_entering(links: [Link], graph: Graph, goes: BitSet, out_of_reach: BitSet) -> Bool {
+  (every link in links { graph.links().has(link) and not goes.has(link.source()) })
+    and every link in graph.links() {
+      if out_of_reach.has(link.target()) and not goes.has(link.source()) { links.has(link) }
+    }
+}
+
 // `out_of_reach` has the records that the tracer found to be so, and all that go. It isn't trusted,
-// but it saves marking the whole graph.
-pub fn passes(graph: Graph, requested: [Id], goes: BitSet, out_of_reach: BitSet) -> Bool {
+// but it saves marking the whole graph. `links` are those `entering` it, which the plan needs too.
+pub fn passes(
+  graph: Graph,
+  requested: [Id],
+  goes: BitSet,
+  out_of_reach: BitSet,
+  links: [Link],
+) -> Bool {
+  proved require are_entering(links, graph, goes, out_of_reach)
   tested claim if result { cascades(graph, requested, goes) }
   tested claim if result { keeps_shared(graph, requested, goes) }
+  tested claim if result { out_of_reach.has_all(goes) }
 
   must_go = forced_losses(graph, requested, goes)
   if not goes.has_all(must_go) or not out_of_reach.has_all(goes) { return false }
@@ -60,14 +82,11 @@ pub fn passes(graph: Graph, requested: [Id], goes: BitSet, out_of_reach: BitSet)
   stranded.remove_all(goes)
   if stranded.has_any(graph.permanent) { return false }
 
-  var unforced = copy out_of_reach
-  unforced.remove_all(must_go)
-  unexplained = graph.links_where(
-    link => unforced.has(link.target()),
-    link => link.holds() & (not out_of_reach.has(link.source())),
-  )
-
-  if not unexplained.is_empty() { return false }
+  for link in links {
+    if link.holds() & (not out_of_reach.has(link.source())) & (not must_go.has(link.target())) {
+      return false
+    }
+  }
 
   prove every route: List<Id> {
     if is_route(graph, goes, route) { not out_of_reach.has(route[route.size - 1]) }
@@ -90,9 +109,7 @@ fn forced_losses(graph: Graph, requested: [Id], goes: BitSet) -> BitSet {
   }
 
   var must_go = set_of(requested, graph.record_count())
-  for link in graph.links_where(link => goes.has(link.source()), link => link.owns()) {
-    must_go.add(link.target())
-  }
+  for link in graph.links_with(:source, goes, link => link.owns()) { must_go.add(link.target()) }
 
   must_go
 }

@@ -18,7 +18,8 @@ fn accepts(answer: Str) -> Bool {
     """)
   records = List.filled_by(answer.size, id => Id(id))
   goes = set_of(records.filter(id => answer[id] == 'g'), records.size)
-  passes(graph, [1], goes, set_of(records.filter(id => answer[id] != 'r'), records.size))
+  out_of_reach = set_of(records.filter(id => answer[id] != 'r'), records.size)
+  passes(graph, [1], goes, out_of_reach, entering(graph, goes, out_of_reach))
 }
 
 test "the audit accepts the right answer" { expect accepts("rggrr") }

@@ -38,7 +38,11 @@ pub fn Draft.write_at(self, at: Size, bytes: [u8]) {
 
 // Other tasks run meanwhile.
 pub fn Draft.sync(self) {
-  @file.sync() catch reason { fail io.error(@path, reason) }
+  match Disk.sync_yielding(@file, true) {
+    :done => {}
+    :failed(reason) => fail io.error(@path, reason)
+    else => fail io.error(@path, :other)
+  }
 }
 
 // Replaces the file, unless something else has changed it since it was `original`, and returns

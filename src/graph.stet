@@ -120,27 +120,61 @@ pub spec fn Graph.links(self) -> [Link] {
 
 pub fn Graph.lines(self) -> List<Line> { @parts.flat_map(part => part.lines()) }
 
-// Returns the links that pass both tests, in the file's order. Each test is run on a block of links
-// at a time, so it shouldn't branch, and the second is skipped for a block that all fail the first.
-pub inline fn Graph.links_where(
-  self,
-  first: pure fn(Link) -> Bool,
-  second: pure fn(Link) -> Bool,
-) -> List<Link> {
-  parallel.map(@parts, part => part.links_where(first, second)).flatten()
+pub type Side = source | target
+
+pub inline fn Link.on(self, side: Side) -> Id {
+  if side is :source { @source() } else { @target() }
 }
 
-const block_size = 32
+// Returns the links that have one of these records on this side and pass the test, in the file's
+// order. The test is run on a block of links at a time, so it shouldn't branch.
+pub inline fn Graph.links_with(
+  self,
+  side: Side,
+  records: BitSet,
+  passes: pure fn(Link) -> Bool,
+) -> List<Link> {
+  sieve = sieve_for(records)
+  parallel
+    .map(@parts, part => {
+      ends = if side is :source { part.sources[..] } else { part.targets[..] }
+      part.links_with(ends, records, sieve, passes)
+    })
+    .flatten()
+}
 
-simd fn Part.links_where(self, first: fn(Link) -> Bool, second: fn(Link) -> Bool) -> List<Link> {
+// A sieve has a mark for the low 16 bits of each of a few records, which is much quicker to test
+// than their set is. For more than a few it would rule little out, so then it's empty.
+const sieve_size = 1 << 16
+const max_sieved = 2048
+
+fn sieve_for(records: BitSet) -> List<u8> {
+  if records.count() > max_sieved { return [] }
+  var sieve = List.filled(sieve_size, u8(0))
+  for id in records.list() { sieve[id % sieve_size] = 1 }
+  sieve
+}
+
+const block_size = 16
+
+// `ends` is the part's sources or its targets.
+simd fn Part.links_with(
+  self,
+  ends: [End],
+  records: BitSet,
+  sieve: [u8],
+  passes: fn(Link) -> Bool,
+) -> List<Link> {
   var found = List<Link>(), start = 0
-  while start + block_size <= @sources.size {
+  loop {
+    if sieve.size == sieve_size { start = skip_unmarked(ends, start, sieve) }
+    if start + block_size > ends.size { break }
+    block = ends[start..start + block_size]
     sources = @sources[start..start + block_size]
     targets = @targets[start..start + block_size]
-    var passed: u64 =
-      masks.bitmask_x32(k => first(Link { source_end: sources[k], target_end: targets[k] }))
+    var passed: u64 = masks.bitmask_x16(k => records.has(id_of(block[k])))
     if passed != 0 {
-      passed &= masks.bitmask_x32(k => second(Link {
+      passed &= masks.bitmask_x16(k => passes(Link {
         source_end: sources[k],
         target_end: targets[k],
       }))
@@ -154,11 +188,27 @@ simd fn Part.links_where(self, first: fn(Link) -> Bool, second: fn(Link) -> Bool
     start += block_size
   }
 
-  for at in start..@sources.size {
-    if first(@link(at)) and second(@link(at)) { found.push(@link(at)) }
+  for at in start..ends.size {
+    if records.has(id_of(ends[at])) and passes(@link(at)) { found.push(@link(at)) }
   }
 
   found
+}
+
+// Passes over whole blocks in which no end is marked, and returns where it stops.
+inline fn skip_unmarked(ends: [End], from: Size, sieve: [u8]) -> Size {
+  require sieve.size == sieve_size
+
+  var start = from
+  while start + block_size <= ends.size {
+    ends.prefetch(start + 512)
+    var marks: u8 = 0
+    for k in 0..block_size { marks |= sieve[ends[start + k] % sieve_size] }
+    if marks != 0 { break }
+    start += block_size
+  }
+
+  start
 }
 
 // Returns the records in the order in which the file first names them, in a link or a declaration.

@@ -1,18 +1,19 @@
 // For each record, the other ends of the holding links that leave it, or of those that reach it.
 import hint
 import parallel
-import ./graph { End, Graph, Link, Part }
+import ./graph { End, Graph, Link, Part, Side }
 import ./names { Id }
 
 // A group is in the file's order. Each of its ends is marked if the link is a share.
-pub type Direction = forward | backward
-
-inline fn key_of(link: Link, direction: Direction) -> Id {
-  if direction is :forward { link.source() } else { link.target() }
+pub table Direction | from: Side | to: Side {
+  forward           | :source    | :target
+  backward          | :target    | :source
 }
 
+inline fn key_of(link: Link, direction: Direction) -> Id { link.on(direction.from) }
+
 inline fn end_of(link: Link, direction: Direction) -> End {
-  link.share_mark() + if direction is :forward { link.target() } else { link.source() }
+  link.share_mark() + link.on(direction.to)
 }
 
 // It either has every record, in pages of consecutive ids, or just a few.

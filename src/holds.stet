@@ -57,17 +57,13 @@ fn follow(
     if budget.scans == 0 { return none }
 
     edge = set_of(reached, graph.record_count())
-    links = match direction {
-      :forward => graph.links_where(link => edge.has(link.source()), link => link.holds())
-      :backward => graph.links_where(link => edge.has(link.target()), link => link.holds())
-    }
-
+    links = graph.links_with(direction.from, edge, link => link.holds())
     budget.scans -= 1
     budget.links -= links.size
     if budget.links < 0 { return none }
 
     for link in links { groups.add(link, direction) }
-    reached = links.map(link => if direction is :forward { link.target() } else { link.source() })
+    reached = links.map(link => link.on(direction.to))
     followed.append(links)
   }
 }

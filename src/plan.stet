@@ -25,11 +25,12 @@ pub fn Plan.new(graph: Graph, requested: [Id]) -> Plan {
   tested claim audit.keeps_shared(graph, requested, result.goes)
 
   Trace { losses, goes, out_of_reach } = tracing.trace_losses(graph, requested)
-  if not audit.passes(graph, requested, goes, out_of_reach) {
+  entering = audit.entering(graph, goes, out_of_reach)
+  if not audit.passes(graph, requested, goes, out_of_reach, entering) {
     panic("the traced losses break the rules")
   }
 
-  cut = graph.links_where(link => goes.has(link.target()), link => not goes.has(link.source()))
+  cut = entering.into_filtered(link => goes.has(link.target()))
   obstacles = protections(cut) + permanent_losses(graph, requested, goes)
   Plan { losses, goes, cut, obstacles }
 }
