@@ -8,6 +8,7 @@ import hint
 import masks
 import parallel
 import xxh
+import cpu/simd512
 import ./names { Id, Names, Shelf, long_shelf, max_short_size, shelf_count, shelf_for }
 
 const bucket_size = 16
@@ -40,48 +41,54 @@ inline fn Layout.matches(self, bucket: Bucket, tag: u32) -> u64 {
   masks.bitmask_x16(k => (bucket[k] & ~@id_mask) == tag)
 }
 
-// A short name's bytes, by its size, as masks for the four numbers that it's read as.
-const name_masks: [[u64; 4]; shelf_count] = make_name_masks()
+// What's hashed for a name: a short one itself, or a digest of a long one, and then zeros.
+type Key = [u8; max_short_size]
 
-fn make_name_masks() -> [[u64; 4]; shelf_count] {
-  var made = [[u64(0); 4]; shelf_count]
-  for size in 0..shelf_count {
-    for byte in 0..size { made[size][byte / 8] |= u64(0xff) << (8 * (byte % 8)) }
-  }
+const key_masks: [Key; shelf_count] = make_key_masks()
 
+fn make_key_masks() -> [Key; shelf_count] {
+  var made = [[u8(0); max_short_size]; shelf_count]
+  for size in 0..shelf_count { made[size][..size].fill(0xff) }
   made
 }
 
-// No UTF-8 has a byte of 0xf8 or more, so no name can cancel one of these and zero a product.
-const salts: [u64; 4] = [
-  0xfa76_1d64_78bd_642f, 0xf903_7ed1_a0b4_28db, 0xfdbc_6af0_9c88_c6e3, 0xfb99_65cc_7537_4cc3,
-]
-
-inline fn folded_product(a: u64, b: u64) -> u64 { a.mul_high(b) ^ (a *% b) }
-
 // The name is at the start of the window.
-inline fn hash_of_short(window: [u8], size: Shelf) -> u32 {
+inline fn short_key(window: [u8], size: Shelf) -> Key {
   require window.size >= max_short_size
 
-  front = folded_product(
-    (window.load_le64(0) & name_masks[size][0]) ^ salts[0],
-    (window.load_le64(8) & name_masks[size][1]) ^ salts[1],
-  )
-
-  back = folded_product(
-    (window.load_le64(16) & name_masks[size][2]) ^ salts[2],
-    (window.load_le64(24) & name_masks[size][3]) ^ salts[3],
-  )
-
-  u32(((front ^ back) *% salts[0]) >> 32)
+  var key = [u8(0); max_short_size]
+  for k in 0..max_short_size { key[k] = window[k] & key_masks[size][k] }
+  key
 }
 
-fn hash_of(name: [u8]) -> u32 {
-  if name.size > max_short_size { return u32.wrap(xxh.xxh64(name)) }
-  var window = [u8(0); max_short_size]
-  window[..name.size].copy_from(name)
-  hash_of_short(window, name.size)
+fn key_of(name: [u8]) -> Key {
+  var key = [u8(0); max_short_size]
+  if name.size <= max_short_size {
+    key[..name.size].copy_from(name)
+  } else {
+    key.store_le64(0, xxh.xxh64(name))
+  }
+
+  key
 }
+
+// No UTF-8 has a byte of 0xf8 or more, so no short name can cancel half of one of these.
+const salts: [u64; 4] = [
+  0xfa76_1d64_f8bd_642f, 0xf903_7ed1_fcb4_28db, 0xfdbc_6af0_fe88_c6e3, 0xfb99_65cc_f937_4cc3,
+]
+
+inline fn product_of_halves(n: u64) -> u64 { (n & 0xffff_ffff) * (n >> 32) }
+
+// Hashes the key at this offset. Its products are all of 32 bits, so a loop of these is vectorized.
+inline fn hash_at(keys: [u8], at: Size) -> u32 {
+  sum = product_of_halves(keys.load_le64(at) ^ salts[0])
+    +% product_of_halves(keys.load_le64(at + 8) ^ salts[1])
+    +% product_of_halves(keys.load_le64(at + 16) ^ salts[2])
+    +% product_of_halves(keys.load_le64(at + 24) ^ salts[3])
+  (u32.wrap(sum) ^ u32(sum >> 32)) *% 0x9e37_79b1
+}
+
+fn hash_of(name: [u8]) -> u32 { hash_at(key_of(name), 0) }
 
 pub fn NameIndex.find(self, names: Names, name: [u8]) -> Id? {
   hash = hash_of(name)
@@ -106,89 +113,111 @@ simd fn NameIndex.search(self, names: Names, name: [u8], home: Size, tag: u32) -
 }
 
 // What's fetched for this many names stays in the nearest cache until it's used.
-pub const batch_size = 256
-
-// A name is compared this many names after it's fetched.
-const fetch_distance = 16
+pub const batch_size = 128
 
 pub type BatchPosition = Int where 0 <= it < batch_size
 
-// Words of one text, which are looked up together. Fetching for each begins as it's put here.
+// No name has these bytes.
+const no_name: [u8; max_short_size] = [0xff; max_short_size]
+
+// Words of one UTF-8 text, which are looked up together. Put them here, and then call `hash`,
+// `guess` and `confirm`. The last two read memory at random, so it pays to prefetch for each while
+// there's other work to do.
 pub type Batch {
-  index: read NameIndex,
-  buckets: [Bucket],
-  layout: Layout,
-  text: [u8],  // at least `max_short_size` bytes follow the start of each word
-  starts: [Size; batch_size] = [0; batch_size],
+  keys: [u8; batch_size * max_short_size] = [0; batch_size * max_short_size],
   shelves: [Shelf; batch_size] = [0; batch_size],
-  long_sizes: [Size; batch_size] = [0; batch_size],
+  long_words: [Word; batch_size] = [Word { start: 0, size: 0 }; batch_size],
+  hashes: [u32; batch_size] = [0; batch_size],
   homes: [u32; batch_size] = [0; batch_size],
   tags: [u32; batch_size] = [0; batch_size],
-  offsets: [Int; batch_size] = [0; batch_size],  // on the shelf, of the name that's guessed
+  guesses: [[u8]; batch_size] = [no_name[..]; batch_size],  // each starts with a short name
   pub readonly ids: [Id; batch_size] = [0; batch_size],
 }
 
-pub fn Batch.new(index: NameIndex, text: [u8]) -> Batch {
-  Batch { index, buckets: index.buckets, layout: index.layout, text }
-}
+pub fn Batch.new() -> Batch { Batch {} }
 
-// `window` is the text from `start` on. The word isn't empty.
-pub inline fn Batch.put_short(
-  edit self,
-  at: BatchPosition,
-  start: Size,
-  window: [u8],
-  size: Shelf,
-) {
+// The word is at the start of the window, and isn't empty.
+pub inline fn Batch.put_short(edit self, at: BatchPosition, window: [u8], size: Shelf) {
   require window.size >= max_short_size
 
-  @put_hashed(at, start, size, hash_of_short(window, size))
+  key = short_key(window, size)
+  for k in 0..max_short_size { @keys[at * max_short_size + k] = key[k] }
+  @shelves[at] = size
 }
 
-pub fn Batch.put(edit self, at: BatchPosition, word: Word) {
-  @long_sizes[at] = word.size
-  @put_hashed(at, word.start, shelf_for(word.size), hash_of(word.in_text(@text)))
+pub fn Batch.put(edit self, at: BatchPosition, text: [u8], word: Word) {
+  @keys.chunk(at, max_short_size).copy_from(key_of(word.in_text(text)))
+  @shelves[at] = shelf_for(word.size)
+  @long_words[at] = word
 }
 
-inline fn Batch.put_hashed(edit self, at: BatchPosition, start: Size, shelf: Shelf, hash: u32) {
-  home = @layout.home_of(hash)
-  @buckets.prefetch(home)
-  @starts[at] = start
-  @shelves[at] = shelf
-  @homes[at] = home
-  @tags[at] = @layout.tag_of(hash)
+pub fn Batch.word(self, at: BatchPosition, text: [u8]) -> [u8] {
+  if @shelves[at] == long_shelf { return @long_words[at].in_text(text) }
+  @keys[at * max_short_size..][..@shelves[at]]
 }
 
-pub fn Batch.word(self, at: BatchPosition) -> Word {
-  size = if @shelves[at] == long_shelf { @long_sizes[at] } else { @shelves[at] }
-  Word { start: @starts[at], size }
+pub simd fn Batch.hash(edit self, index: NameIndex) {
+  hint.no_inline()
+  @hash_keys()
+  layout = index.layout
+  for at in 0..batch_size {
+    @homes[at] = layout.home_of(@hashes[at])
+    @tags[at] = layout.tag_of(@hashes[at])
+  }
 }
 
-// Sets the ids of the first `count` words, and returns whether all are names. The others get
-// `no_id`.
-pub simd fn Batch.find_all(edit self, names: Names, count: Size) -> Bool {
+inline fn Batch.hash_keys(edit self) {
+  for at in 0..batch_size { @hashes[at] = hash_at(@keys, at * max_short_size) }
+}
+
+pub inline fn Batch.prefetch_bucket(self, at: BatchPosition, index: NameIndex) {
+  // Naming a slot fetches one cache line, where naming the bucket would try for two.
+  if index.buckets.get(@homes[at]) is some(bucket) { bucket.prefetch(0) }
+}
+
+// For each word, takes the first slot that has its tag, or else any.
+pub simd fn Batch.guess(edit self, index: NameIndex, names: Names, count: Size) {
+  from names
   require count <= batch_size
 
   hint.no_inline()
-  (buckets, layout, text) = (@buckets, @layout, @text)
-  var misses = [BatchPosition(0); batch_size], miss_count = 0
-  for step in 0..count + fetch_distance {
-    if step < count {
-      home = @homes[step]
-      likeliest = masks.first_set_bit(layout.matches(buckets[home], @tags[step])) % bucket_size
-      guess = layout.id_in(buckets[home][likeliest])
-      shelf = @shelves[step]
-      offset = (guess - names.first_id_on(shelf)) * shelf
-      names.on(shelf).prefetch(offset)
-      names.on(shelf).prefetch(offset + max_short_size - 1)
-      @ids[step] = Id.wrap(guess)  // -1 becomes no_id.
-      @offsets[step] = offset
-    }
+  simd512.enable()
+  (buckets, layout) = (index.buckets[..], index.layout)
+  for at in 0..count {
+    home = @homes[at]
+    likeliest = masks.first_set_bit(layout.matches(buckets[home], @tags[at])) % bucket_size
+    id = layout.id_in(buckets[home][likeliest])
+    @ids[at] = Id.wrap(id)  // -1 becomes no_id.
+    @guesses[at] = names.window_of(id, @shelves[at]) else no_name[..]
+  }
+}
 
-    at = step - fetch_distance
-    if at >= 0 and not is_on_shelf(names, @shelves[at], @offsets[at], text, @starts[at]) {
+pub inline fn Batch.prefetch_guess(self, at: BatchPosition) {
+  @guesses[at].prefetch(0)
+  @guesses[at].prefetch(max_short_size - 1)
+}
+
+// Sets the ids of the first `count` words, and returns whether all are names. The others get
+// `no_id`. `meanwhile` is called with each position.
+pub simd fn Batch.confirm(
+  edit self,
+  index: NameIndex,
+  names: Names,
+  text: [u8],
+  count: Size,
+  meanwhile: fn(BatchPosition),
+) -> Bool {
+  require count <= batch_size
+
+  hint.no_inline()
+  var misses = [BatchPosition(0); batch_size], miss_count = 0
+  for at in 0..count {
+    meanwhile(at)
+    guess = @guesses[at][..max_short_size]
+    same = masks.bitmask_x32(k => guess[k] == @keys[at * max_short_size + k])
+    if @shelves[at] == long_shelf or (~same).trailing_zeros() < @shelves[at] {
       hint.cold_path()
-      buckets.prefetch(Int(@homes[at]) + 1)
+      index.buckets.prefetch(Int(@homes[at]) + 1)
       misses[miss_count] = at
       miss_count += 1
     }
@@ -196,20 +225,22 @@ pub simd fn Batch.find_all(edit self, names: Names, count: Size) -> Bool {
 
   var has_all = true
   for at in misses[..miss_count] {
-    @ids[at] = @index.search(names, @word(at).in_text(text), @homes[at], @tags[at])
+    @ids[at] = index.search(names, @word(at, text), @homes[at], @tags[at])
     if @ids[at] == no_id { has_all = false }
   }
 
   has_all
 }
 
-// Whether the short word at `start` is at this offset on its shelf, which is a multiple of its
-// size.
-inline fn is_on_shelf(names: Names, shelf: Shelf, offset: Int, text: [u8], start: Size) -> Bool {
-  stored = names.on(shelf)
-  if shelf == long_shelf or offset < 0 or offset >= stored.size - max_short_size { return false }
-  wanted = text[start..start + max_short_size]
-  (~masks.bitmask_x32(k => stored[offset + k] == wanted[k])).trailing_zeros() >= shelf
+// Takes all the steps, for a caller that has no other work to do.
+pub fn Batch.find_all(edit self, index: NameIndex, names: Names, text: [u8], count: Size) -> Bool {
+  from names
+
+  @hash(index)
+  for at in 0..count { @prefetch_bucket(at, index) }
+  @guess(index, names, count)
+  for at in 0..count { @prefetch_guess(at) }
+  @confirm(index, names, text, count, _ => {})
 }
 
 // The table is built in regions that each fit in a core's cache. Names are first sorted by region,
@@ -221,6 +252,10 @@ const block_size = 1 << 14
 data Entry { hash: u32, id: Id }
 data Block { shelf: Shelf, first: Size, count: Size }
 data SortedBlock { entries: List<Entry>, starts: [u32; region_count + 1] }
+
+fn SortedBlock.in_region(self, region: Size) -> [Entry] {
+  @entries[@starts[region]..@starts[region + 1]]
+}
 
 // What couldn't go in the table: names that are there already, and those that ran off the end of
 // their region.
@@ -237,9 +272,13 @@ pub fn index_of(names: Names) -> (NameIndex, List<Id>) {
   bounds = List.filled_by(region_count + 1, region => region * region_size)
   by_region = parallel.map_parts(edit buckets, bounds, (region, edit part) => {
     var left = Leftovers {}
-    for block in blocks {
-      entries = block.entries[block.starts[region]..block.starts[region + 1]]
-      insert_all(edit part, bounds[region], layout, names, entries, edit left)
+    part.fill([0; bucket_size])  // This is the quickest way to bring it into the cache.
+    for number, block in blocks {
+      if blocks.get(number + 1) is some(next) {
+        for at in 0..next.in_region(region).size by 8 { next.in_region(region).prefetch(at) }
+      }
+
+      insert_all(edit part, bounds[region], layout, names, block.in_region(region), edit left)
     }
 
     left
@@ -272,12 +311,26 @@ inline fn region_of(hash: u32) -> Int { Int(hash >> (32 - region_bits)) }
 simd fn sort_by_region(names: Names, block: Block) -> SortedBlock {
   first_id = names.first_id_on(block.shelf) + Id(block.first)
   text = names.on(block.shelf)
-  hashes = if block.shelf == long_shelf {
-    List.filled_by(block.count, at => hash_of(names.bytes_of(first_id + Id(at))))
-  } else {
-    List.filled_by(block.count, at => {
-      hash_of_short(text[(block.first + at) * block.shelf..], block.shelf)
-    })
+  var batch = Batch.new(), hashes = List<u32>()
+  hashes.reserve(block.count)
+  for first in 0..block.count by batch_size {
+    count = min(batch_size, block.count - first)
+    if block.shelf == long_shelf {
+      for at in 0..count {
+        hashes.push(hash_of(names.bytes_of(first_id + Id(first + at))))
+      }
+
+      continue
+    }
+
+    run = text[(block.first + first) * block.shelf..]
+    for at in 0..count {
+      run.prefetch((at + batch_size) * block.shelf)
+      batch.put_short(at, run[at * block.shelf..], block.shelf)
+    }
+
+    batch.hash_keys()
+    hashes.extend(batch.hashes[..count])
   }
 
   var starts = [u32(0); region_count + 1]
@@ -302,7 +355,7 @@ simd fn insert_all(
   entries: [Entry],
   edit left: Leftovers,
 ) {
-  for entry in entries { region.prefetch(layout.home_of(entry.hash) - region_start) }
+  simd512.enable()
   for entry in entries {
     var at = layout.home_of(entry.hash) - region_start
     while not insert(edit region[at], layout, names, entry, edit left.repeats) {

@@ -10,18 +10,18 @@ fn find_in_batches(index: NameIndex, names: Names, texts: [Text]) -> List<Id?> {
   var found = List<Id?>()
   for wanted in texts.chunks(batch_size) {
     text = wanted.join("") + "x".repeat(max_short_size)
-    var batch = Batch(index, text), start = 0
+    var batch = Batch.new(), start = 0
     for at, name in wanted {
       if 0 < name.size <= max_short_size and at % 2 == 0 {
-        batch.put_short(at, start, text.bytes[start..], name.size)
+        batch.put_short(at, text.bytes[start..], name.size)
       } else {
-        batch.put(at, Word { start, size: name.size })
+        batch.put(at, text, Word { start, size: name.size })
       }
 
       start += name.size
     }
 
-    has_all = batch.find_all(names, wanted.size)
+    has_all = batch.find_all(index, names, text, wanted.size)
     expect has_all == not batch.ids[..wanted.size].has(no_id)
     for id in batch.ids[..wanted.size] {
       found.push(if id == no_id { none } else { id })

@@ -123,6 +123,13 @@ pub inline fn Fetched.add_to(self, edit text: List<u8>) {
   if @size > max_short_size { text.extend(@window) } else { add_short(edit text, @window, @size) }
 }
 
+// Returns a vector's worth of bytes that start with the name, if `id` is that of one of this size.
+pub inline fn Names.window_of(self, id: Int, size: Shelf) -> [u8]? {
+  offset = (id - @first_ids[size]) * size
+  if offset < 0 or offset >= @bytes[size].size - max_short_size { return none }
+  @bytes[size][offset..offset + max_short_size]
+}
+
 // `id` needn't be any name's.
 pub fn Names.is_name_of(self, id: Int, name: [u8]) -> Bool {
   shelf = shelf_for(name.size)

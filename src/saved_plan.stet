@@ -103,10 +103,10 @@ fn is_blank(line: [u8]) -> Bool {
 }
 
 fn look_up(words: [Word], text: [u8], graph: Graph) -> List<Id> {
-  var batch = Batch(graph.index, text), ids = List<Id>()
+  var batch = Batch.new(), ids = List<Id>()
   for run in words.chunks(batch_size) {
-    for at, word in run { batch.put(at, word) }
-    _ = batch.find_all(graph.names, run.size)
+    for at, word in run { batch.put(at, text, word) }
+    _ = batch.find_all(graph.index, graph.names, text, run.size)
     ids.extend(batch.ids[..run.size])
   }
 
