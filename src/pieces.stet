@@ -70,15 +70,13 @@ pub fn read(range: Range, file: Input) -> Piece {
 
 const block_size = 64
 
-// Also returns true if it's sure that the piece is all ASCII.
-pub simd fn Piece.line_starts(self) -> (List<Size>, Bool) {
-  if @start == @end { return ([], true) }
+simd fn Piece.line_starts(self) -> List<Size> {
+  if @start == @end { return [] }
   text = @text[..]
-  var starts: List<Size> = [@start], seen = [u8(0); 32]
+  var starts: List<Size> = [@start]
   var found = [Size(0); 1024 + block_size], count = 0, at = @start
   while at < @end {
     block = text[at..at + block_size]
-    for k in 0..32 { seen[k] |= block[k] | block[32 + k] }
     var newlines = masks.bitmask_x64(k => block[k] == '\n')
 
     // A block seldom has more than four, and storing that many each time saves a hard branch.
@@ -106,13 +104,13 @@ pub simd fn Piece.line_starts(self) -> (List<Size>, Bool) {
   // The piece's last newline, and any after it, start no line of its own.
   starts.extend(found[..count])
   starts.truncate(starts.size - text[@end - 1..at].count(byte => byte == '\n'))
-  (starts, seen.is_ascii())
+  starts
 }
 
 // Returns the lines whose flags are set, each exactly as it is in the file. A byte-order mark
 // stays.
 pub simd fn Piece.keep_lines(self, stays: [Bool]) -> List<u8> {
-  (starts, _) = @line_starts()
+  starts = @line_starts()
   if starts.size != stays.size { panic("the file has the lines that it had") }
 
   var kept = List<u8>()
