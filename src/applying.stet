@@ -9,7 +9,7 @@ import ./draft { Draft }
 import ./graph { Graph }
 import ./graph_file
 import ./input { Input }
-import ./pieces { usual_piece_size }
+import ./pieces { Pieces, usual_piece_size }
 import ./removal
 import ./saved_plan
 
@@ -40,12 +40,13 @@ fn prepare(draft: Draft, path: Path, plan: Input, piece_size: Size) -> io.Stat? 
   // The draft is written first, so that it goes to the disk while the plan is checked. If both of
   // those fail, it's the plan that gets the blame.
   unwritten = failure_of(() => {
+    pieces = Pieces { file, piece_size }
     _ = cores.fold(
-      List.filled_by(graph.parts.size, number => number),
+      pieces.runs(),
       :in_order,
       0,
-      number => kept_of(file, graph, listing.removed, number, piece_size),
-      (edit size, take kept) => {
+      first => kept_of(pieces, first, graph, listing.removed),
+      (edit size, take run) => for kept in run {
         draft.write_at(size, kept)
         size += kept.size
       },
@@ -80,15 +81,21 @@ pub fn after_plan(file: Input, plan: Input, piece_size: Size = usual_piece_size)
   graph = graph_file.read(file, piece_size)
   listing = saved_plan.parse(plan, graph)
   removal.check_up_to_date(graph, listing)
-  cores
-    .map(List.filled_by(graph.parts.size, number => number), number => {
-      kept_of(file, graph, listing.removed, number, piece_size)
-    })
-    .flatten()
+  pieces = Pieces { file, piece_size }
+  var kept = List<u8>()
+  kept.reserve(file.size())
+  cores.fold(
+    pieces.runs(),
+    :in_order,
+    kept,
+    first => kept_of(pieces, first, graph, listing.removed),
+    (edit all, take run) => for bytes in run { all.extend(bytes) },
+  )
 }
 
-// Returns what stays of the piece of the file that became this part of the graph.
-fn kept_of(file: Input, graph: Graph, removed: BitSet, number: Size, piece_size: Size) -> List<u8> {
-  stays = removal.lines_that_stay(graph.parts[number].lines(), removed)
-  pieces.read(pieces.range_of(number, file.size(), piece_size), file).keep_lines(stays)
+// Returns what stays of each piece of a run. They're the pieces that became the graph's parts.
+fn kept_of(pieces: Pieces, first: Size, graph: Graph, removed: BitSet) -> List<List<u8>> {
+  pieces.map_run(first, (number, piece) => {
+    piece.keep_lines(removal.lines_that_stay(graph.parts[number].lines(), removed))
+  })
 }

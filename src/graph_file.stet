@@ -9,7 +9,7 @@ import ./input { Input }
 import ./link_lines
 import ./name_index { NameIndex }
 import ./names { Id, Names, Shelves, shelf_count }
-import ./pieces { Piece, usual_piece_size }
+import ./pieces { Piece, Pieces, pieces_per_run, usual_piece_size }
 import ./record_lines { Survey }
 import ./statements { BadLine }
 
@@ -50,30 +50,29 @@ pub fn parse(contents: [u8], piece_size: Size = usual_piece_size) -> Graph {
 // A file with several mistakes is blamed for the first that isn't UTF-8, or else the first that's
 // wrong by itself, the first repeated declaration, or the first name that has none.
 pub fn read(file: Input, piece_size: Size = usual_piece_size) -> Graph {
-  ranges = pieces.ranges(file.size(), piece_size)
+  pieces = Pieces { file, piece_size }
   Census { shelves, drafts, permanent, .. } = cores.fold(
-    ranges,
+    pieces.runs(),
     :in_order,
     Census { file_size: file.size() },
-    range => (range, record_lines.survey(pieces.read(range, file))),
-    (edit census, take surveyed) => census.add(surveyed.0, take surveyed.1),
+    first => pieces.map_run(first, (_, piece) => record_lines.survey(piece)),
+    (edit census, take surveys) => for survey in take surveys { census.add(survey) },
   )
 
   declared = Names.of(shelves)
   (index, repeats) = name_index.index_of(declared)
   (Finished { parts, hold_count, first_undeclared }, _) = cores.fold_stream(
     drafts,
-    (edit waiting) => waiting.pop_front(),
+    take_run,
     :in_order,
     Finished {},
-    (take draft) => {
-      piece = pieces.read(draft.range, file)
-      finish(draft, piece, declared, index)
-    },
-    (edit finished, take next) => {
-      finished.first_undeclared = finished.first_undeclared else next.1
-      finished.hold_count += next.0.hold_count()
-      finished.parts.push(take next.0)
+    (take run) => pieces.map_run(run[0].number, (number, piece) => {
+      finish(edit run[number % pieces_per_run], piece, declared, index)
+    }),
+    (edit finished, take results) => for (part, undeclared) in take results {
+      finished.first_undeclared = finished.first_undeclared else undeclared
+      finished.hold_count += part.hold_count()
+      finished.parts.push(part)
     },
   )
 
@@ -101,7 +100,7 @@ type Census {
 
 // What's known of a piece between the readings.
 type Draft {
-  range: pieces.Range,
+  number: Size,
   lines_before: Size,
   names_before: [u32; shelf_count],
   outline: List<u8>,
@@ -110,7 +109,13 @@ type Draft {
 
 type Finished { parts: List<Part> = [], hold_count: Size = 0, first_undeclared: BadGraph? = none }
 
-fn Census.add(edit self, range: pieces.Range, take survey: Survey) {
+fn take_run(edit drafts: Deque<Draft>) -> List<Draft>? {
+  var run: List<Draft> = [try drafts.pop_front()]
+  while run.size < pieces_per_run and drafts.pop_front() is some(draft) { run.push(draft) }
+  run
+}
+
+fn Census.add(edit self, take survey: Survey) {
   lines_before = @line_count
   if survey.first_not_utf8 is some(line) {
     fail BadGraph { line_number: lines_before + line + 1, problem: :not_utf8 }
@@ -121,14 +126,15 @@ fn Census.add(edit self, range: pieces.Range, take survey: Survey) {
 
   // A file that's too long is refused by the second reading, unless that finds an earlier mistake.
   @line_count += survey.outline.size
-  if lines_before > max_lines { return }
-  if @line_count <= max_lines { @shelves.add_all(survey.shelves, @file_size / 16) }
-  for (shelf, position) in survey.permanent {
-    @permanent.push((shelf, names_before[shelf] + position))
+  if @line_count <= max_lines {
+    @shelves.add_all(survey.shelves, @file_size / 16)
+    for (shelf, position) in survey.permanent {
+      @permanent.push((shelf, names_before[shelf] + position))
+    }
   }
 
   @drafts.push_back(Draft {
-    range,
+    number: @drafts.size,
     lines_before,
     names_before,
     outline: take survey.outline,
@@ -137,10 +143,10 @@ fn Census.add(edit self, range: pieces.Range, take survey: Survey) {
 }
 
 // Also returns the complaint about the piece's first name that's never declared.
-fn finish(take draft: Draft, piece: Piece, declared: Names, index: NameIndex) -> (Part, BadGraph?) {
+fn finish(edit draft: Draft, piece: Piece, declared: Names, index: NameIndex) -> (Part, BadGraph?) {
   first_line = draft.lines_before + 1
   too_long = BadGraph { line_number: max_lines + 1, problem: :too_many_lines }
-  links = link_lines.read(piece, take draft.link_starts, declared, index) catch mistake {
+  links = link_lines.read(piece, draft.link_starts.take(), declared, index) catch mistake {
     if first_line + mistake.line > max_lines { fail too_long }
     fail BadGraph { line_number: first_line + mistake.line, problem: problem_of(mistake.why) }
   }
@@ -155,7 +161,7 @@ fn finish(take draft: Draft, piece: Piece, declared: Names, index: NameIndex) ->
   part = Part {
     sources: take links.sources,
     targets: take links.targets,
-    outline: take draft.outline,
+    outline: draft.outline.take(),
     first_ids,
   }
 

@@ -20,13 +20,11 @@ pub fn Input.size(self) -> Size {
 }
 
 // Fails with `changed` if the file is no longer as it was when it was opened.
-pub fn Input.read_at(self, at: Size, size: Size) -> List<u8> {
+pub fn Input.read_into(self, at: Size, edit into: [u8]) {
   match self {
-    :file(file, stat) => {
-      bytes = file.read_exact(at, size) else fail file.error(:changed)
-      if file.stat() != stat { fail file.error(:changed) }
-      bytes
+    :file(file, stat) => if file.read_at(at, edit into) < into.size or file.stat() != stat {
+      fail file.error(:changed)
     }
-    :memory(bytes) => copy bytes[at..at + size]
+    :memory(bytes) => into.copy_from(bytes[at..at + into.size])
   }
 }

@@ -1,4 +1,5 @@
 // Divides a text file into pieces of whole lines, which cores can read and work on separately.
+import io
 import masks
 import ./input { Input }
 
@@ -11,62 +12,71 @@ pub const padding = 128
 // A piece has to fit in a core's cache, along with all that's made from it.
 pub const usual_piece_size = 1 << 18
 
-// A piece has the lines that start from `from` up to `to`, which are offsets in the file.
-pub data Range { from: Size, to: Size }
+// A core takes a run of this many pieces at a time, and reads them all into one buffer.
+pub const pieces_per_run = 8
 
-// The file's last line is whatever follows its last newline, even if that's nothing.
-pub fn ranges(file_size: Size, piece_size: Size) -> List<Range> {
-  List.filled_by(file_size / piece_size + 1, number => range_of(number, file_size, piece_size))
+// Piece number n has the lines that start from offset `n * piece_size` up to the next piece's. The
+// file's last line is whatever follows its last newline, even if that's nothing.
+pub data Pieces { file: read Input, piece_size: Size }
+
+pub fn Pieces.count(self) -> Size { @file.size() / @piece_size + 1 }
+
+// Returns the number of each run's first piece.
+pub fn Pieces.runs(self) -> List<Size> {
+  List.filled_by(@count().ceil_div(pieces_per_run), run => run * pieces_per_run)
 }
 
-pub fn range_of(number: Size, file_size: Size, piece_size: Size) -> Range {
-  Range { from: number * piece_size, to: min((number + 1) * piece_size, file_size + 1) }
+// Returns what `f` makes of each piece of the run that starts with number `first`.
+pub fn Pieces.map_run<T: Owned, E>(self, first: Size, f: fn(Size, Piece) -> T fails E) -> List<T>
+    fails E | io.Error {
+  var buffer = List<u8>(), results = List<T>()
+  for number in first..min(first + pieces_per_run, @count()) {
+    (start, end) = @read(number, edit buffer)
+    offset = max(number * @piece_size - 1, 0)
+    results.push(f(number, Piece {
+      text: buffer,
+      start,
+      end,
+      has_first_line: number == 0,
+      has_last_line: offset + end > @file.size(),
+    }))
+  }
+
+  results
 }
 
-pub fn Range.is_first(self) -> Bool { @from == 0 }
-
-// The lines are `text[start..end]`. Each ends with a newline, which is added to the file's last.
-pub data Piece { text: List<u8>, start: Size, end: Size, has_first_line: Bool, has_last_line: Bool }
-
-pub fn Piece.lines(self) -> [u8] { @text[@start..@end] }
-
-pub fn read(range: Range, file: Input) -> Piece {
-  // A line starts at `from` only if the byte before it is a newline.
-  offset = max(range.from - 1, 0)
+// Returns where the piece's lines start and end in the buffer.
+fn Pieces.read(self, number: Size, edit buffer: List<u8>) -> (Size, Size) {
+  // A line starts at the piece's own offset only if the byte before that is a newline.
+  offset = max(number * @piece_size - 1, 0)
+  last = min((number + 1) * @piece_size - 1, @file.size()) - offset
   var overhang = 4 * padding
   loop {
-    size = min(range.to + overhang, file.size()) - offset
-    var text = file.read_at(offset, size)
-    reaches_end = offset + size == file.size()
-    if reaches_end { text.grow_by(1 + padding, '\n') }
+    size = min(last + overhang, @file.size() - offset)
+    buffer.truncate(size)
+    buffer.grow_to(size, 0)
+    @file.read_into(offset, edit buffer)
+    if offset + size == @file.size() { buffer.grow_by(1 + padding, '\n') }
 
-    last = range.to - 1 - offset
-    start = if not range.is_first() {
-      text.find_or_end('\n') + 1
-    } else if text.starts_with(byte_order_mark) {
+    start = if number > 0 {
+      buffer.find_or_end('\n') + 1
+    } else if buffer.starts_with(byte_order_mark) {
       byte_order_mark.size
     } else {
       0
     }
 
-    if start > last and not range.is_first() {
-      return Piece { text, start: 0, end: 0, has_first_line: false, has_last_line: false }
-    }
-
-    end = last + text[last..].find_or_end('\n') + 1
-    if end + padding <= text.size {
-      return Piece {
-        text,
-        start,
-        end,
-        has_first_line: range.is_first(),
-        has_last_line: reaches_end and end > size,
-      }
-    }
-
+    if start > last and number > 0 { return (0, 0) }
+    end = last + buffer[last..].find_or_end('\n') + 1
+    if end + padding <= buffer.size { return (start, end) }
     overhang *= 4
   }
 }
+
+// The lines are `text[start..end]`. Each ends with a newline, which is added to the file's last.
+pub data Piece { text: [u8], start: Size, end: Size, has_first_line: Bool, has_last_line: Bool }
+
+pub fn Piece.lines(self) -> [u8] { @text[@start..@end] }
 
 const block_size = 64
 

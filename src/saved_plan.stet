@@ -6,7 +6,7 @@ import ./graph { Graph }
 import ./input { Input }
 import ./name_index { Batch, Word, batch_size, no_id }
 import ./names { Id }
-import ./pieces { Piece, usual_piece_size }
+import ./pieces { Piece, Pieces, usual_piece_size }
 import ./removal { Listing, Stale }
 
 pub type BadPlan = was_refused | unfinished | malformed(line_number: Int)
@@ -22,19 +22,24 @@ pub BadPlan is Shown {
 }
 
 pub fn is_utf8(plan: Input) -> Bool {
-  cores
-    .map(pieces.ranges(plan.size(), usual_piece_size), range => {
-      pieces.read(range, plan).lines().utf8() is not none
-    })
-    .all(is_valid => is_valid)
+  pieces = Pieces { file: plan, piece_size: usual_piece_size }
+  runs = cores.map(pieces.runs(), first => {
+    pieces.map_run(first, (_, piece) => piece.lines().utf8() is not none)
+  })
+
+  not runs.flatten().has(false)
 }
 
 // The plan has to be UTF-8.
 pub fn parse(plan: Input, graph: Graph, piece_size: Size = usual_piece_size) -> Listing {
   var listing = Listing { removed: set_of([], graph.record_count()) }
   var has_total = false, first_line = 1
-  ranges = pieces.ranges(plan.size(), piece_size)
-  for found in cores.map(ranges, range => read_piece(pieces.read(range, plan), graph)) {
+  pieces = Pieces { file: plan, piece_size }
+  runs = cores.map(pieces.runs(), first => {
+    pieces.map_run(first, (_, piece) => read_piece(piece, graph))
+  })
+
+  for found in runs.flatten() {
     if has_total and found.first_written is some(line) { fail BadPlan.malformed(first_line + line) }
     if found.missing is some(name) { fail Stale.missing(name) }
     match found.ending {
