@@ -28,33 +28,34 @@ type Chunk {
 }
 
 // The forecasts for a run of doubts, in order.
-pub type Forecasts { chunks: List<Chunk> = [], row_size: Size = 0, pub readonly count: Size = 0 }
+pub type Forecasts { pub readonly doubts: List<Doubt>, chunks: List<Chunk>, row_size: Size }
 
-pub fn Forecasts.empty() -> Forecasts { Forecasts {} }
-
-pub fn Forecasts.of(doubts: [Doubt], scene: Scene, max_steps: u8) -> Forecasts {
-  Forecasts {
-    chunks: parallel.map(
-      doubts.chunks(chunk_size).list(),
-      run => search_all(run, scene, max_steps),
-    ),
-    row_size: Int(max_steps) + 1,
-    count: doubts.size,
-  }
+pub fn Forecasts.of(take doubts: List<Doubt>, scene: Scene, max_steps: u8) -> Forecasts {
+  chunks = parallel.map(doubts.chunks(chunk_size).list(), run => search_all(run, scene, max_steps))
+  Forecasts { doubts, chunks, row_size: Int(max_steps) + 1 }
 }
+
+// A forecast is in the cache of the core that made it.
+pub inline fn Forecasts.prefetch(self, at: Size) { @visited(at).prefetch(0) }
 
 pub inline fn Forecasts.outcome(self, at: Size) -> Outcome {
   @chunks[at / chunk_size].outcomes[at % chunk_size]
+}
+
+// Returns the doubt's record if it's forecast to go. Otherwise it's record 0, which costs less to
+// prefetch again than a branch would.
+pub inline fn Forecasts.likely_loss(self, at: Size) -> Id {
+  @doubts[at].record * Id(Int(@outcome(at).verdict is :out_of_reach))
 }
 
 pub inline fn Forecasts.visited(self, at: Size) -> [Id] {
   @chunks[at / chunk_size].visited.chunk(at % chunk_size, @row_size)
 }
 
-// Whether nothing that the search visited has fallen out of reach.
+// Whether nothing that the search visited after its first record has fallen out of reach.
 pub inline fn Forecasts.holds_true(self, at: Size, out_of_reach: BitSet) -> Bool {
   var has_fallen = false
-  for record in @visited(at) { has_fallen = has_fallen | out_of_reach.has(record) }
+  for record in @visited(at)[1..] { has_fallen = has_fallen | out_of_reach.has(record) }
   not has_fallen
 }
 

@@ -1,5 +1,6 @@
 // For each record, the other ends of the holding links that leave it, or of those that reach it.
 import hint
+import masks
 import parallel
 import ./graph { End, Graph, Link, Part, Side }
 import ./names { Id }
@@ -21,8 +22,8 @@ pub type Groups { pages: List<Page> = [], page_bits: PageBits = 0, few: Map<Id, 
 
 type PageBits = Int where 0 <= it < 32
 
-// The group of its record n is `ends[starts[n]..starts[n + 1]]`.
-type Page { starts: List<u32>, ends: List<End> }
+// The group of its record n is `ends[starts[n]..starts[n + 1]]`, and bit n is set if that has any.
+type Page { starts: List<u32>, ends: List<End>, is_used: List<u64> }
 
 pub fn Groups.empty() -> Groups { Groups {} }
 
@@ -45,6 +46,13 @@ fn Groups.few_of(self, id: Id) -> [End] {
 }
 
 inline fn Groups.place_in_page(self, id: Id) -> Int { Int(id) & ((1 << @page_bits) - 1) }
+
+// This is quicker than `of`, as it reads only a bit.
+pub inline fn Groups.is_known_empty(self, id: Id) -> Bool {
+  if @pages.is_empty() { return false }
+  at = @place_in_page(id)
+  ((@pages[id >> @page_bits].is_used[at / 64] >> (at % 64)) & 1) == 0
+}
 
 // Reading a group takes two fetches. This starts the first, and `prefetch_ends` the second.
 pub inline fn Groups.prefetch_start(self, id: Id) {
@@ -117,6 +125,11 @@ simd fn sort_page(runs: [Run], page: Size, page_bits: PageBits) -> Page {
     for entry in run.on(page) { starts[entry.key - first_id] += 1 }
   }
 
+  is_used = List.filled_by(starts.size / 64, word => {
+    counts = starts[64 * word..][..64]
+    masks.bitmask_x64(k => counts[k] != 0)
+  })
+
   var total: u32 = 0
   for edit start in starts {
     total += start
@@ -133,7 +146,7 @@ simd fn sort_page(runs: [Run], page: Size, page_bits: PageBits) -> Page {
     }
   }
 
-  Page { starts, ends }
+  Page { starts, ends, is_used }
 }
 
 inline fn Run.on(self, page: Size) -> [Entry] { @entries[@starts[page]..@starts[page + 1]] }

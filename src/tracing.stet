@@ -11,8 +11,9 @@
 // many doubts or many losses, which makes the worst case about size × √size, and most graphs
 // linear.
 import bitset { BitSet }
+import parallel
 import ./flags { set_of }
-import ./forecasts { Doubt, Forecasts, Scene, Verdict }
+import ./forecasts { Doubt, Forecasts, Outcome, Scene, Verdict }
 import ./graph { Graph, id_of, is_share }
 import ./groups { Groups }
 import ./holds { Holds }
@@ -30,23 +31,27 @@ pub data Trace {
   out_of_reach: BitSet,  // the losses, and the other records that were found to be
 }
 
+// The cores share out the work once `long_queue` doubts or losses are waiting, in batches of about
+// `batch_steps` steps. That only changes the speed.
+pub data Pace { long_queue: Size = 512, batch_steps: Size = 1 << 17 }
+
 // `search_allowance` is how many steps of searching may come between markings. It changes the
-// speed, and perhaps the order and reasons of the losses, but never which records go. A queue's
-// searches are forecast if it has at least `long_queue` doubts, which only changes the speed.
+// speed, and perhaps the order and reasons of the losses, but never which records go.
 pub fn trace_losses(
   graph: Graph,
   requested: [Id],
   search_allowance: Size? = none,
-  long_queue: Size = 512,
+  pace: Pace = Pace {},
 ) -> Trace {
   var holds = Holds.near(graph, requested) else Holds.all(graph)
   allowance = search_allowance else (graph.record_count() + graph.hold_count) / 2
-  var tracer = Tracer.new(graph.record_count(), long_queue)
+  var tracer = Tracer.new(graph.record_count())
   for record in requested { tracer.lose(record, :requested) }
 
   loop {
-    tracer.cascade_and_search(graph.permanent, holds, allowance)
-    if tracer.lowest_level() is none { break }
+    tracer.steps_left = allowance
+    tracer.settle_below(Setting { permanent: graph.permanent, holds, pace }, level_count)
+    if tracer.lowest_level(level_count) is none { break }
     if not holds.is_complete { holds = Holds.all(graph) }
     tracer.out_of_reach =
       marking.out_of_reach(graph.record_count(), holds.targets, graph.permanent, tracer.goes)
@@ -68,9 +73,8 @@ type Level = Int where 0 <= it < level_count
 
 fn step_limit(level: Level) -> Int { 4 << (2 * level) }
 
-// Only searches up to this level are forecast, and only this many steps' worth at a time.
+// Only searches up to this level are forecast.
 const last_forecast_level = 2
-const steps_per_forecast = 1 << 17
 
 // A group is fetched in two steps, this many losses or doubts apart.
 const fetch_distance = 16
@@ -79,29 +83,29 @@ const fetch_distance = 16
 //
 // A doubt about a record that's in reach can be forgotten. If that changes, it's because a record
 // on its route goes, which starts a new chain of doubts that leads to it.
-type Queue {
-  doubts: List<Doubt> = [],
-  next: Size = 0,
-  forecasts: Forecasts = Forecasts.empty(),
-  first_forecast: Size = 0,  // the position of the doubt that they start with
-}
+type Queue { doubts: List<Doubt> = [], next: Size = 0 }
+
+fn Queue.waiting(self) -> [Doubt] { @doubts[@next..] }
 
 type Tracer {
   goes: BitSet,
   out_of_reach: BitSet,  // what's in it is certain, but it's only complete just after a marking
-  long_queue: Size,
+  steps_left: Int = 0,   // until the next marking
   queues: [Queue; level_count] = [Queue {}; level_count],
   losses: List<Loss> = [],
   cascaded: Size = 0,      // how many of the losses have had their links followed
   visited: List<Id> = [],  // a search's queue, which is kept to save allocating it
 }
 
-fn Tracer.new(record_count: Size, long_queue: Size) -> Tracer {
-  Tracer { goes: set_of([], record_count), out_of_reach: set_of([], record_count), long_queue }
+// What the tracer reads.
+data Setting { permanent: read BitSet, holds: read Holds, pace: Pace }
+
+fn Tracer.new(record_count: Size) -> Tracer {
+  Tracer { goes: set_of([], record_count), out_of_reach: set_of([], record_count) }
 }
 
-inline fn Tracer.lowest_level(self) -> Level? {
-  @queues.find_where(queue => queue.next < queue.doubts.size)
+inline fn Tracer.lowest_level(self, below: Int) -> Level? {
+  @queues[..below].find_where(queue => queue.next < queue.doubts.size)
 }
 
 inline fn Tracer.lose(edit self, record: Id, reason: Reason) {
@@ -111,15 +115,17 @@ inline fn Tracer.lose(edit self, record: Id, reason: Reason) {
 }
 
 // Loses all that the new losses own, and doubts all that they share.
-inline fn Tracer.cascade(edit self, targets: Groups) {
+inline fn Tracer.cascade(edit self, setting: Setting) {
+  targets = setting.holds.targets
   while @cascaded < @losses.size {
-    if @cascaded + 2 * fetch_distance < @losses.size {
-      targets.prefetch_start(@losses[@cascaded + 2 * fetch_distance].record)
-      targets.prefetch_ends(@losses[@cascaded + fetch_distance].record)
+    if @losses.size - @cascaded >= setting.pace.long_queue {
+      @cascade_batch(setting)
+      continue
     }
 
     lost = @losses[@cascaded].record
     @cascaded += 1
+    if targets.is_known_empty(lost) { continue }
     for end in targets.of(lost) {
       if is_share(end) {
         @queues[0].doubts.push(Doubt { record: id_of(end), sharer: lost })
@@ -130,84 +136,138 @@ inline fn Tracer.cascade(edit self, targets: Groups) {
   }
 }
 
-// Settles doubts one at a time, until there are none or the allowance is spent. Every loss has been
-// cascaded when it returns.
-simd fn Tracer.cascade_and_search(edit self, permanent: BitSet, holds: Holds, allowance: Int) {
-  var steps_left = allowance
+const losses_per_chunk = 512
+
+// The cores read the links of many losses at once.
+fn Tracer.cascade_batch(edit self, setting: Setting) {
+  batch = @losses[@cascaded..].first_items(setting.pace.batch_steps)
+  @cascaded += batch.size
+  found = parallel.map(batch.chunks(losses_per_chunk).list(), losses => {
+    links_from(losses, setting.holds.targets)
+  })
+
+  for (owned, shared) in found {
+    for loss in owned { @lose(loss.record, loss.reason) }
+    @queues[0].doubts.extend(shared)
+  }
+}
+
+// Returns what these losses own, and what they share.
+simd fn links_from(losses: [Loss], targets: Groups) -> (List<Loss>, List<Doubt>) {
+  for loss in losses { targets.prefetch_start(loss.record) }
+  groups = losses.map(loss => {
+    ends = targets.of(loss.record)
+    ends.prefetch(0)
+    ends
+  })
+
+  var owned = List<Loss>(), shared = List<Doubt>()
+  for at, loss in losses {
+    for end in groups[at] {
+      if is_share(end) {
+        shared.push(Doubt { record: id_of(end), sharer: loss.record })
+      } else {
+        owned.push(Loss { record: id_of(end), reason: :owned_by(loss.record) })
+      }
+    }
+  }
+
+  (owned, shared)
+}
+
+// Settles the doubts of the levels below this one, lowest first, until there are none or the
+// allowance is spent. Every loss has been cascaded when it returns.
+simd fn Tracer.settle_below(edit self, setting: Setting, below: Int) {
   loop {
-    @cascade(holds.targets)
-    if steps_left <= 0 { return }
-    level = @lowest_level() else return
-    position = @queues[level].next
-    doubt = @queues[level].doubts[position]
-    (verdict, steps) = if @out_of_reach.has(doubt.record) {
-      (Verdict.out_of_reach, 0)
+    @cascade(setting)
+    if @steps_left <= 0 { return }
+    level = @lowest_level(below) else return
+    if level <= last_forecast_level and @queues[level].waiting().size >= setting.pace.long_queue {
+      @settle_by_forecasts(setting, level)
     } else {
-      @forecast(permanent, holds, level)
-        else @search(permanent, holds.sources, doubt.record, step_limit(level))
+      doubt = @queues[level].waiting()[0]
+      @conclude(level, doubt, @search(setting, doubt.record, step_limit(level)))
     }
 
-    @queues[level].advance()
-    steps_left -= steps
-    match verdict {
-      :in_reach => {}
-      :out_of_reach => @lose(doubt.record, :shared_by(doubt.sharer))
-      :undecided => @queues[level + 1].doubts.push(doubt)
+    edit queue = @queues[level]
+    if queue.next == queue.doubts.size {
+      queue.doubts.clear()
+      queue.next = 0
     }
   }
 }
 
-inline fn Queue.advance(edit self) {
-  @next += 1
-  if @next == @doubts.size { @clear() }
+// Acts on the outcome of the search for the level's next doubt.
+inline fn Tracer.conclude(edit self, level: Level, doubt: Doubt, outcome: (Verdict, Int)) {
+  @queues[level].next += 1
+  @steps_left -= outcome.1
+  match outcome.0 {
+    :in_reach => {}
+    :out_of_reach => @lose(doubt.record, :shared_by(doubt.sharer))
+    :undecided => @queues[level + 1].doubts.push(doubt)
+  }
 }
 
-fn Queue.clear(edit self) {
-  @doubts.clear()
-  (@next, @first_forecast) = (0, 0)
-  if @forecasts.count > 0 { @forecasts = Forecasts.empty() }
+// While this core follows the forecasts for one batch of doubts, the others make the next batch's.
+fn Tracer.settle_by_forecasts(edit self, setting: Setting, level: Level) {
+  (sources, permanent) = (setting.holds.sources, setting.permanent)
+  max_steps = u8(step_limit(level))
+
+  // Each batch costs a copy of a set, so a larger graph has larger batches.
+  batch_size = max(setting.pace.batch_steps, @out_of_reach.key().size).ceil_div(max_steps)
+  var forecasts = Forecasts.of(
+    copy @queues[level].waiting().first_items(batch_size),
+    Scene { sources, permanent, out_of_reach: @out_of_reach },
+    max_steps,
+  )
+
+  while @steps_left > 0 {
+    later = copy @queues[level].waiting()[forecasts.doubts.size..].first_items(batch_size)
+    if later.size < batch_size { return @follow(setting, level, forecasts) }
+    out_of_reach = copy @out_of_reach
+    (_, next) = parallel.both_complete(
+      () => @follow(setting, level, forecasts),
+      () => Forecasts.of(later, Scene { sources, permanent, out_of_reach }, max_steps),
+    )
+
+    forecasts = next
+  }
 }
 
-// Does as `search` would for the level's next doubt, if there's a forecast that still holds.
-inline fn Tracer.forecast(
-  edit self,
-  permanent: BitSet,
-  holds: Holds,
-  level: Level,
-) -> (Verdict, Int)? {
-  edit queue = @queues[level]
-  if queue.next >= queue.first_forecast + queue.forecasts.count {
-    if level > last_forecast_level or queue.doubts.size - queue.next < @long_queue { return none }
-    scene = Scene { sources: holds.sources, permanent, out_of_reach: @out_of_reach }
-    doubts = queue.doubts[queue.next..].first_items(steps_per_forecast / step_limit(level))
-    queue.forecasts = Forecasts.of(doubts, scene, u8(step_limit(level)))
-    queue.first_forecast = queue.next
-  }
+// Settles the doubts that were forecast, which are the level's next, and any lower ones that come
+// of them. It stops early only if the allowance is spent.
+simd fn Tracer.follow(edit self, setting: Setting, level: Level, forecasts: Forecasts) {
+  targets = setting.holds.targets
+  for at, doubt in forecasts.doubts {
+    if @steps_left <= 0 { return }
+    if at + 2 * fetch_distance < forecasts.doubts.size {
+      forecasts.prefetch(at + 2 * fetch_distance)
+      targets.prefetch_start(forecasts.likely_loss(at + 2 * fetch_distance))
+      targets.prefetch_ends(forecasts.likely_loss(at + fetch_distance))
+    }
 
-  at = queue.next - queue.first_forecast
-  if at + 2 * fetch_distance < queue.forecasts.count {
-    holds.targets.prefetch_start(queue.doubts[queue.next + 2 * fetch_distance].record)
-    holds.targets.prefetch_ends(queue.doubts[queue.next + fetch_distance].record)
-  }
+    Outcome { verdict, steps } = forecasts.outcome(at)
+    if @out_of_reach.has(doubt.record) {
+      @conclude(level, doubt, (:out_of_reach, 0))
+    } else if forecasts.holds_true(at, @out_of_reach) {
+      if verdict is :out_of_reach {
+        for record in forecasts.visited(at) { @out_of_reach.add(record) }
+      }
 
-  if not queue.forecasts.holds_true(at, @out_of_reach) { return none }
-  outcome = queue.forecasts.outcome(at)
-  if outcome.verdict is :out_of_reach {
-    for record in queue.forecasts.visited(at) { @out_of_reach.add(record) }
-  }
+      @conclude(level, doubt, (verdict, steps))
+    } else {
+      @conclude(level, doubt, @search(setting, doubt.record, step_limit(level)))
+    }
 
-  (outcome.verdict, Int(outcome.steps))
+    if @cascaded < @losses.size { @settle_below(setting, level) }
+  }
 }
 
 // Looks for a permanent record among the holders of `start`, their holders and so on, and returns
 // the verdict and the number of links that it followed.
-fn Tracer.search(
-  edit self,
-  permanent: BitSet,
-  sources: Groups,
-  start: Id,
-  max_steps: Int,
-) -> (Verdict, Int) {
+fn Tracer.search(edit self, setting: Setting, start: Id, max_steps: Int) -> (Verdict, Int) {
+  if @out_of_reach.has(start) { return (:out_of_reach, 0) }
+
   // Counting a record as out of reach also shows that it's been visited. If the search runs out of
   // holders, all that it visited really are, and otherwise they're taken out again.
   @visited.clear()
@@ -216,8 +276,8 @@ fn Tracer.search(
   while next < @visited.size {
     record = @visited[next]
     next += 1
-    if permanent.has(record) { return (@abandon_search(:in_reach), steps) }
-    holders = sources.of(record)
+    if setting.permanent.has(record) { return (@abandon_search(:in_reach), steps) }
+    holders = setting.holds.sources.of(record)
     steps += holders.size
     if steps > max_steps { return (@abandon_search(:undecided), max_steps) }
     for end in holders { @visit(id_of(end)) }
@@ -239,7 +299,7 @@ fn Tracer.abandon_search(edit self, verdict: Verdict) -> Verdict {
 fn Tracer.sweep(edit self) {
   for level in 0..level_count {
     queue = replace(edit @queues[level], Queue {})
-    for doubt in queue.doubts[queue.next..] {
+    for doubt in queue.waiting() {
       if @out_of_reach.has(doubt.record) { @lose(doubt.record, :shared_by(doubt.sharer)) }
     }
   }

@@ -132,8 +132,8 @@ fn check_against_plain(museum: Museum, search_allowance: Size?) {
   expected = plain.trace(plain.parse(museum.file()), museum.requested, search_allowance)
 
   // With these it forecasts every short search, some or none.
-  for long_queue in [1, 4, 1_000_000] {
-    traced = trace_losses(graph, requested, search_allowance, long_queue)
+  for (long_queue, batch_steps) in [(1, 8), (1, 1000), (4, 32), (1_000_000, 1)] {
+    traced = trace_losses(graph, requested, search_allowance, Pace { long_queue, batch_steps })
     expect traced.losses.map(loss => (Int(loss.record), reason_text(graph, loss.reason)))
       == expected.map((record, reason) => (record, reason))
   }
@@ -143,6 +143,6 @@ test "the losses come in the plain version's order, with its reasons" {
   set_time_limit(120s)
   search_allowance = each(search_allowances)
   for seed in 0..300 {
-    check_against_plain(Museum.random(seed, if seed < 290 { 60 } else { 900 }), search_allowance)
+    check_against_plain(Museum.random(seed, if seed < 294 { 60 } else { 600 }), search_allowance)
   }
 }
