@@ -10,7 +10,7 @@ import ./graph { Graph }
 import ./graph_file
 import ./input { Input }
 import ./pieces { Pieces, usual_piece_size }
-import ./removal
+import ./removal { Listing }
 import ./saved_plan
 
 pub fn apply(path: Path, plan: Input, piece_size: Size = usual_piece_size) {
@@ -33,8 +33,7 @@ pub fn apply(path: Path, plan: Input, piece_size: Size = usual_piece_size) {
 fn prepare(draft: Draft, path: Path, plan: Input, piece_size: Size) -> io.Stat? {
   file = Input.open(path)
   :file(_, original) = file else return none
-  graph = graph_file.read(file, piece_size)
-  listing = saved_plan.parse(plan, graph)
+  (graph, listing) = read_both(file, plan, piece_size)
   if listing.removed.is_empty() { return none }
 
   // The draft is written first, so that it goes to the disk while the plan is checked. If both of
@@ -60,6 +59,12 @@ fn prepare(draft: Draft, path: Path, plan: Input, piece_size: Size) -> io.Stat? 
   original
 }
 
+fn read_both(file: Input, plan: Input, piece_size: Size) -> (Graph, Listing) {
+  indexed = graph_file.read(file, piece_size)
+  listing = saved_plan.parse(plan, indexed)
+  (take indexed.graph, listing)
+}
+
 fn failure_of(step: fn() fails io.Error) -> io.Error? {
   step() catch e { return e }
   none
@@ -78,8 +83,7 @@ fn apply_in_memory(path: Path, plan: Input) {
 }
 
 pub fn after_plan(file: Input, plan: Input, piece_size: Size = usual_piece_size) -> List<u8> {
-  graph = graph_file.read(file, piece_size)
-  listing = saved_plan.parse(plan, graph)
+  (graph, listing) = read_both(file, plan, piece_size)
   removal.check_up_to_date(graph, listing)
   pieces = Pieces { file, piece_size }
   var kept = List<u8>()

@@ -2,7 +2,6 @@
 import bitset { BitSet }
 import masks
 import parallel
-import ./name_index { NameIndex }
 import ./names { Id, Names, Shelf, shelf_count }
 
 // A link that holds its target keeps it in reach of the permanent collection. The cases are spelled
@@ -102,7 +101,6 @@ pub fn Part.lines(self) -> List<Line> {
 
 pub data Graph {
   names: Names,
-  index: NameIndex,
   permanent: BitSet,
   parts: List<Part>,  // in the file's order
   hold_count: Size,   // of the links that own or share
@@ -111,8 +109,6 @@ pub data Graph {
 pub fn Graph.record_count(self) -> Size { @names.count() }
 
 pub fn Graph.name(self, id: Id) -> Str { @names.name(id) }
-
-pub fn Graph.find(self, name: Str) -> Id? { @index.find(@names, name) }
 
 pub spec fn Graph.links(self) -> [Link] {
   @parts.flat_map(part => range_list(0, part.sources.size).map(at => part.link(at)))

@@ -43,13 +43,19 @@ pub BadGraph is Shown {
   }
 }
 
+// The index is kept apart, so that its memory can be freed once the names have been looked up.
+pub data IndexedGraph { graph: Graph, index: NameIndex }
+
+pub fn IndexedGraph.find(self, name: Str) -> Id? { @index.find(@graph.names, name) }
+
 pub fn parse(contents: [u8], piece_size: Size = usual_piece_size) -> Graph {
-  read(:memory(copy contents), piece_size) catch io.Error(_) { panic("memory can be read") }
+  indexed = read(:memory(copy contents), piece_size) catch io.Error(_) { panic("it's in memory") }
+  take indexed.graph
 }
 
 // A file with several mistakes is blamed for the first that isn't UTF-8, or else the first that's
 // wrong by itself, the first repeated declaration, or the first name that has none.
-pub fn read(file: Input, piece_size: Size = usual_piece_size) -> Graph {
+pub fn read(file: Input, piece_size: Size = usual_piece_size) -> IndexedGraph {
   pieces = Pieces { file, piece_size }
   Census { shelves, drafts, permanent, .. } = cores.fold(
     pieces.runs(),
@@ -80,13 +86,15 @@ pub fn read(file: Input, piece_size: Size = usual_piece_size) -> Graph {
   if first_undeclared is some(error) { fail error }
 
   permanent_ids = permanent.map(((shelf, position)) => declared.first_id_on(shelf) + position)
-  Graph {
-    permanent: set_of(permanent_ids, declared.count()),
+  record_count = declared.count()
+  graph = Graph {
     names: declared,
-    index,
+    permanent: set_of(permanent_ids, record_count),
     parts,
     hold_count,
   }
+
+  IndexedGraph { graph, index }
 }
 
 // What the first reading finds.

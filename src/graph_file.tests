@@ -11,8 +11,12 @@ test "a link may come before its records, and comments count as blank" {
   graph = parse("hall shares vase # since 1998\n\n# Ming\nrecord vase\npermanent hall")
   expect graph.lines() == [:link(Link(1, :shares, 0)), :blank, :blank, :record(0), :record(1)]
   expect graph.permanent.list() == [1]
-  expect graph.name(1) == "hall" and graph.find("vase") == 0
-  expect graph.find("Vase") is none
+  expect graph.name(1) == "hall" and graph.name(0) == "vase"
+}
+
+test "a record is found by its exact name" {
+  indexed = read(:memory(copy "record vase\npermanent hall".bytes))
+  expect indexed.find("hall") == 1 and indexed.find("Vase") is none
 }
 
 test "each kind of link is read" {

@@ -7,6 +7,7 @@ import ./applying
 import ./graph { Graph }
 import ./graph_file { BadGraph }
 import ./input { Input }
+import ./names { Id }
 import ./plan { Plan }
 import ./plan_file
 import ./removal { Stale }
@@ -14,6 +15,8 @@ import ./saved_plan { BadPlan }
 
 const exit_refused: u8 = 1
 const exit_trouble: u8 = 2
+
+const small_file_size = 1 << 21
 
 // Shows exactly what deleting a record would take with it.
 type Command =
@@ -26,18 +29,31 @@ Command is cli.Cli
 
 data UnknownRecord { name: Text }
 
-// Reads the graph a piece at a time, unless it comes from a pipe or changes as it's read.
-fn read_graph(path: Path) -> Graph {
-  graph_file.read(Input.open(path)) catch io.Error { reason: :changed, .. } {
+// Also returns the records' ids. The graph is read a piece at a time, unless it changes meanwhile.
+fn read_graph(path: Path, records: [Text]) -> (Graph, List<Id>) {
+  indexed = graph_file.read(Input.open(path)) catch io.Error { reason: :changed, .. } {
     graph_file.read(:memory(io.read(path)))
+  }
+
+  ids = records.map(name => indexed.find(name) else fail UnknownRecord { name })
+  (take indexed.graph, ids)
+}
+
+// Starting more cores takes longer than a small graph does, and huge pages only help a large one.
+fn suit_runtime_to(graph_path: cli.File) {
+  stat = io.stat(graph_path.path()) catch _ { return }  // Opening it will say what's wrong.
+  if stat is some(file) and file.kind is :file and file.size < small_file_size {
+    cores.at_most(1)
+  } else {
+    cores.use_huge_pages()
   }
 }
 
 fn print_plan(graph_path: cli.File, records: [Text]) -> u8 {
   claim never uses files except [files.read]
 
-  graph = read_graph(graph_path.path())
-  requested = records.map(name => graph.find(name) else fail UnknownRecord { name })
+  suit_runtime_to(graph_path)
+  (graph, requested) = read_graph(graph_path.path(), records)
   plan = Plan(graph, requested)
 
   // Its own `add` can't be called while other cores work, but it still fails if output was lost.
@@ -46,6 +62,7 @@ fn print_plan(graph_path: cli.File, records: [Text]) -> u8 {
 }
 
 fn apply_plan(graph_path: cli.File, plan_path: cli.File) -> u8 {
+  suit_runtime_to(graph_path)
   plan = Input.open(plan_path.path())
   if not saved_plan.is_utf8(plan) { fail io.error(plan_path.path(), :not_utf8) }
   applying.apply(graph_path.path(), plan)
@@ -57,7 +74,6 @@ fn report(exit_code: u8, message: Str) -> u8 {
 }
 
 fn main() -> u8 {
-  cores.use_huge_pages()
   command = cli.read<Command>("goes-with") catch e { return cli.report(e) }
   match command {
     :plan(graph, records) => print_plan(graph, records) catch e {

@@ -31,7 +31,7 @@ pub fn survey(piece: Piece) -> Survey {
 
   // These two are kept until the end of the run, so they're given no spare room.
   found.link_starts = copy link_starts[..]
-  found.outline.shrink_to_fit()
+  found.outline = copy found.outline[..]
   found
 }
 

@@ -2,7 +2,7 @@
 // graph. plan_file.stet has the format.
 import cores
 import ./flags { set_of }
-import ./graph { Graph }
+import ./graph_file { IndexedGraph }
 import ./input { Input }
 import ./name_index { Batch, Word, batch_size, no_id }
 import ./names { Id }
@@ -31,12 +31,12 @@ pub fn is_utf8(plan: Input) -> Bool {
 }
 
 // The plan has to be UTF-8.
-pub fn parse(plan: Input, graph: Graph, piece_size: Size = usual_piece_size) -> Listing {
-  var listing = Listing { removed: set_of([], graph.record_count()) }
+pub fn parse(plan: Input, indexed: IndexedGraph, piece_size: Size = usual_piece_size) -> Listing {
+  var listing = Listing { removed: set_of([], indexed.graph.record_count()) }
   var has_total = false, first_line = 1
   pieces = Pieces { file: plan, piece_size }
   runs = cores.map(pieces.runs(), first => {
-    pieces.map_run(first, (_, piece) => read_piece(piece, graph))
+    pieces.map_run(first, (_, piece) => read_piece(piece, indexed))
   })
 
   for found in runs.flatten() {
@@ -70,7 +70,7 @@ type Findings {
 
 type Ending = open | total | refusal | malformed(Size)
 
-fn read_piece(piece: Piece, graph: Graph) -> Findings {
+fn read_piece(piece: Piece, indexed: IndexedGraph) -> Findings {
   var found = Findings {}, listed = List<Word>(), requests = List<Size>(), next = piece.start
   while next < piece.end and found.ending is :open | :total {
     start = next
@@ -97,7 +97,7 @@ fn read_piece(piece: Piece, graph: Graph) -> Findings {
     }
   }
 
-  found.removed = look_up(listed, piece.text, graph)
+  found.removed = look_up(listed, piece.text, indexed)
   found.requested = requests.map(at => found.removed[at])
   found.missing = found.removed.find(no_id).map(at => listed[at].in_text(piece.text).utf8_lossy())
   found
@@ -107,11 +107,11 @@ fn is_blank(line: [u8]) -> Bool {
   not (line.first() is some(byte) and byte.is_letter()) and line.utf8_lossy().is_blank()
 }
 
-fn look_up(words: [Word], text: [u8], graph: Graph) -> List<Id> {
+fn look_up(words: [Word], text: [u8], indexed: IndexedGraph) -> List<Id> {
   var batch = Batch.new(), ids = List<Id>()
   for run in words.chunks(batch_size) {
     for at, word in run { batch.put(at, text, word) }
-    _ = batch.find_all(graph.index, graph.names, text, run.size)
+    _ = batch.find_all(indexed.index, indexed.graph.names, text, run.size)
     ids.extend(batch.ids[..run.size])
   }
 

@@ -4,8 +4,9 @@ import ./untidy { UntidyFile, damaged }
 
 // Returns the names of the records that a plan removes and requests, or what's wrong with it.
 fn reading(plan_text: Str, contents: [u8], piece_size: Size) -> Text {
-  graph = graph_file.parse(contents)
-  listing = parse(:memory(copy plan_text.bytes), graph, piece_size) catch e {
+  indexed = graph_file.read(:memory(copy contents))
+  graph = indexed.graph
+  listing = parse(:memory(copy plan_text.bytes), indexed, piece_size) catch e {
     return match e {
       BadPlan(error) => "saved: {error}"
       Stale(error) => "saved is out of date: {error}"

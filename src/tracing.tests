@@ -15,8 +15,9 @@ fn losses_of(links: Str, requested: Str) -> Text {
     file.add("{link}\n")
   }
 
-  graph = graph_file.parse(file)
-  ids = requested.words().map(name => graph.find(name) else panic("{name} is in a link"))
+  indexed = graph_file.read(:memory(file.into_bytes()))
+  graph = indexed.graph
+  ids = requested.words().map(name => indexed.find(name) else panic("{name} is in a link"))
   trace_losses(graph, ids).losses.map(loss => graph.name(loss.record)).join(" ")
 }
 
