@@ -1,7 +1,7 @@
 // Finds all the records that are in reach of the permanent collection.
 import bitset { BitSet }
 import parallel
-import ./graph { id_of }
+import ./graph { Graph, id_of }
 import ./groups { Groups }
 import ./names { Id }
 
@@ -12,20 +12,33 @@ const max_round_size = 1 << 17
 // A group is fetched in two steps, this many records apart.
 const fetch_distance = 16
 
-pub fn out_of_reach(
-  record_count: Size,
+// Along a chain, each fetch has to wait for the last. So the records that are followed one at a
+// time are left in `trail`, and the next marking tries those first, fetching ahead.
+pub simd fn out_of_reach(
+  graph: Graph,
   targets: Groups,
-  permanent: BitSet,
   goes: BitSet,
+  edit trail: List<Id>,
 ) -> BitSet {
-  var unreached = goes.complement(record_count), waiting = List<Id>()
-  for id in permanent.iter() {
-    if unreached.remove(id) { waiting.push(Id(id)) }
+  var unreached = goes.complement(graph.record_count()), unfollowed = copy graph.permanent
+  unfollowed.remove_all(goes)
+  unreached.remove_all(graph.permanent)
+
+  old_trail = trail.take()
+  for at, record in old_trail {
+    fetch_ahead(old_trail, at, targets)
+    if not unfollowed.remove(record) { continue }
+    trail.push(record)
+    for end in targets.of(record) {
+      if unreached.remove(id_of(end)) { unfollowed.add(id_of(end)) }
+    }
   }
 
+  var waiting = unfollowed.list().map(id => Id(id))
   while waiting.size > 0 {
     if waiting.size < 2 * chunk_size {
       record = waiting.pop() else panic("a record is waiting")
+      trail.push(record)
       for end in targets.of(record) {
         if unreached.remove(id_of(end)) { waiting.push(id_of(end)) }
       }
@@ -49,12 +62,16 @@ pub fn out_of_reach(
   unreached
 }
 
+inline fn fetch_ahead(records: [Id], at: Size, targets: Groups) {
+  if records.get(at + 2 * fetch_distance) is some(later) { targets.prefetch_start(later) }
+  if records.get(at + fetch_distance) is some(later) { targets.prefetch_ends(later) }
+}
+
 // Returns those of the candidates that the records hold, perhaps more than once.
 simd fn held_among(candidates: BitSet, records: [Id], targets: Groups) -> List<Id> {
   var found = List<Id>()
   for at, record in records {
-    if records.get(at + 2 * fetch_distance) is some(later) { targets.prefetch_start(later) }
-    if records.get(at + fetch_distance) is some(later) { targets.prefetch_ends(later) }
+    fetch_ahead(records, at, targets)
     found.extend(targets.of(record))
   }
 

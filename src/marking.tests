@@ -13,9 +13,15 @@ test "a graph that's wide enough to share out is marked as the model says" {
   museum = Museum { is_permanent: List.filled_by(size, id => id % 5000 == 0), ties, requested: [] }
   gone = List.filled_by(size / 10, at => Id(10 * at + 10 - at / 600))
   graph = graph_file.parse(museum.file())
-  found = out_of_reach(size, Groups.all(graph, :forward), graph.permanent, set_of(gone, size))
-  reached = museum.reachable(Set.of(gone.map(id => Int(id))))
-  expect reached.size > 2 * chunk_size
-  expect (List.filled_by(size, id => found.has(id)))
-    == List.filled_by(size, id => not reached.has(id))
+  targets = Groups.all(graph, :forward)
+
+  // The later markings start from the trail of the one before.
+  var trail = List<Id>()
+  for gone_count in [gone.size / 2, gone.size, 0] {
+    found = out_of_reach(graph, targets, set_of(gone[..gone_count], size), edit trail)
+    reached = museum.reachable(Set.of(gone[..gone_count].map(id => Int(id))))
+    expect reached.size > 2 * chunk_size and trail.size > 0
+    expect List.filled_by(size, id => found.has(id))
+      == List.filled_by(size, id => not reached.has(id))
+  }
 }

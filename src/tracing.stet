@@ -45,7 +45,7 @@ pub fn trace_losses(
 ) -> Trace {
   var holds = Holds.near(graph, requested) else Holds.all(graph)
   allowance = search_allowance else (graph.record_count() + graph.hold_count) / 2
-  var tracer = Tracer.new(graph.record_count())
+  var tracer = Tracer.new(graph.record_count()), trail = List<Id>()
   for record in requested { tracer.lose(record, :requested) }
 
   loop {
@@ -53,8 +53,7 @@ pub fn trace_losses(
     tracer.settle_below(Setting { permanent: graph.permanent, holds, pace }, level_count)
     if tracer.lowest_level(level_count) is none { break }
     if not holds.is_complete { holds = Holds.all(graph) }
-    tracer.out_of_reach =
-      marking.out_of_reach(graph.record_count(), holds.targets, graph.permanent, tracer.goes)
+    tracer.out_of_reach = marking.out_of_reach(graph, holds.targets, tracer.goes, edit trail)
     tracer.sweep()
   }
 
