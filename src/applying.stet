@@ -14,6 +14,12 @@ import ./removal { Listing }
 import ./saved_plan
 
 pub fn apply(path: Path, plan: Input, piece_size: Size = usual_piece_size) {
+  // Either way, the file is only replaced once the plan has been checked against it.
+  claim before Draft.publish_if_still(_, _) { last removal.check_up_to_date returned _ }
+  claim before file_changes.Snapshot.replace_if_unchanged(_, _, _, _) {
+    last removal.check_up_to_date returned _
+  }
+
   if Draft.begin(path) is some(draft) {
     original = prepare(draft, path, plan, piece_size) catch e {
       draft.discard()

@@ -49,7 +49,7 @@ spec fn loses_an_owner(graph: Graph, goes: BitSet, record: Int) -> Bool {
 
 // The links that lead to a record in `out_of_reach`, from one that stays.
 pub fn entering(graph: Graph, goes: BitSet, out_of_reach: BitSet) -> List<Link> {
-  tested claim are_entering(result, graph, goes, out_of_reach)
+  claim are_entering(result, graph, goes, out_of_reach)
 
   graph.links_with(:target, out_of_reach, link => not goes.has(link.source()))
 }
@@ -71,9 +71,9 @@ pub fn passes(
   links: [Link],
 ) -> Bool {
   proved require are_entering(links, graph, goes, out_of_reach)
-  tested claim if result { cascades(graph, requested, goes) }
-  tested claim if result { keeps_shared(graph, requested, goes) }
-  tested claim if result { out_of_reach.has_all(goes) }
+  claim if result { cascades(graph, requested, goes) }
+  claim if result { keeps_shared(graph, requested, goes) }
+  claim if result { out_of_reach.has_all(goes) }
 
   must_go = forced_losses(graph, requested, goes)
   if not goes.has_all(must_go) or not out_of_reach.has_all(goes) { return false }
@@ -99,12 +99,12 @@ pub fn passes(
 
 // Returns the records that were requested or lose an owner.
 fn forced_losses(graph: Graph, requested: [Id], goes: BitSet) -> BitSet {
-  tested claim every id in requested { result.has(id) }
-  tested claim every link in graph.links() {
+  claim every id in requested { result.has(id) }
+  claim every link in graph.links() {
     if link.kind() is :owns and goes.has(link.source()) { result.has(link.target()) }
   }
 
-  tested claim every id: Id {
+  claim every id: Id {
     if result.has(id) { requested.has(id) or loses_an_owner(graph, goes, id) }
   }
 

@@ -4,12 +4,7 @@ import ./names { Id }
 
 // The set has room for every record from the start, so testing it takes no hard branch.
 pub fn set_of(ids: [Id], record_count: Size) -> BitSet {
-  tested claim every id in ids { result.has(id) }
-  tested claim every id in 0..record_count {
-    if result.has(id) {
-      any named in ids { named == id }
-    }
-  }
+  claim every id: Id { result.has(id) == ids.has(id) }
 
   var set = BitSet.new()
   set.add(record_count)

@@ -73,11 +73,15 @@ pub data Part {
   targets: List<End>,            // the same
   outline: List<u8>,             // for each line
   first_ids: [Id; shelf_count],  // of the names that it declares, which follow on from these
-}
+} where sources.size == targets.size
 
 pub inline fn Part.link(self, at: Int) -> Link {
+  require 0 <= at < @sources.size
+
   Link { source_end: @sources[at], target_end: @targets[at] }
 }
+
+spec fn Part.links(self) -> [Link] { range_list(0, @sources.size).map(at => @link(at)) }
 
 pub fn Part.hold_count(self) -> Size { @targets.count(end => end < kind_bit) }
 
@@ -110,9 +114,7 @@ pub fn Graph.record_count(self) -> Size { @names.count() }
 
 pub fn Graph.name(self, id: Id) -> Str { @names.name(id) }
 
-pub spec fn Graph.links(self) -> [Link] {
-  @parts.flat_map(part => range_list(0, part.sources.size).map(at => part.link(at)))
-}
+pub spec fn Graph.links(self) -> [Link] { @parts.flat_map(part => part.links()) }
 
 pub fn Graph.lines(self) -> List<Line> { @parts.flat_map(part => part.lines()) }
 
@@ -130,13 +132,16 @@ pub inline fn Graph.links_with(
   records: BitSet,
   passes: pure fn(Link) -> Bool,
 ) -> List<Link> {
+  claim every link in result {
+    @links().has(link) and records.has(link.on(side)) and passes(link)
+  }
+
+  claim every link in @links() {
+    if records.has(link.on(side)) and passes(link) { result.has(link) }
+  }
+
   sieve = sieve_for(records)
-  parallel
-    .map(@parts, part => {
-      ends = if side is :source { part.sources[..] } else { part.targets[..] }
-      part.links_with(ends, records, sieve, passes)
-    })
-    .flatten()
+  parallel.map(@parts, part => part.links_with(side, records, sieve, passes)).flatten()
 }
 
 // A sieve has a mark for the low 16 bits of each of a few records, which is much quicker to test
@@ -144,7 +149,16 @@ pub inline fn Graph.links_with(
 const sieve_size = 1 << 16
 const max_sieved = 2048
 
+spec fn sieves(sieve: [u8], records: BitSet) -> Bool {
+  sieve.size == 0
+    or (sieve.size == sieve_size and every id: Id {
+      if records.has(id) { sieve[id % sieve_size] != 0 }
+    })
+}
+
 fn sieve_for(records: BitSet) -> List<u8> {
+  claim sieves(result, records)
+
   if records.count() > max_sieved { return [] }
   var sieve = List.filled(sieve_size, u8(0))
   for id in records.list() { sieve[id % sieve_size] = 1 }
@@ -153,47 +167,111 @@ fn sieve_for(records: BitSet) -> List<u8> {
 
 const block_size = 16
 
-// `ends` is the part's sources or its targets.
 simd fn Part.links_with(
   self,
-  ends: [End],
+  side: Side,
   records: BitSet,
   sieve: [u8],
-  passes: fn(Link) -> Bool,
+  passes: pure fn(Link) -> Bool,
 ) -> List<Link> {
-  var found = List<Link>(), start = 0
-  loop {
-    if sieve.size == sieve_size { start = skip_unmarked(ends, start, sieve) }
-    if start + block_size > ends.size { break }
-    block = ends[start..start + block_size]
-    sources = @sources[start..start + block_size]
-    targets = @targets[start..start + block_size]
-    var passed: u64 = masks.bitmask_x16(k => records.has(id_of(block[k])))
-    if passed != 0 {
-      passed &= masks.bitmask_x16(k => passes(Link {
-        source_end: sources[k],
-        target_end: targets[k],
-      }))
-    }
-
-    while passed != 0 {
-      found.push(@link(start + masks.first_set_bit(passed)))
-      passed = masks.clear_first_set_bit(passed)
-    }
-
-    start += block_size
+  proved require sieves(sieve, records)
+  claim every link in result {
+    @links().has(link) and records.has(link.on(side)) and passes(link)
   }
 
-  for at in start..ends.size {
-    if records.has(id_of(ends[at])) and passes(@link(at)) { found.push(@link(at)) }
+  claim every link in @links() {
+    if records.has(link.on(side)) and passes(link) { result.has(link) }
+  }
+
+  ends = if side is :source { @sources[..] } else { @targets[..] }
+  prove every at in 0..ends.size { @links()[at] == @link(at) and @links().has(@link(at)) }
+  prove every at in 0..ends.size { @link(at).on(side) == id_of(ends[at]) }
+
+  var found = List<Link>(), start = 0
+  while start < ends.size {
+    invariant 0 <= start <= ends.size
+    invariant every link in found {
+      @links().has(link) and records.has(link.on(side)) and passes(link)
+    }
+
+    invariant every at in 0..start {
+      if records.has(@link(at).on(side)) and passes(@link(at)) { found.has(@link(at)) }
+    }
+
+    if sieve.size == sieve_size { start = skip_unmarked(ends, start, sieve) }
+    if start + block_size <= ends.size {
+      passed = @test_block(ends, start, records, passes)
+      prove every k in 0..64 {
+        if has_bit(passed, k) {
+          @links().has(@link(start + k))
+            and records.has(@link(start + k).on(side))
+            and passes(@link(start + k))
+        }
+      }
+
+      @add_links(edit found, start, passed)
+      start += block_size
+    } else if start < ends.size {
+      if records.has(id_of(ends[start])) and passes(@link(start)) { found.push(@link(start)) }
+      start += 1
+    }
   }
 
   found
 }
 
+// Returns a bit for each link of the block, which is set if its end is one of the records and it
+// passes.
+inline fn Part.test_block(
+  self,
+  ends: [End],
+  start: Size,
+  records: BitSet,
+  passes: pure fn(Link) -> Bool,
+) -> u64 {
+  require start + block_size <= ends.size, ends.size == @sources.size
+  claim every k in 0..64 {
+    has_bit(result, k)
+      == (k < block_size and records.has(id_of(ends[start + k])) and passes(@link(start + k)))
+  }
+
+  has_record: u64 = masks.bitmask_x16(k => records.has(id_of(ends[start + k])))
+  if has_record == 0 { return 0 }
+  has_record & masks.bitmask_x16(k => passes(@link(start + k)))
+}
+
+// Adds the links of the block whose bits are set.
+inline fn Part.add_links(self, edit found: List<Link>, start: Size, mask: u64) {
+  claim every link in old found { found.has(link) }
+  claim every k in 0..64 {
+    if has_bit(mask, k) { found.has(@link(start + k)) }
+  }
+
+  claim every link in found {
+    (old found).has(link) or any k in 0..64 { has_bit(mask, k) and link == @link(start + k) }
+  }
+
+  var left = mask
+  while left != 0 {
+    invariant every link in old found { found.has(link) }
+    invariant every k in 0..64 {
+      if has_bit(left, k) {
+        has_bit(mask, k)
+      } else if has_bit(mask, k) {
+        found.has(@link(start + k))
+      }
+    }
+
+    found.push(@link(start + masks.first_set_bit(left)))
+    left = masks.clear_first_set_bit(left)
+  }
+}
+
 // Passes over whole blocks in which no end is marked, and returns where it stops.
 inline fn skip_unmarked(ends: [End], from: Size, sieve: [u8]) -> Size {
-  require sieve.size == sieve_size
+  require sieve.size == sieve_size, from <= ends.size
+  claim from <= result <= ends.size
+  claim every at in from..result { sieve[ends[at] % sieve_size] == 0 }
 
   var start = from
   while start + block_size <= ends.size {
@@ -210,24 +288,42 @@ inline fn skip_unmarked(ends: [End], from: Size, sieve: [u8]) -> Size {
 // Returns the records in the order in which the file first names them, in a link or a declaration.
 // It may stop once it has `enough`.
 pub fn Graph.in_order_of_appearance(self, records: BitSet, enough: Size? = none) -> List<Id> {
+  claim every id in result { records.has(id) }
+  claim every id: Id {
+    if enough is none and records.has(id) { result.has(id) }
+  }
+
   var waiting = copy records, ordered = List<Id>()
   count = records.count()
   for part in @parts {
-    if ordered.size >= count - 1 { break }
-    for line in part.lines() {
-      ends = match line {
-        :blank => continue
-        :record(id) => [id, id]
-        :link(link) => [link.source(), link.target()]
-      }
+    invariant is_divided(records, ordered, waiting)
 
-      for id in ends {
-        if waiting.remove(id) { ordered.push(id) }
-      }
+    if ordered.size >= count - 1 { break }
+    for id in part.records_named() {
+      invariant is_divided(records, ordered, waiting)
+
+      if waiting.remove(id) { ordered.push(id) }
     }
 
     if enough is some(size) and ordered.size >= size { return ordered }
   }
 
   ordered + waiting.list().map(id => Id(id))
+}
+
+spec fn is_divided(records: BitSet, ordered: [Id], waiting: BitSet) -> Bool {
+  every id: Id { records.has(id) == (ordered.has(id) or waiting.has(id)) }
+}
+
+fn Part.records_named(self) -> List<Id> {
+  var named = List<Id>()
+  for line in @lines() {
+    match line {
+      :blank => {}
+      :record(id) => named.push(id)
+      :link(link) => named.extend([link.source(), link.target()])
+    }
+  }
+
+  named
 }

@@ -1,6 +1,7 @@
 // A deletion plan, and the rules that refuse one.
 import bitset { BitSet }
 import ./audit
+import ./flags { set_of }
 import ./graph { Graph, Link }
 import ./names { Id }
 import ./tracing { Loss, Trace }
@@ -19,10 +20,10 @@ pub type Plan {
 pub fn Plan.is_refused(self) -> Bool { not @obstacles.is_empty() }
 
 pub fn Plan.new(graph: Graph, requested: [Id]) -> Plan {
-  tested claim result.is_refused()
+  claim result.is_refused()
     == not (keeps_protected(graph, result.goes) and keeps_permanent(graph, requested, result.goes))
-  tested claim audit.cascades(graph, requested, result.goes)
-  tested claim audit.keeps_shared(graph, requested, result.goes)
+  claim audit.cascades(graph, requested, result.goes)
+  claim audit.keeps_shared(graph, requested, result.goes)
 
   Trace { losses, goes, out_of_reach } = tracing.trace_losses(graph, requested)
   entering = audit.entering(graph, goes, out_of_reach)
@@ -44,24 +45,28 @@ pub spec fn keeps_protected(graph: Graph, goes: BitSet) -> Bool {
 
 // A permanent record only goes if it was requested.
 pub spec fn keeps_permanent(graph: Graph, requested: [Id], goes: BitSet) -> Bool {
-  every id in 0..graph.record_count() {
-    if graph.permanent.has(id) and goes.has(id) {
-      any named in requested { named == id }
-    }
+  every id: Id {
+    if graph.permanent.has(id) and goes.has(id) { requested.has(id) }
   }
 }
 
 fn protections(cut: [Link]) -> List<Obstacle> {
-  tested claim result.is_empty() == every link in cut { link.kind() is not :protects }
+  claim result.is_empty() == every link in cut { link.kind() is not :protects }
 
   cut.filter(link => link.protects()).map(link => Obstacle.protection(link))
 }
 
 fn permanent_losses(graph: Graph, requested: [Id], goes: BitSet) -> List<Obstacle> {
-  tested claim result.is_empty() == keeps_permanent(graph, requested, goes)
+  claim result.is_empty() == keeps_permanent(graph, requested, goes)
 
   var lost = copy graph.permanent
   lost.retain_all(goes)
-  for id in requested { lost.remove(id) }
-  graph.in_order_of_appearance(lost).map(id => Obstacle.permanent(id))
+  lost.remove_all(set_of(requested, graph.record_count()))
+  prove every id: Id {
+    lost.has(id) == (graph.permanent.has(id) and goes.has(id) and not requested.has(id))
+  }
+
+  ordered = graph.in_order_of_appearance(lost)
+  prove if ordered.size > 0 { lost.has(ordered[0]) }
+  ordered.map(id => Obstacle.permanent(id))
 }

@@ -25,7 +25,7 @@ pub Stale is Shown {
 // Returns a flag for each of these lines, which is set if the line stays.
 pub fn lines_that_stay(lines: [Line], removed: BitSet) -> List<Bool> {
   // Exactly the listed records go, with the links to and from them, and every other line stays.
-  tested claim result.size == lines.size and every at, line in lines {
+  claim result.size == lines.size and every at, line in lines {
     result[at] == match line {
       :blank => true
       :record(id) => not removed.has(id)
@@ -38,7 +38,7 @@ pub fn lines_that_stay(lines: [Line], removed: BitSet) -> List<Bool> {
 
 // No link that stays has lost the record at either end, whichever parts the two lines are in.
 pub proof fn leaves_no_dangling_link(lines: [Line], others: [Line], removed: BitSet) {
-  tested claim every at, line in lines {
+  claim every at, line in lines {
     every declared_at, declaration in others {
       if lines_that_stay(lines, removed)[at]
           and line is :link(link)
@@ -54,12 +54,12 @@ pub proof fn leaves_no_dangling_link(lines: [Line], others: [Line], removed: Bit
 // The graph or the plan may have been edited since the plan was made, so this plans again.
 pub fn check_up_to_date(graph: Graph, listing: Listing) {
   // A protection is never cut, unless its protector is removed.
-  tested claim if succeeds { keeps_protected(graph, listing.removed) }
+  claim if succeeds { keeps_protected(graph, listing.removed) }
 
   // No permanent record is removed unless it was requested.
-  tested claim if succeeds { keeps_permanent(graph, listing.requested, listing.removed) }
+  claim if succeeds { keeps_permanent(graph, listing.requested, listing.removed) }
 
-  tested claim if succeeds {
+  claim if succeeds {
     audit.cascades(graph, listing.requested, listing.removed)
       and audit.keeps_shared(graph, listing.requested, listing.removed)
   }
