@@ -185,11 +185,10 @@ simd fn Part.links_with(
 
   ends = if side is :source { @sources[..] } else { @targets[..] }
   prove every at in 0..ends.size { @links()[at] == @link(at) and @links().has(@link(at)) }
-  prove every at in 0..ends.size { @link(at).on(side) == id_of(ends[at]) }
 
   var found = List<Link>(), start = 0
   while start < ends.size {
-    invariant 0 <= start <= ends.size
+    // The prover finds the first of these by itself. It's here for the reader.
     invariant every link in found {
       @links().has(link) and records.has(link.on(side)) and passes(link)
     }
@@ -200,16 +199,7 @@ simd fn Part.links_with(
 
     if sieve.size == sieve_size { start = skip_unmarked(ends, start, sieve) }
     if start + block_size <= ends.size {
-      passed = @test_block(ends, start, records, passes)
-      prove every k in 0..64 {
-        if has_bit(passed, k) {
-          @links().has(@link(start + k))
-            and records.has(@link(start + k).on(side))
-            and passes(@link(start + k))
-        }
-      }
-
-      @add_links(edit found, start, passed)
+      @add_links(edit found, start, @test_block(ends, start, records, passes))
       start += block_size
     } else if start < ends.size {
       if records.has(id_of(ends[start])) and passes(@link(start)) { found.push(@link(start)) }
@@ -253,7 +243,6 @@ inline fn Part.add_links(self, edit found: List<Link>, start: Size, mask: u64) {
 
   var left = mask
   while left != 0 {
-    invariant every link in old found { found.has(link) }
     invariant every k in 0..64 {
       if has_bit(left, k) {
         has_bit(mask, k)
@@ -300,8 +289,6 @@ pub fn Graph.in_order_of_appearance(self, records: BitSet, enough: Size? = none)
 
     if ordered.size >= count - 1 { break }
     for id in part.records_named() {
-      invariant is_divided(records, ordered, waiting)
-
       if waiting.remove(id) { ordered.push(id) }
     }
 

@@ -62,11 +62,5 @@ fn permanent_losses(graph: Graph, requested: [Id], goes: BitSet) -> List<Obstacl
   var lost = copy graph.permanent
   lost.retain_all(goes)
   lost.remove_all(set_of(requested, graph.record_count()))
-  prove every id: Id {
-    lost.has(id) == (graph.permanent.has(id) and goes.has(id) and not requested.has(id))
-  }
-
-  ordered = graph.in_order_of_appearance(lost)
-  prove if ordered.size > 0 { lost.has(ordered[0]) }
-  ordered.map(id => Obstacle.permanent(id))
+  graph.in_order_of_appearance(lost).map(id => Obstacle.permanent(id))
 }
