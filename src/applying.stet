@@ -13,7 +13,7 @@ import ./pieces { Pieces, usual_piece_size }
 import ./removal { Listing }
 import ./saved_plan
 
-pub fn apply(path: Path, plan: Input, piece_size: Size = usual_piece_size) {
+pub fn apply(path: Path, plan: Input) {
   // Either way, the file is only replaced once the plan has been checked against it.
   claim before Draft.publish_if_still(_, _) { last removal.check_up_to_date returned _ }
   claim before file_changes.Snapshot.replace_if_unchanged(_, _, _, _) {
@@ -21,7 +21,7 @@ pub fn apply(path: Path, plan: Input, piece_size: Size = usual_piece_size) {
   }
 
   if Draft.begin(path) is some(draft) {
-    original = prepare(draft, path, plan, piece_size) catch e {
+    original = prepare(draft, path, plan) catch e {
       draft.discard()
       if e is not io.Error(io.Error { reason: :changed, .. }) { fail e }
       return apply_in_memory(path, plan)
@@ -36,16 +36,16 @@ pub fn apply(path: Path, plan: Input, piece_size: Size = usual_piece_size) {
 
 // This is the usual way, which never has much of the file in memory. It fills and syncs the draft,
 // and returns what the file was like, or none if it leaves the job to the other way.
-fn prepare(draft: Draft, path: Path, plan: Input, piece_size: Size) -> io.Stat? {
+fn prepare(draft: Draft, path: Path, plan: Input) -> io.Stat? {
   file = Input.open(path)
   :file(_, original) = file else return none
-  (graph, listing) = read_both(file, plan, piece_size)
+  (graph, listing) = read_both(file, plan, usual_piece_size)
   if listing.removed.is_empty() { return none }
 
   // The draft is written first, so that it goes to the disk while the plan is checked. If both of
   // those fail, it's the plan that gets the blame.
   unwritten = failure_of(() => {
-    pieces = Pieces { file, piece_size }
+    pieces = Pieces { file, piece_size: usual_piece_size }
     _ = cores.fold(
       pieces.runs(),
       :in_order,

@@ -5,7 +5,6 @@ import parallel
 import ./graph { End, Graph, Link, Part, Side }
 import ./names { Id }
 
-// A group is in the file's order. Each of its ends is marked if the link is a share.
 pub table Direction | from: Side | to: Side {
   forward           | :source    | :target
   backward          | :target    | :source
@@ -17,7 +16,8 @@ inline fn end_of(link: Link, direction: Direction) -> End {
   link.share_mark() + link.on(direction.to)
 }
 
-// It either has every record, in pages of consecutive ids, or just a few.
+// It either has every record, in pages of consecutive ids, or just a few. A group is in the file's
+// order, and each of its ends is marked if the link is a share.
 pub type Groups { pages: List<Page> = [], page_bits: PageBits = 0, few: Map<Id, List<End>> = Map() }
 
 type PageBits = Int where 0 <= it < 32

@@ -10,6 +10,10 @@
 // much as a marking, a marking settles all that are left. So a round is only expensive if it has
 // many doubts or many losses, which makes the worst case about size × √size, and most graphs
 // linear.
+//
+// The losses are found in one order, on one core, so a plan doesn't depend on the machine. Other
+// cores help by forecasting the searches of a long queue (forecasts.stet) and by marking. A small
+// plan only groups the links that are near it (holds.stet).
 import bitset { BitSet }
 import parallel
 import ./flags { set_of }
