@@ -33,4 +33,7 @@
   total to be there, as its last line. So a plan outlasts any change to the graph that leaves its
   losses the same, and a link to one of them that was added since is cut as well.
 - `apply` keeps the other lines byte for byte. A comment at the end of a removed line goes with it.
+- If another program changes the graph file while it's being read, the command starts again with the
+  new one. If it changes the plan file while `apply` is reading that, `apply` exits with 2 and
+  changes nothing.
 - A plan can be applied only once, since its records are then missing.

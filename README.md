@@ -39,29 +39,42 @@ A record is *in reach* if owning and sharing links lead to it from a permanent r
 
 ## What's proved
 These are about the graph and the plan once they've been read.
-- A plan is refused exactly when it would remove something that a surviving record protects, or a permanent record that you didn't name. Such a plan is never applied.
-- When a plan is applied, the lines chosen for removal are exactly those of the listed records and the links to and from them. No link that stays loses the record at either end.
+- A plan is refused exactly when it would remove something that a surviving record protects, or a permanent record that you didn't name. `apply` replaces the file only after a check that no such plan passes.
+- When a plan is applied, the lines chosen for removal are exactly those of the listed records and the links to and from them. No link that stays loses the record at either end. Recalling what each line says, and copying those that stay, is only tested.
 - `plan` writes no file.
 
 ## What's checked on every run
-A proved check looks at each plan, and the program stops before it prints or saves one that breaks either of these rules.
+A proved check looks at each plan, and the program stops before it prints or applies one that breaks either of these rules.
 - What you name goes, and so does all that's owned by a record that goes.
 - A shared record stays while any reachable sharer remains, unless it or its owner is deleted.
 
 ## What's only tested
 - That the losses are no more and no fewer than the rules call for, and that each reason is true. They're compared with a slow model, on thousands of random graphs and on every way to own and share among three records and a permanent one.
-- Reading the files, printing the plan and copying the lines that stay.
+- Reading the files, looking up names, printing the plan and copying the lines that stay. src/plain.tests is a plain version of the whole program, and the two have to print and save the same bytes, for tidy, untidy and damaged files.
 - That an up-to-date plan is accepted, and that one that's stale or cut short isn't.
-- That a kill, a power loss or a failing disk leaves the old graph file or the new one, and that runs at the same time take turns.
+- That a kill, a power loss or a failing disk leaves the old graph file or the new one, that runs at the same time take turns, and that a graph that's changed during a run isn't mixed with the old one.
 
 ## Speed
-These are for a million records, with the lines shuffled, on one core. test/million.py makes the graphs.
+A large graph is read a piece at a time on all cores, and its text isn't kept in memory. Set `STET_CORES` to use fewer, which doesn't change the plan.
+
+These are for a catalogue of 4 million records and 10 million links (545 MB), on four cores. One core takes three to four times as long. slow/catalogue.py makes the graphs and times them.
+
+| Run | Lines in order | Shuffled | Memory |
+|-|-:|-:|-:|
+| `plan` one exhibition | 0.25 s | 0.30 s | 235 MB |
+| `plan` a recent decade, which is refused | 0.36 s | 0.44 s | 365 MB |
+| `plan` three old decades, a quarter of the records | 0.48 s | 0.55 s | 375 MB |
+| `apply` that plan | 0.75 s | 0.85 s | 370 MB |
+
+A graph that comes from a pipe is kept in memory whole. So is one that `apply` reaches through a symbolic link, which then takes 1.5 s and 1.4 GB.
+
+These are for a million records, with the lines shuffled. test/million.py makes the graphs.
 
 | Graph | Links | `plan` | `apply` |
 |-|-:|-:|-:|
-| A museum that loses a third of its records (152 MB) | 3.0 million | 1.2 s, in 245 MB | 1.4 s, in 415 MB |
-| A chain a million deep | 1.0 million | 0.7 s | 0.9 s |
-| Cascading and marking alternate 333,333 times | 1.7 million | 0.8 s | 1.0 s |
-| The worst that we could build against the algorithm (slow/worst_case.sh) | 2.0 million | about 20 s | about 20 s |
+| A museum that loses a third of its records (152 MB) | 3.0 million | 0.2 s | 0.3 s |
+| A chain a million deep | 1.0 million | 0.5 s | 0.5 s |
+| Cascading and marking alternate 333,333 times | 1.7 million | 0.4 s | 0.4 s |
+| The worst that we could build against the algorithm (slow/worst_case.sh) | 2.0 million | about 15 s | about 15 s |
 
 The top of src/tracing.stet says how the rounds are kept cheap.
