@@ -63,7 +63,7 @@ These are for a catalogue of 4 million records and 10 million links (545 MB), on
 |-|-:|-:|-:|
 | `plan` one exhibition | 0.25 s | 0.30 s | 235 MB |
 | `plan` a recent decade, which is refused | 0.36 s | 0.44 s | 365 MB |
-| `plan` three old decades, a quarter of the records | 0.48 s | 0.55 s | 375 MB |
+| `plan` three old decades, a quarter of the records | 0.48 s | 0.58 s | 375 MB |
 | `apply` that plan | 0.75 s | 0.85 s | 370 MB |
 
 A graph that comes from a pipe is kept in memory whole. So is one that `apply` reaches through a symbolic link, which then takes 1.5 s and 1.4 GB.

@@ -1,5 +1,4 @@
 // For each record, the other ends of the holding links that leave it, or of those that reach it.
-import hint
 import masks
 import parallel
 import ./graph { End, Graph, Link, Part, Side }
@@ -41,7 +40,6 @@ pub inline fn Groups.of(self, id: Id) -> [End] {
 }
 
 fn Groups.few_of(self, id: Id) -> [End] {
-  hint.no_inline()
   if @few.get(id) is some(ends) { ends } else { [] }
 }
 

@@ -1,5 +1,4 @@
 // The second reading of a piece of a graph file, which looks up the names in its links.
-import hint
 import masks
 import cpu/simd512
 import ./graph { End, Kind, source_mark, target_mark }
@@ -129,7 +128,6 @@ simd fn Run.put_tidy_links(
 ) -> Size {
   require starts.size <= links_per_run
 
-  hint.no_inline()
   simd512.enable()
   for link in first..starts.size {
     earlier.prefetch_guess(2 * link)
@@ -165,7 +163,6 @@ simd fn Run.put_tidy_links(
 }
 
 fn Run.put_any_link(edit self, piece: Piece, start: Size, link: Size) {
-  hint.no_inline()
   statement = parse_line(piece.text, start) catch why {
     fail Mistake { line: line_at(piece, start), why }
   }

@@ -4,7 +4,6 @@
 // A bucket is a cache line of slots. A slot has an id in its low bits and part of the name's hash
 // in the rest, so one vector comparison nearly always picks the right one. The names are then
 // compared in full. A name whose bucket is full goes in the next that has room.
-import hint
 import masks
 import parallel
 import xxh
@@ -97,7 +96,6 @@ pub fn NameIndex.find(self, names: Names, name: [u8]) -> Id? {
 }
 
 simd fn NameIndex.search(self, names: Names, name: [u8], home: Size, tag: u32) -> Id {
-  hint.no_inline()
   var at = home
   loop {
     var matches = @layout.matches(@buckets[at], tag)
@@ -157,7 +155,6 @@ pub fn Batch.word(self, at: BatchPosition, text: [u8]) -> [u8] {
 }
 
 pub simd fn Batch.hash(edit self, index: NameIndex) {
-  hint.no_inline()
   @hash_keys()
   layout = index.layout
   for at in 0..batch_size {
@@ -180,7 +177,6 @@ pub simd fn Batch.guess(edit self, index: NameIndex, names: Names, count: Size) 
   from names
   require count <= batch_size
 
-  hint.no_inline()
   simd512.enable()
   (buckets, layout) = (index.buckets[..], index.layout)
   for at in 0..count {
@@ -209,14 +205,12 @@ pub simd fn Batch.confirm(
 ) -> Bool {
   require count <= batch_size
 
-  hint.no_inline()
   var misses = [BatchPosition(0); batch_size], miss_count = 0
   for at in 0..count {
     meanwhile(at)
     guess = @guesses[at][..max_short_size]
     same = masks.bitmask_x32(k => guess[k] == @keys[at * max_short_size + k])
     if @shelves[at] == long_shelf or (~same).trailing_zeros() < @shelves[at] {
-      hint.cold_path()
       index.buckets.prefetch(Int(@homes[at]) + 1)
       misses[miss_count] = at
       miss_count += 1

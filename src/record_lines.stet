@@ -1,6 +1,5 @@
 // The first reading of a piece of a graph file, which outlines its lines and collects the names
 // that it declares. Any line that's neither blank nor a declaration is taken for a link.
-import hint
 import masks
 import cpu/simd512
 import ./graph { blank_line, link_line }
@@ -63,7 +62,6 @@ inline fn may_not_be_link(first: u8, second: u8) -> Bool {
 
 // Finds the lines that start in this stretch. Returns true if it's sure that it's all ASCII.
 simd fn Stretch.scan(edit self, piece: Piece, start: Size) -> Bool {
-  hint.no_inline()
   simd512.enable()
   size = min(stretch_size, piece.end - start)
   text = piece.text[start..]
@@ -104,7 +102,6 @@ inline fn store_offsets(edit room: [Offset], block_start: Size, mask: u64, usual
 
   var count = usual
   while left != 0 {
-    hint.cold_path()
     room[count] = Offset(block_start + masks.first_set_bit(left))
     left = masks.clear_first_set_bit(left)
     count += 1
@@ -114,7 +111,6 @@ inline fn store_offsets(edit room: [Offset], block_start: Size, mask: u64, usual
 }
 
 simd fn Stretch.add_link_starts(edit self, edit starts: List<u32>) {
-  hint.no_inline()
   var count = 0
   for number in 0..@block_count {
     count += store_offsets(edit @link_starts[count..], number * block_size, @links[number], 3)
@@ -132,7 +128,6 @@ const record_mask: u64 = (1 << 48) - 1
 
 // Outlines the stretch's lines, and puts any others that turn out to be links among its links.
 simd fn Survey.add_lines(edit self, text: [u8], edit stretch: Stretch) {
-  hint.no_inline()
   first_line = @outline.size
   @outline.grow_by(stretch.line_count, link_line)
   for at in 0..stretch.other_count {
@@ -163,8 +158,6 @@ simd fn Survey.add_lines(edit self, text: [u8], edit stretch: Stretch) {
 
 // Returns the line in outline.
 fn Survey.add_any_line(edit self, text: [u8], start: Size) -> u8 {
-  hint.no_inline()
-
   // The second reading says what's wrong with a bad line.
   match parse_line(text, start) catch _ { return link_line } {
     :blank => blank_line
