@@ -1,8 +1,10 @@
 // These tests run the real main on a simulated machine.
+import file_details
 import sim
+import tasks
 import server/scenarios {
-  CommandResult, check_all_or_nothing, check_concurrent, read_file, read_file_bytes, run_command,
-  write_file,
+  CommandResult, check_all_or_nothing, check_concurrent, main_host, read_file, read_file_bytes,
+  run_command, write_file,
 }
 import ./model { Museum }
 import ./plain
@@ -236,26 +238,97 @@ test "a plan that removes nothing, or isn't UTF-8, changes nothing" with scenari
   })
 }
 
-test "a graph that another program changes during a command isn't mixed with the old one"
-    with scenarios {
-  with_museum(() => {
-    edited = "record new\nnew mentions barge-photo\n{museum}"
-    (command, operation) = (each("plan museum nile-1998", "apply museum nile"), each(1..=40))
-    (result, rewrite) = sim.pause_at_file_operation(
-      operation,
-      1m,
-      () => run_command(command),
-      _ => write_file("museum", edited),
-    )
+// How a command ended, and the graph that it left.
+data Ending { result: CommandResult, graph: Text? }
 
-    if operation == 40 { expect rewrite is none }  // So no operation was left out.
-    expect result.exit_code == 0
-    if command.starts_with("plan") {
-      expect [nile_plan, plain.plan(edited, ["nile-1998"])].has(result.stdout)
-    } else {
-      // The edit came before the apply, after it, or in the instant before its rename.
-      outcomes = [plain.apply(edited, nile_plan), copy edited.bytes, plain.apply(museum, nile_plan)]
-      expect outcomes.has(try read_file_bytes("museum"))
+// Runs the command on the museum, and `meddle` just before its file operation of this number. It's
+// none if the command has fewer.
+fn interrupted(command: Str, operation: Int, meddle: concurrent fn()) -> Ending? {
+  write_file("museum", museum)
+  write_file("nile", nile_plan)
+  _ = tasks.sleep(1s)  // So the clock tells the two versions apart.
+  (result, meddled) =
+    sim.pause_at_file_operation(operation, 1m, () => run_command(command), _ => meddle())
+  if meddled is none { none } else { Ending { result, graph: read_file("museum") } }
+}
+
+// Returns the ending for each moment at which another program could meddle, in order.
+fn endings_of(command: Str, meddle: concurrent fn()) -> List<Ending> {
+  var endings = List<Ending>()
+  while interrupted(command, endings.size + 1, meddle) is some(ending) { endings.push(ending) }
+  endings
+}
+
+// Returns the ending if nothing meddles.
+fn ending_with(graph: Str, command: Str) -> Ending {
+  write_file("museum", graph)
+  Ending { result: run_command(command), graph: read_file("museum") }
+}
+
+fn applied(graph: Str) -> Text { plain.apply(graph, nile_plan).utf8_lossy() }
+
+// All but the first keep the file's size.
+table Edit   | before: Str           | after: Str {
+  lengthen   | "# A small"           | "record new\nnew mentions barge-photo\n# A small"
+  protect    | "gold-2026 mentions"  | "gold-2026 protects"
+  rename     | "mask-photo"          | "mask-image"
+  split_line | "# A small museum. T" | "record new-label\n# "
+}
+
+test "a plan is for the old graph or the new one, if that's changed meanwhile" with scenarios {
+  (change, command) = (each(Edit.all), "plan museum nile-1998")
+  with_museum(() => {
+    edited = museum.replace(change.before, change.after)
+    expect edited != museum and (change is :lengthen or edited.size == museum.size)
+
+    seen = ending_with(edited, command)
+    expect seen.result.stdout == plain.plan(edited, ["nile-1998"])
+    too_late = Ending { result: CommandResult { stdout: nile_plan }, graph: edited }
+    endings = endings_of(command, () => write_file("museum", edited))
+    expect endings.first() == seen and endings.all(ending => ending == seen or ending == too_late)
+  })
+}
+
+test "apply sees a change to the graph, up to the instant before it replaces that" with scenarios {
+  set_time_limit(120s)
+  (change, path) = (each(Edit.all), each("museum", "link"))
+  with_museum(() => {
+    main_host().edit_disk(disk => {
+      with Fs, Disk, FileInfo, FileControl = edit disk {
+        file_details.make_symlink("museum", "link")
+      }
+    })
+
+    (edited, command) = (museum.replace(change.before, change.after), "apply {path} nile")
+    (seen, lost) = (ending_with(edited, command), ending_with(museum, command))
+    too_late = Ending { result: CommandResult {}, graph: edited }
+    expect seen.result.exit_code == if change is :protect { 1 } else { 0 }
+    expect seen.graph == if change is :protect { edited } else { applied(edited) }
+    expect lost.graph == applied(museum)
+
+    var endings = endings_of(command, () => write_file("museum", edited))
+
+    // Only the rename comes after the last look, or by a link, std's last few steps as well.
+    expect endings.count(ending => ending == lost) == if path == "link" { 5 } else { 1 }
+    endings.dedup()
+    expect endings == [seen, lost, too_late]
+  })
+}
+
+test "a plan file that's changed while apply reads it changes nothing" with scenarios {
+  // The first keeps the file's size.
+  edited = each(nile_plan.replace("remove nile-label", "unlink nile-label"), "total: nothing\n")
+  with_museum(() => {
+    too_late = ending_with(museum, "apply museum nile")
+    write_file("nile", edited)
+    seen = ending_with(museum, "apply museum nile")
+    noticed = Ending {
+      result: complaint(2, "nile: it has changed since it was read"),
+      graph: museum,
     }
+
+    var endings = endings_of("apply museum nile", () => write_file("nile", edited))
+    endings.dedup()
+    expect endings == [seen, noticed, too_late]
   })
 }
