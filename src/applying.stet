@@ -106,6 +106,6 @@ pub fn after_plan(file: Input, plan: Input, piece_size: Size = usual_piece_size)
 // Returns what stays of each piece of a run. They're the pieces that became the graph's parts.
 fn kept_of(pieces: Pieces, first: Size, graph: Graph, removed: BitSet) -> List<List<u8>> {
   pieces.map_run(first, (number, piece) => {
-    piece.keep_lines(removal.lines_that_stay(graph.parts[number].lines(), removed))
+    piece.keep_lines(removal.lines_that_stay(graph.parts[number], removed))
   })
 }

@@ -73,7 +73,7 @@ pub data Part {
   targets: List<End>,            // the same
   outline: List<u8>,             // for each line
   first_ids: [Id; shelf_count],  // of the names that it declares, which follow on from these
-} where sources.size == targets.size
+} where sources.size == targets.size, outline.count(form => form == link_line) == sources.size
 
 pub inline fn Part.link(self, at: Int) -> Link {
   require 0 <= at < @sources.size
@@ -81,14 +81,42 @@ pub inline fn Part.link(self, at: Int) -> Link {
   Link { source_end: @sources[at], target_end: @targets[at] }
 }
 
-spec fn Part.links(self) -> [Link] { range_list(0, @sources.size).map(at => @link(at)) }
+pub spec fn Part.links(self) -> [Link] { range_list(0, @sources.size).map(at => @link(at)) }
 
 pub fn Part.hold_count(self) -> Size { @targets.count(end => end < kind_bit) }
 
+// The links among these lines, in order.
+pub spec fn links_in(lines: [Line]) -> [Link] {
+  lines.flat_map(line => if line is :link(link) { [link] } else { [] })
+}
+
+// The id that a line declares follows on from those of the earlier lines with the same shelf.
+spec fn Part.id_declared_at(self, at: Int) -> Int {
+  require 0 <= at < @outline.size, @outline[at] < shelf_count
+
+  @first_ids[@outline[at]] + @outline[..at].count(form => form == @outline[at])
+}
+
 pub fn Part.lines(self) -> List<Line> {
+  claim links_in(result) == @links()
+  claim result.size == @outline.size and every at, form in @outline {
+    match result[at] {
+      :link(_) => form == link_line
+      :record(id) => form < shelf_count and id == @id_declared_at(at)
+      :blank => form > link_line
+    }
+  }
+
   var lines = List<Line>(), next_ids = @first_ids, next_link = 0
   lines.reserve(@outline.size)
-  for form in @outline {
+  for done, form in @outline {
+    invariant lines.size == done
+    invariant next_link == @outline[..done].count(each => each == link_line)
+    invariant next_link <= @sources.size and links_in(lines) == @links()[..next_link]
+    invariant every shelf in 0..shelf_count {
+      next_ids[shelf] == @first_ids[shelf] + @outline[..done].count(each => each == shelf)
+    }
+
     if form == link_line {
       lines.push(:link(@link(next_link)))
       next_link += 1
@@ -116,7 +144,11 @@ pub fn Graph.name(self, id: Id) -> Str { @names.name(id) }
 
 pub spec fn Graph.links(self) -> [Link] { @parts.flat_map(part => part.links()) }
 
-pub fn Graph.lines(self) -> List<Line> { @parts.flat_map(part => part.lines()) }
+pub fn Graph.lines(self) -> List<Line> {
+  claim links_in(result) == @links()
+
+  @parts.flat_map(part => part.lines())
+}
 
 pub type Side = source | target
 

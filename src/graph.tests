@@ -13,7 +13,7 @@ test "a scan finds what a filter does, with a sieve or without" {
   graph.parts = links.chunks(400).map(run => Part {
     sources: run.map(link => link.source_end),
     targets: run.map(link => link.target_end),
-    outline: [],
+    outline: List.filled(run.size, link_line),
     first_ids: [0; shelf_count],
   })
 

@@ -1,7 +1,7 @@
 // Decides whether a saved plan may be applied to a graph, and which of the graph's lines then stay.
 import bitset { BitSet }
 import ./audit
-import ./graph { Graph, Line }
+import ./graph { Graph, Line, Link, Part, links_in }
 import ./names { Id }
 import ./plan { Plan, keeps_permanent, keeps_protected }
 
@@ -22,10 +22,10 @@ pub Stale is Shown {
   }
 }
 
-// Returns a flag for each of these lines, which is set if the line stays.
-pub fn lines_that_stay(lines: [Line], removed: BitSet) -> List<Bool> {
+// Returns a flag for each of the part's lines, which is set if the line stays.
+pub fn lines_that_stay(part: Part, removed: BitSet) -> List<Bool> {
   // Exactly the listed records go, with the links to and from them, and every other line stays.
-  claim result.size == lines.size and every at, line in lines {
+  claim result.size == part.lines().size and every at, line in part.lines() {
     result[at] == match line {
       :blank => true
       :record(id) => not removed.has(id)
@@ -33,19 +33,56 @@ pub fn lines_that_stay(lines: [Line], removed: BitSet) -> List<Bool> {
     }
   }
 
-  lines.map(line => stays(line, removed))
+  // The links that are left are those of the planned graph that join two survivors, in order.
+  claim links_in(flagged(part.lines(), result)) == between_survivors(part.links(), removed)
+
+  lines = part.lines()
+  flags = lines.map(line => stays(line, removed))
+  proof flagged_links(lines, flags, removed)
+  flags
+}
+
+spec fn flagged(lines: [Line], flags: [Bool]) -> [Line] {
+  if lines.size == 0 or flags.size != lines.size { return [] }
+  last = lines.size - 1
+  flagged(lines[..last], flags[..last]) + if flags[last] { [lines[last]] } else { [] }
+}
+
+spec fn between_survivors(links: [Link], removed: BitSet) -> [Link] {
+  links.filter(link => not removed.has(link.source()) and not removed.has(link.target()))
+}
+
+proof fn flagged_links(lines: [Line], flags: [Bool], removed: BitSet) {
+  require flags.size == lines.size, every at, line in lines { flags[at] == stays(line, removed) }
+  claim links_in(flagged(lines, flags)) == between_survivors(links_in(lines), removed)
+
+  if lines.size > 0 {
+    flagged_links(lines[..lines.size - 1], flags[..lines.size - 1], removed)
+  }
 }
 
 // No link that stays has lost the record at either end, whichever parts the two lines are in.
-pub proof fn leaves_no_dangling_link(lines: [Line], others: [Line], removed: BitSet) {
-  claim every at, line in lines {
-    every declared_at, declaration in others {
-      if lines_that_stay(lines, removed)[at]
-          and line is :link(link)
-          and declaration is :record(id) {
-        if id == link.source() or id == link.target() {
-          lines_that_stay(others, removed)[declared_at]
+pub proof fn leaves_no_dangling_link(part: Part, other: Part, removed: BitSet) {
+  claim if lines_that_stay(part, removed) returns flags
+      and lines_that_stay(other, removed) returns other_flags {
+    every at, line in part.lines() {
+      every declared_at, declaration in other.lines() {
+        if flags[at] and line is :link(link) and declaration is :record(id) {
+          if id == link.source() or id == link.target() { other_flags[declared_at] }
         }
+      }
+    }
+  }
+}
+
+// Once a listing has been checked, a protecting line is only taken out along with its protector.
+pub proof fn cuts_no_protection(graph: Graph, listing: Listing, part: Part) {
+  require graph.parts.has(part)
+  claim if check_up_to_date(graph, listing) succeeds
+      and lines_that_stay(part, listing.removed) returns flags {
+    every at, line in part.lines() {
+      if line is :link(link) and link.kind() is :protects {
+        flags[at] or listing.removed.has(link.source())
       }
     }
   }
