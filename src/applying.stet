@@ -9,16 +9,45 @@ import ./draft { Draft }
 import ./graph { Graph }
 import ./graph_file
 import ./input { Input }
-import ./pieces { Pieces, usual_piece_size }
+import ./pieces { Piece, Pieces, usual_piece_size }
 import ./removal { Listing }
 import ./saved_plan
 
 pub fn apply(path: Path, plan: Input) {
-  // Either way, the file is only replaced once the plan has been checked against it.
-  claim before Draft.publish_if_still(_, _) { last removal.check_up_to_date returned _ }
-  claim before file_changes.Snapshot.replace_if_unchanged(_, _, _, _) {
-    last removal.check_up_to_date returned _
+  // The draft only replaces the file once it's been filled from a checked listing, and synced.
+  claim before Draft.publish_if_still(draft, original) {
+    last fill(filled, file, planned, removed) returned _
+      and identical(filled, draft)
+      and is_checked(file, plan, planned, removed)
+      and file is :file(_, stat)
+      and stat == original
+      and fill.calls.size == 1
+      and Draft.sync returned _
   }
+
+  claim before Draft.sync(_) { fill called }
+
+  // The other way saves just what a checked listing leaves of the contents that it replaces.
+  claim before file_changes.Snapshot.replace_if_unchanged(found, _, saved, _) {
+    last all_kept(file, planned, removed, _) returned kept
+      and kept == saved
+      and is_checked(file, plan, planned, removed)
+      and file is :memory(contents)
+      and found.bytes == contents
+  }
+
+  // There's no third way to change it.
+  claim never uses Draft.write_at except [fill]
+  claim never uses files except [
+    files.read,
+    io.sync,
+    file_changes.Snapshot.replace_if_unchanged,
+    Draft.begin,
+    Draft.write_at,
+    Draft.sync,
+    Draft.publish_if_still,
+    Draft.discard,
+  ]
 
   if Draft.begin(path) is some(draft) {
     original = prepare(draft, path, plan) catch e {
@@ -34,6 +63,20 @@ pub fn apply(path: Path, plan: Input) {
   apply_in_memory(path, plan)
 }
 
+// The graph was read from this file, the plan lists these of its records, and that passed the
+// check.
+spec fn is_checked(file: Input, plan: Input, graph: Graph, removed: BitSet) -> Bool {
+  any read_both(from, saved, _) returned both {
+    identical(from, file)
+      and identical(saved, plan)
+      and identical(both.0, graph)
+      and identical(both.1.removed, removed)
+      and any removal.check_up_to_date(checked, listing) returned _ {
+        identical(checked, graph) and identical(listing, both.1)
+      }
+  }
+}
+
 // This is the usual way, which never has much of the file in memory. It fills and syncs the draft,
 // and returns what the file was like, or none if it leaves the job to the other way.
 fn prepare(draft: Draft, path: Path, plan: Input) -> io.Stat? {
@@ -44,20 +87,7 @@ fn prepare(draft: Draft, path: Path, plan: Input) -> io.Stat? {
 
   // The draft is written first, so that it goes to the disk while the plan is checked. If both of
   // those fail, it's the plan that gets the blame.
-  unwritten = failure_of(() => {
-    pieces = Pieces { file, piece_size: usual_piece_size }
-    _ = cores.fold(
-      pieces.runs(),
-      :in_order,
-      0,
-      first => kept_of(pieces, first, graph, listing.removed),
-      (edit size, take run) => for kept in run {
-        draft.write_at(size, kept)
-        size += kept.size
-      },
-    )
-  })
-
+  unwritten = failure_of(() => fill(draft, file, graph, listing.removed))
   (_, unsynced) =
     tasks.all(() => removal.check_up_to_date(graph, listing), () => failure_of(() => draft.sync()))
 
@@ -65,7 +95,35 @@ fn prepare(draft: Draft, path: Path, plan: Input) -> io.Stat? {
   original
 }
 
+fn fill(draft: Draft, file: Input, graph: Graph, removed: BitSet) {
+  claim before kept_of(pieces, _, from, without) {
+    identical(pieces.file, file) and identical(from, graph) and identical(without, removed)
+  }
+
+  pieces = Pieces { file, piece_size: usual_piece_size }
+  _ = cores.fold(
+    pieces.runs(),
+    :in_order,
+    0,
+    first => kept_of(pieces, first, graph, removed),
+    (edit size, take run) => for kept in run {
+      draft.write_at(size, kept)
+      size += kept.size
+    },
+  )
+}
+
 fn read_both(file: Input, plan: Input, piece_size: Size) -> (Graph, Listing) {
+  claim if succeeds {
+    any graph_file.read(from, _) returned indexed {
+      identical(from, file)
+        and identical(indexed.graph, result.0)
+        and any saved_plan.parse(saved, names, _) returned listing {
+          identical(saved, plan) and identical(names, indexed) and identical(listing, result.1)
+        }
+    }
+  }
+
   indexed = graph_file.read(file, piece_size)
   listing = saved_plan.parse(plan, indexed)
   (take indexed.graph, listing)
@@ -91,6 +149,14 @@ fn apply_in_memory(path: Path, plan: Input) {
 pub fn after_plan(file: Input, plan: Input, piece_size: Size = usual_piece_size) -> List<u8> {
   (graph, listing) = read_both(file, plan, piece_size)
   removal.check_up_to_date(graph, listing)
+  all_kept(file, graph, listing.removed, piece_size)
+}
+
+fn all_kept(file: Input, graph: Graph, removed: BitSet, piece_size: Size) -> List<u8> {
+  claim before kept_of(pieces, _, from, without) {
+    identical(pieces.file, file) and identical(from, graph) and identical(without, removed)
+  }
+
   pieces = Pieces { file, piece_size }
   var kept = List<u8>()
   kept.reserve(file.size())
@@ -98,7 +164,7 @@ pub fn after_plan(file: Input, plan: Input, piece_size: Size = usual_piece_size)
     pieces.runs(),
     :in_order,
     kept,
-    first => kept_of(pieces, first, graph, listing.removed),
+    first => kept_of(pieces, first, graph, removed),
     (edit all, take run) => for bytes in run { all.extend(bytes) },
   )
 }
@@ -106,6 +172,13 @@ pub fn after_plan(file: Input, plan: Input, piece_size: Size = usual_piece_size)
 // Returns what stays of each piece of a run. They're the pieces that became the graph's parts.
 fn kept_of(pieces: Pieces, first: Size, graph: Graph, removed: BitSet) -> List<List<u8>> {
   pieces.map_run(first, (number, piece) => {
+    claim before Piece.keep_lines(_, flags) {
+      last removal.lines_that_stay(part, without) returned chosen
+        and chosen == flags
+        and identical(graph.parts.get(number), part)
+        and identical(without, removed)
+    }
+
     piece.keep_lines(removal.lines_that_stay(graph.parts[number], removed))
   })
 }

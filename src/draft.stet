@@ -38,6 +38,8 @@ pub fn Draft.write_at(self, at: Size, bytes: [u8]) {
 
 // Other tasks run meanwhile.
 pub fn Draft.sync(self) {
+  claim if succeeds { Disk.sync_yielding returned :done }
+
   match Disk.sync_yielding(@file, true) {
     :done => {}
     :failed(reason) => fail io.error(@path, reason)
@@ -48,6 +50,8 @@ pub fn Draft.sync(self) {
 // Replaces the file, unless something else has changed it since it was `original`, and returns
 // whether it did. The draft has to have been synced.
 pub fn Draft.publish_if_still(self, original: io.Stat) -> Bool {
+  claim before Disk.publish(_, _, _) { last io.stat(@path) returned now and now == original }
+
   today = io.stat(@path) catch _ { return false }
   if today != original { return false }
   outcome = Disk.publish(@file, false, false)

@@ -27,6 +27,9 @@ type Records = List<Text> where it.size > 0, "name at least one record"
 
 Command is cli.Cli
 
+// Files are only changed by way of `apply`, whose claims say when.
+claim never uses files except [files.read, applying.apply]
+
 data UnknownRecord { name: Text }
 
 // Also returns the records' ids. The graph is read a piece at a time, unless it changes meanwhile.
