@@ -2,6 +2,7 @@
 import bitset { BitSet }
 import masks
 import parallel
+import ./flags { set_of }
 import ./names { Id, Names, Shelf, shelf_count }
 
 // A link that holds its target keeps it in reach of the permanent collection. The cases are spelled
@@ -174,6 +175,62 @@ pub inline fn Graph.links_with(
 
   sieve = sieve_for(records)
   parallel.map(@parts, part => part.links_with(side, records, sieve, passes)).flatten()
+}
+
+// Returns the owning and sharing links that lead to one of these records and pass the test. It's
+// only run on those, so it may be slow.
+pub inline fn Graph.holds_to(self, records: BitSet, passes: pure fn(Link) -> Bool) -> List<Link> {
+  claim every link in result {
+    @links().has(link) and records.has(link.target()) and link.holds() and passes(link)
+  }
+
+  claim every link in @links() {
+    if records.has(link.target()) and link.holds() and passes(link) { result.has(link) }
+  }
+
+  sieve = sieve_for(records)
+  parallel.map(@parts, part => part.holds_to(records, sieve, passes)).flatten()
+}
+
+fn Part.holds_to(self, records: BitSet, sieve: [u8], passes: pure fn(Link) -> Bool) -> List<Link> {
+  proved require sieves(sieve, records)
+  claim every link in result {
+    @links().has(link) and records.has(link.target()) and link.holds() and passes(link)
+  }
+
+  claim every link in @links() {
+    if records.has(link.target()) and link.holds() and passes(link) { result.has(link) }
+  }
+
+  @links_with(:target, records, sieve, link => link.holds()).into_filtered(passes)
+}
+
+// Whether these are all owning and sharing links of the graph, and no two lead to the same record.
+pub fn Graph.has_holds(self, links: [Link]) -> Bool {
+  claim if result {
+    every link in links { @links().has(link) and link.holds() }
+  }
+
+  var missing = set_of([], @record_count()), source_ends = List.filled(@record_count(), End(0))
+  for done, link in links {
+    invariant every earlier in links[..done] {
+      earlier.holds()
+        and missing.has(earlier.target())
+        and source_ends.get(earlier.target()) == earlier.source_end
+    }
+
+    if not link.holds() or not missing.add(link.target()) { return false }
+    source_ends[link.target()] = link.source_end
+  }
+
+  found = @holds_to(missing, link => source_ends[link.target()] == link.source_end)
+  for link in found {
+    invariant every wanted in links { missing.has(wanted.target()) or @links().has(wanted) }
+
+    missing.remove(link.target())
+  }
+
+  missing.first_from(0) is none
 }
 
 // A sieve has a mark for the low 16 bits of each of a few records, which is much quicker to test

@@ -4,6 +4,8 @@ import ./audit
 import ./flags { set_of }
 import ./graph { Graph, Link }
 import ./names { Id }
+import ./reasons
+import ./rules
 import ./tracing { Loss, Trace }
 
 // A reason to refuse a plan. It's either a survivor's protecting link, or a permanent record that
@@ -22,10 +24,14 @@ pub fn Plan.is_refused(self) -> Bool { not @obstacles.is_empty() }
 pub fn Plan.new(graph: Graph, requested: [Id]) -> Plan {
   claim result.is_refused()
     == not (keeps_protected(graph, result.goes) and keeps_permanent(graph, requested, result.goes))
+  claim rules.lists(result.losses, result.goes)
+  claim rules.has_true_reasons(graph, requested, result.losses)
   claim audit.cascades(graph, requested, result.goes)
   claim audit.keeps_shared(graph, requested, result.goes)
 
-  Trace { losses, goes, out_of_reach } = tracing.trace_losses(graph, requested)
+  traced = tracing.trace_losses(graph, requested)
+  if not reasons.are_true(graph, requested, traced) { panic("a traced loss has a false reason") }
+  Trace { losses, goes, out_of_reach, .. } = take traced
   entering = audit.entering(graph, goes, out_of_reach)
   if not audit.passes(graph, requested, goes, out_of_reach, entering) {
     panic("the traced losses break the rules")

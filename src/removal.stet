@@ -75,17 +75,19 @@ pub proof fn leaves_no_dangling_link(part: Part, other: Part, removed: BitSet) {
   }
 }
 
-// Once a listing has been checked, a protecting line is only taken out along with its protector.
-pub proof fn cuts_no_protection(graph: Graph, listing: Listing, part: Part) {
-  require graph.parts.has(part)
-  claim if check_up_to_date(graph, listing) succeeds
-      and lines_that_stay(part, listing.removed) returns flags {
+// A protecting line is only taken out along with its protector, if the removal keeps to the rule
+// that `check_up_to_date` promises.
+pub proof fn cuts_no_protection(graph: Graph, removed: BitSet, part: Part) {
+  require keeps_protected(graph, removed), graph.parts.has(part)
+  claim if lines_that_stay(part, removed) returns flags {
     every at, line in part.lines() {
       if line is :link(link) and link.kind() is :protects {
-        flags[at] or listing.removed.has(link.source())
+        flags[at] or removed.has(link.source())
       }
     }
   }
+
+  prove every link in part.links() { graph.links().has(link) }
 }
 
 // The graph or the plan may have been edited since the plan was made, so this plans again.

@@ -29,10 +29,14 @@ pub type Reason = requested | owned_by(Id) | shared_by(Id)
 
 pub data Loss { record: Id, reason: Reason }
 
+// A record that was out of reach once there had been this many losses.
+pub data Finding { record: Id, loss_count: u32 }
+
 pub data Trace {
   losses: List<Loss>,
   goes: BitSet,
-  out_of_reach: BitSet,  // the losses, and the other records that were found to be
+  findings: List<Finding>,  // for the audit. It leaves out a record that was lost there and then
+  out_of_reach: BitSet,     // the losses, and the other records that were found to be
 }
 
 // The cores share out the work once `long_queue` doubts or losses are waiting, in batches of about
@@ -57,13 +61,13 @@ pub fn trace_losses(
     tracer.settle_below(Setting { permanent: graph.permanent, holds, pace }, level_count)
     if tracer.lowest_level(level_count) is none { break }
     if not holds.is_complete { holds = Holds.all(graph) }
-    tracer.out_of_reach = marking.out_of_reach(graph, holds.targets, tracer.goes, edit trail)
-    tracer.sweep()
+    tracer.sweep(marking.out_of_reach(graph, holds.targets, tracer.goes, edit trail))
   }
 
   Trace {
     losses: take tracer.losses,
     goes: take tracer.goes,
+    findings: take tracer.findings,
     out_of_reach: take tracer.out_of_reach,
   }
 }
@@ -96,6 +100,7 @@ type Tracer {
   steps_left: Int = 0,   // until the next marking
   queues: [Queue; level_count] = [Queue {}; level_count],
   losses: List<Loss> = [],
+  findings: List<Finding> = [],
   cascaded: Size = 0,      // how many of the losses have had their links followed
   visited: List<Id> = [],  // a search's queue, which is kept to save allocating it
 }
@@ -115,6 +120,10 @@ inline fn Tracer.lose(edit self, record: Id, reason: Reason) {
   if not @goes.add(record) { return }
   @out_of_reach.add(record)
   @losses.push(Loss { record, reason })
+}
+
+inline fn Tracer.note_finding(edit self, record: Id) {
+  @findings.push(Finding { record, loss_count: u32(@losses.size) })
 }
 
 // Loses all that the new losses own, and doubts all that they share.
@@ -254,7 +263,10 @@ simd fn Tracer.follow(edit self, setting: Setting, level: Level, forecasts: Fore
       @conclude(level, doubt, (:out_of_reach, 0))
     } else if forecasts.holds_true(at, @out_of_reach) {
       if verdict is :out_of_reach {
-        for record in forecasts.visited(at) { @out_of_reach.add(record) }
+        @out_of_reach.add(doubt.record)
+        for record in forecasts.visited(at)[1..] {
+          if @out_of_reach.add(record) { @note_finding(record) }
+        }
       }
 
       @conclude(level, doubt, (verdict, steps))
@@ -286,6 +298,7 @@ fn Tracer.search(edit self, setting: Setting, start: Id, max_steps: Int) -> (Ver
     for end in holders { @visit(id_of(end)) }
   }
 
+  for at in 1..@visited.size { @note_finding(@visited[at]) }
   (:out_of_reach, steps)
 }
 
@@ -298,8 +311,13 @@ fn Tracer.abandon_search(edit self, verdict: Verdict) -> Verdict {
   verdict
 }
 
-// Settles every doubt, just after a marking.
-fn Tracer.sweep(edit self) {
+// Settles every doubt, given all that a marking has just found to be out of reach.
+fn Tracer.sweep(edit self, take unmarked: BitSet) {
+  var fresh = copy unmarked
+  fresh.remove_all(@out_of_reach)
+  for record in fresh.iter() { @note_finding(Id(record)) }
+  @out_of_reach = unmarked
+
   for level in 0..level_count {
     queue = replace(edit @queues[level], Queue {})
     for doubt in queue.waiting() {

@@ -1,6 +1,7 @@
 import ./graph_file
 import ./model { Museum, Tie }
 import ./plain
+import ./reasons
 
 // Traces links such as "a owns b, b shares c", in which `root` is the one permanent record.
 fn losses_of(links: Str, requested: Str) -> Text {
@@ -62,11 +63,10 @@ test "records that were already out of reach go only with a record that holds th
 
 // Compares the losses with the model's, and checks that each reason was true when it was given.
 fn check_against_model(museum: Museum, search_allowance: Size?) {
-  traced = trace_losses(
-    graph_file.parse(museum.file()),
-    museum.requested.map(record => Id(record)),
-    search_allowance,
-  )
+  (graph, requested) = (graph_file.parse(museum.file()), museum.requested.map(id => Id(id)))
+  traced = trace_losses(graph, requested, search_allowance)
+  expect reasons.are_true(graph, requested, traced)
+
   var gone = Set<Int>()
   for loss in traced.losses {
     target = Int(loss.record)
@@ -135,6 +135,7 @@ fn check_against_plain(museum: Museum, search_allowance: Size?) {
   // With these it forecasts every short search, some or none.
   for (long_queue, batch_steps) in [(1, 8), (1, 1000), (4, 32), (1_000_000, 1)] {
     traced = trace_losses(graph, requested, search_allowance, Pace { long_queue, batch_steps })
+    expect reasons.are_true(graph, requested, traced)
     expect traced.losses.map(loss => (Int(loss.record), reason_text(graph, loss.reason)))
       == expected.map((record, reason) => (record, reason))
   }

@@ -1,0 +1,60 @@
+// What a plan has to remove, and why. These words are only for claims, so they're written to be
+// obvious and share no code with the tracer or the audit.
+import bitset { BitSet }
+import ./graph { Graph, Kind }
+import ./names { Id }
+import ./tracing { Loss }
+
+pub spec fn has_link(graph: Graph, source: Id, kind: Kind, target: Id) -> Bool {
+  any link in graph.links() {
+    link.source() == source and link.kind() == kind and link.target() == target
+  }
+}
+
+pub spec data Route { records: List<Id> }
+
+// The route starts at a permanent record, and each record on it owns or shares the next.
+pub spec fn Route.leads_to(self, graph: Graph, record: Id) -> Bool {
+  @records.size > 0
+    and graph.permanent.has(@records[0])
+    and @records[@records.size - 1] == record
+    and every step in 1..@records.size { holds(graph, @records[step - 1], @records[step]) }
+}
+
+pub spec fn holds(graph: Graph, source: Id, target: Id) -> Bool {
+  has_link(graph, source, :owns, target) or has_link(graph, source, :shares, target)
+}
+
+// The record is one of the first `count` losses.
+pub spec fn is_among(losses: [Loss], count: Int, record: Id) -> Bool {
+  any at, loss in losses { at < count and loss.record == record }
+}
+
+// The losses are just the records that go, and none comes twice.
+pub spec fn lists(losses: [Loss], goes: BitSet) -> Bool {
+  (every id: Id { goes.has(id) == is_among(losses, losses.size, id) })
+    and every at, loss in losses { not is_among(losses, at, loss.record) }
+}
+
+// Each reason is true, given only the losses above it. So no loss can be its own excuse, and
+// following the reasons upward ends at a record that was requested.
+pub spec fn has_true_reasons(graph: Graph, requested: [Id], losses: [Loss]) -> Bool {
+  every at, loss in losses {
+    match loss.reason {
+      :requested => requested.has(loss.record)
+      :owned_by(owner) => is_among(losses, at, owner) and has_link(graph, owner, :owns, loss.record)
+      :shared_by(sharer) => is_among(losses, at, sharer)
+        and has_link(graph, sharer, :shares, loss.record)
+        and is_cut_off(graph, losses, at, loss.record)
+    }
+  }
+}
+
+// Every route to the record passes through one of the first `count` losses.
+pub spec fn is_cut_off(graph: Graph, losses: [Loss], count: Int, record: Id) -> Bool {
+  every route: Route {
+    if route.leads_to(graph, record) {
+      any id in route.records { is_among(losses, count, id) }
+    }
+  }
+}
