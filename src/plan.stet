@@ -6,6 +6,7 @@ import ./graph { Graph, Link }
 import ./names { Id }
 import ./reasons
 import ./rules
+import ./survivors
 import ./tracing { Loss, Trace }
 
 // A reason to refuse a plan. It's either a survivor's protecting link, or a permanent record that
@@ -26,11 +27,16 @@ pub fn Plan.new(graph: Graph, requested: [Id]) -> Plan {
     == not (keeps_protected(graph, result.goes) and keeps_permanent(graph, requested, result.goes))
   claim rules.lists(result.losses, result.goes)
   claim rules.has_true_reasons(graph, requested, result.losses)
+  claim rules.leaves_nothing_behind(graph, requested, result.goes)
   claim audit.cascades(graph, requested, result.goes)
   claim audit.keeps_shared(graph, requested, result.goes)
 
   traced = tracing.trace_losses(graph, requested)
   if not reasons.are_true(graph, requested, traced) { panic("a traced loss has a false reason") }
+  if not survivors.may_stay(graph, requested, traced.goes, traced.routes) {
+    panic("a record was left behind")
+  }
+
   Trace { losses, goes, out_of_reach, .. } = take traced
   entering = audit.entering(graph, goes, out_of_reach)
   if not audit.passes(graph, requested, goes, out_of_reach, entering) {

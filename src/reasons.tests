@@ -32,6 +32,7 @@ fn accepts(links: Str, later: [(Id, Reason)], findings: [(Id, u32)] = []) -> Boo
     losses,
     goes,
     findings: findings.map(((record, loss_count)) => Finding { record, loss_count }),
+    routes: [],
     out_of_reach: goes,
   })
 }

@@ -58,3 +58,46 @@ pub spec fn is_cut_off(graph: Graph, losses: [Loss], count: Int, record: Id) -> 
     }
   }
 }
+
+// What's requested goes. So does all that's owned by a record that goes, and all that's shared by
+// one and isn't in reach.
+pub spec fn leaves_nothing_behind(graph: Graph, requested: [Id], goes: BitSet) -> Bool {
+  (every id in requested { goes.has(id) }) and every link in graph.links() {
+    if goes.has(link.source()) and not goes.has(link.target()) {
+      match link.kind() {
+        :owns => false
+        :shares => is_in_reach(graph, goes, link.target())
+        :protects | :mentions => true
+      }
+    }
+  }
+}
+
+// A route leads to the record, and all of it stays.
+pub spec fn is_in_reach(graph: Graph, goes: BitSet, record: Id) -> Bool {
+  any route: Route { route.leads_to(graph, record) and route.avoids(goes) }
+}
+
+pub spec fn Route.avoids(self, goes: BitSet) -> Bool {
+  every id in @records { not goes.has(id) }
+}
+
+pub proof fn permanent_is_in_reach(graph: Graph, goes: BitSet, record: Id) {
+  require graph.permanent.has(record), not goes.has(record)
+  claim is_in_reach(graph, goes, record)
+
+  route = Route { records: [record] }
+  prove route.leads_to(graph, record) and route.avoids(goes)
+}
+
+pub proof fn reach_spreads(graph: Graph, goes: BitSet, holder: Id, record: Id) {
+  require is_in_reach(graph, goes, holder), holds(graph, holder, record), not goes.has(record)
+  claim is_in_reach(graph, goes, record)
+
+  prove every route: Route {
+    if route.leads_to(graph, holder) and route.avoids(goes) { is_in_reach(graph, goes, record) }
+  } by {
+    longer = Route { records: route.records + [record] }
+    prove longer.leads_to(graph, record) and longer.avoids(goes)
+  }
+}

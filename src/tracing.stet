@@ -18,11 +18,12 @@ import bitset { BitSet }
 import parallel
 import ./flags { set_of }
 import ./forecasts { Doubt, Forecasts, Outcome, Scene, Verdict }
-import ./graph { Graph, id_of, is_share }
+import ./graph { Graph, Link, id_of, is_share }
 import ./groups { Groups }
 import ./holds { Holds }
 import ./marking
 import ./names { Id }
+import ./routes
 
 // The record in a reason is always an earlier loss.
 pub type Reason = requested | owned_by(Id) | shared_by(Id)
@@ -36,6 +37,7 @@ pub data Trace {
   losses: List<Loss>,
   goes: BitSet,
   findings: List<Finding>,  // for the audit. It leaves out a record that was lost there and then
+  routes: List<Link>,       // for the audit, to the records that lose a sharer and stay
   out_of_reach: BitSet,     // the losses, and the other records that were found to be
 }
 
@@ -64,7 +66,10 @@ pub fn trace_losses(
     tracer.sweep(marking.out_of_reach(graph, holds.targets, tracer.goes, edit trail))
   }
 
+  tracer.spared.remove_all(tracer.goes)
+  spared = tracer.spared.list().map(id => Id(id))
   Trace {
+    routes: routes.to(spared, graph, holds.sources, tracer.out_of_reach),
     losses: take tracer.losses,
     goes: take tracer.goes,
     findings: take tracer.findings,
@@ -97,6 +102,7 @@ fn Queue.waiting(self) -> [Doubt] { @doubts[@next..] }
 type Tracer {
   goes: BitSet,
   out_of_reach: BitSet,  // what's in it is certain, but it's only complete just after a marking
+  spared: BitSet,        // those that were in reach when they were doubted
   steps_left: Int = 0,   // until the next marking
   queues: [Queue; level_count] = [Queue {}; level_count],
   losses: List<Loss> = [],
@@ -109,7 +115,8 @@ type Tracer {
 data Setting { permanent: read BitSet, holds: read Holds, pace: Pace }
 
 fn Tracer.new(record_count: Size) -> Tracer {
-  Tracer { goes: set_of([], record_count), out_of_reach: set_of([], record_count) }
+  empty = set_of([], record_count)
+  Tracer { goes: empty, out_of_reach: empty, spared: empty }
 }
 
 inline fn Tracer.lowest_level(self, below: Int) -> Level? {
@@ -214,7 +221,7 @@ inline fn Tracer.conclude(edit self, level: Level, doubt: Doubt, outcome: (Verdi
   @queues[level].next += 1
   @steps_left -= outcome.1
   match outcome.0 {
-    :in_reach => {}
+    :in_reach => @spared.add(doubt.record)
     :out_of_reach => @lose(doubt.record, :shared_by(doubt.sharer))
     :undecided => @queues[level + 1].doubts.push(doubt)
   }
@@ -321,7 +328,11 @@ fn Tracer.sweep(edit self, take unmarked: BitSet) {
   for level in 0..level_count {
     queue = replace(edit @queues[level], Queue {})
     for doubt in queue.waiting() {
-      if @out_of_reach.has(doubt.record) { @lose(doubt.record, :shared_by(doubt.sharer)) }
+      if @out_of_reach.has(doubt.record) {
+        @lose(doubt.record, :shared_by(doubt.sharer))
+      } else {
+        @spared.add(doubt.record)
+      }
     }
   }
 }

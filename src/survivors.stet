@@ -1,0 +1,48 @@
+// The part of the audit that checks that nothing stays which should have gone.
+import bitset { BitSet }
+import ./graph { Graph, Link }
+import ./names { Id }
+import ./rules { is_in_reach, leaves_nothing_behind }
+
+// `routes` are the links by which the tracer says that the shared survivors are in reach.
+pub fn may_stay(graph: Graph, requested: [Id], goes: BitSet, routes: [Link]) -> Bool {
+  claim if result { leaves_nothing_behind(graph, requested, goes) }
+
+  if not requested.all(id => goes.has(id)) { return false }
+  reached = reached_by(graph, goes, routes) else return false
+  left_behind = graph.links_with(:source, goes, link => {
+    link.holds() & (not goes.has(link.target())) & (link.owns() | (not reached.has(link.target())))
+  })
+
+  left_behind.is_empty()
+}
+
+// Returns none unless each link is the graph's, and leads on from the earlier ones to a survivor.
+fn reached_by(graph: Graph, goes: BitSet, routes: [Link]) -> BitSet? {
+  claim if result is some(reached) { are_in_reach(graph, goes, reached) }
+
+  if not graph.has_holds(routes) { return none }
+  var reached = copy graph.permanent
+  reached.remove_all(goes)
+  prove every id: Id {
+    if reached.has(id) { is_in_reach(graph, goes, id) }
+  } by {
+    rules.permanent_is_in_reach(graph, goes, id)
+  }
+
+  for link in routes {
+    invariant are_in_reach(graph, goes, reached)
+
+    if not reached.has(link.source()) or goes.has(link.target()) { return none }
+    proof rules.reach_spreads(graph, goes, link.source(), link.target())
+    reached.add(link.target())
+  }
+
+  reached
+}
+
+spec fn are_in_reach(graph: Graph, goes: BitSet, records: BitSet) -> Bool {
+  every id: Id {
+    if records.has(id) { is_in_reach(graph, goes, id) }
+  }
+}
