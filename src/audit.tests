@@ -1,4 +1,15 @@
+import ./flags { set_of }
+import ./graph { Link }
 import ./graph_file
+import ./tracing { Finding, Loss, Reason }
+
+const best_reasons: List<Reason> = [
+  :requested,
+  :requested,
+  :owned_by(1),
+  :shared_by(1),
+  :shared_by(1),
+]
 
 // Audits an answer to deleting `show`. Each letter stands for one record, in order: g if it goes,
 // r if it stays and is marked as in reach, and - if neither.
@@ -17,9 +28,15 @@ fn accepts(answer: Str) -> Bool {
     other shares photo
     """)
   records = List.filled_by(answer.size, id => Id(id))
-  goes = set_of(records.filter(id => answer[id] == 'g'), records.size)
-  out_of_reach = set_of(records.filter(id => answer[id] != 'r'), records.size)
-  passes(graph, [1], goes, out_of_reach, entering(graph, goes, out_of_reach))
+  gone = records.filter(id => answer[id] == 'g')
+  passes(graph, [1], Trace {
+    losses: gone.map(record => Loss { record, reason: best_reasons[record] }),
+    goes: set_of(gone, records.size),
+    findings: records
+      .filter(id => answer[id] == '-')
+      .map(record => Finding { record, loss_count: 0 }),
+    routes: [Link(0, :shares, 3), Link(3, :shares, 4)].filter(link => answer[link.target()] == 'r'),
+  })
 }
 
 test "the audit accepts the right answer" { expect accepts("rggrr") }

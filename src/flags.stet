@@ -4,7 +4,9 @@ import ./names { Id }
 
 // The set has room for every record from the start, so testing it takes no hard branch.
 pub fn set_of(ids: [Id], record_count: Size) -> BitSet {
-  claim every id: Id { result.has(id) == ids.has(id) }
+  claim every id: Int {
+    result.has(id) == any listed in ids { listed == id }
+  }
 
   var set = BitSet.new()
   set.add(record_count)

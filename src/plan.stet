@@ -4,9 +4,7 @@ import ./audit
 import ./flags { set_of }
 import ./graph { Graph, Link }
 import ./names { Id }
-import ./reasons
 import ./rules
-import ./survivors
 import ./tracing { Loss, Trace }
 
 // A reason to refuse a plan. It's either a survivor's protecting link, or a permanent record that
@@ -27,23 +25,23 @@ pub fn Plan.new(graph: Graph, requested: [Id]) -> Plan {
     == not (keeps_protected(graph, result.goes) and keeps_permanent(graph, requested, result.goes))
   claim rules.lists(result.losses, result.goes)
   claim rules.has_true_reasons(graph, requested, result.losses)
-  claim rules.leaves_nothing_behind(graph, requested, result.goes)
-  claim audit.cascades(graph, requested, result.goes)
-  claim audit.keeps_shared(graph, requested, result.goes)
+  claim rules.is_just_what_goes(graph, requested, result.goes)
+  claim rules.keeps_shared(graph, requested, result.goes)
+  claim rules.strands_nothing(graph, result.goes)
+
+  // It shows just the links that survivors would lose.
+  claim every link: Link {
+    result.cut.has(link)
+      == (graph.links().has(link)
+        and result.goes.has(link.target())
+        and not result.goes.has(link.source()))
+  }
 
   traced = tracing.trace_losses(graph, requested)
-  if not reasons.are_true(graph, requested, traced) { panic("a traced loss has a false reason") }
-  if not survivors.may_stay(graph, requested, traced.goes, traced.routes) {
-    panic("a record was left behind")
-  }
+  if not audit.passes(graph, requested, traced) { panic("the traced losses break the rules") }
 
-  Trace { losses, goes, out_of_reach, .. } = take traced
-  entering = audit.entering(graph, goes, out_of_reach)
-  if not audit.passes(graph, requested, goes, out_of_reach, entering) {
-    panic("the traced losses break the rules")
-  }
-
-  cut = entering.into_filtered(link => goes.has(link.target()))
+  Trace { losses, goes, .. } = take traced
+  cut = graph.links_with(:target, goes, link => not goes.has(link.source()))
   obstacles = protections(cut) + permanent_losses(graph, requested, goes)
   Plan { losses, goes, cut, obstacles }
 }

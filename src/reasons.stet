@@ -40,7 +40,7 @@ fn cited_links(graph: Graph, requested: [Id], losses: [Loss], goes: BitSet) -> L
   var gone = set_of([], graph.record_count()), links = List<Link>()
   links.reserve(losses.size)
   for done, loss in losses {
-    invariant every id: Id { gone.has(id) == is_among(losses, done, id) }
+    invariant every id: Int { gone.has(id) == is_among(losses, done, id) }
     invariant every at in 0..done { not is_among(losses, at, losses[at].record) }
     invariant every at in 0..done { is_cited(requested, losses, at, links) }
 

@@ -33,7 +33,6 @@ fn accepts(links: Str, later: [(Id, Reason)], findings: [(Id, u32)] = []) -> Boo
     goes,
     findings: findings.map(((record, loss_count)) => Finding { record, loss_count }),
     routes: [],
-    out_of_reach: goes,
   })
 }
 

@@ -1,9 +1,9 @@
 // Decides whether a saved plan may be applied to a graph, and which of the graph's lines then stay.
 import bitset { BitSet }
-import ./audit
 import ./graph { Graph, Line, Link, Part, links_in }
 import ./names { Id }
 import ./plan { Plan, keeps_permanent, keeps_protected }
+import ./rules
 
 // The records that a saved plan removes, and those among them that were requested.
 pub data Listing { removed: BitSet, requested: List<Id> = [] }
@@ -98,9 +98,22 @@ pub fn check_up_to_date(graph: Graph, listing: Listing) {
   // No permanent record is removed unless it was requested.
   claim if succeeds { keeps_permanent(graph, listing.requested, listing.removed) }
 
+  // The listed records are exactly those that go with the requested ones.
   claim if succeeds {
-    audit.cascades(graph, listing.requested, listing.removed)
-      and audit.keeps_shared(graph, listing.requested, listing.removed)
+    rules.is_just_what_goes(graph, listing.requested, listing.removed)
+  }
+
+  claim if succeeds {
+    rules.keeps_shared(graph, listing.requested, listing.removed)
+  }
+
+  claim if succeeds { rules.strands_nothing(graph, listing.removed) }
+
+  // Such a listing is accepted, unless it has to be refused.
+  claim if rules.is_just_what_goes(graph, listing.requested, listing.removed)
+      and keeps_protected(graph, listing.removed)
+      and keeps_permanent(graph, listing.requested, listing.removed) {
+    succeeds
   }
 
   today = Plan(graph, listing.requested)

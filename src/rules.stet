@@ -26,13 +26,13 @@ pub spec fn holds(graph: Graph, source: Id, target: Id) -> Bool {
 }
 
 // The record is one of the first `count` losses.
-pub spec fn is_among(losses: [Loss], count: Int, record: Id) -> Bool {
+pub spec fn is_among(losses: [Loss], count: Int, record: Int) -> Bool {
   any at, loss in losses { at < count and loss.record == record }
 }
 
 // The losses are just the records that go, and none comes twice.
 pub spec fn lists(losses: [Loss], goes: BitSet) -> Bool {
-  (every id: Id { goes.has(id) == is_among(losses, losses.size, id) })
+  (every id: Int { goes.has(id) == is_among(losses, losses.size, id) })
     and every at, loss in losses { not is_among(losses, at, loss.record) }
 }
 
@@ -82,22 +82,35 @@ pub spec fn Route.avoids(self, goes: BitSet) -> Bool {
   every id in @records { not goes.has(id) }
 }
 
-pub proof fn permanent_is_in_reach(graph: Graph, goes: BitSet, record: Id) {
-  require graph.permanent.has(record), not goes.has(record)
-  claim is_in_reach(graph, goes, record)
-
-  route = Route { records: [record] }
-  prove route.leads_to(graph, record) and route.avoids(goes)
+// These are the fewest records whose going leaves nothing behind, so there's only one such set.
+pub spec fn is_just_what_goes(graph: Graph, requested: [Id], goes: BitSet) -> Bool {
+  leaves_nothing_behind(graph, requested, goes) and every other: BitSet {
+    if leaves_nothing_behind(graph, requested, other) { other.has_all(goes) }
+  }
 }
 
-pub proof fn reach_spreads(graph: Graph, goes: BitSet, holder: Id, record: Id) {
-  require is_in_reach(graph, goes, holder), holds(graph, holder, record), not goes.has(record)
-  claim is_in_reach(graph, goes, record)
+// A shared record stays while any reachable sharer remains, unless it or its owner is deleted.
+pub spec fn keeps_shared(graph: Graph, requested: [Id], goes: BitSet) -> Bool {
+  every link in graph.links() {
+    if link.kind() is :shares and is_in_reach(graph, goes, link.source()) {
+      not goes.has(link.target())
+        or requested.has(link.target())
+        or loses_an_owner(graph, goes, link.target())
+    }
+  }
+}
 
-  prove every route: Route {
-    if route.leads_to(graph, holder) and route.avoids(goes) { is_in_reach(graph, goes, record) }
-  } by {
-    longer = Route { records: route.records + [record] }
-    prove longer.leads_to(graph, record) and longer.avoids(goes)
+spec fn loses_an_owner(graph: Graph, goes: BitSet, record: Id) -> Bool {
+  any link in graph.links() {
+    link.kind() is :owns and link.target() == record and goes.has(link.source())
+  }
+}
+
+// Each record that was in reach either goes or is still in reach.
+pub spec fn strands_nothing(graph: Graph, goes: BitSet) -> Bool {
+  every record: Id {
+    every route: Route {
+      if route.leads_to(graph, record) { goes.has(record) or is_in_reach(graph, goes, record) }
+    }
   }
 }

@@ -1,5 +1,6 @@
 // The part of the audit that checks that nothing stays which should have gone.
 import bitset { BitSet }
+import ./consequences
 import ./graph { Graph, Link }
 import ./names { Id }
 import ./rules { is_in_reach, leaves_nothing_behind }
@@ -27,14 +28,14 @@ fn reached_by(graph: Graph, goes: BitSet, routes: [Link]) -> BitSet? {
   prove every id: Id {
     if reached.has(id) { is_in_reach(graph, goes, id) }
   } by {
-    rules.permanent_is_in_reach(graph, goes, id)
+    consequences.permanent_is_in_reach(graph, goes, id)
   }
 
   for link in routes {
     invariant are_in_reach(graph, goes, reached)
 
     if not reached.has(link.source()) or goes.has(link.target()) { return none }
-    proof rules.reach_spreads(graph, goes, link.source(), link.target())
+    proof consequences.reach_spreads(graph, goes, link.source(), link.target())
     reached.add(link.target())
   }
 

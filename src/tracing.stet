@@ -38,7 +38,6 @@ pub data Trace {
   goes: BitSet,
   findings: List<Finding>,  // for the audit. It leaves out a record that was lost there and then
   routes: List<Link>,       // for the audit, to the records that lose a sharer and stay
-  out_of_reach: BitSet,     // the losses, and the other records that were found to be
 }
 
 // The cores share out the work once `long_queue` doubts or losses are waiting, in batches of about
@@ -73,7 +72,6 @@ pub fn trace_losses(
     losses: take tracer.losses,
     goes: take tracer.goes,
     findings: take tracer.findings,
-    out_of_reach: take tracer.out_of_reach,
   }
 }
 

@@ -1,8 +1,7 @@
+import ./audit
 import ./graph_file
 import ./model { Museum, Tie }
 import ./plain
-import ./reasons
-import ./survivors
 
 // Traces links such as "a owns b, b shares c", in which `root` is the one permanent record.
 fn losses_of(links: Str, requested: Str) -> Text {
@@ -66,8 +65,7 @@ test "records that were already out of reach go only with a record that holds th
 fn check_against_model(museum: Museum, search_allowance: Size?) {
   (graph, requested) = (graph_file.parse(museum.file()), museum.requested.map(id => Id(id)))
   traced = trace_losses(graph, requested, search_allowance)
-  expect reasons.are_true(graph, requested, traced)
-  expect survivors.may_stay(graph, requested, traced.goes, traced.routes)
+  expect audit.passes(graph, requested, traced)
 
   var gone = Set<Int>()
   for loss in traced.losses {
@@ -137,8 +135,7 @@ fn check_against_plain(museum: Museum, search_allowance: Size?) {
   // With these it forecasts every short search, some or none.
   for (long_queue, batch_steps) in [(1, 8), (1, 1000), (4, 32), (1_000_000, 1)] {
     traced = trace_losses(graph, requested, search_allowance, Pace { long_queue, batch_steps })
-    expect reasons.are_true(graph, requested, traced)
-    expect survivors.may_stay(graph, requested, traced.goes, traced.routes)
+    expect audit.passes(graph, requested, traced)
     expect traced.losses.map(loss => (Int(loss.record), reason_text(graph, loss.reason)))
       == expected.map((record, reason) => (record, reason))
   }
