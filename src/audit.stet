@@ -1,14 +1,16 @@
 // Checks the tracer's answer against the rules, in a few scans of the links. The tracer is written
 // for speed and isn't proved, but this is, and no plan is made without it.
+import parallel
 import ./consequences
 import ./graph { Graph }
 import ./names { Id }
 import ./reasons
+import ./routes
 import ./rules { has_true_reasons, is_just_what_goes, keeps_shared, lists, strands_nothing }
 import ./survivors
 import ./tracing { Trace }
 
-// Nothing in the trace is trusted. Its findings and routes only save marking the whole graph.
+// Nothing in the trace is trusted. Its findings and groups only save marking the whole graph.
 pub fn passes(graph: Graph, requested: [Id], traced: Trace) -> Bool {
   claim if result {
     lists(traced.losses, traced.goes) and has_true_reasons(graph, requested, traced.losses)
@@ -18,8 +20,14 @@ pub fn passes(graph: Graph, requested: [Id], traced: Trace) -> Bool {
   claim if result { keeps_shared(graph, requested, traced.goes) }
   claim if result { strands_nothing(graph, traced.goes) }
 
-  if not reasons.are_true(graph, requested, traced) { return false }
-  if not survivors.may_stay(graph, requested, traced.goes, traced.routes) { return false }
+  (may_stay, are_true) = parallel.both_complete(
+    () => survivors.may_stay(graph, requested, traced.goes, spared => {
+      routes.to(spared, graph, traced.sources, traced.goes)
+    }),
+    () => reasons.are_true(graph, requested, traced),
+  )
+
+  if not (may_stay and are_true) { return false }
 
   proof {
     consequences.nothing_needless_goes(graph, requested, traced.losses, traced.goes)

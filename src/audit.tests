@@ -1,6 +1,6 @@
 import ./flags { set_of }
-import ./graph { Link }
 import ./graph_file
+import ./groups { Groups }
 import ./tracing { Finding, Loss, Reason }
 
 const best_reasons: List<Reason> = [
@@ -12,7 +12,7 @@ const best_reasons: List<Reason> = [
 ]
 
 // Audits an answer to deleting `show`. Each letter stands for one record, in order: g if it goes,
-// r if it stays and is marked as in reach, and - if neither.
+// r if it stays, and - if it stays and is said to be out of reach.
 fn accepts(answer: Str) -> Bool {
   graph = graph_file.parse("""
     permanent hall
@@ -35,7 +35,7 @@ fn accepts(answer: Str) -> Bool {
     findings: records
       .filter(id => answer[id] == '-')
       .map(record => Finding { record, loss_count: 0 }),
-    routes: [Link(0, :shares, 3), Link(3, :shares, 4)].filter(link => answer[link.target()] == 'r'),
+    sources: Groups.all(graph, :backward),
   })
 }
 

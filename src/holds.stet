@@ -21,6 +21,8 @@ pub fn Holds.all(graph: Graph) -> Holds {
   }
 }
 
+pub fn Holds.into_sources(take self) -> Groups { take @sources }
+
 // By this many scans, grouping all the links would have been as quick.
 const max_scans = 16
 

@@ -1,5 +1,6 @@
 // The part of the audit that checks the reason for each loss.
 import bitset { BitSet }
+import parallel
 import ./flags { set_of }
 import ./graph { Graph, Link }
 import ./names { Id }
@@ -10,8 +11,13 @@ pub fn are_true(graph: Graph, requested: [Id], traced: Trace) -> Bool {
   claim if result { lists(traced.losses, traced.goes) }
   claim if result { has_true_reasons(graph, requested, traced.losses) }
 
-  links = cited_links(graph, requested, traced.losses, traced.goes) else return false
-  graph.has_holds(links) and were_cut_off(graph, traced.losses, traced.findings)
+  (has_links, is_timely) = parallel.both_complete(
+    () => cited_links(graph, requested, traced.losses, traced.goes) is some(links)
+      and graph.has_holds(links),
+    () => were_cut_off(graph, traced.losses, traced.findings),
+  )
+
+  has_links and is_timely
 }
 
 // The reason names a request or an earlier loss, and its link is one of these.

@@ -1,4 +1,5 @@
 import ./graph_file
+import ./groups { Groups }
 import ./tracing { Reason }
 
 // The names are all one size, so their ids are in this order.
@@ -32,7 +33,7 @@ fn accepts(links: Str, later: [(Id, Reason)], findings: [(Id, u32)] = []) -> Boo
     losses,
     goes,
     findings: findings.map(((record, loss_count)) => Finding { record, loss_count }),
-    routes: [],
+    sources: Groups.empty(),
   })
 }
 

@@ -1,33 +1,28 @@
 // Finds routes from the permanent collection to the records that lose a sharer and stay, so that
 // the audit can see that they're in reach without marking the whole graph.
 //
-// The tracer's own searches won't do, since a route that one found may have been lost since.
+// The tracer's searches won't do, since a route that one found may have been lost since.
 import bitset { BitSet }
 import ./graph { End, Graph, Link, id_of, is_share }
 import ./groups { Groups }
 import ./names { Id }
 
-// A group is fetched in two steps, this many records apart.
-const fetch_distance = 16
+// A batch's searches take a step at a time together, so that they all wait for memory at once.
+const batch_size = 128
 
-// Returns links that lead to each of these records, if it's in reach. Each starts at a permanent
+// Returns links that lead to each of these survivors, if it's in reach. Each starts at a permanent
 // record or at the end of an earlier one, and no two lead to the same record.
-pub fn to(records: [Id], graph: Graph, sources: Groups, out_of_reach: BitSet) -> List<Link> {
+pub fn to(records: BitSet, graph: Graph, sources: Groups, goes: BitSet) -> List<Link> {
   var finder = Finder {
     sources,
-    seen: copy out_of_reach,
+    goes,
+    seen: copy graph.permanent,
     reached: copy graph.permanent,
     last_waiting: List.filled(graph.record_count(), u32(0)),
   }
 
-  finder.reached.remove_all(out_of_reach)
-  finder.seen.add_all(graph.permanent)
-  for at, record in records {
-    if records.get(at + 2 * fetch_distance) is some(later) { sources.prefetch_start(later) }
-    if records.get(at + fetch_distance) is some(later) { sources.prefetch_ends(later) }
-    finder.search_from(record)
-  }
-
+  finder.reached.remove_all(goes)
+  for batch in records.list().chunks(batch_size) { finder.search_from(batch) }
   take finder.links
 }
 
@@ -35,10 +30,10 @@ pub fn to(records: [Id], graph: Graph, sources: Groups, out_of_reach: BitSet) ->
 // to be.
 type Finder {
   sources: read Groups,
+  goes: read BitSet,
   seen: BitSet,
   reached: BitSet,
   links: List<Link> = [],
-  unsearched: List<Id> = [],
   waiting: List<Waiting> = [],
   last_waiting: List<u32>,  // for each record, the number of the last link that waits for it
 }
@@ -46,21 +41,40 @@ type Finder {
 // They're numbered from 1, so 0 stands for none.
 data Waiting { link: Link, previous: u32 }
 
-inline fn Finder.search_from(edit self, start: Id) {
-  if @seen.add(start) { @unsearched.push(start) }
-  while @unsearched.pop() is some(record) {
-    ends = @sources.of(record)
-    if ends.first_where(end => @reached.has(id_of(end))) is some(end) {
-      @reach(link_from(end, record))
-      continue
+simd fn Finder.search_from(edit self, starts: [Size]) {
+  sources = @sources
+  var round = starts.map(id => Id(id)), next_round = List<Id>(), groups = List<[End]>()
+  round.retain(id => @seen.add(id))
+  while not round.is_empty() {
+    for record in round {
+      sources.prefetch_start(record)
+      @last_waiting.prefetch(record)
     }
 
-    for end in ends {
-      holder = id_of(end)
-      @waiting.push(Waiting { link: link_from(end, record), previous: @last_waiting[holder] })
-      @last_waiting[holder] = u32(@waiting.size)
-      if @seen.add(holder) { @unsearched.push(holder) }
+    groups.clear()
+    for record in round {
+      ends = sources.of(record)
+      ends.prefetch(0)
+      groups.push(ends)
     }
+
+    for at, record in round { @search(record, groups[at], edit next_round) }
+    swap(edit round, edit next_round)
+    next_round.clear()
+  }
+}
+
+inline fn Finder.search(edit self, record: Id, holders: [End], edit unsearched: List<Id>) {
+  if holders.first_where(end => @reached.has(id_of(end))) is some(end) {
+    return @reach(link_from(end, record))
+  }
+
+  for end in holders {
+    holder = id_of(end)
+    if @goes.has(holder) { continue }
+    @waiting.push(Waiting { link: link_from(end, record), previous: @last_waiting[holder] })
+    @last_waiting[holder] = u32(@waiting.size)
+    if @seen.add(holder) { unsearched.push(holder) }
   }
 }
 

@@ -1,21 +1,29 @@
 // The part of the audit that checks that nothing stays which should have gone.
 import bitset { BitSet }
 import ./consequences
+import ./flags { set_of }
 import ./graph { Graph, Link }
 import ./names { Id }
 import ./rules { is_in_reach, leaves_nothing_behind }
 
-// `routes` are the links by which the tracer says that the shared survivors are in reach.
-pub fn may_stay(graph: Graph, requested: [Id], goes: BitSet, routes: [Link]) -> Bool {
+// `find_routes` offers the links by which some records are in reach, and isn't trusted.
+pub fn may_stay(
+  graph: Graph,
+  requested: [Id],
+  goes: BitSet,
+  find_routes: pure fn(BitSet) -> List<Link>,
+) -> Bool {
   claim if result { leaves_nothing_behind(graph, requested, goes) }
 
   if not requested.all(id => goes.has(id)) { return false }
-  reached = reached_by(graph, goes, routes) else return false
-  left_behind = graph.links_with(:source, goes, link => {
-    link.holds() & (not goes.has(link.target())) & (link.owns() | (not reached.has(link.target())))
-  })
+  leaving = graph.links_with(:source, goes, link => link.holds() & (not goes.has(link.target())))
+  var spared = set_of([], graph.record_count())
+  for link in leaving {
+    if link.owns() { return false }
+    spared.add(link.target())
+  }
 
-  left_behind.is_empty()
+  reached_by(graph, goes, find_routes(spared)) is some(reached) and reached.has_all(spared)
 }
 
 // Returns none unless each link is the graph's, and leads on from the earlier ones to a survivor.

@@ -12,7 +12,12 @@ const vase: Id = 3
 fn accepts(links: Str, routes: [(Id, Kind, Id)] = [], others: [Id] = []) -> Bool {
   graph = graph_file.parse("permanent root\nrecord show\nrecord case\nrecord vase\n{links}")
   goes = set_of([show] + others, graph.record_count())
-  may_stay(graph, [show], goes, routes.map(((source, kind, target)) => Link(source, kind, target)))
+  may_stay(
+    graph,
+    [show],
+    goes,
+    _ => routes.map(((source, kind, target)) => Link(source, kind, target)),
+  )
 }
 
 const in_a_case = "show shares vase\nroot owns case\ncase shares vase"
@@ -23,7 +28,7 @@ test "a shared record may stay if there's a route to it" {
 }
 
 test "a requested or owned record can't stay, even in reach" {
-  expect not may_stay(graph_file.parse("permanent root"), [root], set_of([], 1), [])
+  expect not may_stay(graph_file.parse("permanent root"), [root], set_of([], 1), _ => [])
   expect not accepts("show owns vase\nroot shares vase", [(root, :shares, vase)])
 }
 

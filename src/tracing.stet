@@ -18,12 +18,11 @@ import bitset { BitSet }
 import parallel
 import ./flags { set_of }
 import ./forecasts { Doubt, Forecasts, Outcome, Scene, Verdict }
-import ./graph { Graph, Link, id_of, is_share }
+import ./graph { Graph, id_of, is_share }
 import ./groups { Groups }
 import ./holds { Holds }
 import ./marking
 import ./names { Id }
-import ./routes
 
 // The record in a reason is always an earlier loss.
 pub type Reason = requested | owned_by(Id) | shared_by(Id)
@@ -37,7 +36,7 @@ pub data Trace {
   losses: List<Loss>,
   goes: BitSet,
   findings: List<Finding>,  // for the audit. It leaves out a record that was lost there and then
-  routes: List<Link>,       // for the audit, to the records that lose a sharer and stay
+  sources: Groups,          // for the audit, which looks for routes in them
 }
 
 // The cores share out the work once `long_queue` doubts or losses are waiting, in batches of about
@@ -65,10 +64,8 @@ pub fn trace_losses(
     tracer.sweep(marking.out_of_reach(graph, holds.targets, tracer.goes, edit trail))
   }
 
-  tracer.spared.remove_all(tracer.goes)
-  spared = tracer.spared.list().map(id => Id(id))
   Trace {
-    routes: routes.to(spared, graph, holds.sources, tracer.out_of_reach),
+    sources: holds.into_sources(),
     losses: take tracer.losses,
     goes: take tracer.goes,
     findings: take tracer.findings,
@@ -100,7 +97,6 @@ fn Queue.waiting(self) -> [Doubt] { @doubts[@next..] }
 type Tracer {
   goes: BitSet,
   out_of_reach: BitSet,  // what's in it is certain, but it's only complete just after a marking
-  spared: BitSet,        // those that were in reach when they were doubted
   steps_left: Int = 0,   // until the next marking
   queues: [Queue; level_count] = [Queue {}; level_count],
   losses: List<Loss> = [],
@@ -113,8 +109,7 @@ type Tracer {
 data Setting { permanent: read BitSet, holds: read Holds, pace: Pace }
 
 fn Tracer.new(record_count: Size) -> Tracer {
-  empty = set_of([], record_count)
-  Tracer { goes: empty, out_of_reach: empty, spared: empty }
+  Tracer { goes: set_of([], record_count), out_of_reach: set_of([], record_count) }
 }
 
 inline fn Tracer.lowest_level(self, below: Int) -> Level? {
@@ -219,7 +214,7 @@ inline fn Tracer.conclude(edit self, level: Level, doubt: Doubt, outcome: (Verdi
   @queues[level].next += 1
   @steps_left -= outcome.1
   match outcome.0 {
-    :in_reach => @spared.add(doubt.record)
+    :in_reach => {}
     :out_of_reach => @lose(doubt.record, :shared_by(doubt.sharer))
     :undecided => @queues[level + 1].doubts.push(doubt)
   }
@@ -326,11 +321,7 @@ fn Tracer.sweep(edit self, take unmarked: BitSet) {
   for level in 0..level_count {
     queue = replace(edit @queues[level], Queue {})
     for doubt in queue.waiting() {
-      if @out_of_reach.has(doubt.record) {
-        @lose(doubt.record, :shared_by(doubt.sharer))
-      } else {
-        @spared.add(doubt.record)
-      }
+      if @out_of_reach.has(doubt.record) { @lose(doubt.record, :shared_by(doubt.sharer)) }
     }
   }
 }
