@@ -37,6 +37,9 @@ pub type Link { source_end: End, target_end: End }
 pub fn Link.new(source: Id, kind: Kind, target: Id) -> Link {
   require source < kind_bit, target < kind_bit
 
+  // The rules and the code both read links through these three, so they can't be left unchecked.
+  claim result.source() == source and result.kind() == kind and result.target() == target
+
   Link { source_end: source + source_mark(kind), target_end: target + target_mark(kind) }
 }
 
