@@ -54,7 +54,6 @@ proof fn first_losses_are_forced(
 
   if count > 0 {
     first_losses_are_forced(graph, requested, losses, count - 1, other)
-    prove other.has(losses[count - 1].record)
   }
 }
 

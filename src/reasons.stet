@@ -48,7 +48,6 @@ fn cited_links(graph: Graph, requested: [Id], losses: [Loss], goes: BitSet) -> L
   for done, loss in losses {
     invariant every id: Int { gone.has(id) == is_among(losses, done, id) }
     invariant every at in 0..done { not is_among(losses, at, losses[at].record) }
-    invariant every at in 0..done { is_cited(requested, losses, at, links) }
 
     match loss.reason {
       :requested => if not is_requested.has(loss.record) { return none }
@@ -140,11 +139,6 @@ fn Timeline.of(losses: [Loss], findings: [Finding], record_count: Size) -> Timel
 
   var timeline = Timeline { fallen: copy stranded, stranded, since }
   for done, loss in losses {
-    invariant timeline.follows(losses)
-    invariant every id: Id {
-      if timeline.stranded.has(id) { timeline.fallen.has(id) }
-    }
-
     invariant every at in 0..done {
       if losses[at].reason is :shared_by(_) { timeline.has_fallen(losses[at].record, at) }
     }

@@ -40,6 +40,7 @@ fn reached_by(graph: Graph, goes: BitSet, routes: [Link]) -> BitSet? {
   }
 
   for link in routes {
+    // The prover finds this by itself. It's here for the reader.
     invariant are_in_reach(graph, goes, reached)
 
     if not reached.has(link.source()) or goes.has(link.target()) { return none }
