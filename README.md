@@ -38,33 +38,40 @@ It's UTF-8 text, with one statement on each line, in any order. A name is one wo
 A record is *in reach* if owning and sharing links lead to it from a permanent record, through records that stay.
 
 ## What's proved
-These are about the graph and the plan once they've been read.
-- A plan is refused exactly when it would remove something that a surviving record protects, or a permanent record that you didn't name. `apply` replaces the file only after a check that no such plan passes.
-- When a plan is applied, the lines chosen for removal are exactly those of the listed records and the links to and from them. No link that stays loses the record at either end. Recalling what each line says, and copying those that stay, is only tested.
-- `plan` writes no file.
+These are about the graph and the saved plan once they've been read, and the plan before it's printed.
+- A plan is refused exactly when it would remove something that a surviving record protects, or a permanent record that you didn't name.
+- A plan's links to cut are just those from a record that stays to one that goes.
+- `apply` replaces the file only after checking the records that the saved plan lists against the graph that it read. The new file is made from that same graph and list, and nothing else in the program replaces a file. `plan` writes none.
+- That check passes only if the list has exactly the plan's losses and the plan isn't refused. It never calls such a list out of date.
+- The lines chosen for removal are exactly those of the listed records and the links to and from them. The link lines among which it chooses are the very links that the plan was made from. So no link that stays loses the record at either end, and no protection is cut unless its protector goes.
+- When the new file is written a piece at a time, it takes the old one's place only after it's been written and synced, and a last look has found the old one's size, time and identity unchanged.
 
 ## What's checked on every run
-A proved check looks at each plan, and the program stops before it prints or applies one that breaks either of these rules.
-- What you name goes, and so does all that's owned by a record that goes.
+The search for the losses isn't proved. A proved audit looks at each plan, and the program stops before it prints or applies one that breaks any of these rules. src/rules.stet has their exact words.
+- What you name goes. So does all that's owned by a record that goes, and all that's shared by one and is out of reach.
+- Nothing else goes: the losses are the fewest that meet that rule.
+- Each loss is listed once, with a true reason. You named it, or a loss higher up owns it, or one higher up shares it and the losses above it have already put it out of reach. So the reasons lead back to a record that you named.
 - A shared record stays while any reachable sharer remains, unless it or its owner is deleted.
+- A record that was in reach either goes or is still in reach.
 
 ## What's only tested
-- That the losses are no more and no fewer than the rules call for, and that each reason is true. They're compared with a slow model, on thousands of random graphs and on every way to own and share among three records and a permanent one.
-- Reading the files, looking up names, printing the plan and copying the lines that stay. src/plain.tests is a plain version of the whole program, and the two have to print and save the same bytes, for tidy, untidy and damaged files.
-- That an up-to-date plan is accepted, and that one that's stale or cut short isn't.
-- That a kill, a power loss or a failing disk leaves the old graph file or the new one, that runs at the same time take turns, and that a graph that's changed during a run isn't mixed with the old one.
+- That the search finds the right plan and the audit accepts it, so that the program doesn't stop. The losses are compared with a slow model, on thousands of random graphs and on every way to own and share among three records and a permanent one.
+- Reading the files, which includes finding each line's record or link and refusing a link to an undeclared name. Also printing the plan and what's in its way, and copying the chosen lines in order. src/plain.tests is a plain version of the whole program, and the two have to print and save the same bytes, for tidy, untidy and damaged files.
+- That a plan that's cut short isn't accepted.
+- That a kill, a power loss or a failing disk leaves the old graph file or the new one, and that runs at the same time take turns.
+- That a graph or a plan that's changed during a run isn't mixed with the old one, even if it keeps its size. NOTES.md says which changes can't be noticed.
 
 ## Speed
 A large graph is read a piece at a time on all cores, and its text isn't kept in memory. Set `STET_CORES` to use fewer, which doesn't change the plan.
 
-These are for a catalogue of 4 million records and 10 million links (545 MB), on four cores. One core takes three to four times as long. slow/catalogue.py makes the graphs and times them.
+These are for a catalogue of 4 million records and 10 million links (545 MB), on four cores. One core takes three to four times as long, and a busy machine can add half. slow/catalogue.py makes the graphs and times them.
 
 | Run | Lines in order | Shuffled | Memory |
 |-|-:|-:|-:|
-| `plan` one exhibition | 0.25 s | 0.30 s | 235 MB |
-| `plan` a recent decade, which is refused | 0.36 s | 0.44 s | 365 MB |
-| `plan` three old decades, a quarter of the records | 0.48 s | 0.58 s | 375 MB |
-| `apply` that plan | 0.75 s | 0.85 s | 370 MB |
+| `plan` one exhibition | 0.15 s | 0.18 s | 260 MB |
+| `plan` a recent decade, which is refused | 0.25 s | 0.27 s | 370 MB |
+| `plan` three old decades, a quarter of the records | 0.32 s | 0.45 s | 385 MB |
+| `apply` that plan | 0.47 s | 0.57 s | 390 MB |
 
 A graph that comes from a pipe is kept in memory whole. So is one that `apply` reaches through a symbolic link, which then takes 1.5 s and 1.4 GB.
 
