@@ -41,10 +41,10 @@ A record is *in reach* if owning and sharing links lead to it from a permanent r
 These are about the graph and the saved plan once they've been read, and the plan before it's printed.
 - A plan is refused exactly when it would remove something that a surviving record protects, or a permanent record that you didn't name.
 - A plan's links to cut are just those from a record that stays to one that goes.
-- `apply` replaces the file only after checking the records that the saved plan lists against the graph that it read. The new file is made from that same graph and list, and nothing else in the program replaces a file. `plan` writes none.
+- `apply` replaces the file only after checking the records that the saved plan lists against the graph that it read. The new file is made from that same graph and list. Nothing but `apply` changes a file, so `plan` writes none.
 - That check passes only if the list has exactly the plan's losses and the plan isn't refused. It never calls such a list out of date.
 - The lines chosen for removal are exactly those of the listed records and the links to and from them. The link lines among which it chooses are the very links that the plan was made from. So no link that stays loses the record at either end, and no protection is cut unless its protector goes.
-- When the new file is written a piece at a time, it takes the old one's place only after it's been written and synced, and a last look has found the old one's size, time and identity unchanged.
+- When the new file is written a piece at a time, it takes the old one's place only after it's been synced, and a last look has found the old one's size, time and identity unchanged.
 
 ## What's checked on every run
 The search for the losses isn't proved. A proved audit looks at each plan, and the program stops before it prints or applies one that breaks any of these rules. src/rules.stet has their exact words.
