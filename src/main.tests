@@ -315,6 +315,28 @@ test "apply sees a change to the graph, up to the instant before it replaces tha
   })
 }
 
+// Rewrites the file and puts its time back, as `cp -p` or `rsync --inplace -t` can.
+fn write_backdated(name: Str, contents: Str) {
+  path: Path = "./{name}"
+  main_host().edit_disk(disk => {
+    with Fs, Disk, FileInfo, FileControl = edit disk {
+      was = file_details.metadata(path, follow: true) else panic("it's there")
+      Fs.write_file(name, contents)
+      file_details.set_times(path, was.modified, was.accessed)
+    }
+  })
+}
+
+test "lines that trade places during apply aren't taken for each other" with scenarios {
+  with_museum(() => {
+    (goes, stays) = ("record nile-1998\n", "record gold-2026\n")
+    edited = museum.replace(goes, "?").replace(stays, goes).replace("?", stays)
+    for ending in endings_of("apply museum nile", () => write_backdated("museum", edited)) {
+      expect [applied(museum), applied(edited), edited].has(try ending.graph)
+    }
+  })
+}
+
 test "a plan file that's changed while apply reads it changes nothing" with scenarios {
   // The first keeps the file's size.
   edited = each(nile_plan.replace("remove nile-label", "unlink nile-label"), "total: nothing\n")
