@@ -1,5 +1,6 @@
 // These tests run the real main on a simulated machine.
 import file_details
+import random
 import sim
 import tasks
 import server/scenarios {
@@ -267,6 +268,29 @@ fn ending_with(graph: Str, command: Str) -> Ending {
 
 fn applied(graph: Str) -> Text { plain.apply(graph, nile_plan).utf8_lossy() }
 
+// What a write does to a file's times.
+type Dating =
+  | dated
+  | backdated  // it puts the time of modification back, as `cp -p` can
+  | undated    // they stay, as within a tick of the disk's clock, or through a mapping
+
+fn rewrite(name: Str, contents: Str, dating: Dating) {
+  main_host().edit_disk(disk => {
+    with Fs, Disk, FileInfo, FileControl = edit disk {
+      was = file_details.metadata("./{name}", follow: true) else panic("it's there")
+      if dating is :undated {
+        Fs.files[name] = copy contents.bytes
+      } else {
+        Fs.write_file(name, contents)
+      }
+
+      if dating is :backdated {
+        file_details.set_times("./{name}", was.modified, was.accessed)
+      }
+    }
+  })
+}
+
 // All but the first keep the file's size.
 table Edit   | before: Str           | after: Str {
   lengthen   | "# A small"           | "record new\nnew mentions barge-photo\n# A small"
@@ -276,7 +300,7 @@ table Edit   | before: Str           | after: Str {
 }
 
 test "a plan is for the old graph or the new one, if that's changed meanwhile" with scenarios {
-  (change, command) = (each(Edit.all), "plan museum nile-1998")
+  (change, dating, command) = (each(Edit.all), each(Dating.all), "plan museum nile-1998")
   with_museum(() => {
     edited = museum.replace(change.before, change.after)
     expect edited != museum and (change is :lengthen or edited.size == museum.size)
@@ -284,14 +308,14 @@ test "a plan is for the old graph or the new one, if that's changed meanwhile" w
     seen = ending_with(edited, command)
     expect seen.result.stdout == plain.plan(edited, ["nile-1998"])
     too_late = Ending { result: CommandResult { stdout: nile_plan }, graph: edited }
-    endings = endings_of(command, () => write_file("museum", edited))
+    endings = endings_of(command, () => rewrite("museum", edited, dating))
     expect endings.first() == seen and endings.all(ending => ending == seen or ending == too_late)
   })
 }
 
 test "apply sees a change to the graph, up to the instant before it replaces that" with scenarios {
   set_time_limit(120s)
-  (change, path) = (each(Edit.all), each("museum", "link"))
+  (change, path, dating) = (each(Edit.all), each("museum", "link"), each(Dating.dated, :backdated))
   with_museum(() => {
     main_host().edit_disk(disk => {
       with Fs, Disk, FileInfo, FileControl = edit disk {
@@ -306,7 +330,7 @@ test "apply sees a change to the graph, up to the instant before it replaces tha
     expect seen.graph == if change is :protect { edited } else { applied(edited) }
     expect lost.graph == applied(museum)
 
-    var endings = endings_of(command, () => write_file("museum", edited))
+    var endings = endings_of(command, () => rewrite("museum", edited, dating))
 
     // Only the rename comes after the last look, or by a link, std's last few steps as well.
     expect endings.count(ending => ending == lost) == if path == "link" { 5 } else { 1 }
@@ -315,31 +339,38 @@ test "apply sees a change to the graph, up to the instant before it replaces tha
   })
 }
 
-// Rewrites the file and puts its time back, as `cp -p` or `rsync --inplace -t` can.
-fn write_backdated(name: Str, contents: Str) {
-  path: Path = "./{name}"
-  main_host().edit_disk(disk => {
-    with Fs, Disk, FileInfo, FileControl = edit disk {
-      was = file_details.metadata(path, follow: true) else panic("it's there")
-      Fs.write_file(name, contents)
-      file_details.set_times(path, was.modified, was.accessed)
-    }
-  })
-}
-
 test "lines that trade places during apply aren't taken for each other" with scenarios {
   with_museum(() => {
     (goes, stays) = ("record nile-1998\n", "record gold-2026\n")
     edited = museum.replace(goes, "?").replace(stays, goes).replace("?", stays)
-    for ending in endings_of("apply museum nile", () => write_backdated("museum", edited)) {
+    for ending in endings_of("apply museum nile", () => rewrite("museum", edited, :backdated)) {
       expect [applied(museum), applied(edited), edited].has(try ending.graph)
     }
+  })
+}
+
+test "two versions of a graph are never mixed, even if only their bytes differ" with scenarios {
+  set_time_limit(120s)
+  (seed, command) = (each(0..8), each("plan museum nile-1998", "apply museum nile"))
+  with_museum(() => {
+    var lines = museum.lines(), rng = random.new(seed)
+    rng.shuffle(edit lines)
+    edited = lines.join("\n") + "\n"
+    expect edited.size == museum.size
+
+    (seen, unseen) = (ending_with(edited, command), ending_with(museum, command))
+    too_late = Ending { ..unseen, graph: edited }
+    var endings = endings_of(command, () => rewrite("museum", edited, :undated))
+    endings.dedup()
+    expect endings
+      == if command.starts_with("plan") { [seen, too_late] } else { [seen, unseen, too_late] }
   })
 }
 
 test "a plan file that's changed while apply reads it changes nothing" with scenarios {
   // The first keeps the file's size.
   edited = each(nile_plan.replace("remove nile-label", "unlink nile-label"), "total: nothing\n")
+  dating = each(Dating.dated, :backdated)
   with_museum(() => {
     too_late = ending_with(museum, "apply museum nile")
     write_file("nile", edited)
@@ -349,7 +380,7 @@ test "a plan file that's changed while apply reads it changes nothing" with scen
       graph: museum,
     }
 
-    var endings = endings_of("apply museum nile", () => write_file("nile", edited))
+    var endings = endings_of("apply museum nile", () => rewrite("nile", edited, dating))
     endings.dedup()
     expect endings == [seen, noticed, too_late]
   })
