@@ -36,6 +36,8 @@
 - If another program changes the graph file while it's being read, the command starts again with the
   new one. If it changes the plan file while `apply` is reading that, `apply` exits with 2 and
   changes nothing.
-- Such a change is noticed by the file's size, time and identity. So one that keeps all three can be
-  missed, as can a change to the graph in the instant before `apply` replaces it, which is then lost.
+- Such a change is noticed by the file's size, identity and two times, so a `chmod` or a rename counts
+  as one. A graph's text is also compared between its readings, by checksums.
+- A change to the graph is lost if it comes in the instant before `apply` replaces that, or comes
+  after the last reading and moves neither time, as a write through a mapping may not.
 - A plan can be applied only once, since its records are then missing.

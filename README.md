@@ -44,7 +44,7 @@ These are about the graph and the saved plan once they've been read, and the pla
 - `apply` replaces the file only after checking the records that the saved plan lists against the graph that it read. The new file is made from that same graph and list. Nothing but `apply` changes a file, so `plan` writes none.
 - That check passes only if the list has exactly the plan's losses and the plan isn't refused. It never calls such a list out of date.
 - The lines chosen for removal are exactly those of the listed records and the links to and from them. The link lines among which it chooses are the very links that the plan was made from. So no link that stays loses the record at either end, and no protection is cut unless its protector goes.
-- When the new file is written a piece at a time, it takes the old one's place only after it's been synced, and a last look has found the old one's size, time and identity unchanged.
+- When the new file is written a piece at a time, it takes the old one's place only after it's been synced, and a last look has found the old one's size, times and identity unchanged. Lines are only copied from a piece that has the checksum which the graph keeps for it.
 
 ## What's checked on every run
 The search for the losses isn't proved. A proved audit looks at each plan, and the program stops before it prints or applies one that breaks any of these rules. src/rules.stet has their exact words.
@@ -59,7 +59,7 @@ The search for the losses isn't proved. A proved audit looks at each plan, and t
 - Reading the files, which includes finding each line's record or link and refusing a link to an undeclared name. Also printing the plan and what's in its way, and copying the chosen lines in order. src/plain.tests is a plain version of the whole program, and the two have to print and save the same bytes, for tidy, untidy and damaged files.
 - That a plan that's cut short isn't accepted.
 - That a kill, a power loss or a failing disk leaves the old graph file or the new one, and that runs at the same time take turns.
-- That a graph or a plan that's changed during a run isn't mixed with the old one, even if it keeps its size. NOTES.md says which changes can't be noticed.
+- That a graph or a plan that's changed during a run isn't mixed with the old one, even if it keeps its size and its time is put back. For a graph, that's so even if only its bytes change. NOTES.md says which changes can't be noticed.
 
 ## Speed
 A large graph is read a piece at a time on all cores, and its text isn't kept in memory. Set `STET_CORES` to use fewer, which doesn't change the plan.

@@ -8,7 +8,7 @@ import tasks
 import ./draft { Draft }
 import ./graph { Graph }
 import ./graph_file
-import ./input { Input }
+import ./input { Input, Stamp }
 import ./pieces { Piece, Pieces, usual_piece_size }
 import ./removal { Listing }
 import ./saved_plan
@@ -19,8 +19,8 @@ pub fn apply(path: Path, plan: Input) {
     last fill(filled, file, planned, removed) returned _
       and identical(filled, draft)
       and is_checked(file, plan, planned, removed)
-      and file is :file(_, stat)
-      and stat == original
+      and file is :file(_, stamp)
+      and stamp == original
       and fill.calls.size == 1
       and Draft.sync returned _
   }
@@ -56,7 +56,7 @@ pub fn apply(path: Path, plan: Input) {
       return apply_in_memory(path, plan)
     }
 
-    if original is some(stat) and draft.publish_if_still(stat) { return }
+    if original is some(stamp) and draft.publish_if_still(stamp) { return }
     draft.discard()
   }
 
@@ -79,7 +79,7 @@ spec fn is_checked(file: Input, plan: Input, graph: Graph, removed: BitSet) -> B
 
 // This is the usual way, which never has much of the file in memory. It fills and syncs the draft,
 // and returns what the file was like, or none if it leaves the job to the other way.
-fn prepare(draft: Draft, path: Path, plan: Input) -> io.Stat? {
+fn prepare(draft: Draft, path: Path, plan: Input) -> Stamp? {
   file = Input.open(path)
   :file(_, original) = file else return none
   (graph, listing) = read_both(file, plan, usual_piece_size)
@@ -179,6 +179,12 @@ fn kept_of(pieces: Pieces, first: Size, graph: Graph, removed: BitSet) -> List<L
         and identical(without, removed)
     }
 
+    // The flags are only used on the text that they were chosen for.
+    claim before Piece.keep_lines(text, _) {
+      if pieces.file is :file(..) { graph.checksums.get(number) == text.checksum() }
+    }
+
+    pieces.check_unchanged(piece, graph.checksums[number])
     piece.keep_lines(removal.lines_that_stay(graph.parts[number], removed))
   })
 }

@@ -2,8 +2,10 @@
 //
 // These are the steps of `io.update`, which can't be used itself since it holds the whole file in
 // memory and starts no cores. A draft holds the file's turn in the same way.
+import file_details
 import io
 import system { Disk, FsError, OpenFile }
+import ./input { Stamp }
 
 pub type Draft {
   path: Path,
@@ -49,11 +51,13 @@ pub fn Draft.sync(self) {
 
 // Replaces the file, unless something else has changed it since it was `original`, and returns
 // whether it did. The draft has to have been synced.
-pub fn Draft.publish_if_still(self, original: io.Stat) -> Bool {
-  claim before Disk.publish(_, _, _) { last io.stat(@path) returned now and now == original }
+pub fn Draft.publish_if_still(self, original: Stamp) -> Bool {
+  claim before Disk.publish(_, _, _) {
+    last file_details.metadata(@path, true) returned some(now) and Stamp.of(now) == original
+  }
 
-  today = io.stat(@path) catch _ { return false }
-  if today != original { return false }
+  today = file_details.metadata(@path, follow: true) catch _ { return false }
+  if today.map(Stamp.of) != original { return false }
   outcome = Disk.publish(@file, false, false)
   if outcome is not :done {
     @discard()

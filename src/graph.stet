@@ -138,8 +138,9 @@ pub fn Part.lines(self) -> List<Line> {
 pub data Graph {
   names: Names,
   permanent: BitSet,
-  parts: List<Part>,  // in the file's order
-  hold_count: Size,   // of the links that own or share
+  parts: List<Part>,     // in the file's order
+  checksums: List<u32>,  // of the text that each part was read from
+  hold_count: Size,      // of the links that own or share
 }
 
 pub fn Graph.record_count(self) -> Size { @names.count() }

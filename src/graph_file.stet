@@ -57,12 +57,15 @@ pub fn parse(contents: [u8], piece_size: Size = usual_piece_size) -> Graph {
 // wrong by itself, the first repeated declaration, or the first name that has none.
 pub fn read(file: Input, piece_size: Size = usual_piece_size) -> IndexedGraph {
   pieces = Pieces { file, piece_size }
-  Census { shelves, drafts, permanent, .. } = cores.fold(
+  Census { shelves, drafts, permanent, checksums, .. } = cores.fold(
     pieces.runs(),
     :in_order,
     Census { file_size: file.size() },
-    first => pieces.map_run(first, (_, piece) => record_lines.survey(piece)),
-    (edit census, take surveys) => for survey in take surveys { census.add(survey) },
+    first => pieces.map_run(first, (_, piece) => (record_lines.survey(piece), piece.checksum())),
+    (edit census, take surveys) => for (survey, checksum) in take surveys {
+      census.add(survey)
+      census.checksums.push(checksum)
+    },
   )
 
   declared = Names.of(shelves)
@@ -73,6 +76,7 @@ pub fn read(file: Input, piece_size: Size = usual_piece_size) -> IndexedGraph {
     :in_order,
     Finished {},
     (take run) => pieces.map_run(run[0].number, (number, piece) => {
+      pieces.check_unchanged(piece, checksums[number])
       finish(edit run[number % pieces_per_run], piece, declared, index)
     }),
     (edit finished, take results) => for (part, undeclared) in take results {
@@ -91,6 +95,7 @@ pub fn read(file: Input, piece_size: Size = usual_piece_size) -> IndexedGraph {
     names: declared,
     permanent: set_of(permanent_ids, record_count),
     parts,
+    checksums,
     hold_count,
   }
 
@@ -103,6 +108,7 @@ type Census {
   shelves: Shelves = Shelves.new(),
   permanent: List<(names.Shelf, u32)> = [],  // each one's shelf, and its position there
   drafts: Deque<Draft> = Deque(),
+  checksums: List<u32> = [],
   line_count: Size = 0,
 }
 

@@ -1,29 +1,42 @@
 // A file that's read a piece at a time, by any core.
+import file_details
 import io
+import system { FileTime }
+import unix { Metadata }
+
+// What shows that a file has changed. A program can put `modified` back, but not `changed`.
+pub data Stamp { size: Size, modified: FileTime, changed: FileTime, device: Int, inode: Int }
+
+pub fn Stamp.of(metadata: Metadata) -> Stamp {
+  Metadata { size, modified, changed, device, inode, .. } = metadata
+  Stamp { size, modified, changed, device, inode }
+}
 
 // A pipe can only be read once, so what comes from one is kept in memory.
-pub type Input = file(io.File, io.Stat) | memory(List<u8>)
+pub type Input = file(io.File, Stamp) | memory(List<u8>)
 
 pub fn Input.open(path: Path) -> Input {
   file = io.open(path)
-  stat = file.stat()
+  metadata = file_details.metadata_of(file)
 
   // Some special files claim to be empty.
-  if stat.kind is :file and stat.size > 0 { :file(file, stat) } else { :memory(file.read_all()) }
+  if metadata.kind is not :file or metadata.size == 0 { return :memory(file.read_all()) }
+  :file(file, Stamp.of(metadata))
 }
 
 pub fn Input.size(self) -> Size {
   match self {
-    :file(_, stat) => stat.size
+    :file(_, stamp) => stamp.size
     :memory(bytes) => bytes.size
   }
 }
 
-// Fails with `changed` if the file is no longer as it was when it was opened.
+// Fails with `changed` if the file's stamp is no longer the one that it was opened with.
 pub fn Input.read_into(self, at: Size, edit into: [u8]) {
   match self {
-    :file(file, stat) => if file.read_at(at, edit into) < into.size or file.stat() != stat {
-      fail file.error(:changed)
+    :file(file, stamp) => {
+      is_short = file.read_at(at, edit into) < into.size
+      if is_short or Stamp.of(file_details.metadata_of(file)) != stamp { fail file.error(:changed) }
     }
     :memory(bytes) => into.copy_from(bytes[at..at + into.size])
   }

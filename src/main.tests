@@ -363,7 +363,13 @@ test "two versions of a graph are never mixed, even if only their bytes differ" 
     var endings = endings_of(command, () => rewrite("museum", edited, :undated))
     endings.dedup()
     expect endings
-      == if command.starts_with("plan") { [seen, too_late] } else { [seen, unseen, too_late] }
+      == if command.starts_with("apply") {
+        [seen, unseen, too_late]
+      } else if plain.plan(edited, ["nile-1998"]) == nile_plan {
+        [too_late]
+      } else {
+        [seen, too_late]
+      }
   })
 }
 

@@ -1,4 +1,5 @@
 // Divides a text file into pieces of whole lines, which cores can read and work on separately.
+import crc
 import io
 import masks
 import ./input { Input }
@@ -45,6 +46,14 @@ pub fn Pieces.map_run<T: Owned, E>(self, first: Size, f: fn(Size, Piece) -> T fa
   results
 }
 
+// Fails with `changed` unless the piece is as an earlier reading found it. A file's stamp doesn't
+// show a write through a mapping, one that began earlier, or one within a tick of the disk's clock.
+pub fn Pieces.check_unchanged(self, piece: Piece, earlier_checksum: u32) {
+  claim if succeeds and @file is :file(..) { piece.checksum() == earlier_checksum }
+
+  if @file is :file(file, _) and piece.checksum() != earlier_checksum { fail file.error(:changed) }
+}
+
 // Returns where the piece's lines start and end in the buffer.
 fn Pieces.read(self, number: Size, edit buffer: List<u8>) -> (Size, Size) {
   // A line starts at the piece's own offset only if the byte before that is a newline.
@@ -77,6 +86,8 @@ fn Pieces.read(self, number: Size, edit buffer: List<u8>) -> (Size, Size) {
 pub data Piece { text: [u8], start: Size, end: Size, has_first_line: Bool, has_last_line: Bool }
 
 pub fn Piece.lines(self) -> [u8] { @text[@start..@end] }
+
+pub fn Piece.checksum(self) -> u32 { crc.crc32c(0, @text[..@end]) }
 
 const block_size = 64
 
