@@ -1,3 +1,4 @@
+import ./graph_file
 import ./names { Shelves }
 
 fn names_of(texts: [Text]) -> Names {
@@ -79,4 +80,34 @@ test "names that overflow a bucket, a region and the end of the table are found"
   crowd = List.filled_by(5000, n => "r{n}").filter(name => region_of(hash_of(name)) == region)
   expect crowd.size > 3 * bucket_size
   check_against_list(crowd[1..] + crowd[2..], [crowd[0]])
+}
+
+// A lookup may have to go through this many buckets.
+fn NameIndex.longest_crowd(self) -> Size {
+  var longest = 0, size = 0
+  for bucket in @buckets {
+    size = if bucket.has(0) { 0 } else { size + 1 }
+    longest = max(longest, size)
+  }
+
+  longest
+}
+
+fn read_names(texts: [Text]) -> graph_file.IndexedGraph {
+  graph_file.read(:memory(texts.map(text => "record {text}\n").join("").into_bytes()))
+}
+
+// Returns the names that one run keeps in the first eighth of its table.
+fn neighbors_among(texts: [Text]) -> List<Text> {
+  indexed = read_names(texts)
+  index = indexed.index
+  slots =
+    index.buckets[..index.buckets.size / 8].flat_map(bucket => bucket.filter(slot => slot != 0))
+  slots.map(slot => copy indexed.graph.name(Id(index.layout.id_in(slot))))
+}
+
+test "accession numbers that were chosen to crowd the table don't" {
+  set_time_limit(120s)
+  chosen = neighbors_among(List.filled_by(16_000, n => "OBJ-{n}"))
+  expect chosen.size > 1500 and read_names(chosen).index.longest_crowd() < 10
 }
