@@ -111,3 +111,13 @@ test "accession numbers that were chosen to crowd the table don't" {
   chosen = neighbors_among(List.filled_by(16_000, n => "OBJ-{n}"))
   expect chosen.size > 1500 and read_names(chosen).index.longest_crowd() < 10
 }
+
+test "no run shows which names will crowd the next, wherever in them they differ" {
+  set_time_limit(120s)
+  (before, after) = (each(0, 4, 8, 16, 24, 27, 40), each(0, 40))
+  chosen = neighbors_among(List.filled_by(16_000, n => {
+    "{"x".repeat(before)}{n.zero_pad(5)}{"y".repeat(after)}"
+  }))
+
+  expect chosen.size > 1500 and read_names(chosen).index.longest_crowd() < 10
+}
