@@ -54,7 +54,7 @@ fn Run.split(edit self, piece: Piece, starts: [u32], earlier: Run, index: NameIn
   loop {
     done = @put_tidy_links(piece.text, starts, done, earlier.batch)
     if done == @count { break }
-    @put_any_link(piece, starts[done], done)
+    @put_any_link(piece, starts[done], done, index)
     done += 1
   }
 
@@ -162,14 +162,14 @@ simd fn Run.put_tidy_links(
   starts.size
 }
 
-fn Run.put_any_link(edit self, piece: Piece, start: Size, link: Size) {
+fn Run.put_any_link(edit self, piece: Piece, start: Size, link: Size, index: NameIndex) {
   statement = parse_line(piece.text, start) catch why {
     fail Mistake { line: line_at(piece, start), why }
   }
 
   :link(source, kind, target) = statement else panic("the first reading took this for a link")
-  @batch.put(2 * link, piece.text, source)
-  @batch.put(2 * link + 1, piece.text, target)
+  @batch.put(2 * link, piece.text, source, index)
+  @batch.put(2 * link + 1, piece.text, target, index)
   @marks[2 * link] = source_mark(kind)
   @marks[2 * link + 1] = target_mark(kind)
 }

@@ -4,6 +4,7 @@
 // A bucket is a cache line of slots. A slot has an id in its low bits and part of the name's hash
 // in the rest, so one vector comparison nearly always picks the right one. The names are then
 // compared in full. A name whose bucket is full goes in the next that has room.
+import arrays
 import masks
 import parallel
 import xxh
@@ -25,7 +26,7 @@ pub fn Word.in_text(self, text: [u8]) -> [u8] { text[@start..][..@size] }
 
 pub type NameIndex { buckets: List<Bucket>, layout: Layout }
 
-data Layout { bucket_count: u32, id_mask: u32, tag_unit: u32 }
+data Layout { salts: Salts, bucket_count: u32, id_mask: u32, tag_unit: u32 }
 
 inline fn Layout.home_of(self, hash: u32) -> u32 { u32((u64(hash) * u64(@bucket_count)) >> 32) }
 
@@ -60,26 +61,30 @@ inline fn short_key(window: [u8], size: Shelf) -> Key {
   key
 }
 
-fn key_of(name: [u8]) -> Key {
+fn key_of(name: [u8], salts: Salts) -> Key {
   var key = [u8(0); max_short_size]
   if name.size <= max_short_size {
     key[..name.size].copy_from(name)
   } else {
-    key.store_le64(0, xxh.xxh64(name))
+    key.store_le64(0, xxh.xxh64(name, salts[0]))
   }
 
   key
 }
 
+// Each table has its own, so that names can't be chosen to crowd it. No id depends on them.
+type Salts = [u64; 4]
+
 // No UTF-8 has a byte of 0xf8 or more, so no short name can cancel half of one of these.
-const salts: [u64; 4] = [
-  0xfa76_1d64_f8bd_642f, 0xf903_7ed1_fcb4_28db, 0xfdbc_6af0_fe88_c6e3, 0xfb99_65cc_f937_4cc3,
-]
+fn draw_salts() -> Salts {
+  bytes = Random.bytes(32)
+  arrays.map([0, 8, 16, 24], at => bytes.load_le64(at) | 0xf800_0000_f800_0000)
+}
 
 inline fn product_of_halves(n: u64) -> u64 { (n & 0xffff_ffff) * (n >> 32) }
 
 // Hashes the key at this offset. Its products are all of 32 bits, so a loop of these is vectorized.
-inline fn hash_at(keys: [u8], at: Size) -> u32 {
+inline fn hash_at(keys: [u8], at: Size, salts: Salts) -> u32 {
   sum = product_of_halves(keys.load_le64(at) ^ salts[0])
     +% product_of_halves(keys.load_le64(at + 8) ^ salts[1])
     +% product_of_halves(keys.load_le64(at + 16) ^ salts[2])
@@ -87,10 +92,10 @@ inline fn hash_at(keys: [u8], at: Size) -> u32 {
   (u32.wrap(sum) ^ u32(sum >> 32)) *% 0x9e37_79b1
 }
 
-fn hash_of(name: [u8]) -> u32 { hash_at(key_of(name), 0) }
+fn hash_of(name: [u8], salts: Salts) -> u32 { hash_at(key_of(name, salts), 0, salts) }
 
 pub fn NameIndex.find(self, names: Names, name: [u8]) -> Id? {
-  hash = hash_of(name)
+  hash = hash_of(name, @layout.salts)
   id = @search(names, name, @layout.home_of(hash), @layout.tag_of(hash))
   if id == no_id { none } else { id }
 }
@@ -143,8 +148,8 @@ pub inline fn Batch.put_short(edit self, at: BatchPosition, window: [u8], size: 
   @shelves[at] = size
 }
 
-pub fn Batch.put(edit self, at: BatchPosition, text: [u8], word: Word) {
-  @keys.chunk(at, max_short_size).copy_from(key_of(word.in_text(text)))
+pub fn Batch.put(edit self, at: BatchPosition, text: [u8], word: Word, index: NameIndex) {
+  @keys.chunk(at, max_short_size).copy_from(key_of(word.in_text(text), index.layout.salts))
   @shelves[at] = shelf_for(word.size)
   @long_words[at] = word
 }
@@ -155,16 +160,16 @@ pub fn Batch.word(self, at: BatchPosition, text: [u8]) -> [u8] {
 }
 
 pub simd fn Batch.hash(edit self, index: NameIndex) {
-  @hash_keys()
   layout = index.layout
+  @hash_keys(layout.salts)
   for at in 0..batch_size {
     @homes[at] = layout.home_of(@hashes[at])
     @tags[at] = layout.tag_of(@hashes[at])
   }
 }
 
-inline fn Batch.hash_keys(edit self) {
-  for at in 0..batch_size { @hashes[at] = hash_at(@keys, at * max_short_size) }
+inline fn Batch.hash_keys(edit self, salts: Salts) {
+  for at in 0..batch_size { @hashes[at] = hash_at(@keys, at * max_short_size, salts) }
 }
 
 pub inline fn Batch.prefetch_bucket(self, at: BatchPosition, index: NameIndex) {
@@ -256,12 +261,19 @@ fn SortedBlock.in_region(self, region: Size) -> [Entry] {
 data Leftovers { repeats: List<Id> = [], spilled: List<Entry> = [] }
 
 // Also returns the ids of the names that repeat an earlier one, which are never found.
-pub fn index_of(names: Names) -> (NameIndex, List<Id>) {
+pub fn index_of(names: Names) -> (NameIndex, List<Id>) { salted_index_of(names, draw_salts()) }
+
+fn salted_index_of(names: Names, salts: Salts) -> (NameIndex, List<Id>) {
   region_size = names.count() / (region_count * names_per_bucket) + 1
   tag_unit = u32(1 << names.count().bit_width())
-  layout = Layout { bucket_count: u32(region_count * region_size), id_mask: tag_unit - 1, tag_unit }
+  layout = Layout {
+    salts,
+    bucket_count: u32(region_count * region_size),
+    id_mask: tag_unit - 1,
+    tag_unit,
+  }
 
-  blocks = parallel.map(blocks_of(names), block => sort_by_region(names, block))
+  blocks = parallel.map(blocks_of(names), block => sort_by_region(names, block, salts))
   var buckets = List.filled(layout.bucket_count, [u32(0); bucket_size])
   bounds = List.filled_by(region_count + 1, region => region * region_size)
   by_region = parallel.map_parts(edit buckets, bounds, (region, edit part) => {
@@ -302,7 +314,7 @@ fn blocks_of(names: Names) -> List<Block> {
 
 inline fn region_of(hash: u32) -> Int { Int(hash >> (32 - region_bits)) }
 
-simd fn sort_by_region(names: Names, block: Block) -> SortedBlock {
+simd fn sort_by_region(names: Names, block: Block, salts: Salts) -> SortedBlock {
   first_id = names.first_id_on(block.shelf) + Id(block.first)
   text = names.on(block.shelf)
   var batch = Batch.new(), hashes = List<u32>()
@@ -311,7 +323,7 @@ simd fn sort_by_region(names: Names, block: Block) -> SortedBlock {
     count = min(batch_size, block.count - first)
     if block.shelf == long_shelf {
       for at in 0..count {
-        hashes.push(hash_of(names.bytes_of(first_id + Id(first + at))))
+        hashes.push(hash_of(names.bytes_of(first_id + Id(first + at)), salts))
       }
 
       continue
@@ -323,7 +335,7 @@ simd fn sort_by_region(names: Names, block: Block) -> SortedBlock {
       batch.put_short(at, run[at * block.shelf..], block.shelf)
     }
 
-    batch.hash_keys()
+    batch.hash_keys(salts)
     hashes.extend(batch.hashes[..count])
   }
 

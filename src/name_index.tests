@@ -16,7 +16,7 @@ fn find_in_batches(index: NameIndex, names: Names, texts: [Text]) -> List<Id?> {
       if 0 < name.size <= max_short_size and at % 2 == 0 {
         batch.put_short(at, text.bytes[start..], name.size)
       } else {
-        batch.put(at, text, Word { start, size: name.size })
+        batch.put(at, text, Word { start, size: name.size }, index)
       }
 
       start += name.size
@@ -33,10 +33,10 @@ fn find_in_batches(index: NameIndex, names: Names, texts: [Text]) -> List<Id?> {
 }
 
 // Checks the index against a list, in which the names are numbered by shelf and then in order.
-fn check_against_list(declared: [Text], others: [Text]) {
+fn check_against_list(declared: [Text], others: [Text], salts: Salts) {
   model = declared.sorted_by(text => if text.size > 32 { 0 } else { text.size })
   names = names_of(declared)
-  (index, repeats) = index_of(names)
+  (index, repeats) = salted_index_of(names, salts)
   expect List.filled_by(names.count(), id => copy names.name(Id(id))) == model
 
   var first_ids = Map<Text, Id>(), later_ids = List<Id>()
@@ -53,33 +53,48 @@ fn check_against_list(declared: [Text], others: [Text]) {
 fn name_from(number: u8) -> Text { "é{number % 4}".pad_end(number / 6, '.') }
 
 test "names are numbered as a plain list would number them" (declared: List<u8>, others: List<u8>) {
-  check_against_list(declared.map(name_from), others.map(name_from) + ["é", "é1\u{0}", ""])
+  check_against_list(
+    declared.map(name_from),
+    others.map(name_from) + ["é", "é1\u{0}", ""],
+    draw_salts(),
+  )
 }
 
 test "many names are all found" {
   set_time_limit(120s)
-  check_against_list(List.filled_by(30_000, n => "r{n % 29_000}"), List.filled_by(999, n => "s{n}"))
+  check_against_list(
+    List.filled_by(30_000, n => "r{n % 29_000}"),
+    List.filled_by(999, n => "s{n}"),
+    draw_salts(),
+  )
 }
+
+// With these known, a test can choose names that collide.
+const known_salts: Salts = [
+  0xfa76_1d64_f8bd_642f, 0xf903_7ed1_fcb4_28db, 0xfdbc_6af0_fe88_c6e3, 0xfb99_65cc_f937_4cc3,
+]
 
 test "two names with the same hash are told apart" {
   set_time_limit(120s)
   var seen = Map<u32, Text>(), number = 100_000
-  while not seen.has(hash_of("r{number}")) {
-    seen[hash_of("r{number}")] = "r{number}"
+  while not seen.has(hash_of("r{number}", known_salts)) {
+    seen[hash_of("r{number}", known_salts)] = "r{number}"
     number += 1
   }
 
   second = "r{number}"
-  first = seen[hash_of(second)]
-  check_against_list([first], [second])
-  check_against_list([first, second, second], [])
+  first = seen[hash_of(second, known_salts)]
+  check_against_list([first], [second], known_salts)
+  check_against_list([first, second, second], [], known_salts)
 }
 
 test "names that overflow a bucket, a region and the end of the table are found" {
   region = each(0, region_count - 1)
-  crowd = List.filled_by(5000, n => "r{n}").filter(name => region_of(hash_of(name)) == region)
+  crowd = List
+    .filled_by(5000, n => "r{n}")
+    .filter(name => region_of(hash_of(name, known_salts)) == region)
   expect crowd.size > 3 * bucket_size
-  check_against_list(crowd[1..] + crowd[2..], [crowd[0]])
+  check_against_list(crowd[1..] + crowd[2..], [crowd[0]], known_salts)
 }
 
 // A lookup may have to go through this many buckets.

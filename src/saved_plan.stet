@@ -110,7 +110,7 @@ fn is_blank(line: [u8]) -> Bool {
 fn look_up(words: [Word], text: [u8], indexed: IndexedGraph) -> List<Id> {
   var batch = Batch.new(), ids = List<Id>()
   for run in words.chunks(batch_size) {
-    for at, word in run { batch.put(at, text, word) }
+    for at, word in run { batch.put(at, text, word, indexed.index) }
     _ = batch.find_all(indexed.index, indexed.graph.names, text, run.size)
     ids.extend(batch.ids[..run.size])
   }
