@@ -115,7 +115,7 @@ fn fill(draft: Draft, file: Input, graph: Graph, removed: BitSet) {
 
 fn read_both(file: Input, plan: Input, piece_size: Size) -> (Graph, Listing) {
   claim if succeeds {
-    any graph_file.read(from, _) returned indexed {
+    any graph_file.read(from, _, _) returned indexed {
       identical(from, file)
         and identical(indexed.graph, result.0)
         and any saved_plan.parse(saved, names, _) returned listing {

@@ -55,12 +55,16 @@ pub fn parse(contents: [u8], piece_size: Size = usual_piece_size) -> Graph {
 
 // A file with several mistakes is blamed for the first that isn't UTF-8, or else the first that's
 // wrong by itself, the first repeated declaration, or the first name that has none.
-pub fn read(file: Input, piece_size: Size = usual_piece_size) -> IndexedGraph {
+pub fn read(
+  file: Input,
+  piece_size: Size = usual_piece_size,
+  line_limit: Size = max_lines,
+) -> IndexedGraph {
   pieces = Pieces { file, piece_size }
   Census { shelves, drafts, permanent, checksums, .. } = cores.fold(
     pieces.runs(),
     :in_order,
-    Census { file_size: file.size() },
+    Census { file_size: file.size(), line_limit },
     first => pieces.map_run(first, (_, piece) => (record_lines.survey(piece), piece.checksum())),
     (edit census, take surveys) => for (survey, checksum) in take surveys {
       census.add(survey)
@@ -77,7 +81,7 @@ pub fn read(file: Input, piece_size: Size = usual_piece_size) -> IndexedGraph {
     Finished {},
     (take run) => pieces.map_run(run[0].number, (number, piece) => {
       pieces.check_unchanged(piece, checksums[number])
-      finish(edit run[number % pieces_per_run], piece, declared, index)
+      finish(edit run[number % pieces_per_run], piece, declared, index, line_limit)
     }),
     (edit finished, take results) => for (part, undeclared) in take results {
       finished.first_undeclared = finished.first_undeclared else undeclared
@@ -105,6 +109,7 @@ pub fn read(file: Input, piece_size: Size = usual_piece_size) -> IndexedGraph {
 // What the first reading finds.
 type Census {
   file_size: Size,
+  line_limit: Size,
   shelves: Shelves = Shelves.new(),
   permanent: List<(names.Shelf, u32)> = [],  // each one's shelf, and its position there
   drafts: Deque<Draft> = Deque(),
@@ -140,7 +145,7 @@ fn Census.add(edit self, take survey: Survey) {
 
   // A file that's too long is refused by the second reading, unless that finds an earlier mistake.
   @line_count += survey.outline.size
-  if @line_count <= max_lines {
+  if @line_count <= @line_limit {
     @shelves.add_all(survey.shelves, @file_size / 16)
     for (shelf, position) in survey.permanent {
       @permanent.push((shelf, names_before[shelf] + position))
@@ -157,15 +162,21 @@ fn Census.add(edit self, take survey: Survey) {
 }
 
 // Also returns the complaint about the piece's first name that's never declared.
-fn finish(edit draft: Draft, piece: Piece, declared: Names, index: NameIndex) -> (Part, BadGraph?) {
+fn finish(
+  edit draft: Draft,
+  piece: Piece,
+  declared: Names,
+  index: NameIndex,
+  line_limit: Size,
+) -> (Part, BadGraph?) {
   first_line = draft.lines_before + 1
-  too_long = BadGraph { line_number: max_lines + 1, problem: :too_many_lines }
+  too_long = BadGraph { line_number: line_limit + 1, problem: :too_many_lines }
   links = link_lines.read(piece, draft.link_starts.take(), declared, index) catch mistake {
-    if first_line + mistake.line > max_lines { fail too_long }
+    if first_line + mistake.line > line_limit { fail too_long }
     fail BadGraph { line_number: first_line + mistake.line, problem: problem_of(mistake.why) }
   }
 
-  if draft.lines_before + draft.outline.size > max_lines { fail too_long }
+  if draft.lines_before + draft.outline.size > line_limit { fail too_long }
   var first_ids = draft.names_before
   for shelf in 0..shelf_count { first_ids[shelf] += declared.first_id_on(shelf) }
   undeclared = links.undeclared.map(first => {

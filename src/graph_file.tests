@@ -94,3 +94,8 @@ test "a file is read as the plain version reads it, wherever its pieces are cut"
     }
   }
 }
+
+test "the newline that ends a graph's last line doesn't count as another line" {
+  file = Input.memory(copy "record a\nrecord b\n".bytes)
+  expect read(file, line_limit: 2).graph.record_count() == 2
+}
