@@ -99,3 +99,22 @@ test "the newline that ends a graph's last line doesn't count as another line" {
   file = Input.memory(copy "record a\nrecord b\n".bytes)
   expect read(file, line_limit: 2).graph.record_count() == 2
 }
+
+test "a graph is too long just when it has more lines than the limit" {
+  set_time_limit(120s)
+  piece_size = each(3, 100, usual_piece_size)
+  for seed in 0..60 {
+    contents = UntidyFile.random(seed, 6).contents
+    line_count = contents.split_inclusive('\n').size
+    file = Input.memory(copy contents)
+    expect read(file, piece_size, line_limit: line_count).graph == parse(contents, piece_size)
+    for line_limit in 0..line_count {
+      _ = read(file, piece_size, line_limit) catch BadGraph(error) {
+        expect error == BadGraph { line_number: line_limit + 1, problem: :too_many_lines }
+        continue
+      }
+
+      panic("it's too long")
+    }
+  }
+}
