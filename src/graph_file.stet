@@ -121,6 +121,7 @@ type Census {
 type Draft {
   number: Size,
   lines_before: Size,
+  line_count: Size,
   names_before: [u32; shelf_count],
   outline: List<u8>,
   link_starts: List<u32>,
@@ -144,7 +145,7 @@ fn Census.add(edit self, take survey: Survey) {
   for shelf in 0..shelf_count { names_before[shelf] = u32(@shelves.count_on(shelf)) }
 
   // A file that's too long is refused by the second reading, unless that finds an earlier mistake.
-  @line_count += survey.outline.size
+  @line_count += survey.line_count
   if @line_count <= @line_limit {
     @shelves.add_all(survey.shelves, @file_size / 16)
     for (shelf, position) in survey.permanent {
@@ -155,6 +156,7 @@ fn Census.add(edit self, take survey: Survey) {
   @drafts.push_back(Draft {
     number: @drafts.size,
     lines_before,
+    line_count: survey.line_count,
     names_before,
     outline: take survey.outline,
     link_starts: take survey.link_starts,
@@ -176,7 +178,7 @@ fn finish(
     fail BadGraph { line_number: first_line + mistake.line, problem: problem_of(mistake.why) }
   }
 
-  if draft.lines_before + draft.outline.size > line_limit { fail too_long }
+  if draft.lines_before + draft.line_count > line_limit { fail too_long }
   var first_ids = draft.names_before
   for shelf in 0..shelf_count { first_ids[shelf] += declared.first_id_on(shelf) }
   undeclared = links.undeclared.map(first => {

@@ -87,6 +87,11 @@ pub data Piece { text: [u8], start: Size, end: Size, has_first_line: Bool, has_l
 
 pub fn Piece.lines(self) -> [u8] { @text[@start..@end] }
 
+// Whether its last line is the empty one after a file's final newline, which people don't count.
+pub fn Piece.ends_with_nothing(self) -> Bool {
+  @has_last_line and (@lines() == "\n" or @lines().ends_with("\n\n"))
+}
+
 pub fn Piece.checksum(self) -> u32 { crc.crc32c(0, @text[..@end]) }
 
 const block_size = 64

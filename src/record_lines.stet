@@ -11,6 +11,7 @@ pub data Survey {
   shelves: Shelves = Shelves.new(),
   permanent: List<(Shelf, u32)> = [],  // each one's shelf, and its position there
   outline: List<u8> = [],
+  line_count: Size = 0,          // as a person would count them
   link_starts: List<u32> = [],   // in the piece's text
   first_not_utf8: Size? = none,  // a line, counting from 0
 }
@@ -31,6 +32,7 @@ pub fn survey(piece: Piece) -> Survey {
   // These two are kept until the end of the run, so they're given no spare room.
   found.link_starts = copy link_starts[..]
   found.outline = copy found.outline[..]
+  found.line_count = found.outline.size - Int(piece.ends_with_nothing())
   found
 }
 
