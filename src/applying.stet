@@ -4,6 +4,7 @@ import bitset { BitSet }
 import cores
 import file_changes
 import io
+import system { Disk, OpenFile }
 import tasks
 import ./draft { Draft }
 import ./graph { Graph }
@@ -36,17 +37,24 @@ pub fn apply(path: Path, plan: Input) {
       and found.bytes == contents
   }
 
-  // There's no third way to change it.
-  claim never uses Draft.write_at except [fill]
+  // There's no third way to change it. The update that waits for a turn has no room for any bytes.
+  claim before io.update(_, max_bytes, _, _) { max_bytes == 0 }
+  claim never uses OpenFile.write_at except [
+    fill,
+    io.update,
+    file_changes.Snapshot.replace_if_unchanged,
+  ]
   claim never uses files except [
     files.read,
     io.sync,
     file_changes.Snapshot.replace_if_unchanged,
-    Draft.begin,
-    Draft.write_at,
-    Draft.sync,
+    io.update,
+    Disk.open_to_change,
+    Disk.draft_in_turn,
+    OpenFile.write_at,
+    Disk.sync_yielding,
     Draft.publish_if_still,
-    Draft.discard,
+    Disk.unlink,
   ]
 
   if Draft.begin(path) is some(draft) {

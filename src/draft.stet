@@ -40,7 +40,9 @@ pub fn Draft.write_at(self, at: Size, bytes: [u8]) {
 
 // Other tasks run meanwhile.
 pub fn Draft.sync(self) {
-  claim if succeeds { Disk.sync_yielding returned :done }
+  claim if succeeds {
+    any Disk.sync_yielding(synced, _) returned :done { identical(synced, @file) }
+  }
 
   match Disk.sync_yielding(@file, true) {
     :done => {}
