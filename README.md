@@ -45,6 +45,7 @@ These are about the graph and the saved plan once they've been read, and the pla
 - That check passes only if the list has exactly the plan's losses and the plan isn't refused. It never calls such a list out of date.
 - The lines chosen for removal are exactly those of the listed records and the links to and from them. The link lines among which it chooses are the very links that the plan was made from. So no link that stays loses the record at either end, and no protection is cut unless its protector goes.
 - When the new file is written a piece at a time, it takes the old one's place only after it's been synced, and a last look has found the old one's size, times and identity unchanged. Lines are only copied from a piece that has the checksum which the graph keeps for it.
+- Applying succeeds only once the file has been replaced, or what stays of it has turned out to be as long as the whole.
 
 ## What's checked on every run
 The search for the losses isn't proved. A proved audit looks at each plan, and the program stops before it prints or applies one that breaks any of these rules. src/rules.stet has their exact words.

@@ -57,6 +57,13 @@ pub fn apply(path: Path, plan: Input) {
     Disk.unlink,
   ]
 
+  // It only succeeds once it has replaced the file, or found that all of it stays.
+  claim if succeeds {
+    Disk.publish returned :done
+      or file_changes.Snapshot.replace_if_unchanged returned _
+      or (last all_kept(file, _, _, _) returned kept and kept.size == file.size())
+  }
+
   if Draft.begin(path) is some(draft) {
     original = prepare(draft, path, plan) catch e {
       draft.discard()
