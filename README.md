@@ -58,7 +58,7 @@ The search for the losses isn't proved. A proved audit looks at each plan, and t
 ## What's only tested
 - That the search finds the right plan and the audit accepts it, so that the program doesn't stop. The losses are compared with a slow model, on thousands of random graphs and on every way to own and share among three records and a permanent one.
 - Reading the files, which includes finding each line's record or link and refusing a link to an undeclared name. Also printing the plan and what's in its way, and copying the chosen lines in order. src/plain.tests is a plain version of the whole program, and the two have to print and save the same bytes, for tidy, untidy and damaged files.
-- That a plan that's cut short isn't accepted.
+- That a plan that's cut short before its `total:` isn't accepted. The words after that aren't read.
 - That a kill, a power loss or a failing disk leaves the old graph file or the new one, and that runs at the same time take turns.
 - That a graph or a plan that's changed during a run isn't mixed with the old one, even if it keeps its size and its time is put back. For a graph, that's so even if only its bytes change. NOTES.md says which changes can't be noticed.
 

@@ -2,6 +2,7 @@
 import file_details
 import random
 import sim
+import system { FakeDisk }
 import tasks
 import server/scenarios {
   CommandResult, check_all_or_nothing, check_concurrent, main_host, read_file, read_file_bytes,
@@ -203,6 +204,19 @@ test "a refused, cut or edited plan changes nothing" with scenarios {
   })
 }
 
+test "a plan that's cut short is only accepted if the cut is in its total" with scenarios {
+  set_time_limit(120s)
+  with_museum(() => {
+    (losses, _) = nile_plan.cut_text("total:")
+    for size in 0..nile_plan.size {
+      write_file("nile", nile_plan[..size])
+      ending = ending_with(museum, "apply museum nile")
+      expect (ending.result.exit_code, try ending.graph)
+        == if size < losses.size + "total:".size { (2, copy museum) } else { (0, applied(museum)) }
+    }
+  })
+}
+
 test "whatever fails, the graph is the old one or the new one" with scenarios {
   with_museum(() => check_all_or_nothing("apply museum nile", reads: ["plan museum collection"]))
 }
@@ -227,6 +241,15 @@ test "the same lines stay, wherever the file's pieces are cut" {
     expect applying.after_plan(:memory(sample.contents), :memory(copy plan_text.bytes), piece_size)
       == expected
   }
+}
+
+// A false alarm would go unseen elsewhere, since the commands would just start again in memory.
+test "a file that's left alone isn't taken for a changed one, wherever its pieces are cut"
+    with Fs, Disk, FileInfo, FileControl = FakeDisk.new() {
+  Fs.write_file("museum", museum)
+  (file, plan) = (Input.open("museum"), Input.memory(copy nile_plan.bytes))
+  expect file is :file(..)
+  expect applying.after_plan(file, plan, each(2, 50, 700)) == applied(museum).bytes
 }
 
 test "a plan that removes nothing, or isn't UTF-8, changes nothing" with scenarios {
