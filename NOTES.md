@@ -11,6 +11,12 @@
 4. **Does "its owner is deleted" cover an owner that only fell out of reach?** Here it does, since
    otherwise cascading and marking would have no need to alternate. With several owners, losing any
    one is enough.
+5. **Does "quick on a million records" cover a graph that's built to be slow?** Here it doesn't. One
+   that needs thousands of rounds, each of which casts doubt on thousands of far-off records, takes
+   time that grows as size × √size (README.md has figures). The alternative is a new tracer that keeps
+   its routes between rounds, and may list the losses in another order.
+6. **May another program write to the graph during `apply`?** Here it may, but it isn't locked out, so
+   its change can be lost in the two cases below. The alternative is a lock that every writer takes.
 
 ## Rules that must always hold
 1. Nothing is removed while a surviving record protects it.
@@ -40,4 +46,7 @@
   as one. A graph's text is also compared between its readings, by checksums.
 - A change to the graph is lost if it comes in the instant before `apply` replaces that, or comes
   after the last reading and moves neither time, as a write through a mapping may not.
+- `apply` puts a new file in the graph's place, with the old one's permissions. Any other hard link
+  keeps the old graph. A run that's killed may leave a hidden draft, which the next `apply` removes.
+- `plan` exits with 141 if the reader of its output goes away, as `head` does.
 - A plan can be applied only once, since its records are then missing.

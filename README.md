@@ -83,6 +83,6 @@ These are for a million records, with the lines shuffled. test/million.py makes 
 | A museum that loses a third of its records (152 MB) | 3.0 million | 0.2 s | 0.3 s |
 | A chain a million deep | 1.0 million | 0.5 s | 0.5 s |
 | Cascading and marking alternate 333,333 times | 1.7 million | 0.4 s | 0.4 s |
-| The worst that we could build against the algorithm (slow/worst_case.sh) | 2.0 million | about 15 s | about 15 s |
+| One that's built against the algorithm (slow/worst_case.sh) | 2.0 million | about 15 s | about 15 s |
 
-The top of src/tracing.stet says how the rounds are kept cheap.
+More links make that last kind slower still: one with 11 million took 50 s to plan. The top of src/tracing.stet says how the rounds are kept cheap.
