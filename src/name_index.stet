@@ -4,7 +4,6 @@
 // A bucket is a cache line of slots. A slot has an id in its low bits and part of the name's hash
 // in the rest, so one vector comparison nearly always picks the right one. The names are then
 // compared in full. A name whose bucket is full goes in the next that has room.
-import arrays
 import masks
 import parallel
 import xxh
@@ -77,8 +76,9 @@ type Salts = [u64; 4]
 
 // No UTF-8 has a byte of 0xf8 or more, so no short name can cancel half of one of these.
 fn draw_salts() -> Salts {
-  bytes = Random.bytes(32)
-  arrays.map([0, 8, 16, 24], at => bytes.load_le64(at) | 0xf800_0000_f800_0000)
+  var salts = [u64(0xf800_0000_f800_0000); 4]
+  for edit salt in salts { salt |= Random.bytes(8).load_le64(0) }
+  salts
 }
 
 inline fn product_of_halves(n: u64) -> u64 { (n & 0xffff_ffff) * (n >> 32) }
