@@ -1,52 +1,66 @@
 # Notes
 
 ## Open questions about the spec
-1. **Should a plan sweep up records that were already out of reach?** Marking from the permanent
-   collection finds those too, but the spec promises "exactly what removing a record would take with
-   it". So they're left alone, unless a record that goes owns or shares them.
-2. **Can a permanent record go?** The spec doesn't say. It can if the curator names it. A plan that
-   would take one along unnamed, through its owner, is refused.
-3. **Does protecting a record keep it in reach?** Here it doesn't: it only forbids the removal. If a
-   protected record would lose its last reachable sharer, the plan is refused.
-4. **Does "its owner is deleted" cover an owner that only fell out of reach?** Here it does, since
-   otherwise cascading and marking would have no need to alternate. With several owners, losing any
-   one is enough.
-5. **Does "quick on a million records" cover a graph that's built to be slow?** Here it doesn't. One
-   that needs thousands of rounds, each of which casts doubt on thousands of far-off records, takes
-   time that grows as size × √size (README.md has figures). The alternative is a new tracer that keeps
-   its routes between rounds, and may list the losses in another order.
-6. **May another program write to the graph during `apply`?** Here it may, but it isn't locked out, so
-   its change can be lost in the two cases below. The alternative is a lock that every writer takes.
+1. **Is an unknown `--under` a mistake even if nothing is kept?** Alone, that option changes nothing,
+   but an unknown name is a mistake. Here it's always a mistake, so that a typo is noticed.
+2. **How should `apply` exit if an edited plan both requests and keeps a record?** Here it exits with
+   2 and names the record, as `plan` does, since no change to the graph could have caused that.
 
 ## Rules that must always hold
-1. Nothing is removed while a surviving record protects it.
+1. Nothing is removed while a surviving record protects it, even one that survives only because
+   something was kept.
 2. A shared record stays while any reachable sharer remains, unless it or its owner is deleted.
-3. What I name goes, with all that it owns and all that only it kept in reach.
+3. What I name goes, with all that it owns and all that only it kept in reach. The exception is a kept
+   record, which no owner or sharer takes, and which keeps others in reach as a permanent one does.
 4. Every loss has a true reason, and the reasons lead back to a record that I named.
 5. No permanent record goes unless I name it.
-6. Applying a plan removes exactly the listed records, and leaves no dangling links.
+6. Applying a plan removes exactly the listed records, adds exactly the listed links, and leaves no
+   dangling links.
 7. If a plan can't be applied, or the run is cut short, my file isn't left half changed.
+8. A record that a plan keeps is still there, and in reach, once the plan is applied.
 
 ## Other rules that a user would notice
-- A record that was already out of reach and stays still counts as a survivor, so its protections
-  hold. It doesn't keep what it owns or shares in reach.
-- Naming a record twice is the same as naming it once. A name that starts with `-` goes after `--`.
+- A record that was already out of reach is left alone, unless a record that goes owns or shares it.
+  It still counts as a survivor, so its protections hold. It doesn't keep what it owns or shares in
+  reach, unless it's kept.
+- Protecting a record doesn't keep it in reach. If a protected record would lose its last reachable
+  sharer and isn't kept, the plan is refused.
+- An owner that goes because it fell out of reach takes what it owns, like any other. With several
+  owners, losing any one is enough.
+- `--keep-protected` keeps each unrequested record that would go without it and that a survivor
+  protects, and as few as that allows. It does so even if keeping another would have saved the record.
+- A kept record's line names the first survivor in the graph that protects it. That can be the record
+  itself, or one that only stays because of it.
+- Each kept record that the remaining old links leave out of reach gets one link from the home. That
+  includes one that was out of reach already, or that another kept record holds. The home has to be in
+  reach by those old links, so keeping it isn't enough.
+- The `keep` lines, the `link` lines and the refusals of kept records each come in the order in which
+  the graph declares the records.
+- Naming a record twice is the same as naming it once. A name that starts with `-` goes after `--`,
+  or is joined to its option, as in `--keep=-a`.
 - Names are compared byte for byte. One can't hold control characters or begin with a byte-order
   mark. A graph has at most 2,147,483,647 lines, since ids have 32 bits.
 - A link may be repeated, or lead from a record to itself.
 - Each loss has one reason, even if several apply. It names a record that's higher up in the plan.
-- `apply` reads only which records a plan removes and which of those were requested, and needs the
-  total to be there, as its last line. So a plan outlasts any change to the graph that leaves its
-  losses the same, and a link to one of them that was added since is cut as well.
+- `apply` reads only which records a plan removes, requests and keeps, and its new links, and needs
+  the total to be there, as its last line. So a plan outlasts any change to the graph that leaves its
+  losses and new links the same, and a link to a lost record that was added since is cut as well.
+- The order of a plan's `link` lines doesn't make it out of date, but a repeated one or a second home
+  does.
 - `apply` keeps the other lines byte for byte. A comment at the end of a removed line goes with it.
+- New links go at the end of the graph, in the plan's order. Each ends with LF, even in a file that
+  uses CR LF. A last line that lacks a newline gets one only if links follow it.
 - If another program changes the graph file while it's being read, the command starts again with the
   new one. If it changes the plan file while `apply` is reading that, `apply` exits with 2 and
   changes nothing.
 - Such a change is noticed by the file's size, identity and two times, so a `chmod` or a rename counts
   as one. A graph's text is also compared between its readings, by checksums.
-- A change to the graph is lost if it comes in the instant before `apply` replaces that, or comes
-  after the last reading and moves neither time, as a write through a mapping may not.
+- Other programs aren't locked out of the graph. A change is lost if it comes in the instant before
+  `apply` replaces the file, or comes after the last reading and moves neither time, as a write
+  through a mapping may not.
 - `apply` puts a new file in the graph's place, with the old one's permissions. Any other hard link
   keeps the old graph. A run that's killed may leave a hidden draft, which the next `apply` removes.
 - `plan` exits with 141 if the reader of its output goes away, as `head` does.
 - A plan can be applied only once, since its records are then missing.
+- A graph that's built to be slow needn't be quick, and nor does a long chain of protectors that each
+  save the next. README.md has figures.
