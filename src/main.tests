@@ -39,6 +39,15 @@ test "a plan gives a reason for each loss" with scenarios {
   })
 }
 
+test "each number in the total has commas" with scenarios {
+  with_museum(() => {
+    lines = List.filled_by(1000, at => "record r{at}\nshow owns r{at}\nhall mentions r{at}\n")
+    write_file("large", "permanent hall\nrecord show\n" + lines.join(""))
+    expect run_command("plan large show").stdout.lines().last()
+      == "total: remove 1,001 of 1,002 records, and cut 1,000 links from those that stay"
+  })
+}
+
 test "a refused plan shows what's in the way" with scenarios {
   with_museum(() => {
     expect run_command("plan museum silk-road-2004") == CommandResult {

@@ -219,7 +219,8 @@ pub fn plan(contents: [u8], records: [Text]) -> Text {
     text.add("unlink {graph.names[link.source]} {link.verb} {graph.names[link.target]}\n")
   }
 
-  text.add("total: remove {goes.size} of {graph.names.size.with_noun("record", "records")}, ")
+  text.add("total: remove {goes.size.with_commas()} of ")
+  text.add("{graph.names.size.with_noun("record", "records")}, ")
   text + "and cut {cut.size.with_noun("link", "links")} from those that stay\n"
 }
 

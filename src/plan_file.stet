@@ -25,9 +25,10 @@ pub fn write(graph: Graph, plan: Plan, add: nonblocking fn([u8])) {
   }
 
   write_lines(plan.cut, add, links => cut_lines(graph.names, links))
+  removed = plan.losses.size.with_commas()
   records = graph.record_count().with_noun("record", "records")
   links = plan.cut.size.with_noun("link", "links")
-  add("total: remove {plan.losses.size} of {records}, and cut {links} from those that stay\n")
+  add("total: remove {removed} of {records}, and cut {links} from those that stay\n")
 }
 
 fn write_lines<T: Plain>(items: [T], add: nonblocking fn([u8]), format: pure fn([T]) -> List<u8>) {
