@@ -17,7 +17,7 @@ pub type Verdict = in_reach | out_of_reach | undecided
 pub data Outcome { verdict: Verdict, steps: u8 }
 
 // What a search reads.
-pub data Scene { sources: read Groups, permanent: read BitSet, out_of_reach: read BitSet }
+pub data Scene { sources: read Groups, roots: read BitSet, out_of_reach: read BitSet }
 
 // The searches of a chunk take a step at a time together, so that they all wait for memory at once.
 const chunk_size = 128
@@ -73,9 +73,7 @@ simd fn search_all(doubts: [Doubt], scene: Scene, max_steps: u8) -> Chunk {
     visited.chunk(number, row_size).fill(doubt.record)
     scene.sources.prefetch_start(doubt.record)
     searches[active] = Search { number: u8(number), next: 0, count: 1, steps: 0 }
-    active += Int(
-      (not scene.permanent.has(doubt.record)) & (not scene.out_of_reach.has(doubt.record))
-    )
+    active += Int((not scene.roots.has(doubt.record)) & (not scene.out_of_reach.has(doubt.record)))
   }
 
   var holders: [[u32]; chunk_size] = [[]; chunk_size]
@@ -106,7 +104,7 @@ simd fn search_all(doubts: [Doubt], scene: Scene, max_steps: u8) -> Chunk {
       search.next += 1
       if search.next == search.count {
         outcomes[search.number] = Outcome { verdict: :out_of_reach, steps: search.steps }
-      } else if scene.permanent.has(row[search.next]) {
+      } else if scene.roots.has(row[search.next]) {
         outcomes[search.number] = Outcome { verdict: :in_reach, steps: search.steps }
       } else {
         scene.sources.prefetch_start(row[search.next])

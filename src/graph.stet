@@ -147,6 +147,13 @@ pub fn Graph.record_count(self) -> Size { @names.count() }
 
 pub fn Graph.name(self, id: Id) -> Str { @names.name(id) }
 
+// Returns the records that count as in reach by themselves.
+pub fn Graph.roots(self, kept: BitSet) -> BitSet {
+  var roots = copy @permanent
+  roots.add_all(kept)
+  roots
+}
+
 pub spec fn Graph.links(self) -> [Link] { @parts.flat_map(part => part.links()) }
 
 pub fn Graph.lines(self) -> List<Line> {

@@ -1,4 +1,4 @@
-// Finds all the records that are in reach of the permanent collection.
+// Finds all the records that are in reach of the roots, which are permanent or kept.
 import bitset { BitSet }
 import parallel
 import ./graph { Graph, id_of }
@@ -16,13 +16,14 @@ const fetch_distance = 16
 // time are left in `trail`, and the next marking tries those first, fetching ahead.
 pub simd fn out_of_reach(
   graph: Graph,
+  roots: BitSet,
   targets: Groups,
   goes: BitSet,
   edit trail: List<Id>,
 ) -> BitSet {
-  var unreached = goes.complement(graph.record_count()), unfollowed = copy graph.permanent
+  var unreached = goes.complement(graph.record_count()), unfollowed = copy roots
   unfollowed.remove_all(goes)
-  unreached.remove_all(graph.permanent)
+  unreached.remove_all(roots)
 
   old_trail = trail.take()
   for at, record in old_trail {

@@ -18,7 +18,8 @@ test "a graph that's wide enough to share out is marked as the model says" {
   // The later markings start from the trail of the one before.
   var trail = List<Id>()
   for gone_count in [gone.size / 2, gone.size, 0] {
-    found = out_of_reach(graph, targets, set_of(gone[..gone_count], size), edit trail)
+    found =
+      out_of_reach(graph, graph.permanent, targets, set_of(gone[..gone_count], size), edit trail)
     reached = museum.reachable(Set.of(gone[..gone_count].map(id => Int(id))))
     expect reached.size > 2 * chunk_size and trail.size > 0
     expect List.filled_by(size, id => found.has(id))

@@ -5,7 +5,12 @@ import random
 pub data Tie { source: Int, verb: Text, target: Int }
 
 // Record n is called rn, and is declared in that order, so that n is its id too.
-pub data Museum { is_permanent: List<Bool>, ties: List<Tie>, requested: List<Int> }
+pub data Museum {
+  is_permanent: List<Bool>,
+  ties: List<Tie>,
+  requested: List<Int>,
+  kept: List<Int> = [],
+}
 
 // Sparse museums have long chains of losses, and dense ones have cycles and many sharers.
 pub fn Museum.random(seed: Int, max_records: Int) -> Museum {
@@ -20,6 +25,14 @@ pub fn Museum.random(seed: Int, max_records: Int) -> Museum {
     }),
     requested: List.filled_by(1 + rng.below(2), _ => rng.below(size)),
   }
+}
+
+// The same museum, with a few of its unrequested records kept.
+pub fn Museum.keeping_some(self, seed: Int) -> Museum {
+  var rng = random.new(seed + 2)
+  size = @is_permanent.size
+  kept = List.filled_by(rng.below(3 + size / 8), _ => rng.below(size))
+  Museum { ..self, kept: kept.filter(record => not @requested.has(record)) }
 }
 
 // The museum's graph file, without the given records or any link to or from them.
@@ -38,10 +51,11 @@ pub fn Museum.file(self, without: Set<Int> = Set()) -> Text {
   text
 }
 
+// Kept records count as in reach.
 pub fn Museum.reachable(self, gone: Set<Int>) -> Set<Int> {
   var reached = Set<Int>()
   for record, is_permanent in @is_permanent {
-    if is_permanent and not gone.has(record) { reached.add(record) }
+    if (is_permanent or @kept.has(record)) and not gone.has(record) { reached.add(record) }
   }
 
   loop {
@@ -61,7 +75,7 @@ pub fn Museum.losses(self) -> Set<Int> {
     size_before = gone.size
     reached = @reachable(gone)
     for tie in @ties {
-      if not gone.has(tie.source) { continue }
+      if not gone.has(tie.source) or @kept.has(tie.target) { continue }
       if tie.verb == "owns" { gone.add(tie.target) }
       if tie.verb == "shares" and not reached.has(tie.target) { gone.add(tie.target) }
     }

@@ -91,6 +91,7 @@ type Verdict = in_reach | out_of_reach | undecided
 
 type Tracer {
   graph: read Graph,
+  kept: List<Int>,
   holds: List<Link>,
   may_be_in_reach: List<Bool>,
   doubts: List<Deque<Link>>,  // by level
@@ -99,9 +100,15 @@ type Tracer {
 }
 
 // Returns the losses in order, each with its reason.
-pub fn trace(graph: Graph, requested: [Int], search_allowance: Size? = none) -> Map<Int, Text> {
+pub fn trace(
+  graph: Graph,
+  requested: [Int],
+  kept: [Int],
+  search_allowance: Size? = none,
+) -> Map<Int, Text> {
   var tracer = Tracer {
     graph,
+    kept,
     holds: graph.links().filter(link => link.verb is "owns" | "shares"),
     may_be_in_reach: List.filled(graph.names.size, true),
     doubts: List.filled_by(16, _ => Deque<Link>()),
@@ -131,7 +138,10 @@ fn Tracer.cascade_and_search(edit self, allowance: Int) {
       lost = @reasons.keys()[@cascaded]
       @cascaded += 1
       for link in @holds.filter(hold => hold.source == lost) {
-        if link.verb == "owns" { @lose(link.target, "owned by {@graph.names[lost]}") }
+        if link.verb == "owns" and not @kept.has(link.target) {
+          @lose(link.target, "owned by {@graph.names[lost]}")
+        }
+
         if link.verb == "shares" { @doubts[0].push_back(link) }
       }
     }
@@ -152,7 +162,7 @@ fn Tracer.search(edit self, start: Int, max_steps: Int) -> (Verdict, Int) {
   while next < visited.size {
     record = visited[next]
     next += 1
-    if @graph.permanent.has(record) { return (:in_reach, steps) }
+    if @graph.permanent.has(record) or @kept.has(record) { return (:in_reach, steps) }
     for link in @holds {
       if link.target != record { continue }
       if steps == max_steps { return (:undecided, steps) }
@@ -166,7 +176,7 @@ fn Tracer.search(edit self, start: Int, max_steps: Int) -> (Verdict, Int) {
 }
 
 fn Tracer.mark_and_sweep(edit self) {
-  var reached = Set.of(@graph.permanent.keys().filter(record => not @reasons.has(record)))
+  var reached = Set.of((@graph.permanent.keys() + @kept).filter(record => not @reasons.has(record)))
   loop {
     size_before = reached.size
     for link in @holds {
@@ -209,7 +219,7 @@ pub fn plan(contents: [u8], records: [Text]) -> Text {
     graph.ids.get(name) else fail Complaint { exit_code: 2, message: "graph has no record {name}" }
   })
 
-  goes = trace(graph, requested)
+  goes = trace(graph, requested, [])
   var text = goes.map((id, reason) => "remove {graph.names[id]} ({reason})\n").join("")
   refusals = obstacles(graph, requested, goes)
   if refusals != "" { return text + refusals }
@@ -263,7 +273,7 @@ pub fn listed_records(graph: Graph, plan_text: Str) -> (List<Int>, List<Int>) {
 pub fn apply(contents: [u8], plan_text: Str) -> List<u8> {
   graph = parse(contents)
   (removed, requested) = listed_records(graph, plan_text)
-  goes = trace(graph, requested)
+  goes = trace(graph, requested, [])
   for id, name in graph.names {
     if goes.has(id) == removed.has(id) { continue }
     if goes.has(id) {

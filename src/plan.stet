@@ -24,10 +24,10 @@ pub fn Plan.new(graph: Graph, requested: [Id]) -> Plan {
   claim result.is_refused()
     == not (keeps_protected(graph, result.goes) and keeps_permanent(graph, requested, result.goes))
   claim rules.lists(result.losses, result.goes)
-  claim rules.has_true_reasons(graph, requested, result.losses)
-  claim rules.is_just_what_goes(graph, requested, result.goes)
-  claim rules.keeps_shared(graph, requested, result.goes)
-  claim rules.strands_nothing(graph, result.goes)
+  claim rules.has_true_reasons(graph, requested, BitSet.new(), result.losses)
+  claim rules.is_just_what_goes(graph, requested, BitSet.new(), result.goes)
+  claim rules.keeps_shared(graph, requested, BitSet.new(), result.goes)
+  claim rules.strands_nothing(graph, BitSet.new(), result.goes)
 
   // It shows just the links that survivors would lose.
   claim every link: Link {
@@ -37,8 +37,9 @@ pub fn Plan.new(graph: Graph, requested: [Id]) -> Plan {
         and not result.goes.has(link.source()))
   }
 
-  traced = tracing.trace_losses(graph, requested)
-  if not audit.passes(graph, requested, traced) { panic("the traced losses break the rules") }
+  kept = BitSet.new()
+  traced = tracing.trace_losses(graph, requested, kept)
+  if not audit.passes(graph, requested, kept, traced) { panic("the traced losses break the rules") }
 
   Trace { losses, goes, .. } = take traced
   cut = graph.links_with(:target, goes, link => not goes.has(link.source()))

@@ -4,20 +4,23 @@ import parallel
 import ./flags { set_of }
 import ./graph { Graph, Link }
 import ./names { Id }
-import ./rules { Route, has_link, has_true_reasons, is_among, is_cut_off, lists }
+import ./rules {
+  Route, has_link, has_true_reasons, is_among, is_cut_off, is_root, lists, takes_nothing_kept,
+}
 import ./tracing { Finding, Loss, Trace }
 
-pub fn are_true(graph: Graph, requested: [Id], traced: Trace) -> Bool {
+pub fn are_true(graph: Graph, requested: [Id], kept: BitSet, traced: Trace) -> Bool {
   claim if result { lists(traced.losses, traced.goes) }
-  claim if result { has_true_reasons(graph, requested, traced.losses) }
+  claim if result { has_true_reasons(graph, requested, kept, traced.losses) }
+  claim if result { takes_nothing_kept(kept, traced.goes) }
 
   (has_links, is_timely) = parallel.both_complete(
     () => cited_links(graph, requested, traced.losses, traced.goes) is some(links)
       and graph.has_holds(links),
-    () => were_cut_off(graph, traced.losses, traced.findings),
+    () => were_cut_off(graph, kept, traced.losses, traced.findings),
   )
 
-  has_links and is_timely
+  has_links and is_timely and not kept.has_any(traced.goes)
 }
 
 // The reason names a request or an earlier loss, and its link is one of these.
@@ -85,9 +88,9 @@ spec fn Timeline.follows(self, losses: [Loss]) -> Bool {
   }
 }
 
-// A stranded record isn't permanent, and each of its holders has fallen by the time that it does.
-spec fn Timeline.agrees_with(self, graph: Graph) -> Bool {
-  (every id: Id { not (@stranded.has(id) and graph.permanent.has(id)) })
+// A stranded record isn't a root, and each of its holders has fallen by the time that it does.
+spec fn Timeline.agrees_with(self, graph: Graph, kept: BitSet) -> Bool {
+  (every id: Id { not (@stranded.has(id) and is_root(graph, kept, id)) })
     and every link in graph.links() {
       if link.kind() is :owns | :shares and @stranded.has(link.target()) {
         link.target() < @since.size and @has_fallen(link.source(), @since[link.target()])
@@ -96,20 +99,20 @@ spec fn Timeline.agrees_with(self, graph: Graph) -> Bool {
 }
 
 // It takes one scan, where marking before each loss would be quadratic.
-fn were_cut_off(graph: Graph, losses: [Loss], findings: [Finding]) -> Bool {
+fn were_cut_off(graph: Graph, kept: BitSet, losses: [Loss], findings: [Finding]) -> Bool {
   claim if result {
     every at, loss in losses {
-      if loss.reason is :shared_by(_) { is_cut_off(graph, losses, at, loss.record) }
+      if loss.reason is :shared_by(_) { is_cut_off(graph, kept, losses, at, loss.record) }
     }
   }
 
   timeline = Timeline.of(losses, findings, graph.record_count()) else return false
-  if not timeline.is_true_of(graph) { return false }
+  if not timeline.is_true_of(graph, kept) { return false }
 
   prove every at, loss in losses {
-    if loss.reason is :shared_by(_) { is_cut_off(graph, losses, at, loss.record) }
+    if loss.reason is :shared_by(_) { is_cut_off(graph, kept, losses, at, loss.record) }
   } by {
-    fallen_is_cut_off(graph, losses, timeline, at, loss.record)
+    fallen_is_cut_off(graph, kept, losses, timeline, at, loss.record)
   }
 
   true
@@ -155,42 +158,46 @@ fn Timeline.of(losses: [Loss], findings: [Finding], record_count: Size) -> Timel
   timeline
 }
 
-fn Timeline.is_true_of(self, graph: Graph) -> Bool {
+fn Timeline.is_true_of(self, graph: Graph, kept: BitSet) -> Bool {
   proved require every id: Id {
     if @fallen.has(id) or @stranded.has(id) { id < @since.size }
   }
 
-  claim if result { @agrees_with(graph) }
+  claim if result { @agrees_with(graph, kept) }
 
   late = graph.holds_to(@stranded, link => {
     not @fallen.has(link.source()) or @since[link.source()] > @since[link.target()]
   })
 
-  late.is_empty() and not @stranded.has_any(graph.permanent)
+  late.is_empty() and not @stranded.has_any(graph.permanent) and not @stranded.has_any(kept)
 }
 
 proof fn fallen_is_cut_off(
   graph: Graph,
+  kept: BitSet,
   losses: [Loss],
   timeline: Timeline,
   count: Int,
   record: Id,
 ) {
-  require timeline.follows(losses), timeline.agrees_with(graph), timeline.has_fallen(record, count)
-  claim is_cut_off(graph, losses, count, record)
+  require timeline.follows(losses),
+    timeline.agrees_with(graph, kept),
+    timeline.has_fallen(record, count)
+  claim is_cut_off(graph, kept, losses, count, record)
 
   prove every route: Route {
-    if route.leads_to(graph, record) {
+    if route.leads_to(graph, kept, record) {
       any id in route.records { is_among(losses, count, id) }
     }
   } by {
-    meets_a_loss(graph, losses, timeline, count, route, record, route.records.size - 1)
+    meets_a_loss(graph, kept, losses, timeline, count, route, record, route.records.size - 1)
   }
 }
 
 // Going back along a route from a record that has fallen, each has fallen too until one was lost.
 proof fn meets_a_loss(
   graph: Graph,
+  kept: BitSet,
   losses: [Loss],
   timeline: Timeline,
   count: Int,
@@ -198,11 +205,13 @@ proof fn meets_a_loss(
   record: Id,
   step: Int,
 ) {
-  require timeline.follows(losses), timeline.agrees_with(graph), route.leads_to(graph, record)
+  require timeline.follows(losses),
+    timeline.agrees_with(graph, kept),
+    route.leads_to(graph, kept, record)
   require 0 <= step < route.records.size, timeline.has_fallen(route.records[step], count)
   claim any id in route.records { is_among(losses, count, id) }
 
   if timeline.stranded.has(route.records[step]) {
-    meets_a_loss(graph, losses, timeline, count, route, record, step - 1)
+    meets_a_loss(graph, kept, losses, timeline, count, route, record, step - 1)
   }
 }

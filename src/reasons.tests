@@ -24,12 +24,12 @@ const records = """
   """
 
 // Audits the losses that are said to follow from deleting `show`.
-fn accepts(links: Str, later: [(Id, Reason)], findings: [(Id, u32)] = []) -> Bool {
+fn accepts(links: Str, later: [(Id, Reason)], findings: [(Id, u32)] = [], kept: [Id] = []) -> Bool {
   graph = graph_file.parse(records + links)
   losses = [Loss { record: show, reason: :requested }]
     + later.map(((record, reason)) => Loss { record, reason })
   goes = set_of(losses.map(loss => loss.record), graph.record_count())
-  are_true(graph, [show], Trace {
+  are_true(graph, [show], set_of(kept, graph.record_count()), Trace {
     losses,
     goes,
     findings: findings.map(((record, loss_count)) => Finding { record, loss_count }),
@@ -74,4 +74,10 @@ test "a loss can't be excused by the losses that it leads to" {
   links = "show shares vase\nroot shares case\ncase shares vase\nvase owns case"
   findings = each(List<(Id, u32)>(), [(vase, 1)], [(vase, 3)], [(case, 1)])
   expect not accepts(links, [(vase, :shared_by(show)), (case, :owned_by(vase))], findings)
+}
+
+test "a record that a kept one holds isn't lost as a shared one" {
+  links = "show shares tape\nlost shares tape"
+  findings = each(List<(Id, u32)>(), [(lost, 1)])
+  expect not accepts(links, [(tape, :shared_by(show))], findings, kept: [lost])
 }

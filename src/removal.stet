@@ -100,17 +100,17 @@ pub fn check_up_to_date(graph: Graph, listing: Listing) {
 
   // The listed records are exactly those that go with the requested ones.
   claim if succeeds {
-    rules.is_just_what_goes(graph, listing.requested, listing.removed)
+    rules.is_just_what_goes(graph, listing.requested, BitSet.new(), listing.removed)
   }
 
   claim if succeeds {
-    rules.keeps_shared(graph, listing.requested, listing.removed)
+    rules.keeps_shared(graph, listing.requested, BitSet.new(), listing.removed)
   }
 
-  claim if succeeds { rules.strands_nothing(graph, listing.removed) }
+  claim if succeeds { rules.strands_nothing(graph, BitSet.new(), listing.removed) }
 
   // Such a listing is accepted, unless it has to be refused.
-  claim if rules.is_just_what_goes(graph, listing.requested, listing.removed)
+  claim if rules.is_just_what_goes(graph, listing.requested, BitSet.new(), listing.removed)
       and keeps_protected(graph, listing.removed)
       and keeps_permanent(graph, listing.requested, listing.removed) {
     succeeds

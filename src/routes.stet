@@ -11,13 +11,19 @@ import ./names { Id }
 const batch_size = 128
 
 // Returns links that lead to each of these survivors, if it's in reach. Each starts at a permanent
-// record or at the end of an earlier one, and no two lead to the same record.
-pub fn to(records: BitSet, graph: Graph, sources: Groups, goes: BitSet) -> List<Link> {
+// or kept record or at the end of an earlier one, and no two lead to the same record.
+pub fn to(
+  records: BitSet,
+  graph: Graph,
+  kept: BitSet,
+  sources: Groups,
+  goes: BitSet,
+) -> List<Link> {
   var finder = Finder {
     sources,
     goes,
-    seen: copy graph.permanent,
-    reached: copy graph.permanent,
+    seen: graph.roots(kept),
+    reached: graph.roots(kept),
     last_waiting: List.filled(graph.record_count(), u32(0)),
   }
 

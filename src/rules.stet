@@ -13,10 +13,15 @@ pub spec fn has_link(graph: Graph, source: Id, kind: Kind, target: Id) -> Bool {
 
 pub spec data Route { records: List<Id> }
 
-// The route starts at a permanent record, and each record on it owns or shares the next.
-pub spec fn Route.leads_to(self, graph: Graph, record: Id) -> Bool {
+// While the losses are worked out, a kept record counts as in reach, as a permanent one does.
+pub spec fn is_root(graph: Graph, kept: BitSet, record: Int) -> Bool {
+  graph.permanent.has(record) or kept.has(record)
+}
+
+// The route starts at a root, and each record on it owns or shares the next.
+pub spec fn Route.leads_to(self, graph: Graph, kept: BitSet, record: Id) -> Bool {
   @records.size > 0
-    and graph.permanent.has(@records[0])
+    and is_root(graph, kept, @records[0])
     and @records[@records.size - 1] == record
     and every step in 1..@records.size { holds(graph, @records[step - 1], @records[step]) }
 }
@@ -38,35 +43,42 @@ pub spec fn lists(losses: [Loss], goes: BitSet) -> Bool {
 
 // Each reason is true, given only the losses above it. So no loss can be its own excuse, and
 // following the reasons upward ends at a record that was requested.
-pub spec fn has_true_reasons(graph: Graph, requested: [Id], losses: [Loss]) -> Bool {
+pub spec fn has_true_reasons(graph: Graph, requested: [Id], kept: BitSet, losses: [Loss]) -> Bool {
   every at, loss in losses {
     match loss.reason {
       :requested => requested.has(loss.record)
-      :owned_by(owner) => is_among(losses, at, owner) and has_link(graph, owner, :owns, loss.record)
+      :owned_by(owner) => is_among(losses, at, owner)
+        and has_link(graph, owner, :owns, loss.record)
+        and not kept.has(loss.record)
       :shared_by(sharer) => is_among(losses, at, sharer)
         and has_link(graph, sharer, :shares, loss.record)
-        and is_cut_off(graph, losses, at, loss.record)
+        and is_cut_off(graph, kept, losses, at, loss.record)
     }
   }
 }
 
 // Every route to the record passes through one of the first `count` losses.
-pub spec fn is_cut_off(graph: Graph, losses: [Loss], count: Int, record: Id) -> Bool {
+pub spec fn is_cut_off(graph: Graph, kept: BitSet, losses: [Loss], count: Int, record: Id) -> Bool {
   every route: Route {
-    if route.leads_to(graph, record) {
+    if route.leads_to(graph, kept, record) {
       any id in route.records { is_among(losses, count, id) }
     }
   }
 }
 
-// What's requested goes. So does all that's owned by a record that goes, and all that's shared by
-// one and isn't in reach.
-pub spec fn leaves_nothing_behind(graph: Graph, requested: [Id], goes: BitSet) -> Bool {
+// What's requested goes. So does all that's owned by a record that goes and isn't kept, and all
+// that's shared by one and isn't in reach.
+pub spec fn leaves_nothing_behind(
+  graph: Graph,
+  requested: [Id],
+  kept: BitSet,
+  goes: BitSet,
+) -> Bool {
   (every id in requested { goes.has(id) }) and every link in graph.links() {
     if goes.has(link.source()) and not goes.has(link.target()) {
       match link.kind() {
-        :owns => false
-        :shares => is_in_reach(graph, goes, link.target())
+        :owns => kept.has(link.target())
+        :shares => is_in_reach(graph, kept, goes, link.target())
         :protects | :mentions => true
       }
     }
@@ -74,8 +86,8 @@ pub spec fn leaves_nothing_behind(graph: Graph, requested: [Id], goes: BitSet) -
 }
 
 // A route leads to the record, and all of it stays.
-pub spec fn is_in_reach(graph: Graph, goes: BitSet, record: Id) -> Bool {
-  any route: Route { route.leads_to(graph, record) and route.avoids(goes) }
+pub spec fn is_in_reach(graph: Graph, kept: BitSet, goes: BitSet, record: Id) -> Bool {
+  any route: Route { route.leads_to(graph, kept, record) and route.avoids(goes) }
 }
 
 pub spec fn Route.avoids(self, goes: BitSet) -> Bool {
@@ -83,16 +95,16 @@ pub spec fn Route.avoids(self, goes: BitSet) -> Bool {
 }
 
 // These are the fewest records whose going leaves nothing behind, so there's only one such set.
-pub spec fn is_just_what_goes(graph: Graph, requested: [Id], goes: BitSet) -> Bool {
-  leaves_nothing_behind(graph, requested, goes) and every other: BitSet {
-    if leaves_nothing_behind(graph, requested, other) { other.has_all(goes) }
+pub spec fn is_just_what_goes(graph: Graph, requested: [Id], kept: BitSet, goes: BitSet) -> Bool {
+  leaves_nothing_behind(graph, requested, kept, goes) and every other: BitSet {
+    if leaves_nothing_behind(graph, requested, kept, other) { other.has_all(goes) }
   }
 }
 
 // A shared record stays while any reachable sharer remains, unless it or its owner is deleted.
-pub spec fn keeps_shared(graph: Graph, requested: [Id], goes: BitSet) -> Bool {
+pub spec fn keeps_shared(graph: Graph, requested: [Id], kept: BitSet, goes: BitSet) -> Bool {
   every link in graph.links() {
-    if link.kind() is :shares and is_in_reach(graph, goes, link.source()) {
+    if link.kind() is :shares and is_in_reach(graph, kept, goes, link.source()) {
       not goes.has(link.target())
         or requested.has(link.target())
         or loses_an_owner(graph, goes, link.target())
@@ -107,10 +119,16 @@ spec fn loses_an_owner(graph: Graph, goes: BitSet, record: Id) -> Bool {
 }
 
 // Each record that was in reach either goes or is still in reach.
-pub spec fn strands_nothing(graph: Graph, goes: BitSet) -> Bool {
+pub spec fn strands_nothing(graph: Graph, kept: BitSet, goes: BitSet) -> Bool {
   every record: Id {
     every route: Route {
-      if route.leads_to(graph, record) { goes.has(record) or is_in_reach(graph, goes, record) }
+      if route.leads_to(graph, kept, record) {
+        goes.has(record) or is_in_reach(graph, kept, goes, record)
+      }
     }
   }
+}
+
+pub spec fn takes_nothing_kept(kept: BitSet, goes: BitSet) -> Bool {
+  every id: Int { not (kept.has(id) and goes.has(id)) }
 }

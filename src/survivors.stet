@@ -10,49 +10,50 @@ import ./rules { is_in_reach, leaves_nothing_behind }
 pub fn may_stay(
   graph: Graph,
   requested: [Id],
+  kept: BitSet,
   goes: BitSet,
   find_routes: pure fn(BitSet) -> List<Link>,
 ) -> Bool {
-  claim if result { leaves_nothing_behind(graph, requested, goes) }
+  claim if result { leaves_nothing_behind(graph, requested, kept, goes) }
 
   if not requested.all(id => goes.has(id)) { return false }
   leaving = graph.links_with(:source, goes, link => link.holds() & (not goes.has(link.target())))
   var spared = set_of([], graph.record_count())
   for link in leaving {
-    if link.owns() { return false }
+    if link.owns() and not kept.has(link.target()) { return false }
     spared.add(link.target())
   }
 
-  reached_by(graph, goes, find_routes(spared)) is some(reached) and reached.has_all(spared)
+  reached_by(graph, kept, goes, find_routes(spared)) is some(reached) and reached.has_all(spared)
 }
 
 // Returns none unless each link is the graph's, and leads on from the earlier ones to a survivor.
-fn reached_by(graph: Graph, goes: BitSet, routes: [Link]) -> BitSet? {
-  claim if result is some(reached) { are_in_reach(graph, goes, reached) }
+fn reached_by(graph: Graph, kept: BitSet, goes: BitSet, routes: [Link]) -> BitSet? {
+  claim if result is some(reached) { are_in_reach(graph, kept, goes, reached) }
 
   if not graph.has_holds(routes) { return none }
-  var reached = copy graph.permanent
+  var reached = graph.roots(kept)
   reached.remove_all(goes)
   prove every id: Id {
-    if reached.has(id) { is_in_reach(graph, goes, id) }
+    if reached.has(id) { is_in_reach(graph, kept, goes, id) }
   } by {
-    consequences.permanent_is_in_reach(graph, goes, id)
+    consequences.root_is_in_reach(graph, kept, goes, id)
   }
 
   for link in routes {
     // The prover finds this by itself. It's here for the reader.
-    invariant are_in_reach(graph, goes, reached)
+    invariant are_in_reach(graph, kept, goes, reached)
 
     if not reached.has(link.source()) or goes.has(link.target()) { return none }
-    proof consequences.reach_spreads(graph, goes, link.source(), link.target())
+    proof consequences.reach_spreads(graph, kept, goes, link.source(), link.target())
     reached.add(link.target())
   }
 
   reached
 }
 
-spec fn are_in_reach(graph: Graph, goes: BitSet, records: BitSet) -> Bool {
+spec fn are_in_reach(graph: Graph, kept: BitSet, goes: BitSet, records: BitSet) -> Bool {
   every id: Id {
-    if records.has(id) { is_in_reach(graph, goes, id) }
+    if records.has(id) { is_in_reach(graph, kept, goes, id) }
   }
 }

@@ -15,6 +15,7 @@ fn accepts(links: Str, routes: [(Id, Kind, Id)] = [], others: [Id] = []) -> Bool
   may_stay(
     graph,
     [show],
+    BitSet.new(),
     goes,
     _ => routes.map(((source, kind, target)) => Link(source, kind, target)),
   )
@@ -28,7 +29,13 @@ test "a shared record may stay if there's a route to it" {
 }
 
 test "a requested or owned record can't stay, even in reach" {
-  expect not may_stay(graph_file.parse("permanent root"), [root], set_of([], 1), _ => [])
+  expect not may_stay(
+    graph_file.parse("permanent root"),
+    [root],
+    BitSet.new(),
+    set_of([], 1),
+    _ => [],
+  )
   expect not accepts("show owns vase\nroot shares vase", [(root, :shares, vase)])
 }
 

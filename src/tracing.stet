@@ -1,8 +1,9 @@
 // Works out what goes with the requested records.
 //
-// A record goes if it's requested, if an owner of it goes, or if a sharer of it goes and it's out
-// of reach. It's in reach if owning and sharing links lead to it from a permanent record, through
-// records that stay. Each loss can put more records out of reach, so the two steps alternate.
+// A record goes if it's requested, if an owner of it goes and it isn't kept, or if a sharer of it
+// goes and it's out of reach. It's in reach if owning and sharing links lead to it from a root,
+// which is a permanent or kept record, through records that stay. Each loss can put more records
+// out of reach, so the two steps alternate.
 //
 // A graph can need a round for every few records, and marking all of it each time would be
 // quadratic. So between markings, each record that loses a sharer is checked by a short search
@@ -48,20 +49,22 @@ pub data Pace { long_queue: Size = 512, batch_steps: Size = 1 << 17 }
 pub fn trace_losses(
   graph: Graph,
   requested: [Id],
+  kept: BitSet,
   search_allowance: Size? = none,
   pace: Pace = Pace {},
 ) -> Trace {
   var holds = Holds.near(graph, requested) else Holds.all(graph)
   allowance = search_allowance else (graph.record_count() + graph.hold_count) / 2
+  roots = graph.roots(kept)
   var tracer = Tracer.new(graph.record_count()), trail = List<Id>()
   for record in requested { tracer.lose(record, :requested) }
 
   loop {
     tracer.steps_left = allowance
-    tracer.settle_below(Setting { permanent: graph.permanent, holds, pace }, level_count)
+    tracer.settle_below(Setting { roots, kept, holds, pace }, level_count)
     if tracer.lowest_level(level_count) is none { break }
     if not holds.is_complete { holds = Holds.all(graph) }
-    tracer.sweep(marking.out_of_reach(graph, holds.targets, tracer.goes, edit trail))
+    tracer.sweep(marking.out_of_reach(graph, roots, holds.targets, tracer.goes, edit trail))
   }
 
   Trace {
@@ -106,7 +109,7 @@ type Tracer {
 }
 
 // What the tracer reads.
-data Setting { permanent: read BitSet, holds: read Holds, pace: Pace }
+data Setting { roots: read BitSet, kept: read BitSet, holds: read Holds, pace: Pace }
 
 fn Tracer.new(record_count: Size) -> Tracer {
   Tracer { goes: set_of([], record_count), out_of_reach: set_of([], record_count) }
@@ -126,7 +129,7 @@ inline fn Tracer.note_finding(edit self, record: Id) {
   @findings.push(Finding { record, loss_count: u32(@losses.size) })
 }
 
-// Loses all that the new losses own, and doubts all that they share.
+// Loses all that the new losses own, unless it's kept, and doubts all that they share.
 inline fn Tracer.cascade(edit self, setting: Setting) {
   targets = setting.holds.targets
   while @cascaded < @losses.size {
@@ -141,7 +144,7 @@ inline fn Tracer.cascade(edit self, setting: Setting) {
     for end in targets.of(lost) {
       if is_share(end) {
         @queues[0].doubts.push(Doubt { record: id_of(end), sharer: lost })
-      } else {
+      } else if not setting.kept.has(id_of(end)) {
         @lose(id_of(end), :owned_by(lost))
       }
     }
@@ -155,7 +158,7 @@ fn Tracer.cascade_batch(edit self, setting: Setting) {
   batch = @losses[@cascaded..].first_items(setting.pace.batch_steps)
   @cascaded += batch.size
   found = parallel.map(batch.chunks(losses_per_chunk).list(), losses => {
-    links_from(losses, setting.holds.targets)
+    links_from(losses, setting.holds.targets, setting.kept)
   })
 
   for (owned, shared) in found {
@@ -164,8 +167,8 @@ fn Tracer.cascade_batch(edit self, setting: Setting) {
   }
 }
 
-// Returns what these losses own, and what they share.
-simd fn links_from(losses: [Loss], targets: Groups) -> (List<Loss>, List<Doubt>) {
+// Returns what these losses own that isn't kept, and what they share.
+simd fn links_from(losses: [Loss], targets: Groups, kept: BitSet) -> (List<Loss>, List<Doubt>) {
   for loss in losses { targets.prefetch_start(loss.record) }
   groups = losses.map(loss => {
     ends = targets.of(loss.record)
@@ -178,7 +181,7 @@ simd fn links_from(losses: [Loss], targets: Groups) -> (List<Loss>, List<Doubt>)
     for end in groups[at] {
       if is_share(end) {
         shared.push(Doubt { record: id_of(end), sharer: loss.record })
-      } else {
+      } else if not kept.has(id_of(end)) {
         owned.push(Loss { record: id_of(end), reason: :owned_by(loss.record) })
       }
     }
@@ -222,14 +225,14 @@ inline fn Tracer.conclude(edit self, level: Level, doubt: Doubt, outcome: (Verdi
 
 // While this core follows the forecasts for one batch of doubts, the others make the next batch's.
 fn Tracer.settle_by_forecasts(edit self, setting: Setting, level: Level) {
-  (sources, permanent) = (setting.holds.sources, setting.permanent)
+  (sources, roots) = (setting.holds.sources, setting.roots)
   max_steps = u8(step_limit(level))
 
   // Each batch costs a copy of a set, so a larger graph has larger batches.
   batch_size = max(setting.pace.batch_steps, @out_of_reach.key().size).ceil_div(max_steps)
   var forecasts = Forecasts.of(
     copy @queues[level].waiting().first_items(batch_size),
-    Scene { sources, permanent, out_of_reach: @out_of_reach },
+    Scene { sources, roots, out_of_reach: @out_of_reach },
     max_steps,
   )
 
@@ -239,7 +242,7 @@ fn Tracer.settle_by_forecasts(edit self, setting: Setting, level: Level) {
     out_of_reach = copy @out_of_reach
     (_, next) = parallel.both_complete(
       () => @follow(setting, level, forecasts),
-      () => Forecasts.of(later, Scene { sources, permanent, out_of_reach }, max_steps),
+      () => Forecasts.of(later, Scene { sources, roots, out_of_reach }, max_steps),
     )
 
     forecasts = next
@@ -278,7 +281,7 @@ simd fn Tracer.follow(edit self, setting: Setting, level: Level, forecasts: Fore
   }
 }
 
-// Looks for a permanent record among the holders of `start`, their holders and so on, and returns
+// Looks for a root among the holders of `start`, their holders and so on, and returns
 // the verdict and the number of links that it followed.
 fn Tracer.search(edit self, setting: Setting, start: Id, max_steps: Int) -> (Verdict, Int) {
   if @out_of_reach.has(start) { return (:out_of_reach, 0) }
@@ -291,7 +294,7 @@ fn Tracer.search(edit self, setting: Setting, start: Id, max_steps: Int) -> (Ver
   while next < @visited.size {
     record = @visited[next]
     next += 1
-    if setting.permanent.has(record) { return (@abandon_search(:in_reach), steps) }
+    if setting.roots.has(record) { return (@abandon_search(:in_reach), steps) }
     holders = setting.holds.sources.of(record)
     steps += holders.size
     if steps > max_steps { return (@abandon_search(:undecided), max_steps) }

@@ -4,7 +4,7 @@ import ./model { Museum, Tie }
 import ./plain
 
 // Traces links such as "a owns b, b shares c", in which `root` is the one permanent record.
-fn losses_of(links: Str, requested: Str) -> Text {
+fn losses_of(links: Str, requested: Str, kept: Str = "") -> Text {
   var file = "permanent root\n", declared = Set.of(["root"])
   for link in links.split(',') {
     [source, _, target] = link.words().list() else panic("a link has three words")
@@ -19,7 +19,9 @@ fn losses_of(links: Str, requested: Str) -> Text {
   indexed = graph_file.read(:memory(file.into_bytes()))
   graph = indexed.graph
   ids = requested.words().map(name => indexed.find(name) else panic("{name} is in a link"))
-  trace_losses(graph, ids).losses.map(loss => graph.name(loss.record)).join(" ")
+  kept_ids = kept.words().map(name => indexed.find(name) else panic("{name} is in a link"))
+  traced = trace_losses(graph, ids, set_of(kept_ids, graph.record_count()))
+  traced.losses.map(loss => graph.name(loss.record)).join(" ")
 }
 
 test "an owner takes what it owns, whoever else owns or shares that" {
@@ -61,11 +63,23 @@ test "records that were already out of reach go only with a record that holds th
   expect losses_of("stray shares b, stray shares c, root shares c", "stray") == "stray b"
 }
 
+test "no owner or sharer takes a kept record, and it keeps others in reach" {
+  links = "root shares a, a {each("owns", "shares")} photo, photo owns b, a shares c, b shares c"
+  expect losses_of(links, "a", kept: "photo") == "a"
+  expect losses_of("a shares b, stray shares b", "a", kept: "stray") == "a"
+}
+
+test "what a kept record owns still goes if another owner goes" {
+  expect losses_of("a owns photo, photo owns b, a owns b", "a", kept: "photo") == "a b"
+}
+
+fn kept_in(museum: Museum) -> BitSet { BitSet.of(museum.kept.map(record => Size(record))) }
+
 // Compares the losses with the model's, and checks that each reason was true when it was given.
 fn check_against_model(museum: Museum, search_allowance: Size?) {
   (graph, requested) = (graph_file.parse(museum.file()), museum.requested.map(id => Id(id)))
-  traced = trace_losses(graph, requested, search_allowance)
-  expect audit.passes(graph, requested, traced)
+  traced = trace_losses(graph, requested, kept_in(museum), search_allowance)
+  expect audit.passes(graph, requested, kept_in(museum), traced)
 
   var gone = Set<Int>()
   for loss in traced.losses {
@@ -95,13 +109,16 @@ test "random museums lose what the model says" {
   set_time_limit(120s)
   search_allowance = each(search_allowances)
   for seed in 0..3000 {
-    check_against_model(Museum.random(seed, if seed < 2500 { 10 } else { 80 }), search_allowance)
+    museum = Museum.random(seed, if seed < 2500 { 10 } else { 80 })
+    check_against_model(museum, search_allowance)
+    check_against_model(museum.keeping_some(seed), search_allowance)
   }
 }
 
 test "every way to own and share among three records and a permanent one matches the model" {
   set_time_limit(120s)
   search_allowance = each(search_allowances)
+  kept = each(List<Int>(), [2])
   pairs = [(0, 1), (0, 2), (0, 3), (1, 2), (1, 3), (2, 1), (2, 3), (3, 1), (3, 2)]
   for choices in 0..3.pow(pairs.size) {
     var ties = List<Tie>()
@@ -113,7 +130,7 @@ test "every way to own and share among three records and a permanent one matches
     }
 
     check_against_model(
-      Museum { is_permanent: [true, false, false, false], ties, requested: [1] },
+      Museum { is_permanent: [true, false, false, false], ties, requested: [1], kept },
       search_allowance,
     )
   }
@@ -130,12 +147,17 @@ fn reason_text(graph: Graph, reason: Reason) -> Text {
 fn check_against_plain(museum: Museum, search_allowance: Size?) {
   graph = graph_file.parse(museum.file(), piece_size: 400)
   requested = museum.requested.map(record => Id(record))
-  expected = plain.trace(plain.parse(museum.file()), museum.requested, search_allowance)
+  expected =
+    plain.trace(plain.parse(museum.file()), museum.requested, museum.kept, search_allowance)
 
   // With these it forecasts every short search, some or none.
   for (long_queue, batch_steps) in [(1, 8), (1, 1000), (4, 32), (1_000_000, 1)] {
-    traced = trace_losses(graph, requested, search_allowance, Pace { long_queue, batch_steps })
-    expect audit.passes(graph, requested, traced)
+    traced = trace_losses(graph, requested, kept_in(museum), search_allowance, Pace {
+      long_queue,
+      batch_steps,
+    })
+
+    expect audit.passes(graph, requested, kept_in(museum), traced)
     expect traced.losses.map(loss => (Int(loss.record), reason_text(graph, loss.reason)))
       == expected.map((record, reason) => (record, reason))
   }
@@ -145,6 +167,8 @@ test "the losses come in the plain version's order, with its reasons" {
   set_time_limit(120s)
   search_allowance = each(search_allowances)
   for seed in 0..300 {
-    check_against_plain(Museum.random(seed, if seed < 294 { 60 } else { 600 }), search_allowance)
+    museum = Museum.random(seed, if seed < 294 { 60 } else { 600 })
+    check_against_plain(museum, search_allowance)
+    check_against_plain(museum.keeping_some(seed), search_allowance)
   }
 }
