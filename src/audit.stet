@@ -26,7 +26,7 @@ pub fn passes(graph: Graph, requested: [Id], kept: BitSet, traced: Trace) -> Boo
 
   (may_stay, are_true) = parallel.both_complete(
     () => survivors.may_stay(graph, requested, kept, traced.goes, spared => {
-      routes.to(spared, graph, kept, traced.sources, traced.goes)
+      routes.to(spared, graph, kept, traced.sources, traced.goes).links
     }),
     () => reasons.are_true(graph, requested, kept, traced),
   )

@@ -10,15 +10,12 @@ import ./names { Id }
 // A batch's searches take a step at a time together, so that they all wait for memory at once.
 const batch_size = 128
 
-// Returns links that lead to each of these survivors, if it's in reach. Each starts at a permanent
-// or kept record or at the end of an earlier one, and no two lead to the same record.
-pub fn to(
-  records: BitSet,
-  graph: Graph,
-  kept: BitSet,
-  sources: Groups,
-  goes: BitSet,
-) -> List<Link> {
+// Each link starts at a permanent or kept record or at the end of an earlier one, and no two lead
+// to the same record. A survivor that was searched is out of reach, unless it's one of those.
+pub data Routes { links: List<Link>, searched: BitSet }
+
+// Finds links that lead to each of these survivors, if it's in reach.
+pub fn to(records: BitSet, graph: Graph, kept: BitSet, sources: Groups, goes: BitSet) -> Routes {
   var finder = Finder {
     sources,
     goes,
@@ -29,7 +26,7 @@ pub fn to(
 
   finder.reached.remove_all(goes)
   for batch in records.list().chunks(batch_size) { finder.search_from(batch) }
-  take finder.links
+  Routes { links: take finder.links, searched: take finder.seen }
 }
 
 // Each record's holders are looked at once. If none is known to be in reach, its links wait for one

@@ -9,7 +9,7 @@ test "a route is found to each record that the model says is in reach, and to no
     museum = Museum.random(seed, if seed < 390 { 30 } else { 8 * batch_size })
     (graph, gone) = (graph_file.parse(museum.file()), Set.of(museum.requested))
     goes = set_of(museum.requested.map(record => Id(record)), graph.record_count())
-    links = to(
+    Routes { links, .. } = to(
       goes.complement(graph.record_count()),
       graph,
       BitSet.new(),

@@ -90,6 +90,11 @@ pub spec fn is_in_reach(graph: Graph, kept: BitSet, goes: BitSet, record: Id) ->
   any route: Route { route.leads_to(graph, kept, record) and route.avoids(goes) }
 }
 
+// The old links that remain leave the record in reach of the permanent records alone.
+pub spec fn stays_in_reach(graph: Graph, goes: BitSet, record: Id) -> Bool {
+  is_in_reach(graph, BitSet.new(), goes, record)
+}
+
 pub spec fn Route.avoids(self, goes: BitSet) -> Bool {
   every id in @records { not goes.has(id) }
 }

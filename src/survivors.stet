@@ -28,7 +28,7 @@ pub fn may_stay(
 }
 
 // Returns none unless each link is the graph's, and leads on from the earlier ones to a survivor.
-fn reached_by(graph: Graph, kept: BitSet, goes: BitSet, routes: [Link]) -> BitSet? {
+pub fn reached_by(graph: Graph, kept: BitSet, goes: BitSet, routes: [Link]) -> BitSet? {
   claim if result is some(reached) { are_in_reach(graph, kept, goes, reached) }
 
   if not graph.has_holds(routes) { return none }
@@ -52,7 +52,7 @@ fn reached_by(graph: Graph, kept: BitSet, goes: BitSet, routes: [Link]) -> BitSe
   reached
 }
 
-spec fn are_in_reach(graph: Graph, kept: BitSet, goes: BitSet, records: BitSet) -> Bool {
+pub spec fn are_in_reach(graph: Graph, kept: BitSet, goes: BitSet, records: BitSet) -> Bool {
   every id: Id {
     if records.has(id) { is_in_reach(graph, kept, goes, id) }
   }
