@@ -414,3 +414,21 @@ fn Part.records_named(self) -> List<Id> {
 
   named
 }
+
+pub fn Graph.in_order_of_declaration(self, records: BitSet) -> List<Id> {
+  claim every id: Id { result.has(id) == records.has(id) }
+  claim every at, id in result { not result[..at].has(id) }
+
+  if records.is_empty() { return [] }
+  var waiting = copy records, ordered = List<Id>()
+  for id in parallel.map(@parts, part => part.declared_among(records)).flatten() {
+    if waiting.remove(id) { ordered.push(id) }
+  }
+
+  if not waiting.is_empty() { panic("each record is declared") }
+  ordered
+}
+
+fn Part.declared_among(self, records: BitSet) -> List<Id> {
+  @lines().filter_map(line => if line is :record(id) and records.has(id) { id } else { none })
+}

@@ -1,14 +1,15 @@
 // The goes-with command.
+import bitset { BitSet }
 import cli
 import cores
 import io
 import system
 import ./applying
 import ./graph { Graph }
-import ./graph_file { BadGraph }
+import ./graph_file { BadGraph, IndexedGraph }
 import ./input { Input }
 import ./names { Id }
-import ./plan { Plan }
+import ./plan { Plan, Request, RequestedAndKept }
 import ./plan_file
 import ./removal { Stale }
 import ./saved_plan { BadPlan }
@@ -20,26 +21,42 @@ const small_file_size = 1 << 21
 
 // Shows exactly what deleting a record would take with it.
 type Command =
-  | plan(graph: cli.File, records: Records)  // print what would go with these records, and why
-  | apply(graph: cli.File, plan: cli.File)   // remove a saved plan's records from the graph file
+  // print what would go with these records, and why
+  | plan(graph: cli.File, records: Records, Keeping)
+  | apply(graph: cli.File, plan: cli.File)  // remove a saved plan's records from the graph file
 
 type Records = List<Text> where it.size > 0, "name at least one record"
 
+data Keeping {
+  keep: List<Text>,  // keep this record
+  under: Text?,      // the record that will hold the kept ones
+}
+
 Command is cli.Cli
+Keeping is cli.Cli { keep as "--keep RECORD", under as "--under HOME" }
 
 // Files are only changed by way of `apply`, whose claims say when.
 claim never uses files except [files.read, applying.apply]
 
 data UnknownRecord { name: Text }
 
-// Also returns the records' ids. The graph is read a piece at a time, unless it changes meanwhile.
-fn read_graph(path: Path, records: [Text]) -> (Graph, List<Id>) {
+fn id_of(indexed: IndexedGraph, name: Str) -> Id {
+  indexed.find(name) else fail UnknownRecord { name }
+}
+
+// Also looks up the records. The graph is read a piece at a time, unless it changes meanwhile.
+fn read_graph(path: Path, records: [Text], keeping: Keeping) -> (Graph, Request) {
   indexed = graph_file.read(Input.open(path)) catch io.Error { reason: :changed, .. } {
     graph_file.read(:memory(io.read(path)))
   }
 
-  ids = records.map(name => indexed.find(name) else fail UnknownRecord { name })
-  (take indexed.graph, ids)
+  request = Request {
+    records: records.map(name => id_of(indexed, name)),
+    kept: BitSet.of(keeping.keep.map(name => Size(id_of(indexed, name)))),
+    home: keeping.under.map(name => id_of(indexed, name)),
+  }
+
+  (take indexed.graph, request)
 }
 
 // Starting more cores takes longer than a small graph does, and huge pages only help a large one.
@@ -52,12 +69,12 @@ fn suit_runtime_to(graph_path: cli.File) {
   }
 }
 
-fn print_plan(graph_path: cli.File, records: [Text]) -> u8 {
+fn print_plan(graph_path: cli.File, records: [Text], keeping: Keeping) -> u8 {
   claim never uses files except [files.read]
 
   suit_runtime_to(graph_path)
-  (graph, requested) = read_graph(graph_path.path(), records)
-  plan = Plan(graph, requested)
+  (graph, request) = read_graph(graph_path.path(), records, keeping)
+  plan = Plan(graph, request)
 
   // Its own `add` can't be called while other cores work, but it still fails if output was lost.
   io.with_stdout(_ => plan_file.write(graph, plan, bytes => Stdout.write(bytes)))
@@ -79,11 +96,12 @@ fn report(exit_code: u8, message: Str) -> u8 {
 fn main() -> u8 {
   command = cli.read<Command>("goes-with") catch e { return cli.report(e) }
   match command {
-    :plan(graph, records) => print_plan(graph, records) catch e {
+    :plan(graph, records, keeping) => print_plan(graph, records, keeping) catch e {
       match e {
         io.Error(error) => report(exit_trouble, error.unquoted())
         BadGraph(error) => report(exit_trouble, "{graph.text()}: {error}")
         UnknownRecord(error) => report(exit_trouble, "{graph.text()} has no record {error.name}")
+        RequestedAndKept(error) => report(exit_trouble, "{error}")
       }
     }
     :apply(graph, plan) => apply_plan(graph, plan) catch e {
@@ -94,6 +112,7 @@ fn main() -> u8 {
           if error is :was_refused { exit_refused } else { exit_trouble },
           "{plan.text()}: {error}",
         )
+        RequestedAndKept(error) => report(exit_trouble, "{plan.text()}: {error}")
         Stale(error) => report(exit_refused, "{plan.text()} is out of date: {error}")
       }
     }

@@ -9,7 +9,7 @@ import server/scenarios {
   run_command, write_file,
 }
 import ./model { Museum }
-import ./plain
+import ./plain { Options }
 import ./untidy { UntidyFile, damaged }
 
 const museum: Str = embed "../examples/museum.txt"
@@ -96,7 +96,7 @@ test "planning and applying leaves the graph that the model says" {
   for seed in 0..2000 {
     sample = Museum.random(seed, 12)
     graph = graph_file.parse(sample.file())
-    plan = Plan(graph, sample.requested.map(record => u32(record)))
+    plan = Plan(graph, Request { records: sample.requested.map(record => u32(record)) })
     var plan_text = ""
     plan_file.write(graph, plan, bytes => plan_text.add(bytes.utf8_lossy()))
     (file, saved) = (Input.memory(copy sample.file().bytes), Input.memory(copy plan_text.bytes))
@@ -113,10 +113,13 @@ fn plain_complaint(error: plain.Complaint) -> CommandResult {
 }
 
 // Returns the plan, after checking it against the plain version's.
-fn compare_plan(contents: [u8], records: [Text]) -> Text {
+fn compare_plan(contents: [u8], records: [Text], options: Options = Options {}) -> Text {
   write_file("graph", contents)
-  found = run_command("plan graph {records.map(name => "'{name}'").join(" ")}")
-  stdout = plain.plan(contents, records) catch e {
+  var command = "plan graph {records.map(name => "'{name}'").join(" ")}"
+  for name in options.keep { command.add(" --keep '{name}'") }
+  if options.under is some(name) { command.add(" --under '{name}'") }
+  found = run_command(command)
+  stdout = plain.plan(contents, records, options) catch e {
     expect found == plain_complaint(e)
     return ""
   }
@@ -154,6 +157,18 @@ test "untidy and damaged files get the plain version's answers, byte for byte" w
       _ = compare_plan(damaged(sample.contents, seed), sample.requested)
       compare_apply(damaged(sample.contents, seed), plan_text)
       compare_apply(sample.contents, damaged(plan_text, seed).utf8_lossy())
+    }
+  })
+}
+
+test "plans that keep records get the plain version's answers, byte for byte" with scenarios {
+  set_time_limit(120s)
+  first_seed = 100 * each(0..4)
+  scenarios.run(main, autostart: false, () => {
+    for seed in first_seed..first_seed + 100 {
+      sample = UntidyFile.random(seed, 24)
+      _ = compare_plan(sample.contents, sample.requested, sample.options)
+      _ = compare_plan(damaged(sample.contents, seed), sample.requested, sample.options)
     }
   })
 }
@@ -421,5 +436,134 @@ test "a plan file that's changed while apply reads it changes nothing" with scen
     var endings = endings_of("apply museum nile", () => rewrite("nile", edited, dating))
     endings.dedup()
     expect endings == [seen, noticed, too_late]
+  })
+}
+
+// Keeping records
+
+const photo_graph = """
+  permanent collection
+  record archive
+  record nile
+  record label
+  record caption
+  record photo
+  record negative
+  record scan
+  collection owns archive
+  collection shares nile
+  nile owns label
+  label owns caption
+  nile owns photo
+  photo owns negative
+  photo owns caption
+  label shares scan
+  negative shares scan
+
+  """
+
+const photo_plan = """
+  remove nile (requested)
+  remove label (owned by nile)
+  remove caption (owned by label)
+  keep photo (requested)
+  unlink collection shares nile
+  unlink photo owns caption
+  link archive shares photo
+  total: remove 3 of 8 records, and cut 2 links from those that stay
+
+  """
+
+const loan_graph = """
+  permanent collection
+  permanent register
+  record silk
+  record photo
+  record note
+  record valuation
+  record draft
+  record proof
+  record map
+  collection shares silk
+  collection shares map
+  silk owns note
+  note owns valuation
+  silk shares photo
+  silk owns map
+  silk owns draft
+  draft owns proof
+  draft protects proof
+  proof protects draft
+  draft protects note
+  register protects note
+  collection protects note
+  valuation protects photo
+  register protects map
+
+  """
+
+fn with_graph(graph: Str, scene: fn()) {
+  scenarios.run(main, autostart: false, files: [("graph", graph), ("saved", photo_plan)], scene)
+}
+
+fn refusal(stdout: Str) -> CommandResult {
+  CommandResult { ..complaint(1, "the plan is refused"), stdout }
+}
+
+test "a kept record gets a link from its new home" with scenarios {
+  with_graph(photo_graph, () => {
+    expect run_command("plan graph nile --keep photo --under archive")
+      == CommandResult { stdout: photo_plan }
+  })
+}
+
+test "a home has to be given, to stay, and to be in reach by the old links" with scenarios {
+  home = each("", "--under nile", "--under label", "--under negative", "--under photo")
+  with_graph(photo_graph, () => {
+    expect run_command("plan graph nile --keep photo {home}") == refusal("""
+      remove nile (requested)
+      remove label (owned by nile)
+      remove caption (owned by label)
+      keep photo (requested)
+      refused: photo is kept, but would be out of reach
+
+      """)
+  })
+}
+
+test "a kept record that stays in reach needs no home, and a home alone changes nothing"
+    with scenarios {
+  home = each("", "--under archive", "--under nile")
+  with_graph(photo_graph, () => {
+    usual = run_command("plan graph nile").stdout
+    expect run_command("plan graph nile {home}") == CommandResult { stdout: usual }
+    expect run_command("plan graph nile --keep archive {home}")
+      == CommandResult { stdout: usual.replace("unlink", "keep archive (requested)\nunlink") }
+  })
+}
+
+test "a refused plan lists each kept record once, and ends with the homeless" with scenarios {
+  with_graph(loan_graph.replace("silk shares photo", "proof shares photo"), () => {
+    expect run_command("plan graph silk --keep map --keep note --keep note") == refusal("""
+      remove silk (requested)
+      remove draft (owned by silk)
+      remove proof (owned by draft)
+      remove photo (shared by proof, and out of reach)
+      keep note (requested)
+      keep map (requested)
+      refused: valuation stays, and protects photo
+      refused: note is kept, but would be out of reach
+
+      """)
+  })
+}
+
+test "an unknown name, or a record that's both requested and kept, exits with 2" with scenarios {
+  with_graph(photo_graph, () => {
+    expect run_command("plan graph nile photo --keep photo --under archive")
+      == complaint(2, "photo can't be both requested and kept")
+    for options in ["--keep=-x", "--under=-x", "--keep photo --under=-x"] {
+      expect run_command("plan graph nile {options}") == complaint(2, "graph has no record -x")
+    }
   })
 }

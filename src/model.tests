@@ -10,6 +10,7 @@ pub data Museum {
   ties: List<Tie>,
   requested: List<Int>,
   kept: List<Int> = [],
+  home: Int? = none,
 }
 
 // Sparse museums have long chains of losses, and dense ones have cycles and many sharers.
@@ -27,12 +28,13 @@ pub fn Museum.random(seed: Int, max_records: Int) -> Museum {
   }
 }
 
-// The same museum, with a few of its unrequested records kept.
+// The same museum, with a few of its unrequested records kept, and most often a home for them.
 pub fn Museum.keeping_some(self, seed: Int) -> Museum {
   var rng = random.new(seed + 2)
   size = @is_permanent.size
   kept = List.filled_by(rng.below(3 + size / 8), _ => rng.below(size))
-  Museum { ..self, kept: kept.filter(record => not @requested.has(record)) }
+  home = [none, 0, 0, rng.below(size)][rng.below(4)]
+  Museum { ..self, kept: kept.filter(record => not @requested.has(record)), home }
 }
 
 // The museum's graph file, without the given records or any link to or from them.
@@ -84,8 +86,18 @@ pub fn Museum.losses(self) -> Set<Int> {
   }
 }
 
+// The records that the old links leave in reach of the permanent ones.
+fn Museum.still_reachable(self) -> Set<Int> { Museum { ..self, kept: [] }.reachable(@losses()) }
+
+// The kept records that need a link, in order.
+pub fn Museum.stranded(self) -> List<Int> {
+  reached = @still_reachable()
+  Set.of(@kept).difference(reached).keys().sorted()
+}
+
 pub fn Museum.is_refused(self) -> Bool {
   gone = @losses()
   @ties.any(tie => tie.verb == "protects" and gone.has(tie.target) and not gone.has(tie.source))
     or gone.any(record => @is_permanent[record] and not @requested.has(record))
+    or not (@stranded().is_empty() or (@home is some(home) and @still_reachable().has(home)))
 }

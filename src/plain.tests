@@ -175,17 +175,21 @@ fn Tracer.search(edit self, start: Int, max_steps: Int) -> (Verdict, Int) {
   (:out_of_reach, steps)
 }
 
-fn Tracer.mark_and_sweep(edit self) {
-  var reached = Set.of((@graph.permanent.keys() + @kept).filter(record => not @reasons.has(record)))
+fn Graph.reached_from(self, roots: [Int], goes: Map<Int, Text>) -> Set<Int> {
+  holds = @links().filter(link => link.verb is "owns" | "shares")
+  var reached = Set.of(roots.filter(record => not goes.has(record)))
   loop {
     size_before = reached.size
-    for link in @holds {
-      if reached.has(link.source) and not @reasons.has(link.target) { reached.add(link.target) }
+    for link in holds {
+      if reached.has(link.source) and not goes.has(link.target) { reached.add(link.target) }
     }
 
-    if reached.size == size_before { break }
+    if reached.size == size_before { return reached }
   }
+}
 
+fn Tracer.mark_and_sweep(edit self) {
+  reached = @graph.reached_from(@graph.permanent.keys() + @kept, @reasons)
   @may_be_in_reach = List.filled_by(@graph.names.size, record => reached.has(record))
   for level in 0..@doubts.size {
     while @doubts[level].pop_front() is some(doubt) {
@@ -212,16 +216,53 @@ fn obstacles(graph: Graph, requested: [Int], goes: Map<Int, Text>) -> Text {
   text
 }
 
-// Returns what `plan` prints.
-pub fn plan(contents: [u8], records: [Text]) -> Text {
-  graph = parse(contents)
-  requested = records.map(name => {
-    graph.ids.get(name) else fail Complaint { exit_code: 2, message: "graph has no record {name}" }
-  })
+fn Graph.declared(self) -> List<Int> {
+  @lines.filter_map(line => if line is :record(id) { id } else { none })
+}
 
-  goes = trace(graph, requested, [])
+// Returns the new links as the graph file spells them, and the refusals of those that can't be
+// made.
+fn new_links(graph: Graph, kept: [Int], home: Int?, goes: Map<Int, Text>) -> (List<Text>, Text) {
+  reached = graph.reached_from(graph.permanent.keys(), goes)
+  names =
+    graph.declared().filter(id => kept.has(id) and not reached.has(id)).map(id => graph.names[id])
+  if home is some(id) and reached.has(id) {
+    return (names.map(name => "{graph.names[id]} shares {name}"), "")
+  }
+
+  ([], names.map(name => "refused: {name} is kept, but would be out of reach\n").join(""))
+}
+
+pub data Options { keep: List<Text> = [], under: Text? = none }
+
+fn Graph.named(self, name: Str) -> Int {
+  @ids.get(name) else fail Complaint { exit_code: 2, message: "graph has no record {name}" }
+}
+
+fn check_none_kept(graph: Graph, requested: [Int], kept: [Int], prefix: Str) {
+  id = requested.first_where(id => kept.has(id)) else return
+  fail Complaint {
+    exit_code: 2,
+    message: "{prefix}{graph.names[id]} can't be both requested and kept",
+  }
+}
+
+// Returns what `plan` prints.
+pub fn plan(contents: [u8], records: [Text], options: Options = Options {}) -> Text {
+  graph = parse(contents)
+  requested = records.map(name => graph.named(name))
+  kept = options.keep.map(name => graph.named(name))
+  home = options.under.map(name => graph.named(name))
+  check_none_kept(graph, requested, kept, "")
+
+  goes = trace(graph, requested, kept)
   var text = goes.map((id, reason) => "remove {graph.names[id]} ({reason})\n").join("")
-  refusals = obstacles(graph, requested, goes)
+  for id in graph.declared() {
+    if kept.has(id) { text.add("keep {graph.names[id]} (requested)\n") }
+  }
+
+  (links, homeless) = new_links(graph, kept, home, goes)
+  refusals = obstacles(graph, requested, goes) + homeless
   if refusals != "" { return text + refusals }
 
   cut = graph.links().filter(link => goes.has(link.target) and not goes.has(link.source))
@@ -229,6 +270,7 @@ pub fn plan(contents: [u8], records: [Text]) -> Text {
     text.add("unlink {graph.names[link.source]} {link.verb} {graph.names[link.target]}\n")
   }
 
+  for link in links { text.add("link {link}\n") }
   text.add("total: remove {goes.size.with_commas()} of ")
   text.add("{graph.names.size.with_noun("record", "records")}, ")
   text + "and cut {cut.size.with_noun("link", "links")} from those that stay\n"

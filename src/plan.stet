@@ -3,48 +3,99 @@ import bitset { BitSet }
 import ./audit
 import ./flags { set_of }
 import ./graph { Graph, Link }
+import ./homes { Housing }
 import ./names { Id }
 import ./rules
 import ./tracing { Loss, Trace }
 
-// A reason to refuse a plan. It's either a survivor's protecting link, or a permanent record that
-// would go without having been requested.
-pub type Obstacle = protection(Link) | permanent(Id)
+// What the curator asks for.
+pub data Request {
+  records: List<Id>,  // to delete
+  kept: BitSet = BitSet.new(),
+  home: Id? = none,  // for the kept records that need one
+}
+
+pub data RequestedAndKept { name: Text }
+
+pub RequestedAndKept is Shown {
+  fn text(self) -> Text { "{@name} can't be both requested and kept" }
+}
+
+// A reason to refuse a plan.
+pub type Obstacle =
+  | protection(Link)  // a survivor's
+  | permanent(Id)     // it would go without having been requested
+  | homeless(Id)      // it's kept, and can't get the link that it needs
 
 pub type Plan {
   pub readonly losses: List<Loss>,
   pub readonly goes: BitSet,
-  pub readonly cut: List<Link>,  // those from a record that stays to one that goes
+  pub readonly kept: BitSet,
+  pub readonly cut: List<Link>,    // those from a record that stays to one that goes
+  pub readonly added: List<Link>,  // from the home to kept records
   pub readonly obstacles: List<Obstacle>,
 }
 
 pub fn Plan.is_refused(self) -> Bool { not @obstacles.is_empty() }
 
-pub fn Plan.new(graph: Graph, requested: [Id]) -> Plan {
-  claim result.is_refused()
-    == not (keeps_protected(graph, result.goes) and keeps_permanent(graph, requested, result.goes))
-  claim rules.lists(result.losses, result.goes)
-  claim rules.has_true_reasons(graph, requested, BitSet.new(), result.losses)
-  claim rules.is_just_what_goes(graph, requested, BitSet.new(), result.goes)
-  claim rules.keeps_shared(graph, requested, BitSet.new(), result.goes)
-  claim rules.strands_nothing(graph, BitSet.new(), result.goes)
-
-  // It shows just the links that survivors would lose.
-  claim every link: Link {
-    result.cut.has(link)
-      == (graph.links().has(link)
-        and result.goes.has(link.target())
-        and not result.goes.has(link.source()))
+pub fn Plan.new(graph: Graph, request: Request) -> Plan {
+  claim fails == any id in request.records { request.kept.has(id) }
+  claim if succeeds {
+    result.is_refused()
+      == not is_allowed(graph, request.records, result.kept, request.home, result.goes)
   }
 
-  kept = BitSet.new()
+  claim if succeeds { identical(result.kept, request.kept) }
+  claim if succeeds {
+    rules.lists(result.losses, result.goes)
+      and rules.has_true_reasons(graph, request.records, result.kept, result.losses)
+      and rules.is_just_what_goes(graph, request.records, result.kept, result.goes)
+      and rules.keeps_shared(graph, request.records, result.kept, result.goes)
+      and rules.strands_nothing(graph, result.kept, result.goes)
+  }
+
+  claim if succeeds and not result.is_refused() {
+    rules.are_the_new_links(graph, result.kept, request.home, result.goes, result.added)
+      and rules.loses_nothing_kept(graph, result.kept, result.goes, result.added)
+  }
+
+  // It shows just the links that survivors would lose.
+  claim if succeeds {
+    every link: Link {
+      result.cut.has(link)
+        == (graph.links().has(link)
+          and result.goes.has(link.target())
+          and not result.goes.has(link.source()))
+    }
+  }
+
+  Request { records: requested, kept, home } = request
+  if requested.first_where(id => kept.has(id)) is some(id) {
+    fail RequestedAndKept { name: graph.name(id) }
+  }
+
   traced = tracing.trace_losses(graph, requested, kept)
   if not audit.passes(graph, requested, kept, traced) { panic("the traced losses break the rules") }
 
   Trace { losses, goes, .. } = take traced
   cut = graph.links_with(:target, goes, link => not goes.has(link.source()))
-  obstacles = protections(cut) + permanent_losses(graph, requested, goes)
-  Plan { losses, goes, cut, obstacles }
+  Housing { links: added, homeless } = homes.house(graph, kept, home, goes)
+  obstacles = protections(cut)
+    + permanent_losses(graph, requested, goes)
+    + homeless.map(id => Obstacle.homeless(id))
+  Plan { losses, goes, kept, cut, added, obstacles }
+}
+
+pub spec fn is_allowed(
+  graph: Graph,
+  requested: [Id],
+  kept: BitSet,
+  home: Id?,
+  goes: BitSet,
+) -> Bool {
+  keeps_protected(graph, goes)
+    and keeps_permanent(graph, requested, goes)
+    and rules.can_be_housed(graph, kept, home, goes)
 }
 
 // Whatever a surviving record protects survives too.

@@ -4,7 +4,7 @@ import ./model { Museum }
 // The records hall, show, sign and loan have the ids 0 to 3.
 fn obstacles_to(requested: [Id], links: Str) -> List<Obstacle> {
   records = "permanent hall\nrecord show\nrecord sign\nrecord loan\nhall shares show\n"
-  Plan(graph_file.parse(records + links), requested).obstacles
+  Plan(graph_file.parse(records + links), Request { records: requested }).obstacles
 }
 
 const loan_protects_sign = Obstacle.protection(Link(3, :protects, 2))
@@ -27,10 +27,28 @@ test "a permanent record goes only if it's requested" {
   expect obstacles_to([1], "show shares hall") == []
 }
 
+fn plan_for(museum: Museum) -> Plan {
+  Plan(graph_file.parse(museum.file()), Request {
+    records: museum.requested.map(record => Id(record)),
+    kept: BitSet.of(museum.kept.map(record => Size(record))),
+    home: museum.home.map(record => Id(record)),
+  })
+}
+
 test "random plans are refused when the model says" {
   for seed in 0..2000 {
     museum = Museum.random(seed, 12)
-    plan = Plan(graph_file.parse(museum.file()), museum.requested.map(record => Id(record)))
+    expect plan_for(museum).is_refused() == museum.is_refused()
+  }
+}
+
+test "random plans that keep records are refused, or add links, as the model says" {
+  set_time_limit(120s)
+  for seed in 0..4000 {
+    museum = Museum.random(seed, 12).keeping_some(seed)
+    plan = plan_for(museum)
     expect plan.is_refused() == museum.is_refused()
+    if plan.is_refused() { continue }
+    expect plan.added.map(link => Int(link.target())) == museum.stranded()
   }
 }

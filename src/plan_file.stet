@@ -1,15 +1,18 @@
-// A plan's text format. It has the losses, then the links that survivors lose, and then a verdict:
+// A plan's text format. It has the losses, the kept records, the links that survivors lose, the new
+// links, and then a verdict:
 //
 //     remove show (requested)
 //     remove label (owned by show)
 //     remove photo (shared by show, and out of reach)
+//     keep note (requested)
 //     unlink hall shares show
-//     total: remove 3 of 4 records, and cut 1 link from those that stay
+//     link hall shares note
+//     total: remove 3 of 5 records, and cut 1 link from those that stay
 //
-// A refused plan ends with a `refused:` line for each obstacle, in place of the total.
+// A refused plan ends with a `refused:` line for each obstacle, in place of the links and total.
 import parallel
 import ./graph { Graph, Link }
-import ./names { Names }
+import ./names { Id, Names }
 import ./plan { Obstacle, Plan }
 import ./tracing { Loss }
 
@@ -19,12 +22,14 @@ const lines_per_round = 1 << 15
 
 pub fn write(graph: Graph, plan: Plan, add: nonblocking fn([u8])) {
   write_lines(plan.losses, add, losses => loss_lines(graph.names, losses))
+  write_lines(graph.in_order_of_declaration(plan.kept), add, ids => keep_lines(graph, ids))
   if plan.is_refused() {
     write_lines(plan.obstacles, add, obstacles => obstacle_lines(graph, obstacles))
     return
   }
 
-  write_lines(plan.cut, add, links => cut_lines(graph.names, links))
+  write_lines(plan.cut, add, links => link_lines("unlink ", graph.names, links))
+  write_lines(plan.added, add, links => link_lines("link ", graph.names, links))
   removed = plan.losses.size.with_commas()
   records = graph.record_count().with_noun("record", "records")
   links = plan.cut.size.with_noun("link", "links")
@@ -84,13 +89,17 @@ simd fn loss_lines(names: Names, losses: [Loss]) -> List<u8> {
   text
 }
 
-simd fn cut_lines(names: Names, links: [Link]) -> List<u8> {
+fn keep_lines(graph: Graph, records: [Id]) -> List<u8> {
+  records.map(record => "keep {graph.name(record)} (requested)\n").join("").into_bytes()
+}
+
+simd fn link_lines(prefix: Str, names: Names, links: [Link]) -> List<u8> {
   sources = links.map(link => names.fetch(link.source()))
   targets = links.map(link => names.fetch(link.target()))
   var text = List<u8>()
   text.reserve(links.size * line_room)
   for at, link in links {
-    text.extend("unlink ")
+    text.extend(prefix)
     sources[at].add_to(edit text)
     text.push(' ')
     text.extend(link.kind().name)
@@ -111,6 +120,8 @@ fn obstacle_lines(graph: Graph, obstacles: [Obstacle]) -> List<u8> {
       )
       :permanent(record) =>
         text.add("refused: {graph.name(record)} is permanent, and wasn't requested\n")
+      :homeless(record) =>
+        text.add("refused: {graph.name(record)} is kept, but would be out of reach\n")
     }
   }
 

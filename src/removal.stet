@@ -2,7 +2,7 @@
 import bitset { BitSet }
 import ./graph { Graph, Line, Link, Part, links_in }
 import ./names { Id }
-import ./plan { Plan, keeps_permanent, keeps_protected }
+import ./plan { Plan, Request, keeps_permanent, keeps_protected }
 import ./rules
 
 // The records that a saved plan removes, and those among them that were requested.
@@ -116,7 +116,7 @@ pub fn check_up_to_date(graph: Graph, listing: Listing) {
     succeeds
   }
 
-  today = Plan(graph, listing.requested)
+  today = Plan(graph, Request { records: listing.requested })
   if not (today.goes.has_all(listing.removed) and listing.removed.has_all(today.goes)) {
     fail first_difference(graph, today.goes, listing.removed)
   }

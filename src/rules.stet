@@ -1,7 +1,7 @@
 // What a plan has to remove, and why. These words are only for claims, so they're written to be
 // obvious and share no code with the tracer or the audit.
 import bitset { BitSet }
-import ./graph { Graph, Kind }
+import ./graph { Graph, Kind, Link }
 import ./names { Id }
 import ./tracing { Loss }
 
@@ -136,4 +136,48 @@ pub spec fn strands_nothing(graph: Graph, kept: BitSet, goes: BitSet) -> Bool {
 
 pub spec fn takes_nothing_kept(kept: BitSet, goes: BitSet) -> Bool {
   every id: Int { not (kept.has(id) and goes.has(id)) }
+}
+
+pub spec fn needs_a_link(graph: Graph, kept: BitSet, goes: BitSet, record: Id) -> Bool {
+  kept.has(record) and not stays_in_reach(graph, goes, record)
+}
+
+// There's a home that stays in reach, or no kept record needs one.
+pub spec fn can_be_housed(graph: Graph, kept: BitSet, home: Id?, goes: BitSet) -> Bool {
+  (home is some(id) and stays_in_reach(graph, goes, id))
+    or every record: Id { not needs_a_link(graph, kept, goes, record) }
+}
+
+// The home shares each record that needs a link, once, and there are no other links.
+pub spec fn are_the_new_links(
+  graph: Graph,
+  kept: BitSet,
+  home: Id?,
+  goes: BitSet,
+  links: [Link],
+) -> Bool {
+  (every link in links { link.source() == home and link.kind() is :shares })
+    and (every record: Id {
+      needs_a_link(graph, kept, goes, record) == is_linked(links, links.size, record)
+    })
+    and every at, link in links { not is_linked(links, at, link.target()) }
+}
+
+// One of the first `count` links leads to the record.
+pub spec fn is_linked(links: [Link], count: Int, record: Int) -> Bool {
+  any at, link in links { at < count and link.target() == record }
+}
+
+// Once the losses are gone and these links are added, each kept record is there and in reach.
+pub spec fn loses_nothing_kept(graph: Graph, kept: BitSet, goes: BitSet, added: [Link]) -> Bool {
+  every record: Id {
+    if kept.has(record) {
+      not goes.has(record)
+        and (stays_in_reach(graph, goes, record) or any link in added {
+          link.target() == record
+            and link.kind() is :shares
+            and stays_in_reach(graph, goes, link.source())
+        })
+    }
+  }
 }

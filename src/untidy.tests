@@ -1,8 +1,9 @@
 // Random museums as people might write them: in any order, with odd names, spacing and mistakes.
 import random
 import ./model { Museum }
+import ./plain { Options }
 
-pub data UntidyFile { contents: List<u8>, requested: List<Text> }
+pub data UntidyFile { contents: List<u8>, requested: List<Text>, options: Options }
 
 const prefixes: List<Text> = ["r", "p", "record", "owns", "OBJ.", "é", "a#", "!", "permanent"]
 
@@ -12,7 +13,7 @@ const paddings: List<Int> = [0, 0, 0, 3, 6, 12, 14, 22, 27, 28, 29, 30, 31, 56, 
 const stray_bytes: List<u8> = [0, 9, 10, 11, 13, 32, 35, 114, 120, 127, 0xc3, 0xff]
 
 pub fn UntidyFile.random(seed: Int, max_records: Int) -> UntidyFile {
-  museum = Museum.random(seed, max_records)
+  museum = Museum.random(seed, max_records).keeping_some(seed)
   var rng = random.new(seed + 1)
   names = List.filled_by(museum.is_permanent.size, record => {
     padding = "x".repeat(paddings[rng.below(paddings.size)])
@@ -41,6 +42,10 @@ pub fn UntidyFile.random(seed: Int, max_records: Int) -> UntidyFile {
   UntidyFile {
     contents: concat([start, lines.join(ending), ending.repeat(rng.below(2))]),
     requested: museum.requested.map(record => names[record]),
+    options: Options {
+      keep: museum.kept.map(record => names[record]),
+      under: museum.home.map(record => names[record]),
+    },
   }
 }
 
