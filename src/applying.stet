@@ -1,5 +1,5 @@
-// Takes a saved plan's records out of the graph file. Runs on the same graph take turns, and each
-// replaces the whole file or none of it.
+// Takes a saved plan's records out of the graph file, and adds its links. Runs on the same graph
+// take turns, and each replaces the whole file or none of it.
 import bitset { BitSet }
 import cores
 import file_changes
@@ -7,19 +7,20 @@ import io
 import system { Disk, OpenFile }
 import tasks
 import ./draft { Draft }
-import ./graph { Graph }
+import ./graph { Graph, Link }
 import ./graph_file
 import ./input { Input, Stamp }
 import ./pieces { Piece, Pieces, usual_piece_size }
+import ./plan_file
 import ./removal { Listing }
 import ./saved_plan
 
 pub fn apply(path: Path, plan: Input) {
   // The draft only replaces the file once it's been filled from a checked listing, and synced.
   claim before Draft.publish_if_still(draft, original) {
-    last fill(filled, file, planned, removed) returned _
+    last fill(filled, file, planned, listing) returned _
       and identical(filled, draft)
-      and is_checked(file, plan, planned, removed)
+      and is_checked(file, plan, planned, listing)
       and file is :file(_, stamp)
       and stamp == original
       and fill.calls.size == 1
@@ -28,11 +29,11 @@ pub fn apply(path: Path, plan: Input) {
 
   claim before Draft.sync(_) { fill called }
 
-  // The other way saves just what a checked listing leaves of the contents that it replaces.
+  // The other way saves just what a checked listing makes of the contents that it replaces.
   claim before file_changes.Snapshot.replace_if_unchanged(found, _, saved, _) {
-    last all_kept(file, planned, removed, _) returned kept
-      and kept == saved
-      and is_checked(file, plan, planned, removed)
+    last rewritten(file, planned, listing, _) returned bytes
+      and bytes == saved
+      and is_checked(file, plan, planned, listing)
       and file is :memory(contents)
       and found.bytes == contents
   }
@@ -57,11 +58,13 @@ pub fn apply(path: Path, plan: Input) {
     Disk.unlink,
   ]
 
-  // It only succeeds once it has replaced the file, or found that all of it stays.
+  // It only succeeds once it has replaced the file, or found that there's nothing to change.
   claim if succeeds {
     Disk.publish returned :done
       or file_changes.Snapshot.replace_if_unchanged returned _
-      or (last all_kept(file, _, _, _) returned kept and kept.size == file.size())
+      or (last rewritten(file, _, _, _) returned bytes
+        and file is :memory(contents)
+        and bytes == contents)
   }
 
   if Draft.begin(path) is some(draft) {
@@ -78,16 +81,15 @@ pub fn apply(path: Path, plan: Input) {
   apply_in_memory(path, plan)
 }
 
-// The graph was read from this file, the plan lists these of its records, and that passed the
-// check.
-spec fn is_checked(file: Input, plan: Input, graph: Graph, removed: BitSet) -> Bool {
+// The graph was read from this file, this is what the plan lists, and that passed the check.
+spec fn is_checked(file: Input, plan: Input, graph: Graph, listing: Listing) -> Bool {
   any read_both(from, saved, _) returned both {
     identical(from, file)
       and identical(saved, plan)
       and identical(both.0, graph)
-      and identical(both.1.removed, removed)
-      and any removal.check_up_to_date(checked, listing) returned _ {
-        identical(checked, graph) and identical(listing, both.1)
+      and identical(both.1, listing)
+      and any removal.check_up_to_date(checked, listed) returned _ {
+        identical(checked, graph) and identical(listed, listing)
       }
   }
 }
@@ -102,7 +104,7 @@ fn prepare(draft: Draft, path: Path, plan: Input) -> Stamp? {
 
   // The draft is written first, so that it goes to the disk while the plan is checked. If both of
   // those fail, it's the plan that gets the blame.
-  unwritten = failure_of(() => fill(draft, file, graph, listing.removed))
+  unwritten = failure_of(() => fill(draft, file, graph, listing))
   (_, unsynced) =
     tasks.all(() => removal.check_up_to_date(graph, listing), () => failure_of(() => draft.sync()))
 
@@ -110,22 +112,48 @@ fn prepare(draft: Draft, path: Path, plan: Input) -> Stamp? {
   original
 }
 
-fn fill(draft: Draft, file: Input, graph: Graph, removed: BitSet) {
+fn fill(draft: Draft, file: Input, graph: Graph, listing: Listing) {
   claim before kept_of(pieces, _, from, without) {
-    identical(pieces.file, file) and identical(from, graph) and identical(without, removed)
+    identical(pieces.file, file) and identical(from, graph) and identical(without, listing.removed)
+  }
+
+  // The last thing that it writes is the listing's links.
+  claim if succeeds {
+    last Draft.write_at(_, _, bytes) returned _ and is_ending(bytes, graph, listing)
   }
 
   pieces = Pieces { file, piece_size: usual_piece_size }
-  _ = cores.fold(
+  Written { size, last_byte } = cores.fold(
     pieces.runs(),
     :in_order,
-    0,
-    first => kept_of(pieces, first, graph, removed),
-    (edit size, take run) => for kept in run {
-      draft.write_at(size, kept)
-      size += kept.size
+    Written {},
+    first => kept_of(pieces, first, graph, listing.removed),
+    (edit written, take run) => for kept in run {
+      draft.write_at(written.size, kept)
+      written.size += kept.size
+      if not kept.is_empty() { written.last_byte = kept.last() }
     },
   )
+
+  draft.write_at(size, ending(graph, listing.added, last_byte))
+}
+
+data Written { size: Size = 0, last_byte: u8? = none }
+
+// Returns what follows the lines that stay, given the last byte of those.
+fn ending(graph: Graph, added: [Link], last_byte: u8?) -> List<u8> {
+  if added.is_empty() { return [] }
+  concat([
+    if last_byte == '\n' { "" } else { "\n" },
+    plan_file.format_links("", graph.names, added),
+  ])
+}
+
+spec fn is_ending(bytes: [u8], graph: Graph, listing: Listing) -> Bool {
+  last ending(from, added, _) returned made
+    and identical(from, graph)
+    and added == listing.added
+    and made == bytes
 }
 
 fn read_both(file: Input, plan: Input, piece_size: Size) -> (Graph, Listing) {
@@ -154,9 +182,9 @@ fn apply_in_memory(path: Path, plan: Input) {
   loop {
     found = file_changes.snapshot(path)
     contents = found.bytes else fail io.error(path, :missing)
-    kept = after_plan(:memory(copy contents), plan)
-    if kept.size == contents.size { return io.sync(path) }
-    found.replace_if_unchanged(path, kept) catch io.Error { reason: :changed, .. } { continue }
+    bytes = after_plan(:memory(copy contents), plan)
+    if bytes == contents { return io.sync(path) }
+    found.replace_if_unchanged(path, bytes) catch io.Error { reason: :changed, .. } { continue }
     return
   }
 }
@@ -164,24 +192,34 @@ fn apply_in_memory(path: Path, plan: Input) {
 pub fn after_plan(file: Input, plan: Input, piece_size: Size = usual_piece_size) -> List<u8> {
   (graph, listing) = read_both(file, plan, piece_size)
   removal.check_up_to_date(graph, listing)
-  all_kept(file, graph, listing.removed, piece_size)
+  rewritten(file, graph, listing, piece_size)
 }
 
-fn all_kept(file: Input, graph: Graph, removed: BitSet, piece_size: Size) -> List<u8> {
+fn rewritten(file: Input, graph: Graph, listing: Listing, piece_size: Size) -> List<u8> {
   claim before kept_of(pieces, _, from, without) {
-    identical(pieces.file, file) and identical(from, graph) and identical(without, removed)
+    identical(pieces.file, file) and identical(from, graph) and identical(without, listing.removed)
+  }
+
+  // It ends with the listing's links.
+  claim if succeeds {
+    last ending(_, _, _) returned bytes
+      and is_ending(bytes, graph, listing)
+      and result.ends_with(bytes)
   }
 
   pieces = Pieces { file, piece_size }
   var kept = List<u8>()
   kept.reserve(file.size())
-  cores.fold(
+  kept = cores.fold(
     pieces.runs(),
     :in_order,
     kept,
-    first => kept_of(pieces, first, graph, removed),
+    first => kept_of(pieces, first, graph, listing.removed),
     (edit all, take run) => for bytes in run { all.extend(bytes) },
   )
+
+  kept.extend(ending(graph, listing.added, kept.last()))
+  kept
 }
 
 // Returns what stays of each piece of a run. They're the pieces that became the graph's parts.

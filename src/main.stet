@@ -23,7 +23,7 @@ const small_file_size = 1 << 21
 type Command =
   // print what would go with these records, and why
   | plan(graph: cli.File, records: Records, Keeping)
-  | apply(graph: cli.File, plan: cli.File)  // remove a saved plan's records from the graph file
+  | apply(graph: cli.File, plan: cli.File)  // carry out a saved plan on the graph file
 
 type Records = List<Text> where it.size > 0, "name at least one record"
 

@@ -167,8 +167,11 @@ test "plans that keep records get the plain version's answers, byte for byte" wi
   scenarios.run(main, autostart: false, () => {
     for seed in first_seed..first_seed + 100 {
       sample = UntidyFile.random(seed, 24)
-      _ = compare_plan(sample.contents, sample.requested, sample.options)
+      plan_text = compare_plan(sample.contents, sample.requested, sample.options)
+      compare_apply(sample.contents, plan_text)
       _ = compare_plan(damaged(sample.contents, seed), sample.requested, sample.options)
+      compare_apply(damaged(sample.contents, seed), plan_text)
+      compare_apply(sample.contents, damaged(plan_text, seed).utf8_lossy())
     }
   })
 }
@@ -257,10 +260,11 @@ test "two commands at once act as if one ran after the other" with scenarios {
 
 test "the same lines stay, wherever the file's pieces are cut" {
   set_time_limit(120s)
-  piece_size = each(2, 50, 700)
+  (piece_size, keeps) = (each(2, 50, 700), each(false, true))
   for seed in 0..150 {
     sample = UntidyFile.random(seed, if piece_size < 700 { 6 } else { 60 })
-    plan_text = plain.plan(sample.contents, sample.requested)
+    plan_text =
+      plain.plan(sample.contents, sample.requested, if keeps { sample.options } else { Options {} })
     expected = plain.apply(sample.contents, plan_text) catch _ { continue }
     expect applying.after_plan(:memory(sample.contents), :memory(copy plan_text.bytes), piece_size)
       == expected
@@ -364,12 +368,7 @@ test "apply sees a change to the graph, up to the instant before it replaces tha
   set_time_limit(120s)
   (change, path, dating) = (each(Edit.all), each("museum", "link"), each(Dating.dated, :backdated))
   with_museum(() => {
-    main_host().edit_disk(disk => {
-      with Fs, Disk, FileInfo, FileControl = edit disk {
-        file_details.make_symlink("museum", "link")
-      }
-    })
-
+    link_to("museum")
     (edited, command) = (museum.replace(change.before, change.after), "apply {path} nile")
     (seen, lost) = (ending_with(edited, command), ending_with(museum, command))
     too_late = Ending { result: CommandResult {}, graph: edited }
@@ -565,5 +564,130 @@ test "an unknown name, or a record that's both requested and kept, exits with 2"
     for options in ["--keep=-x", "--under=-x", "--keep photo --under=-x"] {
       expect run_command("plan graph nile {options}") == complaint(2, "graph has no record -x")
     }
+  })
+}
+
+const photo_rehoused = """
+  permanent collection
+  record archive
+  record photo
+  record negative
+  record scan
+  collection owns archive
+  photo owns negative
+  negative shares scan
+  archive shares photo
+
+  """
+
+// `apply` reads a file that it reaches by a link into memory, and any other a piece at a time.
+fn link_to(name: Path) {
+  main_host().edit_disk(disk => {
+    with Fs, Disk, FileInfo, FileControl = edit disk { file_details.make_symlink(name, "link") }
+  })
+}
+
+test "applying adds the new links on lines of their own, and later plans follow them"
+    with scenarios {
+  path = each("graph", "link")
+  graph = each(photo_graph + "", photo_graph.trim_end() + "", photo_graph + "nile mentions scan")
+  with_graph(graph, () => {
+    link_to("graph")
+    expect run_command("apply {path} saved") == CommandResult {}
+    expect read_file("graph") == photo_rehoused
+    expect run_command("plan graph archive") == CommandResult {
+      stdout: """
+        remove archive (requested)
+        remove photo (shared by archive, and out of reach)
+        remove negative (owned by photo)
+        remove scan (shared by negative, and out of reach)
+        unlink collection owns archive
+        total: remove 4 of 5 records, and cut 1 link from those that stay
+
+        """,
+    }
+  })
+}
+
+test "a graph is saved even if the new links are as long as the lines that go" with scenarios {
+  path = each("graph", "link")
+  (before, after) = ("permanent a\nrecord b\nrecord xyz\n", "permanent a\nrecord b\na shares b\n")
+  expect before.size == after.size
+  with_graph(before, () => {
+    link_to("graph")
+    write_file("saved", run_command("plan graph xyz --keep b --under a").stdout)
+    expect run_command("apply {path} saved") == CommandResult {} and read_file("graph") == after
+  })
+}
+
+test "the last line that stays has one newline, however many pieces go after it" with scenarios {
+  goners = "x mentions b\n".repeat(50_000)
+  with_graph("permanent a\nrecord b\nrecord x\n{goners}", () => {
+    write_file("saved", run_command("plan graph x --keep b --under a").stdout)
+    expect run_command("apply graph saved") == CommandResult {}
+    expect read_file("graph") == "permanent a\nrecord b\na shares b\n"
+  })
+}
+
+test "links are added in the plan's order, though the graph's has changed" with scenarios {
+  with_graph("permanent a\nrecord long\nrecord b\nrecord x\n", () => {
+    write_file("saved", run_command("plan graph x --keep b --keep long --under a").stdout)
+    write_file("graph", "permanent a\nrecord b\nrecord long\nrecord x\n")
+    expect run_command("apply graph saved") == CommandResult {}
+    expect read_file("graph") == "permanent a\nrecord b\nrecord long\na shares long\na shares b\n"
+  })
+}
+
+test "a plan whose kept records or home have changed is out of date" with scenarios {
+  (before, after, why) = each(
+    ("collection owns", "collection mentions", "it would now be refused"),
+    ("label shares scan", "archive owns photo", "its new links would now be different"),
+    ("label shares scan", "label owns archive", "it doesn't list archive, which would go too"),
+    ("archive", "store", "it lists archive, which isn't in the graph"),
+    ("photo", "image", "it lists photo, which isn't in the graph"),
+  )
+
+  graph = photo_graph.replace(before, after)
+  with_graph(graph, () => {
+    expect run_command("apply graph saved") == complaint(1, "saved is out of date: {why}")
+    expect read_file("graph") == graph
+  })
+}
+
+test "a plan whose keep or link lines were edited changes nothing" with scenarios {
+  (link, stale) = ("link archive shares photo\n", "saved is out of date:")
+  other_links = complaint(1, "{stale} its new links would now be different")
+  with_graph(photo_graph, () => {
+    for (before, after, expected) in [
+      (link, "", complaint(1, "{stale} it would now be refused")),
+      (link, "{link}{link}", other_links),
+      (link, "{link}link collection shares photo\n", other_links),
+      (link, "{link}link archive shares scan\n", other_links),
+      (link, "{link}link archive shares label\n", other_links),
+      (link, "{link}keep scan (requested)\n", other_links),
+      ("shares photo", "owns photo", complaint(2, "saved: line 7: this isn't a line of a plan")),
+      (
+        "keep photo",
+        "unlink photo",
+        complaint(1, "{stale} it doesn't list photo, which would go too"),
+      ),
+      ("keep photo", "keep nile", complaint(2, "saved: nile can't be both requested and kept")),
+    ] {
+      write_file("saved", photo_plan.replace(before, after))
+      expect run_command("apply graph saved") == expected and read_file("graph") == photo_graph
+    }
+  })
+}
+
+test "whatever fails, the removals and the new links come together" with scenarios {
+  with_graph(photo_graph, () => check_all_or_nothing("apply graph saved", reads: [
+    "plan graph archive",
+  ]))
+}
+
+test "a home that's deleted at the same time goes before the new link or after it" with scenarios {
+  with_graph(photo_graph, () => {
+    write_file("home", run_command("plan graph archive").stdout)
+    check_concurrent("apply graph saved", "apply graph home")
   })
 }

@@ -280,17 +280,30 @@ fn out_of_date(why: Str) -> Complaint {
   Complaint { exit_code: 1, message: "saved is out of date: {why}" }
 }
 
-// Returns the records that a saved plan removes, and those that were requested.
-pub fn listed_records(graph: Graph, plan_text: Str) -> (List<Int>, List<Int>) {
-  var removed = List<Int>(), requested = List<Int>(), has_total = false
+pub data Listed {
+  removed: List<Int> = [],
+  requested: List<Int> = [],
+  kept: List<Int> = [],
+  links: List<(Int, Int)> = [],
+}
+
+fn Graph.listed(self, name: Str) -> Int {
+  @ids.get(name) else fail out_of_date("it lists {name}, which isn't in the graph")
+}
+
+pub fn read_plan(graph: Graph, plan_text: Str) -> Listed {
+  var listed = Listed {}, has_total = false
   for index, line in plan_text.trim_prefix(byte_order_mark).split('\n').list() {
     if line.is_blank() { continue }
     match line.trim().split_n(' ', 3) {
       ["remove", name, reason] if not has_total => {
-        id = graph.ids.get(name) else fail out_of_date("it lists {name}, which isn't in the graph")
-        removed.push(id)
-        if reason == "(requested)" { requested.push(id) }
+        id = graph.listed(name)
+        listed.removed.push(id)
+        if reason == "(requested)" { listed.requested.push(id) }
       }
+      ["keep", name, _] if not has_total => listed.kept.push(graph.listed(name))
+      ["link", home, rest] if not has_total and rest.split(' ').list() is ["shares", name] =>
+        listed.links.push((graph.listed(home), graph.listed(name)))
       ["unlink", ..] if not has_total => {}
       ["total:", ..] if not has_total => has_total = true
       ["refused:", ..] if not has_total => fail Complaint {
@@ -304,7 +317,7 @@ pub fn listed_records(graph: Graph, plan_text: Str) -> (List<Int>, List<Int>) {
     }
   }
 
-  if has_total { return (removed, requested) }
+  if has_total { return listed }
   fail Complaint {
     exit_code: 2,
     message: "saved: this isn't a whole plan, since it doesn't end with a total",
@@ -314,8 +327,9 @@ pub fn listed_records(graph: Graph, plan_text: Str) -> (List<Int>, List<Int>) {
 // Returns what `apply` saves.
 pub fn apply(contents: [u8], plan_text: Str) -> List<u8> {
   graph = parse(contents)
-  (removed, requested) = listed_records(graph, plan_text)
-  goes = trace(graph, requested, [])
+  Listed { removed, requested, kept, links } = read_plan(graph, plan_text)
+  check_none_kept(graph, requested, kept, "saved: ")
+  goes = trace(graph, requested, kept)
   for id, name in graph.names {
     if goes.has(id) == removed.has(id) { continue }
     if goes.has(id) {
@@ -325,10 +339,16 @@ pub fn apply(contents: [u8], plan_text: Str) -> List<u8> {
     fail out_of_date("it lists {name}, which would stay")
   }
 
-  if obstacles(graph, requested, goes) != "" { fail out_of_date("it would now be refused") }
+  (needed, homeless) = new_links(graph, kept, links.first().map(link => link.0), goes)
+  if obstacles(graph, requested, goes) + homeless != "" {
+    fail out_of_date("it would now be refused")
+  }
+
+  added = links.map(((home, id)) => "{graph.names[home]} shares {graph.names[id]}")
+  if added.sorted() != needed.sorted() { fail out_of_date("its new links would now be different") }
 
   body = contents.strip_prefix(byte_order_mark) else contents
-  var kept = copy contents[..contents.size - body.size]
+  var saved = copy contents[..contents.size - body.size]
   for index, text in body.split_inclusive('\n') {
     stays = match graph.lines[index] {
       :blank => true
@@ -336,8 +356,13 @@ pub fn apply(contents: [u8], plan_text: Str) -> List<u8> {
       :link(link) => not goes.has(link.source) and not goes.has(link.target)
     }
 
-    if stays { kept.extend(text) }
+    if stays { saved.extend(text) }
   }
 
-  kept
+  for link in added {
+    if not saved.ends_with("\n") { saved.push('\n') }
+    saved.extend("{link}\n")
+  }
+
+  saved
 }

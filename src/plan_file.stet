@@ -28,8 +28,8 @@ pub fn write(graph: Graph, plan: Plan, add: nonblocking fn([u8])) {
     return
   }
 
-  write_lines(plan.cut, add, links => link_lines("unlink ", graph.names, links))
-  write_lines(plan.added, add, links => link_lines("link ", graph.names, links))
+  write_lines(plan.cut, add, links => format_links("unlink ", graph.names, links))
+  write_lines(plan.added, add, links => format_links("link ", graph.names, links))
   removed = plan.losses.size.with_commas()
   records = graph.record_count().with_noun("record", "records")
   links = plan.cut.size.with_noun("link", "links")
@@ -93,7 +93,8 @@ fn keep_lines(graph: Graph, records: [Id]) -> List<u8> {
   records.map(record => "keep {graph.name(record)} (requested)\n").join("").into_bytes()
 }
 
-simd fn link_lines(prefix: Str, names: Names, links: [Link]) -> List<u8> {
+// Without a prefix, these are lines of a graph file.
+pub simd fn format_links(prefix: Str, names: Names, links: [Link]) -> List<u8> {
   sources = links.map(link => names.fetch(link.source()))
   targets = links.map(link => names.fetch(link.target()))
   var text = List<u8>()

@@ -2,14 +2,21 @@
 import bitset { BitSet }
 import ./graph { Graph, Line, Link, Part, links_in }
 import ./names { Id }
-import ./plan { Plan, Request, keeps_permanent, keeps_protected }
+import ./plan { Plan, Request, is_allowed, keeps_permanent, keeps_protected }
 import ./rules
 
-// The records that a saved plan removes, and those among them that were requested.
-pub data Listing { removed: BitSet, requested: List<Id> = [] }
+// What a saved plan says.
+pub data Listing {
+  removed: BitSet,
+  requested: List<Id> = [],  // those of the removed records that were named
+  kept: BitSet = BitSet.new(),
+  added: List<Link> = [],  // in the plan's order
+}
+
+pub fn Listing.home(self) -> Id? { @added.first()?.source() }
 
 // The ways in which a saved plan can differ from the one that its requests would get today.
-pub type Stale = missing(Text) | unlisted(Text) | would_stay(Text) | refused
+pub type Stale = missing(Text) | unlisted(Text) | would_stay(Text) | refused | other_links
 
 pub Stale is Shown {
   fn text(self) -> Text {
@@ -18,6 +25,7 @@ pub Stale is Shown {
       :unlisted(name) => "it doesn't list {name}, which would go too"
       :would_stay(name) => "it lists {name}, which would stay"
       :refused => "it would now be refused"
+      :other_links => "its new links would now be different"
     }
   }
 }
@@ -100,28 +108,60 @@ pub fn check_up_to_date(graph: Graph, listing: Listing) {
 
   // The listed records are exactly those that go with the requested ones.
   claim if succeeds {
-    rules.is_just_what_goes(graph, listing.requested, BitSet.new(), listing.removed)
+    rules.is_just_what_goes(graph, listing.requested, listing.kept, listing.removed)
   }
 
   claim if succeeds {
-    rules.keeps_shared(graph, listing.requested, BitSet.new(), listing.removed)
+    rules.keeps_shared(graph, listing.requested, listing.kept, listing.removed)
   }
 
-  claim if succeeds { rules.strands_nothing(graph, BitSet.new(), listing.removed) }
+  claim if succeeds { rules.strands_nothing(graph, listing.kept, listing.removed) }
+
+  // The listed links are exactly those that the kept records need, and leave them all in reach.
+  claim if succeeds {
+    rules.are_the_new_links(graph, listing.kept, listing.home(), listing.removed, listing.added)
+      and rules.loses_nothing_kept(graph, listing.kept, listing.removed, listing.added)
+  }
+
+  // None of them dangles.
+  claim if succeeds {
+    every link in listing.added {
+      not listing.removed.has(link.source()) and not listing.removed.has(link.target())
+    }
+  }
 
   // Such a listing is accepted, unless it has to be refused.
-  claim if rules.is_just_what_goes(graph, listing.requested, BitSet.new(), listing.removed)
-      and keeps_protected(graph, listing.removed)
-      and keeps_permanent(graph, listing.requested, listing.removed) {
+  claim if rules.is_just_what_goes(graph, listing.requested, listing.kept, listing.removed)
+      and rules.takes_nothing_kept(listing.kept, listing.removed)
+      and rules.are_the_new_links(
+        graph,
+        listing.kept,
+        listing.home(),
+        listing.removed,
+        listing.added,
+      )
+      and is_allowed(graph, listing.requested, listing.kept, listing.home(), listing.removed) {
     succeeds
   }
 
-  today = Plan(graph, Request { records: listing.requested })
+  today =
+    Plan(graph, Request { records: listing.requested, kept: listing.kept, home: listing.home() })
   if not (today.goes.has_all(listing.removed) and listing.removed.has_all(today.goes)) {
     fail first_difference(graph, today.goes, listing.removed)
   }
 
   if today.is_refused() { fail Stale.refused }
+  if not is_reordering(listing.added, today.added) { fail Stale.other_links }
+}
+
+// The graph's declarations may have moved since the plan was made, and with them its links' order.
+fn is_reordering(listed: [Link], links: [Link]) -> Bool {
+  var unlisted = Set.of(links)
+  for link in listed {
+    if not unlisted.swap_remove(link) { return false }
+  }
+
+  unlisted.is_empty()
 }
 
 fn first_difference(graph: Graph, goes: BitSet, is_listed: BitSet) -> Stale {

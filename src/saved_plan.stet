@@ -1,7 +1,8 @@
-// Reads which records a saved plan removes. The rest of it is for people, and follows from the
-// graph. plan_file.stet has the format.
+// Reads which records a saved plan removes and keeps, and its new links. The rest of it is for
+// people, and follows from the graph. plan_file.stet has the format.
 import cores
 import ./flags { set_of }
+import ./graph { Link }
 import ./graph_file { IndexedGraph }
 import ./input { Input }
 import ./name_index { Batch, Word, batch_size, no_id }
@@ -51,6 +52,8 @@ pub fn parse(plan: Input, indexed: IndexedGraph, piece_size: Size = usual_piece_
 
     for id in found.removed { listing.removed.add(id) }
     listing.requested.extend(found.requested)
+    for id in found.kept { listing.kept.add(id) }
+    listing.added.extend(found.added)
     first_line += found.line_count
   }
 
@@ -62,6 +65,8 @@ pub fn parse(plan: Input, indexed: IndexedGraph, piece_size: Size = usual_piece_
 type Findings {
   removed: List<Id> = [],
   requested: List<Id> = [],
+  kept: List<Id> = [],
+  added: List<Link> = [],
   missing: Text? = none,  // the first of its records that isn't in the graph
   ending: Ending = :open,
   first_written: Size? = none,  // the first line that isn't blank
@@ -72,6 +77,7 @@ type Ending = open | total | refusal | malformed(Size)
 
 fn read_piece(piece: Piece, indexed: IndexedGraph) -> Findings {
   var found = Findings {}, listed = List<Word>(), requests = List<Size>(), next = piece.start
+  var kept = List<Word>(), link_ends = List<Word>()
   while next < piece.end and found.ending is :open | :total {
     start = next
     line = piece.text[start..][..piece.text[start..].find_or_end('\n')]
@@ -82,12 +88,19 @@ fn read_piece(piece: Piece, indexed: IndexedGraph) -> Findings {
     found.first_written = found.first_written else number
 
     (keyword, rest) = line.trim().cut(' ')
+    rest_start = start + line.size - line.trim_start().size + keyword.size + 1
     if found.ending is :total {
       found.ending = :malformed(number)
     } else if keyword == "remove" and rest?.cut(' ') is some((name, some(reason))) {
       if reason == "(requested)" { requests.push(listed.size) }
-      indent = line.size - line.trim_start().size
-      listed.push(Word { start: start + indent + keyword.size + 1, size: name.size })
+      listed.push(Word { start: rest_start, size: name.size })
+    } else if keyword == "keep" and rest?.cut(' ') is some((name, some(_))) {
+      kept.push(Word { start: rest_start, size: name.size })
+    } else if keyword == "link"
+        and rest?.split(' ').list() is some([home, verb, name])
+        and verb == "shares" {
+      link_ends.push(Word { start: rest_start, size: home.size })
+      link_ends.push(Word { start: rest_start + home.size + " shares ".size, size: name.size })
     } else if keyword == "total:" {
       found.ending = :total
     } else if keyword == "refused:" {
@@ -99,9 +112,24 @@ fn read_piece(piece: Piece, indexed: IndexedGraph) -> Findings {
 
   found.removed = look_up(listed, piece.text, indexed)
   found.requested = requests.map(at => found.removed[at])
-  found.missing = found.removed.find(no_id).map(at => listed[at].in_text(piece.text).utf8_lossy())
+  found.kept = look_up(kept, piece.text, indexed)
+  ends = look_up(link_ends, piece.text, indexed)
+  missing = [
+    first_missing(listed, found.removed),
+    first_missing(kept, found.kept),
+    first_missing(link_ends, ends),
+  ].filter_map(word => word)
+
+  if missing.min_by(word => word.start) is some(word) {
+    found.missing = word.in_text(piece.text).utf8_lossy()
+  } else {
+    found.added = ends.chunks(2).map(pair => Link(pair[0], :shares, pair[1]))
+  }
+
   found
 }
+
+fn first_missing(words: [Word], ids: [Id]) -> Word? { ids.find(no_id).map(at => words[at]) }
 
 fn is_blank(line: [u8]) -> Bool {
   not (line.first() is some(byte) and byte.is_letter()) and line.utf8_lossy().is_blank()

@@ -2,7 +2,7 @@ import ./graph_file
 import ./plain
 import ./untidy { UntidyFile, damaged }
 
-// Returns the names of the records that a plan removes and requests, or what's wrong with it.
+// Returns the names on each kind of a plan's lines, or what's wrong with it.
 fn reading(plan_text: Str, contents: [u8], piece_size: Size) -> Text {
   indexed = graph_file.read(:memory(copy contents))
   graph = indexed.graph
@@ -15,22 +15,31 @@ fn reading(plan_text: Str, contents: [u8], piece_size: Size) -> Text {
   }
 
   removed = listing.removed.list().map(id => copy graph.name(Id(id)))
-  "{removed.sorted()} {listing.requested.map(id => copy graph.name(id))}"
+  kept = listing.kept.list().map(id => copy graph.name(Id(id)))
+  links = listing.added.map(link => "{graph.name(link.source())} {graph.name(link.target())}")
+  "{removed.sorted()} {listing.requested.map(id => copy graph.name(id))} {kept.sorted()} {links}"
 }
 
 fn plain_reading(plan_text: Str, contents: [u8]) -> Text {
   graph = plain.parse(contents)
-  (removed, requested) = plain.listed_records(graph, plan_text) catch e { return e.message }
-  names = Set.of(removed).keys().map(id => graph.names[id])
-  "{names.sorted()} {requested.map(id => graph.names[id])}"
+  listed = plain.read_plan(graph, plan_text) catch e { return e.message }
+  removed = Set.of(listed.removed).keys().map(id => graph.names[id])
+  kept = Set.of(listed.kept).keys().map(id => graph.names[id])
+  links = listed.links.map(((home, id)) => "{graph.names[home]} {graph.names[id]}")
+  "{removed.sorted()} {listed.requested.map(id => graph.names[id])} {kept.sorted()} {links}"
 }
 
 test "a plan is read as the plain version reads it, wherever its pieces are cut" {
   set_time_limit(120s)
   piece_size = each(9, 100, usual_piece_size)
+  keeps = each(false, true)
   for seed in 0..150 {
     sample = UntidyFile.random(seed, 12)
-    plan_text = plain.plan(sample.contents, sample.requested)
+    plan_text = plain.plan(
+      sample.contents,
+      sample.requested,
+      if keeps { sample.options } else { plain.Options {} },
+    )
     for text in [
       plan_text,
       damaged(plan_text, seed).utf8_lossy(),
