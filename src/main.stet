@@ -28,8 +28,9 @@ type Command =
 type Records = List<Text> where it.size > 0, "name at least one record"
 
 data Keeping {
-  keep: List<Text>,  // keep this record
-  under: Text?,      // the record that will hold the kept ones
+  keep: List<Text>,      // keep this record
+  keep_protected: Bool,  // also keep what would go, if a record that stays protects it
+  under: Text?,          // the record that will hold the kept ones
 }
 
 Command is cli.Cli
@@ -53,6 +54,7 @@ fn read_graph(path: Path, records: [Text], keeping: Keeping) -> (Graph, Request)
   request = Request {
     records: records.map(name => id_of(indexed, name)),
     kept: BitSet.of(keeping.keep.map(name => Size(id_of(indexed, name)))),
+    keep_protected: keeping.keep_protected,
     home: keeping.under.map(name => id_of(indexed, name)),
   }
 

@@ -117,6 +117,7 @@ fn compare_plan(contents: [u8], records: [Text], options: Options = Options {}) 
   write_file("graph", contents)
   var command = "plan graph {records.map(name => "'{name}'").join(" ")}"
   for name in options.keep { command.add(" --keep '{name}'") }
+  if options.keep_protected { command.add(" --keep-protected") }
   if options.under is some(name) { command.add(" --under '{name}'") }
   found = run_command(command)
   stdout = plain.plan(contents, records, options) catch e {
@@ -567,6 +568,58 @@ test "an unknown name, or a record that's both requested and kept, exits with 2"
   })
 }
 
+test "what survivors protect is kept, but not records that only protect each other" with scenarios {
+  with_graph(loan_graph, () => {
+    expect run_command("plan graph silk --keep-protected --keep map --under register")
+      == CommandResult {
+        stdout: """
+          remove silk (requested)
+          remove draft (owned by silk)
+          remove proof (owned by draft)
+          keep photo (protected by valuation)
+          keep note (protected by register)
+          keep map (requested)
+          unlink collection shares silk
+          link register shares photo
+          link register shares note
+          total: remove 3 of 9 records, and cut 1 link from those that stay
+
+          """,
+      }
+  })
+}
+
+test "a requested record isn't kept, so a protector that was saved refuses the plan"
+    with scenarios {
+  with_graph(loan_graph + "valuation protects silk\n", () => {
+    expect run_command("plan graph silk --under register --keep-protected") == refusal("""
+      remove silk (requested)
+      remove draft (owned by silk)
+      remove proof (owned by draft)
+      keep photo (protected by valuation)
+      keep note (protected by register)
+      keep map (protected by register)
+      refused: valuation stays, and protects silk
+
+      """)
+  })
+}
+
+test "a protected record is kept and linked, even if another kept one holds it" with scenarios {
+  graph = "permanent a\nrecord x\nrecord note\nrecord page\nx owns note\nnote owns page\n"
+  with_graph(graph + "a protects note\nnote protects page\n", () => {
+    expect run_command("plan graph x --keep-protected --under a").stdout == """
+      remove x (requested)
+      keep note (protected by a)
+      keep page (protected by note)
+      link a shares note
+      link a shares page
+      total: remove 1 of 4 records, and cut 0 links from those that stay
+
+      """
+  })
+}
+
 const photo_rehoused = """
   permanent collection
   record archive
@@ -690,4 +743,37 @@ test "a home that's deleted at the same time goes before the new link or after i
     write_file("home", run_command("plan graph archive").stdout)
     check_concurrent("apply graph saved", "apply graph home")
   })
+}
+
+test "in the graph that apply saves, kept records are in reach and protected ones are there" {
+  set_time_limit(120s)
+  var rehoused = 0
+  for seed in 0..3000 {
+    sample = Museum.random(seed, 12).well_protected(seed).keeping_some(seed)
+    plan_text = plain.plan(sample.file(), sample.requested.map(record => "r{record}"), Options {
+      keep: sample.kept.map(record => "r{record}"),
+      keep_protected: true,
+      under: sample.home.map(record => "r{record}"),
+    })
+
+    if plan_text.contains("refused:") { continue }
+    rehoused += Int(plan_text.contains("\nlink "))
+
+    // Reading it would fail if a link dangled.
+    saved = plain.parse(
+      applying.after_plan(:memory(copy sample.file().bytes), :memory(copy plan_text.bytes))
+    )
+    reached = saved.reached_from(saved.permanent.keys(), Map())
+    for line in plan_text.lines() {
+      if line.words().list() is ["keep", name, ..] { expect reached.has(try saved.ids.get(name)) }
+    }
+
+    for tie in sample.ties {
+      if tie.verb == "protects" and saved.ids.has("r{tie.source}") {
+        expect saved.ids.has("r{tie.target}")
+      }
+    }
+  }
+
+  expect rehoused > 100
 }

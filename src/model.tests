@@ -86,6 +86,34 @@ pub fn Museum.losses(self) -> Set<Int> {
   }
 }
 
+// The same museum, with what `--keep-protected` adds to the kept records, found one at a time.
+pub fn Museum.keeping_protected(self) -> Museum {
+  var museum = copy self
+  at_risk = @losses().difference(Set.of(@requested))
+  loop {
+    gone = museum.losses()
+    protection = @ties.first_where(tie => {
+      tie.verb == "protects"
+        and not gone.has(tie.source)
+        and at_risk.has(tie.target)
+        and not museum.kept.has(tie.target)
+    }) else return museum
+
+    museum.kept.push(protection.target)
+  }
+}
+
+// The same museum, with more protections, so that they form chains and rings.
+pub fn Museum.well_protected(self, seed: Int) -> Museum {
+  var rng = random.new(seed + 3)
+  size = @is_permanent.size
+  protections = List.filled_by(rng.below(size + 1), _ => {
+    Tie { source: rng.below(size), verb: "protects", target: rng.below(size) }
+  })
+
+  Museum { ..self, ties: @ties + protections }
+}
+
 // The records that the old links leave in reach of the permanent ones.
 fn Museum.still_reachable(self) -> Set<Int> { Museum { ..self, kept: [] }.reachable(@losses()) }
 

@@ -175,7 +175,7 @@ fn Tracer.search(edit self, start: Int, max_steps: Int) -> (Verdict, Int) {
   (:out_of_reach, steps)
 }
 
-fn Graph.reached_from(self, roots: [Int], goes: Map<Int, Text>) -> Set<Int> {
+pub fn Graph.reached_from(self, roots: [Int], goes: Map<Int, Text>) -> Set<Int> {
   holds = @links().filter(link => link.verb is "owns" | "shares")
   var reached = Set.of(roots.filter(record => not goes.has(record)))
   loop {
@@ -233,7 +233,7 @@ fn new_links(graph: Graph, kept: [Int], home: Int?, goes: Map<Int, Text>) -> (Li
   ([], names.map(name => "refused: {name} is kept, but would be out of reach\n").join(""))
 }
 
-pub data Options { keep: List<Text> = [], under: Text? = none }
+pub data Options { keep: List<Text> = [], keep_protected: Bool = false, under: Text? = none }
 
 fn Graph.named(self, name: Str) -> Int {
   @ids.get(name) else fail Complaint { exit_code: 2, message: "graph has no record {name}" }
@@ -247,18 +247,42 @@ fn check_none_kept(graph: Graph, requested: [Int], kept: [Int], prefix: Str) {
   }
 }
 
+fn Graph.protector_of(self, id: Int, goes: Map<Int, Text>) -> Int? {
+  @links()
+    .first_where(
+      link => link.verb == "protects" and link.target == id and not goes.has(link.source)
+    )?.source
+}
+
+fn with_protected(graph: Graph, requested: [Int], named: [Int]) -> List<Int> {
+  at_risk = trace(graph, requested, named).keys().filter(id => not requested.has(id))
+  var kept = copy named
+  loop {
+    goes = trace(graph, requested, kept)
+    next = named + at_risk.filter(id => graph.protector_of(id, goes) is not none)
+    if next == kept { return kept }
+    kept = next
+  }
+}
+
 // Returns what `plan` prints.
 pub fn plan(contents: [u8], records: [Text], options: Options = Options {}) -> Text {
   graph = parse(contents)
   requested = records.map(name => graph.named(name))
-  kept = options.keep.map(name => graph.named(name))
+  named = options.keep.map(name => graph.named(name))
   home = options.under.map(name => graph.named(name))
-  check_none_kept(graph, requested, kept, "")
+  check_none_kept(graph, requested, named, "")
 
+  kept = if options.keep_protected { with_protected(graph, requested, named) } else { named }
   goes = trace(graph, requested, kept)
   var text = goes.map((id, reason) => "remove {graph.names[id]} ({reason})\n").join("")
   for id in graph.declared() {
-    if kept.has(id) { text.add("keep {graph.names[id]} (requested)\n") }
+    if named.has(id) {
+      text.add("keep {graph.names[id]} (requested)\n")
+    } else if kept.has(id) {
+      protector = graph.protector_of(id, goes) else panic("that's why it's kept")
+      text.add("keep {graph.names[id]} (protected by {graph.names[protector]})\n")
+    }
   }
 
   (links, homeless) = new_links(graph, kept, home, goes)

@@ -1,9 +1,9 @@
 // A deletion plan, and the rules that refuse one.
 import bitset { BitSet }
-import ./audit
 import ./flags { set_of }
 import ./graph { Graph, Link }
 import ./homes { Housing }
+import ./keeping { Keep }
 import ./names { Id }
 import ./rules
 import ./tracing { Loss, Trace }
@@ -12,6 +12,7 @@ import ./tracing { Loss, Trace }
 pub data Request {
   records: List<Id>,  // to delete
   kept: BitSet = BitSet.new(),
+  keep_protected: Bool = false,
   home: Id? = none,  // for the kept records that need one
 }
 
@@ -31,6 +32,7 @@ pub type Plan {
   pub readonly losses: List<Loss>,
   pub readonly goes: BitSet,
   pub readonly kept: BitSet,
+  pub readonly keeps: List<Keep>,
   pub readonly cut: List<Link>,    // those from a record that stays to one that goes
   pub readonly added: List<Link>,  // from the home to kept records
   pub readonly obstacles: List<Obstacle>,
@@ -45,7 +47,15 @@ pub fn Plan.new(graph: Graph, request: Request) -> Plan {
       == not is_allowed(graph, request.records, result.kept, request.home, result.goes)
   }
 
-  claim if succeeds { identical(result.kept, request.kept) }
+  claim if succeeds {
+    if request.keep_protected {
+      rules.keeps_fewest_protected(graph, request.records, request.kept, result.kept, result.goes)
+        and rules.only_requests_are_protected(graph, request.records, result.goes)
+    } else {
+      identical(result.kept, request.kept)
+    }
+  }
+
   claim if succeeds {
     rules.lists(result.losses, result.goes)
       and rules.has_true_reasons(graph, request.records, result.kept, result.losses)
@@ -69,21 +79,25 @@ pub fn Plan.new(graph: Graph, request: Request) -> Plan {
     }
   }
 
-  Request { records: requested, kept, home } = request
-  if requested.first_where(id => kept.has(id)) is some(id) {
+  Request { records: requested, kept: named, keep_protected, home } = request
+  if requested.first_where(id => named.has(id)) is some(id) {
     fail RequestedAndKept { name: graph.name(id) }
   }
 
-  traced = tracing.trace_losses(graph, requested, kept)
-  if not audit.passes(graph, requested, kept, traced) { panic("the traced losses break the rules") }
+  (kept, traced) = if keep_protected {
+    keeping.trace_keeping_protected(graph, requested, named)
+  } else {
+    (copy named, keeping.trace(graph, requested, named))
+  }
 
   Trace { losses, goes, .. } = take traced
+  keeps = keeping.explain(graph, named, kept, goes)
   cut = graph.links_with(:target, goes, link => not goes.has(link.source()))
   Housing { links: added, homeless } = homes.house(graph, kept, home, goes)
   obstacles = protections(cut)
     + permanent_losses(graph, requested, goes)
     + homeless.map(id => Obstacle.homeless(id))
-  Plan { losses, goes, kept, cut, added, obstacles }
+  Plan { losses, goes, kept, keeps, cut, added, obstacles }
 }
 
 pub spec fn is_allowed(

@@ -27,10 +27,11 @@ test "a permanent record goes only if it's requested" {
   expect obstacles_to([1], "show shares hall") == []
 }
 
-fn plan_for(museum: Museum) -> Plan {
+fn plan_for(museum: Museum, keep_protected: Bool = false) -> Plan {
   Plan(graph_file.parse(museum.file()), Request {
     records: museum.requested.map(record => Id(record)),
     kept: BitSet.of(museum.kept.map(record => Size(record))),
+    keep_protected,
     home: museum.home.map(record => Id(record)),
   })
 }
@@ -50,5 +51,24 @@ test "random plans that keep records are refused, or add links, as the model say
     expect plan.is_refused() == museum.is_refused()
     if plan.is_refused() { continue }
     expect plan.added.map(link => Int(link.target())) == museum.stranded()
+  }
+}
+
+test "random plans keep the protected records that the model says" {
+  set_time_limit(120s)
+  for seed in 0..4000 {
+    museum = Museum.random(seed, 16).well_protected(seed).keeping_some(seed)
+    (plan, expected) = (plan_for(museum, keep_protected: true), museum.keeping_protected())
+    expect plan.keeps.map(keep => Int(keep.record)) == Set.of(expected.kept).keys().sorted()
+    expect plan.goes.list().map(id => Int(id)) == expected.losses().keys().sorted()
+    expect plan.is_refused() == expected.is_refused()
+    for Keep { record, protector } in plan.keeps {
+      first = museum.ties.first_where(tie => {
+        tie.verb == "protects" and tie.target == record and not plan.goes.has(tie.source)
+      })
+
+      expect protector.map(id => Int(id))
+        == if museum.kept.has(record) { none } else { first?.source }
+    }
   }
 }

@@ -4,15 +4,16 @@
 //     remove show (requested)
 //     remove label (owned by show)
 //     remove photo (shared by show, and out of reach)
-//     keep note (requested)
+//     keep note (protected by register)
 //     unlink hall shares show
 //     link hall shares note
-//     total: remove 3 of 5 records, and cut 1 link from those that stay
+//     total: remove 3 of 6 records, and cut 1 link from those that stay
 //
 // A refused plan ends with a `refused:` line for each obstacle, in place of the links and total.
 import parallel
 import ./graph { Graph, Link }
-import ./names { Id, Names }
+import ./keeping { Keep }
+import ./names { Names }
 import ./plan { Obstacle, Plan }
 import ./tracing { Loss }
 
@@ -22,7 +23,7 @@ const lines_per_round = 1 << 15
 
 pub fn write(graph: Graph, plan: Plan, add: nonblocking fn([u8])) {
   write_lines(plan.losses, add, losses => loss_lines(graph.names, losses))
-  write_lines(graph.in_order_of_declaration(plan.kept), add, ids => keep_lines(graph, ids))
+  write_lines(plan.keeps, add, keeps => keep_lines(graph, keeps))
   if plan.is_refused() {
     write_lines(plan.obstacles, add, obstacles => obstacle_lines(graph, obstacles))
     return
@@ -89,8 +90,14 @@ simd fn loss_lines(names: Names, losses: [Loss]) -> List<u8> {
   text
 }
 
-fn keep_lines(graph: Graph, records: [Id]) -> List<u8> {
-  records.map(record => "keep {graph.name(record)} (requested)\n").join("").into_bytes()
+fn keep_lines(graph: Graph, keeps: [Keep]) -> List<u8> {
+  var text = ""
+  for keep in keeps {
+    reason = if keep.protector is some(id) { "protected by {graph.name(id)}" } else { "requested" }
+    text.add("keep {graph.name(keep.record)} ({reason})\n")
+  }
+
+  text.into_bytes()
 }
 
 // Without a prefix, these are lines of a graph file.

@@ -138,6 +138,65 @@ pub spec fn takes_nothing_kept(kept: BitSet, goes: BitSet) -> Bool {
   every id: Int { not (kept.has(id) and goes.has(id)) }
 }
 
+// What `--keep-protected` keeps: the named records, and as few others as will do.
+pub spec fn keeps_fewest_protected(
+  graph: Graph,
+  requested: [Id],
+  named: BitSet,
+  kept: BitSet,
+  goes: BitSet,
+) -> Bool {
+  any would_go: BitSet {
+    is_just_what_goes(graph, requested, named, would_go)
+      and keeps_enough(graph, requested, named, would_go, kept, goes)
+      and keeps_no_more(graph, requested, named, would_go, kept)
+  }
+}
+
+// The named records are kept. So is each unrequested one that would go without the option, and that
+// a survivor protects.
+pub spec fn keeps_enough(
+  graph: Graph,
+  requested: [Id],
+  named: BitSet,
+  would_go: BitSet,
+  kept: BitSet,
+  goes: BitSet,
+) -> Bool {
+  kept.has_all(named) and every link in graph.links() {
+    if link.kind() is :protects and not goes.has(link.source()) and would_go.has(link.target()) {
+      kept.has(link.target()) or requested.has(link.target())
+    }
+  }
+}
+
+// Any way of keeping enough keeps all of these.
+pub spec fn keeps_no_more(
+  graph: Graph,
+  requested: [Id],
+  named: BitSet,
+  would_go: BitSet,
+  kept: BitSet,
+) -> Bool {
+  every other: BitSet {
+    every other_goes: BitSet {
+      if is_just_what_goes(graph, requested, other, other_goes)
+          and keeps_enough(graph, requested, named, would_go, other, other_goes) {
+        other.has_all(kept)
+      }
+    }
+  }
+}
+
+// If a survivor protects a record that goes, it's one that was requested.
+pub spec fn only_requests_are_protected(graph: Graph, requested: [Id], goes: BitSet) -> Bool {
+  every link in graph.links() {
+    if link.kind() is :protects and not goes.has(link.source()) and goes.has(link.target()) {
+      requested.has(link.target())
+    }
+  }
+}
+
 pub spec fn needs_a_link(graph: Graph, kept: BitSet, goes: BitSet, record: Id) -> Bool {
   kept.has(record) and not stays_in_reach(graph, goes, record)
 }

@@ -44,6 +44,7 @@ pub fn UntidyFile.random(seed: Int, max_records: Int) -> UntidyFile {
     requested: museum.requested.map(record => names[record]),
     options: Options {
       keep: museum.kept.map(record => names[record]),
+      keep_protected: seed % 3 > 0,
       under: museum.home.map(record => names[record]),
     },
   }
