@@ -1,5 +1,5 @@
 #!/bin/sh
-# Runs the built program, $PROGRAM, on the slowest graph of a million records that we know of.
+# Runs the built program, $PROGRAM, on the slowest graphs of a million records that we know of.
 set -e
 
 program=$(realpath "$PROGRAM")
@@ -7,4 +7,4 @@ script=$(realpath "$(dirname "$0")/../test/million.py")
 folder=$(mktemp -d)
 trap 'rm -r "$folder"' EXIT
 cd "$folder"
-PROGRAM=$program "$script" worst_case
+PROGRAM=$program "$script" worst_case protector_chain

@@ -1,8 +1,9 @@
 #!/usr/bin/env python3
 """Plans and applies a deletion in graphs of a million records, with the built program, $PROGRAM.
 
-Each graph is made so that its losses are known, and is checked against those. To choose the graphs,
-name them as arguments. worst_case is slow, so it's left to slow/worst_case.sh.
+Each graph is made so that its losses are known, and is checked against those. The names say what
+happens: gone-… goes, kept-… stays, and saved-… is kept by --keep-protected and gets a link. To choose
+the graphs, name them as arguments. The slow ones are left to slow/worst_case.sh.
 """
 import os
 import random
@@ -101,6 +102,36 @@ def worst_case():
     yield from dominoes(side, side, shared_row)
 
 
+def loans():
+    """The museum's deleted shows own 5,000 protected notes, whose valuations protect a photo each."""
+    yield from museum()
+    for loan in range(5000):
+        show = f"gone-show-{2 * loan + 1}"
+        note, valuation, photo = f"saved-note-{loan}", f"kept-value-{loan}", f"saved-photo-{loan}"
+        yield show, "owns", note
+        yield "root", "protects", note
+        yield note, "owns", valuation
+        yield show, "shares", photo
+        yield valuation, "protects", photo
+
+
+def all_protected():
+    """A million records are kept, and each needs a link."""
+    for note in range(RECORDS):
+        yield "gone-start", "owns", f"saved-{note}"
+        yield "root", "protects", f"saved-{note}"
+
+
+def protector_chain():
+    """The museum's deleted wing owns a chain of 100 protectors, which each save the next."""
+    yield from museum()
+    protector = "root"
+    for note in range(100):
+        yield "gone-start", "owns", f"saved-{note}"
+        yield protector, "protects", f"saved-{note}"
+        protector = f"saved-{note}"
+
+
 def check(shape):
     links = list(shape())
     names = dict.fromkeys(name for source, _, target in links for name in (source, target))
@@ -110,19 +141,22 @@ def check(shape):
     with open("graph", "w") as graph:
         graph.writelines(lines)
 
+    saved = [line.split()[1] for line in lines if line.startswith("record saved-")]
+    options = ["--keep-protected", "--under", "root"] if saved else []
     with open("plan", "w") as plan:
-        plan_seconds = run(["plan", "graph", "gone-start"], plan)
+        plan_seconds = run(["plan", "graph", "gone-start", *options], plan)
     with open("plan") as plan:
         removed = [line.split()[1] for line in plan if line.startswith("remove ")]
     assert sorted(removed) == sorted(name for name in names if name.startswith("gone-"))
 
     apply_seconds = run(["apply", "graph", "plan"], None)
+    remaining = [line for line in lines if "gone-" not in line]
     with open("graph") as graph:
-        assert graph.read() == "".join(line for line in lines if "gone-" not in line)
+        assert graph.read() == "".join(remaining + [f"root shares {name}\n" for name in saved])
 
     print(
         f"{shape.__name__}: {len(names):,} records, {len(links):,} links, {len(removed):,} removed,"
-        f" plan {plan_seconds:.2f} s, apply {apply_seconds:.2f} s"
+        f" {len(saved):,} kept, plan {plan_seconds:.2f} s, apply {apply_seconds:.2f} s"
     )
 
 
@@ -133,5 +167,5 @@ def run(arguments, output):
     return time.monotonic() - start
 
 
-for name in sys.argv[1:] or ["museum", "chain", "rounds", "far_routes"]:
+for name in sys.argv[1:] or ["museum", "chain", "rounds", "far_routes", "loans", "all_protected"]:
     check(globals()[name])
