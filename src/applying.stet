@@ -117,9 +117,11 @@ fn fill(draft: Draft, file: Input, graph: Graph, listing: Listing) {
     identical(pieces.file, file) and identical(from, graph) and identical(without, listing.removed)
   }
 
-  // The last thing that it writes is the listing's links.
+  // It writes the listing's links too.
   claim if succeeds {
-    last Draft.write_at(_, _, bytes) returned _ and is_ending(bytes, graph, listing)
+    any Draft.write_at(written, _, bytes) returned _ {
+      identical(written, draft) and is_ending(bytes, graph, listing)
+    }
   }
 
   pieces = Pieces { file, piece_size: usual_piece_size }

@@ -1,11 +1,11 @@
 // What follows from the rules, and above all from true reasons and leaving nothing behind. None of
 // this runs.
 import bitset { BitSet }
-import ./graph { Graph }
+import ./graph { Graph, Link }
 import ./names { Id }
 import ./rules {
-  Route, has_true_reasons, holds, is_in_reach, is_just_what_goes, is_root, keeps_shared,
-  leaves_nothing_behind, lists, strands_nothing,
+  Route, are_the_new_links, has_each_once, stays_in_reach, has_true_reasons, holds, is_in_reach,
+  is_just_what_goes, is_root, keeps_shared, leaves_nothing_behind, lists, strands_nothing,
 }
 import ./tracing { Loss }
 
@@ -131,5 +131,72 @@ proof fn goes_or_is_in_reach(
   } else if not goes.has(route.records[step - 1]) {
     goes_or_is_in_reach(graph, requested, kept, goes, route, end, step - 1)
     reach_spreads(graph, kept, goes, route.records[step - 1], record)
+  }
+}
+
+// Keeping more never makes anything else go.
+pub proof fn keeping_more_loses_less(
+  graph: Graph,
+  requested: [Id],
+  kept: BitSet,
+  goes: BitSet,
+  more: BitSet,
+  then_goes: BitSet,
+) {
+  require more.has_all(kept), leaves_nothing_behind(graph, requested, kept, goes)
+  require is_just_what_goes(graph, requested, more, then_goes)
+  claim goes.has_all(then_goes)
+
+  prove every record: Id {
+    every route: Route {
+      if route.leads_to(graph, kept, record) { route.leads_to(graph, more, record) }
+    }
+  }
+
+  prove leaves_nothing_behind(graph, requested, more, goes)
+}
+
+pub proof fn same_losses_need_same_links(
+  graph: Graph,
+  kept: BitSet,
+  home: Id?,
+  goes: BitSet,
+  same: BitSet,
+  links: [Link],
+) {
+  require goes.has_all(same), same.has_all(goes), are_the_new_links(graph, kept, home, goes, links)
+  claim are_the_new_links(graph, kept, home, same, links)
+  claim every record: Id {
+    stays_in_reach(graph, goes, record) == stays_in_reach(graph, same, record)
+  }
+
+  prove every route: Route { route.avoids(goes) == route.avoids(same) }
+}
+
+// The new links can only differ in their order.
+pub proof fn new_links_are_unique(
+  graph: Graph,
+  kept: BitSet,
+  home: Id?,
+  goes: BitSet,
+  links: [Link],
+  listed: [Link],
+) {
+  require are_the_new_links(graph, kept, home, goes, links)
+  claim are_the_new_links(graph, kept, home, goes, listed) == has_each_once(listed, links)
+
+  prove every one: Link {
+    every other: Link {
+      if one.source() == other.source()
+          and one.kind() == other.kind()
+          and one.target() == other.target() {
+        one == other
+      }
+    }
+  }
+
+  if are_the_new_links(graph, kept, home, goes, listed) {
+    prove every link in listed { rules.is_linked(links, links.size, link.target()) }
+    prove every link in links { rules.is_linked(listed, listed.size, link.target()) }
   }
 }

@@ -422,6 +422,11 @@ pub fn Graph.in_order_of_declaration(self, records: BitSet) -> List<Id> {
   if records.is_empty() { return [] }
   var waiting = copy records, ordered = List<Id>()
   for id in parallel.map(@parts, part => part.declared_among(records)).flatten() {
+    invariant is_divided(records, ordered, waiting)
+    invariant every at, earlier in ordered {
+      not waiting.has(earlier) and not ordered[..at].has(earlier)
+    }
+
     if waiting.remove(id) { ordered.push(id) }
   }
 

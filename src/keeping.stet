@@ -1,6 +1,7 @@
 // Works out which records are kept, along with the losses, since each depends on the other.
 import bitset { BitSet }
 import ./audit
+import ./consequences
 import ./flags { set_of }
 import ./graph { Graph }
 import ./names { Id }
@@ -36,17 +37,46 @@ pub fn trace_keeping_protected(graph: Graph, requested: [Id], named: BitSet) -> 
   claim rules.only_requests_are_protected(graph, requested, result.1.goes)
 
   var kept = copy named, traced = trace(graph, requested, named)
+  spec would_go = traced.goes
   var at_risk = copy traced.goes
   at_risk.remove_all(set_of(requested, graph.record_count()))
   loop {
+    invariant is_sound(graph, requested, kept, traced)
+    invariant kept.has_all(named) and would_go.has_all(traced.goes)
+    invariant every id: Id {
+      at_risk.has(id) == (would_go.has(id) and not requested.has(id) and not kept.has(id))
+    }
+
+    invariant rules.keeps_no_more(graph, requested, named, would_go, kept)
+
     saving = graph.links_with(:target, at_risk, link => {
       link.protects() & (not traced.goes.has(link.source()))
     })
 
-    if saving.is_empty() { return (kept, traced) }
-    for link in saving { kept.add(link.target()) }
+    if saving.is_empty() {
+      prove rules.keeps_enough(graph, requested, named, would_go, kept, traced.goes)
+      return (kept, traced)
+    }
+
+    spec before = kept
+    kept.add_all(set_of(saving.map(link => link.target()), graph.record_count()))
+
+    // However else enough is kept, these protectors stay, so what they protect has to be kept.
+    prove every other: BitSet {
+      every other_goes: BitSet {
+        if is_just_what_goes(graph, requested, other, other_goes)
+            and rules.keeps_enough(graph, requested, named, would_go, other, other_goes) {
+          other.has_all(kept)
+        }
+      }
+    } by {
+      consequences.keeping_more_loses_less(graph, requested, before, traced.goes, other, other_goes)
+      prove every link in saving { other.has(link.target()) }
+    }
+
     at_risk.remove_all(kept)
     traced = trace(graph, requested, kept)
+    proof consequences.keeping_more_loses_less(graph, requested, named, would_go, kept, traced.goes)
   }
 }
 

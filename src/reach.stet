@@ -40,5 +40,38 @@ fn checked(records: BitSet, graph: Graph, goes: BitSet, found: Routes) -> BitSet
   })
 
   if not ways_in.is_empty() or stranded.has_any(graph.permanent) { return none }
+  prove every id: Id {
+    every route: Route {
+      if stranded.has(id) and route.leads_to(graph, BitSet.new(), id) { not route.avoids(goes) }
+    }
+  } by {
+    meets_a_loss(graph, goes, stranded, route, id, route.records.size - 1)
+  }
+
   reached
+}
+
+// Going back along a route from a stranded record, each is stranded too until one goes.
+proof fn meets_a_loss(
+  graph: Graph,
+  goes: BitSet,
+  stranded: BitSet,
+  route: Route,
+  end: Id,
+  step: Int,
+) {
+  require not stranded.has_any(graph.permanent),
+    every link in graph.links() {
+      if link.kind() is :owns | :shares and stranded.has(link.target()) {
+        stranded.has(link.source()) or goes.has(link.source())
+      }
+    }
+
+  require route.leads_to(graph, BitSet.new(), end)
+  require 0 <= step < route.records.size, stranded.has(route.records[step])
+  claim not route.avoids(goes)
+
+  if not goes.has(route.records[step - 1]) {
+    meets_a_loss(graph, goes, stranded, route, end, step - 1)
+  }
 }

@@ -1,5 +1,6 @@
 // Decides whether a saved plan may be applied to a graph, and which of the graph's lines then stay.
 import bitset { BitSet }
+import ./consequences
 import ./graph { Graph, Line, Link, Part, links_in }
 import ./names { Id }
 import ./plan { Plan, Request, is_allowed, keeps_permanent, keeps_protected }
@@ -151,13 +152,40 @@ pub fn check_up_to_date(graph: Graph, listing: Listing) {
   }
 
   if today.is_refused() { fail Stale.refused }
+  proof {
+    consequences.same_losses_need_same_links(
+      graph,
+      listing.kept,
+      listing.home(),
+      today.goes,
+      listing.removed,
+      today.added,
+    )
+    consequences.new_links_are_unique(
+      graph,
+      listing.kept,
+      listing.home(),
+      listing.removed,
+      today.added,
+      listing.added,
+    )
+  }
+
   if not is_reordering(listing.added, today.added) { fail Stale.other_links }
 }
 
 // The graph's declarations may have moved since the plan was made, and with them its links' order.
 fn is_reordering(listed: [Link], links: [Link]) -> Bool {
+  claim result == rules.has_each_once(listed, links)
+
   var unlisted = Set.of(links)
-  for link in listed {
+  for done, link in listed {
+    invariant every each: Link {
+      unlisted.has(each) == (links.has(each) and not listed[..done].has(each))
+    }
+
+    invariant every at in 0..done { links.has(listed[at]) and not listed[..at].has(listed[at]) }
+
     if not unlisted.swap_remove(link) { return false }
   }
 

@@ -222,6 +222,12 @@ pub spec fn are_the_new_links(
     and every at, link in links { not is_linked(links, at, link.target()) }
 }
 
+// The list has just these links, each once, in any order.
+pub spec fn has_each_once(listed: [Link], links: [Link]) -> Bool {
+  (every link: Link { listed.has(link) == links.has(link) })
+    and every at, link in listed { not listed[..at].has(link) }
+}
+
 // One of the first `count` links leads to the record.
 pub spec fn is_linked(links: [Link], count: Int, record: Int) -> Bool {
   any at, link in links { at < count and link.target() == record }
