@@ -147,12 +147,7 @@ pub proof fn keeping_more_loses_less(
   require is_just_what_goes(graph, requested, more, then_goes)
   claim goes.has_all(then_goes)
 
-  prove every record: Id {
-    every route: Route {
-      if route.leads_to(graph, kept, record) { route.leads_to(graph, more, record) }
-    }
-  }
-
+  // The prover finds this by itself. It's here for the reader.
   prove leaves_nothing_behind(graph, requested, more, goes)
 }
 
@@ -169,8 +164,6 @@ pub proof fn same_losses_need_same_links(
   claim every record: Id {
     stays_in_reach(graph, goes, record) == stays_in_reach(graph, same, record)
   }
-
-  prove every route: Route { route.avoids(goes) == route.avoids(same) }
 }
 
 // The new links can only differ in their order.
@@ -184,16 +177,6 @@ pub proof fn new_links_are_unique(
 ) {
   require are_the_new_links(graph, kept, home, goes, links)
   claim are_the_new_links(graph, kept, home, goes, listed) == has_each_once(listed, links)
-
-  prove every one: Link {
-    every other: Link {
-      if one.source() == other.source()
-          and one.kind() == other.kind()
-          and one.target() == other.target() {
-        one == other
-      }
-    }
-  }
 
   if are_the_new_links(graph, kept, home, goes, listed) {
     prove every link in listed { rules.is_linked(links, links.size, link.target()) }

@@ -41,7 +41,6 @@ pub fn trace_keeping_protected(graph: Graph, requested: [Id], named: BitSet) -> 
   var at_risk = copy traced.goes
   at_risk.remove_all(set_of(requested, graph.record_count()))
   loop {
-    invariant is_sound(graph, requested, kept, traced)
     invariant kept.has_all(named) and would_go.has_all(traced.goes)
     invariant every id: Id {
       at_risk.has(id) == (would_go.has(id) and not requested.has(id) and not kept.has(id))
