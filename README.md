@@ -19,9 +19,37 @@ The plan reads:
 
 `plan GRAPH RECORD...` changes nothing. If the plan is refused, it ends with what's in the way, as `tmp/goes-with plan examples/museum.txt silk-road-2004` shows.
 
-`apply GRAPH PLAN` takes the listed records and their links out of the graph file, and prints nothing. It plans again first, and changes nothing if the losses would now be different, or the plan refused.
+`apply GRAPH PLAN` takes the listed records and their links out of the graph file, adds any new links at its end, and prints nothing. It plans again first, keeping just the records that the plan does. It changes nothing if the losses or the new links would now be different, or the plan refused.
 
 Both exit with 0 for success, 1 for a plan that's refused or out of date, and 2 for a mistake in the command or a file.
+
+## Keeping some of the records
+A protected loan note needn't block a deletion, and a photograph can be saved from one:
+
+    tmp/goes-with plan examples/museum.txt nile-1998 silk-road-2004 \
+      --keep barge-photo --keep-protected --under collection
+
+The plan reads:
+
+    remove nile-1998 (requested)
+    remove silk-road-2004 (requested)
+    remove nile-label (owned by nile-1998)
+    keep barge-photo (requested)
+    keep robe-loan-note (protected by loan-register)
+    unlink collection shares nile-1998
+    unlink collection shares silk-road-2004
+    unlink gold-2026 mentions nile-1998
+    link collection shares barge-photo
+    link collection shares robe-loan-note
+    total: remove 3 of 10 records, and cut 3 links from those that stay
+
+| Option | Meaning |
+|-|-|
+| `--keep RECORD` | Keeps that record, which can't also be one that you delete. It may be repeated. |
+| `--keep-protected` | Also keeps each unrequested record that would otherwise go and that a survivor protects, even a survivor that only stays because something is kept. Records that only protect each other still go. |
+| `--under HOME` | Names the record that will share each kept record that would be left out of reach. |
+
+No owner or sharer takes a kept record, and it keeps others in reach as a permanent one does. What it owns still goes if another owner goes. If it needs a link, the plan is refused unless HOME is given, stays and is in reach by the old links.
 
 ## The graph file
 It's UTF-8 text, with one statement on each line, in any order. A name is one word, and a word that starts with `#` begins a comment.
@@ -30,8 +58,8 @@ It's UTF-8 text, with one statement on each line, in any order. A name is one wo
 |-|-|
 | `record a` | Declares a record. Each is declared exactly once. |
 | `permanent a` | Declares a record of the permanent collection. It goes only if you name it, and a plan that would take it otherwise is refused. |
-| `a owns b` | If a goes, so does b, whoever else owns or shares it. |
-| `a shares b` | If a goes, so does b, unless b is still in reach. |
+| `a owns b` | If a goes, so does b, whoever else owns or shares it, unless b is kept. |
+| `a shares b` | If a goes, so does b, unless b is still in reach or is kept. |
 | `a protects b` | A plan that removes b is refused, unless it removes a too. |
 | `a mentions b` | Neither keeps b nor takes it. If either goes, the link is cut. |
 
@@ -39,25 +67,29 @@ A record is *in reach* if owning and sharing links lead to it from a permanent r
 
 ## What's proved
 These are about the graph and the saved plan once they've been read, and the plan before it's printed.
-- A plan is refused exactly when it would remove something that a surviving record protects, or a permanent record that you didn't name.
+- A plan is refused exactly when it would remove something that a surviving record protects, or a permanent record that you didn't name, or when a kept record needs a link and there's no home in reach.
 - A plan's links to cut are just those from a record that stays to one that goes.
-- `apply` replaces the file only after checking the records that the saved plan lists against the graph that it read. The new file is made from that same graph and list. Nothing but `apply` changes a file, so `plan` writes none.
-- That check passes only if the list has exactly the plan's losses and the plan isn't refused. It never calls such a list out of date.
+- `apply` replaces the file only after checking the records and links that the saved plan lists against the graph that it read. The new file is made from that same graph and list. Nothing but `apply` changes a file, so `plan` writes none.
+- That check passes only if the list has exactly the plan's losses and new links, and the plan isn't refused. It never calls such a list out of date.
 - The lines chosen for removal are exactly those of the listed records and the links to and from them. The link lines among which it chooses are the very links that the plan was made from. So no link that stays loses the record at either end, and no protection is cut unless its protector goes.
+- A new link that passes that check has neither end among the removed records.
 - When the new file is written a piece at a time, it takes the old one's place only after it's been synced, and a last look has found the old one's size, times and identity unchanged. Lines are only copied from a piece that has the checksum which the graph keeps for it.
-- Applying succeeds only once the file has been replaced, or what stays of it has turned out to be as long as the whole.
+- Applying succeeds only once the file has been replaced, or its new contents have turned out to be the same as the old.
 
 ## What's checked on every run
-The search for the losses isn't proved. A proved audit looks at each plan, and the program stops before it prints or applies one that breaks any of these rules. src/rules.stet has their exact words.
-- What you name goes. So does all that's owned by a record that goes, and all that's shared by one and is out of reach.
+The searches for the losses and for what's in reach aren't proved. A proved audit looks at each plan, and the program stops before it prints or applies one that breaks any of these rules. src/rules.stet has their exact words. In the first five, a kept record counts as permanent for what's in reach.
+- What you name goes. So does all that's owned by a record that goes and isn't kept, and all that's shared by one and is out of reach.
 - Nothing else goes: the losses are the fewest that meet that rule.
 - Each loss is listed once, with a true reason. You named it, or a loss higher up owns it, or one higher up shares it and the losses above it have already put it out of reach. So the reasons lead back to a record that you named.
 - A shared record stays while any reachable sharer remains, unless it or its owner is deleted.
 - A record that was in reach either goes or is still in reach.
+- The kept records are those that you name, and with `--keep-protected`, the fewest others that meet its rule. A protection can then only refuse a plan if it's of a record that you asked to delete.
+- No kept record goes. Unless the plan is refused, each is in reach once the new links are added.
+- There's one new link from the home to each kept record that the remaining old links leave out of reach, and no other.
 
 ## What's only tested
-- That the search finds the right plan and the audit accepts it, so that the program doesn't stop. The losses are compared with a slow model, on thousands of random graphs and on every way to own and share among three records and a permanent one.
-- Reading the files, which includes finding each line's record or link and refusing a link to an undeclared name. Also printing the plan and what's in its way, and copying the chosen lines in order. src/plain.tests is a plain version of the whole program, and the two have to print and save the same bytes, for tidy, untidy and damaged files.
+- That the search finds the right plan and the audit accepts it, so that the program doesn't stop. The losses, the kept records and the new links are compared with a slow model, on thousands of random graphs. So are the losses for every way to own and share among three records and a permanent one.
+- Reading the files, which includes finding each line's record or link and refusing a link to an undeclared name. Also printing the plan and what's in its way, which protector a `keep` line names, the order of the lines, copying the chosen lines in order, and writing the new links after them. src/plain.tests is a plain version of the whole program, and the two have to print and save the same bytes, for tidy, untidy and damaged files.
 - That a plan that's cut short before its `total:` isn't accepted. The words after that aren't read.
 - That a kill, a power loss or a failing disk leaves the old graph file or the new one, and that runs at the same time take turns.
 - That a graph or a plan that's changed during a run isn't mixed with the old one, even if it keeps its size and its time is put back. For a graph, that's so even if only its bytes change. NOTES.md says which changes can't be noticed.
@@ -73,6 +105,7 @@ These are for a catalogue of 4 million records and 10 million links (545 MB), on
 | `plan` a recent decade, which is refused | 0.25 s | 0.27 s | 370 MB |
 | `plan` three old decades, a quarter of the records | 0.32 s | 0.45 s | 385 MB |
 | `apply` that plan | 0.47 s | 0.57 s | 390 MB |
+| `plan` the recent decade, keeping its 5,879 protected loan notes | 0.30 s | 0.38 s | 440 MB |
 
 A graph that comes from a pipe is kept in memory whole. So is one that `apply` reaches through a symbolic link, which then takes 1.5 s and 1.4 GB.
 
@@ -83,6 +116,11 @@ These are for a million records, with the lines shuffled. test/million.py makes 
 | A museum that loses a third of its records (152 MB) | 3.0 million | 0.2 s | 0.3 s |
 | A chain a million deep | 1.0 million | 0.5 s | 0.5 s |
 | Cascading and marking alternate 333,333 times | 1.7 million | 0.4 s | 0.4 s |
+| That museum, keeping 10,000 protected records | 3.0 million | 0.4 s | 0.3 s |
+| A million protected records, which are all kept | 2.0 million | 0.3 s | 0.3 s |
+| That museum, with a chain of 100 protectors that each save the next (slow/worst_case.sh) | 3.0 million | about 6 s | 0.3 s |
 | One that's built against the algorithm (slow/worst_case.sh) | 2.0 million | about 15 s | about 15 s |
 
 More links make that last kind slower still: one with 11 million took 50 s to plan. The top of src/tracing.stet says how the rounds are kept cheap.
+
+A long chain of protectors that each save the next is slow with `--keep-protected`, since the losses are worked out again for each step of it. Any number of chains side by side take as many steps as the longest. `apply` works them out once.

@@ -26,6 +26,7 @@ RUNS = int(os.environ.get("RUNS", 5))
 PLANS = [
     ("one exhibition", ["EXH-1991-11000"], 0),
     ("a recent decade", ["DECADE-2010s"], 1),
+    ("it, keeping its loans", ["DECADE-2010s", "--keep-protected", "--under", "LOAN-REGISTER"], 0),
     ("three old decades", ["DECADE-1950s", "DECADE-1960s", "DECADE-1970s"], 0),
 ]
 

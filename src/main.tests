@@ -39,12 +39,17 @@ test "a plan gives a reason for each loss" with scenarios {
   })
 }
 
-test "each number in the total has commas" with scenarios {
+test "each number in the total has commas, though an earlier plan's needn't" with scenarios {
   with_museum(() => {
     lines = List.filled_by(1000, at => "record r{at}\nshow owns r{at}\nhall mentions r{at}\n")
     write_file("large", "permanent hall\nrecord show\n" + lines.join(""))
-    expect run_command("plan large show").stdout.lines().last()
+    plan = run_command("plan large show").stdout
+    expect plan.lines().last()
       == "total: remove 1,001 of 1,002 records, and cut 1,000 links from those that stay"
+
+    write_file("saved", plan.replace("1,001", "1001"))
+    expect run_command("apply large saved") == CommandResult {}
+    expect read_file("large") == "permanent hall\n"
   })
 }
 
@@ -508,6 +513,26 @@ fn with_graph(graph: Str, scene: fn()) {
 
 fn refusal(stdout: Str) -> CommandResult {
   CommandResult { ..complaint(1, "the plan is refused"), stdout }
+}
+
+test "the example of keeping prints what README.md shows" with scenarios {
+  with_museum(() => {
+    options = "--keep barge-photo --keep-protected --under collection"
+    expect run_command("plan museum nile-1998 silk-road-2004 {options}").stdout == """
+      remove nile-1998 (requested)
+      remove silk-road-2004 (requested)
+      remove nile-label (owned by nile-1998)
+      keep barge-photo (requested)
+      keep robe-loan-note (protected by loan-register)
+      unlink collection shares nile-1998
+      unlink collection shares silk-road-2004
+      unlink gold-2026 mentions nile-1998
+      link collection shares barge-photo
+      link collection shares robe-loan-note
+      total: remove 3 of 10 records, and cut 3 links from those that stay
+
+      """
+  })
 }
 
 test "a kept record gets a link from its new home" with scenarios {
