@@ -68,7 +68,7 @@ A record is *in reach* if owning and sharing links lead to it from a permanent r
 ## What's proved
 These are about the graph and the saved plan once they've been read, and the plan before it's printed.
 - A plan is refused exactly when it would remove something that a surviving record protects, or a permanent record that you didn't name, or when a kept record needs a link and there's no home in reach.
-- A plan's links to cut are just those from a record that stays to one that goes.
+- A plan's links to cut are just those from a record that stays to one that goes, and it lists just the records that it keeps.
 - `apply` replaces the file only after checking the records and links that the saved plan lists against the graph that it read. The new file is made from that same graph and list. Nothing but `apply` changes a file, so `plan` writes none.
 - That check passes only if the list has exactly the plan's losses and new links, and the plan isn't refused. It never calls such a list out of date.
 - The lines chosen for removal are exactly those of the listed records and the links to and from them. The link lines among which it chooses are the very links that the plan was made from. So no link that stays loses the record at either end, and no protection is cut unless its protector goes.

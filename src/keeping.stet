@@ -3,7 +3,7 @@ import bitset { BitSet }
 import ./audit
 import ./consequences
 import ./flags { set_of }
-import ./graph { Graph }
+import ./graph { Graph, Link }
 import ./names { Id }
 import ./rules { is_just_what_goes, keeps_fewest_protected }
 import ./tracing { Trace }
@@ -48,10 +48,7 @@ pub fn trace_keeping_protected(graph: Graph, requested: [Id], named: BitSet) -> 
 
     invariant rules.keeps_no_more(graph, requested, named, would_go, kept)
 
-    saving = graph.links_with(:target, at_risk, link => {
-      link.protects() & (not traced.goes.has(link.source()))
-    })
-
+    saving = protections_of(at_risk, graph, traced.goes)
     if saving.is_empty() {
       prove rules.keeps_enough(graph, requested, named, would_go, kept, traced.goes)
       return (kept, traced)
@@ -79,16 +76,21 @@ pub fn trace_keeping_protected(graph: Graph, requested: [Id], named: BitSet) -> 
   }
 }
 
+// Returns the links by which survivors protect these records, in the file's order.
+fn protections_of(records: BitSet, graph: Graph, goes: BitSet) -> List<Link> {
+  graph.links_with(:target, records, link => link.protects() & (not goes.has(link.source())))
+}
+
 // Says why each record is kept, in the order in which the graph declares them.
 pub fn explain(graph: Graph, named: BitSet, kept: BitSet, goes: BitSet) -> List<Keep> {
+  claim every id: Id {
+    kept.has(id) == any keep in result { keep.record == id }
+  }
+
   var unnamed = copy kept, protectors = Map<Id, Id>()
   unnamed.remove_all(named)
   if not unnamed.is_empty() {
-    for link in graph.links_with(
-      :target,
-      unnamed,
-      link => link.protects() & (not goes.has(link.source())),
-    ) {
+    for link in protections_of(unnamed, graph, goes) {
       if not protectors.has(link.target()) { protectors[link.target()] = link.source() }
     }
   }

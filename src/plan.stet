@@ -69,6 +69,13 @@ pub fn Plan.new(graph: Graph, request: Request) -> Plan {
       and rules.loses_nothing_kept(graph, result.kept, result.goes, result.added)
   }
 
+  // It shows just the records that it keeps.
+  claim if succeeds {
+    every id: Id {
+      result.kept.has(id) == any keep in result.keeps { keep.record == id }
+    }
+  }
+
   // It shows just the links that survivors would lose.
   claim if succeeds {
     every link: Link {

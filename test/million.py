@@ -2,8 +2,8 @@
 """Plans and applies a deletion in graphs of a million records, with the built program, $PROGRAM.
 
 Each graph is made so that its losses are known, and is checked against those. The names say what
-happens: gone-… goes, kept-… stays, and saved-… is kept by --keep-protected and gets a link. To choose
-the graphs, name them as arguments. The slow ones are left to slow/worst_case.sh.
+happens: gone-… goes, kept-… stays, and saved-… is kept by --keep-protected and gets a link. To
+choose the graphs, name them as arguments. The slow ones are left to slow/worst_case.sh.
 """
 import os
 import random
@@ -103,7 +103,7 @@ def worst_case():
 
 
 def loans():
-    """The museum's deleted shows own 5,000 protected notes, whose valuations protect a photo each."""
+    """The deleted shows own 5,000 protected notes, whose valuations each protect a photo."""
     yield from museum()
     for loan in range(5000):
         show = f"gone-show-{2 * loan + 1}"
