@@ -1,23 +1,24 @@
 # Notes
 
 ## Open questions about the spec
-1. **Is an unknown `--under` a mistake even if nothing is kept?** Alone, that option changes nothing,
-   but an unknown name is a mistake. Here it's always a mistake, so that a typo is noticed.
-2. **How should `apply` exit if an edited plan both requests and keeps a record?** Here it exits with
-   2 and names the record, as `plan` does, since no change to the graph could have caused that.
+1. **May a pattern delete a permanent record?** The ticket doesn't say, and rule 5 says that one only
+   goes if I name it. Here a pattern isn't a name: the record is picked and listed, and the plan is
+   refused until it's also given as a RECORD, or kept. So a broad pattern can't empty the collection.
 
 ## Rules that must always hold
 1. Nothing is removed while a surviving record protects it, even one that survives only because
    something was kept.
 2. A shared record stays while any reachable sharer remains, unless it or its owner is deleted.
-3. What I name goes, with all that it owns and all that only it kept in reach. The exception is a kept
-   record, which no owner or sharer takes, and which keeps others in reach as a permanent one does.
-4. Every loss has a true reason, and the reasons lead back to a record that I named.
-5. No permanent record goes unless I name it.
-6. Applying a plan removes exactly the listed records, adds exactly the listed links, and leaves no
-   dangling links.
+3. What I name or pick by a pattern goes, with all that it owns and all that only it kept in reach.
+   The exception is a kept record, which no pattern, owner or sharer takes, and which keeps others in
+   reach as a permanent one does.
+4. Every loss has a true reason, and the reasons lead back to a record that I named or picked.
+5. No permanent record goes unless I name it. Fitting a pattern isn't enough.
+6. Applying a plan removes exactly the listed records, whatever has come to fit its patterns since. It
+   adds exactly the listed links, and leaves no dangling links.
 7. If a plan can't be applied, or the run is cut short, my file isn't left half changed.
 8. A record that a plan keeps is still there, and in reach, once the plan is applied.
+9. A pattern never picks a record whose name doesn't fit it.
 
 ## Other rules that a user would notice
 - A record that was already out of reach is left alone, unless a record that goes owns or shares it.
@@ -27,8 +28,14 @@
   sharer and isn't kept, the plan is refused.
 - An owner that goes because it fell out of reach takes what it owns, like any other. With several
   owners, losing any one is enough.
-- `--keep-protected` keeps each unrequested record that would go without it and that a survivor
-  protects, and as few as that allows. It does so even if keeping another would have saved the record.
+- `--keep-protected` keeps each record that would go without it and that a survivor protects, unless
+  it's named or picked, and as few as that allows. It does so even if keeping another would have saved
+  the record.
+- An unknown `--under` is a mistake even if nothing is kept.
+- A pattern is only a mistake if it fits no record at all, and the first such pattern is named. It may
+  fit only records that are named, kept or picked already, so a plan may remove nothing.
+- The `matches` lines come straight after the `(requested)` lines, in the order in which the graph
+  declares the records.
 - A kept record's line names the first survivor in the graph that protects it. That can be the record
   itself, or one that only stays because of it.
 - Each kept record that the remaining old links leave out of reach gets one link from the home. That
@@ -37,14 +44,18 @@
 - The `keep` lines, the `link` lines and the refusals of kept records each come in the order in which
   the graph declares the records.
 - Naming a record twice is the same as naming it once. A name that starts with `-` goes after `--`,
-  or is joined to its option, as in `--keep=-a`.
+  or is joined to its option, as in `--keep=-a`. Such a pattern is joined too.
 - Names are compared byte for byte. One can't hold control characters or begin with a byte-order
   mark. A graph has at most 2,147,483,647 lines, since ids have 32 bits.
 - A link may be repeated, or lead from a record to itself.
 - Each loss has one reason, even if several apply. It names a record that's higher up in the plan.
-- `apply` reads only which records a plan removes, requests and keeps, and its new links, and needs
-  the total to be there, as its last line. So a plan outlasts any change to the graph that leaves its
-  losses and new links the same, and a link to a lost record that was added since is cut as well.
+- `apply` reads only which records a plan removes, requests, picks and keeps, and its new links, and
+  needs the total to be there, as its last line. It doesn't read the patterns. So a plan outlasts any
+  change to the graph that leaves its losses and new links the same, and a link to a lost record that
+  was added since is cut as well.
+- A new record that would go with the listed ones puts a plan out of date, whether or not it fits a
+  pattern. So does a picked record that has become permanent.
+- If an edited plan keeps a record that it also requests or picks, `apply` exits with 2 and names it.
 - The order of a plan's `link` lines doesn't make it out of date, but a repeated one or a second home
   does.
 - `apply` keeps the other lines byte for byte. A comment at the end of a removed line goes with it.
