@@ -233,6 +233,19 @@ fn new_links(graph: Graph, kept: [Int], home: Int?, goes: Map<Int, Text>) -> (Li
   ([], names.map(name => "refused: {name} is kept, but would be out of reach\n").join(""))
 }
 
+// Tries every run of characters for the first star.
+pub fn fits(pattern: Str, name: Str) -> Bool {
+  (literal, some(rest)) = pattern.cut('*') else return pattern == name
+  var left = name.strip_prefix(literal) else return false
+  while not fits(rest, left) {
+    (next, size) = left.decode_char(0) else return false
+    if next == '/' { return false }
+    left = left[size..]
+  }
+
+  true
+}
+
 pub data Options { keep: List<Text> = [], keep_protected: Bool = false, under: Text? = none }
 
 fn Graph.named(self, name: Str) -> Int {
