@@ -9,6 +9,7 @@ import ./graph { Graph }
 import ./graph_file { BadGraph, IndexedGraph }
 import ./input { Input }
 import ./names { Id }
+import ./picking { Picks, UnmatchedPattern }
 import ./plan { Plan, Request, RequestedAndKept }
 import ./plan_file
 import ./removal { Stale }
@@ -22,19 +23,21 @@ const small_file_size = 1 << 21
 // Shows exactly what deleting a record would take with it.
 type Command =
   // print what would go with these records, and why
-  | plan(graph: cli.File, records: Records, Keeping)
+  | plan(graph: cli.File, records: List<Text>, PlanOptions)
   | apply(graph: cli.File, plan: cli.File)  // carry out a saved plan on the graph file
 
-type Records = List<Text> where it.size > 0, "name at least one record"
-
-data Keeping {
+data PlanOptions {
+  patterns: List<Text>,  // delete the records whose names fit, where * is any text without a /
   keep: List<Text>,      // keep this record
   keep_protected: Bool,  // also keep what would go, if a record that stays protects it
   under: Text?,          // the record that will hold the kept ones
 }
 
 Command is cli.Cli
-Keeping is cli.Cli { keep as "--keep RECORD", under as "--under HOME" }
+
+PlanOptions is cli.Cli {
+  patterns as "--match PATTERN", keep as "--keep RECORD", under as "--under HOME"
+}
 
 // Files are only changed by way of `apply`, whose claims say when.
 claim never uses files except [files.read, applying.apply]
@@ -46,19 +49,24 @@ fn id_of(indexed: IndexedGraph, name: Str) -> Id {
 }
 
 // Also looks up the records. The graph is read a piece at a time, unless it changes meanwhile.
-fn read_graph(path: Path, records: [Text], keeping: Keeping) -> (Graph, Request) {
+fn read_graph(path: Path, records: [Text], options: PlanOptions) -> (Graph, Request, Picks) {
   indexed = graph_file.read(Input.open(path)) catch io.Error { reason: :changed, .. } {
     graph_file.read(:memory(io.read(path)))
   }
 
+  named = records.map(name => id_of(indexed, name))
+  kept = BitSet.of(options.keep.map(name => Size(id_of(indexed, name))))
+  home = options.under.map(name => id_of(indexed, name))
+  picks = Picks(indexed.graph, options.patterns, named, kept)
   request = Request {
-    records: records.map(name => id_of(indexed, name)),
-    kept: BitSet.of(keeping.keep.map(name => Size(id_of(indexed, name)))),
-    keep_protected: keeping.keep_protected,
-    home: keeping.under.map(name => id_of(indexed, name)),
+    records: named,
+    picked: indexed.graph.in_order_of_declaration(picks.records),
+    kept,
+    keep_protected: options.keep_protected,
+    home,
   }
 
-  (take indexed.graph, request)
+  (take indexed.graph, request, picks)
 }
 
 // Starting more cores takes longer than a small graph does, and huge pages only help a large one.
@@ -71,15 +79,19 @@ fn suit_runtime_to(graph_path: cli.File) {
   }
 }
 
-fn print_plan(graph_path: cli.File, records: [Text], keeping: Keeping) -> u8 {
+fn print_plan(graph_path: cli.File, records: [Text], options: PlanOptions) -> u8 {
   claim never uses files except [files.read]
 
+  if records.is_empty() and options.patterns.is_empty() {
+    return cli.report(cli.invalid("goes-with", "RECORDS: name at least one record"))
+  }
+
   suit_runtime_to(graph_path)
-  (graph, request) = read_graph(graph_path.path(), records, keeping)
+  (graph, request, picks) = read_graph(graph_path.path(), records, options)
   plan = Plan(graph, request)
 
   // Its own `add` can't be called while other cores work, but it still fails if output was lost.
-  io.with_stdout(_ => plan_file.write(graph, plan, bytes => Stdout.write(bytes)))
+  io.with_stdout(_ => plan_file.write(graph, plan, picks, bytes => Stdout.write(bytes)))
   if plan.is_refused() { report(exit_refused, "the plan is refused") } else { 0 }
 }
 
@@ -98,11 +110,13 @@ fn report(exit_code: u8, message: Str) -> u8 {
 fn main() -> u8 {
   command = cli.read<Command>("goes-with") catch e { return cli.report(e) }
   match command {
-    :plan(graph, records, keeping) => print_plan(graph, records, keeping) catch e {
+    :plan(graph, records, options) => print_plan(graph, records, options) catch e {
       match e {
         io.Error(error) => report(exit_trouble, error.unquoted())
         BadGraph(error) => report(exit_trouble, "{graph.text()}: {error}")
         UnknownRecord(error) => report(exit_trouble, "{graph.text()} has no record {error.name}")
+        UnmatchedPattern(error) =>
+          report(exit_trouble, "{graph.text()} has no record that fits {error.pattern}")
         RequestedAndKept(error) => report(exit_trouble, "{error}")
       }
     }

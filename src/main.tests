@@ -103,7 +103,7 @@ test "planning and applying leaves the graph that the model says" {
     graph = graph_file.parse(sample.file())
     plan = Plan(graph, Request { records: sample.requested.map(record => u32(record)) })
     var plan_text = ""
-    plan_file.write(graph, plan, bytes => plan_text.add(bytes.utf8_lossy()))
+    plan_file.write(graph, plan, Picks.empty(), bytes => plan_text.add(bytes.utf8_lossy()))
     (file, saved) = (Input.memory(copy sample.file().bytes), Input.memory(copy plan_text.bytes))
     if sample.is_refused() {
       expect applying.after_plan(file, saved) fails BadPlan.was_refused
@@ -801,4 +801,184 @@ test "in the graph that apply saves, kept records are in reach and protected one
   }
 
   expect rehoused > 100
+}
+
+// Picking records by a pattern
+
+const year_graph = """
+  permanent collection
+  record silk-1998
+  record nile-1998
+  record gold-2026
+  record nile-1998/label
+  record barge-photo
+  record mask-photo
+  collection shares nile-1998
+  collection shares silk-1998
+  collection shares gold-2026
+  nile-1998 owns nile-1998/label
+  nile-1998/label shares barge-photo
+  silk-1998 shares mask-photo
+  gold-2026 shares mask-photo
+  gold-2026 mentions nile-1998
+
+  """
+
+const year_plan = """
+  remove silk-1998 (matches *-1998)
+  remove nile-1998 (matches *-1998)
+  remove nile-1998/label (owned by nile-1998)
+  remove barge-photo (shared by nile-1998/label, and out of reach)
+  unlink collection shares nile-1998
+  unlink collection shares silk-1998
+  unlink gold-2026 mentions nile-1998
+  total: remove 4 of 7 records, and cut 3 links from those that stay
+
+  """
+
+const archive_graph = """
+  permanent register
+  permanent collection
+  record archive
+  record EXH-2012-1
+  record EXH-2012-2
+  record EXH-2012-1/label
+  record EXH-2012-1/loan
+  record EXH-2012-2/label
+  collection owns archive
+  collection owns EXH-2012-1
+  collection owns EXH-2012-2
+  EXH-2012-1 owns EXH-2012-1/label
+  EXH-2012-1 owns EXH-2012-1/loan
+  EXH-2012-2 owns EXH-2012-2/label
+  register protects EXH-2012-1/loan
+
+  """
+
+test "the records that fit a pattern go, in the order of their declarations" with scenarios {
+  with_graph(year_graph, () => {
+    expect run_command("plan graph --match '*-1998'") == CommandResult { stdout: year_plan }
+  })
+}
+
+test "a picked record is listed once, with its first pattern, unless it's requested"
+    with scenarios {
+  graph = """
+    permanent collection
+    record nile-label
+    record nile
+    record nile/map
+    record old-nile
+    record silk-label
+    record nile-2004
+    record gold
+    collection shares nile
+    collection shares gold
+    collection shares old-nile
+    nile owns nile-label
+    nile owns nile/map
+    gold owns silk-label
+
+    """
+
+  with_graph(graph, () => {
+    expect run_command("plan graph nile-2004 --match '*-label' --match 'nile*'") == CommandResult {
+      stdout: """
+        remove nile-2004 (requested)
+        remove nile-label (matches *-label)
+        remove nile (matches nile*)
+        remove silk-label (matches *-label)
+        remove nile/map (owned by nile)
+        unlink collection shares nile
+        unlink gold owns silk-label
+        total: remove 5 of 8 records, and cut 2 links from those that stay
+
+        """,
+    }
+  })
+}
+
+test "a pattern fits the whole name byte for byte, and only its stars are special" with scenarios {
+  graph = """
+    permanent collection
+    record OBJ.1?.tif.tif
+    record OBJ.12.tif
+    record OBJx1?.tif
+    record obj.1?.tif
+    record OBJ.1?.tiff
+    record OBJ.1?/a.tif
+    record OBJ.1?.tif
+    record 展/é.jpg
+    record 展/é/a.jpg
+    collection shares OBJ.1?.tif
+
+    """
+
+  with_graph(graph, () => {
+    expect run_command("plan graph --match 'OBJ.1?*.tif' --match '*/*.jpg'") == CommandResult {
+      stdout: """
+        remove OBJ.1?.tif.tif (matches OBJ.1?*.tif)
+        remove OBJ.1?.tif (matches OBJ.1?*.tif)
+        remove 展/é.jpg (matches */*.jpg)
+        unlink collection shares OBJ.1?.tif
+        total: remove 3 of 10 records, and cut 1 link from those that stay
+
+        """,
+    }
+  })
+}
+
+test "a year can go but for one exhibition" with scenarios {
+  with_graph(archive_graph, () => {
+    options = "--keep EXH-2012-2 --keep-protected --under archive"
+    expect run_command("plan graph --match 'EXH-2012-*' {options}") == CommandResult {
+      stdout: """
+        remove EXH-2012-1 (matches EXH-2012-*)
+        remove EXH-2012-1/label (owned by EXH-2012-1)
+        keep EXH-2012-2 (requested)
+        keep EXH-2012-1/loan (protected by register)
+        unlink collection owns EXH-2012-1
+        link archive shares EXH-2012-1/loan
+        total: remove 2 of 8 records, and cut 1 link from those that stay
+
+        """,
+    }
+  })
+}
+
+test "a picked record isn't kept for being protected" with scenarios {
+  with_graph(archive_graph, () => {
+    expect run_command("plan graph --match 'EXH-2012-1/*' --keep-protected --under archive")
+      == refusal("""
+        remove EXH-2012-1/label (matches EXH-2012-1/*)
+        remove EXH-2012-1/loan (matches EXH-2012-1/*)
+        refused: register stays, and protects EXH-2012-1/loan
+
+        """)
+  })
+}
+
+test "a pattern that fits no record, or giving no record or pattern, exits with 2" with scenarios {
+  with_graph(year_graph, () => {
+    expect run_command("plan graph gold-2026 --match '*-1998' --match '*label'")
+      == complaint(2, "graph has no record that fits *label")
+    expect run_command("plan graph '--match=-*'")
+      == complaint(2, "graph has no record that fits -*")
+    for command in ["plan graph", "plan graph --keep gold-2026", "plan missing"] {
+      expect run_command(command) == complaint(2, "RECORDS: name at least one record (see --help)")
+    }
+  })
+}
+
+test "a permanent record that fits a pattern has to be named or kept" with scenarios {
+  with_graph("permanent hall\nrecord hat\n", () => {
+    expect run_command("plan graph --match 'h*'") == refusal("""
+      remove hall (matches h*)
+      remove hat (matches h*)
+      refused: hall is permanent, and wasn't requested
+
+      """)
+    expect run_command("plan graph --match 'h*' hall").exit_code == 0
+    expect run_command("plan graph --match 'h*' --keep hall").exit_code == 0
+  })
 }

@@ -10,11 +10,16 @@ import ./tracing { Loss, Trace }
 
 // What the curator asks for.
 pub data Request {
-  records: List<Id>,  // to delete
+  records: List<Id>,      // to delete, by name
+  picked: List<Id> = [],  // to delete, by a pattern
   kept: BitSet = BitSet.new(),
   keep_protected: Bool = false,
   home: Id? = none,  // for the kept records that need one
 }
+
+// The records that the losses start from. The tracer and the rules call them all requested, but
+// only a name lets a permanent record go.
+pub fn Request.starts(self) -> List<Id> { @records + @picked }
 
 pub data RequestedAndKept { name: Text }
 
@@ -25,7 +30,7 @@ pub RequestedAndKept is Shown {
 // A reason to refuse a plan.
 pub type Obstacle =
   | protection(Link)  // a survivor's
-  | permanent(Id)     // it would go without having been requested
+  | permanent(Id)     // it would go without having been named
   | homeless(Id)      // it's kept, and can't get the link that it needs
 
 pub type Plan {
@@ -41,7 +46,7 @@ pub type Plan {
 pub fn Plan.is_refused(self) -> Bool { not @obstacles.is_empty() }
 
 pub fn Plan.new(graph: Graph, request: Request) -> Plan {
-  claim fails == any id in request.records { request.kept.has(id) }
+  claim fails == any id in request.starts() { request.kept.has(id) }
   claim if succeeds {
     result.is_refused()
       == not is_allowed(graph, request.records, result.kept, request.home, result.goes)
@@ -49,8 +54,8 @@ pub fn Plan.new(graph: Graph, request: Request) -> Plan {
 
   claim if succeeds {
     if request.keep_protected {
-      rules.keeps_fewest_protected(graph, request.records, request.kept, result.kept, result.goes)
-        and rules.only_requests_are_protected(graph, request.records, result.goes)
+      rules.keeps_fewest_protected(graph, request.starts(), request.kept, result.kept, result.goes)
+        and rules.only_requests_are_protected(graph, request.starts(), result.goes)
     } else {
       identical(result.kept, request.kept)
     }
@@ -58,9 +63,9 @@ pub fn Plan.new(graph: Graph, request: Request) -> Plan {
 
   claim if succeeds {
     rules.lists(result.losses, result.goes)
-      and rules.has_true_reasons(graph, request.records, result.kept, result.losses)
-      and rules.is_just_what_goes(graph, request.records, result.kept, result.goes)
-      and rules.keeps_shared(graph, request.records, result.kept, result.goes)
+      and rules.has_true_reasons(graph, request.starts(), result.kept, result.losses)
+      and rules.is_just_what_goes(graph, request.starts(), result.kept, result.goes)
+      and rules.keeps_shared(graph, request.starts(), result.kept, result.goes)
       and rules.strands_nothing(graph, result.kept, result.goes)
   }
 
@@ -86,7 +91,8 @@ pub fn Plan.new(graph: Graph, request: Request) -> Plan {
     }
   }
 
-  Request { records: requested, kept: named, keep_protected, home } = request
+  Request { kept: named, keep_protected, home, .. } = request
+  requested = request.starts()
   if requested.first_where(id => named.has(id)) is some(id) {
     fail RequestedAndKept { name: graph.name(id) }
   }
@@ -102,7 +108,7 @@ pub fn Plan.new(graph: Graph, request: Request) -> Plan {
   cut = graph.links_with(:target, goes, link => not goes.has(link.source()))
   Housing { links: added, homeless } = homes.house(graph, kept, home, goes)
   obstacles = protections(cut)
-    + permanent_losses(graph, requested, goes)
+    + permanent_losses(graph, request.records, goes)
     + homeless.map(id => Obstacle.homeless(id))
   Plan { losses, goes, kept, keeps, cut, added, obstacles }
 }
@@ -126,7 +132,7 @@ pub spec fn keeps_protected(graph: Graph, goes: BitSet) -> Bool {
   }
 }
 
-// A permanent record only goes if it was requested.
+// A permanent record only goes if it was requested by name.
 pub spec fn keeps_permanent(graph: Graph, requested: [Id], goes: BitSet) -> Bool {
   every id: Id {
     if graph.permanent.has(id) and goes.has(id) { requested.has(id) }

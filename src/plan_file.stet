@@ -2,18 +2,20 @@
 // links, and then a verdict:
 //
 //     remove show (requested)
+//     remove show-map (matches show-*)
 //     remove label (owned by show)
 //     remove photo (shared by show, and out of reach)
 //     keep note (protected by register)
 //     unlink hall shares show
 //     link hall shares note
-//     total: remove 3 of 6 records, and cut 1 link from those that stay
+//     total: remove 4 of 7 records, and cut 1 link from those that stay
 //
 // A refused plan ends with a `refused:` line for each obstacle, in place of the links and total.
 import parallel
 import ./graph { Graph, Link }
 import ./keeping { Keep }
 import ./names { Names }
+import ./picking { Picks }
 import ./plan { Obstacle, Plan }
 import ./tracing { Loss }
 
@@ -21,8 +23,8 @@ import ./tracing { Loss }
 const lines_per_chunk = 1 << 10
 const lines_per_round = 1 << 15
 
-pub fn write(graph: Graph, plan: Plan, add: nonblocking fn([u8])) {
-  write_lines(plan.losses, add, losses => loss_lines(graph.names, losses))
+pub fn write(graph: Graph, plan: Plan, picks: Picks, add: nonblocking fn([u8])) {
+  write_lines(plan.losses, add, losses => loss_lines(graph.names, picks, losses))
   write_lines(plan.keeps, add, keeps => keep_lines(graph, keeps))
   if plan.is_refused() {
     write_lines(plan.obstacles, add, obstacles => obstacle_lines(graph, obstacles))
@@ -60,7 +62,7 @@ fn write_lines<T: Plain>(items: [T], add: nonblocking fn([u8]), format: pure fn(
 // This is room for a typical line.
 const line_room = 96
 
-simd fn loss_lines(names: Names, losses: [Loss]) -> List<u8> {
+simd fn loss_lines(names: Names, picks: Picks, losses: [Loss]) -> List<u8> {
   records = losses.map(loss => names.fetch(loss.record))
   causes = losses.map(loss => match loss.reason {
     :requested => names.fetch(loss.record)
@@ -73,7 +75,13 @@ simd fn loss_lines(names: Names, losses: [Loss]) -> List<u8> {
     text.extend("remove ")
     records[at].add_to(edit text)
     match loss.reason {
-      :requested => text.extend(" (requested)\n")
+      :requested => if picks.pattern_for(names, loss.record) is some(pattern) {
+        text.extend(" (matches ")
+        text.extend(pattern)
+        text.extend(")\n")
+      } else {
+        text.extend(" (requested)\n")
+      }
       :owned_by(_) => {
         text.extend(" (owned by ")
         causes[at].add_to(edit text)
