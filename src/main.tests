@@ -982,3 +982,63 @@ test "a permanent record that fits a pattern has to be named or kept" with scena
     expect run_command("plan graph --match 'h*' --keep hall").exit_code == 0
   })
 }
+
+test "apply leaves a record that has come to fit the pattern since" with scenarios {
+  with_graph(year_graph + "record jade-1998\ncollection shares jade-1998\n", () => {
+    write_file("saved", year_plan)
+    expect run_command("apply graph saved") == CommandResult {}
+    expect run_command("plan graph --match '*-1998'") == CommandResult {
+      stdout: """
+        remove jade-1998 (matches *-1998)
+        unlink collection shares jade-1998
+        total: remove 1 of 4 records, and cut 1 link from those that stay
+
+        """,
+    }
+  })
+}
+
+test "a plan with picked records goes out of date as any other does" with scenarios {
+  (before, after, why) = each(
+    ("record silk", "permanent silk", "it would now be refused"),
+    ("gold-2026 mentions", "gold-2026 protects", "it would now be refused"),
+    ("silk-1998", "jade-1998", "it lists silk-1998, which isn't in the graph"),
+    (
+      "record gold",
+      "record jade-1998\nsilk-1998 owns jade-1998\nrecord gold",
+      "it doesn't list jade-1998, which would go too",
+    ),
+  )
+
+  graph = year_graph.replace(before, after)
+  with_graph(graph, () => {
+    write_file("saved", year_plan)
+    expect run_command("apply graph saved") == complaint(1, "saved is out of date: {why}")
+    expect read_file("graph") == graph
+  })
+}
+
+test "a plan that's edited to keep a picked record changes nothing" with scenarios {
+  with_graph(year_graph, () => {
+    write_file("saved", "keep silk-1998 (requested)\n" + year_plan)
+    expect run_command("apply graph saved")
+      == complaint(2, "saved: silk-1998 can't be both requested and kept")
+    expect read_file("graph") == year_graph
+  })
+}
+
+test "a plan that keeps all that fits removes nothing, but still adds its links" with scenarios {
+  with_graph("permanent a\nrecord b\n", () => {
+    plan = run_command("plan graph --match 'b*' --keep b --under a").stdout
+    expect plan == """
+      keep b (requested)
+      link a shares b
+      total: remove 0 of 2 records, and cut 0 links from those that stay
+
+      """
+
+    write_file("saved", plan)
+    expect run_command("apply graph saved") == CommandResult {}
+    expect read_file("graph") == "permanent a\nrecord b\na shares b\n"
+  })
+}

@@ -10,9 +10,12 @@ import ./rules
 pub data Listing {
   removed: BitSet,
   requested: List<Id> = [],  // those of the removed records that were named
+  picked: List<Id> = [],     // and those that fitted a pattern when the plan was made
   kept: BitSet = BitSet.new(),
   added: List<Link> = [],  // in the plan's order
 }
+
+pub spec fn Listing.starts(self) -> [Id] { @requested + @picked }
 
 pub fn Listing.home(self) -> Id? { @added.first()?.source() }
 
@@ -104,16 +107,16 @@ pub fn check_up_to_date(graph: Graph, listing: Listing) {
   // A protection is never cut, unless its protector is removed.
   claim if succeeds { keeps_protected(graph, listing.removed) }
 
-  // No permanent record is removed unless it was requested.
+  // No permanent record is removed unless it was requested by name.
   claim if succeeds { keeps_permanent(graph, listing.requested, listing.removed) }
 
-  // The listed records are exactly those that go with the requested ones.
+  // The listed records are exactly those that go with the requested and picked ones.
   claim if succeeds {
-    rules.is_just_what_goes(graph, listing.requested, listing.kept, listing.removed)
+    rules.is_just_what_goes(graph, listing.starts(), listing.kept, listing.removed)
   }
 
   claim if succeeds {
-    rules.keeps_shared(graph, listing.requested, listing.kept, listing.removed)
+    rules.keeps_shared(graph, listing.starts(), listing.kept, listing.removed)
   }
 
   claim if succeeds { rules.strands_nothing(graph, listing.kept, listing.removed) }
@@ -132,7 +135,7 @@ pub fn check_up_to_date(graph: Graph, listing: Listing) {
   }
 
   // Such a listing is accepted, unless it has to be refused.
-  claim if rules.is_just_what_goes(graph, listing.requested, listing.kept, listing.removed)
+  claim if rules.is_just_what_goes(graph, listing.starts(), listing.kept, listing.removed)
       and rules.takes_nothing_kept(listing.kept, listing.removed)
       and rules.are_the_new_links(
         graph,
@@ -145,8 +148,13 @@ pub fn check_up_to_date(graph: Graph, listing: Listing) {
     succeeds
   }
 
-  today =
-    Plan(graph, Request { records: listing.requested, kept: listing.kept, home: listing.home() })
+  today = Plan(graph, Request {
+    records: listing.requested,
+    picked: listing.picked,
+    kept: listing.kept,
+    home: listing.home(),
+  })
+
   if not (today.goes.has_all(listing.removed) and listing.removed.has_all(today.goes)) {
     fail first_difference(graph, today.goes, listing.removed)
   }

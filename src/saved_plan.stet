@@ -52,6 +52,7 @@ pub fn parse(plan: Input, indexed: IndexedGraph, piece_size: Size = usual_piece_
 
     for id in found.removed { listing.removed.add(id) }
     listing.requested.extend(found.requested)
+    listing.picked.extend(found.picked)
     for id in found.kept { listing.kept.add(id) }
     listing.added.extend(found.added)
     first_line += found.line_count
@@ -65,6 +66,7 @@ pub fn parse(plan: Input, indexed: IndexedGraph, piece_size: Size = usual_piece_
 type Findings {
   removed: List<Id> = [],
   requested: List<Id> = [],
+  picked: List<Id> = [],
   kept: List<Id> = [],
   added: List<Link> = [],
   missing: Text? = none,  // the first of its records that isn't in the graph
@@ -77,7 +79,7 @@ type Ending = open | total | refusal | malformed(Size)
 
 fn read_piece(piece: Piece, indexed: IndexedGraph) -> Findings {
   var found = Findings {}, listed = List<Word>(), requests = List<Size>(), next = piece.start
-  var kept = List<Word>(), link_ends = List<Word>()
+  var picks = List<Size>(), kept = List<Word>(), link_ends = List<Word>()
   while next < piece.end and found.ending is :open | :total {
     start = next
     line = piece.text[start..][..piece.text[start..].find_or_end('\n')]
@@ -93,6 +95,7 @@ fn read_piece(piece: Piece, indexed: IndexedGraph) -> Findings {
       found.ending = :malformed(number)
     } else if keyword == "remove" and rest?.cut(' ') is some((name, some(reason))) {
       if reason == "(requested)" { requests.push(listed.size) }
+      if reason.starts_with("(matches ") and reason.ends_with(")") { picks.push(listed.size) }
       listed.push(Word { start: rest_start, size: name.size })
     } else if keyword == "keep" and rest?.cut(' ') is some((name, some(_))) {
       kept.push(Word { start: rest_start, size: name.size })
@@ -112,6 +115,7 @@ fn read_piece(piece: Piece, indexed: IndexedGraph) -> Findings {
 
   found.removed = look_up(listed, piece.text, indexed)
   found.requested = requests.map(at => found.removed[at])
+  found.picked = picks.map(at => found.removed[at])
   found.kept = look_up(kept, piece.text, indexed)
   ends = look_up(link_ends, piece.text, indexed)
   missing = [
