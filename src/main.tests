@@ -121,6 +121,7 @@ fn plain_complaint(error: plain.Complaint) -> CommandResult {
 fn compare_plan(contents: [u8], records: [Text], options: Options = Options {}) -> Text {
   write_file("graph", contents)
   var command = "plan graph {records.map(name => "'{name}'").join(" ")}"
+  for pattern in options.patterns { command.add(" --match '{pattern}'") }
   for name in options.keep { command.add(" --keep '{name}'") }
   if options.keep_protected { command.add(" --keep-protected") }
   if options.under is some(name) { command.add(" --under '{name}'") }
@@ -1040,5 +1041,26 @@ test "a plan that keeps all that fits removes nothing, but still adds its links"
     write_file("saved", plan)
     expect run_command("apply graph saved") == CommandResult {}
     expect read_file("graph") == "permanent a\nrecord b\na shares b\n"
+  })
+}
+
+test "plans that pick records get the plain version's answers, byte for byte" with scenarios {
+  set_time_limit(120s)
+  first_seed = 100 * each(0..4)
+  scenarios.run(main, autostart: false, () => {
+    var accepted = 0
+    for seed in first_seed..first_seed + 100 {
+      sample = UntidyFile.random(seed, 24)
+      records = sample.requested.first_items(seed % 2)
+      options = Options { ..sample.options, patterns: sample.patterns }
+      plan_text = compare_plan(sample.contents, records, options)
+      accepted += Int(plan_text.contains(" (matches ") and plan_text.contains("\ntotal: "))
+      compare_apply(sample.contents, plan_text)
+      _ = compare_plan(damaged(sample.contents, seed), records, options)
+      compare_apply(damaged(sample.contents, seed), plan_text)
+      compare_apply(sample.contents, damaged(plan_text, seed).utf8_lossy())
+    }
+
+    expect accepted > 10
   })
 }

@@ -246,7 +246,28 @@ pub fn fits(pattern: Str, name: Str) -> Bool {
   true
 }
 
-pub data Options { keep: List<Text> = [], keep_protected: Bool = false, under: Text? = none }
+// Returns the picked records in order, each with the first pattern that fits it.
+fn picks_of(graph: Graph, patterns: [Text], excepted: [Int]) -> Map<Int, Text> {
+  for pattern in patterns {
+    if graph.names.any(name => fits(pattern, name)) { continue }
+    fail Complaint { exit_code: 2, message: "graph has no record that fits {pattern}" }
+  }
+
+  var picks = Map<Int, Text>()
+  for id in graph.declared() {
+    first = patterns.first_where(pattern => fits(pattern, graph.names[id])) else continue
+    if not excepted.has(id) { picks[id] = first }
+  }
+
+  picks
+}
+
+pub data Options {
+  patterns: List<Text> = [],
+  keep: List<Text> = [],
+  keep_protected: Bool = false,
+  under: Text? = none,
+}
 
 fn Graph.named(self, name: Str) -> Int {
   @ids.get(name) else fail Complaint { exit_code: 2, message: "graph has no record {name}" }
@@ -284,10 +305,13 @@ pub fn plan(contents: [u8], records: [Text], options: Options = Options {}) -> T
   requested = records.map(name => graph.named(name))
   named = options.keep.map(name => graph.named(name))
   home = options.under.map(name => graph.named(name))
+  picks = picks_of(graph, options.patterns, requested + named)
   check_none_kept(graph, requested, named, "")
 
-  kept = if options.keep_protected { with_protected(graph, requested, named) } else { named }
-  goes = trace(graph, requested, kept)
+  starts = requested + picks.keys()
+  kept = if options.keep_protected { with_protected(graph, starts, named) } else { named }
+  var goes = trace(graph, starts, kept)
+  for id, pattern in picks { goes[id] = "matches {pattern}" }
   var text = goes.map((id, reason) => "remove {graph.names[id]} ({reason})\n").join("")
   for id in graph.declared() {
     if named.has(id) {
@@ -320,6 +344,7 @@ fn out_of_date(why: Str) -> Complaint {
 pub data Listed {
   removed: List<Int> = [],
   requested: List<Int> = [],
+  picked: List<Int> = [],
   kept: List<Int> = [],
   links: List<(Int, Int)> = [],
 }
@@ -337,6 +362,7 @@ pub fn read_plan(graph: Graph, plan_text: Str) -> Listed {
         id = graph.listed(name)
         listed.removed.push(id)
         if reason == "(requested)" { listed.requested.push(id) }
+        if reason.strip_prefix("(matches ")?.ends_with(")") == true { listed.picked.push(id) }
       }
       ["keep", name, _] if not has_total => listed.kept.push(graph.listed(name))
       ["link", home, rest] if not has_total and rest.split(' ').list() is ["shares", name] =>
@@ -364,9 +390,9 @@ pub fn read_plan(graph: Graph, plan_text: Str) -> Listed {
 // Returns what `apply` saves.
 pub fn apply(contents: [u8], plan_text: Str) -> List<u8> {
   graph = parse(contents)
-  Listed { removed, requested, kept, links } = read_plan(graph, plan_text)
-  check_none_kept(graph, requested, kept, "saved: ")
-  goes = trace(graph, requested, kept)
+  Listed { removed, requested, picked, kept, links } = read_plan(graph, plan_text)
+  check_none_kept(graph, requested + picked, kept, "saved: ")
+  goes = trace(graph, requested + picked, kept)
   for id, name in graph.names {
     if goes.has(id) == removed.has(id) { continue }
     if goes.has(id) {

@@ -17,7 +17,9 @@ fn reading(plan_text: Str, contents: [u8], piece_size: Size) -> Text {
   removed = listing.removed.list().map(id => copy graph.name(Id(id)))
   kept = listing.kept.list().map(id => copy graph.name(Id(id)))
   links = listing.added.map(link => "{graph.name(link.source())} {graph.name(link.target())}")
-  "{removed.sorted()} {listing.requested.map(id => copy graph.name(id))} {kept.sorted()} {links}"
+  requested = listing.requested.map(id => copy graph.name(id))
+  picked = listing.picked.map(id => copy graph.name(id))
+  "{removed.sorted()} {requested} {picked} {kept.sorted()} {links}"
 }
 
 fn plain_reading(plan_text: Str, contents: [u8]) -> Text {
@@ -26,20 +28,20 @@ fn plain_reading(plan_text: Str, contents: [u8]) -> Text {
   removed = Set.of(listed.removed).keys().map(id => graph.names[id])
   kept = Set.of(listed.kept).keys().map(id => graph.names[id])
   links = listed.links.map(((home, id)) => "{graph.names[home]} {graph.names[id]}")
-  "{removed.sorted()} {listed.requested.map(id => graph.names[id])} {kept.sorted()} {links}"
+  requested = listed.requested.map(id => graph.names[id])
+  picked = listed.picked.map(id => graph.names[id])
+  "{removed.sorted()} {requested} {picked} {kept.sorted()} {links}"
 }
 
 test "a plan is read as the plain version reads it, wherever its pieces are cut" {
   set_time_limit(120s)
   piece_size = each(9, 100, usual_piece_size)
-  keeps = each(false, true)
+  (keeps, picks) = each((false, false), (true, false), (true, true))
   for seed in 0..150 {
     sample = UntidyFile.random(seed, 12)
-    plan_text = plain.plan(
-      sample.contents,
-      sample.requested,
-      if keeps { sample.options } else { plain.Options {} },
-    )
+    var options = if keeps { sample.options } else { plain.Options {} }
+    if picks { options.patterns = sample.patterns }
+    plan_text = plain.plan(sample.contents, sample.requested, options)
     for text in [
       plan_text,
       damaged(plan_text, seed).utf8_lossy(),

@@ -3,9 +3,16 @@ import random
 import ./model { Museum }
 import ./plain { Options }
 
-pub data UntidyFile { contents: List<u8>, requested: List<Text>, options: Options }
+pub data UntidyFile {
+  contents: List<u8>,
+  requested: List<Text>,
+  options: Options,
+  patterns: List<Text>,
+}
 
-const prefixes: List<Text> = ["r", "p", "record", "owns", "OBJ.", "é", "a#", "!", "permanent"]
+const prefixes: List<Text> = [
+  "r", "p", "record", "owns", "OBJ.", "é", "a#", "!", "permanent", "EXH/", "(*)",
+]
 
 // The sizes gather around those at which the reader changes its method.
 const paddings: List<Int> = [0, 0, 0, 3, 6, 12, 14, 22, 27, 28, 29, 30, 31, 56, 62, 300]
@@ -47,7 +54,17 @@ pub fn UntidyFile.random(seed: Int, max_records: Int) -> UntidyFile {
       keep_protected: seed % 3 > 0,
       under: museum.home.map(record => names[record]),
     },
+    patterns: List.filled_by(
+      1 + rng.below(3),
+      _ => pattern_like(names[rng.below(names.size)], edit rng),
+    ),
   }
+}
+
+// Puts a star in place of a run of the name's last part, so the pattern fits it and perhaps others.
+fn pattern_like(name: Str, edit rng: random.Rng) -> Text {
+  start = name.first_bytes(max(rng.below(name.size + 1), (name.find('/') else -1) + 1))
+  "{start}*{name[start.size..].last_bytes(rng.below(3))}"
 }
 
 fn untidy_line(words: [Text], edit rng: random.Rng) -> Text {
