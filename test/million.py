@@ -3,8 +3,10 @@
 
 Each graph is made so that its losses are known, and is checked against those. The names say what
 happens: gone-… goes, kept-… stays, and saved-… is kept by --keep-protected and gets a link. To
-choose the graphs, name them as arguments. The slow ones are left to slow/worst_case.sh.
+choose the graphs, name them as arguments. Those with patterns are left to million_picked.sh, and
+the slow ones to slow/worst_case.sh.
 """
+import fnmatch
 import os
 import random
 import subprocess
@@ -132,6 +134,31 @@ def protector_chain():
         protector = f"saved-{note}"
 
 
+def picked_wing():
+    """The museum's wing is picked by patterns, and so are its labels."""
+    return museum()
+
+
+def all_picked():
+    """Each record of the chain is picked."""
+    return chain()
+
+
+PATTERNS = {
+    picked_wing: ["gone-show-*1", "*ne-*-*3", "gone-label-*", "gone-s*"],
+    all_picked: ["*0", "*-*1*2*", "gone-*"],
+}
+
+
+def matches_lines(lines, patterns):
+    """No name here has a slash, and no pattern a ? or a [, so fnmatch fits the same names."""
+    for words in map(str.split, lines):
+        if len(words) == 2 and words[1] != "gone-start":
+            first = next((each for each in patterns if fnmatch.fnmatchcase(words[1], each)), None)
+            if first:
+                yield f"remove {words[1]} (matches {first})\n"
+
+
 def check(shape):
     links = list(shape())
     names = dict.fromkeys(name for source, _, target in links for name in (source, target))
@@ -143,11 +170,17 @@ def check(shape):
 
     saved = [line.split()[1] for line in lines if line.startswith("record saved-")]
     options = ["--keep-protected", "--under", "root"] if saved else []
+    patterns = PATTERNS.get(shape, [])
+    options += [f"--match={pattern}" for pattern in patterns]
     with open("plan", "w") as plan:
         plan_seconds = run(["plan", "graph", "gone-start", *options], plan)
     with open("plan") as plan:
-        removed = [line.split()[1] for line in plan if line.startswith("remove ")]
+        losses = [line for line in plan if line.startswith("remove ")]
+    removed = [line.split()[1] for line in losses]
     assert sorted(removed) == sorted(name for name in names if name.startswith("gone-"))
+    if patterns:
+        picked = [line for line in losses if "(matches " in line]
+        assert picked == list(matches_lines(lines, patterns)) == losses[1 : 1 + len(picked)]
 
     apply_seconds = run(["apply", "graph", "plan"], None)
     remaining = [line for line in lines if "gone-" not in line]
