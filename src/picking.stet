@@ -5,6 +5,7 @@ import ./flags { set_of }
 import ./graph { Graph }
 import ./names { Id, Names }
 import ./patterns { fits }
+import ./rules
 
 pub data UnmatchedPattern { pattern: Text }
 
@@ -14,12 +15,29 @@ pub fn Picks.empty() -> Picks { Picks {} }
 
 // Picks each record whose name fits a pattern, unless it's named already, to delete or to keep.
 pub fn Picks.new(graph: Graph, patterns: [Text], named: [Id], kept: BitSet) -> Picks {
+  claim fails == any pattern in patterns {
+    every id: Id { not is_fit(graph.names, pattern, id) }
+  }
+
+  claim if succeeds {
+    result.patterns == patterns and every id: Id {
+      result.records.has(id)
+        == (not named.has(id)
+          and not kept.has(id)
+          and any pattern in patterns { is_fit(graph.names, pattern, id) })
+    }
+  }
+
   if patterns.is_empty() { return Picks {} }
   var records = set_of([], graph.record_count())
-  for pattern in patterns {
+  for done, pattern in patterns {
+    invariant every id: Id {
+      records.has(id) == any earlier in patterns[..done] { is_fit(graph.names, earlier, id) }
+    }
+
     found = fitting(graph.names, pattern)
     if found.is_empty() { fail UnmatchedPattern { pattern } }
-    for id in found { records.add(id) }
+    records.add_all(set_of(found, graph.record_count()))
   }
 
   records.remove_all(set_of(named, graph.record_count()))
@@ -29,22 +47,61 @@ pub fn Picks.new(graph: Graph, patterns: [Text], named: [Id], kept: BitSet) -> P
 
 // Returns the first pattern that fits the record, if it was picked.
 pub fn Picks.pattern_for(self, names: Names, record: Id) -> Str? {
+  require record < names.count()
+  claim (result is not none) == @records.has(record)
+  claim if result is some(given) {
+    any at, pattern in @patterns {
+      pattern == given
+        and is_fit(names, pattern, record)
+        and every earlier in @patterns[..at] { not is_fit(names, earlier, record) }
+    }
+  }
+
   if not @records.has(record) { return none }
   name = names.bytes_of(record)
   @patterns.first_where(pattern => fits(pattern, name)) else panic("a pattern picked it")
 }
 
+spec fn is_fit(names: Names, pattern: Str, record: Id) -> Bool {
+  record < names.count() and rules.fits(pattern, names.bytes_of(record))
+}
+
 const names_per_chunk = 1 << 14
 
 fn fitting(names: Names, pattern: Str) -> List<Id> {
-  parallel
-    .filled_by(names.count().ceil_div(names_per_chunk), chunk => {
-      var found = List<Id>()
-      for id in chunk * names_per_chunk..min((chunk + 1) * names_per_chunk, names.count()) {
-        if fits(pattern, names.bytes_of(Id(id))) { found.push(Id(id)) }
-      }
+  claim every id: Id { result.has(id) == is_fit(names, pattern, id) }
 
-      found
-    })
-    .flatten()
+  count = names.count()
+  chunks = parallel.filled_by(count.ceil_div(names_per_chunk), chunk => {
+    fitting_among(
+      chunk * names_per_chunk,
+      min((chunk + 1) * names_per_chunk, count),
+      names,
+      pattern,
+    )
+  })
+
+  prove every id: Id {
+    if is_fit(names, pattern, id) { chunks[id / names_per_chunk].has(id) }
+  }
+
+  chunks.flatten()
+}
+
+fn fitting_among(from: Size, to: Size, names: Names, pattern: Str) -> List<Id> {
+  require from <= to <= names.count()
+  claim every id: Id {
+    result.has(id) == (from <= id < to and is_fit(names, pattern, id))
+  }
+
+  var found = List<Id>()
+  for next in from..to {
+    invariant every id: Id {
+      found.has(id) == (from <= id < next and is_fit(names, pattern, id))
+    }
+
+    if fits(pattern, names.bytes_of(Id(next))) { found.push(Id(next)) }
+  }
+
+  found
 }

@@ -1,5 +1,6 @@
 // What a plan has to remove, and why. These words are only for claims, so they're written to be
-// obvious and share no code with the tracer or the audit.
+// obvious and share no code with the tracer or the audit. In them, `requested` has the records that
+// were picked by a pattern as well as those that were named.
 import bitset { BitSet }
 import ./graph { Graph, Kind, Link }
 import ./names { Id }
@@ -244,5 +245,26 @@ pub spec fn loses_nothing_kept(graph: Graph, kept: BitSet, goes: BitSet, added: 
             and stays_in_reach(graph, goes, link.source())
         })
     }
+  }
+}
+
+pub spec fn fits(pattern: [u8], name: [u8]) -> Bool { rest_fits(pattern, 0, name, 0) }
+
+// What's left of the pattern fits what's left of the name. A star either ends its run or takes
+// another byte that isn't a slash, and any other byte stands for itself.
+pub spec fn rest_fits(pattern: [u8], in_pattern: Int, name: [u8], in_name: Int) -> Bool {
+  decreases pattern.size - in_pattern + name.size - in_name
+
+  if not (0 <= in_pattern <= pattern.size and 0 <= in_name <= name.size) { return false }
+  if in_pattern == pattern.size { return in_name == name.size }
+  if pattern[in_pattern] == '*' {
+    rest_fits(pattern, in_pattern + 1, name, in_name)
+      or (in_name < name.size
+        and name[in_name] != '/'
+        and rest_fits(pattern, in_pattern, name, in_name + 1))
+  } else {
+    in_name < name.size
+      and name[in_name] == pattern[in_pattern]
+      and rest_fits(pattern, in_pattern + 1, name, in_name + 1)
   }
 }
