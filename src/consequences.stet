@@ -183,3 +183,36 @@ pub proof fn new_links_are_unique(
     prove every link in links { rules.is_linked(listed, listed.size, link.target()) }
   }
 }
+
+// A pattern for exhibitions can't pick their labels, however many stars it has.
+pub proof fn pattern_fits_at_one_depth(pattern: [u8], name: [u8]) {
+  require rules.fits(pattern, name)
+  claim name.count(byte => byte == '/') == pattern.count(byte => byte == '/')
+
+  rest_fits_closely(pattern, 0, name, 0)
+}
+
+// A pattern with no star picks at most the record of that name.
+pub proof fn starless_pattern_is_a_name(pattern: [u8], name: [u8]) {
+  require rules.fits(pattern, name), not pattern.has('*')
+  claim name == pattern
+
+  rest_fits_closely(pattern, 0, name, 0)
+}
+
+proof fn rest_fits_closely(pattern: [u8], in_pattern: Int, name: [u8], in_name: Int) {
+  require rules.rest_fits(pattern, in_pattern, name, in_name)
+  claim name[in_name..].count(byte => byte == '/')
+    == pattern[in_pattern..].count(byte => byte == '/')
+  claim pattern.has('*') or name[in_name..] == pattern[in_pattern..]
+  decreases pattern.size - in_pattern + name.size - in_name
+
+  if in_pattern == pattern.size { return }
+  if pattern[in_pattern] != '*' {
+    rest_fits_closely(pattern, in_pattern + 1, name, in_name + 1)
+  } else if rules.rest_fits(pattern, in_pattern + 1, name, in_name) {
+    rest_fits_closely(pattern, in_pattern + 1, name, in_name)
+  } else {
+    rest_fits_closely(pattern, in_pattern, name, in_name + 1)
+  }
+}

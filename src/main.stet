@@ -50,6 +50,16 @@ fn id_of(indexed: IndexedGraph, name: Str) -> Id {
 
 // Also looks up the records. The graph is read a piece at a time, unless it changes meanwhile.
 fn read_graph(path: Path, records: [Text], options: PlanOptions) -> (Graph, Request, Picks) {
+  // The plan is asked to delete just the records that fit, besides those that are named or kept.
+  claim if succeeds {
+    every id: Id {
+      result.1.picked.has(id)
+        == (not result.1.records.has(id)
+          and not result.1.kept.has(id)
+          and any pattern in options.patterns { picking.is_fit(result.0.names, pattern, id) })
+    }
+  }
+
   indexed = graph_file.read(Input.open(path)) catch io.Error { reason: :changed, .. } {
     graph_file.read(:memory(io.read(path)))
   }

@@ -62,7 +62,7 @@ pub fn Picks.pattern_for(self, names: Names, record: Id) -> Str? {
   @patterns.first_where(pattern => fits(pattern, name)) else panic("a pattern picked it")
 }
 
-spec fn is_fit(names: Names, pattern: Str, record: Id) -> Bool {
+pub spec fn is_fit(names: Names, pattern: Str, record: Id) -> Bool {
   record < names.count() and rules.fits(pattern, names.bytes_of(record))
 }
 
