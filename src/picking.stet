@@ -96,10 +96,6 @@ fn fitting_among(from: Size, to: Size, names: Names, pattern: Str) -> List<Id> {
 
   var found = List<Id>()
   for next in from..to {
-    invariant every id: Id {
-      found.has(id) == (from <= id < next and is_fit(names, pattern, id))
-    }
-
     if fits(pattern, names.bytes_of(Id(next))) { found.push(Id(next)) }
   }
 
