@@ -23,6 +23,28 @@ The plan reads:
 
 Both exit with 0 for success, 1 for a plan that's refused or out of date, and 2 for a mistake in the command or a file.
 
+## Picking records by a pattern
+`--match PATTERN` deletes the records whose names fit. It may be repeated, and used with or without RECORD arguments. Quote the pattern, so that the shell leaves it alone:
+
+    tmp/goes-with plan examples/museum.txt --match 'nile-*'
+
+The plan reads:
+
+    remove nile-1998 (matches nile-*)
+    remove nile-label (matches nile-*)
+    remove barge-photo (shared by nile-1998, and out of reach)
+    remove barge-negative (owned by barge-photo)
+    unlink collection shares nile-1998
+    unlink gold-2026 mentions nile-1998
+    total: remove 4 of 10 records, and cut 2 links from those that stay
+
+A pattern has to fit the whole name, byte for byte. `*` stands for any run of characters without a `/`, even an empty one, so `EXH-1962-*` fits `EXH-1962-5` but not `EXH-1962-5/label-3`. No other character is special. A pattern that fits no record is a mistake.
+
+- A picked record is listed once, with the first pattern that fits. One that you also name is `(requested)`.
+- `--keep` takes a record out of the match. `--keep-protected` doesn't, so the plan is refused if a survivor protects a picked record.
+- A permanent record that fits refuses the plan, unless you also name it or keep it.
+- `apply` starts from the plan's `requested` and `matches` lines, and doesn't look for new matches.
+
 ## Keeping some of the records
 A protected loan note needn't block a deletion, and a photograph can be saved from one:
 
@@ -45,8 +67,8 @@ The plan reads:
 
 | Option | Meaning |
 |-|-|
-| `--keep RECORD` | Keeps that record, which can't also be one that you delete. It may be repeated. |
-| `--keep-protected` | Also keeps each unrequested record that would otherwise go and that a survivor protects, even a survivor that only stays because something is kept. Records that only protect each other still go. |
+| `--keep RECORD` | Keeps that record, which can't also be a RECORD argument. It may be repeated. |
+| `--keep-protected` | Also keeps each record that would otherwise go and that a survivor protects, even a survivor that only stays because something is kept. Those that you name or pick aren't kept, and records that only protect each other still go. |
 | `--under HOME` | Names the record that will share each kept record that would be left out of reach. |
 
 No owner or sharer takes a kept record, and it keeps others in reach as a permanent one does. What it owns still goes if another owner goes. If it needs a link, the plan is refused unless HOME is given, stays and is in reach by the old links.
@@ -57,7 +79,7 @@ It's UTF-8 text, with one statement on each line, in any order. A name is one wo
 | Line | Meaning |
 |-|-|
 | `record a` | Declares a record. Each is declared exactly once. |
-| `permanent a` | Declares a record of the permanent collection. It goes only if you name it, and a plan that would take it otherwise is refused. |
+| `permanent a` | Declares a record of the permanent collection. It goes only if you name it, and a plan that would take it otherwise, even by a pattern, is refused. |
 | `a owns b` | If a goes, so does b, whoever else owns or shares it, unless b is kept. |
 | `a shares b` | If a goes, so does b, unless b is still in reach or is kept. |
 | `a protects b` | A plan that removes b is refused, unless it removes a too. |
@@ -67,6 +89,8 @@ A record is *in reach* if owning and sharing links lead to it from a permanent r
 
 ## What's proved
 These are about the graph and the saved plan once they've been read, and the plan before it's printed.
+- The patterns pick exactly the records whose names fit one, apart from those that you name or keep, and the plan starts from those and the named ones. Picking fails just when a pattern fits no record. The pattern that's found for a picked record is the first that fits.
+- A name only fits a pattern that has as many `/` as it does, and a pattern without a `*` fits no name but itself.
 - A plan is refused exactly when it would remove something that a surviving record protects, or a permanent record that you didn't name, or when a kept record needs a link and there's no home in reach.
 - A plan's links to cut are just those from a record that stays to one that goes, and it lists just the records that it keeps.
 - `apply` replaces the file only after checking the records and links that the saved plan lists against the graph that it read. The new file is made from that same graph and list. Nothing but `apply` changes a file, so `plan` writes none.
@@ -78,18 +102,19 @@ These are about the graph and the saved plan once they've been read, and the pla
 
 ## What's checked on every run
 The searches for the losses and for what's in reach aren't proved. A proved audit looks at each plan, and the program stops before it prints or applies one that breaks any of these rules. src/rules.stet has their exact words. In the first five, a kept record counts as permanent for what's in reach.
-- What you name goes. So does all that's owned by a record that goes and isn't kept, and all that's shared by one and is out of reach.
+- What you name or pick goes. So does all that's owned by a record that goes and isn't kept, and all that's shared by one and is out of reach.
 - Nothing else goes: the losses are the fewest that meet that rule.
-- Each loss is listed once, with a true reason. You named it, or a loss higher up owns it, or one higher up shares it and the losses above it have already put it out of reach. So the reasons lead back to a record that you named.
+- Each loss is listed once, with a true reason. You named or picked it, or a loss higher up owns it, or one higher up shares it and the losses above it have already put it out of reach. So the reasons lead back to a record that you named or picked.
 - A shared record stays while any reachable sharer remains, unless it or its owner is deleted.
 - A record that was in reach either goes or is still in reach.
-- The kept records are those that you name, and with `--keep-protected`, the fewest others that meet its rule. A protection can then only refuse a plan if it's of a record that you asked to delete.
+- The kept records are those that you name with `--keep`, and with `--keep-protected`, the fewest others that meet its rule. A protection can then only refuse a plan if it's of a record that you asked to delete.
 - No kept record goes. Unless the plan is refused, each is in reach once the new links are added.
 - There's one new link from the home to each kept record that the remaining old links leave out of reach, and no other.
 
 ## What's only tested
 - That the search finds the right plan and the audit accepts it, so that the program doesn't stop. The losses, the kept records and the new links are compared with a slow model, on thousands of random graphs. So are the losses for every way to own and share among three records and a permanent one.
-- Reading the files, which includes finding each line's record or link and refusing a link to an undeclared name. Also printing the plan and what's in its way, which protector a `keep` line names, the order of the lines, copying the chosen lines in order, and writing the new links after them. src/plain.tests is a plain version of the whole program, and the two have to print and save the same bytes, for tidy, untidy and damaged files.
+- Reading the files, which includes finding each line's record or link, each record's name and a saved plan's `matches` lines, and refusing a link to an undeclared name. Also printing the plan and what's in its way, which protector a `keep` line names, the order of the lines, copying the chosen lines in order, and writing the new links after them. src/plain.tests is a plain version of the whole program, and the two have to print and save the same bytes, for tidy, untidy and damaged files.
+- That `apply` leaves alone a record that has come to fit a pattern. What's proved is that it removes just the listed records.
 - That a plan that's cut short before its `total:` isn't accepted. The words after that aren't read.
 - That a kill, a power loss or a failing disk leaves the old graph file or the new one, and that runs at the same time take turns.
 - That a graph or a plan that's changed during a run isn't mixed with the old one, even if it keeps its size and its time is put back. For a graph, that's so even if only its bytes change. NOTES.md says which changes can't be noticed.
@@ -107,6 +132,8 @@ These are for a catalogue of 4 million records and 10 million links (545 MB), on
 | `apply` that plan | 0.47 s | 0.57 s | 390 MB |
 | `plan` the recent decade, keeping its 5,879 protected loan notes | 0.30 s | 0.38 s | 440 MB |
 
+Each pattern is tried on every name. Planning `--match 'EXH-1962-*'` in that catalogue takes 0.2 to 0.3 s, and sixty such patterns take 0.8 s.
+
 A graph that comes from a pipe is kept in memory whole. So is one that `apply` reaches through a symbolic link, which then takes 1.5 s and 1.4 GB.
 
 These are for a million records, with the lines shuffled. test/million.py makes the graphs.
@@ -117,6 +144,8 @@ These are for a million records, with the lines shuffled. test/million.py makes 
 | A chain a million deep | 1.0 million | 0.5 s | 0.5 s |
 | Cascading and marking alternate 333,333 times | 1.7 million | 0.4 s | 0.4 s |
 | That museum, keeping 10,000 protected records | 3.0 million | 0.4 s | 0.3 s |
+| That museum, with four patterns that pick its lost exhibitions and labels | 3.0 million | 0.2 s | 0.3 s |
+| That chain, with three patterns that pick it all | 1.0 million | 0.3 s | 0.2 s |
 | A million protected records, which are all kept | 2.0 million | 0.3 s | 0.3 s |
 | That museum, with a chain of 100 protectors that each save the next (slow/worst_case.sh) | 3.0 million | about 6 s | 0.3 s |
 | One that's built against the algorithm (slow/worst_case.sh) | 2.0 million | about 15 s | about 15 s |

@@ -1064,3 +1064,12 @@ test "plans that pick records get the plain version's answers, byte for byte" wi
     expect accepted > 10
   })
 }
+
+test "the example of picking prints what README.md shows" with scenarios {
+  with_museum(() => {
+    expect run_command("plan museum --match 'nile-*'").stdout
+      == nile_plan
+        .replace("(requested)", "(matches nile-*)")
+        .replace("(owned by nile-1998)", "(matches nile-*)")
+  })
+}
