@@ -88,17 +88,21 @@ It's UTF-8 text, with one statement on each line, in any order. A name is one wo
 A record is *in reach* if owning and sharing links lead to it from a permanent record, through records that stay.
 
 ## What's proved
-These are about the graph and the saved plan once they've been read, and the plan before it's printed.
-- The patterns pick exactly the records whose names fit one, apart from those that you name or keep, and the plan starts from those and the named ones. Picking fails just when a pattern fits no record. The pattern that's found for a picked record is the first that fits.
-- A name only fits a pattern that has as many `/` as it does, and a pattern without a `*` fits no name but itself.
+The proofs cover the decisions. Reading the files and the command, printing the plan, and copying the lines that stay are only tested. Which records go is checked on every run, as the next section says.
+
+Planning:
+- The patterns pick exactly the records whose names fit, apart from those that you name as a RECORD or with `--keep`. A pattern is a mistake just when it fits no record. A picked record's reason is the first pattern that fits it.
+- A `*` never stands for a `/`, and a pattern without a `*` fits no name but itself.
 - A plan is refused exactly when it would remove something that a surviving record protects, or a permanent record that you didn't name, or when a kept record needs a link and there's no home in reach.
-- A plan's links to cut are just those from a record that stays to one that goes, and it lists just the records that it keeps.
-- `apply` replaces the file only after checking the records and links that the saved plan lists against the graph that it read. The new file is made from that same graph and list. Nothing but `apply` changes a file, so `plan` writes none.
-- That check passes only if the list has exactly the plan's losses and new links, and the plan isn't refused. It never calls such a list out of date.
-- The lines chosen for removal are exactly those of the listed records and the links to and from them. The link lines among which it chooses are the very links that the plan was made from. So no link that stays loses the record at either end, and no protection is cut unless its protector goes.
-- A new link that passes that check has neither end among the removed records.
-- When the new file is written a piece at a time, it takes the old one's place only after it's been synced, and a last look has found the old one's size, times and identity unchanged. Lines are only copied from a piece that has the checksum which the graph keeps for it.
-- Applying succeeds only once the file has been replaced, or its new contents have turned out to be the same as the old.
+- A plan cuts just the links from a record that stays to one that goes, and lists as kept just the records that it keeps.
+- `plan` changes no file.
+
+Applying:
+- `apply` checks the saved plan against the graph before it replaces the file. The check passes just when planning again gives the same losses and new links, and no refusal.
+- The lines that it chooses to remove, from that same graph, are exactly those of the listed records and the links to and from them.
+- No link that stays or is added has a removed record at either end, and no protection is cut unless its protector goes.
+- It only succeeds once it has replaced the file, or found that there's nothing to change.
+- It replaces the file only after the new one is safely on disk, and a last look finds the old one's size, times and identity unchanged. It only copies text whose checksum is the same as when the graph was read. These two rules aren't proved if the graph is reached through a symbolic link or changes during the run, or if the plan removes nothing. Stet's library then does the saving.
 
 ## What's checked on every run
 The searches for the losses and for what's in reach aren't proved. A proved audit looks at each plan, and the program stops before it prints or applies one that breaks any of these rules. src/rules.stet has their exact words. In the first five, a kept record counts as permanent for what's in reach.
@@ -114,10 +118,11 @@ The searches for the losses and for what's in reach aren't proved. A proved audi
 ## What's only tested
 - That the search finds the right plan and the audit accepts it, so that the program doesn't stop. The losses, the kept records and the new links are compared with a slow model, on thousands of random graphs. So are the losses for every way to own and share among three records and a permanent one.
 - Reading the files, which includes finding each line's record or link, each record's name and a saved plan's `matches` lines, and refusing a link to an undeclared name. Also printing the plan and what's in its way, which protector a `keep` line names, the order of the lines, copying the chosen lines in order, and writing the new links after them. src/plain.tests is a plain version of the whole program, and the two have to print and save the same bytes, for tidy, untidy and damaged files.
-- That `apply` leaves alone a record that has come to fit a pattern. What's proved is that it removes just the listed records.
+- That the names and options in your command reach the plan as you gave them, and that the exit code is right.
+- That `apply` leaves alone a record that has come to fit a pattern.
 - That a plan that's cut short before its `total:` isn't accepted. The words after that aren't read.
 - That a kill, a power loss or a failing disk leaves the old graph file or the new one, and that runs at the same time take turns.
-- That a graph or a plan that's changed during a run isn't mixed with the old one, even if it keeps its size and its time is put back. For a graph, that's so even if only its bytes change. NOTES.md says which changes can't be noticed.
+- That a graph or a plan that's changed during a run isn't mixed with the old one, even if it keeps its size and its time is put back. For a graph, that's so even if only its bytes change. NOTES.md says which changes can't be noticed. Don't run `apply` while another program has the graph open for writing, since what that writes afterward is lost.
 
 ## Speed
 A large graph is read a piece at a time on all cores, and its text isn't kept in memory. Set `STET_CORES` to use fewer, which doesn't change the plan.
