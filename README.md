@@ -102,7 +102,7 @@ Applying:
 - The lines that it chooses to remove, from that same graph, are exactly those of the listed records and the links to and from them.
 - No link that stays or is added has a removed record at either end, and no protection is cut unless its protector goes.
 - It only succeeds once it has replaced the file, or found that there's nothing to change.
-- It replaces the file only after the new one is safely on disk, and a last look finds the old one's size, times and identity unchanged. It only copies text whose checksum is the same as when the graph was read. These two rules aren't proved if the graph is reached through a symbolic link or changes during the run, or if the plan removes nothing. Stet's library then does the saving.
+- It only copies text whose checksum is the same as when the graph was read. It replaces the file only once the new one is on disk, and the old one's size, times and identity are unchanged. This item isn't proved if you reach the graph through a symbolic link, if another program or `apply` is changing it, or if the plan removes nothing, since Stet's library may then do the saving.
 
 ## What's checked on every run
 The searches for the losses and for what's in reach aren't proved. A proved audit looks at each plan, and the program stops before it prints or applies one that breaks any of these rules. src/rules.stet has their exact words. In the first five, a kept record counts as permanent for what's in reach.
