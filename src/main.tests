@@ -1073,3 +1073,61 @@ test "the example of picking prints what README.md shows" with scenarios {
         .replace("(owned by nile-1998)", "(matches nile-*)")
   })
 }
+
+// Cutting only what was approved
+
+const gold_graph = """
+  permanent collection
+  record nile
+  record gold
+  record photo
+  record draft
+  collection shares nile
+  collection shares gold
+  nile owns photo
+
+  """
+
+const approved_plan = """
+  remove nile (requested)
+  remove photo (owned by nile)
+  unlink collection shares nile
+  total: remove 2 of 5 records, and cut 1 link from those that stay
+
+  """
+
+const without_nile = "permanent collection\nrecord gold\nrecord draft\ncollection shares gold\n"
+
+fn approved_with(unlinks: Str) -> Text { approved_plan.replace("total:", "{unlinks}total:") }
+
+test "a survivor's owning or sharing link that the plan doesn't list puts it out of date"
+    with scenarios {
+  (links, unlinks, unlisted) = each(
+    ("gold owns photo\n", "", "gold owns photo"),
+    (
+      "gold shares photo\ndraft shares photo\n",
+      "unlink gold shares photo\nunlink draft owns photo\n",
+      "draft shares photo",
+    ),
+    ("gold owns photo\n", "unlink photo owns gold\nunlink gold owns nile\n", "gold owns photo"),
+    ("gold owns photo\n", "unlink gold owns\nunlink gold owns photo too\n", "gold owns photo"),
+  )
+
+  with_graph(gold_graph + links, () => {
+    write_file("saved", approved_with(unlinks))
+    expect run_command("apply graph saved")
+      == complaint(1, "saved is out of date: it doesn't list `{unlisted}`, which would be cut")
+    expect read_file("graph") == gold_graph + links
+  })
+}
+
+test "a plan outlasts listed links that move, go or repeat, new mentions, and a loss's new links"
+    with scenarios {
+  links = "gold shares photo\ndraft mentions nile\nphoto shares nile\nphoto shares gold\n"
+  unlinks = "unlink gold shares photo\nunlink draft owns photo\nunlink deleted owns photo\n"
+  with_graph("gold shares photo\n{gold_graph}{links}", () => {
+    write_file("saved", approved_with(unlinks))
+    expect run_command("apply graph saved") == CommandResult {}
+    expect read_file("graph") == without_nile
+  })
+}
