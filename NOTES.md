@@ -19,6 +19,7 @@
 7. If a plan can't be applied, or the run is cut short, my file isn't left half changed.
 8. A record that a plan keeps is still there, and in reach, once the plan is applied.
 9. A pattern never picks a record whose name doesn't fit it.
+10. `apply` never cuts a surviving record's owning or sharing link that the plan doesn't list.
 
 ## Other rules that a user would notice
 - A record that was already out of reach is left alone, unless a record that goes owns or shares it.
@@ -49,10 +50,10 @@
   mark. A graph has at most 2,147,483,647 lines, since ids have 32 bits.
 - A link may be repeated, or lead from a record to itself.
 - Each loss has one reason, even if several apply. It names a record that's higher up in the plan.
-- `apply` reads only which records a plan removes, requests, picks and keeps, and its new links, and
-  needs the total to be there, as its last line. It doesn't read the patterns. So a plan outlasts any
-  change to the graph that leaves its losses and new links the same, and a link to a lost record that
-  was added since is cut as well.
+- `apply` reads only which records a plan removes, requests, picks and keeps, and the links that it
+  cuts and adds, and needs the total to be there, as its last line. It doesn't read the patterns.
+- An `unlink` line that doesn't spell out a link of the graph is passed over, even if it's damaged or
+  names a record that has gone. Of several unlisted cuts, `apply` names the first in the graph.
 - A new record that would go with the listed ones puts a plan out of date, whether or not it fits a
   pattern. So does a picked record that has become permanent.
 - If an edited plan keeps a record that it also requests or picks, `apply` exits with 2 and names it.

@@ -57,6 +57,9 @@ pub inline fn Link.kind(self) -> Kind {
   }
 }
 
+// No two different links have the same one.
+pub inline fn Link.sort_key(self) -> Int { Int.wrap((u64(@source_end) << 32) | u64(@target_end)) }
+
 // These test the kind without a branch.
 pub inline fn Link.holds(self) -> Bool { @target_end < kind_bit }
 

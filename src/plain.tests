@@ -346,6 +346,7 @@ pub data Listed {
   requested: List<Int> = [],
   picked: List<Int> = [],
   kept: List<Int> = [],
+  unlinks: List<Text> = [],
   links: List<(Int, Int)> = [],
 }
 
@@ -367,7 +368,7 @@ pub fn read_plan(graph: Graph, plan_text: Str) -> Listed {
       ["keep", name, _] if not has_total => listed.kept.push(graph.listed(name))
       ["link", home, rest] if not has_total and rest.split(' ').list() is ["shares", name] =>
         listed.links.push((graph.listed(home), graph.listed(name)))
-      ["unlink", ..] if not has_total => {}
+      ["unlink", ..] if not has_total => listed.unlinks.push(line.trim())
       ["total:", ..] if not has_total => has_total = true
       ["refused:", ..] if not has_total => fail Complaint {
         exit_code: 1,
@@ -390,7 +391,7 @@ pub fn read_plan(graph: Graph, plan_text: Str) -> Listed {
 // Returns what `apply` saves.
 pub fn apply(contents: [u8], plan_text: Str) -> List<u8> {
   graph = parse(contents)
-  Listed { removed, requested, picked, kept, links } = read_plan(graph, plan_text)
+  Listed { removed, requested, picked, kept, unlinks, links } = read_plan(graph, plan_text)
   check_none_kept(graph, requested + picked, kept, "saved: ")
   goes = trace(graph, requested + picked, kept)
   for id, name in graph.names {
@@ -409,6 +410,14 @@ pub fn apply(contents: [u8], plan_text: Str) -> List<u8> {
 
   added = links.map(((home, id)) => "{graph.names[home]} shares {graph.names[id]}")
   if added.sorted() != needed.sorted() { fail out_of_date("its new links would now be different") }
+
+  for link in graph.links() {
+    if link.verb is not "owns" | "shares" or goes.has(link.source) { continue }
+    words = "{graph.names[link.source]} {link.verb} {graph.names[link.target]}"
+    if goes.has(link.target) and not unlinks.has("unlink {words}") {
+      fail out_of_date("it doesn't list `{words}`, which would be cut")
+    }
+  }
 
   body = contents.strip_prefix(byte_order_mark) else contents
   var saved = copy contents[..contents.size - body.size]

@@ -1,7 +1,8 @@
 // Decides whether a saved plan may be applied to a graph, and which of the graph's lines then stay.
 import bitset { BitSet }
+import parallel
 import ./consequences
-import ./graph { Graph, Line, Link, Part, links_in }
+import ./graph { Graph, Kind, Line, Link, Part, links_in }
 import ./names { Id }
 import ./plan { Plan, Request, is_allowed, keeps_permanent, keeps_protected }
 import ./rules
@@ -12,7 +13,8 @@ pub data Listing {
   requested: List<Id> = [],  // those of the removed records that were named
   picked: List<Id> = [],     // and those that fitted a pattern when the plan was made
   kept: BitSet = BitSet.new(),
-  added: List<Link> = [],  // in the plan's order
+  unlinked: List<Link> = [],  // just those that own or share, between records of today's graph
+  added: List<Link> = [],     // in the plan's order
 }
 
 pub spec fn Listing.starts(self) -> [Id] { @requested + @picked }
@@ -20,7 +22,13 @@ pub spec fn Listing.starts(self) -> [Id] { @requested + @picked }
 pub fn Listing.home(self) -> Id? { @added.first()?.source() }
 
 // The ways in which a saved plan can differ from the one that its requests would get today.
-pub type Stale = missing(Text) | unlisted(Text) | would_stay(Text) | refused | other_links
+pub type Stale =
+  | missing(Text)
+  | unlisted(Text)
+  | would_stay(Text)
+  | refused
+  | other_links
+  | unlisted_cut(source: Text, Kind, target: Text)
 
 pub Stale is Shown {
   fn text(self) -> Text {
@@ -30,6 +38,8 @@ pub Stale is Shown {
       :would_stay(name) => "it lists {name}, which would stay"
       :refused => "it would now be refused"
       :other_links => "its new links would now be different"
+      :unlisted_cut(source, kind, target) =>
+        "it doesn't list `{source} {kind.name} {target}`, which would be cut"
     }
   }
 }
@@ -110,6 +120,11 @@ pub fn check_up_to_date(graph: Graph, listing: Listing) {
   // No permanent record is removed unless it was requested by name.
   claim if succeeds { keeps_permanent(graph, listing.requested, listing.removed) }
 
+  // No survivor loses an owning or sharing link unless it's listed.
+  claim if succeeds {
+    rules.lists_each_cut_hold(graph, listing.removed, listing.unlinked)
+  }
+
   // The listed records are exactly those that go with the requested and picked ones.
   claim if succeeds {
     rules.is_just_what_goes(graph, listing.starts(), listing.kept, listing.removed)
@@ -137,6 +152,7 @@ pub fn check_up_to_date(graph: Graph, listing: Listing) {
   // Such a listing is accepted, unless it has to be refused.
   claim if rules.is_just_what_goes(graph, listing.starts(), listing.kept, listing.removed)
       and rules.takes_nothing_kept(listing.kept, listing.removed)
+      and rules.lists_each_cut_hold(graph, listing.removed, listing.unlinked)
       and rules.are_the_new_links(
         graph,
         listing.kept,
@@ -180,6 +196,45 @@ pub fn check_up_to_date(graph: Graph, listing: Listing) {
   }
 
   if not is_reordering(listing.added, today.added) { fail Stale.other_links }
+  if first_unlisted_hold(today.cut, listing.unlinked) is some(link) {
+    fail Stale.unlisted_cut(graph.name(link.source()), link.kind(), graph.name(link.target()))
+  }
+}
+
+fn first_unlisted_hold(cut: [Link], listed: [Link]) -> Link? {
+  claim match result {
+    some(link) => cut.has(link) and link.holds() and not listed.has(link)
+    none => every link in cut { not link.holds() or listed.has(link) }
+  }
+
+  holds = cut.filter(link => link.holds())
+  if holds == listed { return none }
+
+  // The last test is only run once, and spares the proof from knowing that the lists were sorted.
+  unmatched = Set.of(left_by_merge(sorted(holds), sorted(listed)))
+  cut.first_where(link => unmatched.has(link) and not listed.has(link))
+}
+
+fn sorted(take links: List<Link>) -> List<Link> {
+  claim every link: Link { result.has(link) == (old links).has(link) }
+
+  parallel.sort_by_int(edit links, link => link.sort_key())
+  links
+}
+
+// Returns the links that aren't listed, if both lists are sorted. For millions of links, that's
+// several times quicker than building a set.
+fn left_by_merge(links: [Link], listed: [Link]) -> List<Link> {
+  claim every link in links { result.has(link) or listed.has(link) }
+  claim every link in result { links.has(link) }
+
+  var left = List<Link>(), next = 0
+  for link in links {
+    while next < listed.size and listed[next].sort_key() < link.sort_key() { next += 1 }
+    if listed.get(next) != link { left.push(link) }
+  }
+
+  left
 }
 
 // The graph's declarations may have moved since the plan was made, and with them its links' order.

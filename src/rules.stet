@@ -135,6 +135,15 @@ pub spec fn strands_nothing(graph: Graph, kept: BitSet, goes: BitSet) -> Bool {
   }
 }
 
+// Each owning or sharing link from a record that stays to one that goes is on the list.
+pub spec fn lists_each_cut_hold(graph: Graph, goes: BitSet, listed: [Link]) -> Bool {
+  every link in graph.links() {
+    if link.kind() is :owns | :shares and not goes.has(link.source()) and goes.has(link.target()) {
+      listed.has(link)
+    }
+  }
+}
+
 pub spec fn takes_nothing_kept(kept: BitSet, goes: BitSet) -> Bool {
   every id: Int { not (kept.has(id) and goes.has(id)) }
 }

@@ -1,8 +1,8 @@
-// Reads which records a saved plan removes and keeps, and its new links. The rest of it is for
-// people, and follows from the graph. plan_file.stet has the format.
+// Reads which records a saved plan removes and keeps, the owning and sharing links that it cuts,
+// and its new links. The rest of it is for people. plan_file.stet has the format.
 import cores
 import ./flags { set_of }
-import ./graph { Link }
+import ./graph { Kind, Link }
 import ./graph_file { IndexedGraph }
 import ./input { Input }
 import ./name_index { Batch, Word, batch_size, no_id }
@@ -54,6 +54,7 @@ pub fn parse(plan: Input, indexed: IndexedGraph, piece_size: Size = usual_piece_
     listing.requested.extend(found.requested)
     listing.picked.extend(found.picked)
     for id in found.kept { listing.kept.add(id) }
+    listing.unlinked.extend(found.unlinked)
     listing.added.extend(found.added)
     first_line += found.line_count
   }
@@ -68,6 +69,7 @@ type Findings {
   requested: List<Id> = [],
   picked: List<Id> = [],
   kept: List<Id> = [],
+  unlinked: List<Link> = [],
   added: List<Link> = [],
   missing: Text? = none,  // the first of its records that isn't in the graph
   ending: Ending = :open,
@@ -80,6 +82,7 @@ type Ending = open | total | refusal | malformed(Size)
 fn read_piece(piece: Piece, indexed: IndexedGraph) -> Findings {
   var found = Findings {}, listed = List<Word>(), requests = List<Size>(), next = piece.start
   var picks = List<Size>(), kept = List<Word>(), link_ends = List<Word>()
+  var unlinks = List<Hold>()
   while next < piece.end and found.ending is :open | :total {
     start = next
     line = piece.text[start..][..piece.text[start..].find_or_end('\n')]
@@ -99,6 +102,8 @@ fn read_piece(piece: Piece, indexed: IndexedGraph) -> Findings {
       listed.push(Word { start: rest_start, size: name.size })
     } else if keyword == "keep" and rest?.cut(' ') is some((name, some(_))) {
       kept.push(Word { start: rest_start, size: name.size })
+    } else if keyword == "unlink" {
+      if rest is some(words) and read_hold(words, rest_start) is some(hold) { unlinks.push(hold) }
     } else if keyword == "link"
         and rest?.split(' ').list() is some([home, verb, name])
         and verb == "shares" {
@@ -108,7 +113,7 @@ fn read_piece(piece: Piece, indexed: IndexedGraph) -> Findings {
       found.ending = :total
     } else if keyword == "refused:" {
       found.ending = :refusal
-    } else if keyword != "unlink" {
+    } else {
       found.ending = :malformed(number)
     }
   }
@@ -117,6 +122,7 @@ fn read_piece(piece: Piece, indexed: IndexedGraph) -> Findings {
   found.requested = requests.map(at => found.removed[at])
   found.picked = picks.map(at => found.removed[at])
   found.kept = look_up(kept, piece.text, indexed)
+  found.unlinked = between_records(unlinks, piece.text, indexed)
   ends = look_up(link_ends, piece.text, indexed)
   missing = [
     first_missing(listed, found.removed),
@@ -131,6 +137,33 @@ fn read_piece(piece: Piece, indexed: IndexedGraph) -> Findings {
   }
 
   found
+}
+
+// An owning or sharing link, whose names haven't been looked up.
+data Hold { source: Word, kind: Kind, target: Word }
+
+// `start` is where the words are in the piece.
+fn read_hold(words: [u8], start: Size) -> Hold? {
+  (source, some(rest)) = words.cut(' ') else return none
+  (verb, some(target)) = rest.cut(' ') else return none
+  Hold {
+    source: Word { start, size: source.size },
+    kind: try Kind.all.first_where(kind => kind.holds and verb == kind.name),
+    target: Word { start: start + words.size - target.size, size: target.size },
+  }
+}
+
+// A link whose record has gone since has gone too, so it's left out and isn't missed.
+fn between_records(holds: [Hold], text: [u8], indexed: IndexedGraph) -> List<Link> {
+  sources = look_up(holds.map(hold => hold.source), text, indexed)
+  targets = look_up(holds.map(hold => hold.target), text, indexed)
+  var links = List<Link>()
+  for at, hold in holds {
+    if sources[at] == no_id or targets[at] == no_id { continue }
+    links.push(Link(sources[at], hold.kind, targets[at]))
+  }
+
+  links
 }
 
 fn first_missing(words: [Word], ids: [Id]) -> Word? { ids.find(no_id).map(at => words[at]) }
