@@ -1131,3 +1131,47 @@ test "a plan outlasts listed links that move, go or repeat, new mentions, and a 
     expect read_file("graph") == without_nile
   })
 }
+
+// Removing a permanent record only if that was approved
+
+test "a named permanent record is shown as permanent, even in a refused plan" with scenarios {
+  graph = "permanent collection\nrecord gold\nrecord draft\ncollection shares gold\n"
+  losses = "remove gold (requested)\nremove collection (requested, permanent)\n"
+  with_graph(graph, () => {
+    expect run_command("plan graph gold collection") == CommandResult {
+      stdout: "{losses}total: remove 2 of 3 records, and cut 0 links from those that stay\n",
+    }
+
+    expect run_command("plan graph --match '*'") == refusal("""
+      remove collection (matches *)
+      remove gold (matches *)
+      remove draft (matches *)
+      refused: collection is permanent, and wasn't requested
+
+      """)
+
+    write_file("graph", graph + "draft protects gold\n")
+    expect run_command("plan graph gold collection --match 'c*'")
+      == refusal("{losses}refused: draft stays, and protects gold\n")
+  })
+}
+
+test "a requested record that has become permanent puts a plan out of date" with scenarios {
+  graph = gold_graph.replace("record nile", "permanent nile")
+  with_graph(graph, () => {
+    for plan in [approved_plan + "", "remove nile (requested, permanent)\n" + approved_plan] {
+      write_file("saved", plan)
+      expect run_command("apply graph saved")
+        == complaint(1, "saved is out of date: it doesn't say that nile is permanent")
+      expect read_file("graph") == graph
+    }
+  })
+}
+
+test "a record that's shown as permanent goes, whether or not it still is" with scenarios {
+  with_graph(gold_graph.replace("record nile", each("permanent nile", "record nile")), () => {
+    write_file("saved", approved_plan.replace("(requested)", "(requested, permanent)"))
+    expect run_command("apply graph saved") == CommandResult {}
+    expect read_file("graph") == without_nile
+  })
+}
