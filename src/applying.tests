@@ -6,7 +6,7 @@ import ./plain { Options }
 
 data Approval { plan: Text, planned: Museum, today: Museum }
 
-fn Approval.random(seed: Int) -> Approval {
+fn Approval.random(seed: Int, change: fn(edit Museum, edit random.Rng)) -> Approval {
   planned = Museum.random(seed, 8).keeping_some(seed)
   plan = plain.plan(planned.file(), planned.requested.map(record => "r{record}"), Options {
     keep: planned.kept.map(record => "r{record}"),
@@ -14,20 +14,26 @@ fn Approval.random(seed: Int) -> Approval {
   })
 
   var today = copy planned, rng = random.new(seed + 4)
-  size = today.is_permanent.size
-  for _ in 0..=rng.below(3) {
-    verb = ["owns", "shares", "mentions"][rng.below(3)]
-    at = rng.below(today.ties.size + 1)
-    match rng.below(6) {
-      0 if at < today.ties.size => today.ties.remove(at)
-      1 if at < today.ties.size => today.ties.push(today.ties[at])
-      2 if at < today.ties.size => today.ties[at].verb = verb
-      else => today.ties.push(Tie { source: rng.below(size), verb, target: rng.below(size) })
-    }
-  }
-
+  for _ in 0..=rng.below(3) { change(edit today, edit rng) }
   rng.shuffle(edit today.ties)
   Approval { plan, planned, today }
+}
+
+fn change_a_link(edit museum: Museum, edit rng: random.Rng) {
+  size = museum.is_permanent.size
+  verb = ["owns", "shares", "mentions"][rng.below(3)]
+  at = rng.below(museum.ties.size + 1)
+  match rng.below(6) {
+    0 if at < museum.ties.size => museum.ties.remove(at)
+    1 if at < museum.ties.size => museum.ties.push(museum.ties[at])
+    2 if at < museum.ties.size => museum.ties[at].verb = verb
+    else => museum.ties.push(Tie { source: rng.below(size), verb, target: rng.below(size) })
+  }
+}
+
+fn change_a_record(edit museum: Museum, edit rng: random.Rng) {
+  record = rng.below(museum.is_permanent.size)
+  museum.is_permanent[record] = not museum.is_permanent[record]
 }
 
 // Returns the lines of the graph that's saved, or none if the plan is turned down.
@@ -51,7 +57,7 @@ test "a survivor loses no owning or sharing link unseen, and no other link stops
   set_time_limit(120s)
   var cut = 0, stopped = 0
   for seed in 0..3000 {
-    approval = Approval.random(seed)
+    approval = Approval.random(seed, change_a_link)
     gone = approval.today.losses()
     holds =
       approval.today.ties.filter(tie => tie.verb is "owns" | "shares" and not gone.has(tie.source))
@@ -74,3 +80,24 @@ test "a survivor loses no owning or sharing link unseen, and no other link stops
 }
 
 fn line_of(tie: Tie) -> Text { "r{tie.source} {tie.verb} r{tie.target}" }
+
+test "no permanent record goes unseen, and no other change of permanence stops a plan" {
+  set_time_limit(120s)
+  var removed = 0, stopped = 0
+  for seed in 0..3000 {
+    approval = Approval.random(seed, change_a_record)
+    Approval { plan, planned, today } = approval
+    if approval.lines_left() is some(left) {
+      for record, is_permanent in today.is_permanent {
+        if not is_permanent or left.has("permanent r{record}") { continue }
+        expect plan.lines().has("remove r{record} (requested, permanent)")
+        removed += 1
+      }
+    } else if approval.has_same_outcome() {
+      expect today.requested.any(id => today.is_permanent[id] and not planned.is_permanent[id])
+      stopped += 1
+    }
+  }
+
+  expect removed > 100 and stopped > 100
+}
