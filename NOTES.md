@@ -1,9 +1,7 @@
 # Notes
 
 ## Open questions about the spec
-1. **May a pattern delete a permanent record?** The ticket doesn't say, and rule 5 says that one only
-   goes if I name it. Here a pattern isn't a name: the record is picked and listed, and the plan is
-   refused until it's also given as a RECORD, or kept. So a broad pattern can't empty the collection.
+None.
 
 ## Rules that must always hold
 1. Nothing is removed while a surviving record protects it, even one that survives only because
@@ -13,7 +11,8 @@
    The exception is a kept record, which no pattern, owner or sharer takes, and which keeps others in
    reach as a permanent one does.
 4. Every loss has a true reason, and the reasons lead back to a record that I named or picked.
-5. No permanent record goes unless I name it. Fitting a pattern isn't enough.
+5. No permanent record goes unless I name it, and the plan shows it as requested and permanent.
+   Fitting a pattern isn't enough.
 6. Applying a plan removes exactly the listed records, whatever has come to fit its patterns since. It
    adds exactly the listed links, and leaves no dangling links.
 7. If a plan can't be applied, or the run is cut short, my file isn't left half changed.

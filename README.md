@@ -21,6 +21,7 @@ The plan reads:
 
 `apply GRAPH PLAN` takes the listed records and their links out of the graph file, adds any new links at its end, and prints nothing. It plans again first, keeping just the records that the plan does. It changes nothing if the plan is out of date, and gives the first of these reasons that applies:
 - The losses or the new links would now be different, or the plan refused.
+- A record on a plain `(requested)` line is now permanent. One that's permanent when you name it is listed as `(requested, permanent)`, and goes whether or not it still is.
 - It would cut a survivor's `owns` or `shares` link that isn't on an `unlink` line. The order of those lines doesn't matter, nor does a listed link that has since gone or been repeated. A new `mentions` link is just cut, as is any link from a record that goes.
 
 Both exit with 0 for success, 1 for a plan that's refused or out of date, and 2 for a mistake in the command or a file.
@@ -100,7 +101,7 @@ Planning:
 - `plan` changes no file.
 
 Applying:
-- `apply` checks the saved plan against the graph before it replaces the file. The check passes just when planning again gives the same losses and new links, and no refusal, and the plan lists each owning or sharing link that a survivor would lose.
+- `apply` checks the saved plan against the graph before it replaces the file. The check passes just when planning again gives the same losses and new links, and no refusal, and the plan lists each owning or sharing link that a survivor would lose, and has no permanent record on a plain `(requested)` line.
 - The lines that it chooses to remove, from that same graph, are exactly those of the listed records and the links to and from them.
 - No link that stays or is added has a removed record at either end, and no protection is cut unless its protector goes.
 - It only succeeds once it has replaced the file, or found that there's nothing to change.
@@ -119,7 +120,7 @@ The searches for the losses and for what's in reach aren't proved. A proved audi
 
 ## What's only tested
 - That the search finds the right plan and the audit accepts it, so that the program doesn't stop. The losses, the kept records and the new links are compared with a slow model, on thousands of random graphs. So are the losses for every way to own and share among three records and a permanent one.
-- Reading the files, which includes finding each line's record or link, each record's name and a saved plan's `matches` and `unlink` lines, and refusing a link to an undeclared name. Also printing the plan and what's in its way, which protector a `keep` line names, the order of the lines, copying the chosen lines in order, and writing the new links after them. src/plain.tests is a plain version of the whole program, and the two have to print and save the same bytes, for tidy, untidy and damaged files.
+- Reading the files, which includes finding each line's record or link, each record's name and a saved plan's `requested`, `matches` and `unlink` lines, and refusing a link to an undeclared name. Also printing the plan and what's in its way, which protector a `keep` line names, the order of the lines, copying the chosen lines in order, and writing the new links after them. src/plain.tests is a plain version of the whole program, and the two have to print and save the same bytes, for tidy, untidy and damaged files.
 - That the names and options in your command reach the plan as you gave them, and that the exit code is right.
 - That `apply` leaves alone a record that has come to fit a pattern.
 - That a plan that's cut short before its `total:` isn't accepted. The words after that aren't read.

@@ -312,6 +312,10 @@ pub fn plan(contents: [u8], records: [Text], options: Options = Options {}) -> T
   kept = if options.keep_protected { with_protected(graph, starts, named) } else { named }
   var goes = trace(graph, starts, kept)
   for id, pattern in picks { goes[id] = "matches {pattern}" }
+  for id in requested {
+    if graph.permanent.has(id) { goes[id] = "requested, permanent" }
+  }
+
   var text = goes.map((id, reason) => "remove {graph.names[id]} ({reason})\n").join("")
   for id in graph.declared() {
     if named.has(id) {
@@ -345,6 +349,7 @@ pub data Listed {
   removed: List<Int> = [],
   requested: List<Int> = [],
   picked: List<Int> = [],
+  on_plain_lines: List<Int> = [],
   kept: List<Int> = [],
   unlinks: List<Text> = [],
   links: List<(Int, Int)> = [],
@@ -362,7 +367,8 @@ pub fn read_plan(graph: Graph, plan_text: Str) -> Listed {
       ["remove", name, reason] if not has_total => {
         id = graph.listed(name)
         listed.removed.push(id)
-        if reason == "(requested)" { listed.requested.push(id) }
+        if reason is "(requested)" | "(requested, permanent)" { listed.requested.push(id) }
+        if reason == "(requested)" { listed.on_plain_lines.push(id) }
         if reason.strip_prefix("(matches ")?.ends_with(")") == true { listed.picked.push(id) }
       }
       ["keep", name, _] if not has_total => listed.kept.push(graph.listed(name))
@@ -391,7 +397,8 @@ pub fn read_plan(graph: Graph, plan_text: Str) -> Listed {
 // Returns what `apply` saves.
 pub fn apply(contents: [u8], plan_text: Str) -> List<u8> {
   graph = parse(contents)
-  Listed { removed, requested, picked, kept, unlinks, links } = read_plan(graph, plan_text)
+  Listed { removed, requested, picked, on_plain_lines, kept, unlinks, links } =
+    read_plan(graph, plan_text)
   check_none_kept(graph, requested + picked, kept, "saved: ")
   goes = trace(graph, requested + picked, kept)
   for id, name in graph.names {
@@ -410,6 +417,12 @@ pub fn apply(contents: [u8], plan_text: Str) -> List<u8> {
 
   added = links.map(((home, id)) => "{graph.names[home]} shares {graph.names[id]}")
   if added.sorted() != needed.sorted() { fail out_of_date("its new links would now be different") }
+
+  for id in on_plain_lines {
+    if graph.permanent.has(id) {
+      fail out_of_date("it doesn't say that {graph.names[id]} is permanent")
+    }
+  }
 
   for link in graph.links() {
     if link.verb is not "owns" | "shares" or goes.has(link.source) { continue }

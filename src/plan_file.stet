@@ -2,13 +2,14 @@
 // links, and then a verdict:
 //
 //     remove show (requested)
+//     remove vault (requested, permanent)
 //     remove show-map (matches show-*)
 //     remove label (owned by show)
 //     remove photo (shared by show, and out of reach)
 //     keep note (protected by register)
 //     unlink hall shares show
 //     link hall shares note
-//     total: remove 4 of 7 records, and cut 1 link from those that stay
+//     total: remove 5 of 8 records, and cut 1 link from those that stay
 //
 // A refused plan ends with a `refused:` line for each obstacle, in place of the links and total.
 import parallel
@@ -24,7 +25,7 @@ const lines_per_chunk = 1 << 10
 const lines_per_round = 1 << 15
 
 pub fn write(graph: Graph, plan: Plan, picks: Picks, add: nonblocking fn([u8])) {
-  write_lines(plan.losses, add, losses => loss_lines(graph.names, picks, losses))
+  write_lines(plan.losses, add, losses => loss_lines(graph, picks, losses))
   write_lines(plan.keeps, add, keeps => keep_lines(graph, keeps))
   if plan.is_refused() {
     write_lines(plan.obstacles, add, obstacles => obstacle_lines(graph, obstacles))
@@ -62,7 +63,8 @@ fn write_lines<T: Plain>(items: [T], add: nonblocking fn([u8]), format: pure fn(
 // This is room for a typical line.
 const line_room = 96
 
-simd fn loss_lines(names: Names, picks: Picks, losses: [Loss]) -> List<u8> {
+simd fn loss_lines(graph: Graph, picks: Picks, losses: [Loss]) -> List<u8> {
+  names = graph.names
   records = losses.map(loss => names.fetch(loss.record))
   causes = losses.map(loss => match loss.reason {
     :requested => names.fetch(loss.record)
@@ -79,6 +81,8 @@ simd fn loss_lines(names: Names, picks: Picks, losses: [Loss]) -> List<u8> {
         text.extend(" (matches ")
         text.extend(pattern)
         text.extend(")\n")
+      } else if graph.permanent.has(loss.record) {
+        text.extend(" (requested, permanent)\n")
       } else {
         text.extend(" (requested)\n")
       }

@@ -10,8 +10,9 @@ import ./rules
 // What a saved plan says.
 pub data Listing {
   removed: BitSet,
-  requested: List<Id> = [],  // those of the removed records that were named
-  picked: List<Id> = [],     // and those that fitted a pattern when the plan was made
+  requested: List<Id> = [],          // those of the removed records that were named
+  picked: List<Id> = [],             // and those that fitted a pattern when the plan was made
+  shown_as_ordinary: List<Id> = [],  // the named ones whose lines don't say that they're permanent
   kept: BitSet = BitSet.new(),
   unlinked: List<Link> = [],  // just those that own or share, between records of today's graph
   added: List<Link> = [],     // in the plan's order
@@ -28,6 +29,7 @@ pub type Stale =
   | would_stay(Text)
   | refused
   | other_links
+  | now_permanent(Text)
   | unlisted_cut(source: Text, Kind, target: Text)
 
 pub Stale is Shown {
@@ -38,6 +40,7 @@ pub Stale is Shown {
       :would_stay(name) => "it lists {name}, which would stay"
       :refused => "it would now be refused"
       :other_links => "its new links would now be different"
+      :now_permanent(name) => "it doesn't say that {name} is permanent"
       :unlisted_cut(source, kind, target) =>
         "it doesn't list `{source} {kind.name} {target}`, which would be cut"
     }
@@ -117,8 +120,11 @@ pub fn check_up_to_date(graph: Graph, listing: Listing) {
   // A protection is never cut, unless its protector is removed.
   claim if succeeds { keeps_protected(graph, listing.removed) }
 
-  // No permanent record is removed unless it was requested by name.
-  claim if succeeds { keeps_permanent(graph, listing.requested, listing.removed) }
+  // No permanent record is removed unless it was requested by name, and shown as permanent.
+  claim if succeeds {
+    keeps_permanent(graph, listing.requested, listing.removed)
+      and hides_nothing_permanent(graph, listing)
+  }
 
   // No survivor loses an owning or sharing link unless it's listed.
   claim if succeeds {
@@ -152,6 +158,7 @@ pub fn check_up_to_date(graph: Graph, listing: Listing) {
   // Such a listing is accepted, unless it has to be refused.
   claim if rules.is_just_what_goes(graph, listing.starts(), listing.kept, listing.removed)
       and rules.takes_nothing_kept(listing.kept, listing.removed)
+      and hides_nothing_permanent(graph, listing)
       and rules.lists_each_cut_hold(graph, listing.removed, listing.unlinked)
       and rules.are_the_new_links(
         graph,
@@ -196,9 +203,17 @@ pub fn check_up_to_date(graph: Graph, listing: Listing) {
   }
 
   if not is_reordering(listing.added, today.added) { fail Stale.other_links }
+  if listing.shown_as_ordinary.first_where(id => graph.permanent.has(id)) is some(id) {
+    fail Stale.now_permanent(graph.name(id))
+  }
+
   if first_unlisted_hold(today.cut, listing.unlinked) is some(link) {
     fail Stale.unlisted_cut(graph.name(link.source()), link.kind(), graph.name(link.target()))
   }
+}
+
+pub spec fn hides_nothing_permanent(graph: Graph, listing: Listing) -> Bool {
+  every id in listing.shown_as_ordinary { not graph.permanent.has(id) }
 }
 
 fn first_unlisted_hold(cut: [Link], listed: [Link]) -> Link? {

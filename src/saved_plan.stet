@@ -53,6 +53,7 @@ pub fn parse(plan: Input, indexed: IndexedGraph, piece_size: Size = usual_piece_
     for id in found.removed { listing.removed.add(id) }
     listing.requested.extend(found.requested)
     listing.picked.extend(found.picked)
+    listing.shown_as_ordinary.extend(found.shown_as_ordinary)
     for id in found.kept { listing.kept.add(id) }
     listing.unlinked.extend(found.unlinked)
     listing.added.extend(found.added)
@@ -68,6 +69,7 @@ type Findings {
   removed: List<Id> = [],
   requested: List<Id> = [],
   picked: List<Id> = [],
+  shown_as_ordinary: List<Id> = [],
   kept: List<Id> = [],
   unlinked: List<Link> = [],
   added: List<Link> = [],
@@ -82,7 +84,7 @@ type Ending = open | total | refusal | malformed(Size)
 fn read_piece(piece: Piece, indexed: IndexedGraph) -> Findings {
   var found = Findings {}, listed = List<Word>(), requests = List<Size>(), next = piece.start
   var picks = List<Size>(), kept = List<Word>(), link_ends = List<Word>()
-  var unlinks = List<Hold>()
+  var ordinary = List<Size>(), unlinks = List<Hold>()
   while next < piece.end and found.ending is :open | :total {
     start = next
     line = piece.text[start..][..piece.text[start..].find_or_end('\n')]
@@ -97,7 +99,11 @@ fn read_piece(piece: Piece, indexed: IndexedGraph) -> Findings {
     if found.ending is :total {
       found.ending = :malformed(number)
     } else if keyword == "remove" and rest?.cut(' ') is some((name, some(reason))) {
-      if reason == "(requested)" { requests.push(listed.size) }
+      if reason == "(requested)" or reason == "(requested, permanent)" {
+        requests.push(listed.size)
+      }
+
+      if reason == "(requested)" { ordinary.push(listed.size) }
       if reason.starts_with("(matches ") and reason.ends_with(")") { picks.push(listed.size) }
       listed.push(Word { start: rest_start, size: name.size })
     } else if keyword == "keep" and rest?.cut(' ') is some((name, some(_))) {
@@ -121,6 +127,7 @@ fn read_piece(piece: Piece, indexed: IndexedGraph) -> Findings {
   found.removed = look_up(listed, piece.text, indexed)
   found.requested = requests.map(at => found.removed[at])
   found.picked = picks.map(at => found.removed[at])
+  found.shown_as_ordinary = ordinary.map(at => found.removed[at])
   found.kept = look_up(kept, piece.text, indexed)
   found.unlinked = between_records(unlinks, piece.text, indexed)
   ends = look_up(link_ends, piece.text, indexed)

@@ -19,11 +19,12 @@ fn reading(plan_text: Str, contents: [u8], piece_size: Size) -> Text {
   links = listing.added.map(link => "{graph.name(link.source())} {graph.name(link.target())}")
   requested = listing.requested.map(id => copy graph.name(id))
   picked = listing.picked.map(id => copy graph.name(id))
+  ordinary = listing.shown_as_ordinary.map(id => copy graph.name(id))
   unlinks = listing.unlinked.map(link => {
     "unlink {graph.name(link.source())} {link.kind().name} {graph.name(link.target())}"
   })
 
-  "{removed.sorted()} {requested} {picked} {kept.sorted()} {unlinks} {links}"
+  "{removed.sorted()} {requested} {picked} {ordinary} {kept.sorted()} {unlinks} {links}"
 }
 
 fn plain_reading(plan_text: Str, contents: [u8]) -> Text {
@@ -34,13 +35,14 @@ fn plain_reading(plan_text: Str, contents: [u8]) -> Text {
   links = listed.links.map(((home, id)) => "{graph.names[home]} {graph.names[id]}")
   requested = listed.requested.map(id => graph.names[id])
   picked = listed.picked.map(id => graph.names[id])
+  ordinary = listed.on_plain_lines.map(id => graph.names[id])
   unlinks = listed.unlinks.filter(line => {
     line.split(' ').list() is [_, source, "owns" | "shares", target]
       and graph.ids.has(source)
       and graph.ids.has(target)
   })
 
-  "{removed.sorted()} {requested} {picked} {kept.sorted()} {unlinks} {links}"
+  "{removed.sorted()} {requested} {picked} {ordinary} {kept.sorted()} {unlinks} {links}"
 }
 
 test "a plan is read as the plain version reads it, wherever its pieces are cut" {
