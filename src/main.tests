@@ -1175,3 +1175,28 @@ test "a record that's shown as permanent goes, whether or not it still is" with 
     expect read_file("graph") == without_nile
   })
 }
+
+// Carriage returns in comments
+
+test "a statement that's hidden in a comment by a lone CR is a mistake" with scenarios {
+  graph = "permanent register\nrecord note\nregister shares note\n# loans\rregister protects note\n"
+  with_graph(graph, () => {
+    write_file("saved", "remove note (requested)\nunlink register shares note\ntotal: remove 1\n")
+    expect run_command(each("plan graph note", "apply graph saved")) == complaint(
+      2,
+      "graph: line 4: a comment goes on after a carriage return, but only LF ends a line",
+    )
+    expect read_file("graph") == graph
+  })
+}
+
+test "a comment may end with CRs and spaces" with scenarios {
+  graph = gold_graph
+    .replace("record nile", "permanent nile")
+    .replace("record photo", "record photo # 1998\r \r")
+  with_graph(graph, () => {
+    write_file("saved", approved_plan.replace("(requested)", "(requested, permanent)"))
+    expect run_command("apply graph saved") == CommandResult {}
+    expect read_file("graph") == without_nile
+  })
+}
