@@ -65,6 +65,34 @@ test "damaged input is read or rejected, and never panics" (position: u8, new_by
   _ = complaint(contents)
 }
 
+table Scrap  | text: Str {
+  space      | " "
+  tab        | "\t"
+  cr         | "\r"
+  form_feed  | "\u{c}"
+  wide_space | "\u{a0}"
+  hash       | "#"
+  statement  | "a protects a"
+}
+
+test "a comment is a mistake just when an editor could show some of it on another line" (
+  scraps: List<Scrap>,
+) {
+  comment = scraps.map(scrap => scrap.text).join("")
+  shown_lines = comment.split('\r').list()
+  hides_something = shown_lines[1..].any(line => line.replace(" ", "").replace("\t", "") != "")
+  for start in ["", "\r", "record b ", "permanent b\r", "a owns a ", "a\rowns a\t"] {
+    for ending in ["", "\nrecord c\n"] {
+      if hides_something {
+        expect parse("record a\n{start}#{comment}{ending}") fails BadGraph { line_number: 2, .. }
+      } else {
+        expect parse("record a\n{start}#{comment}{ending}").lines()
+          == parse("record a\n{start}{ending}").lines()
+      }
+    }
+  }
+}
+
 // Says what each line was read as, or what's wrong with the file.
 fn reading(contents: [u8], piece_size: Size) -> List<Text> {
   graph = parse(contents, piece_size) catch e { return ["graph: {e}"] }
