@@ -22,6 +22,7 @@ pub type Problem =
   | malformed
   | unknown_kind(Text)
   | unprintable_name
+  | split_comment
   | declared_twice(Text)
   | undeclared(Text)
 
@@ -35,6 +36,7 @@ pub BadGraph is Shown {
       :malformed => "expected `record NAME`, `permanent NAME` or a link such as `NAME owns NAME`"
       :unknown_kind(word) => "expected owns, shares, protects or mentions, but found {word}"
       :unprintable_name => "a name can't contain control characters"
+      :split_comment => "a comment goes on after a carriage return, but only LF ends a line"
       :declared_twice(name) => "{name} is already declared"
       :undeclared(name) => "{name} is never declared as a record"
     }
@@ -200,6 +202,7 @@ fn problem_of(bad_line: BadLine) -> Problem {
     :malformed => :malformed
     :unknown_kind(word) => :unknown_kind(word)
     :unprintable_name => :unprintable_name
+    :split_comment => :split_comment
   }
 }
 

@@ -71,6 +71,17 @@ fn Graph.add_line(edit self, index: Int, line: Str) {
     )
   }
 
+  var follows_gap = true, in_comment = false, follows_cr = false
+  for byte in line.bytes {
+    if follows_cr and byte is not ' ' | '\t' | '\r' {
+      fail bad_line(index, "a comment goes on after a carriage return, but only LF ends a line")
+    }
+
+    if follows_gap and byte == '#' { in_comment = true }
+    if in_comment and byte == '\r' { follows_cr = true }
+    follows_gap = byte is ' ' | '\t' | '\r' | 0x0c
+  }
+
   @lines.push(parsed)
 }
 

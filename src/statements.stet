@@ -4,20 +4,21 @@
 //     permanent NAME
 //     NAME owns|shares|protects|mentions NAME
 //
-// A word that starts with # begins a comment.
+// A word that starts with # begins a comment. Only LF ends a line.
 import ./graph { Kind }
 import ./name_index { Word }
 import ./pieces { byte_order_mark }
 
 const gaps = ascii_set(" \t\r\u{c}")
 const word_ends = ascii_set(" \t\r\u{c}\n")
+const harmless_after_cr = ascii_set(" \t\r")
 
 pub type Statement =
   | blank
   | record(name: Word, is_permanent: Bool)
   | link(source: Word, Kind, target: Word)
 
-pub type BadLine = malformed | unknown_kind(Text) | unprintable_name
+pub type BadLine = malformed | unknown_kind(Text) | unprintable_name | split_comment
 
 // Reads the line that starts at `start`, which has to end with a newline. The number of words tells
 // a declaration from a link, so no name is reserved.
@@ -31,7 +32,7 @@ pub fn parse_line(text: [u8], start: Size) -> Statement {
   }
 
   keyword = words[0].in_text(text)
-  match count {
+  statement: Statement = match count {
     0 => :blank
     2 if keyword == "record" or keyword == "permanent" => {
       if not is_valid_name(words[1].in_text(text)) { fail BadLine.unprintable_name }
@@ -45,6 +46,14 @@ pub fn parse_line(text: [u8], start: Size) -> Statement {
     }
     else => fail BadLine.malformed
   }
+
+  if text[at] == '#' and looks_split(text[at..].cut('\n').0) { fail BadLine.split_comment }
+  statement
+}
+
+// Some editors start a new line at a lone CR, and so would show the rest as a statement.
+fn looks_split(comment: [u8]) -> Bool {
+  comment.find('\r') is some(at) and comment.skip(at, harmless_after_cr) < comment.size
 }
 
 // A name that began with a byte-order mark would lose it, if a removal brought its line to the top.
