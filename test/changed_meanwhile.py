@@ -5,6 +5,7 @@ A simulated disk reads a whole file in one step, so it can't show a change that 
 """
 import contextlib
 import os
+import random
 import signal
 import subprocess
 import time
@@ -95,9 +96,24 @@ def check_apply(path, *delays):
     assert read_graph() in (seen, lost, too_late), (path, delays)
 
 
+def seconds_to_plan():
+    write_graph(*protecting(b"a"))
+    began = time.monotonic()
+    assert ending(start("plan", "graph", "e")) == refusal("a")
+    return time.monotonic() - began
+
+
 os.symlink("graph", "link")
 with open("plan", "wb") as plan:
     plan.write(PLAN)
 
 check_plan("graph", 0.01, 0.02)
 check_apply("link", None, 0.02)
+
+# The answer is one version's, for each command and path, whenever the changes come.
+rng, seconds = random.Random(1), seconds_to_plan()
+for check in check_plan, check_apply:
+    for path in "graph", "link":
+        for is_touched in [False, True, True] * 3:
+            touch_after = rng.uniform(0, seconds / 2) if is_touched else None
+            check(path, touch_after, rng.uniform(0, seconds))
