@@ -182,10 +182,10 @@ fn failure_of(step: fn() fails io.Error) -> io.Error? {
 // This way follows a link, and starts again if the file is changed meanwhile.
 fn apply_in_memory(path: Path, plan: Input) {
   loop {
-    found = file_changes.snapshot(path)
-    contents = found.bytes else fail io.error(path, :missing)
+    contents = input.read_whole(path)
     bytes = after_plan(:memory(copy contents), plan)
     if bytes == contents { return io.sync(path) }
+    found = file_changes.Snapshot { bytes: contents }
     found.replace_if_unchanged(path, bytes) catch io.Error { reason: :changed, .. } { continue }
     return
   }

@@ -24,6 +24,27 @@ pub fn Input.open(path: Path) -> Input {
   :file(file, Stamp.of(metadata))
 }
 
+// Returns one version of a file that may be changing, even one that's always being added to.
+// `io.read` alone takes any file that has grown for one of those, and so may mix two versions.
+pub fn read_whole(path: Path) -> List<u8> {
+  loop {
+    contents = io.read(path)
+    if begins_with(io.open(path), contents) { return contents }
+  }
+}
+
+const chunk_size = 1 << 18
+
+fn begins_with(file: io.File, contents: [u8]) -> Bool {
+  for at in 0..contents.size by chunk_size {
+    chunk = contents[at..].first_items(chunk_size)
+    found = file.read_exact(at, chunk.size) else return false
+    if found != chunk { return false }
+  }
+
+  true
+}
+
 pub fn Input.size(self) -> Size {
   match self {
     :file(_, stamp) => stamp.size

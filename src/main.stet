@@ -61,7 +61,7 @@ fn read_graph(path: Path, records: [Text], options: PlanOptions) -> (Graph, Requ
   }
 
   indexed = graph_file.read(Input.open(path)) catch io.Error { reason: :changed, .. } {
-    graph_file.read(:memory(io.read(path)))
+    graph_file.read(:memory(input.read_whole(path)))
   }
 
   named = records.map(name => id_of(indexed, name))
