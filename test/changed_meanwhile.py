@@ -4,6 +4,7 @@
 A simulated disk reads a whole file in one step, so it can't show a change that comes partway.
 """
 import contextlib
+import glob
 import os
 import random
 import signal
@@ -96,6 +97,29 @@ def check_apply(path, *delays):
     assert read_graph() in (seen, lost, too_late), (path, delays)
 
 
+def draft_size():
+    try:
+        return sum(os.path.getsize(draft) for draft in glob.glob(".graph.*"))
+    except FileNotFoundError:
+        return 0
+
+
+def check_chmod(path):
+    """Returns whether the chmod came before the draft was full, as a later one may be lost."""
+    write_graph(*mentioning(b"b"))
+    os.chmod("graph", 0o644)
+    run = start("apply", path, "plan")
+    while draft_size() == 0 and run.poll() is None:
+        pass
+    os.chmod("graph", 0o600)
+    is_in_time = 0 < draft_size() < len(FILLER)
+    assert ending(run) == (0, "")
+    assert read_graph() == (b"permanent c\nrecord b\n", b"c mentions b\n")
+    mode = os.stat("graph").st_mode & 0o777
+    assert mode == 0o600 or not is_in_time, (path, oct(mode))
+    return is_in_time
+
+
 def seconds_to_plan():
     write_graph(*protecting(b"a"))
     began = time.monotonic()
@@ -109,6 +133,8 @@ with open("plan", "wb") as plan:
 
 check_plan("graph", 0.01, 0.02)
 check_apply("link", None, 0.02)
+for path in "graph", "link":
+    assert any(check_chmod(path) for _ in range(50)), "no chmod came in time"
 
 # The answer is one version's, for each command and path, whenever the changes come.
 rng, seconds = random.Random(1), seconds_to_plan()
