@@ -392,6 +392,51 @@ test "apply sees a change to the graph, up to the instant before it replaces tha
   })
 }
 
+fn set_mode(name: Path, mode: Int) {
+  main_host().edit_disk(disk => {
+    with Fs, Disk, FileInfo, FileControl = edit disk { file_details.chmod(name, mode) }
+  })
+}
+
+fn mode_of(name: Path) -> Int? {
+  main_host().edit_disk(disk => {
+    with Fs, Disk, FileInfo, FileControl = edit disk {
+      file_details.metadata(name, follow: true)?.mode
+    }
+  })
+}
+
+test "apply keeps a chmod, whenever it comes, but for the instant before the rename"
+    with scenarios {
+  set_time_limit(120s)
+  only_links = "keep stray (requested)\nlink collection shares stray\ntotal: remove 0\n"
+  (path, plan_text) = (each("museum", "link"), each(nile_plan, only_links))
+  with_museum(() => {
+    link_to("museum")
+    write_file("saved", plan_text)
+    graph = museum + "record stray\n"
+    var undone_at = List<Int>(), operation = 0
+    loop {
+      operation += 1
+      write_file("museum", graph)
+      set_mode("museum", 0o644)
+      _ = tasks.sleep(1s)
+      (result, meddled) = sim.pause_at_file_operation(
+        operation,
+        1m,
+        () => run_command("apply {path} saved"),
+        _ => set_mode("museum", 0o600),
+      )
+      if meddled is none { break }
+      expect result == CommandResult {}
+        and read_file_bytes("museum") == plain.apply(graph, plan_text)
+      if mode_of("museum") != 0o600 { undone_at.push(operation) }
+    }
+
+    expect undone_at is [_]
+  })
+}
+
 test "lines that trade places during apply aren't taken for each other" with scenarios {
   with_museum(() => {
     (goes, stays) = ("record nile-1998\n", "record gold-2026\n")
