@@ -19,6 +19,7 @@ None.
 8. A record that a plan keeps is still there, and in reach, once the plan is applied.
 9. A pattern never picks a record whose name doesn't fit it.
 10. `apply` never cuts a surviving record's owning or sharing link that the plan doesn't list.
+11. An answer comes from one version of the graph, whether or not I reach it through a link.
 
 ## Other rules that a user would notice
 - A record that was already out of reach is left alone, unless a record that goes owns or shares it.
@@ -64,11 +65,15 @@ None.
 - If another program changes the graph file while it's being read, the command starts again with the
   new one. If it changes the plan file while `apply` is reading that, `apply` exits with 2 and
   changes nothing.
-- Such a change is noticed by the file's size, identity and two times, so a `chmod` or a rename counts
-  as one. A graph's text is also compared between its readings, by checksums.
+- Such a change is noticed by the file's size, identity, mode, owner and two times, so a `touch`, a
+  `chmod` or a rename counts as one. A graph's text is also compared between its readings.
+- If a graph changes too often to be read, other than by being added to, both commands exit with 2.
+  Otherwise `apply` keeps starting again until the graph is left alone for a whole run.
 - Other programs aren't locked out of the graph. A change is lost if it comes in the instant before
   `apply` replaces the file, or comes after the last reading and moves neither time, as a write
   through a mapping may not.
+- What a writer adds after a pause is lost too, if it has kept the file open and `apply` has replaced
+  that meanwhile. Both commands take the part that's written so far for the whole graph.
 - `apply` puts a new file in the graph's place, with the old one's permissions. Any other hard link
   keeps the old graph. A run that's killed may leave a hidden draft, which the next `apply` removes.
 - `plan` exits with 141 if the reader of its output goes away, as `head` does.

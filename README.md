@@ -107,7 +107,8 @@ Applying:
 - The lines that it chooses to remove, from that same graph, are exactly those of the listed records and the links to and from them.
 - No link that stays or is added has a removed record at either end, and no protection is cut unless its protector goes.
 - It only succeeds once it has replaced the file, or found that there's nothing to change.
-- It only copies text whose checksum is the same as when the graph was read. It replaces the file only once the new one is on disk, and the old one's size, times and identity are unchanged. This item isn't proved if you reach the graph through a symbolic link, if another program or `apply` is changing it, or if the plan removes nothing, since Stet's library may then do the saving.
+- It only copies text that it has kept in memory since the graph was read, or whose checksum is the same as it was then.
+- It replaces the file only once the new one is on disk, and the old one's size, times, identity, mode and owner are as they were before the new one was begun. That's so through a symbolic link too.
 
 ## What's checked on every run
 The searches for the losses and for what's in reach aren't proved. A proved audit looks at each plan, and the program stops before it prints or applies one that breaks any of these rules. src/rules.stet has their exact words. In the first five, a kept record counts as permanent for what's in reach.
@@ -127,6 +128,7 @@ The searches for the losses and for what's in reach aren't proved. A proved audi
 - That `apply` leaves alone a record that has come to fit a pattern.
 - That a plan that's cut short before its `total:` isn't accepted. The words after that aren't read.
 - That a kill, a power loss or a failing disk leaves the old graph file or the new one, and that runs at the same time take turns.
+- That the new file has the old one's mode, even after a `chmod` during the run.
 - That a graph or a plan that's changed during a run isn't mixed with the old one, even if it keeps its size and its time is put back. For a graph, that's so even if only its bytes change. NOTES.md says which changes can't be noticed. Don't run `apply` while another program has the graph open for writing, since what that writes afterward is lost.
 
 ## Speed
@@ -144,7 +146,7 @@ These are for a catalogue of 4 million records and 10 million links (545 MB), on
 
 Each pattern is tried on every name. Planning `--match 'EXH-1962-*'` in that catalogue takes 0.2 to 0.3 s, and sixty such patterns take 0.8 s.
 
-A graph that comes from a pipe is kept in memory whole. So is one that `apply` reaches through a symbolic link, which then takes 1.5 s and 1.4 GB.
+A graph that comes from a pipe is kept in memory whole. So is one that's changed during the run.
 
 These are for a million records, with the lines shuffled. test/million.py makes the graphs.
 

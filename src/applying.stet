@@ -2,83 +2,84 @@
 // take turns, and each replaces the whole file or none of it.
 import bitset { BitSet }
 import cores
-import file_changes
 import io
 import system { Disk, OpenFile }
 import tasks
 import ./draft { Draft }
 import ./graph { Graph, Link }
 import ./graph_file
-import ./input { Input, Stamp }
+import ./input { Input }
 import ./pieces { Piece, Pieces, usual_piece_size }
 import ./plan_file
 import ./removal { Listing }
 import ./saved_plan
 
-pub fn apply(path: Path, plan: Input) {
+// The graph is first read a piece at a time, so that little of it is ever in memory. If it's
+// changed meanwhile, this starts again with a whole copy, which takes less time to make.
+pub fn apply(path: Path, plan: Input, piece_size: Size = usual_piece_size) {
+  claim never uses files except [files.read, attempt]
+  claim if succeeds { attempt returned true }
+
+  var is_done = attempt(
+    path, plan, :in_pieces, piece_size,
+  ) catch io.Error { reason: :changed, .. } {
+    false
+  }
+
+  while not is_done { is_done = attempt(path, plan, :whole, piece_size) }
+}
+
+type Reading = in_pieces | whole
+
+// Returns false if another program has changed the file meanwhile.
+fn attempt(path: Path, plan: Input, reading: Reading, piece_size: Size) -> Bool {
   // The draft only replaces the file once it's been filled from a checked listing, and synced.
-  claim before Draft.publish_if_still(draft, original) {
-    last fill(filled, file, planned, listing) returned _
+  claim before Draft.publish_if_unchanged(draft) {
+    last fill(filled, file, planned, listing, _) returned _
       and identical(filled, draft)
       and is_checked(file, plan, planned, listing)
-      and file is :file(_, stamp)
-      and stamp == original
+      and (if file is :file(_, stamp) { stamp == draft.original })
       and fill.calls.size == 1
       and Draft.sync returned _
   }
 
   claim before Draft.sync(_) { fill called }
 
-  // The other way saves just what a checked listing makes of the contents that it replaces.
-  claim before file_changes.Snapshot.replace_if_unchanged(found, _, saved, _) {
-    last rewritten(file, planned, listing, _) returned bytes
-      and bytes == saved
-      and is_checked(file, plan, planned, listing)
-      and file is :memory(contents)
-      and found.bytes == contents
-  }
+  // A copy has no stamp of its own, so the draft's has to come first.
+  claim before input.read_whole(_) { Draft.begin returned _ }
 
-  // There's no third way to change it. The update that waits for a turn has no room for any bytes.
+  // There's no other way to change it. The update that waits for a turn has no room for any bytes.
   claim before io.update(_, max_bytes, _, _) { max_bytes == 0 }
-  claim never uses OpenFile.write_at except [
-    fill,
-    io.update,
-    file_changes.Snapshot.replace_if_unchanged,
-  ]
+  claim never uses OpenFile.write_at except [fill, io.update]
   claim never uses files except [
     files.read,
     io.sync,
-    file_changes.Snapshot.replace_if_unchanged,
     io.update,
     Disk.open_to_change,
     Disk.draft_in_turn,
     OpenFile.write_at,
     Disk.sync_yielding,
-    Draft.publish_if_still,
+    Draft.publish_if_unchanged,
     Disk.unlink,
   ]
 
-  // It only succeeds once it has replaced the file, or found that there's nothing to change.
-  claim if succeeds {
+  // It's only done once it has replaced the file, or found that there's nothing to change.
+  claim if succeeds and result {
     Disk.publish returned :done
-      or file_changes.Snapshot.replace_if_unchanged returned _
-      or (last rewritten(file, _, _, _) returned bytes
-        and file is :memory(contents)
-        and bytes == contents)
+      or (last removal.check_up_to_date(_, listing) returned _ and listing.changes_nothing())
   }
 
-  if Draft.begin(path) is some(draft) {
-    original = prepare(draft, path, plan) catch e {
-      draft.discard()
-      if e is not io.Error(io.Error { reason: :changed, .. }) { fail e }
-      return apply_in_memory(path, plan)
-    }
-
-    if original is some(stamp) and draft.publish_if_still(stamp) { return }
+  draft = Draft.begin(path)
+  prepared = prepare(draft, plan, reading, piece_size) catch e {
     draft.discard()
+    fail e
   }
 
-  apply_in_memory(path, plan)
+  if prepared is :ready and draft.publish_if_unchanged() { return true }
+  draft.discard()
+  if prepared is not :needless { return false }
+  io.sync(path)
+  true
 }
 
 // The graph was read from this file, this is what the plan lists, and that passed the check.
@@ -94,25 +95,35 @@ spec fn is_checked(file: Input, plan: Input, graph: Graph, listing: Listing) -> 
   }
 }
 
-// This is the usual way, which never has much of the file in memory. It fills and syncs the draft,
-// and returns what the file was like, or none if it leaves the job to the other way.
-fn prepare(draft: Draft, path: Path, plan: Input) -> Stamp? {
-  file = Input.open(path)
-  :file(_, original) = file else return none
-  (graph, listing) = read_both(file, plan, usual_piece_size)
-  if listing.removed.is_empty() { return none }
+type Prepared =
+  | ready      // the draft is filled and synced
+  | needless   // the plan changes nothing
+  | overtaken  // the file has changed since the draft was begun
+
+fn prepare(draft: Draft, plan: Input, reading: Reading, piece_size: Size) -> Prepared {
+  file = match reading {
+    :in_pieces => Input.open(draft.target)
+    :whole => Input.memory(input.read_whole(draft.target))
+  }
+
+  if file is :file(_, stamp) and stamp != draft.original { return :overtaken }
+  (graph, listing) = read_both(file, plan, piece_size)
+  if listing.changes_nothing() {
+    removal.check_up_to_date(graph, listing)
+    return :needless
+  }
 
   // The draft is written first, so that it goes to the disk while the plan is checked. If both of
   // those fail, it's the plan that gets the blame.
-  unwritten = failure_of(() => fill(draft, file, graph, listing))
+  unwritten = failure_of(() => fill(draft, file, graph, listing, piece_size))
   (_, unsynced) =
     tasks.all(() => removal.check_up_to_date(graph, listing), () => failure_of(() => draft.sync()))
 
   if (unwritten else unsynced) is some(failure) { fail failure }
-  original
+  :ready
 }
 
-fn fill(draft: Draft, file: Input, graph: Graph, listing: Listing) {
+fn fill(draft: Draft, file: Input, graph: Graph, listing: Listing, piece_size: Size) {
   claim before kept_of(pieces, _, from, without) {
     identical(pieces.file, file) and identical(from, graph) and identical(without, listing.removed)
   }
@@ -124,7 +135,7 @@ fn fill(draft: Draft, file: Input, graph: Graph, listing: Listing) {
     }
   }
 
-  pieces = Pieces { file, piece_size: usual_piece_size }
+  pieces = Pieces { file, piece_size }
   Written { size, last_byte } = cores.fold(
     pieces.runs(),
     :in_order,
@@ -177,51 +188,6 @@ fn read_both(file: Input, plan: Input, piece_size: Size) -> (Graph, Listing) {
 fn failure_of(step: fn() fails io.Error) -> io.Error? {
   step() catch e { return e }
   none
-}
-
-// This way follows a link, and starts again if the file is changed meanwhile.
-fn apply_in_memory(path: Path, plan: Input) {
-  loop {
-    contents = input.read_whole(path)
-    bytes = after_plan(:memory(copy contents), plan)
-    if bytes == contents { return io.sync(path) }
-    found = file_changes.Snapshot { bytes: contents }
-    found.replace_if_unchanged(path, bytes) catch io.Error { reason: :changed, .. } { continue }
-    return
-  }
-}
-
-pub fn after_plan(file: Input, plan: Input, piece_size: Size = usual_piece_size) -> List<u8> {
-  (graph, listing) = read_both(file, plan, piece_size)
-  removal.check_up_to_date(graph, listing)
-  rewritten(file, graph, listing, piece_size)
-}
-
-fn rewritten(file: Input, graph: Graph, listing: Listing, piece_size: Size) -> List<u8> {
-  claim before kept_of(pieces, _, from, without) {
-    identical(pieces.file, file) and identical(from, graph) and identical(without, listing.removed)
-  }
-
-  // It ends with the listing's links.
-  claim if succeeds {
-    last ending(_, _, _) returned bytes
-      and is_ending(bytes, graph, listing)
-      and result.ends_with(bytes)
-  }
-
-  pieces = Pieces { file, piece_size }
-  var kept = List<u8>()
-  kept.reserve(file.size())
-  kept = cores.fold(
-    pieces.runs(),
-    :in_order,
-    kept,
-    first => kept_of(pieces, first, graph, listing.removed),
-    (edit all, take run) => for bytes in run { all.extend(bytes) },
-  )
-
-  kept.extend(ending(graph, listing.added, kept.last()))
-  kept
 }
 
 // Returns what stays of each piece of a run. They're the pieces that became the graph's parts.

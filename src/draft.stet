@@ -1,7 +1,7 @@
 // The next version of a file, which is written beside it and takes its place in one step.
 //
 // These are the steps of `io.update`, which can't be used itself since it holds the whole file in
-// memory and starts no cores. A draft holds the file's turn in the same way.
+// memory, starts no cores and undoes a chmod. A draft holds the file's turn in the same way.
 import file_details
 import io
 import system { Disk, FsError, OpenFile }
@@ -9,29 +9,51 @@ import ./input { Stamp }
 
 pub type Draft {
   path: Path,
+  // the file that it will replace, which isn't the path if that's a link
+  pub readonly target: Path,
+  pub readonly original: Stamp,  // that file's, from before the draft took its permissions
   file: OpenFile,
   folder: OpenFile,  // has to stay open for as long as the file is
 }
 
-// Waits for the file's turn. Returns none if the path is a link, or another run gets there first.
-pub fn Draft.begin(path: Path) -> Draft? {
-  if begin_at_once(path) is some(draft) { return draft }
-
-  // An update that reads and changes nothing does the waiting, or says why the file can't be saved.
-  io.update(
-    path,
-    max_bytes: 0,
-    found => copy (found else fail io.error(path, :missing)),
-  ) catch io.Error { reason: :too_large, .. } {}
-  begin_at_once(path)
+// Waits for the file's turn.
+pub fn Draft.begin(path: Path) -> Draft {
+  loop {
+    return begin_at_once(path) catch e {
+      // An update that reads and changes nothing does the waiting, or says why there can be no
+      // save.
+      io.update(
+        path,
+        max_bytes: 0,
+        found => copy (found else fail io.error(path, :missing)),
+      ) catch io.Error { reason: :too_large, .. } {}
+      if e.reason is not :busy { fail e }
+      continue
+    }
+  }
 }
 
-fn begin_at_once(path: Path) -> Draft? {
-  if Disk.save_target(path) is not :same { return none }
-  name = try path.name()
-  :ok(folder) = Disk.open_to_change(:path(path)) else return none
-  :ok(file) = Disk.draft_in_turn(folder, name.bytes, :writable, none) else return none
-  Draft { path, file, folder }
+fn begin_at_once(path: Path) -> Draft {
+  // So any chmod that the draft misses will change the stamp.
+  claim before stamp_at(_) { Disk.draft_in_turn never called }
+  claim if succeeds { last stamp_at(_) returned stamp and stamp == result.original }
+
+  target = file_details.resolve_link(path)
+  name = target.name() else fail io.error(path, :invalid)
+  original = stamp_at(target)
+  folder = match Disk.open_to_change(:path(target)) {
+    :ok(opened) => opened
+    :failed(reason) => fail io.error(path, reason)
+  }
+
+  match Disk.draft_in_turn(folder, name.bytes, :writable, none) {
+    :ok(file) => Draft { path, target, original, file, folder }
+    :failed(reason) => fail io.error(path, reason)
+  }
+}
+
+fn stamp_at(path: Path) -> Stamp {
+  Stamp.of(file_details.metadata(path, follow: true) else fail io.error(path, :missing))
 }
 
 pub fn Draft.write_at(self, at: Size, bytes: [u8]) {
@@ -51,22 +73,22 @@ pub fn Draft.sync(self) {
   }
 }
 
-// Replaces the file, unless something else has changed it since it was `original`, and returns
+// Replaces the file, unless something else has changed it since the draft was begun, and returns
 // whether it did. The draft has to have been synced.
-pub fn Draft.publish_if_still(self, original: Stamp) -> Bool {
+pub fn Draft.publish_if_unchanged(self) -> Bool {
   claim before Disk.publish(_, _, _) {
-    last file_details.metadata(@path, true) returned some(now) and Stamp.of(now) == original
+    last file_details.metadata(@path, true) returned some(now) and Stamp.of(now) == @original
   }
 
-  today = file_details.metadata(@path, follow: true) catch _ { return false }
-  if today.map(Stamp.of) != original { return false }
+  today = stamp_at(@path) catch _ { return false }
+  if today != @original { return false }
   outcome = Disk.publish(@file, false, false)
   if outcome is not :done {
     @discard()
     fail io.error(@path, if outcome is :failed(reason) { reason } else { :other })
   }
 
-  io.sync_parent(@path)
+  io.sync_parent(@target)
   true
 }
 

@@ -4,12 +4,22 @@ import io
 import system { FileTime }
 import unix { Metadata }
 
-// What shows that a file has changed. A program can put `modified` back, but not `changed`.
-pub data Stamp { size: Size, modified: FileTime, changed: FileTime, device: Int, inode: Int }
+// What shows that a file has changed. A program can put `modified` back, but not `changed`. The
+// permissions are here for a chmod or a chown that comes within a tick of the disk's clock.
+pub data Stamp {
+  size: Size,
+  modified: FileTime,
+  changed: FileTime,
+  device: Int,
+  inode: Int,
+  mode: Int,
+  user: Int,
+  group: Int,
+}
 
 pub fn Stamp.of(metadata: Metadata) -> Stamp {
-  Metadata { size, modified, changed, device, inode, .. } = metadata
-  Stamp { size, modified, changed, device, inode }
+  Metadata { size, modified, changed, device, inode, mode, user, group, .. } = metadata
+  Stamp { size, modified, changed, device, inode, mode, user, group }
 }
 
 // A pipe can only be read once, so what comes from one is kept in memory.

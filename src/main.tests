@@ -10,6 +10,7 @@ import server/scenarios {
 }
 import ./model { Museum }
 import ./plain { Options }
+import ./trial { after_plan }
 import ./untidy { UntidyFile, damaged }
 
 const museum: Str = embed "../examples/museum.txt"
@@ -104,11 +105,10 @@ test "planning and applying leaves the graph that the model says" {
     plan = Plan(graph, Request { records: sample.requested.map(record => u32(record)) })
     var plan_text = ""
     plan_file.write(graph, plan, Picks.empty(), bytes => plan_text.add(bytes.utf8_lossy()))
-    (file, saved) = (Input.memory(copy sample.file().bytes), Input.memory(copy plan_text.bytes))
     if sample.is_refused() {
-      expect applying.after_plan(file, saved) fails BadPlan.was_refused
+      expect after_plan(sample.file(), plan_text) fails BadPlan.was_refused
     } else {
-      expect applying.after_plan(file, saved) == sample.file(without: sample.losses()).bytes
+      expect after_plan(sample.file(), plan_text) == sample.file(without: sample.losses()).bytes
     }
   }
 }
@@ -252,13 +252,23 @@ test "a plan that's cut short is only accepted if the cut is in its total" with 
 }
 
 test "whatever fails, the graph is the old one or the new one" with scenarios {
-  with_museum(() => check_all_or_nothing("apply museum nile", reads: ["plan museum collection"]))
+  path = each("museum", "link")
+  with_museum(() => {
+    link_to("museum")
+    check_all_or_nothing("apply {path} nile", reads: ["plan museum collection"])
+  })
 }
 
 test "two commands at once act as if one ran after the other" with scenarios {
-  other =
-    each("apply museum nile", "apply museum gold", "apply museum robe", "plan museum gold-2026")
+  other = each(
+    "apply museum nile",
+    "apply museum gold",
+    "apply museum robe",
+    "apply link robe",
+    "plan museum gold-2026",
+  )
   with_museum(() => {
+    link_to("museum")
     write_file("gold", run_command("plan museum gold-2026").stdout)
     write_file("robe", run_command("plan museum robe-loan-note loan-register").stdout)
     check_concurrent("apply museum nile", other)
@@ -273,8 +283,7 @@ test "the same lines stay, wherever the file's pieces are cut" {
     plan_text =
       plain.plan(sample.contents, sample.requested, if keeps { sample.options } else { Options {} })
     expected = plain.apply(sample.contents, plan_text) catch _ { continue }
-    expect applying.after_plan(:memory(sample.contents), :memory(copy plan_text.bytes), piece_size)
-      == expected
+    expect after_plan(sample.contents, plan_text, piece_size) == expected
   }
 }
 
@@ -282,9 +291,10 @@ test "the same lines stay, wherever the file's pieces are cut" {
 test "a file that's left alone isn't taken for a changed one, wherever its pieces are cut"
     with Fs, Disk, FileInfo, FileControl = FakeDisk.new() {
   Fs.write_file("museum", museum)
-  (file, plan) = (Input.open("museum"), Input.memory(copy nile_plan.bytes))
-  expect file is :file(..)
-  expect applying.after_plan(file, plan, each(2, 50, 700)) == applied(museum).bytes
+  expect Input.open("museum") is :file(..)
+  applying.apply("museum", :memory(copy nile_plan.bytes), each(2, 50, 700))
+  expect Disk.draft_in_turn.calls.size == 1
+  expect io.read_text("museum") == applied(museum)
 }
 
 test "a plan that removes nothing, or isn't UTF-8, changes nothing" with scenarios {
@@ -385,8 +395,8 @@ test "apply sees a change to the graph, up to the instant before it replaces tha
 
     var endings = endings_of(command, () => rewrite("museum", edited, dating))
 
-    // Only the rename comes after the last look, or by a link, std's last few steps as well.
-    expect endings.count(ending => ending == lost) == if path == "link" { 5 } else { 1 }
+    // Only the rename comes after the last look.
+    expect endings.count(ending => ending == lost) == 1
     endings.dedup()
     expect endings == [seen, lost, too_late]
   })
@@ -704,7 +714,6 @@ const photo_rehoused = """
 
   """
 
-// `apply` reads a file that it reaches by a link into memory, and any other a piece at a time.
 fn link_to(name: Path) {
   main_host().edit_disk(disk => {
     with Fs, Disk, FileInfo, FileControl = edit disk { file_details.make_symlink(name, "link") }
@@ -831,9 +840,7 @@ test "in the graph that apply saves, kept records are in reach and protected one
     rehoused += Int(plan_text.contains("\nlink "))
 
     // Reading it would fail if a link dangled.
-    saved = plain.parse(
-      applying.after_plan(:memory(copy sample.file().bytes), :memory(copy plan_text.bytes))
-    )
+    saved = plain.parse(after_plan(sample.file(), plan_text))
     reached = saved.reached_from(saved.permanent.keys(), Map())
     for line in plan_text.lines() {
       if line.words().list() is ["keep", name, ..] { expect reached.has(try saved.ids.get(name)) }

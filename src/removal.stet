@@ -22,6 +22,8 @@ pub spec fn Listing.starts(self) -> [Id] { @requested + @picked }
 
 pub fn Listing.home(self) -> Id? { @added.first()?.source() }
 
+pub fn Listing.changes_nothing(self) -> Bool { @removed.is_empty() and @added.is_empty() }
+
 // The ways in which a saved plan can differ from the one that its requests would get today.
 pub type Stale =
   | missing(Text)
