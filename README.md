@@ -146,6 +146,8 @@ These are for a catalogue of 4 million records and 10 million links (545 MB), on
 
 Each pattern is tried on every name. Planning `--match 'EXH-1962-*'` in that catalogue takes 0.2 to 0.3 s, and sixty such patterns take 0.8 s.
 
+`apply` takes about 0.05 s longer for a plan that cuts three million owning or sharing links, or 0.15 s if they're no longer in the graph's order.
+
 A graph that comes from a pipe is kept in memory whole. So is one that's changed during the run.
 
 These are for a million records, with the lines shuffled. test/million.py makes the graphs.

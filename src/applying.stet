@@ -66,7 +66,9 @@ fn attempt(path: Path, plan: Input, reading: Reading, piece_size: Size) -> Bool 
   // It's only done once it has replaced the file, or found that there's nothing to change.
   claim if succeeds and result {
     Disk.publish returned :done
-      or (last removal.check_up_to_date(_, listing) returned _ and listing.changes_nothing())
+      or (last removal.check_up_to_date(_, listing) returned _
+        and listing.removed.is_empty()
+        and listing.added.is_empty())
   }
 
   draft = Draft.begin(path)

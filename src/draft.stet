@@ -9,8 +9,7 @@ import ./input { Stamp }
 
 pub type Draft {
   path: Path,
-  // the file that it will replace, which isn't the path if that's a link
-  pub readonly target: Path,
+  pub readonly target: Path,     // the file that the path leads to, through any links
   pub readonly original: Stamp,  // that file's, from before the draft took its permissions
   file: OpenFile,
   folder: OpenFile,  // has to stay open for as long as the file is

@@ -56,11 +56,13 @@ def suspended(run):
 
 
 def protecting(name):
-    return b"permanent c\nrecord e\nrecord a\nrecord b\ne owns %b\n" % name, b"c protects %b\n" % name
+    head = b"permanent c\nrecord e\nrecord a\nrecord b\ne owns %b\n" % name
+    return head, b"c protects %b\n" % name
 
 
 def mentioning(name):
-    return b"permanent c\nrecord e\nrecord a\nrecord %b\ne owns a\n" % name, b"c mentions %b\n" % name
+    head = b"permanent c\nrecord e\nrecord a\nrecord %b\ne owns a\n" % name
+    return head, b"c mentions %b\n" % name
 
 
 def refusal(name):
