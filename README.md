@@ -79,8 +79,6 @@ No owner or sharer takes a kept record, and it keeps others in reach as a perman
 ## The graph file
 It's UTF-8 text, with one statement on each line, in any order. A name is one word, and a word that starts with `#` begins a comment.
 
-Only LF ends a line. Outside a comment, a CR counts as a space, so CR LF works too. Inside one, a CR is a mistake if anything but spaces, tabs and CRs follows it on that line, since an editor may show that as a line of its own.
-
 | Line | Meaning |
 |-|-|
 | `record a` | Declares a record. Each is declared exactly once. |
