@@ -132,12 +132,7 @@ fn compare_plan(contents: [u8], records: [Text], options: Options = Options {}) 
   }
 
   expect found
-    == if stdout.contains("\nrefused: ") {
-      CommandResult { ..complaint(1, "the plan is refused"), stdout }
-    } else {
-      CommandResult { stdout }
-    }
-
+    == if stdout.contains("\nrefused: ") { refusal(stdout) } else { CommandResult { stdout } }
   stdout
 }
 
@@ -153,33 +148,41 @@ fn compare_apply(contents: [u8], plan_text: Str) {
   expect found == CommandResult {} and read_file_bytes("graph") == kept
 }
 
-test "untidy and damaged files get the plain version's answers, byte for byte" with scenarios {
-  set_time_limit(120s)
-  first_seed = 100 * each(0..4)
-  scenarios.run(main, autostart: false, () => {
-    for seed in first_seed..first_seed + 100 {
-      sample = UntidyFile.random(seed, 24)
-      plan_text = compare_plan(sample.contents, sample.requested)
-      compare_apply(sample.contents, plan_text)
-      _ = compare_plan(damaged(sample.contents, seed), sample.requested)
-      compare_apply(damaged(sample.contents, seed), plan_text)
-      compare_apply(sample.contents, damaged(plan_text, seed).utf8_lossy())
-    }
-  })
+// Plans and applies, and does so again with a damaged graph and a damaged plan. Returns the plan.
+fn compare_commands(contents: [u8], records: [Text], options: Options, seed: Int) -> Text {
+  plan_text = compare_plan(contents, records, options)
+  compare_apply(contents, plan_text)
+  _ = compare_plan(damaged(contents, seed), records, options)
+  compare_apply(damaged(contents, seed), plan_text)
+  compare_apply(contents, damaged(plan_text, seed).utf8_lossy())
+  plan_text
 }
 
-test "plans that keep records get the plain version's answers, byte for byte" with scenarios {
+type Asking = just_names | keeping | keeping_and_picking
+
+test "untidy and damaged files get the plain version's answers, byte for byte" with scenarios {
   set_time_limit(120s)
-  first_seed = 100 * each(0..4)
+  (asking, first_seed) = (each(Asking.all), 100 * each(0..4))
   scenarios.run(main, autostart: false, () => {
+    var accepted_with_picks = 0
     for seed in first_seed..first_seed + 100 {
       sample = UntidyFile.random(seed, 24)
-      plan_text = compare_plan(sample.contents, sample.requested, sample.options)
-      compare_apply(sample.contents, plan_text)
-      _ = compare_plan(damaged(sample.contents, seed), sample.requested, sample.options)
-      compare_apply(damaged(sample.contents, seed), plan_text)
-      compare_apply(sample.contents, damaged(plan_text, seed).utf8_lossy())
+      (records, options) = match asking {
+        :just_names => (sample.requested[..], Options {})
+        :keeping => (sample.requested[..], sample.options)
+        :keeping_and_picking => (
+          sample.requested.first_items(seed % 2),
+          Options { ..sample.options, patterns: sample.patterns },
+        )
+      }
+
+      plan_text = compare_commands(sample.contents, records, options, seed)
+      accepted_with_picks += Int(
+        plan_text.contains(" (matches ") and plan_text.contains("\ntotal: ")
+      )
     }
+
+    if asking is :keeping_and_picking { expect accepted_with_picks > 10 }
   })
 }
 
@@ -310,11 +313,9 @@ test "a plan that removes nothing, or isn't UTF-8, changes nothing" with scenari
 // How a command ended, and the graph that it left.
 data Ending { result: CommandResult, graph: Text? }
 
-// Runs the command on the museum, and `meddle` just before its file operation of this number. It's
-// none if the command has fewer.
+// Runs the command, and `meddle` just before its file operation of this number. It's none if the
+// command has fewer.
 fn interrupted(command: Str, operation: Int, meddle: concurrent fn()) -> Ending? {
-  write_file("museum", museum)
-  write_file("nile", nile_plan)
   _ = tasks.sleep(1s)  // So the clock tells the two versions apart.
   (result, meddled) =
     sim.pause_at_file_operation(operation, 1m, () => run_command(command), _ => meddle())
@@ -324,8 +325,11 @@ fn interrupted(command: Str, operation: Int, meddle: concurrent fn()) -> Ending?
 // Returns the ending for each moment at which another program could meddle, in order.
 fn endings_of(command: Str, meddle: concurrent fn()) -> List<Ending> {
   var endings = List<Ending>()
-  while interrupted(command, endings.size + 1, meddle) is some(ending) { endings.push(ending) }
-  endings
+  loop {
+    write_file("museum", museum)
+    write_file("nile", nile_plan)
+    endings.push(interrupted(command, endings.size + 1, meddle) else return endings)
+  }
 }
 
 // Returns the ending if nothing meddles.
@@ -430,16 +434,10 @@ test "apply keeps a chmod, whenever it comes, but for the instant before the ren
       operation += 1
       write_file("museum", graph)
       set_mode("museum", 0o644)
-      _ = tasks.sleep(1s)
-      (result, meddled) = sim.pause_at_file_operation(
-        operation,
-        1m,
-        () => run_command("apply {path} saved"),
-        _ => set_mode("museum", 0o600),
-      )
-      if meddled is none { break }
-      expect result == CommandResult {}
-        and read_file_bytes("museum") == plain.apply(graph, plan_text)
+      ending =
+        interrupted("apply {path} saved", operation, () => set_mode("museum", 0o600)) else break
+      expect ending
+        == Ending { result: CommandResult {}, graph: plain.apply(graph, plan_text).utf8_lossy() }
       if mode_of("museum") != 0o600 { undone_at.push(operation) }
     }
 
@@ -564,7 +562,7 @@ const loan_graph = """
   """
 
 fn with_graph(graph: Str, scene: fn()) {
-  scenarios.run(main, autostart: false, files: [("graph", graph), ("saved", photo_plan)], scene)
+  scenarios.run(main, autostart: false, files: [("graph", graph)], scene)
 }
 
 fn refusal(stdout: Str) -> CommandResult {
@@ -726,6 +724,7 @@ test "applying adds the new links on lines of their own, and later plans follow 
   graph = each(photo_graph + "", photo_graph.trim_end() + "", photo_graph + "nile mentions scan")
   with_graph(graph, () => {
     link_to("graph")
+    write_file("saved", photo_plan)
     expect run_command("apply {path} saved") == CommandResult {}
     expect read_file("graph") == photo_rehoused
     expect run_command("plan graph archive") == CommandResult {
@@ -782,6 +781,7 @@ test "a plan whose kept records or home have changed is out of date" with scenar
 
   graph = photo_graph.replace(before, after)
   with_graph(graph, () => {
+    write_file("saved", photo_plan)
     expect run_command("apply graph saved") == complaint(1, "saved is out of date: {why}")
     expect read_file("graph") == graph
   })
@@ -813,13 +813,15 @@ test "a plan whose keep or link lines were edited changes nothing" with scenario
 }
 
 test "whatever fails, the removals and the new links come together" with scenarios {
-  with_graph(photo_graph, () => check_all_or_nothing("apply graph saved", reads: [
-    "plan graph archive",
-  ]))
+  with_graph(photo_graph, () => {
+    write_file("saved", photo_plan)
+    check_all_or_nothing("apply graph saved", reads: ["plan graph archive"])
+  })
 }
 
 test "a home that's deleted at the same time goes before the new link or after it" with scenarios {
   with_graph(photo_graph, () => {
+    write_file("saved", photo_plan)
     write_file("home", run_command("plan graph archive").stdout)
     check_concurrent("apply graph saved", "apply graph home")
   })
@@ -1093,27 +1095,6 @@ test "a plan that keeps all that fits removes nothing, but still adds its links"
     write_file("saved", plan)
     expect run_command("apply graph saved") == CommandResult {}
     expect read_file("graph") == "permanent a\nrecord b\na shares b\n"
-  })
-}
-
-test "plans that pick records get the plain version's answers, byte for byte" with scenarios {
-  set_time_limit(120s)
-  first_seed = 100 * each(0..4)
-  scenarios.run(main, autostart: false, () => {
-    var accepted = 0
-    for seed in first_seed..first_seed + 100 {
-      sample = UntidyFile.random(seed, 24)
-      records = sample.requested.first_items(seed % 2)
-      options = Options { ..sample.options, patterns: sample.patterns }
-      plan_text = compare_plan(sample.contents, records, options)
-      accepted += Int(plan_text.contains(" (matches ") and plan_text.contains("\ntotal: "))
-      compare_apply(sample.contents, plan_text)
-      _ = compare_plan(damaged(sample.contents, seed), records, options)
-      compare_apply(damaged(sample.contents, seed), plan_text)
-      compare_apply(sample.contents, damaged(plan_text, seed).utf8_lossy())
-    }
-
-    expect accepted > 10
   })
 }
 
