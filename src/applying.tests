@@ -3,7 +3,7 @@
 import random
 import ./model { Museum, Tie }
 import ./plain { Options }
-import ./trial { after_plan }
+import ./quick_apply { graph_after_apply }
 
 data Approval { plan: Text, planned: Museum, today: Museum }
 
@@ -39,7 +39,7 @@ fn change_a_record(edit museum: Museum, edit rng: random.Rng) {
 
 // Returns the lines of the graph that's saved, or none if the plan is turned down.
 fn Approval.lines_left(self) -> List<Text>? {
-  saved = after_plan(@today.file(), @plan) catch e {
+  saved = graph_after_apply(@today.file(), @plan) catch e {
     expect e is removal.Stale(_) | saved_plan.BadPlan(:was_refused)
     return none
   }

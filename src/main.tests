@@ -10,29 +10,10 @@ import server/scenarios {
 }
 import ./model { Museum }
 import ./plain { Options }
-import ./trial { after_plan }
+import ./machine { complaint, link_to, refusal, with_files, with_graph, with_museum }
+import ./samples { museum, nile_plan, photo_graph, photo_plan, year_graph, year_plan }
+import ./quick_apply { graph_after_apply }
 import ./untidy { UntidyFile, damaged }
-
-const museum: Str = embed "../examples/museum.txt"
-
-const nile_plan = """
-  remove nile-1998 (requested)
-  remove nile-label (owned by nile-1998)
-  remove barge-photo (shared by nile-1998, and out of reach)
-  remove barge-negative (owned by barge-photo)
-  unlink collection shares nile-1998
-  unlink gold-2026 mentions nile-1998
-  total: remove 4 of 10 records, and cut 2 links from those that stay
-
-  """
-
-fn with_museum(scene: fn()) {
-  scenarios.run(main, autostart: false, files: [("museum", museum), ("nile", nile_plan)], scene)
-}
-
-fn complaint(exit_code: u8, message: Str) -> CommandResult {
-  CommandResult { exit_code, stderr: "goes-with: {message}\n" }
-}
 
 test "a plan gives a reason for each loss" with scenarios {
   with_museum(() => {
@@ -106,9 +87,10 @@ test "planning and applying leaves the graph that the model says" {
     var plan_text = ""
     plan_file.write(graph, plan, Picks.empty(), bytes => plan_text.add(bytes.utf8_lossy()))
     if sample.is_refused() {
-      expect after_plan(sample.file(), plan_text) fails BadPlan.was_refused
+      expect graph_after_apply(sample.file(), plan_text) fails BadPlan.was_refused
     } else {
-      expect after_plan(sample.file(), plan_text) == sample.file(without: sample.losses()).bytes
+      expect graph_after_apply(sample.file(), plan_text)
+        == sample.file(without: sample.losses()).bytes
     }
   }
 }
@@ -163,7 +145,7 @@ type Asking = just_names | keeping | keeping_and_picking
 test "untidy and damaged files get the plain version's answers, byte for byte" with scenarios {
   set_time_limit(120s)
   (asking, first_seed) = (each(Asking.all), 100 * each(0..4))
-  scenarios.run(main, autostart: false, () => {
+  with_files([], () => {
     var accepted_with_picks = 0
     for seed in first_seed..first_seed + 100 {
       sample = UntidyFile.random(seed, 24)
@@ -286,7 +268,7 @@ test "the same lines stay, wherever the file's pieces are cut" {
     plan_text =
       plain.plan(sample.contents, sample.requested, if keeps { sample.options } else { Options {} })
     expected = plain.apply(sample.contents, plan_text) catch _ { continue }
-    expect after_plan(sample.contents, plan_text, piece_size) == expected
+    expect graph_after_apply(sample.contents, plan_text, piece_size) == expected
   }
 }
 
@@ -500,39 +482,6 @@ test "a plan file that's changed while apply reads it changes nothing" with scen
 
 // Keeping records
 
-const photo_graph = """
-  permanent collection
-  record archive
-  record nile
-  record label
-  record caption
-  record photo
-  record negative
-  record scan
-  collection owns archive
-  collection shares nile
-  nile owns label
-  label owns caption
-  nile owns photo
-  photo owns negative
-  photo owns caption
-  label shares scan
-  negative shares scan
-
-  """
-
-const photo_plan = """
-  remove nile (requested)
-  remove label (owned by nile)
-  remove caption (owned by label)
-  keep photo (requested)
-  unlink collection shares nile
-  unlink photo owns caption
-  link archive shares photo
-  total: remove 3 of 8 records, and cut 2 links from those that stay
-
-  """
-
 const loan_graph = """
   permanent collection
   permanent register
@@ -560,14 +509,6 @@ const loan_graph = """
   register protects map
 
   """
-
-fn with_graph(graph: Str, scene: fn()) {
-  scenarios.run(main, autostart: false, files: [("graph", graph)], scene)
-}
-
-fn refusal(stdout: Str) -> CommandResult {
-  CommandResult { ..complaint(1, "the plan is refused"), stdout }
-}
 
 test "the example of keeping prints what README.md shows" with scenarios {
   with_museum(() => {
@@ -712,12 +653,6 @@ const photo_rehoused = """
 
   """
 
-fn link_to(name: Path) {
-  main_host().edit_disk(disk => {
-    with Fs, Disk, FileInfo, FileControl = edit disk { file_details.make_symlink(name, "link") }
-  })
-}
-
 test "applying adds the new links on lines of their own, and later plans follow them"
     with scenarios {
   path = each("graph", "link")
@@ -842,7 +777,7 @@ test "in the graph that apply saves, kept records are in reach and protected one
     rehoused += Int(plan_text.contains("\nlink "))
 
     // Reading it would fail if a link dangled.
-    saved = plain.parse(after_plan(sample.file(), plan_text))
+    saved = plain.parse(graph_after_apply(sample.file(), plan_text))
     reached = saved.reached_from(saved.permanent.keys(), Map())
     for line in plan_text.lines() {
       if line.words().list() is ["keep", name, ..] { expect reached.has(try saved.ids.get(name)) }
@@ -859,37 +794,6 @@ test "in the graph that apply saves, kept records are in reach and protected one
 }
 
 // Picking records by a pattern
-
-const year_graph = """
-  permanent collection
-  record silk-1998
-  record nile-1998
-  record gold-2026
-  record nile-1998/label
-  record barge-photo
-  record mask-photo
-  collection shares nile-1998
-  collection shares silk-1998
-  collection shares gold-2026
-  nile-1998 owns nile-1998/label
-  nile-1998/label shares barge-photo
-  silk-1998 shares mask-photo
-  gold-2026 shares mask-photo
-  gold-2026 mentions nile-1998
-
-  """
-
-const year_plan = """
-  remove silk-1998 (matches *-1998)
-  remove nile-1998 (matches *-1998)
-  remove nile-1998/label (owned by nile-1998)
-  remove barge-photo (shared by nile-1998/label, and out of reach)
-  unlink collection shares nile-1998
-  unlink collection shares silk-1998
-  unlink gold-2026 mentions nile-1998
-  total: remove 4 of 7 records, and cut 3 links from those that stay
-
-  """
 
 const archive_graph = """
   permanent register
