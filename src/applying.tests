@@ -1,104 +1,221 @@
-// These tests apply a plan to a graph that has changed since it was approved. They only go by the
-// text of the plan and of the graph, as the person who approved it would.
-import random
-import ./model { Museum, Tie }
+// What `apply` saves. The plans that it turns down are in staleness.tests, and files that change
+// during a run are in meddling.tests.
+import server/scenarios {
+  CommandResult, check_all_or_nothing, check_concurrent, read_file, run_command, write_file,
+}
+import ./machine { link_to, with_graph, with_museum }
+import ./model { Museum }
+import ./picking { Picks }
 import ./plain { Options }
+import ./plan { Plan, Request }
 import ./quick_apply { graph_after_apply }
+import ./samples { photo_graph, photo_plan, plain_plan_for, year_graph, year_plan }
+import ./saved_plan { BadPlan }
+import ./untidy { UntidyFile }
 
-data Approval { plan: Text, planned: Museum, today: Museum }
+// The lines that stay
 
-fn Approval.random(seed: Int, change: fn(edit Museum, edit random.Rng)) -> Approval {
-  planned = Museum.random(seed, 8).keeping_some(seed)
-  plan = plain.plan(planned.file(), planned.requested.map(record => "r{record}"), Options {
-    keep: planned.kept.map(record => "r{record}"),
-    under: planned.home.map(record => "r{record}"),
+test "applying a plan leaves every other line exactly as it was" with scenarios {
+  with_museum(() => {
+    write_file(
+      "small",
+      "\u{feff}record a # goes\r\n# stays\r\n\r\nb mentions a\r\n\trecord b # too",
+    )
+    write_file("saved", run_command("plan small a").stdout.replace("\n", "\r\n"))
+    expect run_command("apply small saved") == CommandResult {}
+    expect read_file("small") == "\u{feff}# stays\r\n\r\n\trecord b # too"
   })
-
-  var today = copy planned, rng = random.new(seed + 4)
-  for _ in 0..=rng.below(3) { change(edit today, edit rng) }
-  rng.shuffle(edit today.ties)
-  Approval { plan, planned, today }
 }
 
-fn change_a_link(edit museum: Museum, edit rng: random.Rng) {
-  size = museum.is_permanent.size
-  verb = ["owns", "shares", "mentions"][rng.below(3)]
-  at = rng.below(museum.ties.size + 1)
-  match rng.below(6) {
-    0 if at < museum.ties.size => museum.ties.remove(at)
-    1 if at < museum.ties.size => museum.ties.push(museum.ties[at])
-    2 if at < museum.ties.size => museum.ties[at].verb = verb
-    else => museum.ties.push(Tie { source: rng.below(size), verb, target: rng.below(size) })
+test "planning and applying leaves the graph that the model says" {
+  for seed in 0..2000 {
+    sample = Museum.random(seed, 12)
+    graph = graph_file.parse(sample.file())
+    plan = Plan(graph, Request { records: sample.requested.map(record => u32(record)) })
+    var plan_text = ""
+    plan_file.write(graph, plan, Picks.empty(), bytes => plan_text.add(bytes.utf8_lossy()))
+    if sample.is_refused() {
+      expect graph_after_apply(sample.file(), plan_text) fails BadPlan.was_refused
+    } else {
+      expect graph_after_apply(sample.file(), plan_text)
+        == sample.file(without: sample.losses()).bytes
+    }
   }
 }
 
-fn change_a_record(edit museum: Museum, edit rng: random.Rng) {
-  record = rng.below(museum.is_permanent.size)
-  museum.is_permanent[record] = not museum.is_permanent[record]
-}
-
-// Returns the lines of the graph that's saved, or none if the plan is turned down.
-fn Approval.lines_left(self) -> List<Text>? {
-  saved = graph_after_apply(@today.file(), @plan) catch e {
-    expect e is removal.Stale(_) | saved_plan.BadPlan(:was_refused)
-    return none
-  }
-
-  saved.utf8_lossy().lines().map(line => copy line)
-}
-
-fn Approval.has_same_outcome(self) -> Bool {
-  not @planned.is_refused()
-    and not @today.is_refused()
-    and @today.losses() == @planned.losses()
-    and @today.stranded() == @planned.stranded()
-}
-
-test "a survivor loses no owning or sharing link unseen, and no other link stops a plan" {
+test "the same lines stay, wherever the file's pieces are cut" {
   set_time_limit(120s)
-  var cut = 0, stopped = 0
+  (piece_size, keeps) = (each(2, 50, 700), each(false, true))
+  for seed in 0..150 {
+    sample = UntidyFile.random(seed, if piece_size < 700 { 6 } else { 60 })
+    plan_text =
+      plain.plan(sample.contents, sample.requested, if keeps { sample.options } else { Options {} })
+    expected = plain.apply(sample.contents, plan_text) catch _ { continue }
+    expect graph_after_apply(sample.contents, plan_text, piece_size) == expected
+  }
+}
+
+test "apply leaves a record that has come to fit the pattern since" with scenarios {
+  with_graph(year_graph + "record jade-1998\ncollection shares jade-1998\n", () => {
+    write_file("saved", year_plan)
+    expect run_command("apply graph saved") == CommandResult {}
+    expect run_command("plan graph --match '*-1998'") == CommandResult {
+      stdout: """
+        remove jade-1998 (matches *-1998)
+        unlink collection shares jade-1998
+        total: remove 1 of 4 records, and cut 1 link from those that stay
+
+        """,
+    }
+  })
+}
+
+// The new links
+
+const photo_rehoused = """
+  permanent collection
+  record archive
+  record photo
+  record negative
+  record scan
+  collection owns archive
+  photo owns negative
+  negative shares scan
+  archive shares photo
+
+  """
+
+test "applying adds the new links on lines of their own, and later plans follow them"
+    with scenarios {
+  path = each("graph", "link")
+  graph = each(photo_graph + "", photo_graph.trim_end() + "", photo_graph + "nile mentions scan")
+  with_graph(graph, () => {
+    link_to("graph")
+    write_file("saved", photo_plan)
+    expect run_command("apply {path} saved") == CommandResult {}
+    expect read_file("graph") == photo_rehoused
+    expect run_command("plan graph archive") == CommandResult {
+      stdout: """
+        remove archive (requested)
+        remove photo (shared by archive, and out of reach)
+        remove negative (owned by photo)
+        remove scan (shared by negative, and out of reach)
+        unlink collection owns archive
+        total: remove 4 of 5 records, and cut 1 link from those that stay
+
+        """,
+    }
+  })
+}
+
+test "a graph is saved even if the new links are as long as the lines that go" with scenarios {
+  path = each("graph", "link")
+  (before, after) = ("permanent a\nrecord b\nrecord xyz\n", "permanent a\nrecord b\na shares b\n")
+  expect before.size == after.size
+  with_graph(before, () => {
+    link_to("graph")
+    write_file("saved", run_command("plan graph xyz --keep b --under a").stdout)
+    expect run_command("apply {path} saved") == CommandResult {} and read_file("graph") == after
+  })
+}
+
+test "the last line that stays has one newline, however many pieces go after it" with scenarios {
+  goners = "x mentions b\n".repeat(50_000)
+  with_graph("permanent a\nrecord b\nrecord x\n{goners}", () => {
+    write_file("saved", run_command("plan graph x --keep b --under a").stdout)
+    expect run_command("apply graph saved") == CommandResult {}
+    expect read_file("graph") == "permanent a\nrecord b\na shares b\n"
+  })
+}
+
+test "links are added in the plan's order, though the graph's has changed" with scenarios {
+  with_graph("permanent a\nrecord long\nrecord b\nrecord x\n", () => {
+    write_file("saved", run_command("plan graph x --keep b --keep long --under a").stdout)
+    write_file("graph", "permanent a\nrecord b\nrecord long\nrecord x\n")
+    expect run_command("apply graph saved") == CommandResult {}
+    expect read_file("graph") == "permanent a\nrecord b\nrecord long\na shares long\na shares b\n"
+  })
+}
+
+test "a plan that keeps all that fits removes nothing, but still adds its links" with scenarios {
+  with_graph("permanent a\nrecord b\n", () => {
+    plan = run_command("plan graph --match 'b*' --keep b --under a").stdout
+    expect plan == """
+      keep b (requested)
+      link a shares b
+      total: remove 0 of 2 records, and cut 0 links from those that stay
+
+      """
+
+    write_file("saved", plan)
+    expect run_command("apply graph saved") == CommandResult {}
+    expect read_file("graph") == "permanent a\nrecord b\na shares b\n"
+  })
+}
+
+test "in the graph that apply saves, kept records are in reach and protected ones are there" {
+  set_time_limit(120s)
+  var rehoused = 0
   for seed in 0..3000 {
-    approval = Approval.random(seed, change_a_link)
-    gone = approval.today.losses()
-    holds =
-      approval.today.ties.filter(tie => tie.verb is "owns" | "shares" and not gone.has(tie.source))
+    sample = Museum.random(seed, 12).well_protected(seed).keeping_some(seed)
+    plan_text = plain_plan_for(sample, keep_protected: true)
+    if plan_text.contains("refused:") { continue }
+    rehoused += Int(plan_text.contains("\nlink "))
 
-    if approval.lines_left() is some(left) {
-      for tie in holds.filter(tie => not left.has(line_of(tie))) {
-        expect approval.plan.lines().has("unlink {line_of(tie)}")
-        cut += 1
+    // Reading it would fail if a link dangled.
+    saved = plain.parse(graph_after_apply(sample.file(), plan_text))
+    reached = saved.reached_from(saved.permanent.keys(), Map())
+    for line in plan_text.lines() {
+      if line.words().list() is ["keep", name, ..] { expect reached.has(try saved.ids.get(name)) }
+    }
+
+    for tie in sample.ties {
+      if tie.verb == "protects" and saved.ids.has("r{tie.source}") {
+        expect saved.ids.has("r{tie.target}")
       }
-    } else if approval.has_same_outcome() {
-      expect holds.any(tie => {
-        gone.has(tie.target) and not approval.plan.lines().has("unlink {line_of(tie)}")
-      })
-
-      stopped += 1
     }
   }
 
-  expect cut > 100 and stopped > 100
+  expect rehoused > 100
 }
 
-fn line_of(tie: Tie) -> Text { "r{tie.source} {tie.verb} r{tie.target}" }
+// Failures, and runs at the same time
 
-test "no permanent record goes unseen, and no other change of permanence stops a plan" {
-  set_time_limit(120s)
-  var removed = 0, stopped = 0
-  for seed in 0..3000 {
-    approval = Approval.random(seed, change_a_record)
-    Approval { plan, planned, today } = approval
-    if approval.lines_left() is some(left) {
-      for record, is_permanent in today.is_permanent {
-        if not is_permanent or left.has("permanent r{record}") { continue }
-        expect plan.lines().has("remove r{record} (requested, permanent)")
-        removed += 1
-      }
-    } else if approval.has_same_outcome() {
-      expect today.requested.any(id => today.is_permanent[id] and not planned.is_permanent[id])
-      stopped += 1
-    }
-  }
+test "whatever fails, the graph is the old one or the new one" with scenarios {
+  path = each("museum", "link")
+  with_museum(() => {
+    link_to("museum")
+    check_all_or_nothing("apply {path} nile", reads: ["plan museum collection"])
+  })
+}
 
-  expect removed > 100 and stopped > 100
+test "whatever fails, the removals and the new links come together" with scenarios {
+  with_graph(photo_graph, () => {
+    write_file("saved", photo_plan)
+    check_all_or_nothing("apply graph saved", reads: ["plan graph archive"])
+  })
+}
+
+test "two commands at once act as if one ran after the other" with scenarios {
+  other = each(
+    "apply museum nile",
+    "apply museum gold",
+    "apply museum robe",
+    "apply link robe",
+    "plan museum gold-2026",
+  )
+  with_museum(() => {
+    link_to("museum")
+    write_file("gold", run_command("plan museum gold-2026").stdout)
+    write_file("robe", run_command("plan museum robe-loan-note loan-register").stdout)
+    check_concurrent("apply museum nile", other)
+  })
+}
+
+test "a home that's deleted at the same time goes before the new link or after it" with scenarios {
+  with_graph(photo_graph, () => {
+    write_file("saved", photo_plan)
+    write_file("home", run_command("plan graph archive").stdout)
+    check_concurrent("apply graph saved", "apply graph home")
+  })
 }

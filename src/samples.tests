@@ -1,4 +1,6 @@
 // The graphs and plans that several files of tests use.
+import ./model { Museum }
+import ./plain { Options }
 
 pub const museum: Str = embed "../examples/museum.txt"
 
@@ -76,3 +78,12 @@ pub const year_plan = """
   total: remove 4 of 7 records, and cut 3 links from those that stay
 
   """
+
+// Returns the plain version's plan for a random museum.
+pub fn plain_plan_for(sample: Museum, keep_protected: Bool = false) -> Text {
+  plain.plan(sample.file(), sample.requested.map(record => "r{record}"), Options {
+    keep: sample.kept.map(record => "r{record}"),
+    keep_protected,
+    under: sample.home.map(record => "r{record}"),
+  })
+}
