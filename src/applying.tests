@@ -3,7 +3,7 @@
 import server/scenarios {
   CommandResult, check_all_or_nothing, check_concurrent, read_file, run_command, write_file,
 }
-import ./machine { link_to, with_graph, with_museum }
+import ./machine { complaint, link_to, with_graph, with_museum }
 import ./model { Museum }
 import ./picking { Picks }
 import ./plain { Options }
@@ -105,6 +105,27 @@ test "applying adds the new links on lines of their own, and later plans follow 
 
         """,
     }
+  })
+}
+
+test "a new link ends with LF in a file that uses CR LF, and is added only once" with scenarios {
+  (kept, last) = ("# Photographs\r\n\trecord photo\r\n", "permanent collection")
+  plan = """
+    remove nile (requested)
+    keep photo (requested)
+
+    link collection shares photo
+    total: remove 1 of 3 records, and cut 0 links from those that stay
+
+    """
+
+  with_graph("\u{feff}record nile # 1998\r\n{kept}nile owns photo\r\n{last}", () => {
+    write_file("saved", plan.replace("\n", "\r\n"))
+    saved = "\u{feff}{kept}{last}\ncollection shares photo\n"
+    expect run_command("apply graph saved") == CommandResult {} and read_file("graph") == saved
+    expect run_command("apply graph saved")
+      == complaint(1, "saved is out of date: it lists nile, which isn't in the graph")
+    expect read_file("graph") == saved
   })
 }
 

@@ -1,13 +1,94 @@
 // What `plan` prints, and mistakes in a command. The tests of `apply` start in applying.tests.
 import server/scenarios { CommandResult, read_file, run_command, write_file }
 import ./machine { complaint, refusal, with_graph, with_museum }
-import ./samples { nile_plan, photo_graph, photo_plan, year_graph, year_plan }
+import ./samples {
+  nile_plan, photo_graph, photo_plan, vault_graph, vault_refusal, year_graph, year_plan,
+}
 
 // Deleting records by name
 
 test "a plan gives a reason for each loss" with scenarios {
   with_museum(() => {
     expect run_command("plan museum nile-1998") == CommandResult { stdout: nile_plan }
+  })
+}
+
+test "a record that's named twice is listed once, but a repeated link is cut twice" with scenarios {
+  graph = """
+    permanent collection
+    record nile
+    record gold
+    record album
+    record index
+    record photo
+    record mask
+    record stray
+    collection shares nile
+    collection shares gold
+    collection shares index
+    nile shares album
+    album owns index
+    index shares photo
+    photo shares photo
+    stray shares photo
+    album protects photo
+    nile shares mask
+    gold shares mask
+    gold mentions photo
+    gold mentions photo
+
+    """
+
+  with_graph(graph, () => {
+    expect run_command("plan graph nile nile") == CommandResult {
+      stdout: """
+        remove nile (requested)
+        remove album (shared by nile, and out of reach)
+        remove index (owned by album)
+        remove photo (shared by index, and out of reach)
+        unlink collection shares nile
+        unlink collection shares index
+        unlink stray shares photo
+        unlink gold mentions photo
+        unlink gold mentions photo
+        total: remove 4 of 8 records, and cut 5 links from those that stay
+
+        """,
+    }
+
+    expect read_file("graph") == graph
+  })
+}
+
+test "a name may be a keyword, or start with a dash" with scenarios {
+  graph = """
+    record owns -a
+    -a owns owns
+    -a owns -b
+    owns shares no#1
+    permanent record
+    record -a
+    record -b
+    record owns
+    record no#1
+
+    """
+
+  with_graph(graph, () => {
+    expect run_command("plan graph --keep=-b --under record -- -a") == CommandResult {
+      stdout: """
+        remove -a (requested)
+        remove owns (owned by -a)
+        remove no#1 (shared by owns, and out of reach)
+        keep -b (requested)
+        unlink record owns -a
+        link record shares -b
+        total: remove 3 of 5 records, and cut 1 link from those that stay
+
+        """,
+    }
+
+    expect read_file("graph") == graph
   })
 }
 
@@ -312,6 +393,13 @@ test "a refused plan lists each kept record once, and ends with the homeless" wi
   })
 }
 
+test "a refused plan gives protections, then permanent records, then the homeless" with scenarios {
+  with_graph(vault_graph, () => {
+    expect run_command("plan graph silk --keep photo") == refusal(vault_refusal)
+    expect read_file("graph") == vault_graph
+  })
+}
+
 test "what survivors protect is kept, but not records that only protect each other" with scenarios {
   with_graph(loan_graph, () => {
     expect run_command("plan graph silk --keep-protected --keep map --under register")
@@ -374,6 +462,14 @@ test "a mistake in the command or the graph exits with 2" with scenarios {
     expect run_command("plan missing a") == complaint(2, "missing: no such file or folder")
     expect run_command("plan museum").exit_code == 2
     expect run_command("--help").stdout.contains("usage")
+  })
+}
+
+test "a repeated declaration is reported before an earlier name that has none" with scenarios {
+  graph = "permanent collection\ncollection shares ghost\nrecord nile\n\npermanent nile\n"
+  with_graph(graph, () => {
+    expect run_command("plan graph nile") == complaint(2, "graph: line 5: nile is already declared")
+    expect read_file("graph") == graph
   })
 }
 

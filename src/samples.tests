@@ -79,6 +79,30 @@ pub const year_plan = """
 
   """
 
+pub const vault_graph = """
+  permanent register
+  permanent vault
+  record silk
+  record note
+  record photo
+  silk owns vault
+  vault owns note
+  silk owns photo
+  register protects note
+
+  """
+
+pub const vault_refusal = """
+  remove silk (requested)
+  remove vault (owned by silk)
+  remove note (owned by vault)
+  keep photo (requested)
+  refused: register stays, and protects note
+  refused: vault is permanent, and wasn't requested
+  refused: photo is kept, but would be out of reach
+
+  """
+
 // Returns the plain version's plan for a random museum.
 pub fn plain_plan_for(sample: Museum, keep_protected: Bool = false) -> Text {
   plain.plan(sample.file(), sample.requested.map(record => "r{record}"), Options {

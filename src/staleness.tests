@@ -7,7 +7,8 @@ import ./plain
 import ./quick_apply { graph_after_apply }
 import ./removal
 import ./samples {
-  museum, nile_plan, photo_graph, photo_plan, plain_plan_for, year_graph, year_plan,
+  museum, nile_plan, photo_graph, photo_plan, plain_plan_for, vault_graph, vault_refusal,
+  year_graph, year_plan,
 }
 import ./saved_plan
 
@@ -195,6 +196,24 @@ test "a refused, cut or edited plan changes nothing" with scenarios {
 
     expect run_command("apply missing nile") == complaint(2, "missing: no such file or folder")
     expect read_file("missing") is none
+  })
+}
+
+test "a plan that was refused for several reasons changes nothing" with scenarios {
+  with_graph(vault_graph, () => {
+    write_file("saved", vault_refusal)
+    expect run_command("apply graph saved") == complaint(1, "saved: this plan was refused")
+    expect read_file("graph") == vault_graph
+  })
+}
+
+test "a plan that lacks only its total changes nothing" with scenarios {
+  graph = "permanent collection\nrecord nile\ncollection shares nile\n"
+  with_graph(graph, () => {
+    write_file("saved", "remove nile (requested)\nunlink collection shares nile\n")
+    expect run_command("apply graph saved")
+      == complaint(2, "saved: this isn't a whole plan, since it doesn't end with a total")
+    expect read_file("graph") == graph
   })
 }
 
