@@ -7,8 +7,9 @@ import ./machine { complaint, link_to, with_graph, with_museum }
 import ./model { Museum }
 import ./picking { Picks }
 import ./plain { Options }
-import ./plan { Plan, Request }
+import ./plan { Plan }
 import ./quick_apply { graph_after_apply }
+import ./request { Request }
 import ./samples { photo_graph, photo_plan, plain_plan_for, year_graph, year_plan }
 import ./saved_plan { BadPlan }
 import ./untidy { UntidyFile }
@@ -31,7 +32,7 @@ test "planning and applying leaves the graph that the model says" {
   for seed in 0..2000 {
     sample = Museum.random(seed, 12)
     graph = graph_file.parse(sample.file())
-    plan = Plan(graph, Request { records: sample.requested.map(record => u32(record)) })
+    plan = Plan(graph, Request { named: sample.named.map(record => u32(record)) })
     var plan_text = ""
     plan_file.write(graph, plan, Picks.empty(), bytes => plan_text.add(bytes.utf8_lossy()))
     if sample.is_refused() {
@@ -49,7 +50,7 @@ test "the same lines stay, wherever the file's pieces are cut" {
   for seed in 0..150 {
     sample = UntidyFile.random(seed, if piece_size < 700 { 6 } else { 60 })
     plan_text =
-      plain.plan(sample.contents, sample.requested, if keeps { sample.options } else { Options {} })
+      plain.plan(sample.contents, sample.named, if keeps { sample.options } else { Options {} })
     expected = plain.apply(sample.contents, plan_text) catch _ { continue }
     expect graph_after_apply(sample.contents, plan_text, piece_size) == expected
   }

@@ -60,10 +60,10 @@ test "untidy and damaged files get the plain version's answers, byte for byte" w
     for seed in first_seed..first_seed + 100 {
       sample = UntidyFile.random(seed, 24)
       (records, options) = match asking {
-        :just_names => (sample.requested[..], Options {})
-        :keeping => (sample.requested[..], sample.options)
+        :just_names => (sample.named[..], Options {})
+        :keeping => (sample.named[..], sample.options)
         :keeping_and_picking => (
-          sample.requested.first_items(seed % 2),
+          sample.named.first_items(seed % 2),
           Options { ..sample.options, patterns: sample.patterns },
         )
       }

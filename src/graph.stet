@@ -391,7 +391,7 @@ pub fn Graph.in_order_of_appearance(self, records: BitSet, enough: Size? = none)
     invariant is_divided(records, ordered, waiting)
 
     if ordered.size >= count - 1 { break }
-    for id in part.records_named() {
+    for id in part.records_appearing() {
       if waiting.remove(id) { ordered.push(id) }
     }
 
@@ -405,17 +405,17 @@ spec fn is_divided(records: BitSet, ordered: [Id], waiting: BitSet) -> Bool {
   every id: Id { records.has(id) == (ordered.has(id) or waiting.has(id)) }
 }
 
-fn Part.records_named(self) -> List<Id> {
-  var named = List<Id>()
+fn Part.records_appearing(self) -> List<Id> {
+  var ids = List<Id>()
   for line in @lines() {
     match line {
       :blank => {}
-      :record(id) => named.push(id)
-      :link(link) => named.extend([link.source(), link.target()])
+      :record(id) => ids.push(id)
+      :link(link) => ids.extend([link.source(), link.target()])
     }
   }
 
-  named
+  ids
 }
 
 pub fn Graph.in_order_of_declaration(self, records: BitSet) -> List<Id> {

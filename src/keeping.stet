@@ -8,7 +8,7 @@ import ./names { Id }
 import ./rules { is_just_what_goes, keeps_fewest_protected }
 import ./tracing { Trace }
 
-// A kept record, and the survivor that protects it unless it was named.
+// A kept record, and the survivor that protects it unless --keep asked for it.
 pub data Keep { record: Id, protector: Id? }
 
 // The trace has passed the audit.
@@ -31,26 +31,26 @@ pub fn trace(graph: Graph, requested: [Id], kept: BitSet) -> Trace {
 
 // Also keeps what survivors protect, and returns all that's kept. Keeping a record can save another
 // protector, so the losses are traced again until that stops.
-pub fn trace_keeping_protected(graph: Graph, requested: [Id], named: BitSet) -> (BitSet, Trace) {
+pub fn trace_keeping_protected(graph: Graph, requested: [Id], to_keep: BitSet) -> (BitSet, Trace) {
   claim is_sound(graph, requested, result.0, result.1)
-  claim keeps_fewest_protected(graph, requested, named, result.0, result.1.goes)
+  claim keeps_fewest_protected(graph, requested, to_keep, result.0, result.1.goes)
   claim rules.only_requests_are_protected(graph, requested, result.1.goes)
 
-  var kept = copy named, traced = trace(graph, requested, named)
+  var kept = copy to_keep, traced = trace(graph, requested, to_keep)
   spec would_go = traced.goes
   var at_risk = copy traced.goes
   at_risk.remove_all(set_of(requested, graph.record_count()))
   loop {
-    invariant kept.has_all(named) and would_go.has_all(traced.goes)
+    invariant kept.has_all(to_keep) and would_go.has_all(traced.goes)
     invariant every id: Id {
       at_risk.has(id) == (would_go.has(id) and not requested.has(id) and not kept.has(id))
     }
 
-    invariant rules.keeps_no_more(graph, requested, named, would_go, kept)
+    invariant rules.keeps_no_more(graph, requested, to_keep, would_go, kept)
 
     saving = protections_of(at_risk, graph, traced.goes)
     if saving.is_empty() {
-      prove rules.keeps_enough(graph, requested, named, would_go, kept, traced.goes)
+      prove rules.keeps_enough(graph, requested, to_keep, would_go, kept, traced.goes)
       return (kept, traced)
     }
 
@@ -61,7 +61,7 @@ pub fn trace_keeping_protected(graph: Graph, requested: [Id], named: BitSet) -> 
     prove every other: BitSet {
       every other_goes: BitSet {
         if is_just_what_goes(graph, requested, other, other_goes)
-            and rules.keeps_enough(graph, requested, named, would_go, other, other_goes) {
+            and rules.keeps_enough(graph, requested, to_keep, would_go, other, other_goes) {
           other.has_all(kept)
         }
       }
@@ -72,7 +72,9 @@ pub fn trace_keeping_protected(graph: Graph, requested: [Id], named: BitSet) -> 
 
     at_risk.remove_all(kept)
     traced = trace(graph, requested, kept)
-    proof consequences.keeping_more_loses_less(graph, requested, named, would_go, kept, traced.goes)
+    proof consequences.keeping_more_loses_less(
+      graph, requested, to_keep, would_go, kept, traced.goes,
+    )
   }
 }
 
@@ -82,15 +84,15 @@ fn protections_of(records: BitSet, graph: Graph, goes: BitSet) -> List<Link> {
 }
 
 // Says why each record is kept, in the order in which the graph declares them.
-pub fn explain(graph: Graph, named: BitSet, kept: BitSet, goes: BitSet) -> List<Keep> {
+pub fn explain(graph: Graph, to_keep: BitSet, kept: BitSet, goes: BitSet) -> List<Keep> {
   claim every id: Id {
     kept.has(id) == any keep in result { keep.record == id }
   }
 
-  var unnamed = copy kept, protectors = Map<Id, Id>()
-  unnamed.remove_all(named)
-  if not unnamed.is_empty() {
-    for link in protections_of(unnamed, graph, goes) {
+  var protected = copy kept, protectors = Map<Id, Id>()
+  protected.remove_all(to_keep)
+  if not protected.is_empty() {
+    for link in protections_of(protected, graph, goes) {
       if not protectors.has(link.target()) { protectors[link.target()] = link.source() }
     }
   }

@@ -10,9 +10,10 @@ import ./graph_file { BadGraph, IndexedGraph }
 import ./input { Input }
 import ./names { Id }
 import ./picking { Picks, UnmatchedPattern }
-import ./plan { Plan, Request, RequestedAndKept }
+import ./plan { Plan, RequestedAndKept }
 import ./plan_file
 import ./removal { Stale }
+import ./request { Request }
 import ./saved_plan { BadPlan }
 
 const exit_refused: u8 = 1
@@ -50,12 +51,12 @@ fn id_of(indexed: IndexedGraph, name: Str) -> Id {
 
 // Also looks up the records. The graph is read a piece at a time, unless it changes meanwhile.
 fn read_graph(path: Path, records: [Text], options: PlanOptions) -> (Graph, Request, Picks) {
-  // The plan is asked to delete just the records that fit, besides those that are named or kept.
+  // The plan is asked to delete just the records that fit, besides those that are named or to keep.
   claim if succeeds {
     every id: Id {
       result.1.picked.has(id)
-        == (not result.1.records.has(id)
-          and not result.1.kept.has(id)
+        == (not result.1.named.has(id)
+          and not result.1.to_keep.has(id)
           and any pattern in options.patterns { picking.is_fit(result.0.names, pattern, id) })
     }
   }
@@ -65,13 +66,13 @@ fn read_graph(path: Path, records: [Text], options: PlanOptions) -> (Graph, Requ
   }
 
   named = records.map(name => id_of(indexed, name))
-  kept = BitSet.of(options.keep.map(name => Size(id_of(indexed, name))))
+  to_keep = BitSet.of(options.keep.map(name => Size(id_of(indexed, name))))
   home = options.under.map(name => id_of(indexed, name))
-  picks = Picks(indexed.graph, options.patterns, named, kept)
+  picks = Picks(indexed.graph, options.patterns, named, to_keep)
   request = Request {
-    records: named,
+    named,
     picked: indexed.graph.in_order_of_declaration(picks.records),
-    kept,
+    to_keep,
     keep_protected: options.keep_protected,
     home,
   }

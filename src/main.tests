@@ -185,8 +185,7 @@ test "the records that fit a pattern go, in the order of their declarations" wit
   })
 }
 
-test "a picked record is listed once, with its first pattern, unless it's requested"
-    with scenarios {
+test "a picked record is listed once, with its first pattern, unless it's named" with scenarios {
   graph = """
     permanent collection
     record nile-label

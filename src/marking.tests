@@ -10,7 +10,7 @@ test "a graph that's wide enough to share out is marked as the model says" {
     Tie { source, verb: ["owns", "shares", "shares", "mentions"][at % 4], target: at * 31 % 9001 }
   })
 
-  museum = Museum { is_permanent: List.filled_by(size, id => id % 5000 == 0), ties, requested: [] }
+  museum = Museum { is_permanent: List.filled_by(size, id => id % 5000 == 0), ties, named: [] }
   gone = List.filled_by(size / 10, at => Id(10 * at + 10 - at / 600))
   graph = graph_file.parse(museum.file())
   targets = Groups.all(graph, :forward)

@@ -8,7 +8,7 @@ pub data Tie { source: Int, verb: Text, target: Int }
 pub data Museum {
   is_permanent: List<Bool>,
   ties: List<Tie>,
-  requested: List<Int>,
+  named: List<Int>,
   kept: List<Int> = [],
   home: Int? = none,
 }
@@ -24,17 +24,17 @@ pub fn Museum.random(seed: Int, max_records: Int) -> Museum {
     ties: List.filled_by(rng.below(4 * size), _ => {
       Tie { source: rng.below(size), verb: verbs[rng.below(verb_count)], target: rng.below(size) }
     }),
-    requested: List.filled_by(1 + rng.below(2), _ => rng.below(size)),
+    named: List.filled_by(1 + rng.below(2), _ => rng.below(size)),
   }
 }
 
-// The same museum, with a few of its unrequested records kept, and most often a home for them.
+// The same museum, with a few of its other records kept, and most often a home for them.
 pub fn Museum.keeping_some(self, seed: Int) -> Museum {
   var rng = random.new(seed + 2)
   size = @is_permanent.size
   kept = List.filled_by(rng.below(3 + size / 8), _ => rng.below(size))
   home = [none, 0, 0, rng.below(size)][rng.below(4)]
-  Museum { ..self, kept: kept.filter(record => not @requested.has(record)), home }
+  Museum { ..self, kept: kept.filter(record => not @named.has(record)), home }
 }
 
 // The museum's graph file, without the given records or any link to or from them.
@@ -72,7 +72,7 @@ pub fn Museum.reachable(self, gone: Set<Int>) -> Set<Int> {
 }
 
 pub fn Museum.losses(self) -> Set<Int> {
-  var gone = Set.of(@requested)
+  var gone = Set.of(@named)
   loop {
     size_before = gone.size
     reached = @reachable(gone)
@@ -89,7 +89,7 @@ pub fn Museum.losses(self) -> Set<Int> {
 // The same museum, with what `--keep-protected` adds to the kept records, found one at a time.
 pub fn Museum.keeping_protected(self) -> Museum {
   var museum = copy self
-  at_risk = @losses().difference(Set.of(@requested))
+  at_risk = @losses().difference(Set.of(@named))
   loop {
     gone = museum.losses()
     protection = @ties.first_where(tie => {
@@ -126,6 +126,6 @@ pub fn Museum.stranded(self) -> List<Int> {
 pub fn Museum.is_refused(self) -> Bool {
   gone = @losses()
   @ties.any(tie => tie.verb == "protects" and gone.has(tie.target) and not gone.has(tie.source))
-    or gone.any(record => @is_permanent[record] and not @requested.has(record))
+    or gone.any(record => @is_permanent[record] and not @named.has(record))
     or not (@stranded().is_empty() or (@home is some(home) and @still_reachable().has(home)))
 }

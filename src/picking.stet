@@ -13,8 +13,8 @@ pub type Picks { patterns: List<Text> = [], pub readonly records: BitSet = BitSe
 
 pub fn Picks.empty() -> Picks { Picks {} }
 
-// Picks each record whose name fits a pattern, unless it's named already, to delete or to keep.
-pub fn Picks.new(graph: Graph, patterns: [Text], named: [Id], kept: BitSet) -> Picks {
+// Picks each record whose name fits a pattern, unless it's named or to keep.
+pub fn Picks.new(graph: Graph, patterns: [Text], named: [Id], to_keep: BitSet) -> Picks {
   claim fails == any pattern in patterns {
     every id: Id { not is_fit(graph.names, pattern, id) }
   }
@@ -23,7 +23,7 @@ pub fn Picks.new(graph: Graph, patterns: [Text], named: [Id], kept: BitSet) -> P
     result.patterns == patterns and every id: Id {
       result.records.has(id)
         == (not named.has(id)
-          and not kept.has(id)
+          and not to_keep.has(id)
           and any pattern in patterns { is_fit(graph.names, pattern, id) })
     }
   }
@@ -41,7 +41,7 @@ pub fn Picks.new(graph: Graph, patterns: [Text], named: [Id], kept: BitSet) -> P
   }
 
   records.remove_all(set_of(named, graph.record_count()))
-  records.remove_all(kept)
+  records.remove_all(to_keep)
   Picks { patterns, records }
 }
 

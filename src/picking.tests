@@ -4,9 +4,9 @@ import ./graph_file
 const records = "record a-1\nrecord a-2\nrecord b-1\nrecord b/1\n"
 
 // Returns the pattern that picked each record, or a dot.
-fn picked_by(given: [Text], named: [Id] = [], kept: [Size] = []) -> Text {
+fn picked_by(given: [Text], named: [Id] = [], to_keep: [Size] = []) -> Text {
   graph = graph_file.parse(records)
-  picks = Picks(graph, given, named, BitSet.of(kept))
+  picks = Picks(graph, given, named, BitSet.of(to_keep))
   List.filled_by(4, id => copy (picks.pattern_for(graph.names, Id(id)) else ".")).join(" ")
 }
 
@@ -16,12 +16,12 @@ test "a record is picked by the first pattern that fits it" {
   expect picked_by(["*1", "a*", "*1"]) == "*1 a* *1 ."
 }
 
-test "a named or kept record isn't picked" {
-  expect picked_by(["*"], named: [0], kept: [2]) == ". * . ."
+test "a record that's named or to keep isn't picked" {
+  expect picked_by(["*"], named: [0], to_keep: [2]) == ". * . ."
 }
 
 test "a pattern is only a mistake if it fits no record at all" {
-  expect picked_by(["a*", "a-2", "b-*", "b/*"], named: [2], kept: [3]) == "a* a* . ."
+  expect picked_by(["a*", "a-2", "b-*", "b/*"], named: [2], to_keep: [3]) == "a* a* . ."
   expect picked_by(["a*", "c*", "d*"]) fails UnmatchedPattern { pattern: "c*" }
   expect picked_by([""]) fails UnmatchedPattern { pattern: "" }
 }

@@ -209,7 +209,7 @@ fn Tracer.mark_and_sweep(edit self) {
   }
 }
 
-fn obstacles(graph: Graph, requested: [Int], goes: Map<Int, Text>) -> Text {
+fn obstacles(graph: Graph, named: [Int], goes: Map<Int, Text>) -> Text {
   var text = ""
   for link in graph.links() {
     if link.verb == "protects" and goes.has(link.target) and not goes.has(link.source) {
@@ -219,7 +219,7 @@ fn obstacles(graph: Graph, requested: [Int], goes: Map<Int, Text>) -> Text {
   }
 
   for id, name in graph.names {
-    if graph.permanent.has(id) and goes.has(id) and not requested.has(id) {
+    if graph.permanent.has(id) and goes.has(id) and not named.has(id) {
       text.add("refused: {name} is permanent, and wasn't requested\n")
     }
   }
@@ -280,7 +280,7 @@ pub data Options {
   under: Text? = none,
 }
 
-fn Graph.named(self, name: Str) -> Int {
+fn Graph.find(self, name: Str) -> Int {
   @ids.get(name) else fail Complaint { exit_code: 2, message: "graph has no record {name}" }
 }
 
@@ -299,12 +299,12 @@ fn Graph.protector_of(self, id: Int, goes: Map<Int, Text>) -> Int? {
     )?.source
 }
 
-fn with_protected(graph: Graph, requested: [Int], named: [Int]) -> List<Int> {
-  at_risk = trace(graph, requested, named).keys().filter(id => not requested.has(id))
-  var kept = copy named
+fn with_protected(graph: Graph, requested: [Int], to_keep: [Int]) -> List<Int> {
+  at_risk = trace(graph, requested, to_keep).keys().filter(id => not requested.has(id))
+  var kept = copy to_keep
   loop {
     goes = trace(graph, requested, kept)
-    next = named + at_risk.filter(id => graph.protector_of(id, goes) is not none)
+    next = to_keep + at_risk.filter(id => graph.protector_of(id, goes) is not none)
     if next == kept { return kept }
     kept = next
   }
@@ -313,23 +313,23 @@ fn with_protected(graph: Graph, requested: [Int], named: [Int]) -> List<Int> {
 // Returns what `plan` prints.
 pub fn plan(contents: [u8], records: [Text], options: Options = Options {}) -> Text {
   graph = parse(contents)
-  requested = records.map(name => graph.named(name))
-  named = options.keep.map(name => graph.named(name))
-  home = options.under.map(name => graph.named(name))
-  picks = picks_of(graph, options.patterns, requested + named)
-  check_none_kept(graph, requested, named, "")
+  named = records.map(name => graph.find(name))
+  to_keep = options.keep.map(name => graph.find(name))
+  home = options.under.map(name => graph.find(name))
+  picks = picks_of(graph, options.patterns, named + to_keep)
+  check_none_kept(graph, named, to_keep, "")
 
-  starts = requested + picks.keys()
-  kept = if options.keep_protected { with_protected(graph, starts, named) } else { named }
-  var goes = trace(graph, starts, kept)
+  requested = named + picks.keys()
+  kept = if options.keep_protected { with_protected(graph, requested, to_keep) } else { to_keep }
+  var goes = trace(graph, requested, kept)
   for id, pattern in picks { goes[id] = "matches {pattern}" }
-  for id in requested {
+  for id in named {
     if graph.permanent.has(id) { goes[id] = "requested, permanent" }
   }
 
   var text = goes.map((id, reason) => "remove {graph.names[id]} ({reason})\n").join("")
   for id in graph.declared() {
-    if named.has(id) {
+    if to_keep.has(id) {
       text.add("keep {graph.names[id]} (requested)\n")
     } else if kept.has(id) {
       protector = graph.protector_of(id, goes) else panic("that's why it's kept")
@@ -338,7 +338,7 @@ pub fn plan(contents: [u8], records: [Text], options: Options = Options {}) -> T
   }
 
   (links, homeless) = new_links(graph, kept, home, goes)
-  refusals = obstacles(graph, requested, goes) + homeless
+  refusals = obstacles(graph, named, goes) + homeless
   if refusals != "" { return text + refusals }
 
   cut = graph.links().filter(link => goes.has(link.target) and not goes.has(link.source))
@@ -358,7 +358,7 @@ fn out_of_date(why: Str) -> Complaint {
 
 pub data Listed {
   removed: List<Int> = [],
-  requested: List<Int> = [],
+  named: List<Int> = [],
   picked: List<Int> = [],
   on_plain_lines: List<Int> = [],
   kept: List<Int> = [],
@@ -378,7 +378,7 @@ pub fn read_plan(graph: Graph, plan_text: Str) -> Listed {
       ["remove", name, reason] if not has_total => {
         id = graph.listed(name)
         listed.removed.push(id)
-        if reason is "(requested)" | "(requested, permanent)" { listed.requested.push(id) }
+        if reason is "(requested)" | "(requested, permanent)" { listed.named.push(id) }
         if reason == "(requested)" { listed.on_plain_lines.push(id) }
         if reason.strip_prefix("(matches ")?.ends_with(")") == true { listed.picked.push(id) }
       }
@@ -408,10 +408,10 @@ pub fn read_plan(graph: Graph, plan_text: Str) -> Listed {
 // Returns what `apply` saves.
 pub fn apply(contents: [u8], plan_text: Str) -> List<u8> {
   graph = parse(contents)
-  Listed { removed, requested, picked, on_plain_lines, kept, unlinks, links } =
+  Listed { removed, named, picked, on_plain_lines, kept, unlinks, links } =
     read_plan(graph, plan_text)
-  check_none_kept(graph, requested + picked, kept, "saved: ")
-  goes = trace(graph, requested + picked, kept)
+  check_none_kept(graph, named + picked, kept, "saved: ")
+  goes = trace(graph, named + picked, kept)
   for id, name in graph.names {
     if goes.has(id) == removed.has(id) { continue }
     if goes.has(id) {
@@ -422,9 +422,7 @@ pub fn apply(contents: [u8], plan_text: Str) -> List<u8> {
   }
 
   (needed, homeless) = new_links(graph, kept, links.first().map(link => link.0), goes)
-  if obstacles(graph, requested, goes) + homeless != "" {
-    fail out_of_date("it would now be refused")
-  }
+  if obstacles(graph, named, goes) + homeless != "" { fail out_of_date("it would now be refused") }
 
   added = links.map(((home, id)) => "{graph.names[home]} shares {graph.names[id]}")
   if added.sorted() != needed.sorted() { fail out_of_date("its new links would now be different") }

@@ -5,21 +5,9 @@ import ./graph { Graph, Link }
 import ./homes { Housing }
 import ./keeping { Keep }
 import ./names { Id }
+import ./request { Request }
 import ./rules
 import ./tracing { Loss, Trace }
-
-// What the curator asks for.
-pub data Request {
-  records: List<Id>,      // to delete, by name
-  picked: List<Id> = [],  // to delete, by a pattern
-  kept: BitSet = BitSet.new(),
-  keep_protected: Bool = false,
-  home: Id? = none,  // for the kept records that need one
-}
-
-// The records that the losses start from. The tracer and the rules call them all requested, but
-// only a name lets a permanent record go.
-pub fn Request.starts(self) -> List<Id> { @records + @picked }
 
 pub data RequestedAndKept { name: Text }
 
@@ -46,26 +34,31 @@ pub type Plan {
 pub fn Plan.is_refused(self) -> Bool { not @obstacles.is_empty() }
 
 pub fn Plan.new(graph: Graph, request: Request) -> Plan {
-  claim fails == any id in request.starts() { request.kept.has(id) }
+  claim fails == any id in request.requested() { request.to_keep.has(id) }
   claim if succeeds {
     result.is_refused()
-      == not is_allowed(graph, request.records, result.kept, request.home, result.goes)
+      == not is_allowed(graph, request.named, result.kept, request.home, result.goes)
   }
 
   claim if succeeds {
     if request.keep_protected {
-      rules.keeps_fewest_protected(graph, request.starts(), request.kept, result.kept, result.goes)
-        and rules.only_requests_are_protected(graph, request.starts(), result.goes)
+      rules.keeps_fewest_protected(
+        graph,
+        request.requested(),
+        request.to_keep,
+        result.kept,
+        result.goes,
+      ) and rules.only_requests_are_protected(graph, request.requested(), result.goes)
     } else {
-      identical(result.kept, request.kept)
+      identical(result.kept, request.to_keep)
     }
   }
 
   claim if succeeds {
     rules.lists(result.losses, result.goes)
-      and rules.has_true_reasons(graph, request.starts(), result.kept, result.losses)
-      and rules.is_just_what_goes(graph, request.starts(), result.kept, result.goes)
-      and rules.keeps_shared(graph, request.starts(), result.kept, result.goes)
+      and rules.has_true_reasons(graph, request.requested(), result.kept, result.losses)
+      and rules.is_just_what_goes(graph, request.requested(), result.kept, result.goes)
+      and rules.keeps_shared(graph, request.requested(), result.kept, result.goes)
       and rules.strands_nothing(graph, result.kept, result.goes)
   }
 
@@ -91,37 +84,31 @@ pub fn Plan.new(graph: Graph, request: Request) -> Plan {
     }
   }
 
-  Request { kept: named, keep_protected, home, .. } = request
-  requested = request.starts()
-  if requested.first_where(id => named.has(id)) is some(id) {
+  Request { to_keep, keep_protected, home, .. } = request
+  requested = request.requested()
+  if requested.first_where(id => to_keep.has(id)) is some(id) {
     fail RequestedAndKept { name: graph.name(id) }
   }
 
   (kept, traced) = if keep_protected {
-    keeping.trace_keeping_protected(graph, requested, named)
+    keeping.trace_keeping_protected(graph, requested, to_keep)
   } else {
-    (copy named, keeping.trace(graph, requested, named))
+    (copy to_keep, keeping.trace(graph, requested, to_keep))
   }
 
   Trace { losses, goes, .. } = take traced
-  keeps = keeping.explain(graph, named, kept, goes)
+  keeps = keeping.explain(graph, to_keep, kept, goes)
   cut = graph.links_with(:target, goes, link => not goes.has(link.source()))
   Housing { links: added, homeless } = homes.house(graph, kept, home, goes)
   obstacles = protections(cut)
-    + permanent_losses(graph, request.records, goes)
+    + permanent_losses(graph, request.named, goes)
     + homeless.map(id => Obstacle.homeless(id))
   Plan { losses, goes, kept, keeps, cut, added, obstacles }
 }
 
-pub spec fn is_allowed(
-  graph: Graph,
-  requested: [Id],
-  kept: BitSet,
-  home: Id?,
-  goes: BitSet,
-) -> Bool {
+pub spec fn is_allowed(graph: Graph, named: [Id], kept: BitSet, home: Id?, goes: BitSet) -> Bool {
   keeps_protected(graph, goes)
-    and keeps_permanent(graph, requested, goes)
+    and keeps_permanent(graph, named, goes)
     and rules.can_be_housed(graph, kept, home, goes)
 }
 
@@ -132,10 +119,10 @@ pub spec fn keeps_protected(graph: Graph, goes: BitSet) -> Bool {
   }
 }
 
-// A permanent record only goes if it was requested by name.
-pub spec fn keeps_permanent(graph: Graph, requested: [Id], goes: BitSet) -> Bool {
+// A permanent record only goes if it was named.
+pub spec fn keeps_permanent(graph: Graph, named: [Id], goes: BitSet) -> Bool {
   every id: Id {
-    if graph.permanent.has(id) and goes.has(id) { requested.has(id) }
+    if graph.permanent.has(id) and goes.has(id) { named.has(id) }
   }
 }
 
@@ -145,11 +132,11 @@ fn protections(cut: [Link]) -> List<Obstacle> {
   cut.filter(link => link.protects()).map(link => Obstacle.protection(link))
 }
 
-fn permanent_losses(graph: Graph, requested: [Id], goes: BitSet) -> List<Obstacle> {
-  claim result.is_empty() == keeps_permanent(graph, requested, goes)
+fn permanent_losses(graph: Graph, named: [Id], goes: BitSet) -> List<Obstacle> {
+  claim result.is_empty() == keeps_permanent(graph, named, goes)
 
   var lost = copy graph.permanent
   lost.retain_all(goes)
-  lost.remove_all(set_of(requested, graph.record_count()))
+  lost.remove_all(set_of(named, graph.record_count()))
   graph.in_order_of_appearance(lost).map(id => Obstacle.permanent(id))
 }

@@ -2,9 +2,9 @@ import ./graph_file
 import ./model { Museum }
 
 // The records hall, show, sign and loan have the ids 0 to 3.
-fn obstacles_to(requested: [Id], links: Str) -> List<Obstacle> {
+fn obstacles_to(named: [Id], links: Str) -> List<Obstacle> {
   records = "permanent hall\nrecord show\nrecord sign\nrecord loan\nhall shares show\n"
-  Plan(graph_file.parse(records + links), Request { records: requested }).obstacles
+  Plan(graph_file.parse(records + links), Request { named }).obstacles
 }
 
 const loan_protects_sign = Obstacle.protection(Link(3, :protects, 2))
@@ -21,7 +21,7 @@ test "a protector that goes too doesn't refuse the plan" {
   expect obstacles_to([1], "show protects show") == []
 }
 
-test "a permanent record goes only if it's requested" {
+test "a permanent record goes only if it's named" {
   expect obstacles_to([1], "show owns hall") == [:permanent(0)]
   expect obstacles_to([1, 0], "show owns hall") == []
   expect obstacles_to([1], "show shares hall") == []
@@ -29,8 +29,8 @@ test "a permanent record goes only if it's requested" {
 
 fn plan_for(museum: Museum, keep_protected: Bool = false) -> Plan {
   Plan(graph_file.parse(museum.file()), Request {
-    records: museum.requested.map(record => Id(record)),
-    kept: BitSet.of(museum.kept.map(record => Size(record))),
+    named: museum.named.map(record => Id(record)),
+    to_keep: BitSet.of(museum.kept.map(record => Size(record))),
     keep_protected,
     home: museum.home.map(record => Id(record)),
   })

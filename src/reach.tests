@@ -9,9 +9,9 @@ test "the records that stay in reach are those that the model says" {
     graph = graph_file.parse(museum.file())
     records =
       List.filled_by(graph.record_count(), id => Size(id)).filter(id => (id + seed) % 3 == 0)
-    goes = BitSet.of(museum.requested.map(record => Size(record)))
+    goes = BitSet.of(museum.named.map(record => Size(record)))
     (found, reached) =
-      (among(BitSet.of(records), graph, goes), museum.reachable(Set.of(museum.requested)))
+      (among(BitSet.of(records), graph, goes), museum.reachable(Set.of(museum.named)))
     expect records.filter(id => found.has(id)) == records.filter(id => reached.has(id))
   }
 }

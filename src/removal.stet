@@ -4,13 +4,14 @@ import parallel
 import ./consequences
 import ./graph { Graph, Kind, Line, Link, Part, links_in }
 import ./names { Id }
-import ./plan { Plan, Request, is_allowed, keeps_permanent, keeps_protected }
+import ./plan { Plan, is_allowed, keeps_permanent, keeps_protected }
+import ./request { Request }
 import ./rules
 
 // What a saved plan says.
 pub data Listing {
   removed: BitSet,
-  requested: List<Id> = [],          // those of the removed records that were named
+  named: List<Id> = [],              // those of the removed records that were named
   picked: List<Id> = [],             // and those that fitted a pattern when the plan was made
   shown_as_ordinary: List<Id> = [],  // the named ones whose lines don't say that they're permanent
   kept: BitSet = BitSet.new(),
@@ -18,7 +19,7 @@ pub data Listing {
   added: List<Link> = [],     // in the plan's order
 }
 
-pub spec fn Listing.starts(self) -> [Id] { @requested + @picked }
+pub spec fn Listing.requested(self) -> [Id] { @named + @picked }
 
 pub fn Listing.home(self) -> Id? { @added.first()?.source() }
 
@@ -122,9 +123,9 @@ pub fn check_up_to_date(graph: Graph, listing: Listing) {
   // A protection is never cut, unless its protector is removed.
   claim if succeeds { keeps_protected(graph, listing.removed) }
 
-  // No permanent record is removed unless it was requested by name, and shown as permanent.
+  // No permanent record is removed unless it was named, and shown as permanent.
   claim if succeeds {
-    keeps_permanent(graph, listing.requested, listing.removed)
+    keeps_permanent(graph, listing.named, listing.removed)
       and hides_nothing_permanent(graph, listing)
   }
 
@@ -133,13 +134,13 @@ pub fn check_up_to_date(graph: Graph, listing: Listing) {
     rules.lists_each_cut_hold(graph, listing.removed, listing.unlinked)
   }
 
-  // The listed records are exactly those that go with the requested and picked ones.
+  // The listed records are exactly those that go with the requested ones.
   claim if succeeds {
-    rules.is_just_what_goes(graph, listing.starts(), listing.kept, listing.removed)
+    rules.is_just_what_goes(graph, listing.requested(), listing.kept, listing.removed)
   }
 
   claim if succeeds {
-    rules.keeps_shared(graph, listing.starts(), listing.kept, listing.removed)
+    rules.keeps_shared(graph, listing.requested(), listing.kept, listing.removed)
   }
 
   claim if succeeds { rules.strands_nothing(graph, listing.kept, listing.removed) }
@@ -158,7 +159,7 @@ pub fn check_up_to_date(graph: Graph, listing: Listing) {
   }
 
   // Such a listing is accepted, unless it has to be refused.
-  claim if rules.is_just_what_goes(graph, listing.starts(), listing.kept, listing.removed)
+  claim if rules.is_just_what_goes(graph, listing.requested(), listing.kept, listing.removed)
       and rules.takes_nothing_kept(listing.kept, listing.removed)
       and hides_nothing_permanent(graph, listing)
       and rules.lists_each_cut_hold(graph, listing.removed, listing.unlinked)
@@ -169,14 +170,14 @@ pub fn check_up_to_date(graph: Graph, listing: Listing) {
         listing.removed,
         listing.added,
       )
-      and is_allowed(graph, listing.requested, listing.kept, listing.home(), listing.removed) {
+      and is_allowed(graph, listing.named, listing.kept, listing.home(), listing.removed) {
     succeeds
   }
 
   today = Plan(graph, Request {
-    records: listing.requested,
+    named: listing.named,
     picked: listing.picked,
-    kept: listing.kept,
+    to_keep: listing.kept,
     home: listing.home(),
   })
 

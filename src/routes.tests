@@ -7,8 +7,8 @@ test "a route is found to each record that the model says is in reach, and to no
   for seed in 0..400 {
     // The last few take several batches.
     museum = Museum.random(seed, if seed < 390 { 30 } else { 8 * batch_size })
-    (graph, gone) = (graph_file.parse(museum.file()), Set.of(museum.requested))
-    goes = set_of(museum.requested.map(record => Id(record)), graph.record_count())
+    (graph, gone) = (graph_file.parse(museum.file()), Set.of(museum.named))
+    goes = set_of(museum.named.map(record => Id(record)), graph.record_count())
     Routes { links, .. } = to(
       goes.complement(graph.record_count()),
       graph,

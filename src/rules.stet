@@ -1,6 +1,6 @@
 // What a plan has to remove, and why. These words are only for claims, so they're written to be
-// obvious and share no code with the tracer or the audit. In them, `requested` has the records that
-// were picked by a pattern as well as those that were named.
+// obvious and share no code with the tracer or the audit. request.stet says what `named`,
+// `requested`, `to_keep` and `kept` mean.
 import bitset { BitSet }
 import ./graph { Graph, Kind, Link }
 import ./names { Id }
@@ -148,32 +148,32 @@ pub spec fn takes_nothing_kept(kept: BitSet, goes: BitSet) -> Bool {
   every id: Int { not (kept.has(id) and goes.has(id)) }
 }
 
-// What `--keep-protected` keeps: the named records, and as few others as will do.
+// What `--keep-protected` keeps: the records to keep, and as few others as will do.
 pub spec fn keeps_fewest_protected(
   graph: Graph,
   requested: [Id],
-  named: BitSet,
+  to_keep: BitSet,
   kept: BitSet,
   goes: BitSet,
 ) -> Bool {
   any would_go: BitSet {
-    is_just_what_goes(graph, requested, named, would_go)
-      and keeps_enough(graph, requested, named, would_go, kept, goes)
-      and keeps_no_more(graph, requested, named, would_go, kept)
+    is_just_what_goes(graph, requested, to_keep, would_go)
+      and keeps_enough(graph, requested, to_keep, would_go, kept, goes)
+      and keeps_no_more(graph, requested, to_keep, would_go, kept)
   }
 }
 
-// The named records are kept. So is each unrequested one that would go without the option, and that
-// a survivor protects.
+// The records to keep are kept. So is each unrequested one that would go without the option, and
+// that a survivor protects.
 pub spec fn keeps_enough(
   graph: Graph,
   requested: [Id],
-  named: BitSet,
+  to_keep: BitSet,
   would_go: BitSet,
   kept: BitSet,
   goes: BitSet,
 ) -> Bool {
-  kept.has_all(named) and every link in graph.links() {
+  kept.has_all(to_keep) and every link in graph.links() {
     if link.kind() is :protects and not goes.has(link.source()) and would_go.has(link.target()) {
       kept.has(link.target()) or requested.has(link.target())
     }
@@ -184,14 +184,14 @@ pub spec fn keeps_enough(
 pub spec fn keeps_no_more(
   graph: Graph,
   requested: [Id],
-  named: BitSet,
+  to_keep: BitSet,
   would_go: BitSet,
   kept: BitSet,
 ) -> Bool {
   every other: BitSet {
     every other_goes: BitSet {
       if is_just_what_goes(graph, requested, other, other_goes)
-          and keeps_enough(graph, requested, named, would_go, other, other_goes) {
+          and keeps_enough(graph, requested, to_keep, would_go, other, other_goes) {
         other.has_all(kept)
       }
     }

@@ -105,7 +105,7 @@ pub const vault_refusal = """
 
 // Returns the plain version's plan for a random museum.
 pub fn plain_plan_for(sample: Museum, keep_protected: Bool = false) -> Text {
-  plain.plan(sample.file(), sample.requested.map(record => "r{record}"), Options {
+  plain.plan(sample.file(), sample.named.map(record => "r{record}"), Options {
     keep: sample.kept.map(record => "r{record}"),
     keep_protected,
     under: sample.home.map(record => "r{record}"),

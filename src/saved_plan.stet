@@ -51,7 +51,7 @@ pub fn parse(plan: Input, indexed: IndexedGraph, piece_size: Size = usual_piece_
     }
 
     for id in found.removed { listing.removed.add(id) }
-    listing.requested.extend(found.requested)
+    listing.named.extend(found.named)
     listing.picked.extend(found.picked)
     listing.shown_as_ordinary.extend(found.shown_as_ordinary)
     for id in found.kept { listing.kept.add(id) }
@@ -67,7 +67,7 @@ pub fn parse(plan: Input, indexed: IndexedGraph, piece_size: Size = usual_piece_
 // What a piece of a plan says, as far as its first mistake. Its lines are counted from 0.
 type Findings {
   removed: List<Id> = [],
-  requested: List<Id> = [],
+  named: List<Id> = [],
   picked: List<Id> = [],
   shown_as_ordinary: List<Id> = [],
   kept: List<Id> = [],
@@ -125,7 +125,7 @@ fn read_piece(piece: Piece, indexed: IndexedGraph) -> Findings {
   }
 
   found.removed = look_up(listed, piece.text, indexed)
-  found.requested = requests.map(at => found.removed[at])
+  found.named = requests.map(at => found.removed[at])
   found.picked = picks.map(at => found.removed[at])
   found.shown_as_ordinary = ordinary.map(at => found.removed[at])
   found.kept = look_up(kept, piece.text, indexed)

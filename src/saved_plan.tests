@@ -17,14 +17,14 @@ fn reading(plan_text: Str, contents: [u8], piece_size: Size) -> Text {
   removed = listing.removed.list().map(id => copy graph.name(Id(id)))
   kept = listing.kept.list().map(id => copy graph.name(Id(id)))
   links = listing.added.map(link => "{graph.name(link.source())} {graph.name(link.target())}")
-  requested = listing.requested.map(id => copy graph.name(id))
+  named = listing.named.map(id => copy graph.name(id))
   picked = listing.picked.map(id => copy graph.name(id))
   ordinary = listing.shown_as_ordinary.map(id => copy graph.name(id))
   unlinks = listing.unlinked.map(link => {
     "unlink {graph.name(link.source())} {link.kind().name} {graph.name(link.target())}"
   })
 
-  "{removed.sorted()} {requested} {picked} {ordinary} {kept.sorted()} {unlinks} {links}"
+  "{removed.sorted()} {named} {picked} {ordinary} {kept.sorted()} {unlinks} {links}"
 }
 
 fn plain_reading(plan_text: Str, contents: [u8]) -> Text {
@@ -33,7 +33,7 @@ fn plain_reading(plan_text: Str, contents: [u8]) -> Text {
   removed = Set.of(listed.removed).keys().map(id => graph.names[id])
   kept = Set.of(listed.kept).keys().map(id => graph.names[id])
   links = listed.links.map(((home, id)) => "{graph.names[home]} {graph.names[id]}")
-  requested = listed.requested.map(id => graph.names[id])
+  named = listed.named.map(id => graph.names[id])
   picked = listed.picked.map(id => graph.names[id])
   ordinary = listed.on_plain_lines.map(id => graph.names[id])
   unlinks = listed.unlinks.filter(line => {
@@ -42,7 +42,7 @@ fn plain_reading(plan_text: Str, contents: [u8]) -> Text {
       and graph.ids.has(target)
   })
 
-  "{removed.sorted()} {requested} {picked} {ordinary} {kept.sorted()} {unlinks} {links}"
+  "{removed.sorted()} {named} {picked} {ordinary} {kept.sorted()} {unlinks} {links}"
 }
 
 test "a plan is read as the plain version reads it, wherever its pieces are cut" {
@@ -53,7 +53,7 @@ test "a plan is read as the plain version reads it, wherever its pieces are cut"
     sample = UntidyFile.random(seed, 12)
     var options = if keeps { sample.options } else { plain.Options {} }
     if picks { options.patterns = sample.patterns }
-    plan_text = plain.plan(sample.contents, sample.requested, options)
+    plan_text = plain.plan(sample.contents, sample.named, options)
     for text in [
       plan_text,
       damaged(plan_text, seed).utf8_lossy(),

@@ -137,7 +137,7 @@ test "a plan outlasts listed links that move, go or repeat, new mentions, and a 
 
 // Removing a permanent record only if that was approved
 
-test "a requested record that has become permanent puts a plan out of date" with scenarios {
+test "a named record that has become permanent puts a plan out of date" with scenarios {
   graph = gold_graph.replace("record nile", "permanent nile")
   with_graph(graph, () => {
     for plan in [approved_plan + "", "remove nile (requested, permanent)\n" + approved_plan] {
@@ -365,7 +365,7 @@ test "no permanent record goes unseen, and no other change of permanence stops a
         removed += 1
       }
     } else if approval.has_same_outcome() {
-      expect today.requested.any(id => today.is_permanent[id] and not planned.is_permanent[id])
+      expect today.named.any(id => today.is_permanent[id] and not planned.is_permanent[id])
       stopped += 1
     }
   }

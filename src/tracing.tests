@@ -77,7 +77,7 @@ fn kept_in(museum: Museum) -> BitSet { BitSet.of(museum.kept.map(record => Size(
 
 // Compares the losses with the model's, and checks that each reason was true when it was given.
 fn check_against_model(museum: Museum, search_allowance: Size?) {
-  (graph, requested) = (graph_file.parse(museum.file()), museum.requested.map(id => Id(id)))
+  (graph, requested) = (graph_file.parse(museum.file()), museum.named.map(id => Id(id)))
   traced = trace_losses(graph, requested, kept_in(museum), search_allowance)
   expect audit.passes(graph, requested, kept_in(museum), traced)
 
@@ -86,7 +86,7 @@ fn check_against_model(museum: Museum, search_allowance: Size?) {
     target = Int(loss.record)
     expect not gone.has(target)
     match loss.reason {
-      :requested => expect museum.requested.has(target)
+      :requested => expect museum.named.has(target)
       :owned_by(source) =>
         expect gone.has(source) and museum.ties.has(Tie { source, verb: "owns", target })
       :shared_by(source) => {
@@ -130,7 +130,7 @@ test "every way to own and share among three records and a permanent one matches
     }
 
     check_against_model(
-      Museum { is_permanent: [true, false, false, false], ties, requested: [1], kept },
+      Museum { is_permanent: [true, false, false, false], ties, named: [1], kept },
       search_allowance,
     )
   }
@@ -146,9 +146,8 @@ fn reason_text(graph: Graph, reason: Reason) -> Text {
 
 fn check_against_plain(museum: Museum, search_allowance: Size?) {
   graph = graph_file.parse(museum.file(), piece_size: 400)
-  requested = museum.requested.map(record => Id(record))
-  expected =
-    plain.trace(plain.parse(museum.file()), museum.requested, museum.kept, search_allowance)
+  requested = museum.named.map(record => Id(record))
+  expected = plain.trace(plain.parse(museum.file()), museum.named, museum.kept, search_allowance)
 
   // With these it forecasts every short search, some or none.
   for (long_queue, batch_steps) in [(1, 8), (1, 1000), (4, 32), (1_000_000, 1)] {

@@ -5,7 +5,7 @@ import ./plain { Options }
 
 pub data UntidyFile {
   contents: List<u8>,
-  requested: List<Text>,
+  named: List<Text>,
   options: Options,
   patterns: List<Text>,
 }
@@ -48,7 +48,7 @@ pub fn UntidyFile.random(seed: Int, max_records: Int) -> UntidyFile {
   ending = if rng.below(4) == 0 { "\r\n" } else { "\n" }
   UntidyFile {
     contents: concat([start, lines.join(ending), ending.repeat(rng.below(2))]),
-    requested: museum.requested.map(record => names[record]),
+    named: museum.named.map(record => names[record]),
     options: Options {
       keep: museum.kept.map(record => names[record]),
       keep_protected: seed % 3 > 0,
