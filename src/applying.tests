@@ -5,7 +5,6 @@ import server/scenarios {
 }
 import ./machine { complaint, link_to, with_graph, with_museum }
 import ./model { Museum }
-import ./picking { Picks }
 import ./plain { Options }
 import ./plan { Plan }
 import ./quick_apply { graph_after_apply }
@@ -32,9 +31,10 @@ test "planning and applying leaves the graph that the model says" {
   for seed in 0..2000 {
     sample = Museum.random(seed, 12)
     graph = graph_file.parse(sample.file())
-    plan = Plan(graph, Request { named: sample.named.map(record => u32(record)) })
+    request = Request { named: sample.named.map(record => u32(record)) }
+    plan = Plan(graph, request)
     var plan_text = ""
-    plan_file.write(graph, plan, Picks.empty(), bytes => plan_text.add(bytes.utf8_lossy()))
+    plan_file.write(graph, request, plan, bytes => plan_text.add(bytes.utf8_lossy()))
     if sample.is_refused() {
       expect graph_after_apply(sample.file(), plan_text) fails BadPlan.was_refused
     } else {

@@ -9,7 +9,7 @@ import ./graph { Graph }
 import ./graph_file { BadGraph, IndexedGraph }
 import ./input { Input }
 import ./names { Id }
-import ./picking { Picks, UnmatchedPattern }
+import ./picking { UnmatchedPattern }
 import ./plan { Plan, RequestedAndKept }
 import ./plan_file
 import ./removal { Stale }
@@ -50,10 +50,10 @@ fn id_of(indexed: IndexedGraph, name: Str) -> Id {
 }
 
 // Also looks up the records. The graph is read a piece at a time, unless it changes meanwhile.
-fn read_graph(path: Path, records: [Text], options: PlanOptions) -> (Graph, Request, Picks) {
+fn read_graph(path: Path, records: [Text], options: PlanOptions) -> (Graph, Request) {
   // The plan is asked to delete just the records that fit, besides those that are named or to keep.
   claim if succeeds {
-    every id: Id {
+    result.1.patterns == options.patterns and every id: Id {
       result.1.picked.has(id)
         == (not result.1.named.has(id)
           and not result.1.to_keep.has(id)
@@ -68,16 +68,16 @@ fn read_graph(path: Path, records: [Text], options: PlanOptions) -> (Graph, Requ
   named = records.map(name => id_of(indexed, name))
   to_keep = BitSet.of(options.keep.map(name => Size(id_of(indexed, name))))
   home = options.under.map(name => id_of(indexed, name))
-  picks = Picks(indexed.graph, options.patterns, named, to_keep)
   request = Request {
     named,
-    picked: indexed.graph.in_order_of_declaration(picks.records),
+    picked: picking.pick(indexed.graph, options.patterns, named, to_keep),
+    patterns: options.patterns,
     to_keep,
     keep_protected: options.keep_protected,
     home,
   }
 
-  (take indexed.graph, request, picks)
+  (take indexed.graph, request)
 }
 
 // Starting more cores takes longer than a small graph does, and huge pages only help a large one.
@@ -98,11 +98,11 @@ fn print_plan(graph_path: cli.File, records: [Text], options: PlanOptions) -> u8
   }
 
   suit_runtime_to(graph_path)
-  (graph, request, picks) = read_graph(graph_path.path(), records, options)
+  (graph, request) = read_graph(graph_path.path(), records, options)
   plan = Plan(graph, request)
 
   // Its own `add` can't be called while other cores work, but it still fails if output was lost.
-  io.with_stdout(_ => plan_file.write(graph, plan, picks, bytes => Stdout.write(bytes)))
+  io.with_stdout(_ => plan_file.write(graph, request, plan, bytes => Stdout.write(bytes)))
   if plan.is_refused() { report(exit_refused, "the plan is refused") } else { 0 }
 }
 

@@ -9,26 +9,23 @@ import ./rules
 
 pub data UnmatchedPattern { pattern: Text }
 
-pub type Picks { patterns: List<Text> = [], pub readonly records: BitSet = BitSet.new() }
-
-pub fn Picks.empty() -> Picks { Picks {} }
-
-// Picks each record whose name fits a pattern, unless it's named or to keep.
-pub fn Picks.new(graph: Graph, patterns: [Text], named: [Id], to_keep: BitSet) -> Picks {
+// Returns each record whose name fits a pattern, unless it's named or to keep, in the order in
+// which the graph declares them.
+pub fn pick(graph: Graph, patterns: [Text], named: [Id], to_keep: BitSet) -> List<Id> {
   claim fails == any pattern in patterns {
     every id: Id { not is_fit(graph.names, pattern, id) }
   }
 
   claim if succeeds {
-    result.patterns == patterns and every id: Id {
-      result.records.has(id)
+    every id: Id {
+      result.has(id)
         == (not named.has(id)
           and not to_keep.has(id)
           and any pattern in patterns { is_fit(graph.names, pattern, id) })
     }
   }
 
-  if patterns.is_empty() { return Picks {} }
+  if patterns.is_empty() { return [] }
   var records = set_of([], graph.record_count())
   for done, pattern in patterns {
     invariant every id: Id {
@@ -42,24 +39,26 @@ pub fn Picks.new(graph: Graph, patterns: [Text], named: [Id], to_keep: BitSet) -
 
   records.remove_all(set_of(named, graph.record_count()))
   records.remove_all(to_keep)
-  Picks { patterns, records }
+  graph.in_order_of_declaration(records)
 }
 
-// Returns the first pattern that fits the record, if it was picked.
-pub fn Picks.pattern_for(self, names: Names, record: Id) -> Str? {
+// Returns the pattern that a requested record is listed with. That's the first that fits it, unless
+// it's named.
+pub fn pattern_for(names: Names, patterns: [Text], named: BitSet, record: Id) -> Str? {
   require record < names.count()
-  claim (result is not none) == @records.has(record)
+  claim (result is not none)
+    == (not named.has(record) and any pattern in patterns { is_fit(names, pattern, record) })
   claim if result is some(given) {
-    any at, pattern in @patterns {
+    any at, pattern in patterns {
       pattern == given
         and is_fit(names, pattern, record)
-        and every earlier in @patterns[..at] { not is_fit(names, earlier, record) }
+        and every earlier in patterns[..at] { not is_fit(names, earlier, record) }
     }
   }
 
-  if not @records.has(record) { return none }
+  if named.has(record) { return none }
   name = names.bytes_of(record)
-  @patterns.first_where(pattern => fits(pattern, name)) else panic("a pattern picked it")
+  try patterns.first_where(pattern => fits(pattern, name))
 }
 
 pub spec fn is_fit(names: Names, pattern: Str, record: Id) -> Bool {

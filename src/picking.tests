@@ -6,8 +6,19 @@ const records = "record a-1\nrecord a-2\nrecord b-1\nrecord b/1\n"
 // Returns the pattern that picked each record, or a dot.
 fn picked_by(given: [Text], named: [Id] = [], to_keep: [Size] = []) -> Text {
   graph = graph_file.parse(records)
-  picks = Picks(graph, given, named, BitSet.of(to_keep))
-  List.filled_by(4, id => copy (picks.pattern_for(graph.names, Id(id)) else ".")).join(" ")
+  picked = pick(graph, given, named, BitSet.of(to_keep))
+  List
+    .filled_by(4, id => {
+      pattern = if to_keep.has(id) {
+        none
+      } else {
+        pattern_for(graph.names, given, set_of(named, 4), Id(id))
+      }
+
+      expect picked.has(Id(id)) == (pattern is not none)
+      copy (pattern else ".")
+    })
+    .join(" ")
 }
 
 test "a record is picked by the first pattern that fits it" {

@@ -12,20 +12,23 @@
 //     total: remove 5 of 8 records, and cut 1 link from those that stay
 //
 // A refused plan ends with a `refused:` line for each obstacle, in place of the links and total.
+import bitset { BitSet }
 import parallel
 import ./graph { Graph, Link }
 import ./keeping { Keep }
 import ./names { Names }
-import ./picking { Picks }
+import ./picking { pattern_for }
 import ./plan { Obstacle, Plan }
+import ./request { Request }
 import ./tracing { Loss }
 
 // The cores format a round of chunks while the last round is being written.
 const lines_per_chunk = 1 << 10
 const lines_per_round = 1 << 15
 
-pub fn write(graph: Graph, plan: Plan, picks: Picks, add: nonblocking fn([u8])) {
-  write_lines(plan.losses, add, losses => loss_lines(graph, picks, losses))
+pub fn write(graph: Graph, request: Request, plan: Plan, add: nonblocking fn([u8])) {
+  named = BitSet.of(request.named.map(id => Size(id)))
+  write_lines(plan.losses, add, losses => loss_lines(graph, request.patterns, named, losses))
   write_lines(plan.keeps, add, keeps => keep_lines(graph, keeps))
   if plan.is_refused() {
     write_lines(plan.obstacles, add, obstacles => obstacle_lines(graph, obstacles))
@@ -63,7 +66,7 @@ fn write_lines<T: Plain>(items: [T], add: nonblocking fn([u8]), format: pure fn(
 // This is room for a typical line.
 const line_room = 96
 
-simd fn loss_lines(graph: Graph, picks: Picks, losses: [Loss]) -> List<u8> {
+simd fn loss_lines(graph: Graph, patterns: [Text], named: BitSet, losses: [Loss]) -> List<u8> {
   names = graph.names
   records = losses.map(loss => names.fetch(loss.record))
   causes = losses.map(loss => match loss.reason {
@@ -77,7 +80,7 @@ simd fn loss_lines(graph: Graph, picks: Picks, losses: [Loss]) -> List<u8> {
     text.extend("remove ")
     records[at].add_to(edit text)
     match loss.reason {
-      :requested => if picks.pattern_for(names, loss.record) is some(pattern) {
+      :requested => if pattern_for(names, patterns, named, loss.record) is some(pattern) {
         text.extend(" (matches ")
         text.extend(pattern)
         text.extend(")\n")

@@ -13,6 +13,7 @@ import ./names { Id }
 pub data Request {
   named: List<Id>,
   picked: List<Id> = [],
+  patterns: List<Text> = [],  // those that picked them, which only the plan's text needs
   to_keep: BitSet = BitSet.new(),
   keep_protected: Bool = false,
   home: Id? = none,  // for the kept records that need one
