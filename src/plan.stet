@@ -1,4 +1,4 @@
-// A deletion plan, and the rules that refuse one.
+// A deletion plan, and what's in its way. rules.stet has the rules that it keeps to.
 import bitset { BitSet }
 import ./flags { set_of }
 import ./graph { Graph, Link }
@@ -37,7 +37,7 @@ pub fn Plan.new(graph: Graph, request: Request) -> Plan {
   claim fails == any id in request.requested() { request.to_keep.has(id) }
   claim if succeeds {
     result.is_refused()
-      == not is_allowed(graph, request.named, result.kept, request.home, result.goes)
+      == not rules.is_allowed(graph, request.named, result.kept, request.home, result.goes)
   }
 
   claim if succeeds {
@@ -106,26 +106,6 @@ pub fn Plan.new(graph: Graph, request: Request) -> Plan {
   Plan { losses, goes, kept, keeps, cut, added, obstacles }
 }
 
-pub spec fn is_allowed(graph: Graph, named: [Id], kept: BitSet, home: Id?, goes: BitSet) -> Bool {
-  keeps_protected(graph, goes)
-    and keeps_permanent(graph, named, goes)
-    and rules.can_be_housed(graph, kept, home, goes)
-}
-
-// Whatever a surviving record protects survives too.
-pub spec fn keeps_protected(graph: Graph, goes: BitSet) -> Bool {
-  every link in graph.links() {
-    if link.kind() is :protects and not goes.has(link.source()) { not goes.has(link.target()) }
-  }
-}
-
-// A permanent record only goes if it was named.
-pub spec fn keeps_permanent(graph: Graph, named: [Id], goes: BitSet) -> Bool {
-  every id: Id {
-    if graph.permanent.has(id) and goes.has(id) { named.has(id) }
-  }
-}
-
 fn protections(cut: [Link]) -> List<Obstacle> {
   claim result.is_empty() == every link in cut { link.kind() is not :protects }
 
@@ -133,7 +113,7 @@ fn protections(cut: [Link]) -> List<Obstacle> {
 }
 
 fn permanent_losses(graph: Graph, named: [Id], goes: BitSet) -> List<Obstacle> {
-  claim result.is_empty() == keeps_permanent(graph, named, goes)
+  claim result.is_empty() == rules.keeps_permanent(graph, named, goes)
 
   var lost = copy graph.permanent
   lost.retain_all(goes)

@@ -4,7 +4,7 @@ import parallel
 import ./consequences
 import ./graph { Graph, Kind, Line, Link, Part, links_in }
 import ./names { Id }
-import ./plan { Plan, is_allowed, keeps_permanent, keeps_protected }
+import ./plan { Plan }
 import ./request { Request }
 import ./rules
 
@@ -106,7 +106,7 @@ pub proof fn leaves_no_dangling_link(part: Part, other: Part, removed: BitSet) {
 // A protecting line is only taken out along with its protector, if the removal keeps to the rule
 // that `check_up_to_date` promises.
 pub proof fn cuts_no_protection(graph: Graph, removed: BitSet, part: Part) {
-  require keeps_protected(graph, removed), graph.parts.has(part)
+  require rules.keeps_protected(graph, removed), graph.parts.has(part)
   claim if lines_that_stay(part, removed) returns flags {
     every at, line in part.lines() {
       if line is :link(link) and link.kind() is :protects {
@@ -121,12 +121,12 @@ pub proof fn cuts_no_protection(graph: Graph, removed: BitSet, part: Part) {
 // The graph or the plan may have been edited since the plan was made, so this plans again.
 pub fn check_up_to_date(graph: Graph, listing: Listing) {
   // A protection is never cut, unless its protector is removed.
-  claim if succeeds { keeps_protected(graph, listing.removed) }
+  claim if succeeds { rules.keeps_protected(graph, listing.removed) }
 
   // No permanent record is removed unless it was named, and shown as permanent.
   claim if succeeds {
-    keeps_permanent(graph, listing.named, listing.removed)
-      and hides_nothing_permanent(graph, listing)
+    rules.keeps_permanent(graph, listing.named, listing.removed)
+      and rules.hides_nothing_permanent(graph, listing.shown_as_ordinary)
   }
 
   // No survivor loses an owning or sharing link unless it's listed.
@@ -161,7 +161,7 @@ pub fn check_up_to_date(graph: Graph, listing: Listing) {
   // Such a listing is accepted, unless it has to be refused.
   claim if rules.is_just_what_goes(graph, listing.requested(), listing.kept, listing.removed)
       and rules.takes_nothing_kept(listing.kept, listing.removed)
-      and hides_nothing_permanent(graph, listing)
+      and rules.hides_nothing_permanent(graph, listing.shown_as_ordinary)
       and rules.lists_each_cut_hold(graph, listing.removed, listing.unlinked)
       and rules.are_the_new_links(
         graph,
@@ -170,7 +170,7 @@ pub fn check_up_to_date(graph: Graph, listing: Listing) {
         listing.removed,
         listing.added,
       )
-      and is_allowed(graph, listing.named, listing.kept, listing.home(), listing.removed) {
+      and rules.is_allowed(graph, listing.named, listing.kept, listing.home(), listing.removed) {
     succeeds
   }
 
@@ -213,10 +213,6 @@ pub fn check_up_to_date(graph: Graph, listing: Listing) {
   if first_unlisted_hold(today.cut, listing.unlinked) is some(link) {
     fail Stale.unlisted_cut(graph.name(link.source()), link.kind(), graph.name(link.target()))
   }
-}
-
-pub spec fn hides_nothing_permanent(graph: Graph, listing: Listing) -> Bool {
-  every id in listing.shown_as_ordinary { not graph.permanent.has(id) }
 }
 
 fn first_unlisted_hold(cut: [Link], listed: [Link]) -> Link? {

@@ -1,6 +1,6 @@
-// What a plan has to remove, and why. These words are only for claims, so they're written to be
-// obvious and share no code with the tracer or the audit. request.stet says what `named`,
-// `requested`, `to_keep` and `kept` mean.
+// What a plan has to remove and keep, and when it's refused. These words are only for claims, so
+// they're written to be obvious and share no code with the tracer or the audit. request.stet says
+// what `named`, `requested`, `to_keep` and `kept` mean.
 import bitset { BitSet }
 import ./graph { Graph, Kind, Link }
 import ./names { Id }
@@ -205,6 +205,32 @@ pub spec fn only_requests_are_protected(graph: Graph, requested: [Id], goes: Bit
       requested.has(link.target())
     }
   }
+}
+
+// A plan is refused unless this holds.
+pub spec fn is_allowed(graph: Graph, named: [Id], kept: BitSet, home: Id?, goes: BitSet) -> Bool {
+  keeps_protected(graph, goes)
+    and keeps_permanent(graph, named, goes)
+    and can_be_housed(graph, kept, home, goes)
+}
+
+// Whatever a surviving record protects survives too.
+pub spec fn keeps_protected(graph: Graph, goes: BitSet) -> Bool {
+  every link in graph.links() {
+    if link.kind() is :protects and not goes.has(link.source()) { not goes.has(link.target()) }
+  }
+}
+
+// A permanent record only goes if it was named.
+pub spec fn keeps_permanent(graph: Graph, named: [Id], goes: BitSet) -> Bool {
+  every id: Id {
+    if graph.permanent.has(id) and goes.has(id) { named.has(id) }
+  }
+}
+
+// None of the records that a saved plan shows as ordinary is permanent.
+pub spec fn hides_nothing_permanent(graph: Graph, shown_as_ordinary: [Id]) -> Bool {
+  every id in shown_as_ordinary { not graph.permanent.has(id) }
 }
 
 pub spec fn needs_a_link(graph: Graph, kept: BitSet, goes: BitSet, record: Id) -> Bool {
