@@ -9,10 +9,12 @@ import ./draft { Draft }
 import ./graph { Graph, Link }
 import ./graph_file
 import ./input { Input }
+import ./listings { Listing }
 import ./pieces { Piece, Pieces, usual_piece_size }
 import ./plan_file
-import ./removal { Listing }
+import ./removal
 import ./saved_plan
+import ./staleness
 
 // The graph is first read a piece at a time, so that little of it is ever in memory. If it's
 // changed meanwhile, this starts again with a whole copy, which takes less time to make.
@@ -66,7 +68,7 @@ fn attempt(path: Path, plan: Input, reading: Reading, piece_size: Size) -> Bool 
   // It's only done once it has replaced the file, or found that there's nothing to change.
   claim if succeeds and result {
     Disk.publish returned :done
-      or (last removal.check_up_to_date(_, listing) returned _
+      or (last staleness.check_up_to_date(_, listing) returned _
         and listing.removed.is_empty()
         and listing.added.is_empty())
   }
@@ -91,7 +93,7 @@ spec fn is_checked(file: Input, plan: Input, graph: Graph, listing: Listing) -> 
       and identical(saved, plan)
       and identical(both.0, graph)
       and identical(both.1, listing)
-      and any removal.check_up_to_date(checked, listed) returned _ {
+      and any staleness.check_up_to_date(checked, listed) returned _ {
         identical(checked, graph) and identical(listed, listing)
       }
   }
@@ -111,15 +113,17 @@ fn prepare(draft: Draft, plan: Input, reading: Reading, piece_size: Size) -> Pre
   if file is :file(_, stamp) and stamp != draft.original { return :overtaken }
   (graph, listing) = read_both(file, plan, piece_size)
   if listing.changes_nothing() {
-    removal.check_up_to_date(graph, listing)
+    staleness.check_up_to_date(graph, listing)
     return :needless
   }
 
   // The draft is written first, so that it goes to the disk while the plan is checked. If both of
   // those fail, it's the plan that gets the blame.
   unwritten = failure_of(() => fill(draft, file, graph, listing, piece_size))
-  (_, unsynced) =
-    tasks.all(() => removal.check_up_to_date(graph, listing), () => failure_of(() => draft.sync()))
+  (_, unsynced) = tasks.all(
+    () => staleness.check_up_to_date(graph, listing),
+    () => failure_of(() => draft.sync()),
+  )
 
   if (unwritten else unsynced) is some(failure) { fail failure }
   :ready

@@ -12,9 +12,9 @@ import ./names { Id }
 import ./picking { UnmatchedPattern }
 import ./plan { Plan, RequestedAndKept }
 import ./plan_file
-import ./removal { Stale }
 import ./request { Request }
 import ./saved_plan { BadPlan }
+import ./staleness { Stale }
 
 const exit_refused: u8 = 1
 const exit_trouble: u8 = 2

@@ -5,10 +5,11 @@ import ./flags { set_of }
 import ./graph { Kind, Link }
 import ./graph_file { IndexedGraph }
 import ./input { Input }
+import ./listings { Listing }
 import ./name_index { Batch, Word, batch_size, no_id }
 import ./names { Id }
 import ./pieces { Piece, Pieces, usual_piece_size }
-import ./removal { Listing, Stale }
+import ./staleness { Stale }
 
 pub type BadPlan = was_refused | unfinished | malformed(line_number: Int)
 

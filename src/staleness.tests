@@ -5,7 +5,6 @@ import ./machine { complaint, with_graph, with_museum }
 import ./model { Museum, Tie }
 import ./plain
 import ./quick_apply { graph_after_apply }
-import ./removal
 import ./samples {
   museum, nile_plan, photo_graph, photo_plan, plain_plan_for, vault_graph, vault_refusal,
   year_graph, year_plan,
@@ -310,7 +309,7 @@ fn change_a_record(edit sample: Museum, edit rng: random.Rng) {
 // Returns the lines of the graph that's saved, or none if the plan is turned down.
 fn Approval.lines_left(self) -> List<Text>? {
   saved = graph_after_apply(@today.file(), @plan) catch e {
-    expect e is removal.Stale(_) | saved_plan.BadPlan(:was_refused)
+    expect e is Stale(_) | saved_plan.BadPlan(:was_refused)
     return none
   }
 
