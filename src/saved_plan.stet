@@ -1,14 +1,15 @@
 // Reads which records a saved plan removes and keeps, the owning and sharing links that it cuts,
-// and its new links. The rest of it is for people. plan_file.stet has the format.
+// and its new links. The rest of it is for people.
 import cores
 import ./flags { set_of }
-import ./graph { Kind, Link }
+import ./graph { Link }
 import ./graph_file { IndexedGraph }
 import ./input { Input }
 import ./listings { Listing }
 import ./name_index { Batch, Word, batch_size, no_id }
 import ./names { Id }
 import ./pieces { Piece, Pieces, usual_piece_size }
+import ./plan_lines { Cause, PlanLine }
 import ./staleness { Stale }
 
 pub type BadPlan = was_refused | unfinished | malformed(line_number: Int)
@@ -32,154 +33,88 @@ pub fn is_utf8(plan: Input) -> Bool {
   not runs.flatten().has(false)
 }
 
-// The plan has to be UTF-8.
+// The plan has to be UTF-8. It's blamed for its first mistake.
 pub fn parse(plan: Input, indexed: IndexedGraph, piece_size: Size = usual_piece_size) -> Listing {
-  var listing = Listing { removed: set_of([], indexed.graph.record_count()) }
-  var has_total = false, first_line = 1
   pieces = Pieces { file: plan, piece_size }
-  runs = cores.map(pieces.runs(), first => {
-    pieces.map_run(first, (_, piece) => read_piece(piece, indexed))
-  })
+  reader = cores.fold(
+    pieces.runs(),
+    :in_order,
+    Reader { listing: Listing { removed: set_of([], indexed.graph.record_count()) } },
+    first => pieces.map_run(first, (_, piece) => read_piece(piece, indexed)),
+    (edit so_far, take run) => for excerpt in run { so_far.add(excerpt) },
+  )
 
-  for found in runs.flatten() {
-    if has_total and found.first_written is some(line) { fail BadPlan.malformed(first_line + line) }
-    if found.missing is some(name) { fail Stale.missing(name) }
-    match found.ending {
-      :open => {}
-      :total => has_total = true
-      :refusal => fail BadPlan.was_refused
-      :malformed(line) => fail BadPlan.malformed(first_line + line)
-    }
-
-    for id in found.removed { listing.removed.add(id) }
-    listing.named.extend(found.named)
-    listing.picked.extend(found.picked)
-    listing.shown_as_ordinary.extend(found.shown_as_ordinary)
-    for id in found.kept { listing.kept.add(id) }
-    listing.unlinked.extend(found.unlinked)
-    listing.added.extend(found.added)
-    first_line += found.line_count
-  }
-
-  if not has_total { fail BadPlan.unfinished }
-  listing
+  if not reader.has_total { fail BadPlan.unfinished }
+  take reader.listing
 }
 
-// What a piece of a plan says, as far as its first mistake. Its lines are counted from 0.
-type Findings {
-  removed: List<Id> = [],
-  named: List<Id> = [],
-  picked: List<Id> = [],
-  shown_as_ordinary: List<Id> = [],
-  kept: List<Id> = [],
-  unlinked: List<Link> = [],
-  added: List<Link> = [],
-  missing: Text? = none,  // the first of its records that isn't in the graph
-  ending: Ending = :open,
-  first_written: Size? = none,  // the first line that isn't blank
-  line_count: Size = 0,
-}
+// Puts the lines of a plan together, in order.
+type Reader { listing: Listing, line_number: Size = 0, has_total: Bool = false }
 
-type Ending = open | total | refusal | malformed(Size)
+fn Reader.add(edit self, excerpt: Excerpt) {
+  for line in excerpt.lines {
+    @line_number += 1
+    if @has_total and line is not :blank { fail BadPlan.malformed(@line_number) }
+    match line {
+      :remove(id, cause) => @add_removal(excerpt.known(id), cause)
+      :keep(id) => _ = @listing.kept.add(excerpt.known(id))
 
-fn read_piece(piece: Piece, indexed: IndexedGraph) -> Findings {
-  var found = Findings {}, listed = List<Word>(), requests = List<Size>(), next = piece.start
-  var picks = List<Size>(), kept = List<Word>(), link_ends = List<Word>()
-  var ordinary = List<Size>(), unlinks = List<Hold>()
-  while next < piece.end and found.ending is :open | :total {
-    start = next
-    line = piece.text[start..][..piece.text[start..].find_or_end('\n')]
-    number = found.line_count
-    next += line.size + 1
-    found.line_count += 1
-    if is_blank(line) { continue }
-    found.first_written = found.first_written else number
-
-    (keyword, rest) = line.trim().cut(' ')
-    rest_start = start + line.size - line.trim_start().size + keyword.size + 1
-    if found.ending is :total {
-      found.ending = :malformed(number)
-    } else if keyword == "remove" and rest?.cut(' ') is some((name, some(reason))) {
-      if reason == "(requested)" or reason == "(requested, permanent)" {
-        requests.push(listed.size)
+      // A link whose record has gone since has gone too, so it isn't missed.
+      :unlink(source, kind, target) => if source != no_id and target != no_id {
+        @listing.unlinked.push(Link(source, kind, target))
       }
-
-      if reason == "(requested)" { ordinary.push(listed.size) }
-      if reason.starts_with("(matches ") and reason.ends_with(")") { picks.push(listed.size) }
-      listed.push(Word { start: rest_start, size: name.size })
-    } else if keyword == "keep" and rest?.cut(' ') is some((name, some(_))) {
-      kept.push(Word { start: rest_start, size: name.size })
-    } else if keyword == "unlink" {
-      if rest is some(words) and read_hold(words, rest_start) is some(hold) { unlinks.push(hold) }
-    } else if keyword == "link"
-        and rest?.split(' ').list() is some([home, verb, name])
-        and verb == "shares" {
-      link_ends.push(Word { start: rest_start, size: home.size })
-      link_ends.push(Word { start: rest_start + home.size + " shares ".size, size: name.size })
-    } else if keyword == "total:" {
-      found.ending = :total
-    } else if keyword == "refused:" {
-      found.ending = :refusal
-    } else {
-      found.ending = :malformed(number)
+      :link(home, kept) =>
+        @listing.added.push(Link(excerpt.known(home), :shares, excerpt.known(kept)))
+      :total => @has_total = true
+      :refusal => fail BadPlan.was_refused
+      :malformed => fail BadPlan.malformed(@line_number)
+      :blank | :other_unlink => {}
     }
   }
-
-  found.removed = look_up(listed, piece.text, indexed)
-  found.named = requests.map(at => found.removed[at])
-  found.picked = picks.map(at => found.removed[at])
-  found.shown_as_ordinary = ordinary.map(at => found.removed[at])
-  found.kept = look_up(kept, piece.text, indexed)
-  found.unlinked = between_records(unlinks, piece.text, indexed)
-  ends = look_up(link_ends, piece.text, indexed)
-  missing = [
-    first_missing(listed, found.removed),
-    first_missing(kept, found.kept),
-    first_missing(link_ends, ends),
-  ].filter_map(word => word)
-
-  if missing.min_by(word => word.start) is some(word) {
-    found.missing = word.in_text(piece.text).utf8_lossy()
-  } else {
-    found.added = ends.chunks(2).map(pair => Link(pair[0], :shares, pair[1]))
-  }
-
-  found
 }
 
-// An owning or sharing link, whose names haven't been looked up.
-data Hold { source: Word, kind: Kind, target: Word }
-
-// `start` is where the words are in the piece.
-fn read_hold(words: [u8], start: Size) -> Hold? {
-  (source, some(rest)) = words.cut(' ') else return none
-  (verb, some(target)) = rest.cut(' ') else return none
-  Hold {
-    source: Word { start, size: source.size },
-    kind: try Kind.all.first_where(kind => kind.holds and verb == kind.name),
-    target: Word { start: start + words.size - target.size, size: target.size },
+inline fn Reader.add_removal(edit self, record: Id, cause: Cause) {
+  @listing.removed.add(record)
+  match cause {
+    :named | :named_and_permanent => {
+      @listing.named.push(record)
+      if cause is :named { @listing.shown_as_ordinary.push(record) }
+    }
+    :picked => @listing.picked.push(record)
+    :other => {}
   }
 }
 
-// A link whose record has gone since has gone too, so it's left out and isn't missed.
-fn between_records(holds: [Hold], text: [u8], indexed: IndexedGraph) -> List<Link> {
-  sources = look_up(holds.map(hold => hold.source), text, indexed)
-  targets = look_up(holds.map(hold => hold.target), text, indexed)
-  var links = List<Link>()
-  for at, hold in holds {
-    if sources[at] == no_id or targets[at] == no_id { continue }
-    links.push(Link(sources[at], hold.kind, targets[at]))
+// The lines of one piece, with `no_id` for each name that isn't in the graph.
+type Excerpt {
+  lines: List<PlanLine<Id>>,
+  first_missing: Text?,  // of those names, apart from any on `unlink` lines
+}
+
+// The lines are gone through in order, so the first that fails here has the first missing name.
+inline fn Excerpt.known(self, id: Id) -> Id {
+  if id == no_id {
+    fail Stale.missing(@first_missing else panic("it was noted"))
   }
 
-  links
+  id
 }
 
-fn first_missing(words: [Word], ids: [Id]) -> Word? { ids.find(no_id).map(at => words[at]) }
+fn read_piece(piece: Piece, indexed: IndexedGraph) -> Excerpt {
+  written = plan_lines.parse(piece)
+  ids = look_up(plan_lines.names_in(written), piece.text, indexed)
+  var next = 0, first_missing: Word? = none
+  lines = written.map(line => plan_lines.map_names(line, name => {
+    id = ids[next]
+    next += 1
+    if id == no_id and line is not :unlink(..) { first_missing = first_missing else name }
+    id
+  }))
 
-fn is_blank(line: [u8]) -> Bool {
-  not (line.first() is some(byte) and byte.is_letter()) and line.utf8_lossy().is_blank()
+  Excerpt { lines, first_missing: first_missing?.in_text(piece.text).utf8_lossy() }
 }
 
+// Names are looked up many at a time, so that they all wait for memory at once.
 fn look_up(words: [Word], text: [u8], indexed: IndexedGraph) -> List<Id> {
   var batch = Batch.new(), ids = List<Id>()
   for run in words.chunks(batch_size) {
