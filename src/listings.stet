@@ -5,15 +5,19 @@ import ./names { Id }
 
 pub data Listing {
   removed: BitSet,
-  named: List<Id> = [],              // those of the removed records that were named
-  picked: List<Id> = [],             // and those that fitted a pattern when the plan was made
-  shown_as_ordinary: List<Id> = [],  // the named ones whose lines don't say that they're permanent
+  named_lines: List<NamedLine> = [],
+  picked: List<Id> = [],  // the removed records that fitted a pattern when the plan was made
   kept: BitSet = BitSet.new(),
   unlinked: List<Link> = [],  // just those that own or share, between records of today's graph
   added: List<Link> = [],     // in the plan's order
 }
 
-pub spec fn Listing.requested(self) -> [Id] { @named + @picked }
+// A line that ends with `(requested)` or `(requested, permanent)`, and removes its record.
+pub data NamedLine { record: Id, says_permanent: Bool }
+
+pub fn Listing.named(self) -> List<Id> { @named_lines.map(line => line.record) }
+
+pub spec fn Listing.requested(self) -> [Id] { @named() + @picked }
 
 pub fn Listing.home(self) -> Id? { @added.first()?.source() }
 

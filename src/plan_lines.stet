@@ -17,7 +17,7 @@ pub type PlanLine<Name> =
   | malformed
 
 // Why a line says that its record goes.
-pub type Cause = named | named_and_permanent | picked | other
+pub type Cause = named(says_permanent: Bool) | picked | other
 
 // Stops after the first line that rules the plan out, so a large file of another kind costs little.
 pub fn parse(piece: Piece) -> List<PlanLine<Word>> {
@@ -57,8 +57,8 @@ fn is_blank(line: [u8]) -> Bool {
 }
 
 inline fn cause_in(reason: [u8]) -> Cause {
-  if reason == "(requested)" { return :named }
-  if reason == "(requested, permanent)" { return :named_and_permanent }
+  if reason == "(requested)" { return :named(false) }
+  if reason == "(requested, permanent)" { return :named(true) }
   if reason.starts_with("(matches ") and reason.ends_with(")") { :picked } else { :other }
 }
 

@@ -3,6 +3,7 @@
 // what `named`, `requested`, `to_keep` and `kept` mean.
 import bitset { BitSet }
 import ./graph { Graph, Kind, Link }
+import ./listings { NamedLine }
 import ./names { Id }
 import ./tracing { Loss }
 
@@ -228,9 +229,9 @@ pub spec fn keeps_permanent(graph: Graph, named: [Id], goes: BitSet) -> Bool {
   }
 }
 
-// None of the records that a saved plan shows as ordinary is permanent.
-pub spec fn hides_nothing_permanent(graph: Graph, shown_as_ordinary: [Id]) -> Bool {
-  every id in shown_as_ordinary { not graph.permanent.has(id) }
+// Each line of a saved plan that names a permanent record says that it's permanent.
+pub spec fn hides_nothing_permanent(graph: Graph, lines: [NamedLine]) -> Bool {
+  every line in lines { line.says_permanent or not graph.permanent.has(line.record) }
 }
 
 pub spec fn needs_a_link(graph: Graph, kept: BitSet, goes: BitSet, record: Id) -> Bool {

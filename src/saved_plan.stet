@@ -5,7 +5,7 @@ import ./flags { set_of }
 import ./graph { Link }
 import ./graph_file { IndexedGraph }
 import ./input { Input }
-import ./listings { Listing }
+import ./listings { Listing, NamedLine }
 import ./name_index { Batch, Word, batch_size, no_id }
 import ./names { Id }
 import ./pieces { Piece, Pieces, usual_piece_size }
@@ -76,10 +76,7 @@ fn Reader.add(edit self, excerpt: Excerpt) {
 inline fn Reader.add_removal(edit self, record: Id, cause: Cause) {
   @listing.removed.add(record)
   match cause {
-    :named | :named_and_permanent => {
-      @listing.named.push(record)
-      if cause is :named { @listing.shown_as_ordinary.push(record) }
-    }
+    :named(says_permanent) => @listing.named_lines.push(NamedLine { record, says_permanent })
     :picked => @listing.picked.push(record)
     :other => {}
   }

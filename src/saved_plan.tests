@@ -17,9 +17,11 @@ fn reading(plan_text: Str, contents: [u8], piece_size: Size) -> Text {
   removed = listing.removed.list().map(id => copy graph.name(Id(id)))
   kept = listing.kept.list().map(id => copy graph.name(Id(id)))
   links = listing.added.map(link => "{graph.name(link.source())} {graph.name(link.target())}")
-  named = listing.named.map(id => copy graph.name(id))
+  named = listing.named().map(id => copy graph.name(id))
   picked = listing.picked.map(id => copy graph.name(id))
-  ordinary = listing.shown_as_ordinary.map(id => copy graph.name(id))
+  ordinary = listing.named_lines
+    .filter(line => not line.says_permanent)
+    .map(line => copy graph.name(line.record))
   unlinks = listing.unlinked.map(link => {
     "unlink {graph.name(link.source())} {link.kind().name} {graph.name(link.target())}"
   })

@@ -40,8 +40,8 @@ pub fn check_up_to_date(graph: Graph, listing: Listing) {
 
   // No permanent record is removed unless it was named, and shown as permanent.
   claim if succeeds {
-    rules.keeps_permanent(graph, listing.named, listing.removed)
-      and rules.hides_nothing_permanent(graph, listing.shown_as_ordinary)
+    rules.keeps_permanent(graph, listing.named(), listing.removed)
+      and rules.hides_nothing_permanent(graph, listing.named_lines)
   }
 
   // No survivor loses an owning or sharing link unless it's listed.
@@ -76,7 +76,7 @@ pub fn check_up_to_date(graph: Graph, listing: Listing) {
   // Such a listing is accepted, unless it has to be refused.
   claim if rules.is_just_what_goes(graph, listing.requested(), listing.kept, listing.removed)
       and rules.takes_nothing_kept(listing.kept, listing.removed)
-      and rules.hides_nothing_permanent(graph, listing.shown_as_ordinary)
+      and rules.hides_nothing_permanent(graph, listing.named_lines)
       and rules.lists_each_cut_hold(graph, listing.removed, listing.unlinked)
       and rules.are_the_new_links(
         graph,
@@ -85,12 +85,12 @@ pub fn check_up_to_date(graph: Graph, listing: Listing) {
         listing.removed,
         listing.added,
       )
-      and rules.is_allowed(graph, listing.named, listing.kept, listing.home(), listing.removed) {
+      and rules.is_allowed(graph, listing.named(), listing.kept, listing.home(), listing.removed) {
     succeeds
   }
 
   today = Plan(graph, Request {
-    named: listing.named,
+    named: listing.named(),
     picked: listing.picked,
     to_keep: listing.kept,
     home: listing.home(),
@@ -121,8 +121,10 @@ pub fn check_up_to_date(graph: Graph, listing: Listing) {
   }
 
   if not is_reordering(listing.added, today.added) { fail Stale.other_links }
-  if listing.shown_as_ordinary.first_where(id => graph.permanent.has(id)) is some(id) {
-    fail Stale.now_permanent(graph.name(id))
+  for line in listing.named_lines {
+    if graph.permanent.has(line.record) and not line.says_permanent {
+      fail Stale.now_permanent(graph.name(line.record))
+    }
   }
 
   if first_unlisted_hold(today.cut, listing.unlinked) is some(link) {
