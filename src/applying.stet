@@ -5,7 +5,7 @@ import cores
 import io
 import system { Disk, OpenFile }
 import tasks
-import ./draft { Draft }
+import ./draft { Draft, FileChanged }
 import ./graph { Graph, Link }
 import ./graph_file
 import ./input { Input }
@@ -16,27 +16,27 @@ import ./removal
 import ./saved_plan
 import ./staleness
 
-// The graph is first read a piece at a time, so that little of it is ever in memory. If it's
-// changed meanwhile, this starts again with a whole copy, which takes less time to make.
+// Starts again each time that an attempt fails with FileChanged, and at no other time.
 pub fn apply(path: Path, plan: Input, piece_size: Size = usual_piece_size) {
   claim never uses files except [files.read, attempt]
-  claim if succeeds { attempt returned true }
+  claim if succeeds { attempt returned _ }
 
-  var is_done = attempt(
-    path, plan, :in_pieces, piece_size,
-  ) catch io.Error { reason: :changed, .. } {
-    false
+  var reading = Reading.in_pieces
+  loop {
+    return attempt(path, plan, reading, piece_size) catch FileChanged(_) {
+      reading = :whole
+      continue
+    }
   }
-
-  while not is_done { is_done = attempt(path, plan, :whole, piece_size) }
 }
 
-type Reading = in_pieces | whole
+type Reading =
+  | in_pieces  // at first, so that little of the graph is ever in memory
+  | whole      // after a change, since one copy takes less time to make
 
-// Returns false if another program has changed the file meanwhile.
-fn attempt(path: Path, plan: Input, reading: Reading, piece_size: Size) -> Bool {
+fn attempt(path: Path, plan: Input, reading: Reading, piece_size: Size) {
   // The draft only replaces the file once it's been filled from a checked listing, and synced.
-  claim before Draft.publish_if_unchanged(draft) {
+  claim before Draft.publish(draft) {
     last fill(filled, file, planned, listing, _) returned _
       and identical(filled, draft)
       and is_checked(file, plan, planned, listing)
@@ -56,17 +56,18 @@ fn attempt(path: Path, plan: Input, reading: Reading, piece_size: Size) -> Bool 
   claim never uses files except [
     files.read,
     io.sync,
+    io.sync_parent,
     io.update,
     Disk.open_to_change,
     Disk.draft_in_turn,
     OpenFile.write_at,
     Disk.sync_yielding,
-    Draft.publish_if_unchanged,
+    Draft.publish,
     Disk.unlink,
   ]
 
   // It's only done once it has replaced the file, or found that there's nothing to change.
-  claim if succeeds and result {
+  claim if succeeds {
     Disk.publish returned :done
       or (last staleness.check_up_to_date(_, listing) returned _
         and listing.removed.is_empty()
@@ -74,16 +75,22 @@ fn attempt(path: Path, plan: Input, reading: Reading, piece_size: Size) -> Bool 
   }
 
   draft = Draft.begin(path)
-  prepared = prepare(draft, plan, reading, piece_size) catch e {
+  outcome = replace_graph(draft, plan, reading, piece_size) catch e {
     draft.discard()
+
+    // A reading in pieces reports any change this way. With a whole copy, it means that the graph
+    // changes too often to be read, or that the plan has changed, and trying again wouldn't help.
+    if e is io.Error { reason: :changed, .. } and reading is :in_pieces { fail FileChanged {} }
     fail e
   }
 
-  if prepared is :ready and draft.publish_if_unchanged() { return true }
-  draft.discard()
-  if prepared is not :needless { return false }
-  io.sync(path)
-  true
+  match outcome {
+    :replaced => io.sync_parent(draft.target)
+    :nothing_to_change => {
+      draft.discard()
+      io.sync(path)
+    }
+  }
 }
 
 // The graph was read from this file, this is what the plan lists, and that passed the check.
@@ -99,26 +106,29 @@ spec fn is_checked(file: Input, plan: Input, graph: Graph, listing: Listing) -> 
   }
 }
 
-type Prepared =
-  | ready      // the draft is filled and synced
-  | needless   // the plan changes nothing
-  | overtaken  // the file has changed since the draft was begun
+type Outcome = replaced | nothing_to_change
 
-fn prepare(draft: Draft, plan: Input, reading: Reading, piece_size: Size) -> Prepared {
+fn replace_graph(draft: Draft, plan: Input, reading: Reading, piece_size: Size) -> Outcome {
   file = match reading {
     :in_pieces => Input.open(draft.target)
     :whole => Input.memory(input.read_whole(draft.target))
   }
 
-  if file is :file(_, stamp) and stamp != draft.original { return :overtaken }
+  if file is :file(_, stamp) and stamp != draft.original { fail FileChanged {} }
   (graph, listing) = read_both(file, plan, piece_size)
   if listing.changes_nothing() {
     staleness.check_up_to_date(graph, listing)
-    return :needless
+    return :nothing_to_change
   }
 
-  // The draft is written first, so that it goes to the disk while the plan is checked. If both of
-  // those fail, it's the plan that gets the blame.
+  fill_and_check(draft, file, graph, listing, piece_size)
+  draft.publish()
+  :replaced
+}
+
+// The draft is written first, so that it goes to the disk while the plan is checked. If both of
+// those fail, it's the plan that gets the blame.
+fn fill_and_check(draft: Draft, file: Input, graph: Graph, listing: Listing, piece_size: Size) {
   unwritten = failure_of(() => fill(draft, file, graph, listing, piece_size))
   (_, unsynced) = tasks.all(
     () => staleness.check_up_to_date(graph, listing),
@@ -126,7 +136,6 @@ fn prepare(draft: Draft, plan: Input, reading: Reading, piece_size: Size) -> Pre
   )
 
   if (unwritten else unsynced) is some(failure) { fail failure }
-  :ready
 }
 
 fn fill(draft: Draft, file: Input, graph: Graph, listing: Listing, piece_size: Size) {

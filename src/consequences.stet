@@ -166,6 +166,23 @@ pub proof fn same_losses_need_same_links(
   }
 }
 
+pub proof fn same_losses_are_allowed_alike(
+  graph: Graph,
+  named: [Id],
+  kept: BitSet,
+  home: Id?,
+  goes: BitSet,
+  same: BitSet,
+) {
+  require goes.has_all(same), same.has_all(goes)
+  claim rules.is_allowed(graph, named, kept, home, goes)
+    == rules.is_allowed(graph, named, kept, home, same)
+
+  prove every record: Id {
+    stays_in_reach(graph, goes, record) == stays_in_reach(graph, same, record)
+  }
+}
+
 // The new links can only differ in their order.
 pub proof fn new_links_are_unique(
   graph: Graph,

@@ -7,6 +7,9 @@ import io
 import system { Disk, FsError, OpenFile }
 import ./input { Stamp }
 
+// Another program has changed a file that the draft depends on.
+pub data FileChanged {}
+
 pub type Draft {
   path: Path,
   pub readonly target: Path,     // the file that the path leads to, through any links
@@ -19,17 +22,21 @@ pub type Draft {
 pub fn Draft.begin(path: Path) -> Draft {
   loop {
     return begin_at_once(path) catch e {
-      // An update that reads and changes nothing does the waiting, or says why there can be no
-      // save.
-      io.update(
-        path,
-        max_bytes: 0,
-        found => copy (found else fail io.error(path, :missing)),
-      ) catch io.Error { reason: :too_large, .. } {}
+      wait_for_turn(path)  // If there can be no save at all, this fails and says why.
       if e.reason is not :busy { fail e }
       continue
     }
   }
+}
+
+// Only `io.update` can wait for a turn, so this makes one that may read no bytes. Once it has the
+// turn, it saves an empty file as it is, and fails with `too_large` for any other.
+fn wait_for_turn(path: Path) {
+  io.update(
+    path,
+    max_bytes: 0,
+    found => copy (found else fail io.error(path, :missing)),
+  ) catch io.Error { reason: :too_large, .. } {}
 }
 
 fn begin_at_once(path: Path) -> Draft {
@@ -72,23 +79,20 @@ pub fn Draft.sync(self) {
   }
 }
 
-// Replaces the file, unless something else has changed it since the draft was begun, and returns
-// whether it did. The draft has to have been synced.
-pub fn Draft.publish_if_unchanged(self) -> Bool {
+// Replaces the file, or fails with FileChanged if something else has changed it since the draft was
+// begun. The draft has to be synced before this, and the file's folder after.
+pub fn Draft.publish(self) {
   claim before Disk.publish(_, _, _) {
     last file_details.metadata(@path, true) returned some(now) and Stamp.of(now) == @original
   }
 
-  today = stamp_at(@path) catch _ { return false }
-  if today != @original { return false }
-  outcome = Disk.publish(@file, false, false)
-  if outcome is not :done {
-    @discard()
-    fail io.error(@path, if outcome is :failed(reason) { reason } else { :other })
+  today = stamp_at(@path) catch _ { fail FileChanged {} }
+  if today != @original { fail FileChanged {} }
+  match Disk.publish(@file, false, false) {
+    :done => {}
+    :failed(reason) => fail io.error(@path, reason)
+    else => fail io.error(@path, :other)
   }
-
-  io.sync_parent(@target)
-  true
 }
 
 // A draft that can't be removed is left for the next one to clear away.

@@ -100,6 +100,15 @@ pub fn check_up_to_date(graph: Graph, listing: Listing) {
     fail first_difference(graph, today.goes, listing.removed)
   }
 
+  proof consequences.same_losses_are_allowed_alike(
+    graph,
+    listing.named(),
+    listing.kept,
+    listing.home(),
+    today.goes,
+    listing.removed,
+  )
+
   if today.is_refused() { fail Stale.refused }
   proof {
     consequences.same_losses_need_same_links(
