@@ -2,7 +2,7 @@
 import bitset { BitSet }
 import masks
 import parallel
-import ./flags { set_of }
+import ./id_sets { set_of }
 import ./names { Id, Names, Shelf, shelf_count }
 
 // A link that holds its target keeps it in reach of the permanent collection. The cases are spelled

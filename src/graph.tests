@@ -1,5 +1,5 @@
 import random
-import ./flags { set_of }
+import ./id_sets { set_of }
 import ./graph_file
 
 test "a scan finds what a filter does, with a sieve or without" {

@@ -3,7 +3,7 @@
 // a piece at a time, so the file is never in memory at once.
 import cores
 import io
-import ./flags { set_of }
+import ./id_sets { set_of }
 import ./graph { Graph, Part }
 import ./input { Input }
 import ./link_lines
@@ -19,10 +19,7 @@ const max_lines = (1 << 31) - 1
 pub type Problem =
   | not_utf8
   | too_many_lines
-  | malformed
-  | unknown_kind(Text)
-  | unprintable_name
-  | split_comment
+  | bad_line(BadLine)
   | declared_twice(Text)
   | undeclared(Text)
 
@@ -33,10 +30,7 @@ pub BadGraph is Shown {
     explanation: Text = match @problem {
       :not_utf8 => "it isn't UTF-8"
       :too_many_lines => "a graph can have at most {max_lines.with_commas()} lines"
-      :malformed => "expected `record NAME`, `permanent NAME` or a link such as `NAME owns NAME`"
-      :unknown_kind(word) => "expected owns, shares, protects or mentions, but found {word}"
-      :unprintable_name => "a name can't contain control characters"
-      :split_comment => "a comment goes on after a carriage return, but only LF ends a line"
+      :bad_line(why) => "{why}"
       :declared_twice(name) => "{name} is already declared"
       :undeclared(name) => "{name} is never declared as a record"
     }
@@ -63,7 +57,7 @@ pub fn read(
   line_limit: Size = max_lines,
 ) -> IndexedGraph {
   pieces = Pieces { file, piece_size }
-  Census { shelves, drafts, permanent, checksums, .. } = cores.fold(
+  Census { shelves, sketches, permanent, checksums, .. } = cores.fold(
     pieces.runs(),
     :in_order,
     Census { file_size: file.size(), line_limit },
@@ -77,7 +71,7 @@ pub fn read(
   declared = Names.of(shelves)
   (index, repeats) = name_index.index_of(declared)
   (Finished { parts, hold_count, first_undeclared }, _) = cores.fold_stream(
-    drafts,
+    sketches,
     take_run,
     :in_order,
     Finished {},
@@ -114,13 +108,13 @@ type Census {
   line_limit: Size,
   shelves: Shelves = Shelves.new(),
   permanent: List<(names.Shelf, u32)> = [],  // each one's shelf, and its position there
-  drafts: Deque<Draft> = Deque(),
+  sketches: Deque<Sketch> = Deque(),
   checksums: List<u32> = [],
   line_count: Size = 0,
 }
 
 // What's known of a piece between the readings.
-type Draft {
+type Sketch {
   number: Size,
   lines_before: Size,
   line_count: Size,
@@ -131,9 +125,9 @@ type Draft {
 
 type Finished { parts: List<Part> = [], hold_count: Size = 0, first_undeclared: BadGraph? = none }
 
-fn take_run(edit drafts: Deque<Draft>) -> List<Draft>? {
-  var run: List<Draft> = [try drafts.pop_front()]
-  while run.size < pieces_per_run and drafts.pop_front() is some(draft) { run.push(draft) }
+fn take_run(edit sketches: Deque<Sketch>) -> List<Sketch>? {
+  var run: List<Sketch> = [try sketches.pop_front()]
+  while run.size < pieces_per_run and sketches.pop_front() is some(sketch) { run.push(sketch) }
   run
 }
 
@@ -155,8 +149,8 @@ fn Census.add(edit self, take survey: Survey) {
     }
   }
 
-  @drafts.push_back(Draft {
-    number: @drafts.size,
+  @sketches.push_back(Sketch {
+    number: @sketches.size,
     lines_before,
     line_count: survey.line_count,
     names_before,
@@ -167,21 +161,21 @@ fn Census.add(edit self, take survey: Survey) {
 
 // Also returns the complaint about the piece's first name that's never declared.
 fn finish(
-  edit draft: Draft,
+  edit sketch: Sketch,
   piece: Piece,
   declared: Names,
   index: NameIndex,
   line_limit: Size,
 ) -> (Part, BadGraph?) {
-  first_line = draft.lines_before + 1
+  first_line = sketch.lines_before + 1
   too_long = BadGraph { line_number: line_limit + 1, problem: :too_many_lines }
-  links = link_lines.read(piece, draft.link_starts.take(), declared, index) catch mistake {
+  links = link_lines.read(piece, sketch.link_starts.take(), declared, index) catch mistake {
     if first_line + mistake.line > line_limit { fail too_long }
-    fail BadGraph { line_number: first_line + mistake.line, problem: problem_of(mistake.why) }
+    fail BadGraph { line_number: first_line + mistake.line, problem: :bad_line(mistake.why) }
   }
 
-  if draft.lines_before + draft.line_count > line_limit { fail too_long }
-  var first_ids = draft.names_before
+  if sketch.lines_before + sketch.line_count > line_limit { fail too_long }
+  var first_ids = sketch.names_before
   for shelf in 0..shelf_count { first_ids[shelf] += declared.first_id_on(shelf) }
   undeclared = links.undeclared.map(first => {
     BadGraph { line_number: first_line + first.line, problem: :undeclared(first.name) }
@@ -190,20 +184,11 @@ fn finish(
   part = Part {
     sources: take links.sources,
     targets: take links.targets,
-    outline: draft.outline.take(),
+    outline: sketch.outline.take(),
     first_ids,
   }
 
   (part, undeclared)
-}
-
-fn problem_of(bad_line: BadLine) -> Problem {
-  match bad_line {
-    :malformed => :malformed
-    :unknown_kind(word) => :unknown_kind(word)
-    :unprintable_name => :unprintable_name
-    :split_comment => :split_comment
-  }
 }
 
 // `repeats` are the ids that were given to a name's later declarations.

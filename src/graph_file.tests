@@ -38,7 +38,7 @@ test "no name is reserved, and # only starts a comment at the start of a word" {
 test "a name can't begin with a byte-order mark" {
   expect parse("record a\n\u{feff}b mentions c\nrecord \u{feff}b\nrecord c") fails BadGraph {
     line_number: 3,
-    problem: :unprintable_name,
+    problem: :bad_line(:unprintable_name),
   }
 }
 
@@ -54,7 +54,7 @@ test "a mistake is reported with its line" {
   expect complaint(concat(["record a\n", [0xff]])) == "line 2: it isn't UTF-8"
   expect parse(each("record", "record #a", "a owns", "a owns b c")) fails BadGraph {
     line_number: 1,
-    problem: :malformed,
+    problem: :bad_line(:malformed),
   }
 }
 

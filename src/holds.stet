@@ -2,7 +2,7 @@
 //
 // Most plans touch a tiny part of the graph, and a few scans of the links find that part in less
 // time and memory than it takes to group them all.
-import ./flags { set_of }
+import ./id_sets { set_of }
 import ./graph { Graph, Link }
 import ./groups { Direction, Groups }
 import ./names { Id }

@@ -2,7 +2,7 @@
 import bitset { BitSet }
 import ./audit
 import ./consequences
-import ./flags { set_of }
+import ./id_sets { set_of }
 import ./graph { Graph, Link }
 import ./names { Id }
 import ./rules { is_just_what_goes, keeps_fewest_protected }

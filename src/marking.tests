@@ -1,4 +1,4 @@
-import ./flags { set_of }
+import ./id_sets { set_of }
 import ./graph_file
 import ./model { Museum, Tie }
 

@@ -1,7 +1,7 @@
 // Picks the records to delete by patterns for their names.
 import bitset { BitSet }
 import parallel
-import ./flags { set_of }
+import ./id_sets { set_of }
 import ./graph { Graph }
 import ./names { Id, Names }
 import ./patterns { fits }

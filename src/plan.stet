@@ -1,6 +1,6 @@
 // A deletion plan, and what's in its way. rules.stet has the rules that it keeps to.
 import bitset { BitSet }
-import ./flags { set_of }
+import ./id_sets { set_of }
 import ./graph { Graph, Link }
 import ./homes { Housing }
 import ./keeping { Keep }

@@ -1,7 +1,7 @@
 // The part of the audit that checks the reason for each loss.
 import bitset { BitSet }
 import parallel
-import ./flags { set_of }
+import ./id_sets { set_of }
 import ./graph { Graph, Link }
 import ./names { Id }
 import ./rules {

@@ -1,7 +1,7 @@
 // Reads which records a saved plan removes and keeps, the owning and sharing links that it cuts,
 // and its new links. The rest of it is for people.
 import cores
-import ./flags { set_of }
+import ./id_sets { set_of }
 import ./graph { Link }
 import ./graph_file { IndexedGraph }
 import ./input { Input }

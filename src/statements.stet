@@ -20,6 +20,17 @@ pub type Statement =
 
 pub type BadLine = malformed | unknown_kind(Text) | unprintable_name | split_comment
 
+pub BadLine is Shown {
+  fn text(self) -> Text {
+    match self {
+      :malformed => "expected `record NAME`, `permanent NAME` or a link such as `NAME owns NAME`"
+      :unknown_kind(word) => "expected owns, shares, protects or mentions, but found {word}"
+      :unprintable_name => "a name can't contain control characters"
+      :split_comment => "a comment goes on after a carriage return, but only LF ends a line"
+    }
+  }
+}
+
 // Reads the line that starts at `start`, which has to end with a newline. The number of words tells
 // a declaration from a link, so no name is reserved.
 pub fn parse_line(text: [u8], start: Size) -> Statement {

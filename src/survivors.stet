@@ -1,7 +1,7 @@
 // The part of the audit that checks that nothing stays which should have gone.
 import bitset { BitSet }
 import ./consequences
-import ./flags { set_of }
+import ./id_sets { set_of }
 import ./graph { Graph, Link }
 import ./names { Id }
 import ./rules { is_in_reach, leaves_nothing_behind }

@@ -17,7 +17,7 @@
 // plan only groups the links that are near it (holds.stet).
 import bitset { BitSet }
 import parallel
-import ./flags { set_of }
+import ./id_sets { set_of }
 import ./forecasts { Doubt, Forecasts, Outcome, Scene, Verdict }
 import ./graph { Graph, id_of, is_share }
 import ./groups { Groups }
