@@ -159,6 +159,8 @@ pub fn Graph.roots(self, kept: BitSet) -> BitSet {
 
 pub spec fn Graph.links(self) -> [Link] { @parts.flat_map(part => part.links()) }
 
+// Only tests call this. It's here for its claim, that the lines they look at have just the links
+// that the rules speak of.
 pub fn Graph.lines(self) -> List<Line> {
   claim links_in(result) == @links()
 

@@ -44,11 +44,6 @@ pub data IndexedGraph { graph: Graph, index: NameIndex }
 
 pub fn IndexedGraph.find(self, name: Str) -> Id? { @index.find(@graph.names, name) }
 
-pub fn parse(contents: [u8], piece_size: Size = usual_piece_size) -> Graph {
-  indexed = read(:memory(copy contents), piece_size) catch io.Error(_) { panic("it's in memory") }
-  take indexed.graph
-}
-
 // A file with several mistakes is blamed for the first that isn't UTF-8, or else the first that's
 // wrong by itself, the first repeated declaration, or the first name that has none.
 pub fn read(

@@ -2,6 +2,12 @@ import ./graph { Kind, Line, Link }
 import ./plain
 import ./untidy { UntidyFile, damaged }
 
+// Reads a graph from memory. Other modules' tests use this too.
+pub fn parse(contents: [u8], piece_size: Size = usual_piece_size) -> Graph {
+  indexed = read(:memory(copy contents), piece_size) catch io.Error(_) { panic("it's in memory") }
+  take indexed.graph
+}
+
 fn complaint(contents: [u8]) -> Text {
   _ = parse(contents) catch e { return "{e}" }
   "accepted"
