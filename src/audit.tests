@@ -1,6 +1,6 @@
-import ./id_sets { set_of }
 import ./graph_file
 import ./groups { Groups }
+import ./id_sets { set_of }
 import ./tracing { Finding, Loss, Reason }
 
 const best_reasons: List<Reason> = [

@@ -1,6 +1,6 @@
 import random
-import ./id_sets { set_of }
 import ./graph_file
+import ./id_sets { set_of }
 
 test "a scan finds what a filter does, with a sieve or without" {
   (side, count) = (each(Side.all), each(0, 5, 500, 2 * max_sieved))

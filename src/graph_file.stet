@@ -3,8 +3,8 @@
 // a piece at a time, so the file is never in memory at once.
 import cores
 import io
-import ./id_sets { set_of }
 import ./graph { Graph, Part }
+import ./id_sets { set_of }
 import ./input { Input }
 import ./link_lines
 import ./name_index { NameIndex }

@@ -2,9 +2,9 @@
 //
 // Most plans touch a tiny part of the graph, and a few scans of the links find that part in less
 // time and memory than it takes to group them all.
-import ./id_sets { set_of }
 import ./graph { Graph, Link }
 import ./groups { Direction, Groups }
+import ./id_sets { set_of }
 import ./names { Id }
 
 pub type Holds {

@@ -2,8 +2,8 @@
 import bitset { BitSet }
 import ./audit
 import ./consequences
-import ./id_sets { set_of }
 import ./graph { Graph, Link }
+import ./id_sets { set_of }
 import ./names { Id }
 import ./rules { is_just_what_goes, keeps_fewest_protected }
 import ./tracing { Trace }

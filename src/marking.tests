@@ -1,5 +1,5 @@
-import ./id_sets { set_of }
 import ./graph_file
+import ./id_sets { set_of }
 import ./model { Museum, Tie }
 
 test "a graph that's wide enough to share out is marked as the model says" {

@@ -1,8 +1,8 @@
 // Picks the records to delete by patterns for their names.
 import bitset { BitSet }
 import parallel
-import ./id_sets { set_of }
 import ./graph { Graph }
+import ./id_sets { set_of }
 import ./names { Id, Names }
 import ./patterns { fits }
 import ./rules

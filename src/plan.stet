@@ -1,8 +1,8 @@
 // A deletion plan, and what's in its way. rules.stet has the rules that it keeps to.
 import bitset { BitSet }
-import ./id_sets { set_of }
 import ./graph { Graph, Link }
 import ./homes { Housing }
+import ./id_sets { set_of }
 import ./keeping { Keep }
 import ./names { Id }
 import ./request { Request }

@@ -57,8 +57,8 @@ fn is_blank(line: [u8]) -> Bool {
 }
 
 inline fn cause_in(reason: [u8]) -> Cause {
-  if reason == "(requested)" { return :named(false) }
-  if reason == "(requested, permanent)" { return :named(true) }
+  if reason == "(requested)" { return :named(says_permanent: false) }
+  if reason == "(requested, permanent)" { return :named(says_permanent: true) }
   if reason.starts_with("(matches ") and reason.ends_with(")") { :picked } else { :other }
 }
 

@@ -1,8 +1,8 @@
 // The part of the audit that checks the reason for each loss.
 import bitset { BitSet }
 import parallel
-import ./id_sets { set_of }
 import ./graph { Graph, Link }
+import ./id_sets { set_of }
 import ./names { Id }
 import ./rules {
   Route, has_link, has_true_reasons, is_among, is_cut_off, is_root, lists, takes_nothing_kept,

@@ -1,5 +1,5 @@
-import ./id_sets { set_of }
 import ./graph_file
+import ./id_sets { set_of }
 import ./model { Museum }
 
 test "a route is found to each record that the model says is in reach, and to no other" {

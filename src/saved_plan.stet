@@ -1,9 +1,9 @@
 // Reads which records a saved plan removes and keeps, the owning and sharing links that it cuts,
 // and its new links. The rest of it is for people.
 import cores
-import ./id_sets { set_of }
 import ./graph { Link }
 import ./graph_file { IndexedGraph }
+import ./id_sets { set_of }
 import ./input { Input }
 import ./listings { Listing, NamedLine }
 import ./name_index { Batch, Word, batch_size, no_id }

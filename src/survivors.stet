@@ -1,8 +1,8 @@
 // The part of the audit that checks that nothing stays which should have gone.
 import bitset { BitSet }
 import ./consequences
-import ./id_sets { set_of }
 import ./graph { Graph, Link }
+import ./id_sets { set_of }
 import ./names { Id }
 import ./rules { is_in_reach, leaves_nothing_behind }
 

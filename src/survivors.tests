@@ -1,6 +1,6 @@
-import ./id_sets { set_of }
 import ./graph { Kind }
 import ./graph_file
+import ./id_sets { set_of }
 
 // The names are all one size, so their ids are in this order.
 const root: Id = 0

@@ -17,11 +17,11 @@
 // plan only groups the links that are near it (holds.stet).
 import bitset { BitSet }
 import parallel
-import ./id_sets { set_of }
 import ./forecasts { Doubt, Forecasts, Outcome, Scene, Verdict }
 import ./graph { Graph, id_of, is_share }
 import ./groups { Groups }
 import ./holds { Holds }
+import ./id_sets { set_of }
 import ./marking
 import ./names { Id }
 
