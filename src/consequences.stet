@@ -177,10 +177,6 @@ pub proof fn same_losses_are_allowed_alike(
   require goes.has_all(same), same.has_all(goes)
   claim rules.is_allowed(graph, named, kept, home, goes)
     == rules.is_allowed(graph, named, kept, home, same)
-
-  prove every record: Id {
-    stays_in_reach(graph, goes, record) == stays_in_reach(graph, same, record)
-  }
 }
 
 // The new links can only differ in their order.

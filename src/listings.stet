@@ -15,7 +15,14 @@ pub data Listing {
 // A line that ends with `(requested)` or `(requested, permanent)`, and removes its record.
 pub data NamedLine { record: Id, says_permanent: Bool }
 
-pub fn Listing.named(self) -> List<Id> { @named_lines.map(line => line.record) }
+pub fn Listing.named(self) -> List<Id> {
+  // The check and its claims both call this, and it decides which permanent records may go.
+  claim every id: Id {
+    result.has(id) == any line in @named_lines { line.record == id }
+  }
+
+  @named_lines.map(line => line.record)
+}
 
 pub spec fn Listing.requested(self) -> [Id] { @named() + @picked }
 

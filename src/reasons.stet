@@ -142,6 +142,7 @@ fn Timeline.of(losses: [Loss], findings: [Finding], record_count: Size) -> Timel
 
   var timeline = Timeline { fallen: copy stranded, stranded, since }
   for done, loss in losses {
+    // The prover finds this by itself. It's here for the reader.
     invariant every at in 0..done {
       if losses[at].reason is :shared_by(_) { timeline.has_fallen(losses[at].record, at) }
     }
